@@ -1,0 +1,65 @@
+// The eight bytes in front of each block, which are read as one little-endian number:
+//
+//   bits 0-1    the block's Status
+//   bit  2      whether there's a gap just before the block
+//   bits 3-31   the size that was asked for, in bytes
+//   bits 32-39  the label
+//   bits 40-63  the session that the block was born in, modulo 2^24
+//
+// Any allocator needs the lower half. The upper half, the stamp, is all that tracking adds.
+
+pub const header_size = 8
+
+// Blocks start at multiples of this.
+pub const alignment = 8
+
+// A size has 29 bits.
+pub const size_limit = 1 << 29
+
+// The session numbers in stamps repeat after this many sessions.
+pub const stamp_period = 1 << 24
+
+pub const status_mask = 3
+pub const follows_gap_bit = 4
+pub const size_shift = 3
+
+pub type BlockSize = Int where 0 <= it < size_limit
+
+// A gap is free memory. Only the lower half of its header is used, and its size includes that.
+pub type Status = gap | watched
+
+pub data Header { bits: u64 }
+
+pub fn Header.new(status: Status, size: BlockSize, label: u8, session: Size) -> Header {
+  claim result.status() == status and result.size() == size and not result.follows_gap()
+  claim result.label() == label and result.birth() == session % stamp_period
+
+  stamp = (u64(session % stamp_period) << 8) | u64(label)
+  Header { bits: (stamp << 32) | (u64(size) << size_shift) | u64(Int(status)) }
+}
+
+pub fn Header.load(memory: [u8], at: Int) -> Header { Header { bits: memory.load_le64(at) } }
+
+pub fn Header.store(self, edit memory: [u8], at: Int) { memory.store_le64(at, @bits) }
+
+pub fn Header.status(self) -> Status {
+  if @bits & status_mask == 0 { :gap } else { :watched }
+}
+
+pub fn Header.follows_gap(self) -> Bool { @bits & follows_gap_bit != 0 }
+
+pub fn Header.size(self) -> BlockSize { Int(u32.wrap(@bits) >> size_shift) }
+
+pub fn Header.stamp(self) -> u32 { u32(@bits >> 32) }
+
+pub fn Header.label(self) -> u8 { u8.wrap(@bits >> 32) }
+
+pub fn Header.birth(self) -> Int { Int(@bits >> 40) }
+
+// The bytes that a live block takes up, with its header and padding.
+pub fn Header.span(self) -> Size {
+  claim result % alignment == 0
+  claim @size() + header_size <= result < @size() + header_size + alignment
+
+  (@size() + header_size + alignment - 1) / alignment * alignment
+}
