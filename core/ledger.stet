@@ -1,0 +1,29 @@
+// What the heap knows about each label. The ledger is the first part of the region, and has a row
+// of bytes for each label. A row of zeros is that of a label that has never been used.
+
+// The offsets of a row's fields. The counts are u32s, which a region is too small to overflow.
+const live_blocks_at = 0
+const live_bytes_at = 4
+
+pub const row_size = 8
+
+// The live blocks of one label. Bytes are those that were asked for, without headers or padding.
+pub data Usage { blocks: Int, bytes: Int }
+
+pub fn row(ledger: [u8], label: u8) -> edit [u8] {
+  ledger[Int(label) * row_size..(Int(label) + 1) * row_size]
+}
+
+pub fn usage(row: [u8]) -> Usage {
+  Usage { blocks: row.load_le32(live_blocks_at), bytes: row.load_le32(live_bytes_at) }
+}
+
+// Adds to the live counts, or takes from them if the amounts are negative.
+pub inline fn count_live(edit row: [u8], blocks: Int, bytes: Int) {
+  add(edit row, live_blocks_at, blocks)
+  add(edit row, live_bytes_at, bytes)
+}
+
+inline fn add(edit row: [u8], at: Int, amount: Int) {
+  row.store_le32(at, u32(Int(row.load_le32(at)) + amount))
+}

@@ -1,0 +1,65 @@
+test "each label counts its own blocks, and the bytes that were asked for" {
+  var heap = LeakHeap.new(4096, labels: 2)
+  first = heap.allocate(0, 5)
+  _ = heap.allocate(0, 100)
+  _ = heap.allocate(1, 0)
+  heap.free(first)
+  expect heap.usage(0).blocks == 1 and heap.usage(0).bytes == 100
+  expect heap.usage(1).blocks == 1 and heap.usage(1).bytes == 0
+}
+
+test "a block costs 8 bytes and its padding" {
+  var heap = LeakHeap.new(4096, labels: 1)
+  _ = heap.allocate(0, 24)
+  expect heap.capacity() - heap.free_bytes() == 32
+  _ = heap.allocate(0, 25)
+  expect heap.capacity() - heap.free_bytes() == 32 + 40
+}
+
+test "one block can hold a link to another" {
+  var heap = LeakHeap.new(4096, labels: 1)
+  head = heap.allocate(0, 8)
+  tail = heap.allocate(0, 2)
+  if edit heap.bytes(tail) is some(bytes) { bytes.copy_from("ok") }
+  if edit heap.bytes(head) is some(bytes) { bytes.store_le64(0, tail.bits()) }
+  next = Block.from_bits((try heap.bytes(head)).load_le64(0))
+  expect next == tail and (try heap.bytes(next)).utf8() == "ok"
+}
+
+test "a second free is refused, even once another label has the address" {
+  var heap = LeakHeap.new(4096, labels: 2)
+  block = heap.allocate(0, 16)
+  heap.free(block)
+  expect heap.free(block) fails NotLive { .. }
+  expect heap.allocate(1, 16).address() == block.address()
+  expect heap.free(block) fails NotLive { .. }
+  expect heap.bytes(block) is none and heap.usage(0).blocks == 0 and heap.usage(1).blocks == 1
+}
+
+test "bytes that imitate a header don't bring a freed block back" {
+  var heap = LeakHeap.new(4096, labels: 1)
+  first = heap.allocate(0, 8)
+  second = heap.allocate(0, 8)
+  imitation = try heap.header_of(second)
+  heap.free(first)
+  heap.free(second)
+  large = heap.allocate(0, 64)
+  if edit heap.bytes(large) is some(bytes) { imitation.store(edit bytes, 8) }
+  expect heap.free(second) fails NotLive { .. }
+  expect heap.usage(0).blocks == 1 and heap.usage(0).bytes == 64
+}
+
+test "a block that doesn't fit changes nothing" {
+  var heap = LeakHeap.new(4096, labels: 1)
+  before = copy heap.region
+  expect heap.allocate(0, each(heap.capacity() - 7, 1 << 29, 1 << 56)) fails OutOfMemory { .. }
+  expect heap.region == before and heap.free_bytes() == heap.capacity()
+  expect heap.allocate(0, heap.capacity() - 8) succeeds
+}
+
+test "a region has to hold its labels' records" {
+  expect LeakHeap.new(each(0, 100, 256 * ledger.row_size + 8), 256) fails RegionTooSmall { .. }
+  var heap = LeakHeap.new(1 << 16, labels: 256)
+  _ = heap.allocate(255, 3)
+  expect heap.usage(255).bytes == 3
+}
