@@ -6,6 +6,7 @@ pub module
 import ./core/arena { Arena }
 import ./core/header { BlockSize, Header, header_size }
 import ./core/ledger
+import ./core/lifetimes
 
 // Says what kind of block it is. A heap's labels are numbered from 0.
 pub type Label = u8
@@ -13,6 +14,9 @@ pub type Label = u8
 // These limits come from the bits in a block's header.
 pub type LabelCount = Int where 1 <= it <= 256
 pub type RegionSize = Int where 0 <= it < header.size_limit
+
+// A number of sessions that a label's blocks may be allowed to live.
+pub type Lifetime = Int where 0 <= it < header.max_age / 2
 
 pub type Usage = ledger.Usage
 
@@ -61,6 +65,9 @@ pub unique type LeakHeap {
   region: List<u8>,
   arena: Arena,
   pub readonly labels: LabelCount,
+
+  // The number of the current session, which is also how many have ended.
+  pub readonly session: Size = 0,
 }
 
 // Makes a heap in a region of this many bytes, which is the only memory that it ever asks for.
@@ -68,15 +75,15 @@ pub fn LeakHeap.new(size: RegionSize, labels: LabelCount) -> LeakHeap fails Regi
   ledger_size = labels * ledger.row_size
   if size < ledger_size { fail RegionTooSmall { size, labels } }
   var region = List.filled(size, u8(0))
-  arena = Arena.new(edit region[ledger_size..]) else fail RegionTooSmall { size, labels }
-  LeakHeap { region, arena, labels }
+  empty = Arena.new(edit region[ledger_size..]) else fail RegionTooSmall { size, labels }
+  LeakHeap { region, arena: empty, labels }
 }
 
 // Returns a block of this many bytes. They aren't cleared.
 pub fn LeakHeap.allocate(edit self, label: Label, size: Size) -> Block fails OutOfMemory {
   require label < @labels
 
-  block = Header.new(:watched, BlockSize.of(size) else fail @out_of_memory(size), label, 0)
+  block = Header.new(:watched, BlockSize.of(size) else fail @out_of_memory(size), label, @session)
   at = @arena.allocate(edit @region[@arena_at()..], block) else fail @out_of_memory(size)
   ledger.count_live(edit ledger.row(edit @region, label), 1, size)
   Block { header_at: u32(at), stamp: block.stamp() }
@@ -84,7 +91,9 @@ pub fn LeakHeap.allocate(edit self, label: Label, size: Size) -> Block fails Out
 
 pub fn LeakHeap.free(edit self, block: Block) fails NotLive {
   found = @header_of(block) else fail NotLive { block }
-  ledger.count_live(edit ledger.row(edit @region, found.label()), -1, -found.size())
+  edit row = ledger.row(edit @region, found.label())
+  ledger.count_live(edit row, -1, -found.size())
+  lifetimes.record(edit ledger.histogram(edit row), found.age(@session))
   @arena.free(edit @region[@arena_at()..], block.header_at)
 }
 
@@ -99,6 +108,45 @@ pub fn LeakHeap.usage(self, label: Label) -> Usage {
   require label < @labels
 
   ledger.usage(ledger.row(@region, label))
+}
+
+// Ends one unit of the device's work, such as a charge, and begins the next. Lifetimes are counted
+// in these.
+pub fn LeakHeap.end_session(edit self) {
+  @session += 1
+
+  // One page at a time, this covers the largest region every 2^20 sessions. That's long before an
+  // old stamp comes round, even in a program that never inspects its heap.
+  arena.mark_ancient(edit @region[@arena_at()..], @session % @arena.pages, @session)
+}
+
+// How many sessions have ended since the block was allocated, up to 2^23, or none if it isn't live.
+pub fn LeakHeap.age(self, block: Block) -> Size? { (try @header_of(block)).age(@session) }
+
+// How many sessions the label's blocks usually live. A block that's older is overdue.
+pub fn LeakHeap.usual_lifetime(self, label: Label) -> Size {
+  require label < @labels
+
+  ledger.usual_lifetime(ledger.row(@region, label))
+}
+
+// Sets the least that the label's usual lifetime can be. Use it for a log or a cache that takes
+// many sessions to fill, since until it frees something it looks just like a leak.
+pub fn LeakHeap.allow_lifetime(edit self, label: Label, sessions: Lifetime) {
+  require label < @labels
+
+  ledger.allow_lifetime(edit ledger.row(edit @region, label), sessions)
+}
+
+// The label's histogram: how many of its freed blocks lived for 0 sessions, 1, 2-3, 4-7 and so on.
+// When one count would pass 65,535, they're all halved.
+pub fn LeakHeap.lifetimes(self, label: Label) -> [u16; 24] {
+  require label < @labels
+
+  histogram = ledger.histogram(ledger.row(@region, label))
+  var counts = [u16(0); lifetimes.buckets]
+  for bucket, edit count in counts { count = lifetimes.count(histogram, bucket) }
+  counts
 }
 
 // The bytes of the region that are left for blocks. Each block takes its size, rounded up to a

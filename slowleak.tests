@@ -63,3 +63,35 @@ test "a region has to hold its labels' records" {
   _ = heap.allocate(255, 3)
   expect heap.usage(255).bytes == 3
 }
+
+fn LeakHeap.end_sessions(edit self, count: Int) {
+  for _ in 0..count { @end_session() }
+}
+
+test "each label learns its own usual lifetime" {
+  var heap = LeakHeap.new(4096, labels: 2)
+  brief = heap.allocate(0, 8)
+  lasting = heap.allocate(1, 8)
+  heap.free(brief)
+  heap.end_sessions(5)
+  expect heap.age(lasting) == 5 and heap.age(brief) is none
+  heap.free(lasting)
+  expect heap.usual_lifetime(0) == 0 and heap.usual_lifetime(1) == 7
+  expect heap.lifetimes(0)[..4] == [1, 0, 0, 0] and heap.lifetimes(1)[..4] == [0, 0, 0, 1]
+
+  heap.allow_lifetime(0, 3)
+  heap.allow_lifetime(1, 3)
+  expect heap.usual_lifetime(0) == 3 and heap.usual_lifetime(1) == 7
+}
+
+test "ages stay right when the session numbers in stamps come round" {
+  var heap = LeakHeap.new(4096, labels: 1)
+  oldest = heap.allocate(0, 8)
+  heap.session = header.max_age
+  heap.end_sessions(heap.arena.pages)
+  heap.session = header.stamp_period - 2
+  recent = heap.allocate(0, 8)
+  heap.end_sessions(5)
+  expect heap.age(oldest) == header.max_age and heap.age(recent) == 5
+  expect heap.free(oldest) succeeds
+}

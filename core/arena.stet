@@ -105,13 +105,29 @@ pub fn Arena.has_block(self, memory: [u8], at: u32) -> Bool {
   at % alignment == 0 and at < @pages * page_size and memory[at / 64] & start_bit(at) != 0
 }
 
-// Visits each live block whose header is in this page, of which there are at most 64.
-pub inline fn each_block_in(memory: [u8], page: Offset, visit: fn(Offset, Header)) {
-  var starts = memory.load_le64(page * 8)
-  for _ in 0..starts.count_ones() {
-    at = page * page_size + starts.trailing_zeros() * alignment
-    visit(at, Header.load(memory, at))
-    starts &= starts - 1
+// The offsets of the live blocks whose headers are in one page. There are at most 64.
+pub type PageBlocks { page: Offset, starts: u64 }
+
+pub fn blocks_in(memory: [u8], page: Offset) -> PageBlocks {
+  PageBlocks { page, starts: memory.load_le64(page * 8) }
+}
+
+pub PageBlocks is Iterator {
+  fn next(edit self) -> Offset? {
+    if @starts == 0 { return none }
+    at = @page * page_size + @starts.trailing_zeros() * alignment
+    @starts &= @starts - 1
+    at
+  }
+}
+
+// Marks the blocks of this page that have reached max_age.
+pub fn mark_ancient(edit memory: [u8], page: Offset, session: Size) {
+  for at in blocks_in(memory, page) {
+    block = Header.load(memory, at)
+    if block.status() is :watched and block.age(session) == header.max_age {
+      block.with_status(:ancient).store(edit memory, at)
+    }
   }
 }
 

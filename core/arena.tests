@@ -49,7 +49,7 @@ test "blocks never overlap, keep their bytes, and are refused only if no gap fit
 
   var visited = List<(Int, Int)>()
   for page in 0..arena.pages {
-    each_block_in(memory, page, (at, block) => visited.push((at, block.size())))
+    for at in blocks_in(memory, page) { visited.push((at, Header.load(memory, at).size())) }
   }
 
   expect visited == live.map(block => (block.at, block.size))

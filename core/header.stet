@@ -19,14 +19,19 @@ pub const size_limit = 1 << 29
 // The session numbers in stamps repeat after this many sessions.
 pub const stamp_period = 1 << 24
 
+// An age stops counting here. A block that reaches it has to be marked as ancient before its stamp
+// comes round again, and makes it look new.
+pub const max_age = stamp_period / 2
+
 pub const status_mask = 3
 pub const follows_gap_bit = 4
 pub const size_shift = 3
 
 pub type BlockSize = Int where 0 <= it < size_limit
+pub type Age = Int where 0 <= it <= max_age
 
 // A gap is free memory. Only the lower half of its header is used, and its size includes that.
-pub type Status = gap | watched
+pub type Status = gap | watched | ancient
 
 pub data Header { bits: u64 }
 
@@ -43,7 +48,18 @@ pub fn Header.load(memory: [u8], at: Int) -> Header { Header { bits: memory.load
 pub fn Header.store(self, edit memory: [u8], at: Int) { memory.store_le64(at, @bits) }
 
 pub fn Header.status(self) -> Status {
-  if @bits & status_mask == 0 { :gap } else { :watched }
+  match @bits & status_mask {
+    0 => :gap
+    1 => :watched
+    else => :ancient
+  }
+}
+
+pub fn Header.with_status(self, status: Status) -> Header {
+  claim result.status() == status and result.follows_gap() == @follows_gap()
+  claim result.size() == @size() and result.stamp() == @stamp()
+
+  Header { bits: (@bits & ~u64(status_mask)) | u64(Int(status)) }
 }
 
 pub fn Header.follows_gap(self) -> Bool { @bits & follows_gap_bit != 0 }
@@ -55,6 +71,15 @@ pub fn Header.stamp(self) -> u32 { u32(@bits >> 32) }
 pub fn Header.label(self) -> u8 { u8.wrap(@bits >> 32) }
 
 pub fn Header.birth(self) -> Int { Int(@bits >> 40) }
+
+// How many sessions have ended since the block was born.
+pub fn Header.age(self, session: Size) -> Age {
+  if @status() is :ancient {
+    max_age
+  } else {
+    min((session - @birth()) & (stamp_period - 1), max_age)
+  }
+}
 
 // The bytes that a live block takes up, with its header and padding.
 pub fn Header.span(self) -> Size {

@@ -1,11 +1,16 @@
 // What the heap knows about each label. The ledger is the first part of the region, and has a row
 // of bytes for each label. A row of zeros is that of a label that has never been used.
 
+import ./header { Age }
+import ./lifetimes
+
 // The offsets of a row's fields. The counts are u32s, which a region is too small to overflow.
 const live_blocks_at = 0
 const live_bytes_at = 4
+const allowed_lifetime_at = 8
+const histogram_at = 12
 
-pub const row_size = 8
+pub const row_size = histogram_at + lifetimes.histogram_size
 
 // The live blocks of one label. Bytes are those that were asked for, without headers or padding.
 pub data Usage { blocks: Int, bytes: Int }
@@ -22,6 +27,19 @@ pub fn usage(row: [u8]) -> Usage {
 pub inline fn count_live(edit row: [u8], blocks: Int, bytes: Int) {
   add(edit row, live_blocks_at, blocks)
   add(edit row, live_bytes_at, bytes)
+}
+
+pub fn histogram(row: [u8]) -> edit [u8] {
+  row[histogram_at..histogram_at + lifetimes.histogram_size]
+}
+
+pub fn allow_lifetime(edit row: [u8], sessions: Age) {
+  row.store_le32(allowed_lifetime_at, u32(sessions))
+}
+
+// A block that's older than this is overdue.
+pub fn usual_lifetime(row: [u8]) -> Age {
+  max(lifetimes.usual(histogram(row)), Int(row.load_le32(allowed_lifetime_at)))
 }
 
 inline fn add(edit row: [u8], at: Int, amount: Int) {
