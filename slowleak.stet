@@ -93,8 +93,22 @@ pub fn LeakHeap.free(edit self, block: Block) fails NotLive {
   found = @header_of(block) else fail NotLive { block }
   edit row = ledger.row(edit @region, found.label())
   ledger.count_live(edit row, -1, -found.size())
-  lifetimes.record(edit ledger.histogram(edit row), found.age(@session))
+  if found.status() is :permanent {
+    ledger.count_permanent(edit row, -1, -found.size())
+  } else {
+    lifetimes.record(edit ledger.histogram(edit row), found.age(@session))
+  }
+
   @arena.free(edit @region[@arena_at()..], block.header_at)
+}
+
+// Declares that a block is meant to stay. It's still in its label's usage, but is never overdue. It
+// may still be freed, which teaches the heap nothing about lifetimes.
+pub fn LeakHeap.make_permanent(edit self, block: Block) fails NotLive {
+  found = @header_of(block) else fail NotLive { block }
+  if found.status() is :permanent { return }
+  ledger.count_permanent(edit ledger.row(edit @region, found.label()), 1, found.size())
+  found.with_status(:permanent).store(edit @region[@arena_at()..], block.header_at)
 }
 
 // The block's bytes, to read or to change in place, or none if it isn't live.
@@ -120,8 +134,12 @@ pub fn LeakHeap.end_session(edit self) {
   arena.mark_ancient(edit @region[@arena_at()..], @session % @arena.pages, @session)
 }
 
-// How many sessions have ended since the block was allocated, up to 2^23, or none if it isn't live.
-pub fn LeakHeap.age(self, block: Block) -> Size? { (try @header_of(block)).age(@session) }
+// How many sessions have ended since the block was allocated, up to 2^23. Returns none if the
+// block is permanent, or isn't live.
+pub fn LeakHeap.age(self, block: Block) -> Size? {
+  found = try @header_of(block)
+  if found.status() is :permanent { none } else { found.age(@session) }
+}
 
 // How many sessions the label's blocks usually live. A block that's older is overdue.
 pub fn LeakHeap.usual_lifetime(self, label: Label) -> Size {

@@ -95,3 +95,21 @@ test "ages stay right when the session numbers in stamps come round" {
   expect heap.age(oldest) == header.max_age and heap.age(recent) == 5
   expect heap.free(oldest) succeeds
 }
+
+test "a permanent block is counted once, and its lifetime isn't learned" {
+  var heap = LeakHeap.new(4096, labels: 1)
+  before = heap.allocate(0, 8)
+  block = heap.allocate(0, 30)
+  heap.free(before)
+  heap.make_permanent(block)
+  heap.make_permanent(block)
+  expect heap.usage(0) == Usage { blocks: 1, bytes: 30, permanent_blocks: 1, permanent_bytes: 30 }
+
+  heap.end_sessions(100)
+  expect heap.age(block) is none
+  heap.free(block)
+  expect heap.usage(0) == Usage { blocks: 0, bytes: 0, permanent_blocks: 0, permanent_bytes: 0 }
+  expect heap.usual_lifetime(0) == 0
+  expect heap.make_permanent(block) fails NotLive { .. }
+  expect heap.allocate(0, heap.capacity() - 8) succeeds
+}

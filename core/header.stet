@@ -31,7 +31,8 @@ pub type BlockSize = Int where 0 <= it < size_limit
 pub type Age = Int where 0 <= it <= max_age
 
 // A gap is free memory. Only the lower half of its header is used, and its size includes that.
-pub type Status = gap | watched | ancient
+// An ancient block is a watched one that has reached max_age.
+pub type Status = gap | watched | ancient | permanent
 
 pub data Header { bits: u64 }
 
@@ -51,7 +52,8 @@ pub fn Header.status(self) -> Status {
   match @bits & status_mask {
     0 => :gap
     1 => :watched
-    else => :ancient
+    2 => :ancient
+    else => :permanent
   }
 }
 
@@ -72,7 +74,7 @@ pub fn Header.label(self) -> u8 { u8.wrap(@bits >> 32) }
 
 pub fn Header.birth(self) -> Int { Int(@bits >> 40) }
 
-// How many sessions have ended since the block was born.
+// How many sessions have ended since the block was born. A permanent block's age isn't kept.
 pub fn Header.age(self, session: Size) -> Age {
   if @status() is :ancient {
     max_age

@@ -7,26 +7,39 @@ import ./lifetimes
 // The offsets of a row's fields. The counts are u32s, which a region is too small to overflow.
 const live_blocks_at = 0
 const live_bytes_at = 4
-const allowed_lifetime_at = 8
-const histogram_at = 12
+const permanent_blocks_at = 8
+const permanent_bytes_at = 12
+const allowed_lifetime_at = 16
+const histogram_at = 20
 
 pub const row_size = histogram_at + lifetimes.histogram_size
 
-// The live blocks of one label. Bytes are those that were asked for, without headers or padding.
-pub data Usage { blocks: Int, bytes: Int }
+// The live blocks of one label, and how many of those are permanent. Bytes are those that were
+// asked for, without headers or padding.
+pub data Usage { blocks: Int, bytes: Int, permanent_blocks: Int, permanent_bytes: Int }
 
 pub fn row(ledger: [u8], label: u8) -> edit [u8] {
   ledger[Int(label) * row_size..(Int(label) + 1) * row_size]
 }
 
 pub fn usage(row: [u8]) -> Usage {
-  Usage { blocks: row.load_le32(live_blocks_at), bytes: row.load_le32(live_bytes_at) }
+  Usage {
+    blocks: row.load_le32(live_blocks_at),
+    bytes: row.load_le32(live_bytes_at),
+    permanent_blocks: row.load_le32(permanent_blocks_at),
+    permanent_bytes: row.load_le32(permanent_bytes_at),
+  }
 }
 
 // Adds to the live counts, or takes from them if the amounts are negative.
 pub inline fn count_live(edit row: [u8], blocks: Int, bytes: Int) {
   add(edit row, live_blocks_at, blocks)
   add(edit row, live_bytes_at, bytes)
+}
+
+pub fn count_permanent(edit row: [u8], blocks: Int, bytes: Int) {
+  add(edit row, permanent_blocks_at, blocks)
+  add(edit row, permanent_bytes_at, bytes)
 }
 
 pub fn histogram(row: [u8]) -> edit [u8] {
