@@ -4,7 +4,9 @@
 pub module
 
 import ./core/arena { Arena }
+import ./core/census
 import ./core/header { BlockSize, Header, header_size }
+import ./core/inspection { Inspection }
 import ./core/ledger
 import ./core/lifetimes
 
@@ -19,6 +21,7 @@ pub type RegionSize = Int where 0 <= it < header.size_limit
 pub type Lifetime = Int where 0 <= it < header.max_age / 2
 
 pub type Usage = ledger.Usage
+pub type Census = census.Census
 
 // Refers to a block of the heap that it came from. Once the block is freed, its handle is refused,
 // unless a block of the same label and session has taken the same address.
@@ -64,6 +67,7 @@ pub unique type LeakHeap {
   // The ledger, and then the arena's memory. Each of those modules is given only its own part.
   region: List<u8>,
   arena: Arena,
+  inspection: Inspection,
   pub readonly labels: LabelCount,
 
   // The number of the current session, which is also how many have ended.
@@ -76,7 +80,7 @@ pub fn LeakHeap.new(size: RegionSize, labels: LabelCount) -> LeakHeap fails Regi
   if size < ledger_size { fail RegionTooSmall { size, labels } }
   var region = List.filled(size, u8(0))
   empty = Arena.new(edit region[ledger_size..]) else fail RegionTooSmall { size, labels }
-  LeakHeap { region, arena: empty, labels }
+  LeakHeap { region, arena: empty, inspection: Inspection.new(empty.pages, labels), labels }
 }
 
 // Returns a block of this many bytes. They aren't cleared.
@@ -85,13 +89,19 @@ pub fn LeakHeap.allocate(edit self, label: Label, size: Size) -> Block fails Out
 
   block = Header.new(:watched, BlockSize.of(size) else fail @out_of_memory(size), label, @session)
   at = @arena.allocate(edit @region[@arena_at()..], block) else fail @out_of_memory(size)
-  ledger.count_live(edit ledger.row(edit @region, label), 1, size)
+  edit row = ledger.row(edit @region, label)
+  if @inspection.is_under_way() { @inspection.before_change(edit row) }
+  ledger.count_live(edit row, 1, size)
   Block { header_at: u32(at), stamp: block.stamp() }
 }
 
 pub fn LeakHeap.free(edit self, block: Block) fails NotLive {
   found = @header_of(block) else fail NotLive { block }
   edit row = ledger.row(edit @region, found.label())
+  if @inspection.is_under_way() {
+    @inspection.before_leaving(edit row, block.header_at, found, @session)
+  }
+
   ledger.count_live(edit row, -1, -found.size())
   if found.status() is :permanent {
     ledger.count_permanent(edit row, -1, -found.size())
@@ -107,7 +117,12 @@ pub fn LeakHeap.free(edit self, block: Block) fails NotLive {
 pub fn LeakHeap.make_permanent(edit self, block: Block) fails NotLive {
   found = @header_of(block) else fail NotLive { block }
   if found.status() is :permanent { return }
-  ledger.count_permanent(edit ledger.row(edit @region, found.label()), 1, found.size())
+  edit row = ledger.row(edit @region, found.label())
+  if @inspection.is_under_way() {
+    @inspection.before_leaving(edit row, block.header_at, found, @session)
+  }
+
+  ledger.count_permanent(edit row, 1, found.size())
   found.with_status(:permanent).store(edit @region[@arena_at()..], block.header_at)
 }
 
@@ -132,6 +147,34 @@ pub fn LeakHeap.end_session(edit self) {
   // One page at a time, this covers the largest region every 2^20 sessions. That's long before an
   // old stamp comes round, even in a program that never inspects its heap.
   arena.mark_ancient(edit @region[@arena_at()..], @session % @arena.pages, @session)
+
+  // In the same way, no inspection lasts so long that ages at its quiet moment can't be worked out.
+  _ = @inspect(1)
+}
+
+// Says that the device is idle, so that what's still live is what it keeps, and begins an
+// inspection of this moment. Returns false, and does nothing, if the last inspection is still under
+// way or no session has ended since it began.
+pub fn LeakHeap.quiet_moment(edit self) -> Bool { @inspection.start(@session) }
+
+// Takes up to this many steps of the inspection, and returns whether it's finished. A step reads
+// the headers in 512 bytes of the region, or sums up one label. The heap may be used between calls.
+pub fn LeakHeap.inspect(edit self, steps: Size) -> Bool {
+  at = @arena_at()
+  for _ in 0..min(steps, @steps_left()) {
+    @inspection.step(edit @region[..at], @region[at..], @session)
+  }
+
+  @steps_left() == 0
+}
+
+pub fn LeakHeap.steps_left(self) -> Size { @inspection.steps_left }
+
+// The label's counts at the last quiet moment that was inspected.
+pub fn LeakHeap.census(self, label: Label) -> Census {
+  require label < @labels
+
+  ledger.latest(ledger.row(@region, label))
 }
 
 // How many sessions have ended since the block was allocated, up to 2^23. Returns none if the
@@ -153,7 +196,9 @@ pub fn LeakHeap.usual_lifetime(self, label: Label) -> Size {
 pub fn LeakHeap.allow_lifetime(edit self, label: Label, sessions: Lifetime) {
   require label < @labels
 
-  ledger.allow_lifetime(edit ledger.row(edit @region, label), sessions)
+  edit row = ledger.row(edit @region, label)
+  if @inspection.is_under_way() { @inspection.before_change(edit row) }
+  ledger.allow_lifetime(edit row, sessions)
 }
 
 // The label's histogram: how many of its freed blocks lived for 0 sessions, 1, 2-3, 4-7 and so on.

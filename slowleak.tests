@@ -113,3 +113,29 @@ test "a permanent block is counted once, and its lifetime isn't learned" {
   expect heap.make_permanent(block) fails NotLive { .. }
   expect heap.allocate(0, heap.capacity() - 8) succeeds
 }
+
+test "an inspection takes a step for each 512 bytes and each label, and changes no block" {
+  var heap = LeakHeap.new(8192, labels: 2)
+  for _ in 0..100 { _ = heap.allocate(1, 20) }
+  heap.end_session()
+  before = copy heap.region[heap.arena_at()..]
+  expect heap.quiet_moment() and heap.steps_left() == 16 + 2
+  expect not heap.inspect(17) and heap.census(1).session == 0
+  expect heap.inspect(1) and heap.inspect(1)
+  expect heap.census(1) == Census { session: 1, blocks: 100, overdue: 100, overdue_footprint: 3200 }
+  expect heap.region[heap.arena_at()..] == before
+}
+
+test "a quiet moment counts only after a session, and once the last inspection is over" {
+  var heap = LeakHeap.new(8192, labels: 1)
+  expect not heap.quiet_moment()
+  heap.end_session()
+  expect heap.quiet_moment()
+  heap.end_session()
+  expect not heap.quiet_moment()
+
+  // The ends of sessions finish an inspection that's neglected.
+  heap.end_sessions(heap.steps_left())
+  expect heap.census(0).session == 1 and heap.quiet_moment()
+  expect heap.inspect(100) and not heap.quiet_moment()
+}

@@ -83,6 +83,12 @@ pub fn Header.age(self, session: Size) -> Age {
   }
 }
 
+pub fn Header.is_overdue(self, session: Size, usual_lifetime: Int) -> Bool {
+  claim if @status() is :permanent { not result }
+
+  @status() is not :permanent and @age(session) > usual_lifetime
+}
+
 // The bytes that a live block takes up, with its header and padding.
 pub fn Header.span(self) -> Size {
   claim result % alignment == 0

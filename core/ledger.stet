@@ -1,6 +1,7 @@
 // What the heap knows about each label. The ledger is the first part of the region, and has a row
 // of bytes for each label. A row of zeros is that of a label that has never been used.
 
+import ./census { Census, census_size }
 import ./header { Age }
 import ./lifetimes
 
@@ -11,8 +12,10 @@ const permanent_blocks_at = 8
 const permanent_bytes_at = 12
 const allowed_lifetime_at = 16
 const histogram_at = 20
+const tally_at = histogram_at + lifetimes.histogram_size
+const latest_at = tally_at + census_size
 
-pub const row_size = histogram_at + lifetimes.histogram_size
+pub const row_size = latest_at + census_size
 
 // The live blocks of one label, and how many of those are permanent. Bytes are those that were
 // asked for, without headers or padding.
@@ -29,6 +32,11 @@ pub fn usage(row: [u8]) -> Usage {
     permanent_blocks: row.load_le32(permanent_blocks_at),
     permanent_bytes: row.load_le32(permanent_bytes_at),
   }
+}
+
+// The live blocks that aren't permanent.
+pub fn watched_blocks(row: [u8]) -> Int {
+  Int(row.load_le32(live_blocks_at)) - row.load_le32(permanent_blocks_at)
 }
 
 // Adds to the live counts, or takes from them if the amounts are negative.
@@ -54,6 +62,16 @@ pub fn allow_lifetime(edit row: [u8], sessions: Age) {
 pub fn usual_lifetime(row: [u8]) -> Age {
   max(lifetimes.usual(histogram(row)), Int(row.load_le32(allowed_lifetime_at)))
 }
+
+// The census that's being taken.
+pub inline fn tally(row: [u8]) -> Census { census.load(row, tally_at) }
+
+pub inline fn set_tally(edit row: [u8], counts: Census) { census.store(edit row, tally_at, counts) }
+
+// The last census that was finished.
+pub fn latest(row: [u8]) -> Census { census.load(row, latest_at) }
+
+pub fn publish(edit row: [u8], counts: Census) { census.store(edit row, latest_at, counts) }
 
 inline fn add(edit row: [u8], at: Int, amount: Int) {
   row.store_le32(at, u32(Int(row.load_le32(at)) + amount))

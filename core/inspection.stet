@@ -1,0 +1,84 @@
+// Takes a census of every label, in small steps: one for each page of the arena, and then one for
+// each label. The arena's memory is only ever passed in to be read.
+//
+// The program may go on using the heap between steps, and the census is still exactly that of the
+// quiet moment. For that, the heap calls before_change and before_leaving while one is under way.
+
+import ./arena { Offset }
+import ./census { Census }
+import ./header { Header }
+import ./ledger
+import ./lifetimes
+
+pub type Inspection {
+  pages: Offset,
+  labels: Offset,
+
+  // The session of the latest quiet moment.
+  quiet_session: Size = 0,
+  pub readonly steps_left: Size = 0,
+}
+
+pub fn Inspection.new(pages: Offset, labels: Offset) -> Inspection { Inspection { pages, labels } }
+
+pub fn Inspection.is_under_way(self) -> Bool { @steps_left > 0 }
+
+// Begins a census, unless one is under way or this session has had one.
+pub fn Inspection.start(edit self, session: Size) -> Bool {
+  if @is_under_way() or session == @quiet_session { return false }
+  @quiet_session = session
+  @steps_left = @pages + @labels
+  true
+}
+
+pub fn Inspection.step(edit self, edit rows: [u8], memory: [u8], session: Size) {
+  require @is_under_way()
+
+  position = @position()
+  if position < @pages {
+    for at in arena.blocks_in(memory, position) {
+      block = Header.load(memory, at)
+      @count_if_overdue(edit ledger.row(edit rows, block.label()), block, session)
+    }
+  } else {
+    edit row = ledger.row(edit rows, u8(position - @pages))
+    ledger.publish(edit row, @tally(row))
+  }
+
+  @steps_left -= 1
+}
+
+// Notes a label's counts before they move on from those of the quiet moment.
+pub fn Inspection.before_change(self, edit row: [u8]) { ledger.set_tally(edit row, @tally(row)) }
+
+// Counts a block that's about to be freed or made permanent, if the steps haven't reached it yet.
+pub fn Inspection.before_leaving(self, edit row: [u8], at: Offset, block: Header, session: Size) {
+  @before_change(edit row)
+  if at / arena.page_size >= @position() { @count_if_overdue(edit row, block, session) }
+}
+
+// How many steps have been taken.
+fn Inspection.position(self) -> Int { @pages + @labels - @steps_left }
+
+// The label's census so far. One from an earlier session means that nothing has touched the label
+// since the quiet moment, so its row still has the counts of that moment.
+inline fn Inspection.tally(self, row: [u8]) -> Census {
+  so_far = ledger.tally(row)
+  if so_far.session == @quiet_session { return so_far }
+  Census {
+    session: @quiet_session,
+    blocks: u32(ledger.watched_blocks(row)),
+    usual_lifetime: u32(ledger.usual_lifetime(row)),
+    lifetimes_seen: u32(lifetimes.total(ledger.histogram(row))),
+  }
+}
+
+inline fn Inspection.count_if_overdue(self, edit row: [u8], block: Header, session: Size) {
+  var counts = @tally(row)
+  if block.is_overdue(session, counts.usual_lifetime + session - @quiet_session) {
+    counts.overdue += 1
+    counts.overdue_footprint += u32(block.span())
+  }
+
+  ledger.set_tally(edit row, counts)
+}

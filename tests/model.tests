@@ -1,0 +1,123 @@
+// Runs random calls on a heap and on a plain list of blocks, and compares all that can be seen.
+// The model takes each census all at once, at the quiet moment.
+
+import random
+import slowleak { Block, Census, LeakHeap, NotLive, Usage }
+
+const labels = 3
+
+data Live { block: Block, label: u8, size: Int, born: Int, fill: u8, is_permanent: Bool = false }
+
+data Model {
+  session: Int = 0,
+  live: List<Live> = [],
+
+  // The label and lifetime of each freed block that wasn't permanent.
+  freed: List<(u8, Int)> = [],
+  allowed: List<Int> = [0, 0, 0],
+}
+
+fn Model.usage(self, label: u8) -> Usage {
+  own = @live.filter(each => each.label == label)
+  permanent = own.filter(each => each.is_permanent)
+  Usage {
+    blocks: own.size,
+    bytes: own.sum(each => each.size),
+    permanent_blocks: permanent.size,
+    permanent_bytes: permanent.sum(each => each.size),
+  }
+}
+
+fn Model.lifetimes(self, label: u8) -> List<Int> {
+  @freed.filter(((each, _)) => each == label).map(((_, lifetime)) => lifetime)
+}
+
+// The first of 0, 1, 3, 7 and so on that 99% of the lifetimes are within.
+fn Model.usual_lifetime(self, label: u8) -> Int {
+  seen = @lifetimes(label)
+  var limit = 0
+  while seen.count(lifetime => lifetime > limit) * 100 > seen.size { limit = limit * 2 + 1 }
+  max(limit, @allowed[label])
+}
+
+fn Model.overdue(self, label: u8) -> List<Live> {
+  limit = @usual_lifetime(label)
+  @live.filter(
+    each => each.label == label and not each.is_permanent and @session - each.born > limit
+  )
+}
+
+fn Model.census(self, label: u8) -> Census {
+  overdue = @overdue(label)
+  Census {
+    session: @session,
+    blocks: u32(@live.count(each => each.label == label and not each.is_permanent)),
+    overdue: u32(overdue.size),
+    overdue_footprint: u32(overdue.sum(each => 8 + each.size.round_up(8))),
+    usual_lifetime: u32(@usual_lifetime(label)),
+    lifetimes_seen: u32(@lifetimes(label).size),
+  }
+}
+
+test "a heap agrees with a plain list, whatever happens between an inspection's steps" (seed: u64) {
+  var rng = random.new(seed), model = Model {}
+  var heap = LeakHeap.new(2000 + rng.below(6000), labels)
+  var stale = List<Block>(), awaited = List<Census>()
+
+  for _ in 0..400 {
+    label = u8(rng.below(labels))
+
+    // Mostly a recent block, so that the others become overdue.
+    reach = if rng.below(10) == 0 { model.live.size } else { min(model.live.size, 2) }
+    picked = if reach == 0 { none } else { some(model.live.size - 1 - rng.below(reach)) }
+
+    match rng.below(20) {
+      0..=6 => {
+        size = rng.below(200)
+        fill = u8(rng.below(256))
+        block = heap.allocate(label, size) catch _ { continue }
+        if edit heap.bytes(block) is some(bytes) { bytes.fill(fill) }
+        model.live.push(Live { block, label, size, born: model.session, fill })
+      }
+      7..=11 => {
+        gone = model.live.remove(picked else continue)
+        expect (try heap.bytes(gone.block)) == List.filled(gone.size, gone.fill)
+        heap.free(gone.block)
+        stale.push(gone.block)
+        if not gone.is_permanent { model.freed.push((gone.label, model.session - gone.born)) }
+      }
+      12 => {
+        edit kept = model.live[picked else continue]
+        heap.make_permanent(kept.block)
+        kept.is_permanent = true
+      }
+      13 => {
+        wild = Block.from_bits(u64(rng.below(9000)))
+        block = if rng.below(2) == 0 { wild } else { rng.choice(stale) else wild }
+        if model.live.any(each => each.block == block) { continue }
+        expect heap.free(block) fails NotLive { .. }
+        expect heap.make_permanent(block) fails NotLive { .. }
+      }
+      14 => {
+        model.allowed[label] = rng.below(6)
+        heap.allow_lifetime(label, model.allowed[label])
+      }
+      15..=16 => {
+        heap.end_session()
+        model.session += 1
+      }
+      17 => if heap.quiet_moment() { awaited = List.filled_by(labels, n => model.census(u8(n))) }
+      else => _ = heap.inspect(rng.below(6))
+    }
+
+    expect heap.usage(label) == model.usage(label)
+    expect heap.usual_lifetime(label) == model.usual_lifetime(label)
+    if heap.steps_left() == 0 {
+      for n, counts in awaited { expect heap.census(u8(n)) == counts }
+    }
+  }
+
+  for each in model.live {
+    expect (try heap.bytes(each.block)) == List.filled(each.size, each.fill)
+  }
+}
