@@ -9,6 +9,7 @@ import ./core/header { BlockSize, Header, header_size }
 import ./core/inspection { Inspection }
 import ./core/ledger
 import ./core/lifetimes
+import ./core/trend
 
 // Says what kind of block it is. A heap's labels are numbered from 0.
 pub type Label = u8
@@ -22,6 +23,7 @@ pub type Lifetime = Int where 0 <= it < header.max_age / 2
 
 pub type Usage = ledger.Usage
 pub type Census = census.Census
+pub type Rises = trend.Rises
 
 // Refers to a block of the heap that it came from. Once the block is freed, its handle is refused,
 // unless a block of the same label and session has taken the same address.
@@ -63,6 +65,29 @@ NotLive is Shown {
   }
 }
 
+// A label that seems to be leaking, and the counts that say so.
+pub data Warning {
+  label: Label,
+
+  // The counts when it began to rise, and at the last quiet moment.
+  first: Census,
+  latest: Census,
+
+  // How many quiet moments since the first have set a new high, and how many since the last of
+  // those haven't.
+  rises: Int,
+  level_for: Int,
+}
+
+Warning is Shown {
+  fn text(self) -> Text {
+    "label {@label} rose at {@rises} quiet moments between sessions {@first.session} and "
+      + "{@latest.session}: live blocks {@first.blocks} -> {@latest.blocks}, "
+      + "overdue {@first.overdue} -> {@latest.overdue} ({@latest.overdue_footprint} bytes), "
+      + "usual lifetime {@latest.usual_lifetime} from {@latest.lifetimes_seen} frees"
+  }
+}
+
 pub unique type LeakHeap {
   // The ledger, and then the arena's memory. Each of those modules is given only its own part.
   region: List<u8>,
@@ -74,13 +99,16 @@ pub unique type LeakHeap {
   pub readonly session: Size = 0,
 }
 
-// Makes a heap in a region of this many bytes, which is the only memory that it ever asks for.
-pub fn LeakHeap.new(size: RegionSize, labels: LabelCount) -> LeakHeap fails RegionTooSmall {
+// Makes a heap in a region of this many bytes, which is the only memory that it ever asks for. A
+// label is a suspect once it has risen at `rises` quiet moments: fewer warn sooner, and wrongly
+// more often.
+pub fn LeakHeap.new(size: RegionSize, labels: LabelCount, rises: Rises = 8) -> LeakHeap
+    fails RegionTooSmall {
   ledger_size = labels * ledger.row_size
   if size < ledger_size { fail RegionTooSmall { size, labels } }
   var region = List.filled(size, u8(0))
   empty = Arena.new(edit region[ledger_size..]) else fail RegionTooSmall { size, labels }
-  LeakHeap { region, arena: empty, inspection: Inspection.new(empty.pages, labels), labels }
+  LeakHeap { region, arena: empty, inspection: Inspection.new(empty.pages, labels, rises), labels }
 }
 
 // Returns a block of this many bytes. They aren't cleared.
@@ -175,6 +203,33 @@ pub fn LeakHeap.census(self, label: Label) -> Census {
   require label < @labels
 
   ledger.latest(ledger.row(@region, label))
+}
+
+// Returns a warning if the label is a suspect.
+pub fn LeakHeap.warning(self, label: Label) -> Warning? {
+  require label < @labels
+
+  row = ledger.row(@region, label)
+  history = ledger.history(row)
+  latest = ledger.latest(row)
+  if not history.is_suspect(latest, @inspection.rises) { return none }
+
+  // What it gained may have been freed or made permanent since the quiet moment.
+  if ledger.watched_blocks(row) <= history.first.blocks { return none }
+  Warning {
+    label,
+    first: history.first,
+    latest,
+    rises: history.highs - 1,
+    level_for: history.level_for,
+  }
+}
+
+// Calls visit with each suspect's warning, in order of label.
+pub fn LeakHeap.each_warning<E>(self, visit: fn(Warning) fails E) fails E {
+  for label in 0..@labels {
+    if @warning(u8(label)) is some(found) { visit(found) }
+  }
 }
 
 // How many sessions have ended since the block was allocated, up to 2^23. Returns none if the

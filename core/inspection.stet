@@ -9,17 +9,21 @@ import ./census { Census }
 import ./header { Header }
 import ./ledger
 import ./lifetimes
+import ./trend { Rises }
 
 pub type Inspection {
   pages: Offset,
   labels: Offset,
+  pub readonly rises: Rises,
 
   // The session of the latest quiet moment.
   quiet_session: Size = 0,
   pub readonly steps_left: Size = 0,
 }
 
-pub fn Inspection.new(pages: Offset, labels: Offset) -> Inspection { Inspection { pages, labels } }
+pub fn Inspection.new(pages: Offset, labels: Offset, rises: Rises) -> Inspection {
+  Inspection { pages, labels, rises }
+}
 
 pub fn Inspection.is_under_way(self) -> Bool { @steps_left > 0 }
 
@@ -42,7 +46,7 @@ pub fn Inspection.step(edit self, edit rows: [u8], memory: [u8], session: Size) 
     }
   } else {
     edit row = ledger.row(edit rows, u8(position - @pages))
-    ledger.publish(edit row, @tally(row))
+    ledger.publish(edit row, @tally(row), @rises)
   }
 
   @steps_left -= 1

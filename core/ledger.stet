@@ -4,6 +4,7 @@
 import ./census { Census, census_size }
 import ./header { Age }
 import ./lifetimes
+import ./trend { Rises, Trend, trend_size }
 
 // The offsets of a row's fields. The counts are u32s, which a region is too small to overflow.
 const live_blocks_at = 0
@@ -14,8 +15,9 @@ const allowed_lifetime_at = 16
 const histogram_at = 20
 const tally_at = histogram_at + lifetimes.histogram_size
 const latest_at = tally_at + census_size
+const trend_at = latest_at + census_size
 
-pub const row_size = latest_at + census_size
+pub const row_size = trend_at + trend_size
 
 // The live blocks of one label, and how many of those are permanent. Bytes are those that were
 // asked for, without headers or padding.
@@ -71,7 +73,14 @@ pub inline fn set_tally(edit row: [u8], counts: Census) { census.store(edit row,
 // The last census that was finished.
 pub fn latest(row: [u8]) -> Census { census.load(row, latest_at) }
 
-pub fn publish(edit row: [u8], counts: Census) { census.store(edit row, latest_at, counts) }
+pub fn history(row: [u8]) -> Trend { trend.load(row[trend_at..]) }
+
+pub fn publish(edit row: [u8], counts: Census, rises: Rises) {
+  census.store(edit row, latest_at, counts)
+  var updated = history(row)
+  updated.observe(counts, rises)
+  updated.store(edit row[trend_at..])
+}
 
 inline fn add(edit row: [u8], at: Int, amount: Int) {
   row.store_le32(at, u32(Int(row.load_le32(at)) + amount))

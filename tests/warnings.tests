@@ -1,0 +1,125 @@
+import random
+import slowleak { Block, Census }
+import ./device { Device }
+
+test "only the leaking label is flagged, with the counts behind it" {
+  var device = Device.new(16_384, labels: 3)
+  for session in 0..45 {
+    expect device.suspects() == if session < 38 { [] } else { [1] }
+    device.hold(0, 100, sessions: 3)
+    device.hold(2, 50, sessions: 0)
+    device.hold(1, 20, sessions: 1)
+    if session >= 10 and session % 3 == 0 { device.leak(1, 20) }
+    device.finish_session()
+  }
+
+  // The block that leaks in session 12 is overdue from 14, and another is every third session.
+  warning = try device.heap.warning(1)
+  first = Census {
+    session: 14,
+    blocks: 2,
+    overdue: 1,
+    overdue_footprint: 32,
+    usual_lifetime: 1,
+    lifetimes_seen: 13,
+  }
+
+  expect warning.first == first and warning.latest == device.heap.census(1)
+  expect warning.rises == 10 and warning.level_for == 1
+  expect "{warning}"
+    == "label 1 rose at 10 quiet moments between sessions 14 and 45: "
+      + "live blocks 2 -> 12, overdue 1 -> 11 (352 bytes), usual lifetime 1 from 44 frees"
+}
+
+test "permanent blocks aren't suspects however many there are, and don't hide a leak" {
+  var device = Device.new(16_384, labels: 2)
+  for _ in 0..100 {
+    for label in [u8(0), 1] { device.heap.make_permanent(device.heap.allocate(label, 8)) }
+    device.leak(1, 8)
+    device.finish_session()
+    expect device.heap.warning(0) is none
+  }
+
+  expect device.heap.warning(1)?.latest.overdue == 100
+}
+
+test "declaring a suspect's blocks permanent clears it at once" {
+  var device = Device.new(4096), blocks = List<Block>()
+  for _ in 0..20 {
+    blocks.push(device.heap.allocate(0, 8))
+    device.finish_session()
+  }
+
+  expect device.suspects() == [0]
+  for block in blocks { device.heap.make_permanent(block) }
+  expect device.suspects().is_empty()
+}
+
+test "a pool of a fixed size isn't a suspect as its blocks stop being replaced" {
+  var device = Device.new(8192), pool = List<Block>()
+  for _ in 0..60 { pool.push(device.heap.allocate(0, 8)) }
+  for stuck in 0..60 {
+    for edit block in pool[stuck..] {
+      device.heap.free(block)
+      block = device.heap.allocate(0, 8)
+    }
+
+    device.finish_session()
+    expect device.suspects().is_empty()
+  }
+
+  expect device.heap.census(0).overdue == 59
+}
+
+test "a log that's filling is a suspect until it first wraps, unless its lifetime is allowed" {
+  var device = Device.new(16_384, labels: 2)
+  device.heap.allow_lifetime(1, 100)
+  for session in 0..400 {
+    for label in [u8(0), 1] { device.hold(label, 8, sessions: 100) }
+    device.finish_session()
+    expect device.suspects() == if 8 <= session < 100 { [0] } else { [] }
+  }
+}
+
+test "an idle device's quiet moments don't clear a warning" {
+  var device = Device.new(4096)
+  for _ in 0..20 {
+    device.leak(0, 8)
+    device.finish_session()
+  }
+
+  for _ in 0..100 {
+    expect not device.heap.quiet_moment() and device.heap.inspect(100)
+  }
+
+  expect device.suspects() == [0]
+}
+
+// A session's ordinary work for one label: up to seven blocks, of which most live for a few
+// sessions and one in 200 for up to a hundred.
+fn work_noisily(edit device: Device, edit rng: random.Rng) {
+  for _ in 0..rng.below(8) {
+    device.hold(0, 8, sessions: if rng.below(200) == 0 { rng.below(100) } else { rng.below(6) })
+  }
+}
+
+test "a population that only wobbles isn't a suspect" (seed: u64) {
+  var device = Device.new(4096), rng = random.new(seed)
+  for _ in 0..1500 {
+    work_noisily(edit device, edit rng)
+    device.finish_session()
+    expect device.suspects().is_empty()
+  }
+}
+
+test "a leak that starts late is found among its noisy peers" (seed: u64) {
+  var device = Device.new(8192), rng = random.new(seed)
+  while device.suspects().is_empty() {
+    work_noisily(edit device, edit rng)
+    if device.heap.session >= 500 and rng.below(5) == 0 { device.leak(0, 8) }
+    device.finish_session()
+    expect device.heap.session < 2000
+  }
+
+  expect device.heap.session > 500
+}
