@@ -53,6 +53,12 @@ test "a spike doesn't hide a later leak" {
   expect all_overdue(100, n => if n == 1 { 9000 } else { n }) == from_to(13, 100)
 }
 
+test "a label that has lately fallen by 10 has to gain more than 20" {
+  // It swings between 100 and 90, and from census 50 gains one each time.
+  swinging = all_overdue(100, n => if n < 50 { 100 - 10 * (n % 2) } else { n + 51 })
+  expect swinging == from_to(71, 100)
+}
+
 test "a trend is read back as it was stored" (trend: Trend) {
   var bytes = [u8(0xff); trend_size]
   trend.store(edit bytes)

@@ -112,6 +112,20 @@ test "a population that only wobbles isn't a suspect" (seed: u64) {
   }
 }
 
+// About 50 blocks are overdue at any time, and that count wanders over hundreds of sessions. It
+// really does rise for the first 1000.
+test "a level population of rare, long-lived blocks isn't a suspect once it has settled" {
+  var device = Device.new(8192), rng = random.new(u64(each(0..8)))
+  for session in 0..5000 {
+    for _ in 0..rng.below(40) {
+      device.hold(0, 8, sessions: if rng.below(200) == 0 { rng.below(1000) } else { 0 })
+    }
+
+    device.finish_session()
+    if session >= 2000 { expect device.suspects().is_empty() }
+  }
+}
+
 test "a leak that starts late is found among its noisy peers" (seed: u64) {
   var device = Device.new(8192), rng = random.new(seed)
   while device.suspects().is_empty() {
