@@ -6,6 +6,7 @@ pub module
 import ./core/arena { Arena }
 import ./core/census
 import ./core/header { BlockSize, Header, header_size }
+import ./core/headroom { Headroom }
 import ./core/inspection { Inspection }
 import ./core/ledger
 import ./core/lifetimes
@@ -69,14 +70,29 @@ NotLive is Shown {
 pub data Warning {
   label: Label,
 
-  // The counts when it began to rise, and at the last quiet moment.
+  // The counts when it began to rise, at the high that its recent speed is measured from, and at
+  // the last quiet moment.
   first: Census,
+  recent: Census,
   latest: Census,
 
   // How many quiet moments since the first have set a new high, and how many since the last of
   // those haven't.
   rises: Int,
   level_for: Int,
+}
+
+// How fast the label's overdue blocks are taking up the heap: lately, or since it began to rise if
+// that's faster. A lull shouldn't make the forecast hopeful.
+pub fn Warning.bytes_per_session(self) -> F64 {
+  max(speed(@first, @latest), speed(@recent, @latest))
+}
+
+fn speed(earlier: Census, later: Census) -> F64 {
+  require earlier.session < later.session
+
+  gained = Int(later.overdue_footprint) - earlier.overdue_footprint
+  F64(max(gained, 0)) / F64(later.session - earlier.session)
 }
 
 Warning is Shown {
@@ -88,11 +104,33 @@ Warning is Shown {
   }
 }
 
+// When memory will run out if the suspects go on as they have. It doesn't allow for free
+// memory that's in gaps too small to use.
+pub data Forecast {
+  // How many more sessions will fit, counting the current one.
+  sessions_left: Int,
+
+  // What all the suspects together lose.
+  bytes_per_session: F64,
+
+  // What was free at the last quiet moment, and how much of that a session needs for its own work.
+  free_bytes: Int,
+  working_bytes: Int,
+}
+
+Forecast is Shown {
+  fn text(self) -> Text {
+    "about {@sessions_left} sessions left: losing {@bytes_per_session.to_fixed(1)} bytes a session, "
+      + "with {@free_bytes} free, of which a session needs {@working_bytes}"
+  }
+}
+
 pub unique type LeakHeap {
   // The ledger, and then the arena's memory. Each of those modules is given only its own part.
   region: List<u8>,
   arena: Arena,
   inspection: Inspection,
+  headroom: Headroom,
   pub readonly labels: LabelCount,
 
   // The number of the current session, which is also how many have ended.
@@ -108,7 +146,13 @@ pub fn LeakHeap.new(size: RegionSize, labels: LabelCount, rises: Rises = 8) -> L
   if size < ledger_size { fail RegionTooSmall { size, labels } }
   var region = List.filled(size, u8(0))
   empty = Arena.new(edit region[ledger_size..]) else fail RegionTooSmall { size, labels }
-  LeakHeap { region, arena: empty, inspection: Inspection.new(empty.pages, labels, rises), labels }
+  LeakHeap {
+    region,
+    arena: empty,
+    inspection: Inspection.new(empty.pages, labels, rises),
+    headroom: Headroom.new(empty.capacity),
+    labels,
+  }
 }
 
 // Returns a block of this many bytes. They aren't cleared.
@@ -120,6 +164,7 @@ pub fn LeakHeap.allocate(edit self, label: Label, size: Size) -> Block fails Out
   edit row = ledger.row(edit @region, label)
   if @inspection.is_under_way() { @inspection.before_change(edit row) }
   ledger.count_live(edit row, 1, size)
+  @headroom.after_allocation(@free_bytes())
   Block { header_at: u32(at), stamp: block.stamp() }
 }
 
@@ -183,7 +228,11 @@ pub fn LeakHeap.end_session(edit self) {
 // Says that the device is idle, so that what's still live is what it keeps, and begins an
 // inspection of this moment. Returns false, and does nothing, if the last inspection is still under
 // way or no session has ended since it began.
-pub fn LeakHeap.quiet_moment(edit self) -> Bool { @inspection.start(@session) }
+pub fn LeakHeap.quiet_moment(edit self) -> Bool {
+  if not @inspection.start(@session) { return false }
+  @headroom.at_quiet_moment(@session, @free_bytes())
+  true
+}
 
 // Takes up to this many steps of the inspection, and returns whether it's finished. A step reads
 // the headers in 512 bytes of the region, or sums up one label. The heap may be used between calls.
@@ -219,6 +268,7 @@ pub fn LeakHeap.warning(self, label: Label) -> Warning? {
   Warning {
     label,
     first: history.first,
+    recent: history.recent,
     latest,
     rises: history.highs - 1,
     level_for: history.level_for,
@@ -229,6 +279,19 @@ pub fn LeakHeap.warning(self, label: Label) -> Warning? {
 pub fn LeakHeap.each_warning<E>(self, visit: fn(Warning) fails E) fails E {
   for label in 0..@labels {
     if @warning(u8(label)) is some(found) { visit(found) }
+  }
+}
+
+// Estimates the sessions left, or returns none if no suspect is taking up more memory.
+pub fn LeakHeap.forecast(self) -> Forecast? {
+  var bytes_per_session = 0.0
+  @each_warning(found => { bytes_per_session += found.bytes_per_session() })
+  if bytes_per_session == 0.0 { return none }
+  Forecast {
+    sessions_left: @headroom.sessions_left(@session, bytes_per_session),
+    bytes_per_session,
+    free_bytes: @headroom.free_bytes,
+    working_bytes: @headroom.working_bytes,
   }
 }
 

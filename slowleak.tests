@@ -115,7 +115,7 @@ test "a permanent block is counted once, and its lifetime isn't learned" {
 }
 
 test "an inspection takes a step for each 512 bytes and each label, and changes no block" {
-  var heap = LeakHeap.new(8192, labels: 2)
+  var heap = LeakHeap.new(2 * ledger.row_size + 16 * 512, labels: 2)
   for _ in 0..100 { _ = heap.allocate(1, 20) }
   heap.end_session()
   before = copy heap.region[heap.arena_at()..]

@@ -23,6 +23,10 @@ pub const longest_wait = shortest_wait << max_doublings
 // Going by the longest would let the ever rarer highs of a noisy, level label keep it a suspect.
 const pause_factor = 8
 
+// A leak's recent speed is measured over at least this many of its latest rises, once it has had
+// them.
+const speed_window = 32
+
 // How many rises make a label a suspect.
 pub type Rises = Int where 1 <= it <= u32.max_value()
 
@@ -33,6 +37,11 @@ pub data Trend {
   highs: u32 = 0,
   first: Census = Census {},
   length: Size = 0,
+
+  // The high that the recent speed is measured from, and the one that will take over from it. They
+  // move up, so that the speed follows a leak that gets worse.
+  recent: Census = Census {},
+  next_recent: Census = Census {},
 
   // The counts to beat, how many censuses in a row haven't, and the largest counts among those.
   mark: Population = Population {},
@@ -80,12 +89,17 @@ pub fn Trend.patience(self, rises: Rises) -> Int {
 fn Trend.add_high(edit self, counts: Census) {
   if @highs == 0 {
     @first = counts
+    @next_recent = counts
     @length = 0
   } else {
     @length += Int(@level_for) + 1
   }
 
   @highs += 1
+  if @highs.is_power_of_two() or @highs % speed_window == 0 {
+    @recent = replace(edit @next_recent, counts)
+  }
+
   @wobble = max(@wobble, @dip)
   @wait_to_beat(Population { blocks: counts.blocks, overdue: counts.overdue })
 }
@@ -104,7 +118,7 @@ fn Trend.wait_to_beat(edit self, mark: Population) {
   @dip = 0
 }
 
-pub const trend_size = 44 + census_size
+pub const trend_size = 44 + 3 * census_size
 
 pub fn load(bytes: [u8]) -> Trend {
   Trend {
@@ -117,6 +131,8 @@ pub fn load(bytes: [u8]) -> Trend {
     wobble: bytes.load_le32(32),
     length: Size(bytes.load_le64(36)),
     first: census.load(bytes, 44),
+    recent: census.load(bytes, 44 + census_size),
+    next_recent: census.load(bytes, 44 + 2 * census_size),
   }
 }
 
@@ -132,4 +148,6 @@ pub fn Trend.store(self, edit bytes: [u8]) {
   bytes.store_le32(32, @wobble)
   bytes.store_le64(36, u64(@length))
   census.store(edit bytes, 44, @first)
+  census.store(edit bytes, 44 + census_size, @recent)
+  census.store(edit bytes, 44 + 2 * census_size, @next_recent)
 }

@@ -1,0 +1,117 @@
+import random
+import slowleak { OutOfMemory }
+import ./device { Device }
+
+fn Device.sessions_left(self) -> Int? { @heap.forecast()?.sessions_left }
+
+// Runs sessions until one runs out of memory, and returns how many didn't.
+fn Device.run_out(edit self, work: fn(edit Device) fails OutOfMemory) -> Int {
+  var finished = 0
+  loop {
+    work(edit self) catch _ { return finished }
+    @finish_session()
+    finished += 1
+  }
+}
+
+fn leak_steadily(edit device: Device) {
+  device.leak(0, 20)
+  device.leak(1, 8)
+  device.hold(2, 3000, sessions: 0)
+}
+
+test "steady leaks are added up, and room is left for a session's own work" {
+  var device = Device.new(16_384, labels: 3)
+  for session in 0..30 {
+    expect (device.heap.forecast() is none) == (session < 9)
+    leak_steadily(edit device)
+    device.finish_session()
+  }
+
+  forecast = try device.heap.forecast()
+  expect forecast.bytes_per_session == 32.0 + 16.0 and forecast.working_bytes == 3008
+  expect forecast.free_bytes == device.heap.free_bytes()
+  expect device.run_out((edit each) => leak_steadily(edit each)) == forecast.sessions_left
+  expect device.sessions_left() == 0
+}
+
+fn leak_at_random(edit device: Device, edit rng: random.Rng) {
+  if rng.below(4) == 0 { device.leak(0, 10 + rng.below(30)) }
+  for _ in 0..5 { device.hold(1, rng.below(200), sessions: rng.below(3)) }
+}
+
+// By chance such a leak can pause for so long that it's cleared for a while, so this judges the
+// forecasts of 600 sessions together.
+test "a leak that comes at random is mostly forecast to within a factor of two" (seed: u64) {
+  var device = Device.new(16_384, labels: 2), rng = random.new(seed), good = 0
+  var forecasts = List<Int?>()
+  for _ in 0..700 {
+    forecasts.push(device.sessions_left())
+    leak_at_random(edit device, edit rng)
+    device.finish_session()
+  }
+
+  end = 700 + device.run_out((edit each) => leak_at_random(edit each, edit rng))
+  for session in 100..700 {
+    actual = end - session
+    if forecasts[session] is some(left) and actual / 2 < left < actual * 2 { good += 1 }
+  }
+
+  expect good >= 450
+}
+
+test "the forecast follows a leak that speeds up" {
+  var device = Device.new(65_536)
+  for session in 0..1064 {
+    device.leak(0, if session < 1000 { 8 } else { 192 })
+    device.finish_session()
+  }
+
+  expect device.heap.forecast()?.bytes_per_session == 200.0
+}
+
+test "a leak that slows down is still forecast at its average speed" {
+  var device = Device.new(65_536)
+  for session in 0..=200 {
+    device.leak(0, if session <= 100 { 192 } else { 8 })
+    device.finish_session()
+  }
+
+  expect device.heap.forecast()?.bytes_per_session == (200.0 + 16.0) / 2.0
+}
+
+test "a burst at start-up fades from the forecast" {
+  var device = Device.new(65_536)
+  device.hold(0, 60_000, sessions: 0)
+  for _ in 0..3000 {
+    device.leak(0, 8)
+    device.finish_session()
+  }
+
+  expect device.sessions_left() == device.heap.free_bytes() / 16
+}
+
+test "the forecast counts down between quiet moments" {
+  var device = Device.new(4096)
+  for _ in 0..20 {
+    device.leak(0, 8)
+    device.finish_session()
+  }
+
+  before = try device.sessions_left()
+  for _ in 0..5 { device.heap.end_session() }
+  expect device.sessions_left() == before - 5
+}
+
+test "a suspect whose blocks grow in number but not in bytes has no forecast" {
+  var device = Device.new(16_384)
+  large = device.heap.allocate(0, 8000)
+  for _ in 0..200 { device.hold(0, 8, sessions: 0) }
+  for session in 0..20 {
+    device.leak(0, 8)
+    if session == 19 { device.heap.free(large) }
+    device.finish_session()
+  }
+
+  expect device.suspects() == [0] and device.heap.forecast() is none
+}
