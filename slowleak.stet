@@ -282,6 +282,33 @@ pub fn LeakHeap.each_warning<E>(self, visit: fn(Warning) fails E) fails E {
   }
 }
 
+// Calls visit with each of the label's blocks that's overdue now, and its age, in order of address.
+// It takes up to this many steps of 512 bytes, and returns the `start` to go on from, or none once
+// it has covered the region.
+pub fn LeakHeap.each_overdue<E>(
+  self,
+  label: Label,
+  start: Size,
+  steps: Size,
+  visit: fn(Block, Size) fails E,
+) -> Size? fails E {
+  require label < @labels
+
+  usual = @usual_lifetime(label)
+  memory = @region[@arena_at()..]
+  end = min(start + steps, @arena.pages)
+  for page in start..end {
+    for at in arena.blocks_in(memory, page) {
+      found = Header.load(memory, at)
+      if found.label() == label and found.is_overdue(@session, usual) {
+        visit(Block { header_at: u32(at), stamp: found.stamp() }, found.age(@session))
+      }
+    }
+  }
+
+  if end < @arena.pages { end } else { none }
+}
+
 // Estimates the sessions left, or returns none if no suspect is taking up more memory.
 pub fn LeakHeap.forecast(self) -> Forecast? {
   var bytes_per_session = 0.0

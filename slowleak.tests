@@ -139,3 +139,17 @@ test "a quiet moment counts only after a session, and once the last inspection i
   expect heap.census(0).session == 1 and heap.quiet_moment()
   expect heap.inspect(100) and not heap.quiet_moment()
 }
+
+test "listing overdue blocks goes only as far as its steps" {
+  var heap = LeakHeap.new(8192, labels: 1), ages = List<Int>()
+  for _ in 0..4 {
+    _ = heap.allocate(0, 1016)
+    heap.end_session()
+  }
+
+  expect heap.each_overdue(0, start: 0, steps: 3, (_, age) => ages.push(age)) == 3
+  expect ages == [4, 3]
+  expect heap.each_overdue(0, start: 3, steps: 1 << 56, (_, age) => ages.push(age)) is none
+  expect heap.each_overdue(0, start: 1 << 56, steps: 1, (_, age) => ages.push(age)) is none
+  expect ages == [4, 3, 2, 1]
+}

@@ -59,6 +59,16 @@ fn Model.census(self, label: u8) -> Census {
   }
 }
 
+fn list_overdue(heap: LeakHeap, label: u8, steps: Size) -> List<(Block, Int)> {
+  var found = List<(Block, Int)>(), start: Size = 0
+  loop {
+    start =
+      heap.each_overdue(label, start, steps, (block, age) => found.push((block, age))) else break
+  }
+
+  found
+}
+
 test "a heap agrees with a plain list, whatever happens between an inspection's steps" (seed: u64) {
   var rng = random.new(seed), model = Model {}
   var heap = LeakHeap.new(2000 + rng.below(6000), labels)
@@ -71,7 +81,7 @@ test "a heap agrees with a plain list, whatever happens between an inspection's 
     reach = if rng.below(10) == 0 { model.live.size } else { min(model.live.size, 2) }
     picked = if reach == 0 { none } else { some(model.live.size - 1 - rng.below(reach)) }
 
-    match rng.below(20) {
+    match rng.below(21) {
       0..=6 => {
         size = rng.below(200)
         fill = u8(rng.below(256))
@@ -107,6 +117,11 @@ test "a heap agrees with a plain list, whatever happens between an inspection's 
         model.session += 1
       }
       17 => if heap.quiet_moment() { awaited = List.filled_by(labels, n => model.census(u8(n))) }
+      18 => {
+        expected = model.overdue(label).map(each => (each.block, model.session - each.born))
+        expect list_overdue(heap, label, 1 + rng.below(5))
+          == expected.sorted_by(each => each.0.address())
+      }
       else => _ = heap.inspect(rng.below(6))
     }
 
