@@ -104,8 +104,8 @@ Warning is Shown {
   }
 }
 
-// When memory will run out if the suspects go on as they have. It doesn't allow for free
-// memory that's in gaps too small to use.
+// When memory will run out if the suspects go on as they have. It allows for the gaps that they've
+// stranded so far and not for those to come, so it may shorten as the end gets near.
 pub data Forecast {
   // How many more sessions will fit, counting the current one.
   sessions_left: Int,
@@ -116,12 +116,15 @@ pub data Forecast {
   // What was free at the last quiet moment, and how much of that a session needs for its own work.
   free_bytes: Int,
   working_bytes: Int,
+
+  // The free bytes that are in gaps too small for any suspect's average overdue block.
+  stranded_bytes: Int,
 }
 
 Forecast is Shown {
   fn text(self) -> Text {
     "about {@sessions_left} sessions left: losing {@bytes_per_session.to_fixed(1)} bytes a session, "
-      + "with {@free_bytes} free, of which a session needs {@working_bytes}"
+      + "with {@free_bytes} free, less {@working_bytes} for work and {@stranded_bytes} stranded"
   }
 }
 
@@ -311,14 +314,20 @@ pub fn LeakHeap.each_overdue<E>(
 
 // Estimates the sessions left, or returns none if no suspect is taking up more memory.
 pub fn LeakHeap.forecast(self) -> Forecast? {
-  var bytes_per_session = 0.0
-  @each_warning(found => { bytes_per_session += found.bytes_per_session() })
+  var bytes_per_session = 0.0, smallest_span = @capacity()
+  @each_warning(found => {
+    bytes_per_session += found.bytes_per_session()
+    smallest_span = min(smallest_span, found.latest.overdue_footprint / found.latest.overdue)
+  })
+
   if bytes_per_session == 0.0 { return none }
+  stranded_bytes = @arena.stranded_bytes(@region[@arena_at()..], smallest_span)
   Forecast {
-    sessions_left: @headroom.sessions_left(@session, bytes_per_session),
+    sessions_left: @headroom.sessions_left(@session, bytes_per_session, stranded_bytes),
     bytes_per_session,
     free_bytes: @headroom.free_bytes,
     working_bytes: @headroom.working_bytes,
+    stranded_bytes,
   }
 }
 

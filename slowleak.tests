@@ -147,9 +147,10 @@ test "listing overdue blocks goes only as far as its steps" {
     heap.end_session()
   }
 
-  expect heap.each_overdue(0, start: 0, steps: 3, (_, age) => ages.push(age)) == 3
+  // The first block comes after the arena's own records, which take more than one step's bytes.
+  expect heap.each_overdue(0, start: 0, steps: 4, (_, age) => ages.push(age)) == 4
   expect ages == [4, 3]
-  expect heap.each_overdue(0, start: 3, steps: 1 << 56, (_, age) => ages.push(age)) is none
+  expect heap.each_overdue(0, start: 4, steps: 1 << 56, (_, age) => ages.push(age)) is none
   expect heap.each_overdue(0, start: 1 << 56, steps: 1, (_, age) => ages.push(age)) is none
   expect ages == [4, 3, 2, 1]
 }

@@ -2,7 +2,7 @@
 // in order:
 //
 //   the start map  one bit for each 8 bytes, set where a live block's header is
-//   the list heads the offset of the first gap of each size class, or 0
+//   the classes    for each size class, the offset of its first gap or 0, and its gaps' total size
 //   the blocks     live blocks and gaps, end to end. Two gaps are never neighbors
 //   an end marker  the header of a block that's never freed
 //
@@ -21,6 +21,8 @@ pub const page_size = 64 * alignment
 const smallest_listed = 16
 const next_link = 4
 const previous_link = 8
+const class_record_size = 8
+const class_total = 4
 const max_classes = 192
 
 pub type Offset = Int where 0 <= it <= size_limit
@@ -45,7 +47,7 @@ pub fn Arena.new(edit memory: [u8]) -> Arena? {
   if end < 0 { return none }
   pages = end.ceil_div(page_size)
   heads_at = pages * 8
-  start = (heads_at + 4 * (class_of(end) + 1)).round_up(alignment)
+  start = (heads_at + class_record_size * (class_of(end) + 1)).round_up(alignment)
   capacity = end - start
   if capacity < smallest_listed { return none }
 
@@ -105,6 +107,16 @@ pub fn Arena.has_block(self, memory: [u8], at: u32) -> Bool {
   at % alignment == 0 and at < @pages * page_size and memory[at / 64] & start_bit(at) != 0
 }
 
+// The free bytes that are in gaps of a smaller class than a block of this span needs.
+pub fn Arena.stranded_bytes(self, memory: [u8], span: Offset) -> Size {
+  var stranded: Int = @free_bytes
+  for class in class_of(span)..=class_of(@capacity) {
+    stranded -= memory.load_le32(@head_at(class) + class_total)
+  }
+
+  stranded
+}
+
 // The offsets of the live blocks whose headers are in one page. There are at most 64.
 pub type PageBlocks { page: Offset, starts: u64 }
 
@@ -142,7 +154,12 @@ fn class_of(size: Offset) -> Size {
   shift * 8 + (units >> shift)
 }
 
-fn Arena.head_at(self, class: Size) -> Int { @heads_at + 4 * class }
+fn Arena.head_at(self, class: Size) -> Int { @heads_at + class_record_size * class }
+
+inline fn Arena.add_to_total(self, edit memory: [u8], class: Size, bytes: Int) {
+  at = @head_at(class) + class_total
+  memory.store_le32(at, u32(Int(memory.load_le32(at)) + bytes))
+}
 
 inline fn Arena.find_gap(self, memory: [u8], span: Offset) -> Offset? {
   class = class_of(span)
@@ -190,19 +207,21 @@ inline fn Arena.add_gap(edit self, edit memory: [u8], at: Offset, size: Offset) 
   memory.store_le32(at + previous_link, 0)
   memory.store_le32(@head_at(class), u32(at))
   if next != 0 { memory.store_le32(Int(next) + previous_link, u32(at)) }
+  @add_to_total(edit memory, class, size)
   @stocked[class / 64] |= u64(1) << (class % 64)
 }
 
 inline fn Arena.unlink(edit self, edit memory: [u8], at: Offset, size: Offset) {
   if size < smallest_listed { return }
 
+  class = class_of(size)
+  @add_to_total(edit memory, class, -size)
   next = memory.load_le32(at + next_link)
   previous = memory.load_le32(at + previous_link)
   if next != 0 { memory.store_le32(Int(next) + previous_link, previous) }
   if previous != 0 {
     memory.store_le32(Int(previous) + next_link, next)
   } else {
-    class = class_of(size)
     memory.store_le32(@head_at(class), next)
     if next == 0 { @stocked[class / 64] &= ~(u64(1) << (class % 64)) }
   }

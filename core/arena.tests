@@ -6,14 +6,14 @@ data Placed { at: Int, size: Int, fill: u8 }
 
 fn Placed.end(self) -> Int { @at + 8 + @size.round_up(8) }
 
-fn largest_gap(live: [Placed], start: Int, end: Int) -> Int {
-  var largest = 0, from = start
+fn gaps(live: [Placed], start: Int, end: Int) -> List<Int> {
+  var sizes = List<Int>(), from = start
   for block in live {
-    largest = max(largest, block.at - from)
+    sizes.push(block.at - from)
     from = block.end()
   }
 
-  max(largest, end - from)
+  sizes + [end - from]
 }
 
 fn plain_header(size: BlockSize) -> Header { Header.new(:watched, size, 0, 0) }
@@ -29,7 +29,7 @@ test "blocks never overlap, keep their bytes, and are refused only if no gap fit
   for _ in 0..300 {
     if live.is_empty() or rng.below(5) < 3 {
       size = rng.below([9, 60, 200, 900][rng.below(4)])
-      fits = largest_gap(live, start, end) >= max(8 + size, 16)
+      fits = gaps(live, start, end).any(gap => gap >= max(8 + size, 16))
       placed = arena.allocate(edit memory, plain_header(size))
       expect (placed is not none) == fits
       at = placed else continue
@@ -45,6 +45,11 @@ test "blocks never overlap, keep their bytes, and are refused only if no gap fit
     }
 
     expect arena.free_bytes == arena.capacity - live.sum(block => block.end() - block.at)
+
+    // Each of these spans is the smallest of its class.
+    span = [16, 48, 128, 288][rng.below(4)]
+    expect arena.stranded_bytes(memory, span)
+      == gaps(live, start, end).filter(gap => gap < span).sum()
   }
 
   var visited = List<(Int, Int)>()
@@ -81,7 +86,7 @@ test "memory of any small size is either refused or can hold a block" {
   for size in 0..700 {
     var memory = List.filled(size, u8(0))
     var arena = Arena.new(edit memory) else {
-      expect size < 64
+      expect size < 192
       continue
     }
 

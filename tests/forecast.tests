@@ -1,5 +1,5 @@
 import random
-import slowleak { OutOfMemory }
+import slowleak { Block, OutOfMemory }
 import ./device { Device }
 
 fn Device.sessions_left(self) -> Int? { @heap.forecast()?.sessions_left }
@@ -33,6 +33,25 @@ test "steady leaks are added up, and room is left for a session's own work" {
   expect forecast.free_bytes == device.heap.free_bytes()
   expect device.run_out((edit each) => leak_steadily(edit each)) == forecast.sessions_left
   expect device.sessions_left() == 0
+}
+
+test "free bytes in gaps that are too small for the leak don't count" {
+  var device = Device.new(16_384, labels: 2), spacers = List<Block>()
+  for _ in 0..100 {
+    spacers.push(device.heap.allocate(1, 56))
+    device.heap.make_permanent(device.heap.allocate(1, 8))
+  }
+
+  device.finish_session()
+  for block in spacers { device.heap.free(block) }
+  for _ in 0..20 {
+    device.leak(0, 72)
+    device.finish_session()
+  }
+
+  forecast = try device.heap.forecast()
+  expect forecast.stranded_bytes == 100 * 64
+  expect device.run_out((edit each) => each.leak(0, 72)) == forecast.sessions_left
 }
 
 fn leak_at_random(edit device: Device, edit rng: random.Rng) {
