@@ -123,7 +123,8 @@ pub data Forecast {
 
 Forecast is Shown {
   fn text(self) -> Text {
-    "about {@sessions_left} sessions left: losing {@bytes_per_session.to_fixed(1)} bytes a session, "
+    loss = @bytes_per_session.to_fixed(if @bytes_per_session < 1.0 { 6 } else { 1 })
+    "about {@sessions_left} sessions left: losing {loss} bytes a session, "
       + "with {@free_bytes} free, less {@working_bytes} for work and {@stranded_bytes} stranded"
   }
 }

@@ -1,5 +1,5 @@
 import random
-import slowleak { Block, OutOfMemory }
+import slowleak { Block, Forecast, OutOfMemory }
 import ./device { Device }
 
 fn Device.sessions_left(self) -> Int? { @heap.forecast()?.sessions_left }
@@ -133,4 +133,20 @@ test "a suspect whose blocks grow in number but not in bytes has no forecast" {
   }
 
   expect device.suspects() == [0] and device.heap.forecast() is none
+}
+
+test "a forecast's text gives its counts, and doesn't round a tiny leak to nothing" {
+  fast = Forecast {
+    sessions_left: 10,
+    bytes_per_session: 48.0,
+    free_bytes: 900,
+    working_bytes: 400,
+    stranded_bytes: 16,
+  }
+
+  expect "{fast}"
+    == "about 10 sessions left: losing 48.0 bytes a session, "
+      + "with 900 free, less 400 for work and 16 stranded"
+  slow = Forecast { ..fast, bytes_per_session: 0.0016 }
+  expect "{slow}".contains("losing 0.001600 bytes")
 }
