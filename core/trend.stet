@@ -79,6 +79,8 @@ pub fn Trend.is_suspect(self, latest: Census, rises: Rises) -> Bool {
 
 // How many censuses in a row may fail to be highs before the run ends.
 pub fn Trend.patience(self, rises: Rises) -> Int {
+  claim shortest_wait <= result <= longest_wait
+
   if @highs > rises {
     (pause_factor * @length / (@highs - 1)).clamp(shortest_wait, longest_wait)
   } else {
@@ -137,6 +139,10 @@ pub fn load(bytes: [u8]) -> Trend {
 }
 
 pub fn Trend.store(self, edit bytes: [u8]) {
+  require bytes.size >= trend_size
+
+  claim load(bytes) == self
+
   bytes.store_le32(0, @highs)
   bytes.store_le32(4, @doublings)
   bytes.store_le32(8, @mark.blocks)

@@ -1,0 +1,94 @@
+// Laws about a whole series of censuses. This file is only here for its proofs, and the package's
+// users can't import it.
+
+import ./core/census { Census }
+import ./core/trend { Rises, Trend }
+
+// A label whose population only ever takes `rises` different values is never a suspect, however it
+// moves among them, and however much of it is overdue.
+pub fn level_from_the_start(censuses: [Census], lowest: u32, rises: Rises) -> Bool {
+  require every counts in censuses { lowest <= counts.blocks < Int(lowest) + rises }
+
+  claim not result
+
+  var history = Trend {}
+  for counts in censuses {
+    invariant if history.highs > 0 {
+      Int(lowest) + history.highs - 1 <= history.mark.blocks < Int(lowest) + rises
+    }
+
+    history.observe(counts, rises)
+    if history.is_suspect(counts, rises) { return true }
+  }
+
+  false
+}
+
+// Whatever its past, a label that's between runs doesn't become a suspect while it stays level.
+pub fn level_after_any_past(
+  edit history: Trend,
+  censuses: [Census],
+  blocks: u32,
+  rises: Rises,
+) -> Bool {
+  require history.highs == 0
+  require every counts in censuses { counts.blocks == blocks }
+
+  claim not result
+
+  for counts in censuses {
+    invariant history.highs == 0 or (history.highs == 1 and history.mark.blocks == blocks)
+
+    history.observe(counts, rises)
+    if history.is_suspect(counts, rises) { return true }
+  }
+
+  false
+}
+
+// A run that gets no more blocks is over within its patience.
+pub fn levels_off(edit history: Trend, censuses: [Census], rises: Rises) -> Bool {
+  require censuses.size >= history.patience(rises)
+  require every counts in censuses { counts.blocks <= history.mark.blocks }
+
+  claim result
+
+  spec before = history
+  for at, counts in censuses {
+    invariant history.mark == before.mark and history.patience(rises) == before.patience(rises)
+    invariant history.level_for >= at and at < before.patience(rises)
+
+    history.observe(counts, rises)
+    if history.highs == 0 { return true }
+  }
+
+  false
+}
+
+// A new label whose blocks and overdue blocks both grow at every census is a suspect after exactly
+// `rises` rises.
+pub fn leaks_steadily(censuses: [Census], rises: Rises) -> Bool {
+  require censuses.size > 0 and censuses[0].blocks > 0 and censuses[0].overdue > 0
+  require every i in 1..censuses.size {
+    censuses[i].blocks > censuses[i - 1].blocks and censuses[i].overdue > censuses[i - 1].overdue
+  }
+
+  claim result == (censuses.size > rises)
+
+  var history = Trend {}
+  for at, counts in censuses {
+    invariant history.highs == at and history.wobble == 0 and history.dip == 0
+    invariant if at == 0 {
+      history.mark.blocks == 0 and history.mark.overdue == 0
+    } else {
+      history.mark.blocks == censuses[at - 1].blocks
+        and history.mark.overdue == censuses[at - 1].overdue
+        and history.mark.blocks >= history.first.blocks + at - 1
+        and history.mark.overdue >= history.first.overdue + at - 1
+    }
+
+    history.observe(counts, rises)
+  }
+
+  history.is_suspect(censuses[censuses.size - 1], rises)
+}
