@@ -140,6 +140,7 @@ pub unique type LeakHeap {
   // The number of the current session, which is also how many have ended.
   pub readonly session: Size = 0,
 }
+  claim @labels * ledger.row_size <= @region.size
 
 // Makes a heap in a region of this many bytes, which is the only memory that it ever asks for. A
 // label is a suspect once it has risen at `rises` quiet moments: fewer warn sooner, and wrongly
@@ -163,6 +164,14 @@ pub fn LeakHeap.new(size: RegionSize, labels: LabelCount, rises: Rises = 8) -> L
 pub fn LeakHeap.allocate(edit self, label: Label, size: Size) -> Block fails OutOfMemory {
   require label < @labels
 
+  claim never allocates
+  claim @counts_moved(
+    old self,
+    label,
+    blocks: Int(succeeds),
+    bytes: if succeeds { size } else { 0 },
+  )
+
   block = Header.new(:watched, BlockSize.of(size) else fail @out_of_memory(size), label, @session)
   at = @arena.allocate(edit @region[@arena_at()..], block) else fail @out_of_memory(size)
   edit row = ledger.row(edit @region, label)
@@ -173,6 +182,14 @@ pub fn LeakHeap.allocate(edit self, label: Label, size: Size) -> Block fails Out
 }
 
 pub fn LeakHeap.free(edit self, block: Block) fails NotLive {
+  claim never allocates
+  claim fails == ((old self).header_of(block) is none)
+  claim if (old self).header_of(block) is some(gone) {
+    @counts_moved(old self, gone.label(), blocks: -1, bytes: -gone.size())
+  } else {
+    @region == old @region
+  }
+
   found = @header_of(block) else fail NotLive { block }
   edit row = ledger.row(edit @region, found.label())
   if @inspection.is_under_way() {
@@ -183,7 +200,7 @@ pub fn LeakHeap.free(edit self, block: Block) fails NotLive {
   if found.status() is :permanent {
     ledger.count_permanent(edit row, -1, -found.size())
   } else {
-    lifetimes.record(edit ledger.histogram(edit row), found.age(@session))
+    ledger.record_lifetime(edit row, found.age(@session))
   }
 
   @arena.free(edit @region[@arena_at()..], block.header_at)
@@ -192,6 +209,9 @@ pub fn LeakHeap.free(edit self, block: Block) fails NotLive {
 // Declares that a block is meant to stay. It's still in its label's usage, but is never overdue. It
 // may still be freed, which teaches the heap nothing about lifetimes.
 pub fn LeakHeap.make_permanent(edit self, block: Block) fails NotLive {
+  claim never allocates
+  claim @counts_moved(old self, 0, blocks: 0, bytes: 0)
+
   found = @header_of(block) else fail NotLive { block }
   if found.status() is :permanent { return }
   edit row = ledger.row(edit @region, found.label())
@@ -219,6 +239,8 @@ pub fn LeakHeap.usage(self, label: Label) -> Usage {
 // Ends one unit of the device's work, such as a charge, and begins the next. Lifetimes are counted
 // in these.
 pub fn LeakHeap.end_session(edit self) {
+  claim never allocates
+
   @session += 1
 
   // One page at a time, this covers the largest region every 2^20 sessions. That's long before an
@@ -233,6 +255,9 @@ pub fn LeakHeap.end_session(edit self) {
 // inspection of this moment. Returns false, and does nothing, if the last inspection is still under
 // way or no session has ended since it began.
 pub fn LeakHeap.quiet_moment(edit self) -> Bool {
+  claim never allocates
+  claim @region == old @region and identical(@arena, old @arena)
+
   if not @inspection.start(@session) { return false }
   @headroom.at_quiet_moment(@session, @free_bytes())
   true
@@ -241,8 +266,17 @@ pub fn LeakHeap.quiet_moment(edit self) -> Bool {
 // Takes up to this many steps of the inspection, and returns whether it's finished. A step reads
 // the headers in 512 bytes of the region, or sums up one label. The heap may be used between calls.
 pub fn LeakHeap.inspect(edit self, steps: Size) -> Bool {
+  claim never allocates
+  claim @steps_left() == max((old self).steps_left() - steps, 0) and result == (@steps_left() == 0)
+
+  // Every block, gap and free list is just as it was.
+  claim @region[@arena_at()..] == (old @region)[@arena_at()..] and identical(@arena, old @arena)
+
   at = @arena_at()
-  for _ in 0..min(steps, @steps_left()) {
+  for taken in 0..min(steps, @steps_left()) {
+    invariant @steps_left() == (old self).steps_left() - taken
+    invariant @region[at..] == (old @region)[at..]
+
     @inspection.step(edit @region[..at], @region[at..], @session)
   }
 
@@ -261,6 +295,16 @@ pub fn LeakHeap.census(self, label: Label) -> Census {
 // Returns a warning if the label is a suspect.
 pub fn LeakHeap.warning(self, label: Label) -> Warning? {
   require label < @labels
+
+  claim never allocates
+  claim if @usage(label).blocks == @usage(label).permanent_blocks { result is none }
+  claim if result is some(found) {
+    found.label == label
+      and found.latest == @census(label)
+      and found.rises >= @inspection.rises
+      and found.latest.blocks > found.first.blocks
+      and found.latest.overdue > found.first.overdue
+  }
 
   row = ledger.row(@region, label)
   history = ledger.history(row)
@@ -315,6 +359,8 @@ pub fn LeakHeap.each_overdue<E>(
 
 // Estimates the sessions left, or returns none if no suspect is taking up more memory.
 pub fn LeakHeap.forecast(self) -> Forecast? {
+  claim never allocates
+
   var bytes_per_session = 0.0, smallest_span = @capacity()
   @each_warning(found => {
     bytes_per_session += found.bytes_per_session()
@@ -385,4 +431,20 @@ inline fn LeakHeap.header_of(self, block: Block) -> Header? {
 
 fn LeakHeap.out_of_memory(self, size: Size) -> OutOfMemory {
   OutOfMemory { size, free_bytes: @free_bytes() }
+}
+
+// Whether this label's live counts have moved by these amounts, and no other label's have moved.
+spec fn LeakHeap.counts_moved(
+  self,
+  before: LeakHeap,
+  label: Label,
+  blocks: Int,
+  bytes: Int,
+) -> Bool {
+  every each in 0..@labels {
+    @usage(u8(each)).blocks
+        == before.usage(u8(each)).blocks + (if each == label { blocks } else { 0 })
+      and @usage(u8(each)).bytes
+        == before.usage(u8(each)).bytes + (if each == label { bytes } else { 0 })
+  }
 }

@@ -38,6 +38,8 @@ pub fn Inspection.start(edit self, session: Size) -> Bool {
 pub fn Inspection.step(edit self, edit rows: [u8], memory: [u8], session: Size) {
   require @is_under_way()
 
+  claim @steps_left == old @steps_left - 1
+
   position = @position()
   if position < @pages {
     for at in arena.blocks_in(memory, position) {
@@ -57,6 +59,8 @@ pub fn Inspection.before_change(self, edit row: [u8]) { ledger.set_tally(edit ro
 
 // Counts a block that's about to be freed or made permanent, if the steps haven't reached it yet.
 pub fn Inspection.before_leaving(self, edit row: [u8], at: Offset, block: Header, session: Size) {
+  claim ledger.usage(row) == ledger.usage(old row)
+
   @before_change(edit row)
   if at / arena.page_size >= @position() { @count_if_overdue(edit row, block, session) }
 }

@@ -56,6 +56,12 @@ pub fn histogram(row: [u8]) -> edit [u8] {
   row[histogram_at..histogram_at + lifetimes.histogram_size]
 }
 
+pub inline fn record_lifetime(edit row: [u8], lifetime: Age) {
+  claim usage(row) == usage(old row)
+
+  lifetimes.record(edit histogram(edit row), lifetime)
+}
+
 pub fn allow_lifetime(edit row: [u8], sessions: Age) {
   row.store_le32(allowed_lifetime_at, u32(sessions))
 }
