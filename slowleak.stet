@@ -210,7 +210,7 @@ pub fn LeakHeap.free(edit self, block: Block) fails NotLive {
 // may still be freed, which teaches the heap nothing about lifetimes.
 pub fn LeakHeap.make_permanent(edit self, block: Block) fails NotLive {
   claim never allocates
-  claim @counts_moved(old self, 0, blocks: 0, bytes: 0)
+  claim @counts_kept(old self)
 
   found = @header_of(block) else fail NotLive { block }
   if found.status() is :permanent { return }
@@ -240,6 +240,7 @@ pub fn LeakHeap.usage(self, label: Label) -> Usage {
 // in these.
 pub fn LeakHeap.end_session(edit self) {
   claim never allocates
+  claim @counts_kept(old self)
 
   @session += 1
 
@@ -267,6 +268,7 @@ pub fn LeakHeap.quiet_moment(edit self) -> Bool {
 // the headers in 512 bytes of the region, or sums up one label. The heap may be used between calls.
 pub fn LeakHeap.inspect(edit self, steps: Size) -> Bool {
   claim never allocates
+  claim @counts_kept(old self)
   claim @steps_left() == max((old self).steps_left() - steps, 0) and result == (@steps_left() == 0)
 
   // Every block, gap and free list is just as it was.
@@ -276,6 +278,7 @@ pub fn LeakHeap.inspect(edit self, steps: Size) -> Bool {
   for taken in 0..min(steps, @steps_left()) {
     invariant @steps_left() == (old self).steps_left() - taken
     invariant @region[at..] == (old @region)[at..]
+    invariant @counts_kept(old self)
 
     @inspection.step(edit @region[..at], @region[at..], @session)
   }
@@ -397,6 +400,8 @@ pub fn LeakHeap.usual_lifetime(self, label: Label) -> Size {
 pub fn LeakHeap.allow_lifetime(edit self, label: Label, sessions: Lifetime) {
   require label < @labels
 
+  claim @counts_kept(old self)
+
   edit row = ledger.row(edit @region, label)
   if @inspection.is_under_way() { @inspection.before_change(edit row) }
   ledger.allow_lifetime(edit row, sessions)
@@ -447,4 +452,8 @@ spec fn LeakHeap.counts_moved(
       and @usage(u8(each)).bytes
         == before.usage(u8(each)).bytes + (if each == label { bytes } else { 0 })
   }
+}
+
+spec fn LeakHeap.counts_kept(self, before: LeakHeap) -> Bool {
+  @counts_moved(before, 0, blocks: 0, bytes: 0)
 }

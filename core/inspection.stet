@@ -39,10 +39,13 @@ pub fn Inspection.step(edit self, edit rows: [u8], memory: [u8], session: Size) 
   require @is_under_way()
 
   claim @steps_left == old @steps_left - 1
+  claim keeps_usage(rows, old rows)
 
   position = @position()
   if position < @pages {
     for at in arena.blocks_in(memory, position) {
+      invariant keeps_usage(rows, old rows)
+
       block = Header.load(memory, at)
       @count_if_overdue(edit ledger.row(edit rows, block.label()), block, session)
     }
@@ -82,6 +85,8 @@ inline fn Inspection.tally(self, row: [u8]) -> Census {
 }
 
 inline fn Inspection.count_if_overdue(self, edit row: [u8], block: Header, session: Size) {
+  claim ledger.usage(row) == ledger.usage(old row)
+
   var counts = @tally(row)
   if block.is_overdue(session, counts.usual_lifetime + session - @quiet_session) {
     counts.overdue += 1
@@ -89,4 +94,10 @@ inline fn Inspection.count_if_overdue(self, edit row: [u8], block: Header, sessi
   }
 
   ledger.set_tally(edit row, counts)
+}
+
+spec fn keeps_usage(rows: [u8], before: [u8]) -> Bool {
+  every label in 0..min(rows.size / ledger.row_size, 256) {
+    ledger.usage(ledger.row(rows, u8(label))) == ledger.usage(ledger.row(before, u8(label)))
+  }
 }

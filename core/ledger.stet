@@ -82,6 +82,8 @@ pub fn latest(row: [u8]) -> Census { census.load(row, latest_at) }
 pub fn history(row: [u8]) -> Trend { trend.load(row[trend_at..]) }
 
 pub fn publish(edit row: [u8], counts: Census, rises: Rises) {
+  claim usage(row) == usage(old row)
+
   census.store(edit row, latest_at, counts)
   var updated = history(row)
   updated.observe(counts, rises)
