@@ -58,6 +58,11 @@ fn outlast_the_stamps() {
   report("a session, of {sessions} with an inspection every 100", start, sessions)
   warning = heap.warning(1) else panic("the leak was missed")
   if warning.latest.overdue != 1000 or heap.warning(0) is not none { panic("a count is wrong") }
+
+  // The blocks of the first 11.6 million sessions have stopped aging, and none looks new again.
+  var ancient = 0
+  _ = heap.each_overdue(1, start: 0, steps: 128, (_, age) => { ancient += Int(age == 1 << 23) })
+  if ancient != 581 { panic("an age is wrong") }
   Console.print("{warning}\n{heap.forecast() else panic("a leak has a forecast")}")
 }
 
