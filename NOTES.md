@@ -2,10 +2,13 @@
 
 ## Open questions about the spec
 - **How level is "level"?** Taken as: the label's blocks, counted at quiet moments, don't keep
-  setting new highs. A label that did grow and then levels off stays a suspect for a short while,
-  since a pause in a slow leak looks the same at first.
+  setting new highs. A label that did grow and then levels off stays a suspect for a while, since a
+  pause in a slow leak looks the same at first. Where the two pull apart, clearing a level label
+  wins over holding a warning steady.
 - **Is a label that has never freed a block leaking, or filling a cache?** Nothing can tell. It's
-  taken as leaking, since missing a total leak is the worse mistake.
+  taken as leaking, since missing a total leak is the worse mistake. `allow_lifetime` says otherwise.
+- **Is a population counted in blocks or bytes?** Blocks. One buffer that's replaced by ever larger
+  ones isn't flagged, though `usage` shows its bytes.
 
 ## Rules that must always hold
 1. My bytes are mine: no two live blocks overlap, and the heap never writes inside one.
@@ -15,3 +18,21 @@
 5. A label that keeps leaking is flagged, and the warning gives the true counts behind it.
 6. Inspection never frees or moves anything, and each of its steps is small.
 7. Tracking adds only a few bytes to a block, and the heap takes no more memory once it's made.
+
+## Other rules
+- A freed block's handle is refused, unless a block of the same label and session has taken its
+  address. Then it refers to that block. Nothing ties a handle to one heap.
+- A block may have 0 bytes. There's no call to resize one.
+- A permanent block may still be freed, and its lifetime isn't learned.
+- `quiet_moment` does nothing while an inspection is under way, or until another session has ended.
+- `end_session` also takes one step of any inspection that's under way.
+- A warning's counts are those of the last quiet moment, so they include blocks that were freed or
+  made permanent since. It's withheld while the label has no more blocks than when it began to rise.
+- Freeing many old blocks at once teaches the label a long lifetime, and a later leak isn't overdue
+  until it's that old. Make them permanent first to avoid that.
+- A histogram's counts are halved when one would pass 65,535, so old habits fade.
+- Ages stop at 2^23 sessions. A label whose usual lifetime reaches 2^22 has no overdue blocks.
+- A label that isn't yet a suspect gets 8 quiet moments for its next rise, and twice as many after
+  each series of rises that ends. A spike can hide a smaller leak for up to two such waits.
+- A forecast uses the faster of a leak's speed since it began and over its last 32 to 64 rises. There
+  is none if the suspects' overdue bytes aren't growing.
