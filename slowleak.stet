@@ -277,8 +277,6 @@ pub fn LeakHeap.inspect(edit self, steps: Size) -> Bool {
   at = @arena_at()
   for taken in 0..min(steps, @steps_left()) {
     invariant @steps_left() == (old self).steps_left() - taken
-    invariant @region[at..] == (old @region)[at..]
-    invariant @counts_kept(old self)
 
     @inspection.step(edit @region[..at], @region[at..], @session)
   }

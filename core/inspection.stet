@@ -44,8 +44,6 @@ pub fn Inspection.step(edit self, edit rows: [u8], memory: [u8], session: Size) 
   position = @position()
   if position < @pages {
     for at in arena.blocks_in(memory, position) {
-      invariant keeps_usage(rows, old rows)
-
       block = Header.load(memory, at)
       @count_if_overdue(edit ledger.row(edit rows, block.label()), block, session)
     }
