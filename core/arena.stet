@@ -126,6 +126,8 @@ pub fn blocks_in(memory: [u8], page: Offset) -> PageBlocks {
 
 pub PageBlocks is Iterator {
   fn next(edit self) -> Offset? {
+    claim result is none or @starts < old @starts
+
     if @starts == 0 { return none }
     at = @page * page_size + @starts.trailing_zeros() * alignment
     @starts &= @starts - 1
