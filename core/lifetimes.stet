@@ -12,6 +12,8 @@ pub const histogram_size = 2 * buckets
 const usual_percent = 99
 
 pub inline fn record(edit histogram: [u8], lifetime: Age) {
+  require histogram.size == histogram_size
+
   at = 2 * min(lifetime.bit_width(), buckets - 1)
   if histogram.load_le16(at) == u16.max_value() { halve(edit histogram) }
   histogram.store_le16(at, histogram.load_le16(at) + 1)
@@ -25,9 +27,15 @@ fn halve(edit histogram: [u8]) {
   }
 }
 
-pub fn count(histogram: [u8], bucket: Size) -> u16 { histogram.load_le16(2 * bucket) }
+pub fn count(histogram: [u8], bucket: Size) -> u16 {
+  require histogram.size == histogram_size, bucket < buckets
+
+  histogram.load_le16(2 * bucket)
+}
 
 pub fn total(histogram: [u8]) -> Int {
+  require histogram.size == histogram_size
+
   var sum = 0
   for bucket in 0..buckets { sum += count(histogram, bucket) }
   sum
@@ -35,6 +43,8 @@ pub fn total(histogram: [u8]) -> Int {
 
 // The longest lifetime in the bucket that has the 99th percentile. It's 0 if nothing was freed yet.
 pub fn usual(histogram: [u8]) -> Age {
+  require histogram.size == histogram_size
+
   all = total(histogram)
   var covered = 0
   for bucket in 0..buckets - 1 {
