@@ -2,7 +2,6 @@
 // has the blocks that were freed in their own session. After that come 1, 2-3, 4-7 and so on, and
 // the last bucket has everything from 2^22 up.
 
-import hint
 import ./header { Age, max_age }
 
 pub const buckets = 24
@@ -21,7 +20,6 @@ pub inline fn record(edit histogram: [u8], lifetime: Age) {
 
 // Makes room in a full bucket while keeping the proportions. It also lets old habits fade.
 fn halve(edit histogram: [u8]) {
-  hint.no_inline()
   for bucket in 0..buckets {
     histogram.store_le16(2 * bucket, count(histogram, bucket) / 2)
   }
