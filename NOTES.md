@@ -4,7 +4,9 @@
 - **How level is "level"?** Taken as: the label's blocks, counted at quiet moments, don't keep
   setting new highs. A label that did grow and then levels off stays a suspect for a while, since a
   pause in a slow leak looks the same at first. Where the two pull apart, clearing a level label
-  wins over holding a warning steady.
+  wins over holding a warning steady. So a label only becomes a suspect at a quiet moment when its
+  population is higher than at any other since it began to rise, which finds noisy leaks about a
+  fifth later than going by the overdue blocks alone.
 - **Is a label that has never freed a block leaking, or filling a cache?** Nothing can tell. It's
   taken as leaking, since missing a total leak is the worse mistake. `allow_lifetime` says otherwise.
 - **Is a population counted in blocks or bytes?** Blocks. One buffer that's replaced by ever larger

@@ -13,6 +13,7 @@ pub fn level_from_the_start(censuses: [Census], lowest: u32, rises: Rises) -> Bo
 
   var history = Trend {}
   for counts in censuses {
+    invariant history.peak.blocks < Int(lowest) + rises
     invariant if history.highs > 0 {
       Int(lowest) + history.highs - 1 <= history.mark.blocks < Int(lowest) + rises
     }
@@ -24,20 +25,27 @@ pub fn level_from_the_start(censuses: [Census], lowest: u32, rises: Rises) -> Bo
   false
 }
 
-// Whatever its past, a label that's between runs doesn't become a suspect while it stays level.
+// Whatever its past, even in the middle of a run, a label that isn't a suspect at one census
+// doesn't become one while its population stays among the `rises` values at and below that
+// census's.
 pub fn level_after_any_past(
   edit history: Trend,
+  start: Census,
   censuses: [Census],
-  blocks: u32,
   rises: Rises,
 ) -> Bool {
-  require history.highs == 0
-  require every counts in censuses { counts.blocks == blocks }
+  require every counts in censuses { Int(start.blocks) - rises < counts.blocks <= start.blocks }
 
   claim not result
 
+  history.observe(start, rises)
+  if history.is_suspect(start, rises) { return false }
   for counts in censuses {
-    invariant history.highs == 0 or (history.highs == 1 and history.mark.blocks == blocks)
+    invariant not history.is_confirmed
+    invariant if history.highs > 0 {
+      history.most_blocks() >= start.blocks
+        or history.mark.blocks >= Int(start.blocks) - rises + history.highs
+    }
 
     history.observe(counts, rises)
     if history.is_suspect(counts, rises) { return true }
@@ -78,6 +86,7 @@ pub fn leaks_steadily(censuses: [Census], rises: Rises) -> Bool {
   var history = Trend {}
   for at, counts in censuses {
     invariant history.highs == at and history.wobble == 0 and history.dip == 0
+    invariant history.peak.blocks == 0 and history.is_confirmed == (at > rises)
     invariant if at == 0 {
       history.mark.blocks == 0 and history.mark.overdue == 0
     } else {

@@ -11,6 +11,9 @@
 //
 // Counts that wander slowly can set many highs in one swing. So a run must also have gained more
 // than twice the label's *wobble*, which is the furthest that its overdue count has lately fallen.
+//
+// Blocks that grow old can supply the last rise, or the missing gain, long after the population has
+// leveled off. So a label only *becomes* a suspect at a census that has the most blocks of its run.
 
 import ./census { Census, census_size }
 
@@ -55,24 +58,32 @@ pub data Trend {
 
   // Each run that ends doubles the label's patience with the next. So a rare leak is in the end
   // given long enough to rise, and a noisy label is measured against the top of a long stretch.
-  doublings: u32 = 0,
+  doublings: u8 = 0,
+
+  // Whether the evidence has held ever since a census that had the most blocks of the run.
+  is_confirmed: Bool = false,
 }
 
 pub fn Trend.observe(edit self, counts: Census, rises: Rises) {
+  has_grown = counts.blocks > @most_blocks()
   if counts.blocks > @mark.blocks and counts.overdue > @mark.overdue {
     @add_high(counts)
-    return
+  } else {
+    @wait(counts, rises)
   }
 
-  @level_for += 1
-  @peak.blocks = max(@peak.blocks, counts.blocks)
-  @peak.overdue = max(@peak.overdue, counts.overdue)
-  @dip = max(@dip, @peak.overdue - counts.overdue)
-  if @level_for >= @patience(rises) { @end_run() }
+  @is_confirmed = (@is_confirmed or has_grown) and @has_evidence(counts, rises)
 }
 
-// Whether the run is long enough, and the latest census is still well above its start.
 pub fn Trend.is_suspect(self, latest: Census, rises: Rises) -> Bool {
+  @is_confirmed and @has_evidence(latest, rises)
+}
+
+// The most blocks that the label has had in this run, or in this wait for one.
+pub fn Trend.most_blocks(self) -> u32 { max(@mark.blocks, @peak.blocks) }
+
+// Whether the run is long enough, and the latest census is still well above its start.
+fn Trend.has_evidence(self, latest: Census, rises: Rises) -> Bool {
   gain = Int(latest.overdue) - @first.overdue
   @highs > rises and latest.blocks > @first.blocks and gain > 2 * Int(max(@wobble, @dip))
 }
@@ -89,6 +100,9 @@ pub fn Trend.patience(self, rises: Rises) -> Int {
 }
 
 fn Trend.add_high(edit self, counts: Census) {
+  // Within a run the mark covers the censuses between highs too, so that a level population can't
+  // climb back through counts that it has already had.
+  blocks = if @highs == 0 { counts.blocks } else { max(counts.blocks, @peak.blocks) }
   if @highs == 0 {
     @first = counts
     @next_recent = counts
@@ -103,7 +117,15 @@ fn Trend.add_high(edit self, counts: Census) {
   }
 
   @wobble = max(@wobble, @dip)
-  @wait_to_beat(Population { blocks: counts.blocks, overdue: counts.overdue })
+  @wait_to_beat(Population { blocks, overdue: counts.overdue })
+}
+
+fn Trend.wait(edit self, counts: Census, rises: Rises) {
+  @level_for += 1
+  @peak.blocks = max(@peak.blocks, counts.blocks)
+  @peak.overdue = max(@peak.overdue, counts.overdue)
+  @dip = max(@dip, @peak.overdue - counts.overdue)
+  if @level_for >= @patience(rises) { @end_run() }
 }
 
 fn Trend.end_run(edit self) {
@@ -125,7 +147,8 @@ pub const trend_size = 44 + 3 * census_size
 pub fn load(bytes: [u8]) -> Trend {
   Trend {
     highs: bytes.load_le32(0),
-    doublings: bytes.load_le32(4),
+    doublings: bytes[4],
+    is_confirmed: bytes[5] != 0,
     mark: Population { blocks: bytes.load_le32(8), overdue: bytes.load_le32(12) },
     level_for: bytes.load_le32(16),
     peak: Population { blocks: bytes.load_le32(20), overdue: bytes.load_le32(24) },
@@ -144,7 +167,8 @@ pub fn Trend.store(self, edit bytes: [u8]) {
   claim load(bytes) == self
 
   bytes.store_le32(0, @highs)
-  bytes.store_le32(4, @doublings)
+  bytes[4] = @doublings
+  bytes[5] = u8(Int(@is_confirmed))
   bytes.store_le32(8, @mark.blocks)
   bytes.store_le32(12, @mark.overdue)
   bytes.store_le32(16, @level_for)

@@ -28,6 +28,18 @@ test "a level population isn't a suspect, even as more of it becomes overdue" {
   expect suspect_at(100, _ => 100, n => n).is_empty()
 }
 
+test "a last rise that comes only from aging waits for the population to grow" {
+  blocks = [10, 11, 12, 13, 13, 13, 13, 14]
+  overdue = [1, 2, 3, 3, 3, 13, 13, 13]
+  expect suspect_at(8, n => blocks[n - 1], n => overdue[n - 1]) == [8]
+}
+
+test "climbing back through counts that the run has already had isn't rising" {
+  blocks = [10, 11, 20, 17, 18, 19, 20]
+  overdue = [1, 2, 2, 3, 4, 5, 6]
+  expect suspect_at(7, n => blocks[n - 1], n => overdue[n - 1]).is_empty()
+}
+
 test "a growing population isn't a suspect while no more of it is overdue" {
   expect suspect_at(100, n => 5 + n, _ => 5).is_empty()
 }

@@ -5,7 +5,7 @@ import ./device { Device }
 test "only the leaking label is flagged, with the counts behind it" {
   var device = Device.new(16_384, labels: 3)
   for session in 0..45 {
-    expect device.suspects() == if session < 38 { [] } else { [1] }
+    expect device.suspects() == if session < 40 { [] } else { [1] }
     device.hold(0, 100, sessions: 3)
     device.hold(2, 50, sessions: 0)
     device.hold(1, 20, sessions: 1)
@@ -14,6 +14,7 @@ test "only the leaking label is flagged, with the counts behind it" {
   }
 
   // The block that leaks in session 12 is overdue from 14, and another is every third session.
+  // The eighth rise is at 38, when a block grows old, and the population next grows at 40.
   warning = try device.heap.warning(1)
   first = Census {
     session: 14,
@@ -69,6 +70,38 @@ test "a pool of a fixed size isn't a suspect as its blocks stop being replaced" 
   }
 
   expect device.heap.census(0).overdue == 59
+}
+
+// A pool of 100 gains a block in each of sessions 5, 10, … 50, which is too little to stand out
+// from the dip in session 3. From session 80 on its blocks are no longer replaced, and grow old.
+// Up to `noise` more blocks are live at each quiet moment.
+fn is_ever_flagged_as_it_ages(noise: Int, edit rng: random.Rng) -> Bool {
+  var device = Device.new(8192), pool = List<Block>()
+  device.heap.allow_lifetime(0, 1)
+  for _ in 0..100 { pool.push(device.heap.allocate(0, 8)) }
+  for session in 0..200 {
+    for _ in 0..if session == 0 { 8000 } else { 0 } { device.heap.free(device.heap.allocate(0, 8)) }
+    replaced = if session >= 80 { 0 } else if session == 3 { 60 } else { 50 }
+    for edit block in pool[..replaced] {
+      device.heap.free(block)
+      block = device.heap.allocate(0, 8)
+    }
+
+    if 5 <= session <= 50 and session % 5 == 0 { device.leak(0, 8) }
+    for _ in 0..if session == 60 { noise } else { rng.below(noise + 1) } {
+      device.hold(0, 8, sessions: 1)
+    }
+
+    device.finish_session()
+    if not device.suspects().is_empty() { return true }
+  }
+
+  false
+}
+
+test "a label that rose and is now level doesn't become a suspect as its blocks grow old" {
+  var rng = random.new(u64(each(0..10)))
+  expect not is_ever_flagged_as_it_ages(each(0, 1, 3), edit rng)
 }
 
 test "a log that's filling is a suspect until it first wraps, unless its lifetime is allowed" {
