@@ -1,6 +1,7 @@
-// Laws about a whole series of censuses. This file is only here for its proofs, and the package's
+// Laws about several calls together. This file is only here for its proofs, and the package's
 // users can't import it.
 
+import ./slowleak { Block, LeakHeap }
 import ./core/census { Census }
 import ./core/trend { Rises, Trend }
 
@@ -100,4 +101,30 @@ pub fn leaks_steadily(censuses: [Census], rises: Rises) -> Bool {
   }
 
   history.is_suspect(censuses[censuses.size - 1], rises)
+}
+
+// `contents` is what `bytes` returns, so the heap's claims are about the bytes that a caller sees.
+pub proof fn bytes_are_contents(heap: LeakHeap, block: Block) {
+  claim identical(heap.bytes(block), heap.contents(block))
+}
+
+// No two live blocks overlap, and each has room for a header in front of it.
+pub proof fn blocks_never_overlap(heap: LeakHeap, first: Block, second: Block) {
+  require first != second, first.address() <= second.address()
+
+  claim if heap.contents(first) is some(bytes) and heap.contents(second) is not none {
+    first.address() + bytes.size + 8 <= second.address()
+  }
+}
+
+// What a caller writes in one block can be read back, and changes no other.
+pub fn write_in_block(edit heap: LeakHeap, block: Block, written: [u8]) {
+  claim if (old heap).contents(block)?.size == written.size {
+    identical(heap.contents(block), some(written))
+  }
+
+  claim heap.keeps_contents(old heap, except: block)
+
+  if edit heap.bytes(block) is some(bytes) { bytes.copy_from(written) }
+  proof if (old heap).is_live(block) { slowleak.overwriting(old heap, heap, block) }
 }

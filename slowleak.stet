@@ -3,14 +3,19 @@
 
 pub module
 
+part meaning, proofs/heap
+
 import ./core/arena { Arena }
+import ./core/books
 import ./core/census
+import ./core/chart
 import ./core/header { BlockSize, Header, header_size }
 import ./core/headroom { Headroom }
 import ./core/inspection { Inspection }
 import ./core/ledger
 import ./core/lifetimes
 import ./core/trend
+import ./core/words { word }
 
 // Says what kind of block it is. A heap's labels are numbered from 0.
 pub type Label = u8
@@ -141,6 +146,10 @@ pub unique type LeakHeap {
   pub readonly session: Size = 0,
 }
   claim @labels * ledger.row_size <= @region.size
+  claim @arena.is_sound(@region[@labels * ledger.row_size..]) and @inspection.pages == @arena.pages
+
+  // The heap never writes inside a block.
+  claim every pub method except [allocate, free, bytes] { @keeps_contents(old self, except: none) }
 
 // Makes a heap in a region of this many bytes, which is the only memory that it ever asks for. A
 // label is a suspect once it has risen at `rises` quiet moments: fewer warn sooner, and wrongly
@@ -171,14 +180,23 @@ pub fn LeakHeap.allocate(edit self, label: Label, size: Size) -> Block fails Out
     blocks: Int(succeeds),
     bytes: if succeeds { size } else { 0 },
   )
+  claim if succeeds {
+    not (old self).is_live(result)
+      and @contents(result)?.size == size
+      and @keeps_contents(old self, except: result)
+  } else {
+    @keeps_contents(old self, except: none)
+  }
 
   block = Header.new(:watched, BlockSize.of(size) else fail @out_of_memory(size), label, @session)
-  at = @arena.allocate(edit @region[@arena_at()..], block) else fail @out_of_memory(size)
-  edit row = ledger.row(edit @region, label)
-  if @inspection.is_under_way() { @inspection.before_change(edit row) }
-  ledger.count_live(edit row, 1, size)
-  @headroom.after_allocation(@free_bytes())
-  Block { header_at: u32(at), stamp: block.stamp() }
+  arena_at = @arena_at()
+  at = @arena.allocate(edit @region[arena_at..], block) else fail @out_of_memory(size)
+  books.count_new(edit @region[..arena_at], @inspection, label, block.size())
+  @headroom.after_allocation(@arena.free_bytes)
+  handle = Block { header_at: u32(at), stamp: block.stamp() }
+  proof chart.block_facts(@arena.chart(), @memory(), at)
+  proof contents_are_kept(old self, self, handle)
+  handle
 }
 
 pub fn LeakHeap.free(edit self, block: Block) fails NotLive {
@@ -190,20 +208,13 @@ pub fn LeakHeap.free(edit self, block: Block) fails NotLive {
     @region == old @region
   }
 
+  claim not @is_live(block) and @keeps_contents(old self, except: block)
+
   found = @header_of(block) else fail NotLive { block }
-  edit row = ledger.row(edit @region, found.label())
-  if @inspection.is_under_way() {
-    @inspection.before_leaving(edit row, block.header_at, found, @session)
-  }
-
-  ledger.count_live(edit row, -1, -found.size())
-  if found.status() is :permanent {
-    ledger.count_permanent(edit row, -1, -found.size())
-  } else {
-    ledger.record_lifetime(edit row, found.age(@session))
-  }
-
-  @arena.free(edit @region[@arena_at()..], block.header_at)
+  arena_at = @arena_at()
+  books.count_freed(edit @region[..arena_at], @inspection, block.header_at, found, @session)
+  @arena.free(edit @region[arena_at..], block.header_at)
+  proof contents_are_kept(old self, self, block)
 }
 
 // Declares that a block is meant to stay. It's still in its label's usage, but is never overdue. It
@@ -214,18 +225,15 @@ pub fn LeakHeap.make_permanent(edit self, block: Block) fails NotLive {
 
   found = @header_of(block) else fail NotLive { block }
   if found.status() is :permanent { return }
-  edit row = ledger.row(edit @region, found.label())
-  if @inspection.is_under_way() {
-    @inspection.before_leaving(edit row, block.header_at, found, @session)
-  }
-
-  ledger.count_permanent(edit row, 1, found.size())
-  found.with_status(:permanent).store(edit @region[@arena_at()..], block.header_at)
+  arena_at = @arena_at()
+  books.count_permanent(edit @region[..arena_at], @inspection, block.header_at, found, @session)
+  @arena.set_status(edit @region[arena_at..], block.header_at, :permanent)
+  proof contents_are_kept(old self, self, none)
 }
 
 // The block's bytes, to read or to change in place, or none if it isn't live.
 pub fn LeakHeap.bytes(self, block: Block) -> edit [u8]? {
-  size = (try @header_of(block)).size()
+  size = try @size_of(block)
   start = @arena_at() + block.address()
   @region[start..start + size]
 }
@@ -246,7 +254,8 @@ pub fn LeakHeap.end_session(edit self) {
 
   // One page at a time, this covers the largest region every 2^20 sessions. That's long before an
   // old stamp comes round, even in a program that never inspects its heap.
-  arena.mark_ancient(edit @region[@arena_at()..], @session % @arena.pages, @session)
+  @arena.mark_ancient(edit @region[@arena_at()..], @session % @arena.pages, @session)
+  proof contents_are_kept(old self, self, none)
 
   // In the same way, no inspection lasts so long that ages at its quiet moment can't be worked out.
   _ = @inspect(1)
@@ -278,9 +287,10 @@ pub fn LeakHeap.inspect(edit self, steps: Size) -> Bool {
   for taken in 0..min(steps, @steps_left()) {
     invariant @steps_left() == (old self).steps_left() - taken
 
-    @inspection.step(edit @region[..at], @region[at..], @session)
+    @inspection.step(edit @region[..at], @arena, @region[at..], @session)
   }
 
+  proof contents_are_untouched(old self, self)
   @steps_left() == 0
 }
 
@@ -347,7 +357,7 @@ pub fn LeakHeap.each_overdue<E>(
   memory = @region[@arena_at()..]
   end = min(start + steps, @arena.pages)
   for page in start..end {
-    for at in arena.blocks_in(memory, page) {
+    for at in @arena.blocks_in(memory, page) {
       found = Header.load(memory, at)
       if found.label() == label and found.is_overdue(@session, usual) {
         visit(Block { header_at: u32(at), stamp: found.stamp() }, found.age(@session))
@@ -400,9 +410,8 @@ pub fn LeakHeap.allow_lifetime(edit self, label: Label, sessions: Lifetime) {
 
   claim @counts_kept(old self)
 
-  edit row = ledger.row(edit @region, label)
-  if @inspection.is_under_way() { @inspection.before_change(edit row) }
-  ledger.allow_lifetime(edit row, sessions)
+  books.allow_lifetime(edit @region[..@arena_at()], @inspection, label, sessions)
+  proof contents_are_untouched(old self, self)
 }
 
 // The label's histogram: how many of its freed blocks lived for 0 sessions, 1, 2-3, 4-7 and so on.
@@ -426,32 +435,37 @@ pub fn LeakHeap.free_bytes(self) -> Size { @arena.free_bytes }
 fn LeakHeap.arena_at(self) -> Size { @labels * ledger.row_size }
 
 inline fn LeakHeap.header_of(self, block: Block) -> Header? {
+  claim (result is not none) == @is_live(block)
+  claim if result is some(found) { found.is_at(@memory(), block.header_at) }
+
   memory = @region[@arena_at()..]
   if not @arena.has_block(memory, block.header_at) { return none }
   found = Header.load(memory, block.header_at)
   if found.stamp() == block.stamp { found } else { none }
 }
 
+inline fn LeakHeap.size_of(self, block: Block) -> BlockSize? {
+  // `bytes` lends that many, and whatever a caller stores there, the heap stays sound.
+  claim if result is some(size) {
+    every after: List<u8> {
+      if words.differ_only_in(@memory(), after, block.address(), block.address() + size) {
+        @arena.chart().is_of(after)
+      }
+    }
+  }
+
+  size = (try @header_of(block)).size()
+  prove every after: List<u8> {
+    if words.differ_only_in(@memory(), after, block.address(), block.address() + size) {
+      @arena.chart().is_of(after)
+    }
+  } by {
+    chart.overwriting(@arena.chart(), @memory(), after, block.header_at)
+  }
+
+  size
+}
+
 fn LeakHeap.out_of_memory(self, size: Size) -> OutOfMemory {
   OutOfMemory { size, free_bytes: @free_bytes() }
-}
-
-// Whether this label's live counts have moved by these amounts, and no other label's have moved.
-spec fn LeakHeap.counts_moved(
-  self,
-  before: LeakHeap,
-  label: Label,
-  blocks: Int,
-  bytes: Int,
-) -> Bool {
-  every each in 0..@labels {
-    @usage(u8(each)).blocks
-        == before.usage(u8(each)).blocks + (if each == label { blocks } else { 0 })
-      and @usage(u8(each)).bytes
-        == before.usage(u8(each)).bytes + (if each == label { bytes } else { 0 })
-  }
-}
-
-spec fn LeakHeap.counts_kept(self, before: LeakHeap) -> Bool {
-  @counts_moved(before, 0, blocks: 0, bytes: 0)
 }

@@ -13,7 +13,13 @@
 // A block's bytes can imitate a header, so only the start map can say whether an offset from a
 // caller is really a block's.
 
-import ./header { Header, alignment, follows_gap_bit, header_size, size_limit, size_shift }
+import ./chart { Chart, block_facts, has_same_bytes, is_kept, is_start, same_starts }
+import ./gaps { FreeLists, gap_facts, head_facts, is_stocked, writing_elsewhere }
+import ./header {
+  Header, Status, alignment, header_size, size_at, size_limit, size_shift, status_at,
+}
+import ./spans { Layout, Spans, classes_are_in_order, no_spans, size_class }
+import ./words { is_outside, only_changes, word }
 
 // One 64-bit word of the start map covers this many bytes.
 pub const page_size = 64 * alignment
@@ -37,11 +43,47 @@ pub type Arena {
 
   // A bit for each class whose list has a gap.
   stocked: [u64; max_classes / 64],
+
+  // Where everything is. is_sound says that the memory agrees.
+  layout: ProofOnly<Layout>,
+  gaps: ProofOnly<Spans> = proof_only(no_spans()),
+  blocks: ProofOnly<Spans> = proof_only(no_spans()),
+}
+
+pub spec fn Arena.is_sound(self, memory: [u8]) -> Bool {
+  @chart().is_of(memory)
+    and @heads_at == @layout.heads_at
+    and @heads_at == @pages * 8
+    and @free_bytes + @blocks.total() == @capacity <= @layout.end
+}
+
+pub spec fn Arena.chart(self) -> Chart { Chart { lists: @lists(), blocks: @blocks } }
+
+// The bytes that the live block at this offset takes up, or 0 if there's none.
+pub spec fn Arena.span_at(self, at: Int) -> Int { @blocks.at(at) }
+
+spec fn Arena.lists(self) -> FreeLists {
+  FreeLists { layout: @layout, gaps: @gaps, stocked: @stocked }
+}
+
+spec fn Arena.has_lists(self, memory: [u8]) -> Bool {
+  @lists().are_in(memory) and @heads_at == @layout.heads_at and @layout.end + 8 <= memory.size
+}
+
+spec fn Arena.keeps_starts(self, before: [u8], after: [u8]) -> Bool {
+  every at in 0..64 * @heads_at { is_start(after, at) == is_start(before, at) }
 }
 
 // Sets up memory that's all zeros. Returns none if that would leave no room for a block.
 pub fn Arena.new(edit memory: [u8]) -> Arena? {
   require memory.size < size_limit
+  proved require every byte in memory { byte == 0 }
+
+  claim if result is some(empty) {
+    empty.is_sound(memory)
+      and empty.free_bytes == empty.capacity
+      and every at: Int { empty.span_at(at) == 0 }
+  }
 
   end = memory.size.round_down(alignment) - header_size
   if end < 0 { return none }
@@ -51,59 +93,193 @@ pub fn Arena.new(edit memory: [u8]) -> Arena? {
   capacity = end - start
   if capacity < smallest_listed { return none }
 
-  var arena = Arena { pages, heads_at, capacity, free_bytes: capacity, stocked: [0; 3] }
+  var arena = Arena {
+    pages,
+    heads_at,
+    capacity,
+    free_bytes: capacity,
+    stocked: [0; 3],
+    layout: proof_only(Layout { heads_at, start, end }),
+  }
+
+  proof words.all_zero(memory)
   Header.new(:watched, 0, 0, 0).store(edit memory, end)
-  memory[end] |= follows_gap_bit
+  header.set_follows_gap(edit memory, end, true)
+  proof gaps.beginning(arena.lists(), memory)
+  spec bare = arena.lists()
+  prove every at: Int { bare.gaps.miss(at, at + 4) }
   arena.add_gap(edit memory, start, capacity)
+  proof {
+    prove bare.never_write(end)
+    prove every at in 0..heads_at - 3 { word(memory, at) == word(old memory, at) } by {
+      prove bare.never_write(at)
+    }
+
+    same_starts(old memory, memory, heads_at)
+    spans.nothing_in_total()
+    chart.beginning(arena.chart(), old memory, memory)
+  }
+
   arena
 }
 
 // Places a block with this header, and returns the header's offset. Returns none, and changes
 // nothing, if no listed gap is large enough.
 pub inline fn Arena.allocate(edit self, edit memory: [u8], block: Header) -> Offset? {
+  proved require @is_sound(memory), block.status() is not :gap, not block.follows_gap()
+
+  claim @is_sound(memory) and @keeps_blocks(old self, old memory, memory)
+  claim if result is some(at) {
+    (old self).span_at(at) == 0
+      and identical(@blocks, (old @blocks).with_size(at, block.span()))
+      and @free_bytes == old @free_bytes - block.span()
+      and block.is_at(memory, at)
+  } else {
+    identical(self, old self) and memory == old memory
+  }
+
   span = block.span()
   if span > @free_bytes { return none }
   at = try @find_gap(memory, span)
+  proof gap_facts(@lists(), memory, at)
+  proof chart.gap_is_empty(@chart(), memory, at)
+  proof chart.edge_facts(@chart(), memory, at + @gaps.at(at))
   room = gap_size(memory, at)
   @unlink(edit memory, at, room)
+  prove @gaps.miss(at, at + span) and @gaps.miss(at + span, at + room)
+  prove every other: Int {
+    if (old self).lists().never_write(other) { @lists().never_write(other) }
+  }
+
+  prove (old self).lists().never_write(at + room) or (old @gaps).at(at + room) != 0
   if room > span {
     @add_gap(edit memory, at + span, room - span)
   } else {
-    memory[at + span] &= ~u8(follows_gap_bit)
+    @note_gap_before(edit memory, at + span, false)
   }
 
-  block.store(edit memory, at)
-  memory[at / 64] |= start_bit(at)
+  prove @gaps.miss(at, at + span)
+  @write_header(edit memory, at, block)
+  @set_start(edit memory, at, true)
   @free_bytes -= span
+  proof spans.total_moves(@blocks, at, span)
+  @blocks = proof_only(@blocks.with_size(at, span))
+  proof chart.placing((old self).chart(), old memory, @chart(), memory, at, span)
   at
 }
 
 // Frees the live block at this offset, and joins it to the gaps on either side.
 pub inline fn Arena.free(edit self, edit memory: [u8], at: Offset) {
+  proved require @is_sound(memory), @span_at(at) != 0
+
+  claim @is_sound(memory) and @keeps_blocks(old self, old memory, memory)
+  claim identical(@blocks, (old @blocks).with_size(at, 0))
+  claim @free_bytes == old @free_bytes + (old self).span_at(at)
+
+  proof block_facts(@chart(), memory, at)
+  proof chart.edge_facts(@chart(), memory, at + @span_at(at))
   block = Header.load(memory, at)
-  memory[at / 64] &= ~start_bit(at)
+  @set_start(edit memory, at, false)
   @free_bytes += block.span()
 
-  var start: Int = at, end = at + block.span()
-  if block.follows_gap() {
-    size = gap_size(memory, at - 4)
-    start -= size
-    @unlink(edit memory, start, size)
-  }
-
-  if Header.load(memory, end).status() is :gap {
-    size = gap_size(memory, end)
-    @unlink(edit memory, end, size)
-    end += size
-  } else {
-    memory[end] |= follows_gap_bit
-  }
-
+  start = if block.follows_gap() { @absorb_gap_before(edit memory, at) } else { at }
+  end = @absorb_gap_at(edit memory, at + block.span())
+  prove @gaps.miss(start, end)
   @add_gap(edit memory, start, end - start)
+  proof spans.total_moves(@blocks, at, 0)
+  @blocks = proof_only(@blocks.with_size(at, 0))
+  proof chart.freeing((old self).chart(), old memory, @chart(), memory, at, start, end)
+}
+
+// Unlinks the gap that ends here, and returns where it began.
+inline fn Arena.absorb_gap_before(edit self, edit memory: [u8], end: Offset) -> Offset {
+  spec gap = size_at(old memory, end - 4)
+
+  proved require @has_lists(memory), gap != 0, @gaps.at(end - gap) == gap
+
+  claim result == end - gap and @has_unlinked(old self, old memory, memory, result)
+
+  size = gap_size(memory, end - 4)
+  @unlink(edit memory, end - size, size)
+  end - size
+}
+
+// Unlinks the gap that begins here, and returns where it ended. If there's a block here instead, it
+// notes the gap that's about to be before it.
+inline fn Arena.absorb_gap_at(edit self, edit memory: [u8], at: Offset) -> Offset {
+  proved require @has_lists(memory), @layout.start <= at <= @layout.end
+  proved require @gaps.at(at) != 0 or (@gaps.miss(at, at + 4) and status_at(memory, at) != 0)
+
+  claim result == at + (old @gaps).at(at)
+    and @has_lists(memory)
+    and @keeps_starts(old memory, memory)
+  claim every gap: Int {
+    @gaps.at(gap) == if gap == at { 0 } else { (old @gaps).at(gap) }
+  }
+
+  claim result > at
+    or (size_at(memory, at) == size_at(old memory, at)
+      and status_at(memory, at) == status_at(old memory, at))
+  claim every other: Int {
+    if (old self).lists().never_write(other) and is_outside(other, at, at + 4) {
+      word(memory, other) == word(old memory, other)
+    }
+  }
+
+  proof if @gaps.at(at) != 0 { gap_facts(@lists(), memory, at) }
+  if Header.load(memory, at).status() is not :gap {
+    @note_gap_before(edit memory, at, true)
+    return at
+  }
+
+  size = gap_size(memory, at)
+  @unlink(edit memory, at, size)
+  at + size
+}
+
+spec fn Arena.has_unlinked(self, earlier: Arena, before: [u8], after: [u8], at: Int) -> Bool {
+  @has_lists(after)
+    and @keeps_starts(before, after)
+    and identical(@gaps, earlier.gaps.with_size(at, 0))
+    and every other: Int {
+      if earlier.lists().never_write(other) { word(after, other) == word(before, other) }
+    }
+}
+
+inline fn Arena.write_header(self, edit memory: [u8], at: Offset, block: Header) {
+  proved require @has_lists(memory), at >= @layout.start, @gaps.miss(at, at + header_size)
+
+  claim @has_lists(memory) and @keeps_starts(old memory, memory)
+  claim block.is_at(memory, at) and only_changes(old memory, memory, at, at + header_size)
+
+  block.store(edit memory, at)
+  proof writing_elsewhere(@lists(), old memory, memory, at, at + header_size)
+  proof same_starts(old memory, memory, @heads_at)
+}
+
+inline fn Arena.note_gap_before(self, edit memory: [u8], at: Offset, follows_gap: Bool) {
+  proved require @has_lists(memory), @layout.start <= at <= @layout.end
+  proved require @gaps.miss(at, at + 4) or (@gaps.at(at) != 0 and not follows_gap)
+
+  claim @has_lists(memory) and @keeps_starts(old memory, memory)
+  claim header.follows_gap_at(memory, at) == follows_gap
+    and only_changes(old memory, memory, at, at + 4)
+  claim size_at(memory, at) == size_at(old memory, at)
+    and status_at(memory, at) == status_at(old memory, at)
+
+  proof if @gaps.at(at) != 0 { gap_facts(@lists(), memory, at) }
+  header.set_follows_gap(edit memory, at, follows_gap)
+  proof if @gaps.miss(at, at + 4) { writing_elsewhere(@lists(), old memory, memory, at, at + 4) }
+  proof same_starts(old memory, memory, @heads_at)
 }
 
 // Whether a live block's header is at this offset, which may be any number.
 pub fn Arena.has_block(self, memory: [u8], at: u32) -> Bool {
+  claim if @is_sound(memory) { result == (@span_at(at) != 0) } by {
+    if at < 64 * @heads_at { chart.start_facts(@chart(), memory, at) }
+    if @span_at(at) != 0 { block_facts(@chart(), memory, at) }
+  }
+
   at % alignment == 0 and at < @pages * page_size and memory[at / 64] & start_bit(at) != 0
 }
 
@@ -111,7 +287,7 @@ pub fn Arena.has_block(self, memory: [u8], at: u32) -> Bool {
 pub fn Arena.stranded_bytes(self, memory: [u8], span: Offset) -> Size {
   var stranded: Int = @free_bytes
   for class in class_of(span)..=class_of(@capacity) {
-    stranded -= memory.load_le32(@head_at(class) + class_total)
+    stranded -= words.load(memory, @head_at(class) + class_total)
   }
 
   stranded
@@ -120,13 +296,45 @@ pub fn Arena.stranded_bytes(self, memory: [u8], span: Offset) -> Size {
 // The offsets of the live blocks whose headers are in one page. There are at most 64.
 pub type PageBlocks { page: Offset, starts: u64 }
 
-pub fn blocks_in(memory: [u8], page: Offset) -> PageBlocks {
+// Whether this offset is still to come.
+pub spec fn PageBlocks.has(self, at: Int) -> Bool {
+  opaque
+
+  claim if result { @page * page_size <= at < (@page + 1) * page_size }
+
+  at % alignment == 0
+    and at / page_size == @page
+    and at >= 0
+    and has_bit(@starts, at / alignment % 64)
+}
+
+pub fn Arena.blocks_in(self, memory: [u8], page: Offset) -> PageBlocks {
+  proved require @is_sound(memory), page < @pages
+
+  claim result.page == page
+  claim every at: Int {
+    result.has(at) == (@span_at(at) != 0 and at / page_size == page)
+  } by {
+    if page * page_size <= at < (page + 1) * page_size {
+      chart.start_facts(@chart(), memory, at)
+      chart.start_in_page(memory, page, at)
+    }
+  }
+
   PageBlocks { page, starts: memory.load_le64(page * 8) }
 }
 
 pub PageBlocks is Iterator {
   fn next(edit self) -> Offset? {
     claim result is none or @starts < old @starts
+    claim @page == old @page
+    claim if result is some(first) {
+      (old self).has(first) and every at: Int {
+        @has(at) == ((old self).has(at) and at != first) and (not @has(at) or at > first)
+      }
+    } else {
+      every at: Int { not (old self).has(at) and not @has(at) }
+    }
 
     if @starts == 0 { return none }
     at = @page * page_size + @starts.trailing_zeros() * alignment
@@ -136,21 +344,67 @@ pub PageBlocks is Iterator {
 }
 
 // Marks the blocks of this page that have reached max_age.
-pub fn mark_ancient(edit memory: [u8], page: Offset, session: Size) {
-  for at in blocks_in(memory, page) {
+pub fn Arena.mark_ancient(self, edit memory: [u8], page: Offset, session: Size) {
+  proved require @is_sound(memory), page < @pages
+
+  claim @is_sound(memory) and @keeps_bytes(old memory, memory)
+
+  for at in @blocks_in(memory, page) {
+    invariant @is_sound(memory) and @keeps_bytes(old memory, memory)
+    invariant _rest.page == page and every each: Int {
+      if _rest.has(each) { @span_at(each) != 0 }
+    }
+
     block = Header.load(memory, at)
     if block.status() is :watched and block.age(session) == header.max_age {
-      block.with_status(:ancient).store(edit memory, at)
+      @set_status(edit memory, at, :ancient)
     }
   }
 }
 
+pub inline fn Arena.set_status(self, edit memory: [u8], at: Offset, status: Status) {
+  proved require @is_sound(memory), @span_at(at) != 0, status is not :gap
+
+  claim @is_sound(memory) and @keeps_bytes(old memory, memory)
+  claim status_at(memory, at) == Int(status)
+  claim every other: Int {
+    if other != at and @span_at(other) != 0 {
+      status_at(memory, other) == status_at(old memory, other)
+    }
+  }
+
+  proof block_facts(@chart(), memory, at)
+  Header.load(memory, at).with_status(status).store(edit memory, at)
+  proof chart.rewriting(@chart(), old memory, memory, at)
+}
+
 fn start_bit(at: Size) -> u8 { u8(1) << (at / alignment % 8) }
 
-fn gap_size(memory: [u8], tag_at: Int) -> Offset { Int(memory.load_le32(tag_at) >> size_shift) }
+inline fn Arena.set_start(self, edit memory: [u8], at: Offset, is_set: Bool) {
+  proved require @has_lists(memory), at % alignment == 0, at < @layout.end
+
+  claim @has_lists(memory)
+  claim every other: Int {
+    is_start(memory, other) == if other == at { is_set } else { is_start(old memory, other) }
+  }
+
+  claim only_changes(old memory, memory, at / 64, at / 64 + 1)
+
+  if is_set { memory[at / 64] |= start_bit(at) } else { memory[at / 64] &= ~start_bit(at) }
+  prove only_changes(old memory, memory, at / 64, at / 64 + 1)
+  proof writing_elsewhere(@lists(), old memory, memory, at / 64, at / 64 + 1)
+}
+
+fn gap_size(memory: [u8], tag_at: Int) -> Offset {
+  claim result == size_at(memory, tag_at)
+
+  Int(words.load(memory, tag_at) >> size_shift)
+}
 
 // Each size below 128 bytes has its own class, and after that each doubling has eight.
 fn class_of(size: Offset) -> Size {
+  claim result == size_class(size)
+
   units = size / alignment
   shift = (units | 8).bit_width() - 4
   shift * 8 + (units >> shift)
@@ -159,34 +413,66 @@ fn class_of(size: Offset) -> Size {
 fn Arena.head_at(self, class: Size) -> Int { @heads_at + class_record_size * class }
 
 inline fn Arena.add_to_total(self, edit memory: [u8], class: Size, bytes: Int) {
+  claim only_changes(old memory, memory, @head_at(class) + class_total, @head_at(class + 1))
+
   at = @head_at(class) + class_total
-  memory.store_le32(at, u32(Int(memory.load_le32(at)) + bytes))
+  words.store(edit memory, at, u32(Int(words.load(memory, at)) + bytes))
 }
 
 inline fn Arena.find_gap(self, memory: [u8], span: Offset) -> Offset? {
+  proved require @has_lists(memory), span <= @layout.end
+
+  claim if result is some(at) { @gaps.at(at) >= span }
+
   class = class_of(span)
-  first = memory.load_le32(@head_at(class))
+  first = words.load(memory, @head_at(class))
+  proof {
+    classes_are_in_order(span, @layout.end)
+    head_facts(@lists(), memory, class)
+    if first != 0 { gap_facts(@lists(), memory, first) }
+  }
+
   if first != 0 and gap_size(memory, first) >= span { return Int(first) }
-  if @first_stocked(class + 1) is some(larger) { return Int(memory.load_le32(@head_at(larger))) }
-  search_list(memory, first, span)
+  if @first_stocked(class + 1) is some(larger) {
+    at = words.load(memory, @head_at(larger))
+    proof {
+      head_facts(@lists(), memory, larger)
+      if @gaps.at(at) < span { classes_are_in_order(@gaps.at(at), span) }
+    }
+
+    return Int(at)
+  }
+
+  @search_list(memory, first, span)
 }
 
 // The last resort, and the only search that isn't constant time. Without it, a nearly full heap
 // would refuse a block that it has room for.
-fn search_list(memory: [u8], first: u32, span: Offset) -> Offset? {
+fn Arena.search_list(self, memory: [u8], first: u32, span: Offset) -> Offset? {
+  proved require @has_lists(memory), first == 0 or @gaps.at(first) >= smallest_listed
+
+  claim if result is some(at) { @gaps.at(at) >= span }
+
   var at = first
 
   // No list is longer than this, so the loop ends at a 0.
   for _ in 0..memory.size / smallest_listed {
+    invariant at == 0 or @gaps.at(at) >= smallest_listed
+
     if at == 0 { return none }
+    proof gap_facts(@lists(), memory, at)
     if gap_size(memory, at) >= span { return Int(at) }
-    at = memory.load_le32(Int(at) + next_link)
+    at = words.load(memory, Int(at) + next_link)
   }
 
   panic("a free list has no cycle")
 }
 
 inline fn Arena.first_stocked(self, lowest: Size) -> Size? {
+  claim if result is some(class) {
+    class >= lowest and class < max_classes and is_stocked(@stocked, class)
+  }
+
   var wanted = u64.max_value() <<% (lowest % 64)
   for word in lowest / 64..@stocked.size {
     found = @stocked[word] & wanted
@@ -198,33 +484,88 @@ inline fn Arena.first_stocked(self, lowest: Size) -> Size? {
 }
 
 inline fn Arena.add_gap(edit self, edit memory: [u8], at: Offset, size: Offset) {
+  proved require @has_lists(memory), @layout.has_room(at, size), @gaps.miss(at, at + size)
+
+  claim @has_lists(memory) and identical(@gaps, (old @gaps).with_size(at, size))
+  claim @keeps_starts(old memory, memory) by { same_starts(old memory, memory, @heads_at) }
+  claim every other: Int {
+    if (old self).lists().never_write(other) and is_outside(other, at, at + size) {
+      word(memory, other) == word(old memory, other)
+    }
+  }
+
+  proof gaps.before_linking(@lists(), memory, at, size)
+  @gaps = proof_only(@gaps.with_size(at, size))
   tag = u32(size) << size_shift
-  memory.store_le32(at, tag)
-  memory.store_le32(at + size - 4, tag)
-  if size < smallest_listed { return }
+  words.store(edit memory, at, tag)
+  words.store(edit memory, at + size - 4, tag)
+  if size < smallest_listed {
+    proof gaps.linking((old self).lists(), old memory, @lists(), memory, at, size)
+    return
+  }
 
   class = class_of(size)
-  next = memory.load_le32(@head_at(class))
-  memory.store_le32(at + next_link, next)
-  memory.store_le32(at + previous_link, 0)
-  memory.store_le32(@head_at(class), u32(at))
-  if next != 0 { memory.store_le32(Int(next) + previous_link, u32(at)) }
+  next = words.load(memory, @head_at(class))
+  words.store(edit memory, at + next_link, next)
+  words.store(edit memory, at + previous_link, 0)
+  words.store(edit memory, @head_at(class), u32(at))
+  if next != 0 { words.store(edit memory, Int(next) + previous_link, u32(at)) }
   @add_to_total(edit memory, class, size)
-  @stocked[class / 64] |= u64(1) << (class % 64)
+  set_stocked(edit @stocked, class, true)
+  proof gaps.linking((old self).lists(), old memory, @lists(), memory, at, size)
 }
 
 inline fn Arena.unlink(edit self, edit memory: [u8], at: Offset, size: Offset) {
-  if size < smallest_listed { return }
+  proved require @has_lists(memory), @gaps.at(at) == size, size != 0
+
+  claim @has_unlinked(old self, old memory, memory, at)
+
+  proof gaps.before_unlinking(@lists(), memory, at)
+  @gaps = proof_only(@gaps.with_size(at, 0))
+  if size < smallest_listed {
+    proof gaps.dropping((old self).lists(), memory, at)
+    return
+  }
 
   class = class_of(size)
   @add_to_total(edit memory, class, -size)
-  next = memory.load_le32(at + next_link)
-  previous = memory.load_le32(at + previous_link)
-  if next != 0 { memory.store_le32(Int(next) + previous_link, previous) }
+  next = words.load(memory, at + next_link)
+  previous = words.load(memory, at + previous_link)
+  if next != 0 {
+    words.store(edit memory, Int(next) + previous_link, previous)
+  }
+
   if previous != 0 {
-    memory.store_le32(Int(previous) + next_link, next)
+    words.store(edit memory, Int(previous) + next_link, next)
   } else {
-    memory.store_le32(@head_at(class), next)
-    if next == 0 { @stocked[class / 64] &= ~(u64(1) << (class % 64)) }
+    words.store(edit memory, @head_at(class), next)
+    if next == 0 { set_stocked(edit @stocked, class, false) }
+  }
+
+  proof gaps.unlinking((old self).lists(), old memory, @lists(), memory, at)
+  proof same_starts(old memory, memory, @heads_at)
+}
+
+inline fn set_stocked(edit stocked: [u64; max_classes / 64], class: Size, is_set: Bool) {
+  claim every other in 0..=max_classes {
+    is_stocked(stocked, other)
+      == if other == class { is_set } else { is_stocked(old stocked, other) }
+  }
+
+  bit = u64(1) << (class % 64)
+  if is_set { stocked[class / 64] |= bit } else { stocked[class / 64] &= ~bit }
+}
+
+// Whether each block has the same size, stamp and bytes in both memories.
+pub spec fn Arena.keeps_bytes(self, before: [u8], after: [u8]) -> Bool {
+  every at: Int {
+    if @span_at(at) != 0 { has_same_bytes(before, after, at, @span_at(at)) }
+  }
+}
+
+// Whether each block that both arenas have is the same in both memories.
+pub spec fn Arena.keeps_blocks(self, earlier: Arena, before: [u8], after: [u8]) -> Bool {
+  every at: Int {
+    if @span_at(at) != 0 and earlier.span_at(at) != 0 { is_kept(before, after, at, @span_at(at)) }
   }
 }

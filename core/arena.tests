@@ -54,7 +54,7 @@ test "blocks never overlap, keep their bytes, and are refused only if no gap fit
 
   var visited = List<(Int, Int)>()
   for page in 0..arena.pages {
-    for at in blocks_in(memory, page) { visited.push((at, Header.load(memory, at).size())) }
+    for at in arena.blocks_in(memory, page) { visited.push((at, Header.load(memory, at).size())) }
   }
 
   expect visited == live.map(block => (block.at, block.size))

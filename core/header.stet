@@ -8,6 +8,8 @@
 //
 // Any allocator needs the lower half. The upper half, the stamp, is all that tracking adds.
 
+import ./words { only_changes, word }
+
 pub const header_size = 8
 
 // Blocks start at multiples of this.
@@ -24,7 +26,7 @@ pub const stamp_period = 1 << 24
 pub const max_age = stamp_period / 2
 
 pub const status_mask = 3
-pub const follows_gap_bit = 4
+const follows_gap_bit = 4
 pub const size_shift = 3
 
 pub type BlockSize = Int where 0 <= it < size_limit
@@ -44,9 +46,32 @@ pub fn Header.new(status: Status, size: BlockSize, label: u8, session: Size) -> 
   Header { bits: (stamp << 32) | (u64(size) << size_shift) | u64(Int(status)) }
 }
 
-pub fn Header.load(memory: [u8], at: Int) -> Header { Header { bits: memory.load_le64(at) } }
+pub fn Header.load(memory: [u8], at: Int) -> Header {
+  claim result.is_at(memory, at)
 
-pub fn Header.store(self, edit memory: [u8], at: Int) { memory.store_le64(at, @bits) }
+  Header { bits: memory.load_le64(at) }
+}
+
+pub fn Header.store(self, edit memory: [u8], at: Int) {
+  claim @is_at(memory, at)
+  claim only_changes(old memory, memory, at, at + header_size)
+  claim if @stamp() == word(old memory, at + 4) { only_changes(old memory, memory, at, at + 4) }
+
+  memory.store_le64(at, @bits)
+}
+
+// Notes in the header at this offset whether there's a gap before it.
+pub inline fn set_follows_gap(edit memory: [u8], at: Int, follows_gap: Bool) {
+  proved require at + 4 <= memory.size
+
+  claim follows_gap_at(memory, at) == follows_gap
+  claim size_at(memory, at) == size_at(old memory, at)
+    and status_at(memory, at) == status_at(old memory, at)
+  claim only_changes(old memory, memory, at, at + 1)
+  claim if follows_gap_at(old memory, at) == follows_gap { identical(memory, old memory) }
+
+  if follows_gap { memory[at] |= follows_gap_bit } else { memory[at] &= ~u8(follows_gap_bit) }
+}
 
 pub fn Header.status(self) -> Status {
   match @bits & status_mask {
@@ -70,9 +95,17 @@ pub fn Header.size(self) -> BlockSize { Int(u32.wrap(@bits) >> size_shift) }
 
 pub fn Header.stamp(self) -> u32 { u32(@bits >> 32) }
 
-pub fn Header.label(self) -> u8 { u8.wrap(@bits >> 32) }
+pub fn Header.label(self) -> u8 {
+  claim result == @stamp() % 256
 
-pub fn Header.birth(self) -> Int { Int(@bits >> 40) }
+  u8.wrap(@bits >> 32)
+}
+
+pub fn Header.birth(self) -> Int {
+  claim result == @stamp() / 256
+
+  Int(@bits >> 40)
+}
 
 // How many sessions have ended since the block was born. A permanent block's age isn't kept.
 pub fn Header.age(self, session: Size) -> Age {
@@ -96,3 +129,17 @@ pub fn Header.span(self) -> Size {
 
   (@size() + header_size + alignment - 1) / alignment * alignment
 }
+
+// A header's fields as proofs read them from memory. A gap's size is read in the same way.
+pub spec fn status_at(memory: [u8], at: Int) -> Int { word(memory, at) % 4 }
+pub spec fn follows_gap_at(memory: [u8], at: Int) -> Bool { word(memory, at) % 8 >= 4 }
+pub spec fn size_at(memory: [u8], at: Int) -> Int { word(memory, at) / 8 }
+
+pub spec fn Header.is_at(self, memory: [u8], at: Int) -> Bool {
+  Int(@status()) == status_at(memory, at)
+    and @follows_gap() == follows_gap_at(memory, at)
+    and @size() == size_at(memory, at)
+    and @stamp() == word(memory, at + 4)
+}
+
+pub spec fn span_of(size: Int) -> Int { (size + 15) / 8 * 8 }

@@ -4,7 +4,7 @@
 // The program may go on using the heap between steps, and the census is still exactly that of the
 // quiet moment. For that, the heap calls before_change and before_leaving while one is under way.
 
-import ./arena { Offset }
+import ./arena { Arena, Offset, page_size }
 import ./census { Census }
 import ./header { Header }
 import ./ledger
@@ -12,7 +12,7 @@ import ./lifetimes
 import ./trend { Rises }
 
 pub type Inspection {
-  pages: Offset,
+  pub readonly pages: Offset,
   labels: Offset,
   pub readonly rises: Rises,
 
@@ -35,8 +35,9 @@ pub fn Inspection.start(edit self, session: Size) -> Bool {
   true
 }
 
-pub fn Inspection.step(edit self, edit rows: [u8], memory: [u8], session: Size) {
+pub fn Inspection.step(edit self, edit rows: [u8], arena: Arena, memory: [u8], session: Size) {
   require @is_under_way()
+  proved require arena.is_sound(memory), arena.pages == @pages
 
   claim @steps_left == old @steps_left - 1
   claim keeps_usage(rows, old rows)
@@ -63,7 +64,7 @@ pub fn Inspection.before_leaving(self, edit row: [u8], at: Offset, block: Header
   claim ledger.usage(row) == ledger.usage(old row)
 
   @before_change(edit row)
-  if at / arena.page_size >= @position() { @count_if_overdue(edit row, block, session) }
+  if at / page_size >= @position() { @count_if_overdue(edit row, block, session) }
 }
 
 // How many steps have been taken.

@@ -93,3 +93,13 @@ pub fn publish(edit row: [u8], counts: Census, rises: Rises) {
 inline fn add(edit row: [u8], at: Int, amount: Int) {
   row.store_le32(at, u32(Int(row.load_le32(at)) + amount))
 }
+
+// Whether this label's live counts have moved by these amounts, and no other label's have moved.
+pub spec fn counts_moved(before: [u8], after: [u8], label: u8, blocks: Int, bytes: Int) -> Bool {
+  before.size == after.size and every each in 0..min(after.size / row_size, 256) {
+    usage(row(after, u8(each))).blocks
+        == usage(row(before, u8(each))).blocks + (if each == label { blocks } else { 0 })
+      and usage(row(after, u8(each))).bytes
+        == usage(row(before, u8(each))).bytes + (if each == label { bytes } else { 0 })
+  }
+}

@@ -1,0 +1,64 @@
+// Memory as proofs see it: a 32-bit word at each offset. Reasoning about single bytes is much
+// slower, so each of these reads and writes says what it does in words.
+
+// The little-endian number at this offset, or 0 outside the memory.
+pub spec fn word(memory: [u8], at: Int) -> Int {
+  opaque
+
+  claim 0 <= result <= u32.max_value()
+
+  if 0 <= at and at + 4 <= memory.size { memory.load_le32(at) } else { 0 }
+}
+
+// Whether the word at this offset has no byte in start..end.
+pub spec fn is_outside(at: Int, start: Int, end: Int) -> Bool { at + 4 <= start or at >= end }
+
+pub spec fn only_changes(before: [u8], after: [u8], start: Int, end: Int) -> Bool {
+  every at: Int {
+    if is_outside(at, start, end) { word(after, at) == word(before, at) }
+  }
+}
+
+pub inline fn load(memory: [u8], at: Int) -> u32 {
+  claim result == word(memory, at)
+
+  memory.load_le32(at)
+}
+
+pub inline fn store(edit memory: [u8], at: Int, value: u32) {
+  claim word(memory, at) == value
+  claim only_changes(old memory, memory, at, at + 4)
+
+  memory.store_le32(at, value)
+}
+
+pub proof fn same_byte(before: [u8], after: [u8], at: Int) {
+  require 0 <= at, at / 4 * 4 + 4 <= before.size, before.size == after.size
+  require word(after, at / 4 * 4) == word(before, at / 4 * 4)
+
+  claim after[at] == before[at]
+}
+
+pub proof fn all_zero(memory: [u8]) {
+  require every byte in memory { byte == 0 }
+
+  claim every at: Int { word(memory, at) == 0 }
+}
+
+pub spec fn differ_only_in(before: [u8], after: [u8], start: Int, end: Int) -> Bool {
+  before.size == after.size
+    and every at in 0..before.size { start <= at < end or after[at] == before[at] }
+}
+
+pub proof fn words_of_bytes(before: [u8], after: [u8], start: Int, end: Int) {
+  require differ_only_in(before, after, start, end)
+
+  claim only_changes(before, after, start, end)
+}
+
+pub proof fn bytes_of_words(before: [u8], after: [u8], start: Int, end: Int) {
+  require 0 <= start <= end <= before.size, before.size == after.size, start % 4 == 0, end % 4 == 0
+  require every at in start..end - 3 { word(after, at) == word(before, at) }
+
+  claim every at in start..end { after[at] == before[at] } by { same_byte(before, after, at) }
+}
