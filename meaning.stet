@@ -29,6 +29,11 @@ pub spec fn LeakHeap.is_live(self, block: Block) -> Bool {
   @arena.span_at(block.header_at) != 0 and word(@memory(), Int(block.header_at) + 4) == block.stamp
 }
 
+// The block's entry in the roster, or none if it isn't live.
+internal spec fn LeakHeap.entry(self, block: Block) -> Entry? {
+  if @is_live(block) { @roster.at(block.header_at) } else { none }
+}
+
 // What `bytes` returns.
 pub spec fn LeakHeap.contents(self, block: Block) -> [u8]? {
   opaque

@@ -14,6 +14,7 @@ import ./core/headroom { Headroom }
 import ./core/inspection { Inspection }
 import ./core/ledger
 import ./core/lifetimes
+import ./core/roster { Entry, Roster }
 import ./core/trend
 import ./core/words { word }
 
@@ -144,9 +145,22 @@ pub unique type LeakHeap {
 
   // The number of the current session, which is also how many have ended.
   pub readonly session: Size = 0,
+
+  roster: ProofOnly<Roster> = proof_only(roster.nobody()),
 }
   claim @labels * ledger.row_size <= @region.size
   claim @arena.is_sound(@region[@labels * ledger.row_size..]) and @inspection.pages == @arena.pages
+  claim @roster.is_of(
+    @arena.chart().blocks,
+    @region[@labels * ledger.row_size..],
+    @session,
+    @arena.pages,
+  )
+
+  // Only these calls add, remove or change an entry.
+  claim every pub method except [allocate, free, make_permanent, bytes] {
+    identical(@roster, old @roster)
+  }
 
   // The heap never writes inside a block.
   claim every pub method except [allocate, free, bytes] { @keeps_contents(old self, except: none) }
@@ -156,6 +170,10 @@ pub unique type LeakHeap {
 // more often.
 pub fn LeakHeap.new(size: RegionSize, labels: LabelCount, rises: Rises = 8) -> LeakHeap
     fails RegionTooSmall {
+  claim if succeeds {
+    identical(result.roster, roster.nobody()) and result.session == 0
+  }
+
   ledger_size = labels * ledger.row_size
   if size < ledger_size { fail RegionTooSmall { size, labels } }
   var region = List.filled(size, u8(0))
@@ -188,13 +206,27 @@ pub fn LeakHeap.allocate(edit self, label: Label, size: Size) -> Block fails Out
     @keeps_contents(old self, except: none)
   }
 
+  claim if succeeds {
+    identical(@roster, (old @roster).with_entry(result.header_at, Entry {
+      label,
+      size,
+      born: @session,
+    }))
+  } else {
+    identical(self, old self)
+  }
+
   block = Header.new(:watched, BlockSize.of(size) else fail @out_of_memory(size), label, @session)
   arena_at = @arena_at()
   at = @arena.allocate(edit @region[arena_at..], block) else fail @out_of_memory(size)
   books.count_new(edit @region[..arena_at], @inspection, label, block.size())
   @headroom.after_allocation(@arena.free_bytes)
   handle = Block { header_at: u32(at), stamp: block.stamp() }
-  proof chart.block_facts(@arena.chart(), @memory(), at)
+  spec entry = Entry { label, size, born: @session }
+  proof chart.block_facts(@arena.chart(), @region[arena_at..], at)
+  proof roster.being_born(entry, block, @region[arena_at..], at, @arena.pages)
+  @roster = proof_only(@roster.with_entry(at, entry))
+  proof roster_follows(old self, @arena, @region[arena_at..], at, entry)
   proof contents_are_kept(old self, self, handle)
   handle
 }
@@ -209,11 +241,18 @@ pub fn LeakHeap.free(edit self, block: Block) fails NotLive {
   }
 
   claim not @is_live(block) and @keeps_contents(old self, except: block)
+  claim if succeeds {
+    identical(@roster, (old @roster).with_entry(block.header_at, none))
+  } else {
+    identical(self, old self)
+  }
 
   found = @header_of(block) else fail NotLive { block }
   arena_at = @arena_at()
   books.count_freed(edit @region[..arena_at], @inspection, block.header_at, found, @session)
   @arena.free(edit @region[arena_at..], block.header_at)
+  @roster = proof_only(@roster.with_entry(block.header_at, none))
+  proof roster_follows(old self, @arena, @region[arena_at..], block.header_at, none)
   proof contents_are_kept(old self, self, block)
 }
 
@@ -222,12 +261,22 @@ pub fn LeakHeap.free(edit self, block: Block) fails NotLive {
 pub fn LeakHeap.make_permanent(edit self, block: Block) fails NotLive {
   claim never allocates
   claim @counts_kept(old self)
+  claim if (old self).entry(block) is some(entry) {
+    succeeds and @entry(block) == Entry { ..entry, is_permanent: true } and every at: Int {
+      at == block.header_at or @roster.at(at) == (old @roster).at(at)
+    }
+  } else {
+    fails and identical(self, old self)
+  }
 
   found = @header_of(block) else fail NotLive { block }
   if found.status() is :permanent { return }
   arena_at = @arena_at()
   books.count_permanent(edit @region[..arena_at], @inspection, block.header_at, found, @session)
   @arena.set_status(edit @region[arena_at..], block.header_at, :permanent)
+  spec entry = Entry { ..@roster.at(block.header_at) else never, is_permanent: true }
+  @roster = proof_only(@roster.with_entry(block.header_at, entry))
+  proof roster_follows(old self, @arena, @region[arena_at..], block.header_at, entry)
   proof contents_are_kept(old self, self, none)
 }
 
@@ -248,13 +297,15 @@ pub fn LeakHeap.usage(self, label: Label) -> Usage {
 // in these.
 pub fn LeakHeap.end_session(edit self) {
   claim never allocates
-  claim @counts_kept(old self)
+  claim @counts_kept(old self) and @session == old @session + 1
 
+  arena_at = @arena_at()
   @session += 1
 
   // One page at a time, this covers the largest region every 2^20 sessions. That's long before an
   // old stamp comes round, even in a program that never inspects its heap.
-  @arena.mark_ancient(edit @region[@arena_at()..], @session % @arena.pages, @session)
+  @arena.mark_ancient(edit @region[arena_at..], @session % @arena.pages, @session)
+  proof roster_ages(old self, @region[arena_at..])
   proof contents_are_kept(old self, self, none)
 
   // In the same way, no inspection lasts so long that ages at its quiet moment can't be worked out.
@@ -353,19 +404,38 @@ pub fn LeakHeap.each_overdue<E>(
 ) -> Size? fails E {
   require label < @labels
 
+  // It only reports live blocks of this label that are overdue, which no permanent one is.
+  claim before report(block, age, _) {
+    @entry(block) is some(entry)
+      and entry.label == label
+      and not entry.is_permanent
+      and age == entry.age(@session)
+      and age > @usual_lifetime(label)
+  }
+
   usual = @usual_lifetime(label)
   memory = @region[@arena_at()..]
   end = min(start + steps, @arena.pages)
   for page in start..end {
     for at in @arena.blocks_in(memory, page) {
+      invariant every each: Int {
+        if _rest.has(each) { @arena.span_at(each) != 0 }
+      }
+
       found = Header.load(memory, at)
+      proof entry_facts(self, at, found)
       if found.label() == label and found.is_overdue(@session, usual) {
-        visit(Block { header_at: u32(at), stamp: found.stamp() }, found.age(@session))
+        report(Block { header_at: u32(at), stamp: found.stamp() }, found.age(@session), visit)
       }
     }
   }
 
   if end < @arena.pages { end } else { none }
+}
+
+// A claim can name this function's calls, but not those of visit itself.
+inline fn report<E>(block: Block, age: Size, visit: fn(Block, Size) fails E) fails E {
+  visit(block, age)
 }
 
 // Estimates the sessions left, or returns none if no suspect is taking up more memory.
@@ -392,6 +462,12 @@ pub fn LeakHeap.forecast(self) -> Forecast? {
 // How many sessions have ended since the block was allocated, up to 2^23. Returns none if the
 // block is permanent, or isn't live.
 pub fn LeakHeap.age(self, block: Block) -> Size? {
+  claim if @entry(block) is some(entry) and not entry.is_permanent {
+    result == entry.age(@session)
+  } else {
+    result is none
+  }
+
   found = try @header_of(block)
   if found.status() is :permanent { none } else { found.age(@session) }
 }
@@ -436,11 +512,18 @@ fn LeakHeap.arena_at(self) -> Size { @labels * ledger.row_size }
 
 inline fn LeakHeap.header_of(self, block: Block) -> Header? {
   claim (result is not none) == @is_live(block)
-  claim if result is some(found) { found.is_at(@memory(), block.header_at) }
+  claim (result is not none) == (@entry(block) is not none)
+  claim if result is some(found) {
+    found.is_at(@memory(), block.header_at)
+      and @entry(block) is some(entry)
+      and entry.has_header(found, @session)
+      and entry.is_at(@memory(), block.header_at, @session, @arena.pages)
+  }
 
   memory = @region[@arena_at()..]
   if not @arena.has_block(memory, block.header_at) { return none }
   found = Header.load(memory, block.header_at)
+  proof entry_facts(self, block.header_at, found)
   if found.stamp() == block.stamp { found } else { none }
 }
 
@@ -450,6 +533,7 @@ inline fn LeakHeap.size_of(self, block: Block) -> BlockSize? {
     every after: List<u8> {
       if words.differ_only_in(@memory(), after, block.address(), block.address() + size) {
         @arena.chart().is_of(after)
+          and @roster.is_of(@arena.chart().blocks, after, @session, @arena.pages)
       }
     }
   }
@@ -458,9 +542,11 @@ inline fn LeakHeap.size_of(self, block: Block) -> BlockSize? {
   prove every after: List<u8> {
     if words.differ_only_in(@memory(), after, block.address(), block.address() + size) {
       @arena.chart().is_of(after)
+        and @roster.is_of(@arena.chart().blocks, after, @session, @arena.pages)
     }
   } by {
     chart.overwriting(@arena.chart(), @memory(), after, block.header_at)
+    roster_stays(self, after)
   }
 
   size

@@ -18,6 +18,7 @@ import ./gaps { FreeLists, gap_facts, head_facts, is_stocked, writing_elsewhere 
 import ./header {
   Header, Status, alignment, header_size, size_at, size_limit, size_shift, status_at,
 }
+import ./roster { aged_status }
 import ./spans { Layout, Spans, classes_are_in_order, no_spans, size_class }
 import ./words { is_outside, only_changes, word }
 
@@ -54,6 +55,7 @@ pub spec fn Arena.is_sound(self, memory: [u8]) -> Bool {
   @chart().is_of(memory)
     and @heads_at == @layout.heads_at
     and @heads_at == @pages * 8
+    and @pages <= size_limit / page_size
     and @free_bytes + @blocks.total() == @capacity <= @layout.end
 }
 
@@ -348,14 +350,37 @@ pub fn Arena.mark_ancient(self, edit memory: [u8], page: Offset, session: Size) 
   proved require @is_sound(memory), page < @pages
 
   claim @is_sound(memory) and @keeps_bytes(old memory, memory)
+  claim every at: Int {
+    if @span_at(at) != 0 {
+      status_at(memory, at)
+        == if at / page_size == page {
+          aged_status(old memory, at, session)
+        } else {
+          status_at(old memory, at)
+        }
+    }
+  }
 
   for at in @blocks_in(memory, page) {
     invariant @is_sound(memory) and @keeps_bytes(old memory, memory)
+    invariant every each: Int {
+      if @span_at(each) != 0 {
+        status_at(memory, each)
+          == if each / page_size == page and not _rest.has(each) {
+            aged_status(old memory, each, session)
+          } else {
+            status_at(old memory, each)
+          }
+      }
+    }
+
     invariant _rest.page == page and every each: Int {
       if _rest.has(each) { @span_at(each) != 0 }
     }
 
     block = Header.load(memory, at)
+    proof block_facts(@chart(), memory, at)
+    proof roster.is_due(block, memory, at, session)
     if block.status() is :watched and block.age(session) == header.max_age {
       @set_status(edit memory, at, :ancient)
     }

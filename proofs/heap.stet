@@ -52,3 +52,94 @@ internal proof fn overwriting(before: LeakHeap, after: LeakHeap, block: Block) {
   chart.overwriting(before.arena.chart(), before.memory(), after.memory(), block.header_at)
   contents_are_kept(before, after, block)
 }
+
+proof fn entry_facts(heap: LeakHeap, at: Int, block: Header) {
+  require heap.arena.span_at(at) != 0, block.is_at(heap.memory(), at)
+
+  claim heap.roster.at(at) is some(entry)
+    and entry.has_header(block, heap.session)
+    and entry.is_at(heap.memory(), at, heap.session, heap.arena.pages)
+
+  chart.block_facts(heap.arena.chart(), heap.memory(), at)
+  if heap.roster.at(at) is some(entry) {
+    roster.header_is_true(entry, block, heap.memory(), at, heap.session, heap.arena.pages)
+  }
+}
+
+// The roster still agrees with the headers after one block has come, gone or changed.
+proof fn roster_follows(before: LeakHeap, arena: Arena, memory: [u8], changed: Int, entry: Entry?) {
+  spec next = before.roster.with_entry(changed, entry)
+
+  require 0 <= changed < header.size_limit
+  require every at: Int {
+    at == changed
+      or (arena.span_at(at) == before.arena.span_at(at)
+        and (arena.span_at(at) == 0
+          or chart.is_kept(before.memory(), memory, at, arena.span_at(at))))
+  }
+
+  require if entry is some(block) {
+    arena.span_at(changed) != 0 and block.is_at(memory, changed, before.session, before.arena.pages)
+  } else {
+    arena.span_at(changed) == 0
+  }
+
+  claim next.is_of(arena.chart().blocks, memory, before.session, before.arena.pages)
+
+  prove every at: Int {
+    if at != changed and before.roster.at(at) is some(other) {
+      other.is_at(memory, at, before.session, before.arena.pages)
+    }
+  } by {
+    chart.block_facts(before.arena.chart(), before.memory(), at)
+    if before.roster.at(at) is some(other) {
+      roster.same_header(other, before.memory(), memory, at, before.session, before.arena.pages)
+    }
+  }
+}
+
+// It agrees with any memory that has the same headers.
+proof fn roster_stays(heap: LeakHeap, memory: [u8]) {
+  require every at: Int {
+    if heap.arena.span_at(at) != 0 { roster.has_same_header(heap.memory(), memory, at) }
+  }
+
+  claim heap.roster.is_of(heap.arena.chart().blocks, memory, heap.session, heap.arena.pages)
+
+  prove every at: Int {
+    if heap.roster.at(at) is some(entry) { entry.is_at(memory, at, heap.session, heap.arena.pages) }
+  } by {
+    if heap.roster.at(at) is some(entry) {
+      roster.same_header(entry, heap.memory(), memory, at, heap.session, heap.arena.pages)
+    }
+  }
+}
+
+// It agrees in the next session, once that session's page has had its turn.
+proof fn roster_ages(heap: LeakHeap, memory: [u8]) {
+  spec pages = heap.arena.pages
+  spec next = heap.session + 1
+
+  require pages > 0, heap.arena.keeps_bytes(heap.memory(), memory)
+  require every at: Int {
+    if heap.arena.span_at(at) != 0 {
+      header.status_at(memory, at)
+        == if at / 512 == next % pages {
+          roster.aged_status(heap.memory(), at, next)
+        } else {
+          header.status_at(heap.memory(), at)
+        }
+    }
+  }
+
+  claim heap.roster.is_of(heap.arena.chart().blocks, memory, next, pages)
+
+  prove every at: Int {
+    if heap.roster.at(at) is some(entry) { entry.is_at(memory, at, next, pages) }
+  } by {
+    chart.block_facts(heap.arena.chart(), heap.memory(), at)
+    if heap.roster.at(at) is some(entry) {
+      roster.aging(entry, heap.memory(), memory, at, heap.session, pages)
+    }
+  }
+}
