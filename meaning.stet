@@ -2,6 +2,8 @@
 
 part of slowleak
 
+spec fn LeakHeap.rows(self) -> [u8] { @region[..@labels * ledger.row_size] }
+
 spec fn LeakHeap.memory(self) -> [u8] { @region[@labels * ledger.row_size..] }
 
 // Whether this label's live counts have moved by these amounts, and no other label's have moved.

@@ -156,6 +156,8 @@ pub unique type LeakHeap {
     @session,
     @arena.pages,
   )
+  claim @inspection.labels == @labels
+    and books.are_right(@region[..@labels * ledger.row_size], @inspection, @roster)
 
   // Only these calls add, remove or change an entry.
   claim every pub method except [allocate, free, make_permanent, bytes] {
@@ -178,6 +180,7 @@ pub fn LeakHeap.new(size: RegionSize, labels: LabelCount, rises: Rises = 8) -> L
   if size < ledger_size { fail RegionTooSmall { size, labels } }
   var region = List.filled(size, u8(0))
   empty = Arena.new(edit region[ledger_size..]) else fail RegionTooSmall { size, labels }
+  proof ledger.beginning(region[..ledger_size], labels)
   LeakHeap {
     region,
     arena: empty,
@@ -219,7 +222,7 @@ pub fn LeakHeap.allocate(edit self, label: Label, size: Size) -> Block fails Out
   block = Header.new(:watched, BlockSize.of(size) else fail @out_of_memory(size), label, @session)
   arena_at = @arena_at()
   at = @arena.allocate(edit @region[arena_at..], block) else fail @out_of_memory(size)
-  books.count_new(edit @region[..arena_at], @inspection, label, block.size())
+  books.count_new(edit @region[..arena_at], @inspection, at, block, @session, @roster)
   @headroom.after_allocation(@arena.free_bytes)
   handle = Block { header_at: u32(at), stamp: block.stamp() }
   spec entry = Entry { label, size, born: @session }
@@ -240,6 +243,7 @@ pub fn LeakHeap.free(edit self, block: Block) fails NotLive {
     @region == old @region
   }
 
+  claim fails == ((old self).entry(block) is none)
   claim not @is_live(block) and @keeps_contents(old self, except: block)
   claim if succeeds {
     identical(@roster, (old @roster).with_entry(block.header_at, none))
@@ -249,7 +253,14 @@ pub fn LeakHeap.free(edit self, block: Block) fails NotLive {
 
   found = @header_of(block) else fail NotLive { block }
   arena_at = @arena_at()
-  books.count_freed(edit @region[..arena_at], @inspection, block.header_at, found, @session)
+  books.count_freed(
+    edit @region[..arena_at],
+    @inspection,
+    block.header_at,
+    found,
+    @session,
+    @roster,
+  )
   @arena.free(edit @region[arena_at..], block.header_at)
   @roster = proof_only(@roster.with_entry(block.header_at, none))
   proof roster_follows(old self, @arena, @region[arena_at..], block.header_at, none)
@@ -272,7 +283,14 @@ pub fn LeakHeap.make_permanent(edit self, block: Block) fails NotLive {
   found = @header_of(block) else fail NotLive { block }
   if found.status() is :permanent { return }
   arena_at = @arena_at()
-  books.count_permanent(edit @region[..arena_at], @inspection, block.header_at, found, @session)
+  books.count_permanent(
+    edit @region[..arena_at],
+    @inspection,
+    block.header_at,
+    found,
+    @session,
+    @roster,
+  )
   @arena.set_status(edit @region[arena_at..], block.header_at, :permanent)
   spec entry = Entry { ..@roster.at(block.header_at) else never, is_permanent: true }
   @roster = proof_only(@roster.with_entry(block.header_at, entry))
@@ -290,7 +308,10 @@ pub fn LeakHeap.bytes(self, block: Block) -> edit [u8]? {
 pub fn LeakHeap.usage(self, label: Label) -> Usage {
   require label < @labels
 
-  ledger.usage(ledger.row(@region, label))
+  claim ledger.is_usage_of(result, @roster, label)
+
+  prove ledger.is_usage_of(ledger.fields_of(@rows(), label).usage, @roster, label)
+  ledger.usage(ledger.row(@region[..@arena_at()], label))
 }
 
 // Ends one unit of the device's work, such as a charge, and begins the next. Lifetimes are counted
@@ -337,6 +358,8 @@ pub fn LeakHeap.inspect(edit self, steps: Size) -> Bool {
   at = @arena_at()
   for taken in 0..min(steps, @steps_left()) {
     invariant @steps_left() == (old self).steps_left() - taken
+    invariant inspection.keeps_usage(@region[..at], (old @region)[..at])
+    invariant ledger.counts_agree(@region[..at], @labels, @roster)
 
     @inspection.step(edit @region[..at], @arena, @region[at..], @session)
   }
@@ -486,7 +509,7 @@ pub fn LeakHeap.allow_lifetime(edit self, label: Label, sessions: Lifetime) {
 
   claim @counts_kept(old self)
 
-  books.allow_lifetime(edit @region[..@arena_at()], @inspection, label, sessions)
+  books.allow_lifetime(edit @region[..@arena_at()], @inspection, label, sessions, @roster)
   proof contents_are_untouched(old self, self)
 }
 

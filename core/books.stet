@@ -1,16 +1,37 @@
 // Keeps the ledger up to date as blocks come and go, without upsetting a census that's under way.
+// Each function is given the roster as it was before the change.
 
 import ./arena { Offset }
-import ./header { Age, BlockSize, Header }
+import ./header { Age, Header, size_limit }
 import ./inspection { Inspection }
-import ./ledger { counts_moved }
+import ./ledger { counts_agree, counts_follow, counts_moved, fields_of, is_usage_of }
+import ./roster { Entry, Roster }
 
-pub inline fn count_new(edit rows: [u8], inspection: Inspection, label: u8, size: BlockSize) {
-  claim counts_moved(old rows, rows, label, blocks: 1, bytes: size)
+// Whether all that the ledger says is true of these blocks.
+pub spec fn are_right(rows: [u8], inspection: Inspection, blocks: Roster) -> Bool {
+  counts_agree(rows, inspection.labels, blocks)
+}
 
-  edit row = ledger.row(edit rows, label)
+pub inline fn count_new(
+  edit rows: [u8],
+  inspection: Inspection,
+  at: Offset,
+  block: Header,
+  session: Size,
+  blocks: ProofOnly<Roster>,
+) {
+  spec entry = Entry { label: block.label(), size: block.size(), born: session }
+
+  proved require are_right(rows, inspection, blocks), at < size_limit, blocks.at(at) is none
+
+  claim are_right(rows, inspection, blocks.with_entry(at, entry))
+  claim counts_moved(old rows, rows, block.label(), blocks: 1, bytes: block.size())
+
+  edit row = ledger.row(edit rows, block.label())
+  prove is_usage_of(fields_of(old rows, block.label()).usage, blocks, block.label())
   if inspection.is_under_way() { inspection.before_change(edit row) }
-  ledger.count_live(edit row, 1, size)
+  ledger.count_live(edit row, 1, block.size())
+  proof counts_follow(old rows, rows, inspection.labels, blocks, block.label(), at, entry)
 }
 
 pub inline fn count_freed(
@@ -19,10 +40,16 @@ pub inline fn count_freed(
   at: Offset,
   block: Header,
   session: Size,
+  blocks: ProofOnly<Roster>,
 ) {
+  proved require are_right(rows, inspection, blocks)
+  proved require blocks.at(at) is some(entry) and entry.has_header(block, session)
+
+  claim are_right(rows, inspection, blocks.with_entry(at, none))
   claim counts_moved(old rows, rows, block.label(), blocks: -1, bytes: -block.size())
 
   edit row = ledger.row(edit rows, block.label())
+  prove is_usage_of(fields_of(old rows, block.label()).usage, blocks, block.label())
   if inspection.is_under_way() { inspection.before_leaving(edit row, at, block, session) }
   ledger.count_live(edit row, -1, -block.size())
   if block.status() is :permanent {
@@ -30,6 +57,8 @@ pub inline fn count_freed(
   } else {
     ledger.record_lifetime(edit row, block.age(session))
   }
+
+  proof counts_follow(old rows, rows, inspection.labels, blocks, block.label(), at, none)
 }
 
 pub fn count_permanent(
@@ -38,16 +67,34 @@ pub fn count_permanent(
   at: Offset,
   block: Header,
   session: Size,
+  blocks: ProofOnly<Roster>,
 ) {
-  claim counts_moved(old rows, rows, 0, blocks: 0, bytes: 0)
+  spec marked = blocks.at(at).map(entry => Entry { ..entry, is_permanent: true })
+
+  proved require are_right(rows, inspection, blocks), block.status() is not :permanent
+  proved require blocks.at(at) is some(entry) and entry.has_header(block, session)
+
+  claim are_right(rows, inspection, blocks.with_entry(at, marked))
+  claim counts_moved(old rows, rows, block.label(), blocks: 0, bytes: 0)
 
   edit row = ledger.row(edit rows, block.label())
+  prove is_usage_of(fields_of(old rows, block.label()).usage, blocks, block.label())
   if inspection.is_under_way() { inspection.before_leaving(edit row, at, block, session) }
   ledger.count_permanent(edit row, 1, block.size())
+  proof counts_follow(old rows, rows, inspection.labels, blocks, block.label(), at, marked)
 }
 
-pub fn allow_lifetime(edit rows: [u8], inspection: Inspection, label: u8, sessions: Age) {
-  claim counts_moved(old rows, rows, 0, blocks: 0, bytes: 0)
+pub fn allow_lifetime(
+  edit rows: [u8],
+  inspection: Inspection,
+  label: u8,
+  sessions: Age,
+  blocks: ProofOnly<Roster>,
+) {
+  proved require are_right(rows, inspection, blocks)
+
+  claim are_right(rows, inspection, blocks)
+  claim counts_moved(old rows, rows, label, blocks: 0, bytes: 0)
 
   edit row = ledger.row(edit rows, label)
   if inspection.is_under_way() { inspection.before_change(edit row) }

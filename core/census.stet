@@ -1,5 +1,7 @@
 // The counts that an inspection finds for one label, and how they're kept in the region.
 
+import ./words { only_changes, word }
+
 // One label's blocks as they were at one quiet moment. Permanent blocks are left out.
 pub data Census {
   // The session that was current at the quiet moment, or 0 if there hasn't been one.
@@ -19,21 +21,37 @@ pub data Census {
 pub const census_size = 28
 
 pub inline fn load(bytes: [u8], at: Size) -> Census {
+  claim result == census_at(bytes, at)
+
   Census {
-    session: Size(bytes.load_le64(at)),
-    blocks: bytes.load_le32(at + 8),
-    overdue: bytes.load_le32(at + 12),
-    overdue_footprint: bytes.load_le32(at + 16),
-    usual_lifetime: bytes.load_le32(at + 20),
-    lifetimes_seen: bytes.load_le32(at + 24),
+    session: words.load_size(bytes, at),
+    blocks: words.load(bytes, at + 8),
+    overdue: words.load(bytes, at + 12),
+    overdue_footprint: words.load(bytes, at + 16),
+    usual_lifetime: words.load(bytes, at + 20),
+    lifetimes_seen: words.load(bytes, at + 24),
   }
 }
 
 pub inline fn store(edit bytes: [u8], at: Size, counts: Census) {
-  bytes.store_le64(at, u64(counts.session))
-  bytes.store_le32(at + 8, counts.blocks)
-  bytes.store_le32(at + 12, counts.overdue)
-  bytes.store_le32(at + 16, counts.overdue_footprint)
-  bytes.store_le32(at + 20, counts.usual_lifetime)
-  bytes.store_le32(at + 24, counts.lifetimes_seen)
+  claim census_at(bytes, at) == counts and only_changes(old bytes, bytes, at, at + census_size)
+
+  words.store_size(edit bytes, at, counts.session)
+  words.store(edit bytes, at + 8, counts.blocks)
+  words.store(edit bytes, at + 12, counts.overdue)
+  words.store(edit bytes, at + 16, counts.overdue_footprint)
+  words.store(edit bytes, at + 20, counts.usual_lifetime)
+  words.store(edit bytes, at + 24, counts.lifetimes_seen)
+}
+
+// What `load` returns.
+pub spec fn census_at(bytes: [u8], at: Int) -> Census {
+  Census {
+    session: words.size_at(bytes, at),
+    blocks: u32(word(bytes, at + 8)),
+    overdue: u32(word(bytes, at + 12)),
+    overdue_footprint: u32(word(bytes, at + 16)),
+    usual_lifetime: u32(word(bytes, at + 20)),
+    lifetimes_seen: u32(word(bytes, at + 24)),
+  }
 }

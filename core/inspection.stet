@@ -7,13 +7,13 @@
 import ./arena { Arena, Offset, page_size }
 import ./census { Census }
 import ./header { Header }
-import ./ledger
+import ./ledger { Row, fields, fields_of }
 import ./lifetimes
 import ./trend { Rises }
 
 pub type Inspection {
   pub readonly pages: Offset,
-  labels: Offset,
+  pub readonly labels: Offset,
   pub readonly rises: Rises,
 
   // The session of the latest quiet moment.
@@ -38,6 +38,7 @@ pub fn Inspection.start(edit self, session: Size) -> Bool {
 pub fn Inspection.step(edit self, edit rows: [u8], arena: Arena, memory: [u8], session: Size) {
   require @is_under_way()
   proved require arena.is_sound(memory), arena.pages == @pages
+  proved require @labels <= 256, rows.size == @labels * ledger.row_size
 
   claim @steps_left == old @steps_left - 1
   claim keeps_usage(rows, old rows)
@@ -45,6 +46,8 @@ pub fn Inspection.step(edit self, edit rows: [u8], arena: Arena, memory: [u8], s
   position = @position()
   if position < @pages {
     for at in arena.blocks_in(memory, position) {
+      invariant keeps_usage(rows, old rows)
+
       block = Header.load(memory, at)
       @count_if_overdue(edit ledger.row(edit rows, block.label()), block, session)
     }
@@ -57,11 +60,19 @@ pub fn Inspection.step(edit self, edit rows: [u8], arena: Arena, memory: [u8], s
 }
 
 // Notes a label's counts before they move on from those of the quiet moment.
-pub fn Inspection.before_change(self, edit row: [u8]) { ledger.set_tally(edit row, @tally(row)) }
+pub fn Inspection.before_change(self, edit row: [u8]) {
+  proved require row.size == ledger.row_size
+
+  claim identical(fields(row), Row { ..fields(old row), tally: fields(row).tally })
+
+  ledger.set_tally(edit row, @tally(row))
+}
 
 // Counts a block that's about to be freed or made permanent, if the steps haven't reached it yet.
 pub fn Inspection.before_leaving(self, edit row: [u8], at: Offset, block: Header, session: Size) {
-  claim ledger.usage(row) == ledger.usage(old row)
+  proved require row.size == ledger.row_size
+
+  claim identical(fields(row), Row { ..fields(old row), tally: fields(row).tally })
 
   @before_change(edit row)
   if at / page_size >= @position() { @count_if_overdue(edit row, block, session) }
@@ -73,6 +84,8 @@ fn Inspection.position(self) -> Int { @pages + @labels - @steps_left }
 // The label's census so far. One from an earlier session means that nothing has touched the label
 // since the quiet moment, so its row still has the counts of that moment.
 inline fn Inspection.tally(self, row: [u8]) -> Census {
+  proved require row.size == ledger.row_size
+
   so_far = ledger.tally(row)
   if so_far.session == @quiet_session { return so_far }
   Census {
@@ -84,7 +97,9 @@ inline fn Inspection.tally(self, row: [u8]) -> Census {
 }
 
 inline fn Inspection.count_if_overdue(self, edit row: [u8], block: Header, session: Size) {
-  claim ledger.usage(row) == ledger.usage(old row)
+  proved require row.size == ledger.row_size
+
+  claim identical(fields(row), Row { ..fields(old row), tally: fields(row).tally })
 
   var counts = @tally(row)
   if block.is_overdue(session, counts.usual_lifetime + session - @quiet_session) {
@@ -95,8 +110,8 @@ inline fn Inspection.count_if_overdue(self, edit row: [u8], block: Header, sessi
   ledger.set_tally(edit row, counts)
 }
 
-spec fn keeps_usage(rows: [u8], before: [u8]) -> Bool {
-  every label in 0..min(rows.size / ledger.row_size, 256) {
-    ledger.usage(ledger.row(rows, u8(label))) == ledger.usage(ledger.row(before, u8(label)))
+pub spec fn keeps_usage(rows: [u8], before: [u8]) -> Bool {
+  rows.size == before.size and every label in 0..min(rows.size / ledger.row_size, 256) {
+    fields_of(rows, label).usage == fields_of(before, label).usage
   }
 }

@@ -1,10 +1,13 @@
 // What the heap knows about each label. The ledger is the first part of the region, and has a row
 // of bytes for each label. A row of zeros is that of a label that has never been used.
 
-import ./census { Census, census_size }
+import ./census { Census, census_at, census_size }
 import ./header { Age }
 import ./lifetimes
+import ./roster { Entry, Roster }
+import ./totals { total }
 import ./trend { Rises, Trend, trend_size }
+import ./words { only_changes, word }
 
 // The offsets of a row's fields. The counts are u32s, which a region is too small to overflow.
 const live_blocks_at = 0
@@ -28,28 +31,55 @@ pub fn row(ledger: [u8], label: u8) -> edit [u8] {
 }
 
 pub fn usage(row: [u8]) -> Usage {
+  claim if row.size == row_size { result == fields(row).usage }
+
   Usage {
-    blocks: row.load_le32(live_blocks_at),
-    bytes: row.load_le32(live_bytes_at),
-    permanent_blocks: row.load_le32(permanent_blocks_at),
-    permanent_bytes: row.load_le32(permanent_bytes_at),
+    blocks: words.load(row, live_blocks_at),
+    bytes: words.load(row, live_bytes_at),
+    permanent_blocks: words.load(row, permanent_blocks_at),
+    permanent_bytes: words.load(row, permanent_bytes_at),
   }
 }
 
 // The live blocks that aren't permanent.
 pub fn watched_blocks(row: [u8]) -> Int {
-  Int(row.load_le32(live_blocks_at)) - row.load_le32(permanent_blocks_at)
+  proved require row.size == row_size
+
+  claim result == fields(row).usage.blocks - fields(row).usage.permanent_blocks
+
+  Int(words.load(row, live_blocks_at)) - words.load(row, permanent_blocks_at)
 }
 
 // Adds to the live counts, or takes from them if the amounts are negative.
 pub inline fn count_live(edit row: [u8], blocks: Int, bytes: Int) {
+  spec was = fields(old row)
+
+  proved require row.size == row_size
+
+  claim identical(fields(row), Row { ..was, usage: fields(row).usage })
+  claim fields(row).usage.blocks == was.usage.blocks + blocks
+    and fields(row).usage.bytes == was.usage.bytes + bytes
+  claim fields(row).usage.permanent_blocks == was.usage.permanent_blocks
+    and fields(row).usage.permanent_bytes == was.usage.permanent_bytes
+
   add(edit row, live_blocks_at, blocks)
   add(edit row, live_bytes_at, bytes)
+  proof other_fields_stay(old row, row, live_blocks_at, permanent_blocks_at)
 }
 
 pub fn count_permanent(edit row: [u8], blocks: Int, bytes: Int) {
+  spec was = fields(old row)
+
+  proved require row.size == row_size
+
+  claim identical(fields(row), Row { ..was, usage: fields(row).usage })
+  claim fields(row).usage.blocks == was.usage.blocks and fields(row).usage.bytes == was.usage.bytes
+  claim fields(row).usage.permanent_blocks == was.usage.permanent_blocks + blocks
+    and fields(row).usage.permanent_bytes == was.usage.permanent_bytes + bytes
+
   add(edit row, permanent_blocks_at, blocks)
   add(edit row, permanent_bytes_at, bytes)
+  proof other_fields_stay(old row, row, permanent_blocks_at, allowed_lifetime_at)
 }
 
 pub fn histogram(row: [u8]) -> edit [u8] {
@@ -57,24 +87,40 @@ pub fn histogram(row: [u8]) -> edit [u8] {
 }
 
 pub inline fn record_lifetime(edit row: [u8], lifetime: Age) {
-  claim usage(row) == usage(old row)
+  proved require row.size == row_size
+
+  claim identical(fields(row), Row { ..fields(old row), habits: fields(row).habits })
 
   lifetimes.record(edit histogram(edit row), lifetime)
+  proof words.words_of_bytes(old row, row, histogram_at, tally_at)
+  proof other_fields_stay(old row, row, histogram_at, tally_at)
 }
 
 pub fn allow_lifetime(edit row: [u8], sessions: Age) {
-  row.store_le32(allowed_lifetime_at, u32(sessions))
+  proved require row.size == row_size
+
+  claim identical(fields(row), Row { ..fields(old row), habits: fields(row).habits })
+
+  words.store(edit row, allowed_lifetime_at, u32(sessions))
+  proof other_fields_stay(old row, row, allowed_lifetime_at, histogram_at)
 }
 
 // A block that's older than this is overdue.
 pub fn usual_lifetime(row: [u8]) -> Age {
-  max(lifetimes.usual(histogram(row)), Int(row.load_le32(allowed_lifetime_at)))
+  max(lifetimes.usual(histogram(row)), Int(words.load(row, allowed_lifetime_at)))
 }
 
 // The census that's being taken.
 pub inline fn tally(row: [u8]) -> Census { census.load(row, tally_at) }
 
-pub inline fn set_tally(edit row: [u8], counts: Census) { census.store(edit row, tally_at, counts) }
+pub inline fn set_tally(edit row: [u8], counts: Census) {
+  proved require row.size == row_size
+
+  claim identical(fields(row), Row { ..fields(old row), tally: counts })
+
+  census.store(edit row, tally_at, counts)
+  proof other_fields_stay(old row, row, tally_at, latest_at)
+}
 
 // The last census that was finished.
 pub fn latest(row: [u8]) -> Census { census.load(row, latest_at) }
@@ -82,24 +128,162 @@ pub fn latest(row: [u8]) -> Census { census.load(row, latest_at) }
 pub fn history(row: [u8]) -> Trend { trend.load(row[trend_at..]) }
 
 pub fn publish(edit row: [u8], counts: Census, rises: Rises) {
-  claim usage(row) == usage(old row)
+  proved require row.size == row_size
+
+  claim identical(fields(row), Row {
+    ..fields(old row),
+    latest: counts,
+    history: fields(row).history,
+  })
 
   census.store(edit row, latest_at, counts)
+  proof other_fields_stay(old row, row, latest_at, trend_at)
+  spec published = row
   var updated = history(row)
   updated.observe(counts, rises)
   updated.store(edit row[trend_at..])
+  proof words.words_of_bytes(published, row, trend_at, row_size)
+  proof other_fields_stay(published, row, trend_at, row_size)
 }
 
 inline fn add(edit row: [u8], at: Int, amount: Int) {
-  row.store_le32(at, u32(Int(row.load_le32(at)) + amount))
+  claim word(row, at) == word(old row, at) + amount and only_changes(old row, row, at, at + 4)
+
+  words.store(edit row, at, u32(Int(words.load(row, at)) + amount))
+}
+
+// A row's fields, as proofs see them.
+pub spec data Row { usage: Usage, habits: Habits, tally: Census, latest: Census, history: [u8] }
+
+// What the histogram and the allowed lifetime come to.
+pub spec data Habits { usual_lifetime: Int, lifetimes_seen: Int }
+
+pub spec fn fields(row: [u8]) -> Row {
+  opaque
+
+  require row.size == row_size
+
+  Row {
+    usage: Usage {
+      blocks: word(row, live_blocks_at),
+      bytes: word(row, live_bytes_at),
+      permanent_blocks: word(row, permanent_blocks_at),
+      permanent_bytes: word(row, permanent_bytes_at),
+    },
+    habits: habits(row),
+    tally: census_at(row, tally_at),
+    latest: census_at(row, latest_at),
+    history: row[trend_at..],
+  }
+}
+
+pub spec fn fields_of(rows: [u8], label: Int) -> Row {
+  require 0 <= label < 256, (label + 1) * row_size <= rows.size
+
+  fields(rows[label * row_size..(label + 1) * row_size])
+}
+
+// Whether the other labels' rows are the same in both.
+pub spec fn keeps_other_rows(before: [u8], after: [u8], label: Int) -> Bool {
+  before.size == after.size and every other in 0..min(after.size / row_size, 256) {
+    other == label or identical(fields_of(after, other), fields_of(before, other))
+  }
+}
+
+spec fn habits(row: [u8]) -> Habits {
+  opaque
+
+  require row.size == row_size
+
+  counts = row[histogram_at..tally_at]
+  Habits {
+    usual_lifetime: max(lifetimes.usual(counts), word(row, allowed_lifetime_at)),
+    lifetimes_seen: lifetimes.total(counts),
+  }
+}
+
+// A write in start..end leaves the fields outside it alone.
+proof fn other_fields_stay(before: [u8], after: [u8], start: Int, end: Int) {
+  spec was = fields(before)
+  spec now = fields(after)
+
+  require before.size == row_size, after.size == row_size, only_changes(before, after, start, end)
+
+  claim start < allowed_lifetime_at or now.usage == was.usage
+  claim (start < tally_at and end > allowed_lifetime_at) or now.habits == was.habits
+  claim (start < latest_at and end > tally_at) or now.tally == was.tally
+  claim (start < trend_at and end > latest_at) or now.latest == was.latest
+  claim end > trend_at or identical(now.history, was.history)
+
+  unfold fields(before)
+  unfold fields(after)
+  if start >= tally_at or end <= allowed_lifetime_at {
+    words.bytes_of_words(before, after, histogram_at, tally_at)
+    prove identical(after[histogram_at..tally_at], before[histogram_at..tally_at])
+  }
+
+  if end <= trend_at { words.bytes_of_words(before, after, trend_at, row_size) }
+}
+
+// Whether each label's counts are those of the roster.
+pub spec fn counts_agree(rows: [u8], labels: Int, blocks: Roster) -> Bool {
+  opaque
+
+  claim if result { 0 <= labels <= 256 and rows.size == labels * row_size }
+
+  0 <= labels <= 256
+    and rows.size == labels * row_size
+    and every label in 0..labels { is_usage_of(fields_of(rows, label).usage, blocks, label) }
+}
+
+pub spec fn is_usage_of(counts: Usage, blocks: Roster, label: Int) -> Bool {
+  counts.blocks == total(blocks, label, :live, :blocks)
+    and counts.bytes == total(blocks, label, :live, :bytes)
+    and counts.permanent_blocks == total(blocks, label, :permanent, :blocks)
+    and counts.permanent_bytes == total(blocks, label, :permanent, :bytes)
 }
 
 // Whether this label's live counts have moved by these amounts, and no other label's have moved.
 pub spec fn counts_moved(before: [u8], after: [u8], label: u8, blocks: Int, bytes: Int) -> Bool {
-  before.size == after.size and every each in 0..min(after.size / row_size, 256) {
-    usage(row(after, u8(each))).blocks
-        == usage(row(before, u8(each))).blocks + (if each == label { blocks } else { 0 })
-      and usage(row(after, u8(each))).bytes
-        == usage(row(before, u8(each))).bytes + (if each == label { bytes } else { 0 })
+  (Int(label) + 1) * row_size <= before.size
+    and keeps_other_rows(before, after, label)
+    and fields_of(after, label).usage.blocks == fields_of(before, label).usage.blocks + blocks
+    and fields_of(after, label).usage.bytes == fields_of(before, label).usage.bytes + bytes
+}
+
+pub proof fn counts_follow(
+  before: [u8],
+  after: [u8],
+  labels: Int,
+  blocks: Roster,
+  label: Int,
+  at: Int,
+  entry: Entry?,
+) {
+  require counts_agree(before, labels, blocks), 0 <= label < labels, 0 <= at < header.size_limit
+  require keeps_other_rows(before, after, label)
+  require entry is none or entry?.label == label,
+    blocks.at(at) is none or blocks.at(at)?.label == label
+  require is_usage_of(fields_of(after, label).usage, blocks.with_entry(at, entry), label)
+
+  claim counts_agree(after, labels, blocks.with_entry(at, entry))
+
+  prove every other in 0..labels {
+    is_usage_of(fields_of(after, other).usage, blocks.with_entry(at, entry), other)
+  } by {
+    prove is_usage_of(fields_of(before, other).usage, blocks, other)
+  }
+}
+
+// A row of zeros is that of a label that has never been used.
+pub proof fn beginning(rows: [u8], labels: Int) {
+  require 0 <= labels <= 256, rows.size == labels * row_size, every byte in rows { byte == 0 }
+
+  claim counts_agree(rows, labels, roster.nobody())
+
+  prove every label in 0..labels {
+    is_usage_of(fields_of(rows, label).usage, roster.nobody(), label)
+  } by {
+    words.all_zero(rows[label * row_size..(label + 1) * row_size])
   }
 }

@@ -16,6 +16,7 @@
 // leveled off. So a label only *becomes* a suspect at a census that has the most blocks of its run.
 
 import ./census { Census, census_size }
+import ./words
 
 // Waits are counted in censuses.
 pub const shortest_wait = 8
@@ -146,15 +147,15 @@ pub const trend_size = 44 + 3 * census_size
 
 pub fn load(bytes: [u8]) -> Trend {
   Trend {
-    highs: bytes.load_le32(0),
+    highs: words.load(bytes, 0),
     doublings: bytes[4],
     is_confirmed: bytes[5] != 0,
-    mark: Population { blocks: bytes.load_le32(8), overdue: bytes.load_le32(12) },
-    level_for: bytes.load_le32(16),
-    peak: Population { blocks: bytes.load_le32(20), overdue: bytes.load_le32(24) },
-    dip: bytes.load_le32(28),
-    wobble: bytes.load_le32(32),
-    length: Size(bytes.load_le64(36)),
+    mark: Population { blocks: words.load(bytes, 8), overdue: words.load(bytes, 12) },
+    level_for: words.load(bytes, 16),
+    peak: Population { blocks: words.load(bytes, 20), overdue: words.load(bytes, 24) },
+    dip: words.load(bytes, 28),
+    wobble: words.load(bytes, 32),
+    length: words.load_size(bytes, 36),
     first: census.load(bytes, 44),
     recent: census.load(bytes, 44 + census_size),
     next_recent: census.load(bytes, 44 + 2 * census_size),
@@ -166,17 +167,17 @@ pub fn Trend.store(self, edit bytes: [u8]) {
 
   claim load(bytes) == self
 
-  bytes.store_le32(0, @highs)
+  words.store(edit bytes, 0, @highs)
   bytes[4] = @doublings
   bytes[5] = u8(Int(@is_confirmed))
-  bytes.store_le32(8, @mark.blocks)
-  bytes.store_le32(12, @mark.overdue)
-  bytes.store_le32(16, @level_for)
-  bytes.store_le32(20, @peak.blocks)
-  bytes.store_le32(24, @peak.overdue)
-  bytes.store_le32(28, @dip)
-  bytes.store_le32(32, @wobble)
-  bytes.store_le64(36, u64(@length))
+  words.store(edit bytes, 8, @mark.blocks)
+  words.store(edit bytes, 12, @mark.overdue)
+  words.store(edit bytes, 16, @level_for)
+  words.store(edit bytes, 20, @peak.blocks)
+  words.store(edit bytes, 24, @peak.overdue)
+  words.store(edit bytes, 28, @dip)
+  words.store(edit bytes, 32, @wobble)
+  words.store_size(edit bytes, 36, @length)
   census.store(edit bytes, 44, @first)
   census.store(edit bytes, 44 + census_size, @recent)
   census.store(edit bytes, 44 + 2 * census_size, @next_recent)

@@ -32,6 +32,24 @@ pub inline fn store(edit memory: [u8], at: Int, value: u32) {
   memory.store_le32(at, value)
 }
 
+// The Size that's kept in the eight bytes at this offset.
+pub spec fn size_at(memory: [u8], at: Int) -> Size {
+  min(word(memory, at) + word(memory, at + 4) * (1 << 32), 1 << 56)
+}
+
+pub inline fn load_size(memory: [u8], at: Int) -> Size {
+  claim result == size_at(memory, at)
+
+  Size(memory.load_le64(at))
+}
+
+pub inline fn store_size(edit memory: [u8], at: Int, value: Size) {
+  claim size_at(memory, at) == value
+  claim only_changes(old memory, memory, at, at + 8)
+
+  memory.store_le64(at, u64(value))
+}
+
 pub proof fn same_byte(before: [u8], after: [u8], at: Int) {
   require 0 <= at, at / 4 * 4 + 4 <= before.size, before.size == after.size
   require word(after, at / 4 * 4) == word(before, at / 4 * 4)

@@ -1,0 +1,98 @@
+// Adds up the roster's blocks, in the slow and obvious way. This is only here for proofs.
+
+import ./header { size_limit, span_of }
+import ./roster { Entry, Roster }
+
+// Which blocks to add up.
+pub spec type Kind = live | permanent | watched | overdue(Int, Int)
+
+// What each one counts for: 1, the size that was asked for, or that with its header and padding.
+pub spec type Unit = blocks | bytes | footprint
+
+pub spec data Query { label: Int, kind: Kind, unit: Unit }
+
+pub spec fn Query.weight(self, block: Entry?) -> Int {
+  claim result >= 0
+
+  entry = block else return 0
+  is_wanted = match @kind {
+    :live => true
+    :permanent => entry.is_permanent
+    :watched => not entry.is_permanent
+    :overdue(session, usual_lifetime) => entry.is_overdue(session, usual_lifetime)
+  }
+
+  if entry.label != @label or not is_wanted { return 0 }
+  match @unit {
+    :blocks => 1
+    :bytes => entry.size
+    :footprint => span_of(entry.size)
+  }
+}
+
+// The total over the blocks whose headers are at or after `start`.
+pub spec fn Query.total_from(self, blocks: Roster, start: Int) -> Int {
+  opaque
+
+  decreases size_limit - start
+  claim result >= 0
+
+  if start >= size_limit { 0 } else { @weight(blocks.at(start)) + @total_from(blocks, start + 1) }
+}
+
+pub spec fn total(blocks: Roster, label: Int, kind: Kind, unit: Unit) -> Int {
+  Query { label, kind, unit }.total_from(blocks, 0)
+}
+
+pub proof fn one_changes(query: Query, blocks: Roster, start: Int, at: Int, entry: Entry?) {
+  about query.total_from(blocks.with_entry(at, entry), start)
+
+  require 0 <= at < size_limit, start >= 0
+  decreases size_limit - start
+
+  claim query.total_from(blocks.with_entry(at, entry), start)
+    == query.total_from(blocks, start)
+      + if at >= start { query.weight(entry) - query.weight(blocks.at(at)) } else { 0 }
+
+  unfold query.total_from(blocks.with_entry(at, entry), start)
+  unfold query.total_from(blocks, start)
+  if start < size_limit { one_changes(query, blocks, start + 1, at, entry) }
+}
+
+pub proof fn none_between(query: Query, blocks: Roster, start: Int, end: Int) {
+  require 0 <= start <= end <= size_limit, every at in start..end { blocks.at(at) is none }
+  decreases end - start
+
+  claim query.total_from(blocks, start) == query.total_from(blocks, end)
+
+  unfold query.total_from(blocks, start)
+  if start < end { none_between(query, blocks, start + 1, end) }
+}
+
+pub proof fn nobody_counts(query: Query, start: Int) {
+  about query.total_from(roster.nobody(), start)
+
+  require 0 <= start <= size_limit
+
+  claim query.total_from(roster.nobody(), start) == 0
+
+  none_between(query, roster.nobody(), start, size_limit)
+}
+
+// Each live block is either permanent or watched.
+pub proof fn watched_are_the_rest(blocks: Roster, label: Int, start: Int) {
+  spec live = Query { label, kind: :live, unit: :blocks }
+  spec permanent = Query { ..live, kind: :permanent }
+  spec watched = Query { ..live, kind: :watched }
+
+  require start >= 0
+  decreases size_limit - start
+
+  claim watched.total_from(blocks, start)
+    == live.total_from(blocks, start) - permanent.total_from(blocks, start)
+
+  unfold watched.total_from(blocks, start)
+  unfold live.total_from(blocks, start)
+  unfold permanent.total_from(blocks, start)
+  if start < size_limit { watched_are_the_rest(blocks, label, start + 1) }
+}
