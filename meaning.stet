@@ -4,6 +4,10 @@ part of slowleak
 
 spec fn LeakHeap.rows(self) -> [u8] { @region[..@labels * ledger.row_size] }
 
+spec fn LeakHeap.snapshot(self) -> Snapshot {
+  Snapshot { session: @session, blocks: @roster, rows: @rows() }
+}
+
 spec fn LeakHeap.memory(self) -> [u8] { @region[@labels * ledger.row_size..] }
 
 // Whether this label's live counts have moved by these amounts, and no other label's have moved.

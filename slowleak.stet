@@ -5,13 +5,13 @@ pub module
 
 part meaning, proofs/heap
 
-import ./core/arena { Arena }
+import ./core/arena { Arena, header_facts }
 import ./core/books
 import ./core/census
 import ./core/chart
 import ./core/header { BlockSize, Header, header_size }
 import ./core/headroom { Headroom }
-import ./core/inspection { Inspection }
+import ./core/inspection { Inspection, Snapshot, counts_in }
 import ./core/ledger
 import ./core/lifetimes
 import ./core/roster { Entry, Roster }
@@ -158,6 +158,12 @@ pub unique type LeakHeap {
   )
   claim @inspection.labels == @labels
     and books.are_right(@region[..@labels * ledger.row_size], @inspection, @roster)
+  claim @inspection.is_timely(@session)
+
+  // Only a quiet moment changes which moment the census is of.
+  claim every pub method except [quiet_moment, bytes] {
+    identical(@inspection.quiet, old @inspection.quiet)
+  }
 
   // Only these calls add, remove or change an entry.
   claim every pub method except [allocate, free, make_permanent, bytes] {
@@ -181,10 +187,12 @@ pub fn LeakHeap.new(size: RegionSize, labels: LabelCount, rises: Rises = 8) -> L
   var region = List.filled(size, u8(0))
   empty = Arena.new(edit region[ledger_size..]) else fail RegionTooSmall { size, labels }
   proof ledger.beginning(region[..ledger_size], labels)
+  idle = Inspection.new(empty.pages, labels, rises)
+  proof inspection.beginning(idle, region[..ledger_size])
   LeakHeap {
     region,
     arena: empty,
-    inspection: Inspection.new(empty.pages, labels, rises),
+    inspection: idle,
     headroom: Headroom.new(empty.capacity),
     labels,
   }
@@ -327,10 +335,10 @@ pub fn LeakHeap.end_session(edit self) {
   // old stamp comes round, even in a program that never inspects its heap.
   @arena.mark_ancient(edit @region[arena_at..], @session % @arena.pages, @session)
   proof roster_ages(old self, @region[arena_at..])
-  proof contents_are_kept(old self, self, none)
 
   // In the same way, no inspection lasts so long that ages at its quiet moment can't be worked out.
-  _ = @inspect(1)
+  @inspection.advance(1, edit @region[..arena_at], @arena, @region[arena_at..], @session, @roster)
+  proof contents_are_kept(old self, self, none)
 }
 
 // Says that the device is idle, so that what's still live is what it keeps, and begins an
@@ -339,8 +347,14 @@ pub fn LeakHeap.end_session(edit self) {
 pub fn LeakHeap.quiet_moment(edit self) -> Bool {
   claim never allocates
   claim @region == old @region and identical(@arena, old @arena)
+  claim result == ((old self).steps_left() == 0 and @session != old @inspection.quiet_session)
+  claim if result {
+    identical(@inspection.quiet, @snapshot()) and @steps_left() == @arena.pages + @labels
+  } else {
+    identical(self, old self)
+  }
 
-  if not @inspection.start(@session) { return false }
+  if not @inspection.start(@session, proof_only(@snapshot())) { return false }
   @headroom.at_quiet_moment(@session, @free_bytes())
   true
 }
@@ -356,14 +370,7 @@ pub fn LeakHeap.inspect(edit self, steps: Size) -> Bool {
   claim @region[@arena_at()..] == (old @region)[@arena_at()..] and identical(@arena, old @arena)
 
   at = @arena_at()
-  for taken in 0..min(steps, @steps_left()) {
-    invariant @steps_left() == (old self).steps_left() - taken
-    invariant inspection.keeps_usage(@region[..at], (old @region)[..at])
-    invariant ledger.counts_agree(@region[..at], @labels, @roster)
-
-    @inspection.step(edit @region[..at], @arena, @region[at..], @session)
-  }
-
+  @inspection.advance(steps, edit @region[..at], @arena, @region[at..], @session, @roster)
   proof contents_are_untouched(old self, self)
   @steps_left() == 0
 }
@@ -374,7 +381,10 @@ pub fn LeakHeap.steps_left(self) -> Size { @inspection.steps_left }
 pub fn LeakHeap.census(self, label: Label) -> Census {
   require label < @labels
 
-  ledger.latest(ledger.row(@region, label))
+  claim if @inspection.has_published(label) { counts_in(result) == @inspection.quiet.counts(label) }
+
+  proof inspection.exact_facts(@inspection, @rows(), @roster, label)
+  ledger.latest(ledger.row(@region[..@arena_at()], label))
 }
 
 // Returns a warning if the label is a suspect.
@@ -446,7 +456,7 @@ pub fn LeakHeap.each_overdue<E>(
       }
 
       found = Header.load(memory, at)
-      proof entry_facts(self, at, found)
+      proof header_facts(@arena, @roster, @memory(), @session, at, found)
       if found.label() == label and found.is_overdue(@session, usual) {
         report(Block { header_at: u32(at), stamp: found.stamp() }, found.age(@session), visit)
       }
@@ -546,7 +556,7 @@ inline fn LeakHeap.header_of(self, block: Block) -> Header? {
   memory = @region[@arena_at()..]
   if not @arena.has_block(memory, block.header_at) { return none }
   found = Header.load(memory, block.header_at)
-  proof entry_facts(self, block.header_at, found)
+  proof header_facts(@arena, @roster, @memory(), @session, block.header_at, found)
   if found.stamp() == block.stamp { found } else { none }
 }
 

@@ -18,7 +18,7 @@ import ./gaps { FreeLists, gap_facts, head_facts, is_stocked, writing_elsewhere 
 import ./header {
   Header, Status, alignment, header_size, size_at, size_limit, size_shift, status_at,
 }
-import ./roster { aged_status }
+import ./roster { Roster, aged_status }
 import ./spans { Layout, Spans, classes_are_in_order, no_spans, size_class }
 import ./words { is_outside, only_changes, word }
 
@@ -57,6 +57,11 @@ pub spec fn Arena.is_sound(self, memory: [u8]) -> Bool {
     and @heads_at == @pages * 8
     and @pages <= size_limit / page_size
     and @free_bytes + @blocks.total() == @capacity <= @layout.end
+}
+
+// Whether it's sound, and its blocks are those of the roster.
+pub spec fn Arena.holds(self, blocks: Roster, memory: [u8], session: Int) -> Bool {
+  @is_sound(memory) and blocks.is_of(@blocks, memory, session, @pages)
 }
 
 pub spec fn Arena.chart(self) -> Chart { Chart { lists: @lists(), blocks: @blocks } }
@@ -592,5 +597,25 @@ pub spec fn Arena.keeps_bytes(self, before: [u8], after: [u8]) -> Bool {
 pub spec fn Arena.keeps_blocks(self, earlier: Arena, before: [u8], after: [u8]) -> Bool {
   every at: Int {
     if @span_at(at) != 0 and earlier.span_at(at) != 0 { is_kept(before, after, at, @span_at(at)) }
+  }
+}
+
+pub proof fn header_facts(
+  arena: Arena,
+  blocks: Roster,
+  memory: [u8],
+  session: Size,
+  at: Int,
+  block: Header,
+) {
+  require arena.holds(blocks, memory, session), arena.span_at(at) != 0, block.is_at(memory, at)
+
+  claim blocks.at(at) is some(entry)
+    and entry.has_header(block, session)
+    and entry.is_at(memory, at, session, arena.pages)
+
+  block_facts(arena.chart(), memory, at)
+  if blocks.at(at) is some(entry) {
+    roster.header_is_true(entry, block, memory, at, session, arena.pages)
   }
 }

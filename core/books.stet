@@ -3,13 +3,13 @@
 
 import ./arena { Offset }
 import ./header { Age, Header, size_limit }
-import ./inspection { Inspection }
+import ./inspection { Inspection, adjusting, changing, exact_facts }
 import ./ledger { counts_agree, counts_follow, counts_moved, fields_of, is_usage_of }
 import ./roster { Entry, Roster }
 
 // Whether all that the ledger says is true of these blocks.
 pub spec fn are_right(rows: [u8], inspection: Inspection, blocks: Roster) -> Bool {
-  counts_agree(rows, inspection.labels, blocks)
+  counts_agree(rows, inspection.labels, blocks) and inspection.is_exact(rows, blocks)
 }
 
 pub inline fn count_new(
@@ -22,7 +22,10 @@ pub inline fn count_new(
 ) {
   spec entry = Entry { label: block.label(), size: block.size(), born: session }
 
-  proved require are_right(rows, inspection, blocks), at < size_limit, blocks.at(at) is none
+  proved require are_right(rows, inspection, blocks),
+    inspection.is_timely(session),
+    at < size_limit,
+    blocks.at(at) is none
 
   claim are_right(rows, inspection, blocks.with_entry(at, entry))
   claim counts_moved(old rows, rows, block.label(), blocks: 1, bytes: block.size())
@@ -32,6 +35,7 @@ pub inline fn count_new(
   if inspection.is_under_way() { inspection.before_change(edit row) }
   ledger.count_live(edit row, 1, block.size())
   proof counts_follow(old rows, rows, inspection.labels, blocks, block.label(), at, entry)
+  proof changing(inspection, old rows, rows, blocks, block.label(), at, entry)
 }
 
 pub inline fn count_freed(
@@ -42,7 +46,7 @@ pub inline fn count_freed(
   session: Size,
   blocks: ProofOnly<Roster>,
 ) {
-  proved require are_right(rows, inspection, blocks)
+  proved require are_right(rows, inspection, blocks), inspection.is_timely(session)
   proved require blocks.at(at) is some(entry) and entry.has_header(block, session)
 
   claim are_right(rows, inspection, blocks.with_entry(at, none))
@@ -50,7 +54,11 @@ pub inline fn count_freed(
 
   edit row = ledger.row(edit rows, block.label())
   prove is_usage_of(fields_of(old rows, block.label()).usage, blocks, block.label())
-  if inspection.is_under_way() { inspection.before_leaving(edit row, at, block, session) }
+  proof exact_facts(inspection, old rows, blocks, block.label())
+  if inspection.is_under_way() {
+    inspection.before_leaving(edit row, at, block, session, proof_only(blocks.at(at) else never))
+  }
+
   ledger.count_live(edit row, -1, -block.size())
   if block.status() is :permanent {
     ledger.count_permanent(edit row, -1, -block.size())
@@ -59,6 +67,7 @@ pub inline fn count_freed(
   }
 
   proof counts_follow(old rows, rows, inspection.labels, blocks, block.label(), at, none)
+  proof changing(inspection, old rows, rows, blocks, block.label(), at, none)
 }
 
 pub fn count_permanent(
@@ -71,7 +80,9 @@ pub fn count_permanent(
 ) {
   spec marked = blocks.at(at).map(entry => Entry { ..entry, is_permanent: true })
 
-  proved require are_right(rows, inspection, blocks), block.status() is not :permanent
+  proved require are_right(rows, inspection, blocks),
+    inspection.is_timely(session),
+    block.status() is not :permanent
   proved require blocks.at(at) is some(entry) and entry.has_header(block, session)
 
   claim are_right(rows, inspection, blocks.with_entry(at, marked))
@@ -79,9 +90,14 @@ pub fn count_permanent(
 
   edit row = ledger.row(edit rows, block.label())
   prove is_usage_of(fields_of(old rows, block.label()).usage, blocks, block.label())
-  if inspection.is_under_way() { inspection.before_leaving(edit row, at, block, session) }
+  proof exact_facts(inspection, old rows, blocks, block.label())
+  if inspection.is_under_way() {
+    inspection.before_leaving(edit row, at, block, session, proof_only(blocks.at(at) else never))
+  }
+
   ledger.count_permanent(edit row, 1, block.size())
   proof counts_follow(old rows, rows, inspection.labels, blocks, block.label(), at, marked)
+  proof changing(inspection, old rows, rows, blocks, block.label(), at, marked)
 }
 
 pub fn allow_lifetime(
@@ -91,7 +107,7 @@ pub fn allow_lifetime(
   sessions: Age,
   blocks: ProofOnly<Roster>,
 ) {
-  proved require are_right(rows, inspection, blocks)
+  proved require are_right(rows, inspection, blocks), sessions < header.max_age / 2
 
   claim are_right(rows, inspection, blocks)
   claim counts_moved(old rows, rows, label, blocks: 0, bytes: 0)
@@ -99,4 +115,5 @@ pub fn allow_lifetime(
   edit row = ledger.row(edit rows, label)
   if inspection.is_under_way() { inspection.before_change(edit row) }
   ledger.allow_lifetime(edit row, sessions)
+  proof adjusting(inspection, old rows, rows, blocks, label)
 }

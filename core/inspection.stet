@@ -4,11 +4,14 @@
 // The program may go on using the heap between steps, and the census is still exactly that of the
 // quiet moment. For that, the heap calls before_change and before_leaving while one is under way.
 
-import ./arena { Arena, Offset, page_size }
+part inspection_proofs
+
+import ./arena { Arena, Offset, header_facts, page_size }
 import ./census { Census }
-import ./header { Header }
+import ./header { Header, max_age }
 import ./ledger { Row, fields, fields_of }
-import ./lifetimes
+import ./roster { Entry, Roster }
+import ./totals { Query, total }
 import ./trend { Rises }
 
 pub type Inspection {
@@ -16,8 +19,10 @@ pub type Inspection {
   pub readonly labels: Offset,
   pub readonly rises: Rises,
 
-  // The session of the latest quiet moment.
-  quiet_session: Size = 0,
+  // The session of the latest quiet moment, and for proofs, the heap as it was then.
+  pub readonly quiet_session: Size = 0,
+  pub readonly quiet: ProofOnly<Snapshot> =
+    proof_only(Snapshot { session: 0, blocks: roster.nobody(), rows: [] }),
   pub readonly steps_left: Size = 0,
 }
 
@@ -28,34 +33,102 @@ pub fn Inspection.new(pages: Offset, labels: Offset, rises: Rises) -> Inspection
 pub fn Inspection.is_under_way(self) -> Bool { @steps_left > 0 }
 
 // Begins a census, unless one is under way or this session has had one.
-pub fn Inspection.start(edit self, session: Size) -> Bool {
+pub fn Inspection.start(edit self, session: Size, now: ProofOnly<Snapshot>) -> Bool {
+  proved require now.session == session, @is_timely(session), @is_exact(now.rows, now.blocks)
+  proved require ledger.counts_agree(now.rows, @labels, now.blocks)
+
+  claim @is_timely(session) and @is_exact(now.rows, now.blocks)
+
   if @is_under_way() or session == @quiet_session { return false }
   @quiet_session = session
+  @quiet = now
   @steps_left = @pages + @labels
+  proof starting(old self, self, now.rows, now.blocks)
   true
 }
 
-pub fn Inspection.step(edit self, edit rows: [u8], arena: Arena, memory: [u8], session: Size) {
-  require @is_under_way()
-  proved require arena.is_sound(memory), arena.pages == @pages
-  proved require @labels <= 256, rows.size == @labels * ledger.row_size
+// Takes up to this many steps.
+pub fn Inspection.advance(
+  edit self,
+  steps: Size,
+  edit rows: [u8],
+  arena: Arena,
+  memory: [u8],
+  session: Size,
+  blocks: ProofOnly<Roster>,
+) {
+  proved require arena.holds(blocks, memory, session), arena.pages == @pages
+  proved require @is_exact(rows, blocks),
+    @is_timely(session) or (steps > 0 and @is_timely(session - 1))
 
-  claim @steps_left == old @steps_left - 1
-  claim keeps_usage(rows, old rows)
+  claim identical(self, Inspection { ..old self, steps_left: max(old @steps_left - steps, 0) })
+  claim @is_exact(rows, blocks) and @is_timely(session) and keeps_usage(rows, old rows)
 
-  position = @position()
-  if position < @pages {
-    for at in arena.blocks_in(memory, position) {
-      invariant keeps_usage(rows, old rows)
+  for taken in 0..min(steps, @steps_left) {
+    invariant identical(self, Inspection { ..old self, steps_left: old @steps_left - taken })
+    invariant @is_exact(rows, blocks) and keeps_usage(rows, old rows)
 
-      block = Header.load(memory, at)
-      @count_if_overdue(edit ledger.row(edit rows, block.label()), block, session)
+    if @steps_left > @labels {
+      @count_page(edit rows, arena, memory, session, blocks)
+    } else {
+      @publish_label(edit rows, blocks)
     }
-  } else {
-    edit row = ledger.row(edit rows, u8(position - @pages))
-    ledger.publish(edit row, @tally(row), @rises)
+  }
+}
+
+fn Inspection.count_page(
+  edit self,
+  edit rows: [u8],
+  arena: Arena,
+  memory: [u8],
+  session: Size,
+  blocks: ProofOnly<Roster>,
+) {
+  proved require arena.holds(blocks, memory, session), arena.pages == @pages
+  proved require @is_exact(rows, blocks),
+    @steps_left > @labels,
+    0 <= session - @quiet_session <= max_age / 2
+
+  claim identical(self, Inspection { ..old self, steps_left: old @steps_left - 1 })
+  claim @is_exact(rows, blocks) and keeps_usage(rows, old rows)
+
+  page = @position()
+  spec var counted_to = page * page_size
+  for at in arena.blocks_in(memory, page) {
+    invariant page * page_size <= counted_to <= (page + 1) * page_size
+    invariant every each: Int {
+      _rest.has(each)
+        == (blocks.at(each) is not none and counted_to <= each < (page + 1) * page_size)
+    }
+
+    invariant @is_exact_from(rows, blocks, counted_to) and keeps_usage(rows, old rows)
+
+    block = Header.load(memory, at)
+    spec entry = blocks.at(at) else never
+    spec before = rows
+    proof header_facts(arena, blocks, memory, session, at, block)
+    proof skipping(self, self, rows, blocks, counted_to, at)
+    edit row = ledger.row(edit rows, block.label())
+    proof course_facts(self, before, blocks, at, entry.label)
+    @count_if_overdue(edit row, block, session, proof_only(entry))
+    proof counting(self, before, rows, blocks, at, entry)
+    spec counted_to = at + 1
   }
 
+  @steps_left -= 1
+  proof skipping(old self, self, rows, blocks, counted_to, (page + 1) * page_size)
+}
+
+fn Inspection.publish_label(edit self, edit rows: [u8], blocks: ProofOnly<Roster>) {
+  proved require @is_exact(rows, blocks), 0 < @steps_left <= @labels
+  proved require every at: Int { at < @pages * page_size or blocks.at(at) is none }
+
+  claim identical(self, Inspection { ..old self, steps_left: old @steps_left - 1 })
+  claim @is_exact(rows, blocks) and keeps_usage(rows, old rows)
+
+  edit row = ledger.row(edit rows, u8(@labels - @steps_left))
+  ledger.publish(edit row, @tally(row), @rises)
+  proof publishing(self, old rows, rows, blocks)
   @steps_left -= 1
 }
 
@@ -64,18 +137,33 @@ pub fn Inspection.before_change(self, edit row: [u8]) {
   proved require row.size == ledger.row_size
 
   claim identical(fields(row), Row { ..fields(old row), tally: fields(row).tally })
+  claim counts_in(fields(row).tally) == @so_far(fields(old row))
 
   ledger.set_tally(edit row, @tally(row))
 }
 
 // Counts a block that's about to be freed or made permanent, if the steps haven't reached it yet.
-pub fn Inspection.before_leaving(self, edit row: [u8], at: Offset, block: Header, session: Size) {
-  proved require row.size == ledger.row_size
+pub fn Inspection.before_leaving(
+  self,
+  edit row: [u8],
+  at: Offset,
+  block: Header,
+  session: Size,
+  entry: ProofOnly<Entry>,
+) {
+  spec counted = @so_far(fields(old row))
+
+  proved require row.size == ledger.row_size, entry.has_header(block, session)
 
   claim identical(fields(row), Row { ..fields(old row), tally: fields(row).tally })
+  claim fields(row).tally.session == @quiet_session
+  claim if @can_look_back(fields(old row), session) {
+    counts_in(fields(row).tally)
+      == if at >= @steps_taken() * page_size { counted.plus(entry) } else { counted }
+  }
 
   @before_change(edit row)
-  if at / page_size >= @position() { @count_if_overdue(edit row, block, session) }
+  if at / page_size >= @position() { @count_if_overdue(edit row, block, session, entry) }
 }
 
 // How many steps have been taken.
@@ -86,20 +174,32 @@ fn Inspection.position(self) -> Int { @pages + @labels - @steps_left }
 inline fn Inspection.tally(self, row: [u8]) -> Census {
   proved require row.size == ledger.row_size
 
+  claim counts_in(result) == @so_far(fields(row))
+
   so_far = ledger.tally(row)
   if so_far.session == @quiet_session { return so_far }
   Census {
     session: @quiet_session,
     blocks: u32(ledger.watched_blocks(row)),
     usual_lifetime: u32(ledger.usual_lifetime(row)),
-    lifetimes_seen: u32(lifetimes.total(ledger.histogram(row))),
+    lifetimes_seen: u32(ledger.lifetimes_seen(row)),
   }
 }
 
-inline fn Inspection.count_if_overdue(self, edit row: [u8], block: Header, session: Size) {
-  proved require row.size == ledger.row_size
+inline fn Inspection.count_if_overdue(
+  self,
+  edit row: [u8],
+  block: Header,
+  session: Size,
+  entry: ProofOnly<Entry>,
+) {
+  proved require row.size == ledger.row_size, entry.has_header(block, session)
 
   claim identical(fields(row), Row { ..fields(old row), tally: fields(row).tally })
+  claim fields(row).tally.session == @quiet_session
+  claim if @can_look_back(fields(old row), session) {
+    counts_in(fields(row).tally) == @so_far(fields(old row)).plus(entry)
+  }
 
   var counts = @tally(row)
   if block.is_overdue(session, counts.usual_lifetime + session - @quiet_session) {

@@ -2,7 +2,7 @@
 // of bytes for each label. A row of zeros is that of a label that has never been used.
 
 import ./census { Census, census_at, census_size }
-import ./header { Age }
+import ./header { Age, max_age }
 import ./lifetimes
 import ./roster { Entry, Roster }
 import ./totals { total }
@@ -90,6 +90,7 @@ pub inline fn record_lifetime(edit row: [u8], lifetime: Age) {
   proved require row.size == row_size
 
   claim identical(fields(row), Row { ..fields(old row), habits: fields(row).habits })
+  claim fields(row).habits.allowed_lifetime == fields(old row).habits.allowed_lifetime
 
   lifetimes.record(edit histogram(edit row), lifetime)
   proof words.words_of_bytes(old row, row, histogram_at, tally_at)
@@ -100,6 +101,7 @@ pub fn allow_lifetime(edit row: [u8], sessions: Age) {
   proved require row.size == row_size
 
   claim identical(fields(row), Row { ..fields(old row), habits: fields(row).habits })
+  claim fields(row).habits.allowed_lifetime == sessions
 
   words.store(edit row, allowed_lifetime_at, u32(sessions))
   proof other_fields_stay(old row, row, allowed_lifetime_at, histogram_at)
@@ -107,11 +109,23 @@ pub fn allow_lifetime(edit row: [u8], sessions: Age) {
 
 // A block that's older than this is overdue.
 pub fn usual_lifetime(row: [u8]) -> Age {
+  claim if row.size == row_size { result == fields(row).habits.usual_lifetime }
+
   max(lifetimes.usual(histogram(row)), Int(words.load(row, allowed_lifetime_at)))
 }
 
+pub fn lifetimes_seen(row: [u8]) -> Int {
+  claim if row.size == row_size { result == fields(row).habits.lifetimes_seen }
+
+  lifetimes.total(histogram(row))
+}
+
 // The census that's being taken.
-pub inline fn tally(row: [u8]) -> Census { census.load(row, tally_at) }
+pub inline fn tally(row: [u8]) -> Census {
+  claim if row.size == row_size { result == fields(row).tally }
+
+  census.load(row, tally_at)
+}
 
 pub inline fn set_tally(edit row: [u8], counts: Census) {
   proved require row.size == row_size
@@ -123,7 +137,11 @@ pub inline fn set_tally(edit row: [u8], counts: Census) {
 }
 
 // The last census that was finished.
-pub fn latest(row: [u8]) -> Census { census.load(row, latest_at) }
+pub fn latest(row: [u8]) -> Census {
+  claim if row.size == row_size { result == fields(row).latest }
+
+  census.load(row, latest_at)
+}
 
 pub fn history(row: [u8]) -> Trend { trend.load(row[trend_at..]) }
 
@@ -156,12 +174,17 @@ inline fn add(edit row: [u8], at: Int, amount: Int) {
 pub spec data Row { usage: Usage, habits: Habits, tally: Census, latest: Census, history: [u8] }
 
 // What the histogram and the allowed lifetime come to.
-pub spec data Habits { usual_lifetime: Int, lifetimes_seen: Int }
+pub spec data Habits { allowed_lifetime: Int, usual_lifetime: Int, lifetimes_seen: Int }
 
 pub spec fn fields(row: [u8]) -> Row {
   opaque
 
   require row.size == row_size
+
+  claim result.habits.usual_lifetime >= 0
+  claim if result.habits.allowed_lifetime < max_age / 2 {
+    result.habits.usual_lifetime < max_age / 2 or result.habits.usual_lifetime == max_age
+  }
 
   Row {
     usage: Usage {
@@ -197,6 +220,7 @@ spec fn habits(row: [u8]) -> Habits {
 
   counts = row[histogram_at..tally_at]
   Habits {
+    allowed_lifetime: word(row, allowed_lifetime_at),
     usual_lifetime: max(lifetimes.usual(counts), word(row, allowed_lifetime_at)),
     lifetimes_seen: lifetimes.total(counts),
   }
@@ -276,6 +300,19 @@ pub proof fn counts_follow(
 }
 
 // A row of zeros is that of a label that has never been used.
+pub proof fn unused_row(rows: [u8], label: Int) {
+  spec unused = fields_of(rows, label)
+
+  require 0 <= label < 256, (label + 1) * row_size <= rows.size, every byte in rows { byte == 0 }
+
+  claim unused.usage == Usage { blocks: 0, bytes: 0, permanent_blocks: 0, permanent_bytes: 0 }
+  claim unused.habits.allowed_lifetime == 0
+    and unused.tally == Census {}
+    and unused.latest == Census {}
+
+  words.all_zero(rows[label * row_size..(label + 1) * row_size])
+}
+
 pub proof fn beginning(rows: [u8], labels: Int) {
   require 0 <= labels <= 256, rows.size == labels * row_size, every byte in rows { byte == 0 }
 
@@ -284,6 +321,6 @@ pub proof fn beginning(rows: [u8], labels: Int) {
   prove every label in 0..labels {
     is_usage_of(fields_of(rows, label).usage, roster.nobody(), label)
   } by {
-    words.all_zero(rows[label * row_size..(label + 1) * row_size])
+    unused_row(rows, label)
   }
 }

@@ -43,6 +43,8 @@ pub fn total(histogram: [u8]) -> Int {
 pub fn usual(histogram: [u8]) -> Age {
   require histogram.size == histogram_size
 
+  claim result < max_age / 2 or result == max_age
+
   all = total(histogram)
   var covered = 0
   for bucket in 0..buckets - 1 {

@@ -60,13 +60,22 @@ pub proof fn one_changes(query: Query, blocks: Roster, start: Int, at: Int, entr
 }
 
 pub proof fn none_between(query: Query, blocks: Roster, start: Int, end: Int) {
-  require 0 <= start <= end <= size_limit, every at in start..end { blocks.at(at) is none }
+  require 0 <= start <= end, every at in start..end { blocks.at(at) is none }
   decreases end - start
 
   claim query.total_from(blocks, start) == query.total_from(blocks, end)
 
   unfold query.total_from(blocks, start)
-  if start < end { none_between(query, blocks, start + 1, end) }
+  unfold query.total_from(blocks, end)
+  if start < end and start < size_limit { none_between(query, blocks, start + 1, end) }
+}
+
+pub proof fn none_from(query: Query, blocks: Roster, start: Int) {
+  require 0 <= start, every at in start..size_limit { blocks.at(at) is none }
+
+  claim query.total_from(blocks, start) == 0
+
+  none_between(query, blocks, start, max(start, size_limit))
 }
 
 pub proof fn nobody_counts(query: Query, start: Int) {
@@ -76,7 +85,7 @@ pub proof fn nobody_counts(query: Query, start: Int) {
 
   claim query.total_from(roster.nobody(), start) == 0
 
-  none_between(query, roster.nobody(), start, size_limit)
+  none_from(query, roster.nobody(), start)
 }
 
 // Each live block is either permanent or watched.

@@ -53,19 +53,6 @@ internal proof fn overwriting(before: LeakHeap, after: LeakHeap, block: Block) {
   contents_are_kept(before, after, block)
 }
 
-proof fn entry_facts(heap: LeakHeap, at: Int, block: Header) {
-  require heap.arena.span_at(at) != 0, block.is_at(heap.memory(), at)
-
-  claim heap.roster.at(at) is some(entry)
-    and entry.has_header(block, heap.session)
-    and entry.is_at(heap.memory(), at, heap.session, heap.arena.pages)
-
-  chart.block_facts(heap.arena.chart(), heap.memory(), at)
-  if heap.roster.at(at) is some(entry) {
-    roster.header_is_true(entry, block, heap.memory(), at, heap.session, heap.arena.pages)
-  }
-}
-
 // The roster still agrees with the headers after one block has come, gone or changed.
 proof fn roster_follows(before: LeakHeap, arena: Arena, memory: [u8], changed: Int, entry: Entry?) {
   spec next = before.roster.with_entry(changed, entry)

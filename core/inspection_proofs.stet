@@ -1,0 +1,372 @@
+// Why a census is exactly that of the quiet moment. None of this is compiled.
+
+part of inspection
+
+// A Census, with numbers of any size.
+pub spec data Counts {
+  session: Int = 0,
+  blocks: Int = 0,
+  overdue: Int = 0,
+  overdue_footprint: Int = 0,
+  usual_lifetime: Int = 0,
+  lifetimes_seen: Int = 0,
+}
+
+pub spec fn counts_in(found: Census) -> Counts {
+  Counts {
+    session: found.session,
+    blocks: found.blocks,
+    overdue: found.overdue,
+    overdue_footprint: found.overdue_footprint,
+    usual_lifetime: found.usual_lifetime,
+    lifetimes_seen: found.lifetimes_seen,
+  }
+}
+
+// The heap at one moment.
+pub spec data Snapshot { session: Int, blocks: Roster, rows: [u8] }
+
+// The census that would be taken of that moment all at once. It leaves out permanent blocks.
+pub spec fn Snapshot.counts(self, label: Int) -> Counts {
+  opaque
+
+  if label < 0 or label >= 256 or (label + 1) * ledger.row_size > @rows.size { return Counts {} }
+  habits = fields_of(@rows, label).habits
+  Counts {
+    session: @session,
+    blocks: total(@blocks, label, :watched, :blocks),
+    overdue: total(@blocks, label, :overdue(@session, habits.usual_lifetime), :blocks),
+    overdue_footprint: total(@blocks, label, :overdue(@session, habits.usual_lifetime), :footprint),
+    usual_lifetime: habits.usual_lifetime,
+    lifetimes_seen: habits.lifetimes_seen,
+  }
+}
+
+// Whether the latest quiet moment's census of this label is finished.
+pub spec fn Inspection.has_published(self, label: Int) -> Bool { @steps_left < @labels - label }
+
+// Whether each label's census is that of the quiet moment, or will be once it's finished.
+pub spec fn Inspection.is_exact(self, rows: [u8], blocks: Roster) -> Bool {
+  @steps_left <= @pages + @labels and @is_exact_from(rows, blocks, @steps_taken() * page_size)
+}
+
+// Whether no more sessions have ended since the quiet moment than steps have been taken.
+pub spec fn Inspection.is_timely(self, session: Int) -> Bool {
+  @pages <= header.size_limit / page_size
+    and @quiet_session <= session
+    and (@steps_left == 0 or session - @quiet_session <= @steps_taken())
+}
+
+spec fn Inspection.steps_taken(self) -> Int { @pages + @labels - @steps_left }
+
+// The blocks from this offset on have yet to be counted.
+spec fn Inspection.is_exact_from(self, rows: [u8], blocks: Roster, start: Int) -> Bool {
+  opaque
+
+  claim if result { @labels <= 256 and rows.size == @labels * ledger.row_size }
+
+  @labels <= 256
+    and rows.size == @labels * ledger.row_size
+    and every label in 0..@labels { @is_on_course(fields_of(rows, label), label, blocks, start) }
+}
+
+pub spec fn Inspection.is_on_course(
+  self,
+  row: Row,
+  label: Int,
+  blocks: Roster,
+  start: Int,
+) -> Bool {
+  opaque
+
+  counted = @so_far(row)
+  kind = totals.Kind.overdue(@quiet_session, counted.usual_lifetime)
+  row.tally.session <= @quiet_session
+    and row.habits.allowed_lifetime < max_age / 2
+    and if @has_published(label) {
+      counts_in(row.latest) == @quiet.counts(label)
+    } else {
+      (counted.usual_lifetime < max_age / 2 or counted.usual_lifetime == max_age)
+        and counted.usual_lifetime >= 0
+        and @quiet.counts(label) == Counts {
+          ..counted,
+          overdue: counted.overdue + Query { label, kind, unit: :blocks }.total_from(blocks, start),
+          overdue_footprint: counted.overdue_footprint
+            + Query { label, kind, unit: :footprint }.total_from(blocks, start),
+        }
+    }
+}
+
+// What `tally` returns.
+pub spec fn Inspection.so_far(self, row: Row) -> Counts {
+  if row.tally.session == @quiet_session { return counts_in(row.tally) }
+  Counts {
+    session: @quiet_session,
+    blocks: row.usage.blocks - row.usage.permanent_blocks,
+    usual_lifetime: row.habits.usual_lifetime,
+    lifetimes_seen: row.habits.lifetimes_seen,
+  }
+}
+
+// The counts with this block added, if it was overdue at the quiet moment.
+pub spec fn Counts.plus(self, entry: Entry) -> Counts {
+  if not entry.is_overdue(@session, @usual_lifetime) { return self }
+  Counts {
+    ..self,
+    overdue: @overdue + 1,
+    overdue_footprint: @overdue_footprint + header.span_of(entry.size),
+  }
+}
+
+// Whether a block's age now tells whether it was overdue at the quiet moment. Ages stop at max_age,
+// so the inspection mustn't have lasted long.
+spec fn Inspection.can_look_back(self, row: Row, session: Int) -> Bool {
+  usual = @so_far(row).usual_lifetime
+  0 <= session - @quiet_session <= max_age / 2 and (0 <= usual < max_age / 2 or usual == max_age)
+}
+
+// A change to one label's row, as the block at this offset comes, goes or is made permanent.
+pub proof fn changing(
+  inspection: Inspection,
+  before: [u8],
+  after: [u8],
+  blocks: Roster,
+  label: Int,
+  at: Int,
+  entry: Entry?,
+) {
+  spec was = fields_of(before, label)
+  spec now = fields_of(after, label)
+
+  require inspection.is_exact(before, blocks),
+    0 <= label < inspection.labels,
+    0 <= at < header.size_limit
+  require ledger.keeps_other_rows(before, after, label)
+  require blocks.at(at) is none or blocks.at(at)?.label == label
+  require if entry is some(block) { block.is_permanent or block.born >= inspection.quiet_session }
+  require now.latest == was.latest,
+    now.habits.allowed_lifetime < max_age / 2
+      or now.habits.allowed_lifetime == was.habits.allowed_lifetime
+  require if inspection.steps_left == 0 {
+    now.tally == was.tally
+  } else {
+    now.tally.session == inspection.quiet_session
+      and (inspection.has_published(label)
+        or counts_in(now.tally)
+          == if blocks.at(at) is some(gone) and at >= inspection.steps_taken() * page_size {
+            inspection.so_far(was).plus(gone)
+          } else {
+            inspection.so_far(was)
+          })
+  }
+
+  claim inspection.is_exact(after, blocks.with_entry(at, entry))
+
+  start = inspection.steps_taken() * page_size
+  prove every each in 0..inspection.labels {
+    inspection.is_on_course(fields_of(after, each), each, blocks.with_entry(at, entry), start)
+  } by {
+    course_facts(inspection, before, blocks, start, each)
+    unfold inspection.is_on_course(fields_of(before, each), each, blocks, start)
+    unfold inspection.is_on_course(
+      fields_of(after, each),
+      each,
+      blocks.with_entry(at, entry),
+      start,
+    )
+  }
+}
+
+// A change to one label's row alone.
+pub proof fn adjusting(
+  inspection: Inspection,
+  before: [u8],
+  after: [u8],
+  blocks: Roster,
+  label: Int,
+) {
+  spec was = fields_of(before, label)
+  spec now = fields_of(after, label)
+
+  require inspection.is_exact(before, blocks), 0 <= label < inspection.labels
+  require ledger.keeps_other_rows(before, after, label)
+  require now.latest == was.latest, now.habits.allowed_lifetime < max_age / 2
+  require if inspection.steps_left == 0 {
+    now.tally == was.tally
+  } else {
+    counts_in(now.tally) == inspection.so_far(was)
+  }
+
+  claim inspection.is_exact(after, blocks)
+
+  start = inspection.steps_taken() * page_size
+  prove every each in 0..inspection.labels {
+    inspection.is_on_course(fields_of(after, each), each, blocks, start)
+  } by {
+    course_facts(inspection, before, blocks, start, each)
+    unfold inspection.is_on_course(fields_of(before, each), each, blocks, start)
+    unfold inspection.is_on_course(fields_of(after, each), each, blocks, start)
+  }
+}
+
+proof fn course_facts(inspection: Inspection, rows: [u8], blocks: Roster, start: Int, label: Int) {
+  require inspection.is_exact_from(rows, blocks, start), 0 <= label < inspection.labels
+
+  claim inspection.is_on_course(fields_of(rows, label), label, blocks, start)
+}
+
+pub proof fn exact_facts(inspection: Inspection, rows: [u8], blocks: Roster, label: Int) {
+  spec row = fields_of(rows, label)
+
+  require inspection.is_exact(rows, blocks), 0 <= label < inspection.labels
+
+  claim if inspection.has_published(label) {
+    counts_in(row.latest) == inspection.quiet.counts(label)
+  } else {
+    0 <= inspection.so_far(row).usual_lifetime < max_age / 2
+      or inspection.so_far(row).usual_lifetime == max_age
+  }
+
+  course_facts(inspection, rows, blocks, inspection.steps_taken() * page_size, label)
+}
+
+// Passing over offsets that have no block.
+proof fn skipping(
+  inspection: Inspection,
+  next: Inspection,
+  rows: [u8],
+  blocks: Roster,
+  start: Int,
+  end: Int,
+) {
+  require inspection.is_exact_from(rows, blocks, start), 0 <= start <= end
+  require every at in start..end { blocks.at(at) is none }
+  require identical(next, Inspection { ..inspection, steps_left: next.steps_left })
+  require inspection.steps_left >= inspection.labels, next.steps_left >= inspection.labels
+
+  claim next.is_exact_from(rows, blocks, end)
+
+  prove every label in 0..next.labels {
+    next.is_on_course(fields_of(rows, label), label, blocks, end)
+  } by {
+    kind =
+      totals.Kind.overdue(next.quiet_session, next.so_far(fields_of(rows, label)).usual_lifetime)
+    course_facts(inspection, rows, blocks, start, label)
+    totals.none_between(Query { label, kind, unit: :blocks }, blocks, start, end)
+    totals.none_between(Query { label, kind, unit: :footprint }, blocks, start, end)
+    unfold inspection.is_on_course(fields_of(rows, label), label, blocks, start)
+    unfold next.is_on_course(fields_of(rows, label), label, blocks, end)
+  }
+}
+
+// Counting the block at this offset.
+proof fn counting(
+  inspection: Inspection,
+  before: [u8],
+  after: [u8],
+  blocks: Roster,
+  at: Int,
+  entry: Entry,
+) {
+  spec was = fields_of(before, entry.label)
+  spec now = fields_of(after, entry.label)
+
+  require inspection.is_exact_from(before, blocks, at),
+    blocks.at(at) == entry,
+    entry.label < inspection.labels
+  require inspection.steps_left >= inspection.labels,
+    ledger.keeps_other_rows(before, after, entry.label)
+  require identical(now, Row { ..was, tally: now.tally }),
+    counts_in(now.tally) == inspection.so_far(was).plus(entry)
+
+  claim inspection.is_exact_from(after, blocks, at + 1)
+
+  prove every label in 0..inspection.labels {
+    inspection.is_on_course(fields_of(after, label), label, blocks, at + 1)
+  } by {
+    kind = totals.Kind.overdue(
+      inspection.quiet_session,
+      inspection.so_far(fields_of(before, label)).usual_lifetime,
+    )
+    course_facts(inspection, before, blocks, at, label)
+    unfold Query { label, kind, unit: :blocks }.total_from(blocks, at)
+    unfold Query { label, kind, unit: :footprint }.total_from(blocks, at)
+    unfold inspection.is_on_course(fields_of(before, label), label, blocks, at)
+    unfold inspection.is_on_course(fields_of(after, label), label, blocks, at + 1)
+  }
+}
+
+// Publishing the next label's census, once every block has been counted.
+proof fn publishing(inspection: Inspection, before: [u8], after: [u8], blocks: Roster) {
+  spec label = inspection.labels - inspection.steps_left
+  spec next = Inspection { ..inspection, steps_left: inspection.steps_left - 1 }
+  spec was = fields_of(before, label)
+  spec now = fields_of(after, label)
+
+  require inspection.is_exact(before, blocks), 0 < inspection.steps_left <= inspection.labels
+  require every at: Int { at < inspection.pages * page_size or blocks.at(at) is none }
+  require ledger.keeps_other_rows(before, after, label)
+  require now.tally == was.tally,
+    now.habits == was.habits,
+    counts_in(now.latest) == inspection.so_far(was)
+
+  claim next.is_exact(after, blocks)
+
+  start = inspection.steps_taken() * page_size
+  prove every each in 0..next.labels {
+    next.is_on_course(fields_of(after, each), each, blocks, start + page_size)
+  } by {
+    kind =
+      totals.Kind.overdue(next.quiet_session, next.so_far(fields_of(before, each)).usual_lifetime)
+    course_facts(inspection, before, blocks, start, each)
+    totals.none_from(Query { label: each, kind, unit: :blocks }, blocks, start)
+    totals.none_from(Query { label: each, kind, unit: :footprint }, blocks, start)
+    totals.none_from(Query { label: each, kind, unit: :blocks }, blocks, start + page_size)
+    totals.none_from(Query { label: each, kind, unit: :footprint }, blocks, start + page_size)
+    unfold inspection.is_on_course(fields_of(before, each), each, blocks, start)
+    unfold next.is_on_course(fields_of(after, each), each, blocks, start + page_size)
+  }
+}
+
+// At a quiet moment, every tally is from an earlier one, and so counts as empty.
+proof fn starting(inspection: Inspection, next: Inspection, rows: [u8], blocks: Roster) {
+  require inspection.is_exact(rows, blocks), ledger.counts_agree(rows, inspection.labels, blocks)
+  require next.pages == inspection.pages, next.labels == inspection.labels
+  require next.steps_left == next.pages + next.labels, next.quiet_session > inspection.quiet_session
+  require identical(next.quiet, Snapshot { session: next.quiet_session, blocks, rows })
+
+  claim next.is_exact(rows, blocks)
+
+  start = inspection.steps_taken() * page_size
+  prove every label in 0..next.labels {
+    next.is_on_course(fields_of(rows, label), label, blocks, 0)
+  } by {
+    course_facts(inspection, rows, blocks, start, label)
+    prove ledger.is_usage_of(fields_of(rows, label).usage, blocks, label)
+    totals.watched_are_the_rest(blocks, label, 0)
+    unfold inspection.is_on_course(fields_of(rows, label), label, blocks, start)
+    unfold next.quiet.counts(label)
+    unfold next.is_on_course(fields_of(rows, label), label, blocks, 0)
+  }
+}
+
+pub proof fn beginning(inspection: Inspection, rows: [u8]) {
+  require inspection.labels <= 256,
+    rows.size == inspection.labels * ledger.row_size,
+    every byte in rows { byte == 0 }
+  require inspection.steps_left == 0, inspection.quiet.rows.size == 0
+
+  claim inspection.is_exact(rows, roster.nobody())
+
+  prove every label in 0..inspection.labels {
+    inspection.is_on_course(
+      fields_of(rows, label),
+      label,
+      roster.nobody(),
+      inspection.steps_taken() * page_size,
+    )
+  } by {
+    ledger.unused_row(rows, label)
+    unfold inspection.quiet.counts(label)
+  }
+}
