@@ -54,3 +54,51 @@ pub spec fn LeakHeap.keeps_contents(self, before: LeakHeap, except: Block?) -> B
     block == except or identical(@contents(block), before.contents(block))
   }
 }
+
+// The label's live blocks that aren't permanent.
+pub spec fn LeakHeap.population(self, label: Label) -> Int {
+  totals.total(@roster, label, :watched, :blocks)
+}
+
+// The label's true counts at the last quiet moment, whether or not they've been inspected yet.
+internal spec fn LeakHeap.quiet_counts(self, label: Label) -> inspection.Counts {
+  @inspection.quiet.counts(label)
+}
+
+// What `census` returns.
+pub spec fn LeakHeap.latest(self, label: Label) -> Census {
+  require label < @labels
+
+  ledger.fields_of(@rows(), label).latest
+}
+
+internal spec fn LeakHeap.history(self, label: Label) -> trend.Trend {
+  require label < @labels
+
+  ledger.fields_of(@rows(), label).history
+}
+
+pub spec fn LeakHeap.rises(self) -> Rises { @inspection.rises }
+
+pub spec fn LeakHeap.is_suspect(self, label: Label) -> Bool {
+  require label < @labels
+
+  @history(label).is_suspect(@latest(label), @rises())
+}
+
+// Whether no label has had a census.
+pub spec fn LeakHeap.is_new(self) -> Bool {
+  every label in 0..@labels {
+    @history(u8(label)) == trend.Trend {} and @latest(u8(label)) == Census {}
+  }
+}
+
+// Whether this is what any one call could have made of the earlier heap's histories.
+pub spec fn LeakHeap.follows(self, earlier: LeakHeap) -> Bool {
+  @inspection.follows(earlier.inspection, earlier.rows(), @rows())
+}
+
+// Whether that call finished a census of this label.
+pub spec fn LeakHeap.has_judged(self, earlier: LeakHeap, label: Label) -> Bool {
+  @inspection.has_judged(earlier.inspection, label)
+}

@@ -15,6 +15,7 @@ import ./core/inspection { Inspection, Snapshot, counts_in }
 import ./core/ledger
 import ./core/lifetimes
 import ./core/roster { Entry, Roster }
+import ./core/totals
 import ./core/trend
 import ./core/words { word }
 
@@ -165,6 +166,9 @@ pub unique type LeakHeap {
     identical(@inspection.quiet, old @inspection.quiet)
   }
 
+  // A label's history moves on by one census as that's finished, and at no other time.
+  claim every pub method except [bytes] { @follows(old self) }
+
   // Only these calls add, remove or change an entry.
   claim every pub method except [allocate, free, make_permanent, bytes] {
     identical(@roster, old @roster)
@@ -182,11 +186,22 @@ pub fn LeakHeap.new(size: RegionSize, labels: LabelCount, rises: Rises = 8) -> L
     identical(result.roster, roster.nobody()) and result.session == 0
   }
 
+  claim if succeeds {
+    result.is_new() and result.labels == labels and result.rises() == rises
+  }
+
   ledger_size = labels * ledger.row_size
   if size < ledger_size { fail RegionTooSmall { size, labels } }
   var region = List.filled(size, u8(0))
   empty = Arena.new(edit region[ledger_size..]) else fail RegionTooSmall { size, labels }
   proof ledger.beginning(region[..ledger_size], labels)
+  prove every label in 0..labels {
+    ledger.fields_of(region[..ledger_size], label).history == trend.Trend {}
+      and ledger.fields_of(region[..ledger_size], label).latest == Census {}
+  } by {
+    ledger.unused_row(region[..ledger_size], label)
+  }
+
   idle = Inspection.new(empty.pages, labels, rises)
   proof inspection.beginning(idle, region[..ledger_size])
   LeakHeap {
@@ -381,6 +396,7 @@ pub fn LeakHeap.steps_left(self) -> Size { @inspection.steps_left }
 pub fn LeakHeap.census(self, label: Label) -> Census {
   require label < @labels
 
+  claim result == @latest(label)
   claim if @inspection.has_published(label) { counts_in(result) == @inspection.quiet.counts(label) }
 
   proof inspection.exact_facts(@inspection, @rows(), @roster, label)
@@ -401,7 +417,19 @@ pub fn LeakHeap.warning(self, label: Label) -> Warning? {
       and found.latest.overdue > found.first.overdue
   }
 
-  row = ledger.row(@region, label)
+  // It warns of every suspect, unless the label no longer has what it gained.
+  claim (result is not none)
+    == (@is_suspect(label) and @population(label) > @history(label).first.blocks)
+  claim if result is some(found) {
+    found.first == @history(label).first
+      and found.recent == @history(label).recent
+      and found.rises == @history(label).highs - 1
+      and found.level_for == @history(label).level_for
+  }
+
+  prove ledger.is_usage_of(ledger.fields_of(@rows(), label).usage, @roster, label)
+  proof totals.watched_are_the_rest(@roster, label, 0)
+  row = ledger.row(@region[..@arena_at()], label)
   history = ledger.history(row)
   latest = ledger.latest(row)
   if not history.is_suspect(latest, @inspection.rises) { return none }

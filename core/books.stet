@@ -29,6 +29,7 @@ pub inline fn count_new(
 
   claim are_right(rows, inspection, blocks.with_entry(at, entry))
   claim counts_moved(old rows, rows, block.label(), blocks: 1, bytes: block.size())
+  claim ledger.keeps_verdicts(old rows, rows)
 
   edit row = ledger.row(edit rows, block.label())
   prove is_usage_of(fields_of(old rows, block.label()).usage, blocks, block.label())
@@ -51,6 +52,7 @@ pub inline fn count_freed(
 
   claim are_right(rows, inspection, blocks.with_entry(at, none))
   claim counts_moved(old rows, rows, block.label(), blocks: -1, bytes: -block.size())
+  claim ledger.keeps_verdicts(old rows, rows)
 
   edit row = ledger.row(edit rows, block.label())
   prove is_usage_of(fields_of(old rows, block.label()).usage, blocks, block.label())
@@ -87,6 +89,7 @@ pub fn count_permanent(
 
   claim are_right(rows, inspection, blocks.with_entry(at, marked))
   claim counts_moved(old rows, rows, block.label(), blocks: 0, bytes: 0)
+  claim ledger.keeps_verdicts(old rows, rows)
 
   edit row = ledger.row(edit rows, block.label())
   prove is_usage_of(fields_of(old rows, block.label()).usage, blocks, block.label())
@@ -111,6 +114,7 @@ pub fn allow_lifetime(
 
   claim are_right(rows, inspection, blocks)
   claim counts_moved(old rows, rows, label, blocks: 0, bytes: 0)
+  claim ledger.keeps_verdicts(old rows, rows)
 
   edit row = ledger.row(edit rows, label)
   if inspection.is_under_way() { inspection.before_change(edit row) }

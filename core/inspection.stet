@@ -63,10 +63,12 @@ pub fn Inspection.advance(
 
   claim identical(self, Inspection { ..old self, steps_left: max(old @steps_left - steps, 0) })
   claim @is_exact(rows, blocks) and @is_timely(session) and keeps_usage(rows, old rows)
+  claim @follows(old self, old rows, rows)
 
   for taken in 0..min(steps, @steps_left) {
     invariant identical(self, Inspection { ..old self, steps_left: old @steps_left - taken })
     invariant @is_exact(rows, blocks) and keeps_usage(rows, old rows)
+    invariant @follows(old self, old rows, rows)
 
     if @steps_left > @labels {
       @count_page(edit rows, arena, memory, session, blocks)
@@ -90,7 +92,9 @@ fn Inspection.count_page(
     0 <= session - @quiet_session <= max_age / 2
 
   claim identical(self, Inspection { ..old self, steps_left: old @steps_left - 1 })
-  claim @is_exact(rows, blocks) and keeps_usage(rows, old rows)
+  claim @is_exact(rows, blocks)
+    and keeps_usage(rows, old rows)
+    and ledger.keeps_verdicts(old rows, rows)
 
   page = @position()
   spec var counted_to = page * page_size
@@ -102,6 +106,7 @@ fn Inspection.count_page(
     }
 
     invariant @is_exact_from(rows, blocks, counted_to) and keeps_usage(rows, old rows)
+    invariant ledger.keeps_verdicts(old rows, rows)
 
     block = Header.load(memory, at)
     spec entry = blocks.at(at) else never
@@ -124,7 +129,9 @@ fn Inspection.publish_label(edit self, edit rows: [u8], blocks: ProofOnly<Roster
   proved require every at: Int { at < @pages * page_size or blocks.at(at) is none }
 
   claim identical(self, Inspection { ..old self, steps_left: old @steps_left - 1 })
-  claim @is_exact(rows, blocks) and keeps_usage(rows, old rows)
+  claim @is_exact(rows, blocks)
+    and keeps_usage(rows, old rows)
+    and @follows(old self, old rows, rows)
 
   edit row = ledger.row(edit rows, u8(@labels - @steps_left))
   ledger.publish(edit row, @tally(row), @rises)

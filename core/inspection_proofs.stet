@@ -45,6 +45,37 @@ pub spec fn Snapshot.counts(self, label: Int) -> Counts {
 // Whether the latest quiet moment's census of this label is finished.
 pub spec fn Inspection.has_published(self, label: Int) -> Bool { @steps_left < @labels - label }
 
+// Whether this label's census was finished since the earlier state.
+pub spec fn Inspection.has_judged(self, earlier: Inspection, label: Int) -> Bool {
+  @has_published(label) and not earlier.has_published(label)
+}
+
+// Whether each label's history has observed its census just as that was finished, and only then.
+pub spec fn Inspection.follows(self, earlier: Inspection, before: [u8], after: [u8]) -> Bool {
+  @rises == earlier.rises
+    and @labels == earlier.labels
+    and @labels <= 256
+    and before.size == after.size
+    and after.size == @labels * ledger.row_size
+    and every label in 0..@labels {
+      @row_follows(earlier, fields_of(before, label), fields_of(after, label), label)
+    }
+}
+
+pub spec fn Inspection.row_follows(
+  self,
+  earlier: Inspection,
+  was: Row,
+  now: Row,
+  label: Int,
+) -> Bool {
+  if @has_judged(earlier, label) {
+    was.history.after(now.latest, @rises) == now.history
+  } else {
+    now.latest == was.latest and now.history == was.history
+  }
+}
+
 // Whether each label's census is that of the quiet moment, or will be once it's finished.
 pub spec fn Inspection.is_exact(self, rows: [u8], blocks: Roster) -> Bool {
   @steps_left <= @pages + @labels and @is_exact_from(rows, blocks, @steps_taken() * page_size)
@@ -83,6 +114,7 @@ pub spec fn Inspection.is_on_course(
   kind = totals.Kind.overdue(@quiet_session, counted.usual_lifetime)
   row.tally.session <= @quiet_session
     and row.habits.allowed_lifetime < max_age / 2
+    and row.history.is_up_to(row.latest, @rises)
     and if @has_published(label) {
       counts_in(row.latest) == @quiet.counts(label)
     } else {
@@ -145,6 +177,7 @@ pub proof fn changing(
   require blocks.at(at) is none or blocks.at(at)?.label == label
   require if entry is some(block) { block.is_permanent or block.born >= inspection.quiet_session }
   require now.latest == was.latest,
+    now.history == was.history,
     now.habits.allowed_lifetime < max_age / 2
       or now.habits.allowed_lifetime == was.habits.allowed_lifetime
   require if inspection.steps_left == 0 {
@@ -190,7 +223,9 @@ pub proof fn adjusting(
 
   require inspection.is_exact(before, blocks), 0 <= label < inspection.labels
   require ledger.keeps_other_rows(before, after, label)
-  require now.latest == was.latest, now.habits.allowed_lifetime < max_age / 2
+  require now.latest == was.latest,
+    now.history == was.history,
+    now.habits.allowed_lifetime < max_age / 2
   require if inspection.steps_left == 0 {
     now.tally == was.tally
   } else {
@@ -220,6 +255,7 @@ pub proof fn exact_facts(inspection: Inspection, rows: [u8], blocks: Roster, lab
 
   require inspection.is_exact(rows, blocks), 0 <= label < inspection.labels
 
+  claim row.history.is_up_to(row.latest, inspection.rises)
   claim if inspection.has_published(label) {
     counts_in(row.latest) == inspection.quiet.counts(label)
   } else {
@@ -309,6 +345,7 @@ proof fn publishing(inspection: Inspection, before: [u8], after: [u8], blocks: R
   require now.tally == was.tally,
     now.habits == was.habits,
     counts_in(now.latest) == inspection.so_far(was)
+  require now.history.is_up_to(now.latest, inspection.rises)
 
   claim next.is_exact(after, blocks)
 
@@ -331,7 +368,9 @@ proof fn publishing(inspection: Inspection, before: [u8], after: [u8], blocks: R
 // At a quiet moment, every tally is from an earlier one, and so counts as empty.
 proof fn starting(inspection: Inspection, next: Inspection, rows: [u8], blocks: Roster) {
   require inspection.is_exact(rows, blocks), ledger.counts_agree(rows, inspection.labels, blocks)
-  require next.pages == inspection.pages, next.labels == inspection.labels
+  require next.pages == inspection.pages,
+    next.labels == inspection.labels,
+    next.rises == inspection.rises
   require next.steps_left == next.pages + next.labels, next.quiet_session > inspection.quiet_session
   require identical(next.quiet, Snapshot { session: next.quiet_session, blocks, rows })
 

@@ -143,7 +143,11 @@ pub fn latest(row: [u8]) -> Census {
   census.load(row, latest_at)
 }
 
-pub fn history(row: [u8]) -> Trend { trend.load(row[trend_at..]) }
+pub fn history(row: [u8]) -> Trend {
+  claim if row.size == row_size { result == fields(row).history }
+
+  trend.load(row[trend_at..])
+}
 
 pub fn publish(edit row: [u8], counts: Census, rises: Rises) {
   proved require row.size == row_size
@@ -153,6 +157,8 @@ pub fn publish(edit row: [u8], counts: Census, rises: Rises) {
     latest: counts,
     history: fields(row).history,
   })
+
+  claim fields(old row).history.after(counts, rises) == fields(row).history
 
   census.store(edit row, latest_at, counts)
   proof other_fields_stay(old row, row, latest_at, trend_at)
@@ -171,7 +177,7 @@ inline fn add(edit row: [u8], at: Int, amount: Int) {
 }
 
 // A row's fields, as proofs see them.
-pub spec data Row { usage: Usage, habits: Habits, tally: Census, latest: Census, history: [u8] }
+pub spec data Row { usage: Usage, habits: Habits, tally: Census, latest: Census, history: Trend }
 
 // What the histogram and the allowed lifetime come to.
 pub spec data Habits { allowed_lifetime: Int, usual_lifetime: Int, lifetimes_seen: Int }
@@ -196,7 +202,7 @@ pub spec fn fields(row: [u8]) -> Row {
     habits: habits(row),
     tally: census_at(row, tally_at),
     latest: census_at(row, latest_at),
-    history: row[trend_at..],
+    history: trend.stored_in(row[trend_at..]),
   }
 }
 
@@ -204,6 +210,14 @@ pub spec fn fields_of(rows: [u8], label: Int) -> Row {
   require 0 <= label < 256, (label + 1) * row_size <= rows.size
 
   fields(rows[label * row_size..(label + 1) * row_size])
+}
+
+// Whether each label has the same latest census and history in both.
+pub spec fn keeps_verdicts(before: [u8], after: [u8]) -> Bool {
+  before.size == after.size and every label in 0..min(after.size / row_size, 256) {
+    fields_of(after, label).latest == fields_of(before, label).latest
+      and fields_of(after, label).history == fields_of(before, label).history
+  }
 }
 
 // Whether the other labels' rows are the same in both.
@@ -246,7 +260,10 @@ proof fn other_fields_stay(before: [u8], after: [u8], start: Int, end: Int) {
     prove identical(after[histogram_at..tally_at], before[histogram_at..tally_at])
   }
 
-  if end <= trend_at { words.bytes_of_words(before, after, trend_at, row_size) }
+  if end <= trend_at {
+    words.bytes_of_words(before, after, trend_at, row_size)
+    prove identical(after[trend_at..], before[trend_at..])
+  }
 }
 
 // Whether each label's counts are those of the roster.
@@ -309,8 +326,10 @@ pub proof fn unused_row(rows: [u8], label: Int) {
   claim unused.habits.allowed_lifetime == 0
     and unused.tally == Census {}
     and unused.latest == Census {}
+  claim unused.history == Trend {}
 
   words.all_zero(rows[label * row_size..(label + 1) * row_size])
+  words.all_zero(rows[label * row_size..(label + 1) * row_size][trend_at..])
 }
 
 pub proof fn beginning(rows: [u8], labels: Int) {

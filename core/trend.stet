@@ -15,8 +15,8 @@
 // Blocks that grow old can supply the last rise, or the missing gain, long after the population has
 // leveled off. So a label only *becomes* a suspect at a census that has the most blocks of its run.
 
-import ./census { Census, census_size }
-import ./words
+import ./census { Census, census_at, census_size }
+import ./words { word }
 
 // Waits are counted in censuses.
 pub const shortest_wait = 8
@@ -66,6 +66,13 @@ pub data Trend {
 }
 
 pub fn Trend.observe(edit self, counts: Census, rises: Rises) {
+  claim @is_up_to(counts, rises)
+
+  // The censuses that it keeps for a warning are ones that it was given.
+  claim @first == old @first or @first == counts
+  claim @next_recent == old @next_recent or @next_recent == counts
+  claim @recent == old @recent or @recent == old @next_recent or @recent == counts
+
   has_grown = counts.blocks > @most_blocks()
   if counts.blocks > @mark.blocks and counts.overdue > @mark.overdue {
     @add_high(counts)
@@ -74,6 +81,18 @@ pub fn Trend.observe(edit self, counts: Census, rises: Rises) {
   }
 
   @is_confirmed = (@is_confirmed or has_grown) and @has_evidence(counts, rises)
+}
+
+// What `observe` makes of it, for claims. To a proof, that's none if a count would overflow.
+pub fn Trend.after(self, counts: Census, rises: Rises) -> Trend? {
+  var next = copy self
+  next.observe(counts, rises)
+  next
+}
+
+// Whether this could be the last census that it observed.
+pub spec fn Trend.is_up_to(self, latest: Census, rises: Rises) -> Bool {
+  @most_blocks() >= latest.blocks and @is_confirmed == @is_suspect(latest, rises)
 }
 
 pub fn Trend.is_suspect(self, latest: Census, rises: Rises) -> Bool {
@@ -145,11 +164,35 @@ fn Trend.wait_to_beat(edit self, mark: Population) {
 
 pub const trend_size = 44 + 3 * census_size
 
+// What `load` returns.
+pub spec fn stored_in(bytes: [u8]) -> Trend {
+  opaque
+
+  require bytes.size >= trend_size
+
+  Trend {
+    highs: u32(word(bytes, 0)),
+    doublings: u8(word(bytes, 4) % 256),
+    is_confirmed: word(bytes, 4) >= 256,
+    mark: Population { blocks: u32(word(bytes, 8)), overdue: u32(word(bytes, 12)) },
+    level_for: u32(word(bytes, 16)),
+    peak: Population { blocks: u32(word(bytes, 20)), overdue: u32(word(bytes, 24)) },
+    dip: u32(word(bytes, 28)),
+    wobble: u32(word(bytes, 32)),
+    length: words.size_at(bytes, 36),
+    first: census_at(bytes, 44),
+    recent: census_at(bytes, 44 + census_size),
+    next_recent: census_at(bytes, 44 + 2 * census_size),
+  }
+}
+
 pub fn load(bytes: [u8]) -> Trend {
+  claim bytes.size >= trend_size and result == stored_in(bytes)
+
   Trend {
     highs: words.load(bytes, 0),
-    doublings: bytes[4],
-    is_confirmed: bytes[5] != 0,
+    doublings: u8.wrap(words.load(bytes, 4)),
+    is_confirmed: words.load(bytes, 4) >= 256,
     mark: Population { blocks: words.load(bytes, 8), overdue: words.load(bytes, 12) },
     level_for: words.load(bytes, 16),
     peak: Population { blocks: words.load(bytes, 20), overdue: words.load(bytes, 24) },
@@ -165,11 +208,10 @@ pub fn load(bytes: [u8]) -> Trend {
 pub fn Trend.store(self, edit bytes: [u8]) {
   require bytes.size >= trend_size
 
-  claim load(bytes) == self
+  claim load(bytes) == self and stored_in(bytes) == self
 
   words.store(edit bytes, 0, @highs)
-  bytes[4] = @doublings
-  bytes[5] = u8(Int(@is_confirmed))
+  words.store(edit bytes, 4, u32(@doublings + 256 * Int(@is_confirmed)))
   words.store(edit bytes, 8, @mark.blocks)
   words.store(edit bytes, 12, @mark.overdue)
   words.store(edit bytes, 16, @level_for)
