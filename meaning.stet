@@ -102,3 +102,24 @@ pub spec fn LeakHeap.follows(self, earlier: LeakHeap) -> Bool {
 pub spec fn LeakHeap.has_judged(self, earlier: LeakHeap, label: Label) -> Bool {
   @inspection.has_judged(earlier.inspection, label)
 }
+
+// Whether these could be one heap's states after each of a series of calls.
+pub spec fn is_life(life: [LeakHeap]) -> Bool {
+  life.size > 0 and every i in 1..life.size { life[i].follows(life[i - 1]) }
+}
+
+// How many censuses of this label had been finished by this point in a life.
+pub spec fn censuses_by(life: [LeakHeap], label: Label, at: Int) -> Int {
+  claim result >= 0
+
+  if at <= 0 or at >= life.size { return 0 }
+  censuses_by(life, label, at - 1) + Int(life[at].has_judged(life[at - 1], label))
+}
+
+// Whether the label had more blocks, and more overdue ones, at the last quiet moment than in the
+// earlier heap's census.
+pub spec fn LeakHeap.has_grown(self, earlier: LeakHeap, label: Label) -> Bool {
+  label < earlier.labels
+    and @quiet_counts(label).blocks > earlier.latest(label).blocks
+    and @quiet_counts(label).overdue > earlier.latest(label).overdue
+}

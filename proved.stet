@@ -1,7 +1,7 @@
 // Laws about several calls together. This file is only here for its proofs, and the package's
 // users can't import it.
 
-import ./slowleak { Block, LeakHeap }
+import ./slowleak { Block, Label, LeakHeap, censuses_by, is_life }
 import ./core/census { Census }
 import ./core/trend { Rises, Trend }
 
@@ -103,6 +103,42 @@ pub fn leaks_steadily(censuses: [Census], rises: Rises) -> Bool {
   history.is_suspect(censuses[censuses.size - 1], rises)
 }
 
+// Whatever its past, a label that beats its mark and then grows at every census becomes a suspect,
+// once it has had enough rises and has gained enough to stand out.
+pub fn leaks_after_any_past(edit history: Trend, censuses: [Census], rises: Rises) -> Bool {
+  require censuses.size > rises, censuses.size > 2 * Int(max(history.wobble, history.dip)) + 1
+  require censuses[0].blocks > history.most_blocks(), censuses[0].overdue > history.mark.overdue
+  require history.highs == 0
+    or (history.first.blocks <= history.mark.blocks
+      and history.first.overdue <= history.mark.overdue)
+  require every i in 1..censuses.size {
+    censuses[i].blocks > censuses[i - 1].blocks and censuses[i].overdue > censuses[i - 1].overdue
+  }
+
+  claim result
+
+  spec before = history
+  for at, counts in censuses {
+    invariant if at == 0 {
+      history == before
+    } else {
+      history.highs >= at
+        and history.wobble == max(before.wobble, before.dip)
+        and history.dip == 0
+        and history.peak.blocks == 0
+        and history.mark.blocks == censuses[at - 1].blocks
+        and history.mark.overdue == censuses[at - 1].overdue
+        and history.mark.blocks >= history.first.blocks + at - 1
+        and history.mark.overdue >= history.first.overdue + at - 1
+        and (at < censuses.size or history.is_confirmed)
+    }
+
+    history.observe(counts, rises)
+  }
+
+  history.is_suspect(censuses[censuses.size - 1], rises)
+}
+
 // `contents` is what `bytes` returns, so the heap's claims are about the bytes that a caller sees.
 pub proof fn bytes_are_contents(heap: LeakHeap, block: Block) {
   claim identical(heap.bytes(block), heap.contents(block))
@@ -123,8 +159,70 @@ pub fn write_in_block(edit heap: LeakHeap, block: Block, written: [u8]) {
     identical(heap.contents(block), some(written))
   }
 
-  claim heap.keeps_contents(old heap, except: block)
+  claim heap.keeps_contents(old heap, except: block) and heap.follows(old heap)
 
   if edit heap.bytes(block) is some(bytes) { bytes.copy_from(written) }
   proof if (old heap).is_live(block) { slowleak.overwriting(old heap, heap, block) }
+}
+
+// The rest are about a real heap, whatever calls are made on it, and the warnings that it gives.
+
+// A label of a new heap is never warned of while its population, at the quiet moments, stays among
+// `rises` neighboring values.
+pub proof fn level_heap(life: [LeakHeap], label: Label, top: Int, at: Int) {
+  require is_life(life), 0 <= at < life.size, life[0].is_new(), label < life[0].labels
+  require every i in 1..life.size {
+    if life[i].has_judged(life[i - 1], label) {
+      top - life[0].rises() < life[i].quiet_counts(label).blocks <= top
+    }
+  }
+
+  claim label < life[at].labels and life[at].warning(label) is none
+
+  slowleak.level_life(life, label, top, at)
+}
+
+// Whatever its past, a label that isn't a suspect is never warned of while its population stays
+// among the `rises` values at and below that of its last census.
+pub proof fn level_heap_after_any_past(life: [LeakHeap], label: Label, at: Int) {
+  spec top = Int(life[0].latest(label).blocks)
+
+  require is_life(life), 0 <= at < life.size, label < life[0].labels, not life[0].is_suspect(label)
+  require every i in 1..life.size {
+    if life[i].has_judged(life[i - 1], label) {
+      top - life[0].rises() < life[i].quiet_counts(label).blocks <= top
+    }
+  }
+
+  claim label < life[at].labels and life[at].warning(label) is none
+
+  slowleak.cleared(life[0], label)
+  slowleak.level_life(life, label, top, at)
+}
+
+// No call makes a label a suspect, unless it finishes a census with more blocks than the one
+// before.
+pub proof fn only_growth_accuses(earlier: LeakHeap, heap: LeakHeap, label: Label) {
+  require heap.follows(earlier), label < earlier.labels, not earlier.is_suspect(label)
+
+  claim if heap.warning(label) is some(found) { found.latest.blocks > earlier.latest(label).blocks }
+
+  slowleak.accusing_call(earlier, heap, label)
+}
+
+// A label of a new heap whose blocks and overdue blocks grow at every quiet moment is warned of
+// from its `rises`th rise on, as long as it still has as many blocks.
+pub proof fn leaking_heap(life: [LeakHeap], label: Label, at: Int) {
+  require is_life(life), 0 <= at < life.size, life[0].is_new(), label < life[0].labels
+  require every i in 1..life.size {
+    if life[i].has_judged(life[i - 1], label) { life[i].has_grown(life[i - 1], label) }
+  }
+
+  claim label < life[at].labels
+  claim if life[at].population(label) >= life[at].latest(label).blocks
+      and life[at].warning(label) returns found {
+    (found is not none) == (censuses_by(life, label, at) > life[0].rises())
+  }
+
+  slowleak.leaking_life(life, label, at)
 }

@@ -3,7 +3,7 @@
 
 pub module
 
-part meaning, proofs/heap
+part meaning, proofs/heap, proofs/lives
 
 import ./core/arena { Arena, header_facts }
 import ./core/books

@@ -1,0 +1,154 @@
+// Why the laws about a heap's whole life hold. Each lemma takes one call, or a life by induction.
+
+part of slowleak
+
+import ../core/trend { Trend }
+
+// What one call does to a label's history.
+proof fn one_call(earlier: LeakHeap, heap: LeakHeap, label: Label) {
+  require heap.follows(earlier), label < earlier.labels
+
+  claim heap.labels == earlier.labels and heap.rises() == earlier.rises()
+  claim if heap.has_judged(earlier, label) {
+    earlier.history(label).after(heap.latest(label), heap.rises()) == heap.history(label)
+      and counts_in(heap.latest(label)) == heap.quiet_counts(label)
+  } else {
+    heap.history(label) == earlier.history(label) and heap.latest(label) == earlier.latest(label)
+  }
+
+  inspection.exact_facts(heap.inspection, heap.rows(), heap.roster, label)
+}
+
+// Each rise of this run has taken the mark up by one of the values from `lowest` on.
+spec fn has_climbed(history: Trend, lowest: Int) -> Bool {
+  history.highs == 0 or history.mark.blocks >= lowest + history.highs - 1
+}
+
+// The label can't become a suspect without more than `top` blocks.
+internal spec fn LeakHeap.is_held_below(self, label: Label, top: Int) -> Bool {
+  label < @labels and is_held_below(@history(label), top, @rises())
+}
+
+spec fn is_held_below(history: Trend, top: Int, rises: Int) -> Bool {
+  not history.is_confirmed
+    and (history.most_blocks() >= top or has_climbed(history, top - rises + 1))
+}
+
+proof fn level_census(before: Trend, counts: Census, after: Trend, top: Int, rises: Rises) {
+  require before.after(counts, rises) == after, top - rises < counts.blocks <= top
+  require is_held_below(before, top, rises)
+
+  claim is_held_below(after, top, rises)
+}
+
+internal proof fn level_life(life: [LeakHeap], label: Label, top: Int, at: Int) {
+  require is_life(life), 0 <= at < life.size, life[0].is_held_below(label, top)
+  require every i in 1..life.size {
+    if life[i].has_judged(life[i - 1], label) {
+      top - life[0].rises() < life[i].quiet_counts(label).blocks <= top
+    }
+  }
+
+  claim life[at].is_held_below(label, top) and life[at].rises() == life[0].rises()
+
+  if at > 0 {
+    level_life(life, label, top, at - 1)
+    one_call(life[at - 1], life[at], label)
+    if life[at].has_judged(life[at - 1], label) {
+      level_census(
+        life[at - 1].history(label),
+        life[at].latest(label),
+        life[at].history(label),
+        top,
+        life[0].rises(),
+      )
+    }
+  }
+}
+
+// A label that isn't a suspect is held below its latest population.
+internal proof fn cleared(heap: LeakHeap, label: Label) {
+  require label < heap.labels, not heap.is_suspect(label)
+
+  claim heap.is_held_below(label, heap.latest(label).blocks)
+
+  inspection.exact_facts(heap.inspection, heap.rows(), heap.roster, label)
+}
+
+proof fn accusing_census(before: Trend, counts: Census, after: Trend, rises: Rises) {
+  require before.after(counts, rises) == after, after.is_confirmed, not before.is_confirmed
+
+  claim counts.blocks > before.most_blocks()
+}
+
+internal proof fn accusing_call(earlier: LeakHeap, heap: LeakHeap, label: Label) {
+  require heap.follows(earlier), label < earlier.labels, not earlier.is_suspect(label)
+
+  claim label < heap.labels
+  claim if heap.is_suspect(label) { heap.latest(label).blocks > earlier.latest(label).blocks }
+
+  inspection.exact_facts(earlier.inspection, earlier.rows(), earlier.roster, label)
+  one_call(earlier, heap, label)
+  if heap.is_suspect(label) and heap.has_judged(earlier, label) {
+    accusing_census(earlier.history(label), heap.latest(label), heap.history(label), heap.rises())
+  }
+}
+
+// Every one of this many censuses has been a high.
+spec fn has_only_risen(history: Trend, latest: Census, censuses: Int, rises: Int) -> Bool {
+  history.highs == censuses
+    and history.is_confirmed == (censuses > rises)
+    and history.wobble == 0
+    and history.dip == 0
+    and history.peak.blocks == 0
+    and history.mark.blocks == latest.blocks
+    and history.mark.overdue == latest.overdue
+    and (censuses == 0
+      or (latest.blocks >= history.first.blocks + censuses - 1
+        and latest.overdue >= history.first.overdue + censuses - 1))
+}
+
+proof fn rising_census(
+  before: Trend,
+  previous: Census,
+  after: Trend,
+  counts: Census,
+  censuses: Int,
+  rises: Rises,
+) {
+  require before.after(counts, rises) == after, has_only_risen(before, previous, censuses, rises)
+  require counts.blocks > previous.blocks, counts.overdue > previous.overdue
+
+  claim has_only_risen(after, counts, censuses + 1, rises)
+}
+
+internal proof fn leaking_life(life: [LeakHeap], label: Label, at: Int) {
+  require is_life(life), 0 <= at < life.size, life[0].is_new(), label < life[0].labels
+  require every i in 1..life.size {
+    if life[i].has_judged(life[i - 1], label) { life[i].has_grown(life[i - 1], label) }
+  }
+
+  claim label < life[at].labels and life[at].rises() == life[0].rises()
+  claim has_only_risen(
+    life[at].history(label),
+    life[at].latest(label),
+    censuses_by(life, label, at),
+    life[0].rises(),
+  )
+
+  unfold censuses_by(life, label, at)
+  if at > 0 {
+    leaking_life(life, label, at - 1)
+    one_call(life[at - 1], life[at], label)
+    if life[at].has_judged(life[at - 1], label) {
+      rising_census(
+        life[at - 1].history(label),
+        life[at - 1].latest(label),
+        life[at].history(label),
+        life[at].latest(label),
+        censuses_by(life, label, at - 1),
+        life[0].rises(),
+      )
+    }
+  }
+}
