@@ -2,7 +2,7 @@
 // The model takes each census all at once, at the quiet moment.
 
 import random
-import slowleak { Block, Census, LeakHeap, NotLive, Usage }
+import slowleak { Block, Census, LeakHeap, NotLive, Usage, Warning }
 
 const labels = 3
 
@@ -59,6 +59,17 @@ fn Model.census(self, label: u8) -> Census {
   }
 }
 
+// The largest stretch between the live blocks, if the first could begin at `start`.
+fn Model.largest_gap(self, start: Int, capacity: Int) -> Int {
+  var largest = 0, from = start
+  for each in @live.sorted_by(each => each.block.address()) {
+    largest = max(largest, each.block.address() - from)
+    from = each.block.address() + 8 + each.size.round_up(8)
+  }
+
+  max(largest, start + capacity - from)
+}
+
 fn list_overdue(heap: LeakHeap, label: u8, steps: Size) -> List<(Block, Int)> {
   var found = List<(Block, Int)>(), start: Size = 0
   loop {
@@ -71,8 +82,11 @@ fn list_overdue(heap: LeakHeap, label: u8, steps: Size) -> List<(Block, Int)> {
 
 test "a heap agrees with a plain list, whatever happens between an inspection's steps" (seed: u64) {
   var rng = random.new(seed), model = Model {}
-  var heap = LeakHeap.new(2000 + rng.below(6000), labels)
-  var stale = List<Block>(), awaited = List<Census>()
+  region_size = 2000 + rng.below(6000)
+  var heap = LeakHeap.new(region_size, labels, rises: 1 + rng.below(2))
+  var stale = List<Block>(), awaited = List<Census>(), taken = List<(u8, Census)>()
+  var twin = LeakHeap.new(region_size, labels)
+  start = twin.allocate(0, 0).address()
 
   for _ in 0..400 {
     label = u8(rng.below(labels))
@@ -85,7 +99,12 @@ test "a heap agrees with a plain list, whatever happens between an inspection's 
       0..=6 => {
         size = rng.below(200)
         fill = u8(rng.below(256))
-        block = heap.allocate(label, size) catch _ { continue }
+        fits = model.largest_gap(start, heap.capacity()) >= max(8 + size, 16)
+        block = heap.allocate(label, size) catch _ {
+          expect not fits
+          continue
+        }
+
         if edit heap.bytes(block) is some(bytes) { bytes.fill(fill) }
         model.live.push(Live { block, label, size, born: model.session, fill })
       }
@@ -116,7 +135,10 @@ test "a heap agrees with a plain list, whatever happens between an inspection's 
         heap.end_session()
         model.session += 1
       }
-      17 => if heap.quiet_moment() { awaited = List.filled_by(labels, n => model.census(u8(n))) }
+      17 => if heap.quiet_moment() {
+        awaited = List.filled_by(labels, n => model.census(u8(n)))
+        for n, counts in awaited { taken.push((u8(n), counts)) }
+      }
       18 => {
         expected = model.overdue(label).map(each => (each.block, model.session - each.born))
         expect list_overdue(heap, label, 1 + rng.below(5))
@@ -130,6 +152,18 @@ test "a heap agrees with a plain list, whatever happens between an inspection's 
     if heap.steps_left() == 0 {
       for n, counts in awaited { expect heap.census(u8(n)) == counts }
     }
+
+    var warnings = List<Warning>()
+    heap.each_warning(found => warnings.push(found))
+    expect warnings == [u8(0), 1, 2].filter_map(each => heap.warning(each))
+    for found in warnings {
+      expect [found.first, found.recent, found.latest].all(
+        counts => taken.has((found.label, counts))
+      )
+      expect found.first.session <= found.recent.session < found.latest.session
+    }
+
+    expect heap.forecast() is none or not warnings.is_empty()
   }
 
   for each in model.live {
