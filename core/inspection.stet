@@ -6,6 +6,7 @@
 
 part inspection_proofs
 
+import cost
 import ./arena { Arena, Offset, header_facts, page_size }
 import ./census { Census }
 import ./header { Header, max_age }
@@ -13,6 +14,10 @@ import ./ledger { Row, fields, fields_of }
 import ./roster { Entry, Roster }
 import ./totals { Query, total }
 import ./trend { Rises }
+
+// The most loop iterations that a step takes, in a region of any size: a page has up to 64 blocks,
+// and each may be the first of its label, whose histogram then has to be read three times.
+pub const step_cost = 5000
 
 pub type Inspection {
   pub readonly pages: Offset,
@@ -64,11 +69,12 @@ pub fn Inspection.advance(
   claim identical(self, Inspection { ..old self, steps_left: max(old @steps_left - steps, 0) })
   claim @is_exact(rows, blocks) and @is_timely(session) and keeps_usage(rows, old rows)
   claim @follows(old self, old rows, rows)
+  claim cost.steps() <= steps * step_cost
 
   for taken in 0..min(steps, @steps_left) {
     invariant identical(self, Inspection { ..old self, steps_left: old @steps_left - taken })
     invariant @is_exact(rows, blocks) and keeps_usage(rows, old rows)
-    invariant @follows(old self, old rows, rows)
+    invariant @follows(old self, old rows, rows) and cost.steps() <= taken * step_cost
 
     if @steps_left > @labels {
       @count_page(edit rows, arena, memory, session, blocks)
@@ -95,6 +101,7 @@ fn Inspection.count_page(
   claim @is_exact(rows, blocks)
     and keeps_usage(rows, old rows)
     and ledger.keeps_verdicts(old rows, rows)
+  claim cost.steps() < step_cost
 
   page = @position()
   spec var counted_to = page * page_size
@@ -107,7 +114,9 @@ fn Inspection.count_page(
 
     invariant @is_exact_from(rows, blocks, counted_to) and keeps_usage(rows, old rows)
     invariant ledger.keeps_verdicts(old rows, rows)
+    invariant cost.steps() <= (counted_to - page * page_size + 7) / 8 * 76
 
+    prove at % 8 == 0
     block = Header.load(memory, at)
     spec entry = blocks.at(at) else never
     spec before = rows
