@@ -142,6 +142,8 @@ pub fn leaks_after_any_past(edit history: Trend, censuses: [Census], rises: Rise
 // `contents` is what `bytes` returns, so the heap's claims are about the bytes that a caller sees.
 pub proof fn bytes_are_contents(heap: LeakHeap, block: Block) {
   claim identical(heap.bytes(block), heap.contents(block))
+
+  slowleak.contents_are_inside(heap, block)
 }
 
 // No two live blocks overlap, and each has room for a header in front of it.
@@ -161,6 +163,7 @@ pub fn write_in_block(edit heap: LeakHeap, block: Block, written: [u8]) {
 
   claim heap.keeps_contents(old heap, except: block) and heap.follows(old heap)
 
+  proof slowleak.contents_are_inside(heap, block)
   if edit heap.bytes(block) is some(bytes) { bytes.copy_from(written) }
   proof if (old heap).is_live(block) { slowleak.overwriting(old heap, heap, block) }
 }

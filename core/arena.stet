@@ -192,6 +192,10 @@ pub inline fn Arena.free(edit self, edit memory: [u8], at: Offset) {
   start = if block.follows_gap() { @absorb_gap_before(edit memory, at) } else { at }
   end = @absorb_gap_at(edit memory, at + block.span())
   prove @gaps.miss(start, end)
+
+  // The joined gap has only what was in the block or in gaps, so it's in no other block.
+  proof gaps.joining((old self).lists(), @lists(), at, at + block.span(), start, end)
+
   @add_gap(edit memory, start, end - start)
   proof spans.total_moves(@blocks, at, 0)
   @blocks = proof_only(@blocks.with_size(at, 0))
@@ -228,8 +232,9 @@ inline fn Arena.absorb_gap_at(edit self, edit memory: [u8], at: Offset) -> Offse
     or (size_at(memory, at) == size_at(old memory, at)
       and status_at(memory, at) == status_at(old memory, at))
   claim every other: Int {
-    if (old self).lists().never_write(other) and is_outside(other, at, at + 4) {
-      word(memory, other) == word(old memory, other)
+    if (old self).lists().never_write(other) {
+      @lists().never_write(other)
+        and (not is_outside(other, at, at + 4) or word(memory, other) == word(old memory, other))
     }
   }
 
@@ -249,7 +254,9 @@ spec fn Arena.has_unlinked(self, earlier: Arena, before: [u8], after: [u8], at: 
     and @keeps_starts(before, after)
     and identical(@gaps, earlier.gaps.with_size(at, 0))
     and every other: Int {
-      if earlier.lists().never_write(other) { word(after, other) == word(before, other) }
+      if earlier.lists().never_write(other) {
+        @lists().never_write(other) and word(after, other) == word(before, other)
+      }
     }
 }
 

@@ -131,12 +131,35 @@ pub proof fn unlinking(lists: FreeLists, before: [u8], left: FreeLists, after: [
   if next != 0 { gap_facts(lists, before, next) }
   if previous != 0 { gap_facts(lists, before, previous) }
   prove left.gaps.fit(left.layout)
+
+  // Of all the gaps' tags and links, only those two links have changed.
+  prove every gap: Int {
+    if lists.gaps.at(gap) != 0 {
+      word(after, gap) == word(before, gap)
+        and word(after, gap + lists.gaps.at(gap) - 4) == word(before, gap + lists.gaps.at(gap) - 4)
+        and (lists.gaps.at(gap) < 16
+          or gap == previous
+          or word(after, gap + 4) == word(before, gap + 4))
+        and (lists.gaps.at(gap) < 16
+          or gap == next
+          or word(after, gap + 8) == word(before, gap + 8))
+    }
+  } by {
+    gap_facts(lists, before, gap)
+    unfold lists.gaps.fit(lists.layout)
+  }
+
+  // And of the heads, at most that of this class.
+  prove every each in 0..=size_class(lists.layout.end) {
+    (each == class and previous == 0)
+      or word(after, lists.layout.head_at(each)) == word(before, lists.layout.head_at(each))
+  }
+
   prove every gap: Int {
     if left.gaps.at(gap) != 0 { left.has_gap(after, gap) }
   } by {
     gap_facts(lists, before, gap)
     unfold left.has_gap(after, gap)
-    unfold lists.gaps.fit(lists.layout)
   }
 
   prove every each in 0..=192 { left.has_head(after, each) } by {
@@ -302,4 +325,20 @@ pub proof fn before_linking(lists: FreeLists, memory: [u8], at: Int, size: Int) 
   classes_are_in_order(size, lists.layout.end)
   head_facts(lists, memory, size_class(size))
   if next != 0 { gap_facts(lists, memory, next) }
+}
+
+// Joining at..stop to the gaps on either side, once they're unlinked, takes in no other word.
+pub proof fn joining(lists: FreeLists, left: FreeLists, at: Int, stop: Int, start: Int, end: Int) {
+  require lists.layout.is_valid(), lists.gaps.fit(lists.layout), lists.layout.start <= at < stop
+  require lists.gaps.at(start) == at - start, lists.gaps.at(stop) == end - stop
+  require left.layout == lists.layout,
+    every gap: Int {
+      left.gaps.at(gap) == 0 or left.gaps.at(gap) == lists.gaps.at(gap)
+    }
+
+  claim every other: Int {
+    if lists.never_write(other) and is_outside(other, at, stop) {
+      left.never_write(other) and is_outside(other, start, end)
+    }
+  }
 }

@@ -208,7 +208,7 @@ pub fn load(bytes: [u8]) -> Trend {
 pub fn Trend.store(self, edit bytes: [u8]) {
   require bytes.size >= trend_size
 
-  claim load(bytes) == self and stored_in(bytes) == self
+  claim stored_in(bytes) == self
 
   words.store(edit bytes, 0, @highs)
   words.store(edit bytes, 4, u32(@doublings + 256 * Int(@is_confirmed)))

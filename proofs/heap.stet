@@ -130,3 +130,18 @@ proof fn roster_ages(heap: LeakHeap, memory: [u8]) {
     }
   }
 }
+
+internal proof fn contents_are_inside(heap: LeakHeap, block: Block) {
+  spec end = block.address() + header.size_at(heap.memory(), block.header_at)
+
+  claim if heap.is_live(block) {
+    end <= heap.memory().size
+      and identical(heap.contents(block), some(heap.memory()[block.address()..end]))
+  } else {
+    heap.contents(block) is none
+  }
+
+  if heap.is_live(block) {
+    chart.block_facts(heap.arena.chart(), heap.memory(), block.header_at)
+  }
+}
