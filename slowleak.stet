@@ -334,7 +334,6 @@ pub fn LeakHeap.usage(self, label: Label) -> Usage {
 
   claim ledger.is_usage_of(result, @roster, label)
 
-  prove ledger.is_usage_of(ledger.fields_of(@rows(), label).usage, @roster, label)
   ledger.usage(ledger.row(@region[..@arena_at()], label))
 }
 
@@ -401,7 +400,6 @@ pub fn LeakHeap.census(self, label: Label) -> Census {
   claim result == @latest(label)
   claim if @inspection.has_published(label) { counts_in(result) == @inspection.quiet.counts(label) }
 
-  proof inspection.exact_facts(@inspection, @rows(), @roster, label)
   ledger.latest(ledger.row(@region[..@arena_at()], label))
 }
 

@@ -118,12 +118,8 @@ pub fn Arena.new(edit memory: [u8]) -> Arena? {
   arena.add_gap(edit memory, start, capacity)
   proof {
     prove bare.never_write(end)
-    prove every at in 0..heads_at - 3 { word(memory, at) == word(old memory, at) } by {
-      prove bare.never_write(at)
-    }
 
     same_starts(old memory, memory, heads_at)
-    spans.nothing_in_total()
     chart.beginning(arena.chart(), old memory, memory)
   }
 
@@ -165,7 +161,6 @@ pub inline fn Arena.allocate(edit self, edit memory: [u8], block: Header) -> Off
     @note_gap_before(edit memory, at + span, false)
   }
 
-  prove @gaps.miss(at, at + span)
   @write_header(edit memory, at, block)
   @set_start(edit memory, at, true)
   @free_bytes -= span
@@ -191,7 +186,6 @@ pub inline fn Arena.free(edit self, edit memory: [u8], at: Offset) {
 
   start = if block.follows_gap() { @absorb_gap_before(edit memory, at) } else { at }
   end = @absorb_gap_at(edit memory, at + block.span())
-  prove @gaps.miss(start, end)
 
   // The joined gap has only what was in the block or in gaps, so it's in no other block.
   proof gaps.joining((old self).lists(), @lists(), at, at + block.span(), start, end)
@@ -268,7 +262,6 @@ inline fn Arena.write_header(self, edit memory: [u8], at: Offset, block: Header)
 
   block.store(edit memory, at)
   proof writing_elsewhere(@lists(), old memory, memory, at, at + header_size)
-  proof same_starts(old memory, memory, @heads_at)
 }
 
 inline fn Arena.note_gap_before(self, edit memory: [u8], at: Offset, follows_gap: Bool) {
@@ -281,18 +274,13 @@ inline fn Arena.note_gap_before(self, edit memory: [u8], at: Offset, follows_gap
   claim size_at(memory, at) == size_at(old memory, at)
     and status_at(memory, at) == status_at(old memory, at)
 
-  proof if @gaps.at(at) != 0 { gap_facts(@lists(), memory, at) }
   header.set_follows_gap(edit memory, at, follows_gap)
   proof if @gaps.miss(at, at + 4) { writing_elsewhere(@lists(), old memory, memory, at, at + 4) }
-  proof same_starts(old memory, memory, @heads_at)
 }
 
 // Whether a live block's header is at this offset, which may be any number.
 pub fn Arena.has_block(self, memory: [u8], at: u32) -> Bool {
-  claim if @is_sound(memory) { result == (@span_at(at) != 0) } by {
-    if at < 64 * @heads_at { chart.start_facts(@chart(), memory, at) }
-    if @span_at(at) != 0 { block_facts(@chart(), memory, at) }
-  }
+  claim if @is_sound(memory) { result == (@span_at(at) != 0) }
 
   at % alignment == 0 and at < @pages * page_size and memory[at / 64] & start_bit(at) != 0
 }
@@ -329,10 +317,7 @@ pub fn Arena.blocks_in(self, memory: [u8], page: Offset) -> PageBlocks {
   claim every at: Int {
     result.has(at) == (@span_at(at) != 0 and at / page_size == page)
   } by {
-    if page * page_size <= at < (page + 1) * page_size {
-      chart.start_facts(@chart(), memory, at)
-      chart.start_in_page(memory, page, at)
-    }
+    if page * page_size <= at < (page + 1) * page_size { chart.start_in_page(memory, page, at) }
   }
 
   PageBlocks { page, starts: memory.load_le64(page * 8) }
@@ -391,7 +376,6 @@ pub fn Arena.mark_ancient(self, edit memory: [u8], page: Offset, session: Size) 
     }
 
     block = Header.load(memory, at)
-    proof block_facts(@chart(), memory, at)
     proof roster.is_due(block, memory, at, session)
     if block.status() is :watched and block.age(session) == header.max_age {
       @set_status(edit memory, at, :ancient)
@@ -410,7 +394,6 @@ pub inline fn Arena.set_status(self, edit memory: [u8], at: Offset, status: Stat
     }
   }
 
-  proof block_facts(@chart(), memory, at)
   Header.load(memory, at).with_status(status).store(edit memory, at)
   proof chart.rewriting(@chart(), old memory, memory, at)
 }
@@ -428,7 +411,6 @@ inline fn Arena.set_start(self, edit memory: [u8], at: Offset, is_set: Bool) {
   claim only_changes(old memory, memory, at / 64, at / 64 + 1)
 
   if is_set { memory[at / 64] |= start_bit(at) } else { memory[at / 64] &= ~start_bit(at) }
-  prove only_changes(old memory, memory, at / 64, at / 64 + 1)
   proof writing_elsewhere(@lists(), old memory, memory, at / 64, at / 64 + 1)
 }
 
@@ -621,7 +603,6 @@ pub proof fn header_facts(
     and entry.has_header(block, session)
     and entry.is_at(memory, at, session, arena.pages)
 
-  block_facts(arena.chart(), memory, at)
   if blocks.at(at) is some(entry) {
     roster.header_is_true(entry, block, memory, at, session, arena.pages)
   }

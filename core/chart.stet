@@ -85,8 +85,6 @@ pub proof fn start_in_page(memory: [u8], page: Int, at: Int) {
 
   claim is_start(memory, at) == (at % 8 == 0 and has_bit(memory.load_le64(page * 8), at / 8 % 64))
 
-  loaded_word_has_bytes(memory, page * 8)
-  prove byte_of(memory.load_le64(page * 8), at / 64 % 8) == memory[at / 64]
   bit_of_byte(memory.load_le64(page * 8), at / 64 % 8, at / 8 % 8)
 }
 
@@ -106,14 +104,6 @@ pub proof fn block_facts(chart: Chart, memory: [u8], at: Int) {
   claim status_at(memory, at) != 0 and is_start(memory, at)
   claim chart.lists.gaps.miss(at, at + span) and chart.is_edge(at + span)
   claim not follows_gap_at(memory, at) or (gap != 0 and chart.lists.gaps.at(at - gap) == gap)
-
-  prove chart.has_block(memory, at)
-}
-
-pub proof fn start_facts(chart: Chart, memory: [u8], at: Int) {
-  require chart.is_of(memory), 0 <= at < 64 * chart.lists.layout.heads_at
-
-  claim is_start(memory, at) == (chart.blocks.at(at) != 0)
 }
 
 // What begins at an edge, if it isn't a gap, has a header that the lists leave alone.
@@ -125,7 +115,6 @@ pub proof fn edge_facts(chart: Chart, memory: [u8], at: Int) {
     or (chart.lists.gaps.miss(at, at + 4) and status_at(memory, at) != 0)
 
   if chart.blocks.at(at) != 0 { block_facts(chart, memory, at) }
-  if chart.lists.gaps.at(at) != 0 { gap_facts(chart.lists, memory, at) }
 }
 
 // No block overlaps this gap.
@@ -140,18 +129,13 @@ pub proof fn gap_is_empty(chart: Chart, memory: [u8], at: Int) {
   } by {
     block_facts(chart, memory, block)
   }
-
-  prove chart.gap_is_followed(at)
 }
 
 pub proof fn same_starts(before: [u8], after: [u8], heads_at: Int) {
   require 0 <= heads_at <= before.size, before.size == after.size, heads_at % 8 == 0
   require every at in 0..heads_at - 3 { word(after, at) == word(before, at) }
 
-  claim every at in 0..64 * heads_at { is_start(after, at) == is_start(before, at) } by {
-    prove word(after, at / 256 * 4) == word(before, at / 256 * 4)
-    words.same_byte(before, after, at / 64)
-  }
+  claim every at in 0..64 * heads_at { is_start(after, at) == is_start(before, at) }
 }
 
 // Placing a block at the start of a gap.
@@ -206,21 +190,16 @@ pub proof fn placing(chart: Chart, before: [u8], next: Chart, after: [u8], at: I
       is_kept(before, after, block, chart.blocks.at(block)) and next.has_block(after, block)
     }
   } by {
-    stop = block + chart.blocks.at(block)
     block_facts(chart, before, block)
     block_is_left_alone(chart, before, block, end)
     prove is_kept(before, after, block, chart.blocks.at(block))
-    prove next.lists.gaps.miss(block, stop)
     if follows_gap_at(after, block) {
       gap = if block == end { at + span } else { block - size_at(before, block - 4) }
       prove next.lists.gaps.at(gap) == block - gap
       gap_facts(next.lists, after, gap)
     }
-
-    unfold next.has_block(after, block)
   }
 
-  prove next.lists.gaps.miss(at, at + span)
   prove next.has_block(after, at)
   prove every gap: Int {
     if next.lists.gaps.at(gap) != 0 { next.gap_is_followed(gap) }
@@ -231,8 +210,6 @@ pub proof fn placing(chart: Chart, before: [u8], next: Chart, after: [u8], at: I
   prove chart.lists.never_write(layout.end)
   prove every other in 0..64 * layout.heads_at {
     is_start(after, other) == (next.blocks.at(other) != 0)
-  } by {
-    start_facts(chart, before, other)
   }
 }
 
@@ -246,7 +223,6 @@ proof fn block_is_left_alone(chart: Chart, memory: [u8], at: Int, edge: Int) {
   claim edge == at or edge + 8 <= at or edge >= end
 
   block_facts(chart, memory, at)
-  unfold chart.lists.gaps.miss(at, end)
 }
 
 // Freeing a block, so that start..end is one gap with those that were beside it.
@@ -313,33 +289,21 @@ pub proof fn freeing(
     block_is_left_alone(chart, before, block, stop)
     prove block_end <= start or block >= end
     prove is_kept(before, after, block, chart.blocks.at(block))
-    prove next.lists.gaps.miss(block, block_end)
     if follows_gap_at(after, block) {
       gap = if block == end { start } else { block - size_at(before, block - 4) }
-      prove next.lists.gaps.at(gap) == block - gap
       gap_facts(next.lists, after, gap)
     }
-
-    prove next.is_edge(block_end)
-    unfold next.has_block(after, block)
   }
 
   prove every gap: Int {
     if next.lists.gaps.at(gap) != 0 { next.gap_is_followed(gap) }
   } by {
-    if gap != start {
-      gap_is_empty(chart, before, gap)
-      unfold next.lists.gaps.fit(layout)
-    }
-
-    unfold next.gap_is_followed(gap)
+    if gap != start { gap_is_empty(chart, before, gap) }
   }
 
   prove chart.lists.never_write(layout.end)
   prove every other in 0..64 * layout.heads_at {
     is_start(after, other) == (next.blocks.at(other) != 0)
-  } by {
-    start_facts(chart, before, other)
   }
 }
 
@@ -371,23 +335,11 @@ pub proof fn rewriting(chart: Chart, before: [u8], after: [u8], at: Int) {
     }
   } by {
     block_facts(chart, before, block)
-    prove block == at or block + chart.blocks.at(block) <= at or block >= end
     if follows_gap_at(before, block) {
       gap_facts(chart.lists, after, block - size_at(before, block - 4))
     }
 
     prove block == at or is_kept(before, after, block, chart.blocks.at(block))
-    unfold chart.has_block(after, block)
-  }
-
-  prove every other in 0..64 * chart.lists.layout.heads_at {
-    is_start(after, other) == (chart.blocks.at(other) != 0)
-  } by {
-    start_facts(chart, before, other)
-  }
-
-  prove every gap: Int {
-    if chart.lists.gaps.at(gap) != 0 { chart.gap_is_followed(gap) }
   }
 }
 
@@ -407,10 +359,6 @@ pub proof fn beginning(chart: Chart, zeros: [u8], memory: [u8]) {
   require every at in 0..64 * layout.heads_at { is_start(memory, at) == is_start(zeros, at) }
 
   claim chart.is_of(memory)
-
-  prove chart.blocks.fit(layout)
-  prove every at: Int { not is_start(zeros, at) }
-  prove chart.gap_is_followed(layout.start)
 }
 
 // Whatever a caller stores in one block's bytes.
@@ -429,8 +377,6 @@ pub proof fn overwriting(chart: Chart, before: [u8], after: [u8], at: Int) {
     }
   }
 
-  words.words_of_bytes(before, after, at + 8, end)
-  block_facts(chart, before, at)
   rewriting(chart, before, after, at)
 }
 
@@ -442,6 +388,5 @@ pub proof fn same_contents(chart: Chart, before: [u8], after: [u8], at: Int) {
 
   claim end <= before.size and identical(after[at + 8..end], before[at + 8..end])
 
-  block_facts(chart, before, at)
   words.bytes_of_words(before, after, at + 8, at + chart.blocks.at(at))
 }

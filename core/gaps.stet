@@ -80,7 +80,6 @@ pub proof fn gap_facts(lists: FreeLists, memory: [u8], at: Int) {
   claim word(memory, at) == 8 * size and word(memory, at + size - 4) == 8 * size
   claim size < 16 or lists.is_linked(memory, at)
 
-  prove lists.has_gap(memory, at)
   classes_are_in_order(size, lists.layout.end)
 }
 
@@ -146,7 +145,6 @@ pub proof fn unlinking(lists: FreeLists, before: [u8], left: FreeLists, after: [
     }
   } by {
     gap_facts(lists, before, gap)
-    unfold lists.gaps.fit(lists.layout)
   }
 
   // And of the heads, at most that of this class.
@@ -159,14 +157,9 @@ pub proof fn unlinking(lists: FreeLists, before: [u8], left: FreeLists, after: [
     if left.gaps.at(gap) != 0 { left.has_gap(after, gap) }
   } by {
     gap_facts(lists, before, gap)
-    unfold left.has_gap(after, gap)
   }
 
-  prove every each in 0..=192 { left.has_head(after, each) } by {
-    head_facts(lists, before, each)
-    unfold left.has_head(after, each)
-    unfold lists.gaps.fit(lists.layout)
-  }
+  prove every each in 0..=192 { left.has_head(after, each) }
 }
 
 // Putting a new gap at the head of its list.
@@ -216,22 +209,15 @@ pub proof fn linking(
   classes_are_in_order(size, lists.layout.end)
   head_facts(lists, before, class)
   if next != 0 { gap_facts(lists, before, next) }
-  unfold lists.gaps.miss(at, at + size)
   prove grown.gaps.fit(grown.layout)
-  prove grown.has_gap(after, at)
   prove every gap: Int {
     if lists.gaps.at(gap) != 0 { grown.has_gap(after, gap) }
   } by {
     gap_facts(lists, before, gap)
-    unfold grown.has_gap(after, gap)
     unfold lists.gaps.fit(lists.layout)
   }
 
-  prove every each in 0..=192 { grown.has_head(after, each) } by {
-    head_facts(lists, before, each)
-    unfold grown.has_head(after, each)
-    unfold lists.gaps.fit(lists.layout)
-  }
+  prove every each in 0..=192 { grown.has_head(after, each) }
 }
 
 // Forgetting a gap that's too small to be in a list.
@@ -242,14 +228,9 @@ pub proof fn dropping(lists: FreeLists, memory: [u8], at: Int) {
 
   claim left.are_in(memory)
 
-  prove left.gaps.fit(left.layout)
   prove every gap: Int {
     if left.gaps.at(gap) != 0 { left.has_gap(memory, gap) }
-  } by {
-    gap_facts(lists, memory, gap)
   }
-
-  prove every each in 0..=192 { left.has_head(memory, each) } by { head_facts(lists, memory, each) }
 }
 
 // Writing in start..end, which is outside the table and the gaps.
@@ -271,12 +252,6 @@ pub proof fn writing_elsewhere(lists: FreeLists, before: [u8], after: [u8], star
     if lists.gaps.at(gap) != 0 { lists.has_gap(after, gap) }
   } by {
     gap_facts(lists, before, gap)
-    unfold lists.has_gap(after, gap)
-  }
-
-  prove every each in 0..=192 { lists.has_head(after, each) } by {
-    head_facts(lists, before, each)
-    unfold lists.has_head(after, each)
   }
 }
 
@@ -288,9 +263,6 @@ pub proof fn beginning(lists: FreeLists, memory: [u8]) {
   require every at in 0..lists.layout.start { word(memory, at) == 0 }
 
   claim lists.are_in(memory)
-
-  prove lists.gaps.fit(lists.layout)
-  prove every class in 0..=192 { lists.has_head(memory, class) }
 }
 
 // The words that unlinking a gap reads and writes are in separate places.

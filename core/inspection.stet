@@ -73,6 +73,8 @@ pub fn Inspection.advance(
 
   for taken in 0..min(steps, @steps_left) {
     invariant identical(self, Inspection { ..old self, steps_left: old @steps_left - taken })
+
+    // Each step keeps every label's census on course, and costs no more than any other.
     invariant @is_exact(rows, blocks) and keeps_usage(rows, old rows)
     invariant @follows(old self, old rows, rows) and cost.steps() <= taken * step_cost
 
@@ -106,17 +108,16 @@ fn Inspection.count_page(
   page = @position()
   spec var counted_to = page * page_size
   for at in arena.blocks_in(memory, page) {
-    invariant page * page_size <= counted_to <= (page + 1) * page_size
     invariant every each: Int {
       _rest.has(each)
         == (blocks.at(each) is not none and counted_to <= each < (page + 1) * page_size)
     }
 
+    // Each tally has the blocks before that offset, and nothing else has changed.
     invariant @is_exact_from(rows, blocks, counted_to) and keeps_usage(rows, old rows)
     invariant ledger.keeps_verdicts(old rows, rows)
     invariant cost.steps() <= (counted_to - page * page_size + 7) / 8 * 76
 
-    prove at % 8 == 0
     block = Header.load(memory, at)
     spec entry = blocks.at(at) else never
     spec before = rows

@@ -200,7 +200,6 @@ pub proof fn changing(
     inspection.is_on_course(fields_of(after, each), each, blocks.with_entry(at, entry), start)
   } by {
     course_facts(inspection, before, blocks, start, each)
-    unfold inspection.is_on_course(fields_of(before, each), each, blocks, start)
     unfold inspection.is_on_course(
       fields_of(after, each),
       each,
@@ -233,15 +232,6 @@ pub proof fn adjusting(
   }
 
   claim inspection.is_exact(after, blocks)
-
-  start = inspection.steps_taken() * page_size
-  prove every each in 0..inspection.labels {
-    inspection.is_on_course(fields_of(after, each), each, blocks, start)
-  } by {
-    course_facts(inspection, before, blocks, start, each)
-    unfold inspection.is_on_course(fields_of(before, each), each, blocks, start)
-    unfold inspection.is_on_course(fields_of(after, each), each, blocks, start)
-  }
 }
 
 proof fn course_facts(inspection: Inspection, rows: [u8], blocks: Roster, start: Int, label: Int) {
@@ -262,8 +252,6 @@ pub proof fn exact_facts(inspection: Inspection, rows: [u8], blocks: Roster, lab
     0 <= inspection.so_far(row).usual_lifetime < max_age / 2
       or inspection.so_far(row).usual_lifetime == max_age
   }
-
-  course_facts(inspection, rows, blocks, inspection.steps_taken() * page_size, label)
 }
 
 // Passing over offsets that have no block.
@@ -320,15 +308,7 @@ proof fn counting(
   prove every label in 0..inspection.labels {
     inspection.is_on_course(fields_of(after, label), label, blocks, at + 1)
   } by {
-    kind = totals.Kind.overdue(
-      inspection.quiet_session,
-      inspection.so_far(fields_of(before, label)).usual_lifetime,
-    )
     course_facts(inspection, before, blocks, at, label)
-    unfold Query { label, kind, unit: :blocks }.total_from(blocks, at)
-    unfold Query { label, kind, unit: :footprint }.total_from(blocks, at)
-    unfold inspection.is_on_course(fields_of(before, label), label, blocks, at)
-    unfold inspection.is_on_course(fields_of(after, label), label, blocks, at + 1)
   }
 }
 
@@ -355,13 +335,8 @@ proof fn publishing(inspection: Inspection, before: [u8], after: [u8], blocks: R
   } by {
     kind =
       totals.Kind.overdue(next.quiet_session, next.so_far(fields_of(before, each)).usual_lifetime)
-    course_facts(inspection, before, blocks, start, each)
     totals.none_from(Query { label: each, kind, unit: :blocks }, blocks, start)
     totals.none_from(Query { label: each, kind, unit: :footprint }, blocks, start)
-    totals.none_from(Query { label: each, kind, unit: :blocks }, blocks, start + page_size)
-    totals.none_from(Query { label: each, kind, unit: :footprint }, blocks, start + page_size)
-    unfold inspection.is_on_course(fields_of(before, each), each, blocks, start)
-    unfold next.is_on_course(fields_of(after, each), each, blocks, start + page_size)
   }
 }
 
@@ -376,16 +351,10 @@ proof fn starting(inspection: Inspection, next: Inspection, rows: [u8], blocks: 
 
   claim next.is_exact(rows, blocks)
 
-  start = inspection.steps_taken() * page_size
   prove every label in 0..next.labels {
     next.is_on_course(fields_of(rows, label), label, blocks, 0)
   } by {
-    course_facts(inspection, rows, blocks, start, label)
     prove ledger.is_usage_of(fields_of(rows, label).usage, blocks, label)
-    totals.watched_are_the_rest(blocks, label, 0)
-    unfold inspection.is_on_course(fields_of(rows, label), label, blocks, start)
-    unfold next.quiet.counts(label)
-    unfold next.is_on_course(fields_of(rows, label), label, blocks, 0)
   }
 }
 
@@ -396,16 +365,4 @@ pub proof fn beginning(inspection: Inspection, rows: [u8]) {
   require inspection.steps_left == 0, inspection.quiet.rows.size == 0
 
   claim inspection.is_exact(rows, roster.nobody())
-
-  prove every label in 0..inspection.labels {
-    inspection.is_on_course(
-      fields_of(rows, label),
-      label,
-      roster.nobody(),
-      inspection.steps_taken() * page_size,
-    )
-  } by {
-    ledger.unused_row(rows, label)
-    unfold inspection.quiet.counts(label)
-  }
 }

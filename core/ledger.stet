@@ -94,7 +94,6 @@ pub inline fn record_lifetime(edit row: [u8], lifetime: Age) {
 
   lifetimes.record(edit histogram(edit row), lifetime)
   proof words.words_of_bytes(old row, row, histogram_at, tally_at)
-  proof other_fields_stay(old row, row, histogram_at, tally_at)
 }
 
 pub fn allow_lifetime(edit row: [u8], sessions: Age) {
@@ -104,7 +103,6 @@ pub fn allow_lifetime(edit row: [u8], sessions: Age) {
   claim fields(row).habits.allowed_lifetime == sessions
 
   words.store(edit row, allowed_lifetime_at, u32(sessions))
-  proof other_fields_stay(old row, row, allowed_lifetime_at, histogram_at)
 }
 
 // A block that's older than this is overdue.
@@ -166,7 +164,6 @@ pub fn publish(edit row: [u8], counts: Census, rises: Rises) {
   var updated = history(row)
   updated.observe(counts, rises)
   updated.store(edit row[trend_at..])
-  proof words.words_of_bytes(published, row, trend_at, row_size)
   proof other_fields_stay(published, row, trend_at, row_size)
 }
 
@@ -253,16 +250,8 @@ proof fn other_fields_stay(before: [u8], after: [u8], start: Int, end: Int) {
   claim (start < trend_at and end > latest_at) or now.latest == was.latest
   claim end > trend_at or identical(now.history, was.history)
 
-  unfold fields(before)
-  unfold fields(after)
   if start >= tally_at or end <= allowed_lifetime_at {
     words.bytes_of_words(before, after, histogram_at, tally_at)
-    prove identical(after[histogram_at..tally_at], before[histogram_at..tally_at])
-  }
-
-  if end <= trend_at {
-    words.bytes_of_words(before, after, trend_at, row_size)
-    prove identical(after[trend_at..], before[trend_at..])
   }
 }
 
@@ -308,12 +297,6 @@ pub proof fn counts_follow(
   require is_usage_of(fields_of(after, label).usage, blocks.with_entry(at, entry), label)
 
   claim counts_agree(after, labels, blocks.with_entry(at, entry))
-
-  prove every other in 0..labels {
-    is_usage_of(fields_of(after, other).usage, blocks.with_entry(at, entry), other)
-  } by {
-    prove is_usage_of(fields_of(before, other).usage, blocks, other)
-  }
 }
 
 // A row of zeros is that of a label that has never been used.
@@ -328,7 +311,6 @@ pub proof fn unused_row(rows: [u8], label: Int) {
     and unused.latest == Census {}
   claim unused.history == Trend {}
 
-  words.all_zero(rows[label * row_size..(label + 1) * row_size])
   words.all_zero(rows[label * row_size..(label + 1) * row_size][trend_at..])
 }
 
@@ -336,10 +318,4 @@ pub proof fn beginning(rows: [u8], labels: Int) {
   require 0 <= labels <= 256, rows.size == labels * row_size, every byte in rows { byte == 0 }
 
   claim counts_agree(rows, labels, roster.nobody())
-
-  prove every label in 0..labels {
-    is_usage_of(fields_of(rows, label).usage, roster.nobody(), label)
-  } by {
-    unused_row(rows, label)
-  }
 }

@@ -92,15 +92,6 @@ spec fn next_turn(page: Int, session: Int, pages: Int) -> Int {
   if page > session % pages { page - session % pages } else { page - session % pages + pages }
 }
 
-proof fn turn_gets_nearer(page: Int, session: Int, pages: Int) {
-  require 0 <= page < pages, session >= 0
-
-  claim page == (session + 1) % pages
-    or next_turn(page, session + 1, pages) == next_turn(page, session, pages) - 1
-
-  prove (session + 1) % pages == if session % pages + 1 == pages { 0 } else { session % pages + 1 }
-}
-
 // Whether all that the header says of its block in this session is true.
 pub spec fn Entry.has_header(self, block: Header, session: Size) -> Bool {
   block.label() == @label
@@ -124,9 +115,6 @@ pub proof fn header_is_true(
     at >= 0
 
   claim entry.has_header(block, session)
-
-  unfold entry.is_at(memory, at, session, pages)
-  prove block.birth() == entry.born % stamp_period
 }
 
 // Whether the header at this offset is the same in both, apart from its note of a gap before it.
@@ -134,19 +122,6 @@ pub spec fn has_same_header(before: [u8], after: [u8], at: Int) -> Bool {
   size_at(after, at) == size_at(before, at)
     and status_at(after, at) == status_at(before, at)
     and word(after, at + 4) == word(before, at + 4)
-}
-
-pub proof fn same_header(
-  entry: Entry,
-  before: [u8],
-  after: [u8],
-  at: Int,
-  session: Int,
-  pages: Int,
-) {
-  require entry.is_at(before, at, session, pages), has_same_header(before, after, at)
-
-  claim entry.is_at(after, at, session, pages)
 }
 
 pub proof fn being_born(entry: Entry, block: Header, memory: [u8], at: Int, pages: Int) {
@@ -189,12 +164,4 @@ pub proof fn aging(entry: Entry, before: [u8], after: [u8], at: Int, session: In
     }
 
   claim entry.is_at(after, at, session + 1, pages)
-
-  unfold entry.is_at(before, at, session, pages)
-  turn_gets_nearer(at / 512, session, pages)
-  prove word(before, at + 4) / 256 == entry.born % stamp_period
-  if status_at(before, at) == 1 {
-    prove (session + 1 - entry.born % stamp_period).floor_mod(stamp_period)
-      == session + 1 - entry.born
-  }
 }

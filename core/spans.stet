@@ -94,8 +94,6 @@ pub proof fn total_moves(spans: Spans, at: Int, size: Int) {
   )
 }
 
-pub proof fn nothing_in_total() { claim no_spans().total() == 0 }
-
 pub spec fn Layout.has_room(self, at: Int, size: Int) -> Bool {
   @start <= at and at + 8 <= at + size <= @end and at % 8 == 0 and size % 8 == 0
 }

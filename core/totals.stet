@@ -54,8 +54,6 @@ pub proof fn one_changes(query: Query, blocks: Roster, start: Int, at: Int, entr
     == query.total_from(blocks, start)
       + if at >= start { query.weight(entry) - query.weight(blocks.at(at)) } else { 0 }
 
-  unfold query.total_from(blocks.with_entry(at, entry), start)
-  unfold query.total_from(blocks, start)
   if start < size_limit { one_changes(query, blocks, start + 1, at, entry) }
 }
 
@@ -65,8 +63,6 @@ pub proof fn none_between(query: Query, blocks: Roster, start: Int, end: Int) {
 
   claim query.total_from(blocks, start) == query.total_from(blocks, end)
 
-  unfold query.total_from(blocks, start)
-  unfold query.total_from(blocks, end)
   if start < end and start < size_limit { none_between(query, blocks, start + 1, end) }
 }
 
@@ -74,8 +70,6 @@ pub proof fn none_from(query: Query, blocks: Roster, start: Int) {
   require 0 <= start, every at in start..size_limit { blocks.at(at) is none }
 
   claim query.total_from(blocks, start) == 0
-
-  none_between(query, blocks, start, max(start, size_limit))
 }
 
 pub proof fn nobody_counts(query: Query, start: Int) {
@@ -84,8 +78,6 @@ pub proof fn nobody_counts(query: Query, start: Int) {
   require 0 <= start <= size_limit
 
   claim query.total_from(roster.nobody(), start) == 0
-
-  none_from(query, roster.nobody(), start)
 }
 
 // Each live block is either permanent or watched.
@@ -100,8 +92,5 @@ pub proof fn watched_are_the_rest(blocks: Roster, label: Int, start: Int) {
   claim watched.total_from(blocks, start)
     == live.total_from(blocks, start) - permanent.total_from(blocks, start)
 
-  unfold watched.total_from(blocks, start)
-  unfold live.total_from(blocks, start)
-  unfold permanent.total_from(blocks, start)
   if start < size_limit { watched_are_the_rest(blocks, label, start + 1) }
 }

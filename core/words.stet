@@ -50,13 +50,6 @@ pub inline fn store_size(edit memory: [u8], at: Int, value: Size) {
   memory.store_le64(at, u64(value))
 }
 
-pub proof fn same_byte(before: [u8], after: [u8], at: Int) {
-  require 0 <= at, at / 4 * 4 + 4 <= before.size, before.size == after.size
-  require word(after, at / 4 * 4) == word(before, at / 4 * 4)
-
-  claim after[at] == before[at]
-}
-
 pub proof fn all_zero(memory: [u8]) {
   require every byte in memory { byte == 0 }
 
@@ -78,5 +71,5 @@ pub proof fn bytes_of_words(before: [u8], after: [u8], start: Int, end: Int) {
   require 0 <= start <= end <= before.size, before.size == after.size, start % 4 == 0, end % 4 == 0
   require every at in start..end - 3 { word(after, at) == word(before, at) }
 
-  claim every at in start..end { after[at] == before[at] } by { same_byte(before, after, at) }
+  claim every at in start..end { after[at] == before[at] }
 }

@@ -28,9 +28,6 @@ proof fn contents_are_kept(before: LeakHeap, after: LeakHeap, except: Block?) {
     if block.header_at != changed and before.arena.span_at(block.header_at) != 0 {
       chart.same_contents(before.arena.chart(), before.memory(), after.memory(), block.header_at)
     }
-
-    unfold after.contents(block)
-    unfold before.contents(block)
   }
 }
 
@@ -72,17 +69,6 @@ proof fn roster_follows(before: LeakHeap, arena: Arena, memory: [u8], changed: I
   }
 
   claim next.is_of(arena.chart().blocks, memory, before.session, before.arena.pages)
-
-  prove every at: Int {
-    if at != changed and before.roster.at(at) is some(other) {
-      other.is_at(memory, at, before.session, before.arena.pages)
-    }
-  } by {
-    chart.block_facts(before.arena.chart(), before.memory(), at)
-    if before.roster.at(at) is some(other) {
-      roster.same_header(other, before.memory(), memory, at, before.session, before.arena.pages)
-    }
-  }
 }
 
 // It agrees with any memory that has the same headers.
@@ -95,10 +81,6 @@ proof fn roster_stays(heap: LeakHeap, memory: [u8]) {
 
   prove every at: Int {
     if heap.roster.at(at) is some(entry) { entry.is_at(memory, at, heap.session, heap.arena.pages) }
-  } by {
-    if heap.roster.at(at) is some(entry) {
-      roster.same_header(entry, heap.memory(), memory, at, heap.session, heap.arena.pages)
-    }
   }
 }
 
@@ -139,9 +121,5 @@ internal proof fn contents_are_inside(heap: LeakHeap, block: Block) {
       and identical(heap.contents(block), some(heap.memory()[block.address()..end]))
   } else {
     heap.contents(block) is none
-  }
-
-  if heap.is_live(block) {
-    chart.block_facts(heap.arena.chart(), heap.memory(), block.header_at)
   }
 }

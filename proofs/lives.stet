@@ -88,7 +88,6 @@ internal proof fn accusing_call(earlier: LeakHeap, heap: LeakHeap, label: Label)
   claim if heap.is_suspect(label) { heap.latest(label).blocks > earlier.latest(label).blocks }
 
   inspection.exact_facts(earlier.inspection, earlier.rows(), earlier.roster, label)
-  one_call(earlier, heap, label)
   if heap.is_suspect(label) and heap.has_judged(earlier, label) {
     accusing_census(earlier.history(label), heap.latest(label), heap.history(label), heap.rises())
   }
@@ -136,7 +135,6 @@ internal proof fn leaking_life(life: [LeakHeap], label: Label, at: Int) {
     life[0].rises(),
   )
 
-  unfold censuses_by(life, label, at)
   if at > 0 {
     leaking_life(life, label, at - 1)
     one_call(life[at - 1], life[at], label)
