@@ -121,8 +121,14 @@ pub fn Trend.patience(self, rises: Rises) -> Int {
 
 fn Trend.add_high(edit self, counts: Census) {
   // Within a run the mark covers the censuses between highs too, so that a level population can't
-  // climb back through counts that it has already had.
-  blocks = if @highs == 0 { counts.blocks } else { max(counts.blocks, @peak.blocks) }
+  // climb back through counts that it has already had. A suspect's doesn't, or one burst would end
+  // its run.
+  blocks = if @highs == 0 or @is_confirmed {
+    counts.blocks
+  } else {
+    max(counts.blocks, @peak.blocks)
+  }
+
   if @highs == 0 {
     @first = counts
     @next_recent = counts

@@ -65,6 +65,10 @@ test "a spike doesn't hide a later leak" {
   expect all_overdue(100, n => if n == 1 { 9000 } else { n }) == from_to(13, 100)
 }
 
+test "a burst of young blocks between two rises doesn't clear a suspect" {
+  expect suspect_at(100, n => if n == 42 { 9000 } else { n / 5 }, n => n / 5) == from_to(20, 100)
+}
+
 test "a label that has lately fallen by 10 has to gain more than 20" {
   // It swings between 100 and 90, and from census 50 gains one each time.
   swinging = all_overdue(100, n => if n < 50 { 100 - 10 * (n % 2) } else { n + 51 })
