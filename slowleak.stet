@@ -148,9 +148,12 @@ pub unique type LeakHeap {
   // The number of the current session, which is also how many have ended.
   pub readonly session: Size = 0,
 
+  // Every live block, for the claims below to compare the headers and counts with.
   roster: ProofOnly<Roster> = proof_only(roster.nobody()),
 }
   claim @labels * ledger.row_size <= @region.size
+
+  // Blocks and gaps never overlap, and each header tells the truth.
   claim @arena.is_sound(@region[@labels * ledger.row_size..]) and @inspection.pages == @arena.pages
   claim @roster.is_of(
     @arena.chart().blocks,
@@ -158,6 +161,8 @@ pub unique type LeakHeap {
     @session,
     @arena.pages,
   )
+
+  // The counts are exact, and so is each census.
   claim @inspection.labels == @labels
     and books.are_right(@region[..@labels * ledger.row_size], @inspection, @roster)
   claim @inspection.is_timely(@session)
@@ -255,6 +260,9 @@ pub fn LeakHeap.allocate(edit self, label: Label, size: Size) -> Block fails Out
   @roster = proof_only(@roster.with_entry(at, entry))
   proof roster_follows(old self, @arena, @region[arena_at..], at, entry)
   proof contents_are_kept(old self, self, handle)
+
+  // Without this step, showing that no history has moved takes a long search.
+  prove ledger.keeps_verdicts((old self).rows(), @rows())
   handle
 }
 
