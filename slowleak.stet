@@ -167,6 +167,8 @@ pub unique type LeakHeap {
     and books.are_right(@region[..@labels * ledger.row_size], @inspection, @roster)
   claim @inspection.is_timely(@session)
 
+  claim every pub method except [end_session, bytes] { @session == old @session }
+
   // Only a quiet moment changes which moment the census is of.
   claim every pub method except [quiet_moment, bytes] {
     identical(@inspection.quiet, old @inspection.quiet)
