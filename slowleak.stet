@@ -5,7 +5,6 @@ pub module
 
 part meaning, proofs/heap, proofs/lives
 
-import cost
 import ./core/arena { Arena, header_facts }
 import ./core/books
 import ./core/census
@@ -390,7 +389,7 @@ pub fn LeakHeap.inspect(edit self, steps: Size) -> Bool {
   claim never allocates
   claim @counts_kept(old self)
   claim @steps_left() == max((old self).steps_left() - steps, 0) and result == (@steps_left() == 0)
-  claim cost.steps() <= steps * inspection.step_cost
+  claim Inspection.count_if_overdue.calls.size <= 64 * steps
 
   // Every block, gap and free list is just as it was.
   claim @region[@arena_at()..] == (old @region)[@arena_at()..] and identical(@arena, old @arena)

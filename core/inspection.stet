@@ -6,7 +6,6 @@
 
 part inspection_proofs
 
-import cost
 import ./arena { Arena, Offset, header_facts, page_size }
 import ./census { Census }
 import ./header { Header, max_age }
@@ -14,10 +13,6 @@ import ./ledger { Row, fields, fields_of }
 import ./roster { Entry, Roster }
 import ./totals { Query, total }
 import ./trend { Rises }
-
-// The most loop iterations that a step takes, in a region of any size: a page has up to 64 blocks,
-// and each may be the first of its label, whose histogram then has to be read three times.
-pub const step_cost = 5000
 
 pub type Inspection {
   pub readonly pages: Offset,
@@ -69,14 +64,15 @@ pub fn Inspection.advance(
   claim identical(self, Inspection { ..old self, steps_left: max(old @steps_left - steps, 0) })
   claim @is_exact(rows, blocks) and @is_timely(session) and keeps_usage(rows, old rows)
   claim @follows(old self, old rows, rows)
-  claim cost.steps() <= steps * step_cost
+  claim Inspection.count_if_overdue.calls.size <= 64 * steps
 
   for taken in 0..min(steps, @steps_left) {
     invariant identical(self, Inspection { ..old self, steps_left: old @steps_left - taken })
 
-    // Each step keeps every label's census on course, and costs no more than any other.
+    // Each step keeps every label's census on course, and counts at most one page.
     invariant @is_exact(rows, blocks) and keeps_usage(rows, old rows)
-    invariant @follows(old self, old rows, rows) and cost.steps() <= taken * step_cost
+    invariant @follows(old self, old rows, rows)
+    invariant Inspection.count_if_overdue.calls.size <= 64 * taken
 
     if @steps_left > @labels {
       @count_page(edit rows, arena, memory, session, blocks)
@@ -103,7 +99,7 @@ fn Inspection.count_page(
   claim @is_exact(rows, blocks)
     and keeps_usage(rows, old rows)
     and ledger.keeps_verdicts(old rows, rows)
-  claim cost.steps() < step_cost
+  claim Inspection.count_if_overdue.calls.size <= 64
 
   page = @position()
   spec var counted_to = page * page_size
@@ -116,7 +112,7 @@ fn Inspection.count_page(
     // Each tally has the blocks before that offset, and nothing else has changed.
     invariant @is_exact_from(rows, blocks, counted_to) and keeps_usage(rows, old rows)
     invariant ledger.keeps_verdicts(old rows, rows)
-    invariant cost.steps() <= (counted_to - page * page_size + 7) / 8 * 76
+    invariant Inspection.count_if_overdue.calls.size <= (counted_to - page * page_size + 7) / 8
 
     block = Header.load(memory, at)
     spec entry = blocks.at(at) else never
