@@ -114,6 +114,17 @@ test "a log that's filling is a suspect until it first wraps, unless its lifetim
   }
 }
 
+// Its records are overdue, since over 99% of the label's blocks are freed in their own session.
+test "a batch that's sent every 50 sessions is only a suspect in its first three rounds" {
+  var device = Device.new(4096)
+  for session in 0..1000 {
+    for _ in 0..200 { device.heap.free(device.heap.allocate(0, 8)) }
+    device.hold(0, 8, sessions: 49 - session % 50)
+    device.finish_session()
+    if session >= 150 { expect device.suspects().is_empty() }
+  }
+}
+
 test "an idle device's quiet moments don't clear a warning" {
   var device = Device.new(4096)
   for _ in 0..20 {
