@@ -21,6 +21,12 @@ pub fn Device.hold(edit self, label: u8, size: Int, sessions: Int) {
   @due.get_or_insert(@heap.session + sessions, []).push(block)
 }
 
+// Frees a block without teaching its label a lifetime.
+pub fn Device.discard(edit self, block: Block) {
+  @heap.make_permanent(block)
+  @heap.free(block)
+}
+
 pub fn Device.finish_session(edit self) {
   for block in @due.swap_remove(@heap.session) else [] { @heap.free(block) }
   @heap.end_session()

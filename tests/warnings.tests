@@ -125,6 +125,38 @@ test "a batch that's sent every 50 sessions is only a suspect in its first three
   }
 }
 
+// The populations of up to 120 sessions: a few climbs, falls, jumps and level stretches.
+fn draw_cycle(edit rng: random.Rng) -> List<Int> {
+  var cycle = List<Int>(), from = rng.below(60)
+  for _ in 0..=rng.below(3) {
+    to = if rng.below(4) == 0 { from } else { rng.below(60) }
+    sessions = 1 + rng.below(40)
+    for step in 1..=sessions { cycle.push(from + (to - from) * step / sessions) }
+    from = if rng.below(2) == 0 { to } else { rng.below(60) }
+  }
+
+  cycle
+}
+
+// A climb looks like a leak at first, so it may take a few rounds to learn.
+test "a population that repeats is a suspect in few of its rounds, whatever its shape" (seed: u64) {
+  var device = Device.new(4096), rng = random.new(seed), held = List<Block>(), accused = 0
+  cycle = draw_cycle(edit rng)
+  for _ in 0..30 {
+    var was_suspect = false
+    for population in cycle {
+      while held.size < population { held.push(device.heap.allocate(0, 8)) }
+      for block in held.split_off(population) { device.discard(block) }
+      device.finish_session()
+      if not device.suspects().is_empty() { was_suspect = true }
+    }
+
+    accused += Int(was_suspect)
+  }
+
+  expect accused <= 6
+}
+
 test "an idle device's quiet moments don't clear a warning" {
   var device = Device.new(4096)
   for _ in 0..20 {
