@@ -150,6 +150,12 @@ fn Trend.wait(edit self, counts: Census, rises: Rises) {
   @level_for += 1
   @peak.blocks = max(@peak.blocks, counts.blocks)
   @peak.overdue = max(@peak.overdue, counts.overdue)
+
+  // A long run that has been given back was a swing, and its last high was the top of it.
+  if @highs > rises and counts.blocks <= @first.blocks {
+    @peak.overdue = max(@peak.overdue, @mark.overdue)
+  }
+
   @dip = max(@dip, @peak.overdue - counts.overdue)
   if @level_for >= @patience(rises) { @end_run() }
 }
