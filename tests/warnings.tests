@@ -213,3 +213,43 @@ test "a leak that starts late is found among its noisy peers" (seed: u64) {
 
   expect device.heap.session > 500
 }
+
+// Runs a leak of one block in four sessions among noisy peers, and returns the blocks that it lost.
+fn leak_noisily(edit device: Device, edit rng: random.Rng, sessions: Int) -> List<Block> {
+  var lost = List<Block>()
+  for session in 0..sessions {
+    work_noisily(edit device, edit rng)
+    if session % 4 == 0 { lost.push(device.heap.allocate(0, 8)) }
+    device.finish_session()
+  }
+
+  lost
+}
+
+fn device_in_service(edit rng: random.Rng, sessions: Int) -> Device {
+  var device = Device.new(16_384)
+  for _ in 0..sessions {
+    work_noisily(edit device, edit rng)
+    device.finish_session()
+  }
+
+  device
+}
+
+test "one outage, late in a device's life, doesn't hide a later leak" {
+  var rng = random.new(0)
+  var device = device_in_service(edit rng, sessions: 20_000)
+  for _ in 0..300 { device.hold(0, 8, sessions: 20) }
+  _ = leak_noisily(edit device, edit rng, sessions: 2000)
+  expect device.suspects() == [0]
+}
+
+test "a leak that goes on after its blocks were cleaned up is flagged again" {
+  var rng = random.new(0)
+  var device = device_in_service(edit rng, sessions: 20_000)
+  lost = leak_noisily(edit device, edit rng, sessions: 1200)
+  expect device.suspects() == [0]
+  for block in lost { device.discard(block) }
+  _ = leak_noisily(edit device, edit rng, sessions: 2400)
+  expect device.suspects() == [0]
+}
