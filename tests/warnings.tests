@@ -125,6 +125,11 @@ test "a batch that's sent every 50 sessions is only a suspect in its first three
   }
 }
 
+fn Device.resize(edit self, edit held: List<Block>, size: Int) {
+  while held.size < size { held.push(@heap.allocate(0, 8)) }
+  for block in held.split_off(size) { @discard(block) }
+}
+
 // The populations of up to 120 sessions: a few climbs, falls, jumps and level stretches.
 fn draw_cycle(edit rng: random.Rng) -> List<Int> {
   var cycle = List<Int>(), from = rng.below(60)
@@ -145,8 +150,7 @@ test "a population that repeats is a suspect in few of its rounds, whatever its 
   for _ in 0..30 {
     var was_suspect = false
     for population in cycle {
-      while held.size < population { held.push(device.heap.allocate(0, 8)) }
-      for block in held.split_off(population) { device.discard(block) }
+      device.resize(edit held, population)
       device.finish_session()
       if not device.suspects().is_empty() { was_suspect = true }
     }
@@ -227,7 +231,7 @@ fn leak_noisily(edit device: Device, edit rng: random.Rng, sessions: Int) -> Lis
 }
 
 fn device_in_service(edit rng: random.Rng, sessions: Int) -> Device {
-  var device = Device.new(16_384)
+  var device = Device.new(32_768)
   for _ in 0..sessions {
     work_noisily(edit device, edit rng)
     device.finish_session()
@@ -251,5 +255,32 @@ test "a leak that goes on after its blocks were cleaned up is flagged again" {
   expect device.suspects() == [0]
   for block in lost { device.discard(block) }
   _ = leak_noisily(edit device, edit rng, sessions: 2400)
+  expect device.suspects() == [0]
+}
+
+// The spike's blocks come and go at once or bit by bit, and may or may not be overdue. The leak may
+// be a suspect before it, and stays much smaller than it.
+test "a leak is flagged soon after a first spike, whatever its shape and whenever it is" (
+  seed: u64,
+) {
+  var rng = random.new(seed), spike = List<Block>()
+  var device = device_in_service(edit rng, sessions: 1000 + rng.below(6000))
+  if rng.below(2) == 0 { device.heap.allow_lifetime(0, 127) }
+  if rng.below(2) == 0 {
+    _ = leak_noisily(edit device, edit rng, sessions: rng.below(600))
+  }
+
+  height = 600 + rng.below(300)
+  for target in [height, height, 0] {
+    sessions = if rng.below(2) == 0 { 1 } else { 1 + rng.below(40) }
+    from = spike.size
+    for step in 1..=sessions {
+      device.resize(edit spike, from + (target - from) * step / sessions)
+      work_noisily(edit device, edit rng)
+      device.finish_session()
+    }
+  }
+
+  _ = leak_noisily(edit device, edit rng, sessions: 1200)
   expect device.suspects() == [0]
 }
