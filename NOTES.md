@@ -35,7 +35,8 @@
 - A histogram's counts are halved when one would pass 65,535, so old habits fade.
 - Ages stop at 2^23 sessions. A label whose usual lifetime reaches 2^22 has no overdue blocks.
 - A label that isn't yet a suspect gets 8 quiet moments for its next rise, and twice as many after
-  each series of rises that ends. A spike, even of blocks that aren't overdue, can hide a smaller
-  leak for up to two such waits.
+  each series of rises that ends, so a noisy label's waits grow about as long as its life so far.
+  A spike is remembered for up to two waits. A fall of eight times the label's earlier ones is a
+  one-off, and its waits start short again. One of under four times is never taken for that.
 - A forecast uses the faster of a leak's speed since it began and over its last 32 to 64 rises. There
   is none if the suspects' overdue bytes aren't growing.

@@ -12,6 +12,10 @@
 // Counts that wander slowly can set many highs in one swing. So a run must also have gained more
 // than twice the label's *wobble*, which is the furthest that its overdue count has lately fallen.
 //
+// Waits grow with a label's age, so one spike late in its life could hide a leak until memory ran
+// out. A fall that dwarfs all the earlier ones is therefore taken as a *one-off*, and the waits
+// start short again. If it's repeated, it counts as one of the label's own ups and downs.
+//
 // Blocks that grow old can supply the last rise, or the missing gain, long after the population has
 // leveled off. So a label only *becomes* a suspect at a census that has the most blocks of its run.
 
@@ -35,6 +39,19 @@ const speed_window = 32
 pub type Rises = Int where 1 <= it <= u32.max_value()
 
 pub data Population { blocks: u32 = 0, overdue: u32 = 0 }
+
+// How far each count has been seen to fall, as a bit width.
+pub data Swing { blocks: u8 = 0, overdue: u8 = 0 }
+
+// A fall of eight times the swing always dwarfs it, and one of four times never does.
+fn Swing.is_dwarfed_by(self, fall: Population) -> Bool {
+  fall.blocks.bit_width() > Int(@blocks) + 2 or fall.overdue.bit_width() > Int(@overdue) + 2
+}
+
+fn Swing.widen(edit self, fall: Population) {
+  @blocks = max(@blocks, u8(fall.blocks.bit_width()))
+  @overdue = max(@overdue, u8(fall.overdue.bit_width()))
+}
 
 pub data Trend {
   // The current run, if highs isn't 0. Its length is the censuses from its first high to its last.
@@ -60,6 +77,9 @@ pub data Trend {
   // Each run that ends doubles the label's patience with the next. So a rare leak is in the end
   // given long enough to rise, and a noisy label is measured against the top of a long stretch.
   doublings: u8 = 0,
+
+  // The furthest that the counts have been below their top at the end of a wait.
+  swing: Swing = Swing {},
 
   // Whether the evidence has held ever since a census that had the most blocks of the run.
   is_confirmed: Bool = false,
@@ -157,10 +177,21 @@ fn Trend.wait(edit self, counts: Census, rises: Rises) {
   }
 
   @dip = max(@dip, @peak.overdue - counts.overdue)
-  if @level_for >= @patience(rises) { @end_run() }
+  fall = Population {
+    blocks: @most_blocks() - counts.blocks,
+    overdue: max(@mark.overdue, @peak.overdue) - counts.overdue,
+  }
+
+  // A one-off cuts a long wait short, unless the label stands out in spite of it.
+  patience = @patience(rises)
+  is_cut_short =
+    patience > shortest_wait and @swing.is_dwarfed_by(fall) and not @has_evidence(counts, rises)
+  if @level_for >= patience or is_cut_short { @end_run(fall) }
 }
 
-fn Trend.end_run(edit self) {
+fn Trend.end_run(edit self, fall: Population) {
+  if @swing.is_dwarfed_by(fall) { @doublings = 0 }
+  @swing.widen(fall)
   if @highs > 0 and @doublings < max_doublings { @doublings += 1 }
   @highs = 0
   @wobble = @dip
@@ -185,7 +216,11 @@ pub spec fn stored_in(bytes: [u8]) -> Trend {
   Trend {
     highs: u32(word(bytes, 0)),
     doublings: u8(word(bytes, 4) % 256),
-    is_confirmed: word(bytes, 4) >= 256,
+    swing: Swing {
+      blocks: u8(word(bytes, 4) / 256 % 256),
+      overdue: u8(word(bytes, 4) / 65_536 % 256),
+    },
+    is_confirmed: word(bytes, 4) >= 1 << 24,
     mark: Population { blocks: u32(word(bytes, 8)), overdue: u32(word(bytes, 12)) },
     level_for: u32(word(bytes, 16)),
     peak: Population { blocks: u32(word(bytes, 20)), overdue: u32(word(bytes, 24)) },
@@ -201,10 +236,12 @@ pub spec fn stored_in(bytes: [u8]) -> Trend {
 pub fn load(bytes: [u8]) -> Trend {
   claim bytes.size >= trend_size and result == stored_in(bytes)
 
+  packed = words.load(bytes, 4)
   Trend {
     highs: words.load(bytes, 0),
-    doublings: u8.wrap(words.load(bytes, 4)),
-    is_confirmed: words.load(bytes, 4) >= 256,
+    doublings: u8.wrap(packed),
+    swing: Swing { blocks: u8.wrap(packed / 256), overdue: u8.wrap(packed / 65_536) },
+    is_confirmed: packed >= 1 << 24,
     mark: Population { blocks: words.load(bytes, 8), overdue: words.load(bytes, 12) },
     level_for: words.load(bytes, 16),
     peak: Population { blocks: words.load(bytes, 20), overdue: words.load(bytes, 24) },
@@ -222,8 +259,9 @@ pub fn Trend.store(self, edit bytes: [u8]) {
 
   claim stored_in(bytes) == self
 
+  swing = Int(@swing.blocks) + 256 * Int(@swing.overdue)
   words.store(edit bytes, 0, @highs)
-  words.store(edit bytes, 4, u32(@doublings + 256 * Int(@is_confirmed)))
+  words.store(edit bytes, 4, u32(@doublings + 256 * swing + (1 << 24) * Int(@is_confirmed)))
   words.store(edit bytes, 8, @mark.blocks)
   words.store(edit bytes, 12, @mark.overdue)
   words.store(edit bytes, 16, @level_for)
