@@ -35,15 +35,21 @@ test "steady leaks are added up, and room is left for a session's own work" {
   expect device.sessions_left() == 0
 }
 
-test "free bytes in gaps that are too small for the leak don't count" {
-  var device = Device.new(16_384, labels: 2), spacers = List<Block>()
-  for _ in 0..100 {
-    spacers.push(device.heap.allocate(1, 56))
-    device.heap.make_permanent(device.heap.allocate(1, 8))
+// Leaves gaps that would each just hold a block of one of these sizes, and that can never join.
+fn Device.leave_gaps(edit self, label: u8, sizes: [Int]) {
+  var spacers = List<Block>()
+  for size in sizes {
+    spacers.push(@heap.allocate(label, size))
+    @heap.make_permanent(@heap.allocate(label, 8))
   }
 
-  device.finish_session()
-  for block in spacers { device.heap.free(block) }
+  @finish_session()
+  for block in spacers { @heap.free(block) }
+}
+
+test "free bytes in gaps that are too small for the leak don't count" {
+  var device = Device.new(16_384, labels: 2)
+  device.leave_gaps(1, List.filled(100, 56))
   for _ in 0..20 {
     device.leak(0, 72)
     device.finish_session()
@@ -52,6 +58,35 @@ test "free bytes in gaps that are too small for the leak don't count" {
   forecast = try device.heap.forecast()
   expect forecast.stranded_bytes == 100 * 64
   expect device.run_out((edit each) => each.leak(0, 72)) == forecast.sessions_left
+}
+
+test "gaps that are only just too small for the leak don't count either" {
+  var device = Device.new(131_072, labels: 2)
+  device.leave_gaps(1, List.filled(90, 1024))
+  for _ in 0..20 {
+    device.leak(0, 1100)
+    device.finish_session()
+  }
+
+  left = try device.sessions_left()
+  expect device.run_out((edit each) => each.leak(0, 1100)) == left
+}
+
+fn leak_large_and_small(edit device: Device) {
+  device.leak(0, 1100)
+  device.leak(1, 8)
+}
+
+test "a second leak of small blocks doesn't make small gaps count for the first" {
+  var device = Device.new(131_072, labels: 3)
+  device.leave_gaps(2, List.filled(90, 800))
+  for _ in 0..20 {
+    leak_large_and_small(edit device)
+    device.finish_session()
+  }
+
+  left = try device.sessions_left()
+  expect device.run_out((edit each) => leak_large_and_small(edit each)) == left
 }
 
 fn leak_at_random(edit device: Device, edit rng: random.Rng) {
