@@ -46,8 +46,7 @@ test "blocks never overlap, keep their bytes, and are refused only if no gap fit
 
     expect arena.free_bytes == arena.capacity - live.sum(block => block.end() - block.at)
 
-    // Each of these spans is the smallest of its class.
-    span = [16, 48, 128, 288][rng.below(4)]
+    span = 16 + 8 * rng.below([20, 200][rng.below(2)])
     expect arena.stranded_bytes(memory, span)
       == gaps(live, start, end).filter(gap => gap < span).sum()
   }

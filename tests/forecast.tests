@@ -89,6 +89,25 @@ test "a second leak of small blocks doesn't make small gaps count for the first"
   expect device.run_out((edit each) => leak_large_and_small(edit each)) == left
 }
 
+// It can't foresee the scraps that the leaks will leave, so it may say too much before the end.
+test "steady leaks among any gaps never outlast the forecast, or fail with much left" (seed: u64) {
+  var device = Device.new(131_072, labels: 4), rng = random.new(seed), forecasts = List<Int>()
+  var leaks: List<Int> = [400 + rng.below(700)]
+  for _ in 0..rng.below(3) {
+    leaks.insert(rng.below(2), 1 + rng.below([60, 1100][rng.below(2)]))
+  }
+
+  typical = if rng.below(2) == 0 { (try leaks.max()) - 50 } else { rng.below(1200) }
+  device.leave_gaps(3, List.filled_by(rng.below(70), _ => typical + rng.below(60)))
+  _ = device.run_out((edit each) => {
+    if each.sessions_left() is some(left) { forecasts.push(left) }
+    for label, size in leaks { each.leak(u8(label), size) }
+  })
+
+  for at, left in forecasts { expect left >= forecasts.size - 1 - at }
+  expect (try forecasts.last()) <= 2
+}
+
 fn leak_at_random(edit device: Device, edit rng: random.Rng) {
   if rng.below(4) == 0 { device.leak(0, 10 + rng.below(30)) }
   for _ in 0..5 { device.hold(1, rng.below(200), sessions: rng.below(3)) }
