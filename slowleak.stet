@@ -95,6 +95,11 @@ pub fn Warning.bytes_per_session(self) -> F64 {
   max(speed(@first, @latest), speed(@recent, @latest))
 }
 
+// What its average overdue block takes up, rounded down to a size that a block could have.
+fn Warning.average_span(self) -> Size {
+  Int(@latest.overdue_footprint / @latest.overdue).round_down(header.alignment)
+}
+
 fn speed(earlier: Census, later: Census) -> F64 {
   require earlier.session < later.session
 
@@ -124,7 +129,8 @@ pub data Forecast {
   free_bytes: Int,
   working_bytes: Int,
 
-  // The free bytes that are in gaps too small for any suspect's average overdue block.
+  // The free bytes in gaps that are too small for a suspect's average overdue block, less what
+  // suspects with smaller blocks will use of them. It's for the suspect that will run out first.
   stranded_bytes: Int,
 }
 
@@ -512,14 +518,13 @@ inline fn report<E>(block: Block, age: Size, visit: fn(Block, Size) fails E) fai
 pub fn LeakHeap.forecast(self) -> Forecast? {
   claim never allocates
 
-  var bytes_per_session = 0.0, smallest_span = @capacity()
+  var bytes_per_session = 0.0, stranded_bytes = 0
   @each_warning(found => {
     bytes_per_session += found.bytes_per_session()
-    smallest_span = min(smallest_span, found.latest.overdue_footprint / found.latest.overdue)
+    stranded_bytes = max(stranded_bytes, @stranded_for(found.average_span()))
   })
 
   if bytes_per_session == 0.0 { return none }
-  stranded_bytes = @arena.stranded_bytes(@region[@arena_at()..], smallest_span)
   Forecast {
     sessions_left: @headroom.sessions_left(@session, bytes_per_session, stranded_bytes),
     bytes_per_session,
@@ -527,6 +532,21 @@ pub fn LeakHeap.forecast(self) -> Forecast? {
     working_bytes: @headroom.working_bytes,
     stranded_bytes,
   }
+}
+
+// The bytes that will be left in gaps too small for this span, once the suspects with blocks at
+// least that large have used up the others. Until then, those with smaller blocks draw on them.
+fn LeakHeap.stranded_for(self, span: Size) -> Size {
+  var larger = 0.0, smaller = 0.0
+  @each_warning(found => {
+    loss = found.bytes_per_session()
+    if found.average_span() >= span { larger += loss } else { smaller += loss }
+  })
+
+  if larger == 0.0 { return 0 }
+  too_small = @arena.stranded_bytes(@region[@arena_at()..], span)
+  drawn = F64(@headroom.usable_bytes(too_small)) * smaller / larger
+  too_small - drawn.ceil().to_int_clamped(0, too_small)
 }
 
 // How many sessions have ended since the block was allocated, up to 2^23. Returns none if the

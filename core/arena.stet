@@ -285,14 +285,29 @@ pub fn Arena.has_block(self, memory: [u8], at: u32) -> Bool {
   at % alignment == 0 and at < @pages * page_size and memory[at / 64] & start_bit(at) != 0
 }
 
-// The free bytes that are in gaps of a smaller class than a block of this span needs.
+// The free bytes that are in gaps too small for a block of this span. It walks one free list,
+// unless the span is the smallest of its class.
 pub fn Arena.stranded_bytes(self, memory: [u8], span: Offset) -> Size {
+  require span >= alignment, span % alignment == 0
+
+  if span > @free_bytes { return @free_bytes }
+  own_class = class_of(span)
   var stranded: Int = @free_bytes
-  for class in class_of(span)..=class_of(@capacity) {
+  for class in own_class..=class_of(@capacity) {
     stranded -= words.load(memory, @head_at(class) + class_total)
   }
 
-  stranded
+  if class_of(span - alignment) < own_class { return stranded }
+  var at = words.load(memory, @head_at(own_class))
+
+  // No list is longer than this, so the loop ends at a 0.
+  for _ in 0..memory.size / smallest_listed {
+    if at == 0 { return stranded }
+    if gap_size(memory, at) < span { stranded += gap_size(memory, at) }
+    at = words.load(memory, Int(at) + next_link)
+  }
+
+  panic("a free list has no cycle")
 }
 
 // The offsets of the live blocks whose headers are in one page. There are at most 64.
@@ -465,8 +480,8 @@ inline fn Arena.find_gap(self, memory: [u8], span: Offset) -> Offset? {
   @search_list(memory, first, span)
 }
 
-// The last resort, and the only search that isn't constant time. Without it, a nearly full heap
-// would refuse a block that it has room for.
+// The last resort, and allocation's only search that isn't constant time. Without it, a nearly full
+// heap would refuse a block that it has room for.
 fn Arena.search_list(self, memory: [u8], first: u32, span: Offset) -> Offset? {
   proved require @has_lists(memory), first == 0 or @gaps.at(first) >= smallest_listed
 

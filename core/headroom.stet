@@ -27,11 +27,16 @@ pub fn Headroom.at_quiet_moment(edit self, session: Size, free_bytes: Size) {
   @lowest = free_bytes
 }
 
+// What's left for leaks to take, if the stranded bytes are no use.
+pub fn Headroom.usable_bytes(self, stranded: Size) -> Size {
+  max(@free_bytes - @working_bytes - stranded, 0)
+}
+
 // How many more sessions will fit, counting the current one, if each loses this many bytes and
 // the stranded ones are no use.
 pub fn Headroom.sessions_left(self, session: Size, bytes_per_session: F64, stranded: Size) -> Size {
   require bytes_per_session > 0.0
 
-  sessions = F64(@free_bytes - @working_bytes - stranded) / bytes_per_session
+  sessions = F64(@usable_bytes(stranded)) / bytes_per_session
   max(sessions.floor().to_int_clamped(0, 1 << 56) - (session - @session), 0)
 }
