@@ -7,6 +7,27 @@
   wins over holding a warning steady. So a label only becomes a suspect at a quiet moment when its
   population is higher than at any other since it began to rise, which finds noisy leaks about a
   fifth later than going by the overdue blocks alone.
+- **Should a repeated spike be allowed to hide a leak?** It can, since a climb that's been seen
+  before may just be the label's cycle. A leak then has to reach about three times the spike. After
+  a second outage of 300 blocks, 13 of 20 simulated devices ran out with no warning. Forgetting every
+  spike would find those, and would flag a batch that fills and empties in every round.
+- **Should a leak be found among a thousand changing peers?** One block in ten sessions mostly isn't,
+  since the whole population has to set new highs. Going by overdue blocks alone would find it, and
+  would flag a level pool whose blocks grow old.
+- **Should a few frees be enough to learn a lifetime?** They are. A label that only leaks, and then
+  frees one block of age 600, loses its warning until its blocks are 1,024 sessions old. A queue that
+  frees its oldest blocks, but ever later, is seldom flagged either. Asking for more frees would keep
+  accusing a log after it first wraps.
+- **Should the forecast leave room for memory that's held across quiet moments?** It doesn't. Beside
+  a batch that filled half the heap every 50 sessions, it said 1,867 sessions when 50 were left, and
+  was only right when the batch was full. Going by the lowest free bytes lately would be safer, and
+  too gloomy after memory is freed for good.
+- **Should `make_permanent` take a block out of a warning at once?** It only does at the next census.
+  Until then, a few new blocks bring the withheld warning back, with its old counts. The alternative
+  is to withhold it until that census, which would also hide a real leak for that long.
+- **Should every second free be refused?** It frees another block if one of the same label and session
+  has taken the address, as the very next allocation may. Telling them apart needs a larger header,
+  or fewer bits for sessions.
 - **Is a label that has never freed a block leaking, or filling a cache?** Nothing can tell. It's
   taken as leaking, since missing a total leak is the worse mistake. `allow_lifetime` says otherwise.
 - **Is a population counted in blocks or bytes?** Blocks. One buffer that's replaced by ever larger
@@ -24,14 +45,14 @@
 ## Other rules
 - A freed block's handle is refused, unless a block of the same label and session has taken its
   address. Then it refers to that block. Nothing ties a handle to one heap.
-- A block may have 0 bytes. There's no call to resize one.
+- A block may have 0 bytes, but still needs a gap of 16. There's no call to resize one.
 - A permanent block may still be freed, and its lifetime isn't learned.
 - `quiet_moment` does nothing while an inspection is under way, or until another session has ended.
 - `end_session` also takes one step of any inspection that's under way.
 - A warning's counts are those of the last quiet moment, so they include blocks that were freed or
   made permanent since. It's withheld while the label has no more blocks than when it began to rise.
-- Freeing many old blocks at once teaches the label a long lifetime, and a later leak isn't overdue
-  until it's that old. Make them permanent first to avoid that.
+- Freeing old blocks teaches the label a long lifetime if they're over 1% of its frees, and a later
+  leak isn't overdue until it's that old. Make them permanent first to avoid that.
 - A histogram's counts are halved when one would pass 65,535, so old habits fade.
 - Ages stop at 2^23 sessions. A label whose usual lifetime reaches 2^22 has no overdue blocks.
 - A label that isn't yet a suspect gets 8 quiet moments for its next rise, and twice as many after
@@ -39,4 +60,5 @@
   A spike is remembered for up to two waits. A fall of eight times the label's earlier ones is a
   one-off, and its waits start short again. One of under four times is never taken for that.
 - A forecast uses the faster of a leak's speed since it began and over its last 32 to 64 rises. There
-  is none if the suspects' overdue bytes aren't growing.
+  is none if the suspects' overdue bytes aren't growing. It judges gaps by each suspect's average
+  overdue block, and goes by the suspect that will run out of them first.
