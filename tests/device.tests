@@ -1,6 +1,7 @@
 // A simulated device for the tests, which is inspected after every session.
 
-import slowleak { Block, LeakHeap }
+import random
+import slowleak { Block, LeakHeap, OutOfMemory }
 
 pub type Device {
   pub heap: LeakHeap,
@@ -21,6 +22,14 @@ pub fn Device.hold(edit self, label: u8, size: Int, sessions: Int) {
   @due.get_or_insert(@heap.session + sessions, []).push(block)
 }
 
+// A session's ordinary work for label 0: up to seven blocks, of which most live for a few sessions
+// and one in 200 for up to a hundred.
+pub fn Device.work_noisily(edit self, edit rng: random.Rng, size: Int = 8) {
+  for _ in 0..rng.below(8) {
+    @hold(0, size, sessions: if rng.below(200) == 0 { rng.below(100) } else { rng.below(6) })
+  }
+}
+
 // Frees a block without teaching its label a lifetime.
 pub fn Device.discard(edit self, block: Block) {
   @heap.make_permanent(block)
@@ -38,4 +47,29 @@ pub fn Device.suspects(self) -> List<Int> {
   var labels = List<Int>()
   @heap.each_warning(warning => labels.push(warning.label))
   labels
+}
+
+// Does this work in each session, counting from 1, up to the last or until memory runs out.
+pub fn Device.serve(edit self, last: Int, work: fn(edit Device, Int) fails OutOfMemory) -> Service {
+  var warned = List<Bool>()
+  for session in 1..=last {
+    work(edit self, session) catch _ { break }
+    @finish_session()
+    warned.push(@heap.warning(0) is not none)
+  }
+
+  Service { warned }
+}
+
+// Whether label 0 was warned of at the end of each session that was finished.
+pub data Service { warned: List<Bool> }
+
+pub fn Service.from(self, session: Int) -> Service { Service { warned: @warned[session - 1..] } }
+
+pub fn Service.is_always_warned(self) -> Bool { not @warned.has(false) }
+
+pub fn Service.is_never_warned(self) -> Bool { not @warned.has(true) }
+
+pub fn Service.is_mostly_warned(self) -> Bool {
+  10 * @warned.count(each => each) >= 9 * @warned.size
 }

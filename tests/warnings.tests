@@ -175,18 +175,10 @@ test "an idle device's quiet moments don't clear a warning" {
   expect device.suspects() == [0]
 }
 
-// A session's ordinary work for one label: up to seven blocks, of which most live for a few
-// sessions and one in 200 for up to a hundred.
-fn work_noisily(edit device: Device, edit rng: random.Rng) {
-  for _ in 0..rng.below(8) {
-    device.hold(0, 8, sessions: if rng.below(200) == 0 { rng.below(100) } else { rng.below(6) })
-  }
-}
-
 test "a population that only wobbles isn't a suspect" (seed: u64) {
   var device = Device.new(4096), rng = random.new(seed)
   for _ in 0..1500 {
-    work_noisily(edit device, edit rng)
+    device.work_noisily(edit rng)
     device.finish_session()
     expect device.suspects().is_empty()
   }
@@ -209,7 +201,7 @@ test "a level population of rare, long-lived blocks isn't a suspect once it has 
 test "a leak that starts late is found among its noisy peers" (seed: u64) {
   var device = Device.new(8192), rng = random.new(seed)
   while device.suspects().is_empty() {
-    work_noisily(edit device, edit rng)
+    device.work_noisily(edit rng)
     if device.heap.session >= 500 and rng.below(5) == 0 { device.leak(0, 8) }
     device.finish_session()
     expect device.heap.session < 2000
@@ -222,7 +214,7 @@ test "a leak that starts late is found among its noisy peers" (seed: u64) {
 fn leak_noisily(edit device: Device, edit rng: random.Rng, sessions: Int) -> List<Block> {
   var lost = List<Block>()
   for session in 0..sessions {
-    work_noisily(edit device, edit rng)
+    device.work_noisily(edit rng)
     if session % 4 == 0 { lost.push(device.heap.allocate(0, 8)) }
     device.finish_session()
   }
@@ -233,7 +225,7 @@ fn leak_noisily(edit device: Device, edit rng: random.Rng, sessions: Int) -> Lis
 fn device_in_service(edit rng: random.Rng, sessions: Int) -> Device {
   var device = Device.new(32_768)
   for _ in 0..sessions {
-    work_noisily(edit device, edit rng)
+    device.work_noisily(edit rng)
     device.finish_session()
   }
 
@@ -276,7 +268,7 @@ test "a leak is flagged soon after a first spike, whatever its shape and wheneve
     from = spike.size
     for step in 1..=sessions {
       device.resize(edit spike, from + (target - from) * step / sessions)
-      work_noisily(edit device, edit rng)
+      device.work_noisily(edit rng)
       device.finish_session()
     }
   }
