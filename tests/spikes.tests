@@ -1,6 +1,7 @@
 // Leaks in labels that also have spikes, such as the backlog of an outage.
 
 import random
+import slowleak { Block }
 import ./device { Device, Service }
 
 fn two_outages(seed: Int, leaks: Bool) -> Service {
@@ -38,4 +39,61 @@ test "a backlog every 400 sessions doesn't turn a warning off" {
 test "a backlog every 400 sessions isn't a leak" {
   service = recurring_backlog(leaks: false)
   expect service.warned.size == 7000 and service.from(2000).is_never_warned()
+}
+
+// Spikes of up to `height` blocks and `length` sessions, with up to `pause` sessions between them.
+// Each builds up and drains at once or bit by bit.
+type Spikes { height: Int, length: Int, pause: Int, start: Int = 1, end: Int = 0, rate: Int = 0 }
+
+fn Spikes.draw(edit rng: random.Rng) -> Spikes {
+  Spikes {
+    height: 1 + rng.below(1000),
+    length: 1 + rng.below([15, 60, 250][rng.below(3)]),
+    pause: 1 + rng.below([3, 100, 1000][rng.below(3)]),
+  }
+}
+
+fn Spikes.work(edit self, edit device: Device, edit rng: random.Rng, session: Int) {
+  if session == @start { @end = session + @length - rng.below(@length / 2 + 1) }
+  if session == @start {
+    @rate = if rng.below(2) == 0 { 0 } else { @height.ceil_div(@length) }
+  }
+
+  if session == @end { @start = session + 1 + rng.below(@pause) }
+  if not (@start <= session < @end) { return }
+  blocks = if @rate == 0 and session == @start { 1 + rng.below(@height) } else { @rate }
+  for _ in 0..blocks {
+    device.hold(0, 0, sessions: @end - session - rng.below(@end - session) / 2)
+  }
+}
+
+test "a leak that has lasted 50 times as long as any spike is warned of from then on" (seed: u64) {
+  var device = Device.new(49_152), rng = random.new(seed)
+  var spikes = Spikes.draw(edit rng)
+  if rng.below(2) == 0 { device.heap.allow_lifetime(0, spikes.length) }
+  start = rng.below(3000)
+  gap = 4 + rng.below(7)
+  deadline = start + 50 * max(spikes.length, 30)
+  service = device.serve(deadline + 1000, (edit each, session) => {
+    each.work_noisily(edit rng, size: 0)
+    spikes.work(edit each, edit rng, session)
+    if session > start and session % gap == 0 { each.leak(0, 0) }
+  })
+
+  expect service.warned.size == deadline + 1000 and service.from(deadline).is_always_warned()
+}
+
+// From the last cleanup, the leak never gets back to the size that it had before.
+test "a leak among spikes is warned of again after each of its first cleanups" (seed: u64) {
+  var device = Device.new(32_768), rng = random.new(seed), lost = List<Block>()
+  var spikes = Spikes { ..Spikes.draw(edit rng), length: 1 + rng.below(15) }
+  for round in reverse 0..4 {
+    service = device.serve(1500 + 500 * round, (edit each, session) => {
+      spikes.work(edit each, edit rng, each.heap.session + 1)
+      if session % 4 == 0 { lost.push(each.heap.allocate(0, 0)) }
+    })
+
+    expect service.from(1000).is_always_warned()
+    for block in lost.split_off(0) { device.discard(block) }
+  }
 }
