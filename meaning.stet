@@ -72,13 +72,20 @@ pub spec fn LeakHeap.latest(self, label: Label) -> Census {
   ledger.fields_of(@rows(), label).latest
 }
 
-internal spec fn LeakHeap.history(self, label: Label) -> trend.Trend {
+internal spec fn LeakHeap.history(self, label: Label) -> History {
   require label < @labels
 
   ledger.fields_of(@rows(), label).history
 }
 
 pub spec fn LeakHeap.rises(self) -> Rises { @inspection.rises }
+
+// The growth that makes the label a suspect, or none if it isn't one.
+internal spec fn LeakHeap.growth(self, label: Label) -> Growth? {
+  require label < @labels
+
+  @history(label).growth(@latest(label), @rises())
+}
 
 pub spec fn LeakHeap.is_suspect(self, label: Label) -> Bool {
   require label < @labels
@@ -89,7 +96,7 @@ pub spec fn LeakHeap.is_suspect(self, label: Label) -> Bool {
 // Whether no label has had a census.
 pub spec fn LeakHeap.is_new(self) -> Bool {
   every label in 0..@labels {
-    @history(u8(label)) == trend.Trend {} and @latest(u8(label)) == Census {}
+    @history(u8(label)) == History {} and @latest(u8(label)) == Census {}
   }
 }
 

@@ -3,6 +3,7 @@
 
 import ./slowleak { Block, Label, LeakHeap, censuses_by, is_life }
 import ./core/census { Census }
+import ./core/history { History }
 import ./core/trend { Rises, Trend }
 
 // A label whose population only ever takes `rises` different values is never a suspect, however it
@@ -12,11 +13,11 @@ pub fn level_from_the_start(censuses: [Census], lowest: u32, rises: Rises) -> Bo
 
   claim not result
 
-  var history = Trend {}
+  var history = History {}
   for counts in censuses {
-    invariant history.peak.blocks < Int(lowest) + rises
-    invariant if history.highs > 0 {
-      Int(lowest) + history.highs - 1 <= history.mark.blocks < Int(lowest) + rises
+    invariant history.trend.peak.blocks < Int(lowest) + rises
+    invariant if history.trend.highs > 0 {
+      Int(lowest) + history.trend.highs - 1 <= history.trend.mark.blocks < Int(lowest) + rises
     }
 
     history.observe(counts, rises)
@@ -30,7 +31,7 @@ pub fn level_from_the_start(censuses: [Census], lowest: u32, rises: Rises) -> Bo
 // doesn't become one while its population stays among the `rises` values at and below that
 // census's.
 pub fn level_after_any_past(
-  edit history: Trend,
+  edit history: History,
   start: Census,
   censuses: [Census],
   rises: Rises,
@@ -42,10 +43,10 @@ pub fn level_after_any_past(
   history.observe(start, rises)
   if history.is_suspect(start, rises) { return false }
   for counts in censuses {
-    invariant not history.is_confirmed
-    invariant if history.highs > 0 {
-      history.most_blocks() >= start.blocks
-        or history.mark.blocks >= Int(start.blocks) - rises + history.highs
+    invariant not history.trend.is_confirmed
+    invariant if history.trend.highs > 0 {
+      history.trend.most_blocks() >= start.blocks
+        or history.trend.mark.blocks >= Int(start.blocks) - rises + history.trend.highs
     }
 
     history.observe(counts, rises)
@@ -56,19 +57,19 @@ pub fn level_after_any_past(
 }
 
 // A run that gets no more blocks is over within its patience.
-pub fn levels_off(edit history: Trend, censuses: [Census], rises: Rises) -> Bool {
-  require censuses.size >= history.patience(rises)
-  require every counts in censuses { counts.blocks <= history.mark.blocks }
+pub fn levels_off(edit trend: Trend, censuses: [Census], rises: Rises) -> Bool {
+  require censuses.size >= trend.patience(rises)
+  require every counts in censuses { counts.blocks <= trend.mark.blocks }
 
   claim result
 
-  spec before = history
+  spec before = trend
   for at, counts in censuses {
-    invariant history.mark == before.mark and history.patience(rises) == before.patience(rises)
-    invariant history.level_for >= at and at < before.patience(rises)
+    invariant trend.mark == before.mark and trend.patience(rises) == before.patience(rises)
+    invariant trend.level_for >= at and at < before.patience(rises)
 
-    history.observe(counts, rises)
-    if history.highs == 0 { return true }
+    trend.observe(counts, rises)
+    if trend.highs == 0 { return true }
   }
 
   false
@@ -84,17 +85,17 @@ pub fn leaks_steadily(censuses: [Census], rises: Rises) -> Bool {
 
   claim result == (censuses.size > rises)
 
-  var history = Trend {}
+  var history = History {}
   for at, counts in censuses {
-    invariant history.highs == at and history.wobble == 0 and history.dip == 0
-    invariant history.peak.blocks == 0 and history.is_confirmed == (at > rises)
+    invariant history.trend.highs == at and history.trend.wobble == 0 and history.trend.dip == 0
+    invariant history.trend.peak.blocks == 0 and history.trend.is_confirmed == (at > rises)
     invariant if at == 0 {
-      history.mark.blocks == 0 and history.mark.overdue == 0
+      history.trend.mark.blocks == 0 and history.trend.mark.overdue == 0
     } else {
-      history.mark.blocks == censuses[at - 1].blocks
-        and history.mark.overdue == censuses[at - 1].overdue
-        and history.mark.blocks >= history.first.blocks + at - 1
-        and history.mark.overdue >= history.first.overdue + at - 1
+      history.trend.mark.blocks == censuses[at - 1].blocks
+        and history.trend.mark.overdue == censuses[at - 1].overdue
+        and history.trend.mark.blocks >= history.trend.first.blocks + at - 1
+        and history.trend.mark.overdue >= history.trend.first.overdue + at - 1
     }
 
     history.observe(counts, rises)
@@ -105,12 +106,14 @@ pub fn leaks_steadily(censuses: [Census], rises: Rises) -> Bool {
 
 // Whatever its past, a label that beats its mark and then grows at every census becomes a suspect,
 // once it has had enough rises and has gained enough to stand out.
-pub fn leaks_after_any_past(edit history: Trend, censuses: [Census], rises: Rises) -> Bool {
-  require censuses.size > rises, censuses.size > 2 * Int(max(history.wobble, history.dip)) + 1
-  require censuses[0].blocks > history.most_blocks(), censuses[0].overdue > history.mark.overdue
-  require history.highs == 0
-    or (history.first.blocks <= history.mark.blocks
-      and history.first.overdue <= history.mark.overdue)
+pub fn leaks_after_any_past(edit history: History, censuses: [Census], rises: Rises) -> Bool {
+  require censuses.size > rises,
+    censuses.size > 2 * Int(max(history.trend.wobble, history.trend.dip)) + 1
+  require censuses[0].blocks > history.trend.most_blocks(),
+    censuses[0].overdue > history.trend.mark.overdue
+  require history.trend.highs == 0
+    or (history.trend.first.blocks <= history.trend.mark.blocks
+      and history.trend.first.overdue <= history.trend.mark.overdue)
   require every i in 1..censuses.size {
     censuses[i].blocks > censuses[i - 1].blocks and censuses[i].overdue > censuses[i - 1].overdue
   }
@@ -122,15 +125,15 @@ pub fn leaks_after_any_past(edit history: Trend, censuses: [Census], rises: Rise
     invariant if at == 0 {
       history == before
     } else {
-      history.highs >= at
-        and history.wobble == max(before.wobble, before.dip)
-        and history.dip == 0
-        and history.peak.blocks == 0
-        and history.mark.blocks == censuses[at - 1].blocks
-        and history.mark.overdue == censuses[at - 1].overdue
-        and history.mark.blocks >= history.first.blocks + at - 1
-        and history.mark.overdue >= history.first.overdue + at - 1
-        and (at < censuses.size or history.is_confirmed)
+      history.trend.highs >= at
+        and history.trend.wobble == max(before.trend.wobble, before.trend.dip)
+        and history.trend.dip == 0
+        and history.trend.peak.blocks == 0
+        and history.trend.mark.blocks == censuses[at - 1].blocks
+        and history.trend.mark.overdue == censuses[at - 1].overdue
+        and history.trend.mark.blocks >= history.trend.first.blocks + at - 1
+        and history.trend.mark.overdue >= history.trend.first.overdue + at - 1
+        and (at < censuses.size or history.trend.is_confirmed)
     }
 
     history.observe(counts, rises)

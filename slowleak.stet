@@ -11,6 +11,7 @@ import ./core/census
 import ./core/chart
 import ./core/header { BlockSize, Header, header_size }
 import ./core/headroom { Headroom }
+import ./core/history { Growth, History }
 import ./core/inspection { Inspection, Snapshot, counts_in }
 import ./core/ledger
 import ./core/lifetimes
@@ -209,7 +210,7 @@ pub fn LeakHeap.new(size: RegionSize, labels: LabelCount, rises: Rises = 8) -> L
   empty = Arena.new(edit region[ledger_size..]) else fail RegionTooSmall { size, labels }
   proof ledger.beginning(region[..ledger_size], labels)
   prove every label in 0..labels {
-    ledger.fields_of(region[..ledger_size], label).history == trend.Trend {}
+    ledger.fields_of(region[..ledger_size], label).history == History {}
       and ledger.fields_of(region[..ledger_size], label).latest == Census {}
   } by {
     ledger.unused_row(region[..ledger_size], label)
@@ -434,30 +435,30 @@ pub fn LeakHeap.warning(self, label: Label) -> Warning? {
 
   // It warns of every suspect, unless the label no longer has what it gained.
   claim (result is not none)
-    == (@is_suspect(label) and @population(label) > @history(label).first.blocks)
+    == (@growth(label) is some(growth) and @population(label) > growth.first.blocks)
   claim if result is some(found) {
-    found.first == @history(label).first
-      and found.recent == @history(label).recent
-      and found.rises == @history(label).highs - 1
-      and found.level_for == @history(label).level_for
+    @growth(label) is some(growth)
+      and found.first == growth.first
+      and found.recent == growth.recent
+      and found.rises == growth.rises
+      and found.level_for == growth.level_for
   }
 
   prove ledger.is_usage_of(ledger.fields_of(@rows(), label).usage, @roster, label)
   proof totals.watched_are_the_rest(@roster, label, 0)
   row = ledger.row(@region[..@arena_at()], label)
-  history = ledger.history(row)
   latest = ledger.latest(row)
-  if not history.is_suspect(latest, @inspection.rises) { return none }
+  growth = try ledger.history(row).growth(latest, @inspection.rises)
 
   // What it gained may have been freed or made permanent since the quiet moment.
-  if ledger.watched_blocks(row) <= history.first.blocks { return none }
+  if ledger.watched_blocks(row) <= growth.first.blocks { return none }
   Warning {
     label,
-    first: history.first,
-    recent: history.recent,
+    first: growth.first,
+    recent: growth.recent,
     latest,
-    rises: history.highs - 1,
-    level_for: history.level_for,
+    rises: growth.rises,
+    level_for: growth.level_for,
   }
 }
 

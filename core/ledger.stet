@@ -3,10 +3,11 @@
 
 import ./census { Census, census_at, census_size }
 import ./header { Age, max_age }
+import ./history as past { History, history_size }
 import ./lifetimes
 import ./roster { Entry, Roster }
 import ./totals { total }
-import ./trend { Rises, Trend, trend_size }
+import ./trend { Rises }
 import ./words { only_changes, word }
 
 // The offsets of a row's fields. The counts are u32s, which a region is too small to overflow.
@@ -18,9 +19,9 @@ const allowed_lifetime_at = 16
 const histogram_at = 20
 const tally_at = histogram_at + lifetimes.histogram_size
 const latest_at = tally_at + census_size
-const trend_at = latest_at + census_size
+const history_at = latest_at + census_size
 
-pub const row_size = trend_at + trend_size
+pub const row_size = history_at + history_size
 
 // The live blocks of one label, and how many of those are permanent. Bytes are those that were
 // asked for, without headers or padding.
@@ -141,10 +142,10 @@ pub fn latest(row: [u8]) -> Census {
   census.load(row, latest_at)
 }
 
-pub fn history(row: [u8]) -> Trend {
+pub fn history(row: [u8]) -> History {
   claim if row.size == row_size { result == fields(row).history }
 
-  trend.load(row[trend_at..])
+  past.load(row[history_at..])
 }
 
 pub fn publish(edit row: [u8], counts: Census, rises: Rises) {
@@ -159,12 +160,12 @@ pub fn publish(edit row: [u8], counts: Census, rises: Rises) {
   claim fields(old row).history.after(counts, rises) == fields(row).history
 
   census.store(edit row, latest_at, counts)
-  proof other_fields_stay(old row, row, latest_at, trend_at)
+  proof other_fields_stay(old row, row, latest_at, history_at)
   spec published = row
   var updated = history(row)
   updated.observe(counts, rises)
-  updated.store(edit row[trend_at..])
-  proof other_fields_stay(published, row, trend_at, row_size)
+  updated.store(edit row[history_at..])
+  proof other_fields_stay(published, row, history_at, row_size)
 }
 
 inline fn add(edit row: [u8], at: Int, amount: Int) {
@@ -174,7 +175,7 @@ inline fn add(edit row: [u8], at: Int, amount: Int) {
 }
 
 // A row's fields, as proofs see them.
-pub spec data Row { usage: Usage, habits: Habits, tally: Census, latest: Census, history: Trend }
+pub spec data Row { usage: Usage, habits: Habits, tally: Census, latest: Census, history: History }
 
 // What the histogram and the allowed lifetime come to.
 pub spec data Habits { allowed_lifetime: Int, usual_lifetime: Int, lifetimes_seen: Int }
@@ -199,7 +200,7 @@ pub spec fn fields(row: [u8]) -> Row {
     habits: habits(row),
     tally: census_at(row, tally_at),
     latest: census_at(row, latest_at),
-    history: trend.stored_in(row[trend_at..]),
+    history: past.stored_in(row[history_at..]),
   }
 }
 
@@ -247,8 +248,8 @@ proof fn other_fields_stay(before: [u8], after: [u8], start: Int, end: Int) {
   claim start < allowed_lifetime_at or now.usage == was.usage
   claim (start < tally_at and end > allowed_lifetime_at) or now.habits == was.habits
   claim (start < latest_at and end > tally_at) or now.tally == was.tally
-  claim (start < trend_at and end > latest_at) or now.latest == was.latest
-  claim end > trend_at or identical(now.history, was.history)
+  claim (start < history_at and end > latest_at) or now.latest == was.latest
+  claim end > history_at or identical(now.history, was.history)
 
   if start >= tally_at or end <= allowed_lifetime_at {
     words.bytes_of_words(before, after, histogram_at, tally_at)
@@ -309,9 +310,9 @@ pub proof fn unused_row(rows: [u8], label: Int) {
   claim unused.habits.allowed_lifetime == 0
     and unused.tally == Census {}
     and unused.latest == Census {}
-  claim unused.history == Trend {}
+  claim unused.history == History {}
 
-  words.all_zero(rows[label * row_size..(label + 1) * row_size][trend_at..])
+  words.all_zero(rows[label * row_size..(label + 1) * row_size][history_at..])
 }
 
 pub proof fn beginning(rows: [u8], labels: Int) {

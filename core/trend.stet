@@ -103,13 +103,6 @@ pub fn Trend.observe(edit self, counts: Census, rises: Rises) {
   @is_confirmed = (@is_confirmed or has_grown) and @has_evidence(counts, rises)
 }
 
-// What `observe` makes of it, for claims. To a proof, that's none if a count would overflow.
-pub fn Trend.after(self, counts: Census, rises: Rises) -> Trend? {
-  var next = copy self
-  next.observe(counts, rises)
-  next
-}
-
 // Whether this could be the last census that it observed.
 pub spec fn Trend.is_up_to(self, latest: Census, rises: Rises) -> Bool {
   @most_blocks() >= latest.blocks and @is_confirmed == @is_suspect(latest, rises)

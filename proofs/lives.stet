@@ -2,8 +2,6 @@
 
 part of slowleak
 
-import ../core/trend { Trend }
-
 // What one call does to a label's history.
 proof fn one_call(earlier: LeakHeap, heap: LeakHeap, label: Label) {
   require heap.follows(earlier), label < earlier.labels
@@ -20,8 +18,8 @@ proof fn one_call(earlier: LeakHeap, heap: LeakHeap, label: Label) {
 }
 
 // Each rise of this run has taken the mark up by one of the values from `lowest` on.
-spec fn has_climbed(history: Trend, lowest: Int) -> Bool {
-  history.highs == 0 or history.mark.blocks >= lowest + history.highs - 1
+spec fn has_climbed(history: History, lowest: Int) -> Bool {
+  history.trend.highs == 0 or history.trend.mark.blocks >= lowest + history.trend.highs - 1
 }
 
 // The label can't become a suspect without more than `top` blocks.
@@ -29,12 +27,12 @@ internal spec fn LeakHeap.is_held_below(self, label: Label, top: Int) -> Bool {
   label < @labels and is_held_below(@history(label), top, @rises())
 }
 
-spec fn is_held_below(history: Trend, top: Int, rises: Int) -> Bool {
-  not history.is_confirmed
-    and (history.most_blocks() >= top or has_climbed(history, top - rises + 1))
+spec fn is_held_below(history: History, top: Int, rises: Int) -> Bool {
+  not history.trend.is_confirmed
+    and (history.trend.most_blocks() >= top or has_climbed(history, top - rises + 1))
 }
 
-proof fn level_census(before: Trend, counts: Census, after: Trend, top: Int, rises: Rises) {
+proof fn level_census(before: History, counts: Census, after: History, top: Int, rises: Rises) {
   require before.after(counts, rises) == after, top - rises < counts.blocks <= top
   require is_held_below(before, top, rises)
 
@@ -75,10 +73,12 @@ internal proof fn cleared(heap: LeakHeap, label: Label) {
   inspection.exact_facts(heap.inspection, heap.rows(), heap.roster, label)
 }
 
-proof fn accusing_census(before: Trend, counts: Census, after: Trend, rises: Rises) {
-  require before.after(counts, rises) == after, after.is_confirmed, not before.is_confirmed
+proof fn accusing_census(before: History, counts: Census, after: History, rises: Rises) {
+  require before.after(counts, rises) == after,
+    after.trend.is_confirmed,
+    not before.trend.is_confirmed
 
-  claim counts.blocks > before.most_blocks()
+  claim counts.blocks > before.trend.most_blocks()
 }
 
 internal proof fn accusing_call(earlier: LeakHeap, heap: LeakHeap, label: Label) {
@@ -94,23 +94,23 @@ internal proof fn accusing_call(earlier: LeakHeap, heap: LeakHeap, label: Label)
 }
 
 // Every one of this many censuses has been a high.
-spec fn has_only_risen(history: Trend, latest: Census, censuses: Int, rises: Int) -> Bool {
-  history.highs == censuses
-    and history.is_confirmed == (censuses > rises)
-    and history.wobble == 0
-    and history.dip == 0
-    and history.peak.blocks == 0
-    and history.mark.blocks == latest.blocks
-    and history.mark.overdue == latest.overdue
+spec fn has_only_risen(history: History, latest: Census, censuses: Int, rises: Int) -> Bool {
+  history.trend.highs == censuses
+    and history.trend.is_confirmed == (censuses > rises)
+    and history.trend.wobble == 0
+    and history.trend.dip == 0
+    and history.trend.peak.blocks == 0
+    and history.trend.mark.blocks == latest.blocks
+    and history.trend.mark.overdue == latest.overdue
     and (censuses == 0
-      or (latest.blocks >= history.first.blocks + censuses - 1
-        and latest.overdue >= history.first.overdue + censuses - 1))
+      or (latest.blocks >= history.trend.first.blocks + censuses - 1
+        and latest.overdue >= history.trend.first.overdue + censuses - 1))
 }
 
 proof fn rising_census(
-  before: Trend,
+  before: History,
   previous: Census,
-  after: Trend,
+  after: History,
   counts: Census,
   censuses: Int,
   rises: Rises,
