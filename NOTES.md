@@ -7,10 +7,6 @@
   wins over holding a warning steady. So a label only becomes a suspect at a quiet moment when its
   population is higher than at any other since it began to rise, which finds noisy leaks about a
   fifth later than going by the overdue blocks alone.
-- **Should a repeated spike be allowed to hide a leak?** It can, since a climb that's been seen
-  before may just be the label's cycle. A leak then has to reach about three times the spike. After
-  a second outage of 300 blocks, 13 of 20 simulated devices ran out with no warning. Forgetting every
-  spike would find those, and would flag a batch that fills and empties in every round.
 - **Should a leak be found among a thousand changing peers?** One block in ten sessions mostly isn't,
   since the whole population has to set new highs. Going by overdue blocks alone would find it, and
   would flag a level pool whose blocks grow old.
@@ -38,7 +34,8 @@
 2. The live count and bytes of each label are exact, whatever I call, even with a bad handle.
 3. A block that I declared permanent is never a suspect.
 4. A label whose population stays level is never a suspect.
-5. A label that keeps leaking is flagged, and the warning gives the true counts behind it.
+5. A label that keeps leaking is flagged, even after spikes and cleanups, and the warning gives the
+   true counts behind it.
 6. Inspection never frees or moves anything, and each of its steps is small.
 7. Tracking adds only a few bytes to a block, and the heap takes no more memory once it's made.
 
@@ -59,6 +56,9 @@
   each series of rises that ends, so a noisy label's waits grow about as long as its life so far.
   A spike is remembered for up to two waits. A fall of eight times the label's earlier ones is a
   one-off, and its waits start short again. One of under four times is never taken for that.
+- A floor remembers its furthest fall for good, apart from the first three times that its own run
+  ends. It only accuses a label that has since gained 8 more blocks. Its warning counts a rise for
+  each stretch, and is only given while the highs give none.
 - A forecast uses the faster of a leak's speed since it began and over its last 32 to 64 rises. There
   is none if the suspects' overdue bytes aren't growing. It judges gaps by each suspect's average
   overdue block, and goes by the suspect that will run out of them first.

@@ -15,6 +15,7 @@ pub fn level_from_the_start(censuses: [Census], lowest: u32, rises: Rises) -> Bo
 
   var history = History {}
   for counts in censuses {
+    invariant not history.is_confirmed and (history.trough >= lowest or history == History {})
     invariant history.trend.peak.blocks < Int(lowest) + rises
     invariant if history.trend.highs > 0 {
       Int(lowest) + history.trend.highs - 1 <= history.trend.mark.blocks < Int(lowest) + rises
@@ -43,7 +44,8 @@ pub fn level_after_any_past(
   history.observe(start, rises)
   if history.is_suspect(start, rises) { return false }
   for counts in censuses {
-    invariant not history.trend.is_confirmed
+    invariant not history.is_confirmed and not history.trend.is_confirmed
+    invariant history.trough > Int(start.blocks) - rises
     invariant if history.trend.highs > 0 {
       history.trend.most_blocks() >= start.blocks
         or history.trend.mark.blocks >= Int(start.blocks) - rises + history.trend.highs
@@ -89,6 +91,8 @@ pub fn leaks_steadily(censuses: [Census], rises: Rises) -> Bool {
   for at, counts in censuses {
     invariant history.trend.highs == at and history.trend.wobble == 0 and history.trend.dip == 0
     invariant history.trend.peak.blocks == 0 and history.trend.is_confirmed == (at > rises)
+    invariant history.is_confirmed == (at > rises)
+    invariant every scale in 0..4 { history.floors[scale].highs <= at }
     invariant if at == 0 {
       history.trend.mark.blocks == 0 and history.trend.mark.overdue == 0
     } else {
@@ -133,7 +137,7 @@ pub fn leaks_after_any_past(edit history: History, censuses: [Census], rises: Ri
         and history.trend.mark.overdue == censuses[at - 1].overdue
         and history.trend.mark.blocks >= history.trend.first.blocks + at - 1
         and history.trend.mark.overdue >= history.trend.first.overdue + at - 1
-        and (at < censuses.size or history.trend.is_confirmed)
+        and (at < censuses.size or (history.trend.is_confirmed and history.is_confirmed))
     }
 
     history.observe(counts, rises)

@@ -59,7 +59,7 @@ test "a block that doesn't fit changes nothing" {
 
 test "a region has to hold its labels' records" {
   expect LeakHeap.new(each(0, 100, 256 * ledger.row_size + 8), 256) fails RegionTooSmall { .. }
-  var heap = LeakHeap.new(1 << 16, labels: 256)
+  var heap = LeakHeap.new(256 * ledger.row_size + 1024, labels: 256)
   _ = heap.allocate(255, 3)
   expect heap.usage(255).bytes == 3
 }

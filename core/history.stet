@@ -1,9 +1,31 @@
 // All that's remembered of a label's censuses, and the verdict on them.
+//
+// Two rules can make a label a suspect. Its Trend goes by the highest counts, and is quick, but a
+// spike that comes again blinds it. Its Floors go by the lowest, each over stretches of its own
+// length, so that one of them suits the label whatever spikes it has.
 
 import ./census { Census }
+import ./floor { Floor, floor_at, floor_size }
 import ./trend { Rises, Trend, trend_size }
+import ./words { word }
 
-pub data History { trend: Trend = Trend {} }
+// The censuses in each floor's stretches. Each divides the longest.
+const stretches = [16, 64, 256, longest_stretch]
+const longest_stretch = 1024
+
+pub data History {
+  trend: Trend = Trend {},
+  floors: [Floor; 4] = [Floor {}; 4],
+
+  // How many censuses there have been in the current longest stretch.
+  position: u16 = 0,
+
+  // The fewest blocks since the last census at which no floor had evidence.
+  trough: u32 = 0,
+
+  // The verdict on the last census.
+  is_confirmed: Bool = false,
+}
 
 // The growth that makes a label a suspect. A Warning's fields say what these are.
 pub data Growth { first: Census, recent: Census, rises: Int, level_for: Int }
@@ -11,7 +33,37 @@ pub data Growth { first: Census, recent: Census, rises: Int, level_for: Int }
 pub fn History.observe(edit self, counts: Census, rises: Rises) {
   claim @is_up_to(counts, rises)
 
+  was = copy @trend
   @trend.observe(counts, rises)
+
+  // A floor needn't wait to see that growth has stopped, if the trend saw all of it and its end.
+  stopped_since = if @trend.has_gone_flat(was) { some(was.first.session) } else { none }
+  observe_floors(edit @floors, counts, @position, stopped_since, rises)
+  @position = u16((Int(@position) + 1) % longest_stretch)
+
+  // Floors are slow, and may only show growth that's over. So they accuse a label once it has grown
+  // further, by more than a level population could.
+  is_rising = @rising_floor(counts, rises) is not none
+  @trough = if is_rising { min(@trough, counts.blocks) } else { counts.blocks }
+  has_grown = counts.blocks >= Int(@trough) + rises
+  @is_confirmed = @trend.is_confirmed or (is_rising and (@is_confirmed or has_grown))
+}
+
+fn observe_floors(
+  edit floors: [Floor; 4],
+  counts: Census,
+  position: Size,
+  stopped_since: Size?,
+  rises: Rises,
+) {
+  claim every scale in 0..4 { floors[scale].highs <= (old floors)[scale].highs + 1 }
+
+  for scale, edit each in floors {
+    each.observe(counts, position % stretches[scale], stretches[scale], rises)
+    if stopped_since is some(session) and each.is_rising and each.first.session >= session {
+      each.end_run()
+    }
+  }
 }
 
 // What `observe` makes of it, for claims. To a proof, that's none if a count would overflow.
@@ -24,6 +76,8 @@ pub fn History.after(self, counts: Census, rises: Rises) -> History? {
 // Whether this could be the last census that it observed.
 pub spec fn History.is_up_to(self, latest: Census, rises: Rises) -> Bool {
   @trend.is_up_to(latest, rises)
+    and @is_confirmed == @is_suspect(latest, rises)
+    and (@is_confirmed or (not @trend.is_confirmed and latest.blocks < @trough + rises))
 }
 
 pub fn History.is_suspect(self, latest: Census, rises: Rises) -> Bool {
@@ -32,16 +86,41 @@ pub fn History.is_suspect(self, latest: Census, rises: Rises) -> Bool {
 
 // Returns none if the label isn't a suspect.
 pub fn History.growth(self, latest: Census, rises: Rises) -> Growth? {
-  if not @trend.is_suspect(latest, rises) { return none }
+  if not @is_confirmed { return none }
+  if @trend.is_suspect(latest, rises) {
+    return Growth {
+      first: @trend.first,
+      recent: @trend.recent,
+      rises: @trend.highs - 1,
+      level_for: @trend.level_for,
+    }
+  }
+
+  scale = try @rising_floor(latest, rises)
+  found = @floors[scale]
+  stretch = stretches[scale]
+
+  // The trend's recent high lets the speed follow a leak that gets worse, if it's old enough to
+  // measure from.
+  has_recent = found.first.session < @trend.recent.session <= latest.session - stretch
   Growth {
-    first: @trend.first,
-    recent: @trend.recent,
-    rises: @trend.highs - 1,
-    level_for: @trend.level_for,
+    first: found.first,
+    recent: if has_recent { @trend.recent } else { found.first },
+    rises: found.highs - 1,
+    level_for: Int(found.level_for) * stretch + Int(@position) % stretch,
   }
 }
 
-pub const history_size = trend_size
+// The floor with the shortest stretches, of those that show a leak.
+fn History.rising_floor(self, latest: Census, rises: Rises) -> Size? {
+  @floors.find_where(each => each.has_evidence(latest, rises))
+}
+
+const packed_at = trend_size
+const trough_at = packed_at + 4
+const floors_at = trough_at + 4
+
+pub const history_size = floors_at + 4 * floor_size
 
 // What `load` returns.
 pub spec fn stored_in(bytes: [u8]) -> History {
@@ -49,13 +128,36 @@ pub spec fn stored_in(bytes: [u8]) -> History {
 
   require bytes.size >= history_size
 
-  History { trend: trend.stored_in(bytes) }
+  History {
+    trend: trend.stored_in(bytes),
+    position: u16(word(bytes, packed_at) % 65_536),
+    is_confirmed: word(bytes, packed_at) >= 65_536,
+    trough: u32(word(bytes, trough_at)),
+    floors: [
+      floor_at(bytes, floors_at),
+      floor_at(bytes, floors_at + floor_size),
+      floor_at(bytes, floors_at + 2 * floor_size),
+      floor_at(bytes, floors_at + 3 * floor_size),
+    ],
+  }
 }
 
 pub fn load(bytes: [u8]) -> History {
   claim bytes.size >= history_size and result == stored_in(bytes)
 
-  History { trend: trend.load(bytes) }
+  packed = words.load(bytes, packed_at)
+  History {
+    trend: trend.load(bytes),
+    position: u16.wrap(packed),
+    is_confirmed: packed >= 65_536,
+    trough: words.load(bytes, trough_at),
+    floors: [
+      floor.load(bytes, floors_at),
+      floor.load(bytes, floors_at + floor_size),
+      floor.load(bytes, floors_at + 2 * floor_size),
+      floor.load(bytes, floors_at + 3 * floor_size),
+    ],
+  }
 }
 
 pub fn History.store(self, edit bytes: [u8]) {
@@ -63,5 +165,11 @@ pub fn History.store(self, edit bytes: [u8]) {
 
   claim stored_in(bytes) == self
 
+  words.store(edit bytes, packed_at, u32(Int(@position) + 65_536 * Int(@is_confirmed)))
+  words.store(edit bytes, trough_at, @trough)
+  @floors[0].store(edit bytes, floors_at)
+  @floors[1].store(edit bytes, floors_at + floor_size)
+  @floors[2].store(edit bytes, floors_at + 2 * floor_size)
+  @floors[3].store(edit bytes, floors_at + 3 * floor_size)
   @trend.store(edit bytes)
 }

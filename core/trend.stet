@@ -20,7 +20,7 @@
 // leveled off. So a label only *becomes* a suspect at a census that has the most blocks of its run.
 
 import ./census { Census, census_at, census_size }
-import ./words { word }
+import ./words { only_changes, word }
 
 // Waits are counted in censuses.
 pub const shortest_wait = 8
@@ -110,6 +110,12 @@ pub spec fn Trend.is_up_to(self, latest: Census, rises: Rises) -> Bool {
 
 pub fn Trend.is_suspect(self, latest: Census, rises: Rises) -> Bool {
   @is_confirmed and @has_evidence(latest, rises)
+}
+
+// Whether the census since `earlier` ended a suspect's run, after a wait in which its overdue count
+// stayed at the mark.
+pub fn Trend.has_gone_flat(self, earlier: Trend) -> Bool {
+  earlier.is_confirmed and @highs == 0 and @wobble == 0 and @mark.overdue == earlier.mark.overdue
 }
 
 // The most blocks that the label has had in this run, or in this wait for one.
@@ -250,7 +256,7 @@ pub fn load(bytes: [u8]) -> Trend {
 pub fn Trend.store(self, edit bytes: [u8]) {
   require bytes.size >= trend_size
 
-  claim stored_in(bytes) == self
+  claim stored_in(bytes) == self and only_changes(old bytes, bytes, 0, trend_size)
 
   swing = Int(@swing.blocks) + 256 * Int(@swing.overdue)
   words.store(edit bytes, 0, @highs)

@@ -28,7 +28,9 @@ internal spec fn LeakHeap.is_held_below(self, label: Label, top: Int) -> Bool {
 }
 
 spec fn is_held_below(history: History, top: Int, rises: Int) -> Bool {
-  not history.trend.is_confirmed
+  not history.is_confirmed
+    and not history.trend.is_confirmed
+    and (history.trough > top - rises or history == History {})
     and (history.trend.most_blocks() >= top or has_climbed(history, top - rises + 1))
 }
 
@@ -73,12 +75,19 @@ internal proof fn cleared(heap: LeakHeap, label: Label) {
   inspection.exact_facts(heap.inspection, heap.rows(), heap.roster, label)
 }
 
-proof fn accusing_census(before: History, counts: Census, after: History, rises: Rises) {
+proof fn accusing_census(
+  before: History,
+  previous: Census,
+  after: History,
+  counts: Census,
+  rises: Rises,
+) {
   require before.after(counts, rises) == after,
-    after.trend.is_confirmed,
-    not before.trend.is_confirmed
+    after.is_confirmed,
+    not before.is_confirmed,
+    before.is_up_to(previous, rises)
 
-  claim counts.blocks > before.trend.most_blocks()
+  claim counts.blocks > previous.blocks
 }
 
 internal proof fn accusing_call(earlier: LeakHeap, heap: LeakHeap, label: Label) {
@@ -89,13 +98,21 @@ internal proof fn accusing_call(earlier: LeakHeap, heap: LeakHeap, label: Label)
 
   inspection.exact_facts(earlier.inspection, earlier.rows(), earlier.roster, label)
   if heap.is_suspect(label) and heap.has_judged(earlier, label) {
-    accusing_census(earlier.history(label), heap.latest(label), heap.history(label), heap.rises())
+    accusing_census(
+      earlier.history(label),
+      earlier.latest(label),
+      heap.history(label),
+      heap.latest(label),
+      heap.rises(),
+    )
   }
 }
 
 // Every one of this many censuses has been a high.
 spec fn has_only_risen(history: History, latest: Census, censuses: Int, rises: Int) -> Bool {
   history.trend.highs == censuses
+    and history.is_confirmed == (censuses > rises)
+    and every scale in 0..4 { history.floors[scale].highs <= censuses }
     and history.trend.is_confirmed == (censuses > rises)
     and history.trend.wobble == 0
     and history.trend.dip == 0

@@ -1,0 +1,153 @@
+// Recognizes a leak by the lowest counts that a label comes back to, which spikes don't change.
+//
+// Censuses are taken in *stretches* of a fixed length, and a stretch's *floor* is its lowest
+// counts. A spike that's shorter than a stretch leaves no trace in them, however high it is and
+// however often it comes. A *high* is a floor with more overdue blocks than the one before it or
+// any of its run, and each after the first is a *rise*.
+//
+// What the floors do show is the label's slower ups and downs. The furthest that they've fallen is
+// their *wobble*, and a run has to gain more than that. So a climb that has been seen before isn't
+// taken for a leak, and is left to a Floor with longer stretches.
+
+import ./census { Census, census_at, census_size }
+import ./trend { Population, Rises }
+import ./words { only_changes, word }
+
+// A run ends after this many stretches without a high.
+const patience = 3
+
+// A leak that's cleaned up and goes on looks just like a cycle. It's taken as a leak this many
+// times, by forgetting the wobble when its run ends.
+const max_pardons = 3
+
+pub data Floor {
+  // The lowest counts so far in this stretch.
+  low: Population = Population {},
+
+  // The current run, if highs isn't 0. It begins with the smallest census of its first stretch.
+  highs: u32 = 0,
+  first: Census = Census {},
+
+  // The most blocks of any floor, and the overdue blocks that the next high has to beat.
+  mark: Population = Population {},
+  wobble: u32 = 0,
+
+  // How many stretches in a row haven't beaten the mark's overdue blocks, and its blocks.
+  level_for: u8 = 0,
+  stalled_for: u32 = 0,
+
+  pardons: u8 = 0,
+
+  // Whether the run has stood out from the wobble, and its population is still growing.
+  is_rising: Bool = false,
+}
+
+// `position` is how many censuses came before this one in its stretch.
+pub fn Floor.observe(edit self, counts: Census, position: Size, stretch: Size, rises: Rises) {
+  claim @highs <= old @highs + 1
+  claim @first == old @first or @first == counts
+
+  if position == 0 or counts.blocks < @low.blocks {
+    @low.blocks = counts.blocks
+    if @highs == 0 { @first = counts }
+  }
+
+  if position == 0 or counts.overdue < @low.overdue { @low.overdue = counts.overdue }
+  if position == stretch - 1 { @end_stretch(rises) }
+}
+
+// Whether the floors are rising, and the latest census hasn't given that back.
+pub fn Floor.has_evidence(self, latest: Census, rises: Rises) -> Bool {
+  @is_rising
+    and @highs > rises
+    and latest.blocks >= Int(@first.blocks) + rises
+    and latest.overdue >= Int(@first.overdue) + rises
+}
+
+fn Floor.end_stretch(edit self, rises: Rises) {
+  @stalled_for = if @highs == 0 or @low.blocks > @mark.blocks { 0 } else { @stalled_for + 1 }
+  @mark.blocks = max(@mark.blocks, @low.blocks)
+  @wobble = max(@wobble, @mark.blocks - @low.blocks)
+  if @low.overdue > @mark.overdue {
+    @highs += 1
+    @level_for = 0
+    @mark.overdue = @low.overdue
+  } else if @highs > 0 and @level_for + 1 < patience and @low.overdue > @first.overdue {
+    @level_for += 1
+  } else {
+    @end_run()
+  }
+
+  // Blocks that grow old keep a run going, so its later half must also have had more blocks.
+  is_growing = @highs > rises and 2 * Int(@stalled_for) < @highs
+  @is_rising = is_growing and (@is_rising or @stands_out(rises))
+}
+
+fn Floor.stands_out(self, rises: Rises) -> Bool {
+  gain = min(Int(@low.blocks) - @first.blocks, Int(@low.overdue) - @first.overdue)
+  gain >= rises and gain > 2 * Int(@wobble)
+}
+
+pub fn Floor.end_run(edit self) {
+  if @is_rising and @pardons < max_pardons {
+    @pardons += 1
+    @wobble = 0
+
+    // Not this stretch's floor, since a spike may have covered all of it after the cleanup.
+    @mark.blocks = 0
+  }
+
+  @highs = 0
+  @level_for = 0
+  @is_rising = false
+  @mark.overdue = @low.overdue
+}
+
+pub const floor_size = 32 + census_size
+
+// What `load` returns.
+pub spec fn floor_at(bytes: [u8], at: Int) -> Floor {
+  Floor {
+    low: Population { blocks: u32(word(bytes, at)), overdue: u32(word(bytes, at + 4)) },
+    highs: u32(word(bytes, at + 8)),
+    mark: Population { blocks: u32(word(bytes, at + 12)), overdue: u32(word(bytes, at + 16)) },
+    wobble: u32(word(bytes, at + 20)),
+    stalled_for: u32(word(bytes, at + 24)),
+    level_for: u8(word(bytes, at + 28) % 256),
+    pardons: u8(word(bytes, at + 28) / 256 % 256),
+    is_rising: word(bytes, at + 28) >= 1 << 16,
+    first: census_at(bytes, at + 32),
+  }
+}
+
+pub fn load(bytes: [u8], at: Size) -> Floor {
+  claim result == floor_at(bytes, at)
+
+  packed = words.load(bytes, at + 28)
+  Floor {
+    low: Population { blocks: words.load(bytes, at), overdue: words.load(bytes, at + 4) },
+    highs: words.load(bytes, at + 8),
+    mark: Population { blocks: words.load(bytes, at + 12), overdue: words.load(bytes, at + 16) },
+    wobble: words.load(bytes, at + 20),
+    stalled_for: words.load(bytes, at + 24),
+    level_for: u8.wrap(packed),
+    pardons: u8.wrap(packed / 256),
+    is_rising: packed >= 1 << 16,
+    first: census.load(bytes, at + 32),
+  }
+}
+
+pub fn Floor.store(self, edit bytes: [u8], at: Size) {
+  claim floor_at(bytes, at) == self and only_changes(old bytes, bytes, at, at + floor_size)
+
+  packed = Int(@level_for) + 256 * Int(@pardons) + (1 << 16) * Int(@is_rising)
+  words.store(edit bytes, at, @low.blocks)
+  words.store(edit bytes, at + 4, @low.overdue)
+  words.store(edit bytes, at + 8, @highs)
+  words.store(edit bytes, at + 12, @mark.blocks)
+  words.store(edit bytes, at + 16, @mark.overdue)
+  words.store(edit bytes, at + 20, @wobble)
+  words.store(edit bytes, at + 24, @stalled_for)
+  words.store(edit bytes, at + 28, u32(packed))
+  census.store(edit bytes, at + 32, @first)
+}
