@@ -93,6 +93,20 @@ pub spec fn LeakHeap.is_suspect(self, label: Label) -> Bool {
   @history(label).is_suspect(@latest(label), @rises())
 }
 
+// The label's usual lifetime, and how many frees that's learned from.
+spec fn LeakHeap.habits(self, label: Label) -> ledger.Habits {
+  require label < @labels
+
+  ledger.fields_of(@rows(), label).habits
+}
+
+// Whether this is an overdue block of a suspect.
+spec fn LeakHeap.holds_against(self, entry: Entry) -> Bool {
+  entry.label < @labels
+    and @is_suspect(entry.label)
+    and entry.is_overdue(@session, @habits(entry.label).usual_lifetime)
+}
+
 // Whether no label has had a census.
 pub spec fn LeakHeap.is_new(self) -> Bool {
   every label in 0..@labels {

@@ -291,6 +291,13 @@ pub fn LeakHeap.free(edit self, block: Block) fails NotLive {
     identical(self, old self)
   }
 
+  // Freeing a block that's permanent, or that's held against a suspect, teaches the label nothing.
+  claim if (old self).entry(block) is some(entry) and entry.label < @labels {
+    if entry.is_permanent or (old self).holds_against(entry) {
+      @habits(entry.label) == (old self).habits(entry.label)
+    }
+  }
+
   found = @header_of(block) else fail NotLive { block }
   arena_at = @arena_at()
   books.count_freed(

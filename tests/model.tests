@@ -3,6 +3,7 @@
 
 import random
 import slowleak { Block, Census, LeakHeap, NotLive, Usage, Warning }
+import ../core/history { Growth, History }
 
 const labels = 3
 
@@ -12,9 +13,30 @@ data Model {
   session: Int = 0,
   live: List<Live> = [],
 
-  // The label and lifetime of each freed block that wasn't permanent.
+  // The label and lifetime of each freed block that was learned from.
   freed: List<(u8, Int)> = [],
   allowed: List<Int> = [0, 0, 0],
+
+  // Each label's last finished census. Only the verdict on those comes from the real code.
+  rises: Int,
+  latest: List<Census> = List.filled(labels, Census {}),
+  histories: List<History> = List.filled(labels, History {}),
+}
+
+fn Model.judge(edit self, label: u8, counts: Census) {
+  if counts == @latest[label] { return }
+  @latest[label] = counts
+  @histories[label].observe(counts, @rises)
+}
+
+fn Model.growth(self, label: u8) -> Growth? { @histories[label].growth(@latest[label], @rises) }
+
+fn Model.free(edit self, at: Int) -> Live {
+  gone = @live.remove(at)
+  lifetime = @session - gone.born
+  is_held_against = @growth(gone.label) is not none and lifetime > @usual_lifetime(gone.label)
+  if not gone.is_permanent and not is_held_against { @freed.push((gone.label, lifetime)) }
+  gone
 }
 
 fn Model.usage(self, label: u8) -> Usage {
@@ -81,9 +103,10 @@ fn list_overdue(heap: LeakHeap, label: u8, steps: Size) -> List<(Block, Int)> {
 }
 
 test "a heap agrees with a plain list, whatever happens between an inspection's steps" (seed: u64) {
-  var rng = random.new(seed), model = Model {}
+  var rng = random.new(seed)
   region_size = 2000 + rng.below(6000)
-  var heap = LeakHeap.new(region_size, labels, rises: 1 + rng.below(2))
+  var model = Model { rises: 1 + rng.below(2) }
+  var heap = LeakHeap.new(region_size, labels, model.rises)
   var stale = List<Block>(), awaited = List<Census>(), taken = List<(u8, Census)>()
   var twin = LeakHeap.new(region_size, labels)
   start = twin.allocate(0, 0).address()
@@ -109,11 +132,10 @@ test "a heap agrees with a plain list, whatever happens between an inspection's 
         model.live.push(Live { block, label, size, born: model.session, fill })
       }
       7..=11 => {
-        gone = model.live.remove(picked else continue)
+        gone = model.free(picked else continue)
         expect (try heap.bytes(gone.block)) == List.filled(gone.size, gone.fill)
         heap.free(gone.block)
         stale.push(gone.block)
-        if not gone.is_permanent { model.freed.push((gone.label, model.session - gone.born)) }
       }
       12 => {
         edit kept = model.live[picked else continue]
@@ -147,6 +169,7 @@ test "a heap agrees with a plain list, whatever happens between an inspection's 
       else => _ = heap.inspect(rng.below(6))
     }
 
+    for each in [u8(0), 1, 2] { model.judge(each, heap.census(each)) }
     expect heap.usage(label) == model.usage(label)
     expect heap.usual_lifetime(label) == model.usual_lifetime(label)
     if heap.steps_left() == 0 {
