@@ -10,10 +10,6 @@
 - **Should a leak be found among a thousand changing peers?** One block in ten sessions mostly isn't,
   since the whole population has to set new highs. Going by overdue blocks alone would find it, and
   would flag a level pool whose blocks grow old.
-- **Should a few frees be enough to learn a lifetime?** They are. A label that only leaks, and then
-  frees one block of age 600, loses its warning until its blocks are 1,024 sessions old. A queue that
-  frees its oldest blocks, but ever later, is seldom flagged either. Asking for more frees would keep
-  accusing a log after it first wraps.
 - **Should the forecast leave room for memory that's held across quiet moments?** It doesn't. Beside
   a batch that filled half the heap every 50 sessions, it said 1,867 sessions when 50 were left, and
   was only right when the batch was full. Going by the lowest free bytes lately would be safer, and
@@ -48,12 +44,15 @@
 - `end_session` also takes one step of any inspection that's under way.
 - A warning's counts are those of the last quiet moment, so they include blocks that were freed or
   made permanent since. It's withheld while the label has no more blocks than when it began to rise.
-- Freeing old blocks teaches the label a long lifetime if they're over 1% of its frees, and a later
-  leak isn't overdue until it's that old. Make them permanent first to avoid that.
+- A label is a suspect, and so learns nothing from its overdue blocks, from the census that accuses
+  it to the one that clears it, even while its warning is withheld. At other times, freeing old
+  blocks teaches it a long lifetime if they're over 1% of its frees, and a later leak isn't overdue
+  until it's that old. Make them permanent first to avoid that.
 - A histogram's counts are halved when one would pass 65,535, so old habits fade.
 - Ages stop at 2^23 sessions. A label whose usual lifetime reaches 2^22 has no overdue blocks.
 - A label that isn't yet a suspect gets 8 quiet moments for its next rise, and twice as many after
-  each series of rises that ends, so a noisy label's waits grow about as long as its life so far.
+  each series of rises that ends (four times, after 8 rises that were given back), so a noisy label's
+  waits grow about as long as its life so far.
   A spike is remembered for up to two waits. A fall of eight times the label's earlier ones is a
   one-off, and its waits start short again. One of under four times is never taken for that.
 - A floor remembers its furthest fall for good, apart from the first three times that its own run

@@ -274,6 +274,8 @@ pub fn LeakHeap.allocate(edit self, label: Label, size: Size) -> Block fails Out
   handle
 }
 
+// Freeing a block teaches its label that lifetime, unless the block is permanent, or is overdue
+// while the label is a suspect.
 pub fn LeakHeap.free(edit self, block: Block) fails NotLive {
   claim never allocates
   claim fails == ((old self).header_of(block) is none)
@@ -291,7 +293,6 @@ pub fn LeakHeap.free(edit self, block: Block) fails NotLive {
     identical(self, old self)
   }
 
-  // Freeing a block that's permanent, or that's held against a suspect, teaches the label nothing.
   claim if (old self).entry(block) is some(entry) and entry.label < @labels {
     if entry.is_permanent or (old self).holds_against(entry) {
       @habits(entry.label) == (old self).habits(entry.label)
@@ -308,6 +309,7 @@ pub fn LeakHeap.free(edit self, block: Block) fails NotLive {
     @session,
     @roster,
   )
+  proof inspection.exact_facts(@inspection, (old self).rows(), @roster, found.label())
   @arena.free(edit @region[arena_at..], block.header_at)
   @roster = proof_only(@roster.with_entry(block.header_at, none))
   proof roster_follows(old self, @arena, @region[arena_at..], block.header_at, none)

@@ -47,12 +47,18 @@ pub inline fn count_freed(
   session: Size,
   blocks: ProofOnly<Roster>,
 ) {
+  spec was = fields_of(old rows, block.label())
+
   proved require are_right(rows, inspection, blocks), inspection.is_timely(session)
   proved require blocks.at(at) is some(entry) and entry.has_header(block, session)
 
   claim are_right(rows, inspection, blocks.with_entry(at, none))
   claim counts_moved(old rows, rows, block.label(), blocks: -1, bytes: -block.size())
   claim ledger.keeps_verdicts(old rows, rows)
+  claim if block.status() is :permanent
+      or (was.history.is_confirmed and block.age(session) > was.habits.usual_lifetime) {
+    fields_of(rows, block.label()).habits == was.habits
+  }
 
   edit row = ledger.row(edit rows, block.label())
   prove is_usage_of(fields_of(old rows, block.label()).usage, blocks, block.label())
@@ -64,7 +70,9 @@ pub inline fn count_freed(
   ledger.count_live(edit row, -1, -block.size())
   if block.status() is :permanent {
     ledger.count_permanent(edit row, -1, -block.size())
-  } else {
+  } else if not ledger.is_suspect(row)
+      or not block.is_overdue(session, ledger.usual_lifetime(row)) {
+    // A suspect's overdue block may be a leaked one, whose lifetime would excuse all the others.
     ledger.record_lifetime(edit row, block.age(session))
   }
 

@@ -160,6 +160,15 @@ pub fn load(bytes: [u8]) -> History {
   }
 }
 
+// Reads just the field is_confirmed.
+pub inline fn load_verdict(bytes: [u8]) -> Bool {
+  proved require bytes.size >= history_size
+
+  claim result == stored_in(bytes).is_confirmed
+
+  words.load(bytes, packed_at) >= 65_536
+}
+
 pub fn History.store(self, edit bytes: [u8]) {
   require bytes.size >= history_size
 

@@ -148,6 +148,14 @@ pub fn history(row: [u8]) -> History {
   past.load(row[history_at..])
 }
 
+pub inline fn is_suspect(row: [u8]) -> Bool {
+  proved require row.size == row_size
+
+  claim result == fields(row).history.is_confirmed
+
+  past.load_verdict(row[history_at..])
+}
+
 pub fn publish(edit row: [u8], counts: Census, rises: Rises) {
   proved require row.size == row_size
 

@@ -171,9 +171,8 @@ fn Trend.wait(edit self, counts: Census, rises: Rises) {
   @peak.overdue = max(@peak.overdue, counts.overdue)
 
   // A long run that has been given back was a swing, and its last high was the top of it.
-  if @highs > rises and counts.blocks <= @first.blocks {
-    @peak.overdue = max(@peak.overdue, @mark.overdue)
-  }
+  is_given_back = @highs > rises and counts.blocks <= @first.blocks
+  if is_given_back { @peak.overdue = max(@peak.overdue, @mark.overdue) }
 
   @dip = max(@dip, @peak.overdue - counts.overdue)
   fall = Population {
@@ -185,10 +184,13 @@ fn Trend.wait(edit self, counts: Census, rises: Rises) {
   patience = @patience(rises)
   is_cut_short =
     patience > shortest_wait and @swing.is_dwarfed_by(fall) and not @has_evidence(counts, rises)
-  if @level_for >= patience or is_cut_short { @end_run(fall) }
+  if @level_for >= patience or is_cut_short { @end_run(fall, is_given_back) }
 }
 
-fn Trend.end_run(edit self, fall: Population) {
+fn Trend.end_run(edit self, fall: Population, is_given_back: Bool) {
+  // A suspect doesn't learn its batch's lifetime, so only a wait as long as its cycle can clear it
+  // for good. A swing counts twice, to get there in fewer rounds.
+  if is_given_back and @doublings < max_doublings { @doublings += 1 }
   if @swing.is_dwarfed_by(fall) { @doublings = 0 }
   @swing.widen(fall)
   if @highs > 0 and @doublings < max_doublings { @doublings += 1 }

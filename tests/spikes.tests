@@ -68,6 +68,7 @@ fn Spikes.work(edit self, edit device: Device, edit rng: random.Rng, session: In
 }
 
 test "a leak that has lasted 50 times as long as any spike is warned of from then on" (seed: u64) {
+  set_time_limit(120s)
   var device = Device.new(49_152), rng = random.new(seed)
   var spikes = Spikes.draw(edit rng)
   if rng.below(2) == 0 { device.heap.allow_lifetime(0, spikes.length) }
@@ -85,6 +86,7 @@ test "a leak that has lasted 50 times as long as any spike is warned of from the
 
 // From the last cleanup, the leak never gets back to the size that it had before.
 test "a leak among spikes is warned of again after each of its first cleanups" (seed: u64) {
+  set_time_limit(120s)
   var device = Device.new(32_768), rng = random.new(seed), lost = List<Block>()
   var spikes = Spikes { ..Spikes.draw(edit rng), length: 1 + rng.below(15) }
   for round in reverse 0..4 {

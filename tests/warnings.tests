@@ -104,13 +104,13 @@ test "a label that rose and is now level doesn't become a suspect as its blocks 
   expect not is_ever_flagged_as_it_ages(each(0, 1, 3), edit rng)
 }
 
-test "a log that's filling is a suspect until it first wraps, unless its lifetime is allowed" {
+test "a log that's filling is a suspect until soon after it wraps, unless its lifetime is allowed" {
   var device = Device.new(16_384, labels: 2)
   device.heap.allow_lifetime(1, 100)
   for session in 0..400 {
     for label in [u8(0), 1] { device.hold(label, 8, sessions: 100) }
     device.finish_session()
-    expect device.suspects() == if 8 <= session < 100 { [0] } else { [] }
+    expect device.suspects() == if 8 <= session < 107 { [0] } else { [] }
   }
 }
 
