@@ -7,9 +7,6 @@
   wins over holding a warning steady. So a label only becomes a suspect at a quiet moment when its
   population is higher than at any other since it began to rise, which finds noisy leaks about a
   fifth later than going by the overdue blocks alone.
-- **Should a leak be found among a thousand changing peers?** One block in ten sessions mostly isn't,
-  since the whole population has to set new highs. Going by overdue blocks alone would find it, and
-  would flag a level pool whose blocks grow old.
 - **Should the forecast leave room for memory that's held across quiet moments?** It doesn't. Beside
   a batch that filled half the heap every 50 sessions, it said 1,867 sessions when 50 were left, and
   was only right when the batch was full. Going by the lowest free bytes lately would be safer, and

@@ -6,8 +6,8 @@
 // any of its run, and each after the first is a *rise*.
 //
 // What the floors do show is the label's slower ups and downs. The furthest that they've fallen is
-// their *wobble*, and a run has to gain more than that. So a climb that has been seen before isn't
-// taken for a leak, and is left to a Floor with longer stretches.
+// their *wobble*, and a run has to gain a quarter more than that. So a climb that has been seen
+// before isn't taken for a leak, and is left to a Floor with longer stretches.
 
 import ./census { Census, census_at, census_size }
 import ./trend { Population, Rises }
@@ -35,6 +35,9 @@ pub data Floor {
   // How many stretches in a row haven't beaten the mark's overdue blocks, and its blocks.
   level_for: u8 = 0,
   stalled_for: u32 = 0,
+
+  // The most blocks that weren't overdue, in any floor of the run.
+  most_young: u32 = 0,
 
   pardons: u8 = 0,
 
@@ -66,6 +69,7 @@ pub fn Floor.has_evidence(self, latest: Census, rises: Rises) -> Bool {
 
 fn Floor.end_stretch(edit self, rises: Rises) {
   @stalled_for = if @highs == 0 or @low.blocks > @mark.blocks { 0 } else { @stalled_for + 1 }
+  @most_young = if @highs == 0 { @young() } else { max(@most_young, @young()) }
   @mark.blocks = max(@mark.blocks, @low.blocks)
   @wobble = max(@wobble, @mark.blocks - @low.blocks)
   if @low.overdue > @mark.overdue {
@@ -84,9 +88,16 @@ fn Floor.end_stretch(edit self, rises: Rises) {
 }
 
 fn Floor.stands_out(self, rises: Rises) -> Bool {
-  gain = min(Int(@low.blocks) - @first.blocks, Int(@low.overdue) - @first.overdue)
-  gain >= rises and gain > 2 * Int(@wobble)
+  overdue = Int(@low.overdue) - @first.overdue
+  gain = min(Int(@low.blocks) - @first.blocks, overdue)
+
+  // Among many peers, the population can drift up by chance while a pool grows old. But then the
+  // overdue blocks have come out of the young ones, and a leak's haven't.
+  aged = Int(@most_young) - @young()
+  gain >= rises and 4 * gain > 5 * Int(@wobble) and overdue > 2 * aged
 }
+
+fn Floor.young(self) -> u32 { @low.blocks - @low.overdue }
 
 pub fn Floor.end_run(edit self) {
   if @is_rising and @pardons < max_pardons {
@@ -103,7 +114,7 @@ pub fn Floor.end_run(edit self) {
   @mark.overdue = @low.overdue
 }
 
-pub const floor_size = 32 + census_size
+pub const floor_size = 36 + census_size
 
 // What `load` returns.
 pub spec fn floor_at(bytes: [u8], at: Int) -> Floor {
@@ -116,7 +127,8 @@ pub spec fn floor_at(bytes: [u8], at: Int) -> Floor {
     level_for: u8(word(bytes, at + 28) % 256),
     pardons: u8(word(bytes, at + 28) / 256 % 256),
     is_rising: word(bytes, at + 28) >= 1 << 16,
-    first: census_at(bytes, at + 32),
+    most_young: u32(word(bytes, at + 32)),
+    first: census_at(bytes, at + 36),
   }
 }
 
@@ -133,7 +145,8 @@ pub fn load(bytes: [u8], at: Size) -> Floor {
     level_for: u8.wrap(packed),
     pardons: u8.wrap(packed / 256),
     is_rising: packed >= 1 << 16,
-    first: census.load(bytes, at + 32),
+    most_young: words.load(bytes, at + 32),
+    first: census.load(bytes, at + 36),
   }
 }
 
@@ -149,5 +162,6 @@ pub fn Floor.store(self, edit bytes: [u8], at: Size) {
   words.store(edit bytes, at + 20, @wobble)
   words.store(edit bytes, at + 24, @stalled_for)
   words.store(edit bytes, at + 28, u32(packed))
-  census.store(edit bytes, at + 32, @first)
+  words.store(edit bytes, at + 32, @most_young)
+  census.store(edit bytes, at + 36, @first)
 }
