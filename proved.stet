@@ -3,6 +3,7 @@
 
 import ./slowleak { Block, Label, LeakHeap, censuses_by, is_life }
 import ./core/census { Census }
+import ./core/floor { Floor }
 import ./core/history { History }
 import ./core/trend { Rises, Trend }
 
@@ -144,6 +145,58 @@ pub fn leaks_after_any_past(edit history: History, censuses: [Census], rises: Ri
   }
 
   history.is_suspect(censuses[censuses.size - 1], rises)
+}
+
+// Floors stop accusing a label that gets no more blocks, however many of them grow old, within as
+// many stretches as their run has had highs. Each of these censuses is a whole stretch.
+pub fn floor_levels_off(edit floor: Floor, floors: [Census], rises: Rises) -> Bool {
+  require floors.size >= floor.highs > 0
+  require every counts in floors { counts.blocks <= floor.mark.blocks }
+
+  claim result
+
+  spec before = floor
+  for at, counts in floors {
+    invariant floor.mark.blocks == before.mark.blocks and 0 < floor.highs <= before.highs + at
+    invariant floor.stalled_for >= at and at < before.highs
+
+    floor.observe(counts, position: 0, stretch: 1, rises)
+    if not floor.is_rising { return true }
+  }
+
+  false
+}
+
+// Spikes of any height and number leave a stretch's floor at the bottom that they come back to.
+pub fn floor_ignores_spikes(edit floor: Floor, stretch: [Census], bottom: Size, rises: Rises) {
+  require bottom < stretch.size
+  require every counts in stretch {
+    counts.blocks >= stretch[bottom].blocks and counts.overdue >= stretch[bottom].overdue
+  }
+
+  claim floor.low.blocks == stretch[bottom].blocks and floor.low.overdue == stretch[bottom].overdue
+
+  // It's a high just if that bottom is, and the wobble is no more than that bottom's fall.
+  claim (floor.highs > old floor.highs) == (stretch[bottom].overdue > old floor.mark.overdue)
+  claim floor.wobble <= max(old floor.wobble, old floor.mark.blocks - stretch[bottom].blocks)
+
+  spec before = floor
+  for position, counts in stretch {
+    invariant position == 0
+      or (floor.low.blocks >= stretch[bottom].blocks
+        and floor.low.overdue >= stretch[bottom].overdue)
+    invariant position <= bottom
+      or (floor.low.blocks == stretch[bottom].blocks
+        and floor.low.overdue == stretch[bottom].overdue)
+    invariant if position < stretch.size {
+      floor.highs == before.highs and floor.mark == before.mark and floor.wobble == before.wobble
+    } else {
+      (floor.highs > before.highs) == (floor.low.overdue > before.mark.overdue)
+        and floor.wobble <= max(before.wobble, before.mark.blocks - floor.low.blocks)
+    }
+
+    floor.observe(counts, position, stretch.size, rises)
+  }
 }
 
 // `contents` is what `bytes` returns, so the heap's claims are about the bytes that a caller sees.

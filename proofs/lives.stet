@@ -39,6 +39,10 @@ proof fn level_census(before: History, counts: Census, after: History, top: Int,
   require is_held_below(before, top, rises)
 
   claim is_held_below(after, top, rises)
+
+  // These keep the search short.
+  prove not after.trend.is_confirmed
+  prove after.trough > top - rises and not after.is_confirmed
 }
 
 internal proof fn level_life(life: [LeakHeap], label: Label, top: Int, at: Int) {
