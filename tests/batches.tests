@@ -1,5 +1,6 @@
 // Forecasts beside memory that's held across quiet moments, and then given back.
 
+import random
 import slowleak { OutOfMemory }
 import ./device { Device }
 
@@ -35,4 +36,57 @@ test "the forecast leaves room for a batch that's sent every 50 sessions" {
   // It fails as the batch fills, and larger records can bring that a round or two sooner.
   expect 1890 < device.heap.session < 2000
   expect errors.all(error => error.abs() <= 100)
+}
+
+// The batch fills, waits, drains and rests, each at once or over many sessions. The device can only
+// fail when it's full, so a forecast may be up to a cycle too early.
+test "beside any batch, the forecast is never too hopeful, and at most a cycle early" (seed: u64) {
+  var device = Device.new(65_536, labels: 2), rng = random.new(seed)
+  device.heap.allow_lifetime(1, 512)
+  cycle = if rng.below(4) == 0 { 500 } else { 3 + rng.below(498) }
+  filling = 1 + rng.below([1, cycle - 2][rng.below(2)])
+  full_at = filling + rng.below(cycle - 1 - filling)
+  draining = 1 + rng.below([1, cycle - 1 - full_at][rng.below(2)])
+
+  // Blocks of one size leave no scraps, which a forecast can't foresee.
+  blocks = 400 + rng.below(1000)
+  errors = device.forecast_errors(1000, (edit each, session) => {
+    at = (session - 1) % cycle
+    for block in blocks * min(at, filling) / filling..blocks * min(at + 1, filling) / filling {
+      each.hold(1, 16, sessions: full_at - at + block * draining / blocks)
+    }
+
+    each.leak(0, 16)
+  })
+
+  expect errors.size > 0 and errors.all(error => -cycle - 50 <= error <= 5)
+}
+
+fn Device.leak_for(edit self, sessions: Int) {
+  _ = @serve(sessions, (edit each, _) => each.leak(0, 8))
+}
+
+// How many bytes the forecast doesn't expect the leak to get.
+fn Device.held_back(self) -> Int? {
+  @heap.free_bytes() - 16 * (try @heap.forecast()).sessions_left
+}
+
+test "a batch is left room for 512 sessions, and for no more than 1,024" (seed: u64) {
+  var device = Device.new(65_536, labels: 2), rng = random.new(seed)
+  device.leak_for(20 + rng.below(1100))
+  device.hold(1, 15_992, sessions: 1)
+  device.leak_for(512)
+  expect 16_000 <= (try device.held_back()) < 16_016
+  device.leak_for(513)
+  expect (try device.held_back()) < 16
+}
+
+test "a permanent block isn't mistaken for the batch coming back" {
+  var device = Device.new(65_536, labels: 2)
+  device.leak_for(20)
+  device.hold(1, 15_992, sessions: 1)
+  device.leak_for(10)
+  device.heap.make_permanent(device.heap.allocate(1, 10_000))
+  device.leak_for(10)
+  expect 16_000 <= (try device.held_back()) < 16_016
 }
