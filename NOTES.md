@@ -7,10 +7,6 @@
   wins over holding a warning steady. So a label only becomes a suspect at a quiet moment when its
   population is higher than at any other since it began to rise, which finds noisy leaks about a
   fifth later than going by the overdue blocks alone.
-- **Should the forecast leave room for memory that's held across quiet moments?** It doesn't. Beside
-  a batch that filled half the heap every 50 sessions, it said 1,867 sessions when 50 were left, and
-  was only right when the batch was full. Going by the lowest free bytes lately would be safer, and
-  too gloomy after memory is freed for good.
 - **Should `make_permanent` take a block out of a warning at once?** It only does at the next census.
   Until then, a few new blocks bring the withheld warning back, with its old counts. The alternative
   is to withhold it until that census, which would also hide a real leak for that long.
@@ -58,3 +54,6 @@
 - A forecast uses the faster of a leak's speed since it began and over its last 32 to 64 rises. There
   is none if the suspects' overdue bytes aren't growing. It judges gaps by each suspect's average
   overdue block, and goes by the suspect that will run out of them first.
+- A batch is any rise in the whole heap's free bytes between quiet moments, so a cleanup counts as one.
+  What's taken after it drains counts as the batch filling again, unless it's permanent or a
+  suspect's. Stranded gaps that its average block fits count toward its room.

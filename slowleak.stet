@@ -6,6 +6,7 @@ pub module
 part meaning, proofs/heap, proofs/lives
 
 import ./core/arena { Arena, header_facts }
+import ./core/batches { Loss }
 import ./core/books
 import ./core/census
 import ./core/chart
@@ -126,9 +127,13 @@ pub data Forecast {
   // What all the suspects together lose.
   bytes_per_session: F64,
 
-  // What was free at the last quiet moment, and how much of that a session needs for its own work.
+  // What was free at the last quiet moment, and how much of that the device needs for its own work.
   free_bytes: Int,
   working_bytes: Int,
+
+  // The part of the working bytes that's room for a batch to fill again. That's memory which has
+  // lately been held across quiet moments, and then given back.
+  batch_bytes: Int = 0,
 
   // The free bytes in gaps that are too small for a suspect's average overdue block, less what
   // suspects with smaller blocks will use of them. It's for the suspect that will run out first.
@@ -138,8 +143,9 @@ pub data Forecast {
 Forecast is Shown {
   fn text(self) -> Text {
     loss = @bytes_per_session.to_fixed(if @bytes_per_session < 1.0 { 6 } else { 1 })
+    batch = if @batch_bytes == 0 { "" } else { " ({@batch_bytes} of it for a batch)" }
     "about {@sessions_left} sessions left: losing {loss} bytes a session, "
-      + "with {@free_bytes} free, less {@working_bytes} for work and {@stranded_bytes} stranded"
+      + "with {@free_bytes} free, less {@working_bytes} for work{batch} and {@stranded_bytes} stranded"
   }
 }
 
@@ -311,6 +317,7 @@ pub fn LeakHeap.free(edit self, block: Block) fails NotLive {
   )
   proof inspection.exact_facts(@inspection, (old self).rows(), @roster, found.label())
   @arena.free(edit @region[arena_at..], block.header_at)
+  @headroom.after_free(found)
   @roster = proof_only(@roster.with_entry(block.header_at, none))
   proof roster_follows(old self, @arena, @region[arena_at..], block.header_at, none)
   proof contents_are_kept(old self, self, block)
@@ -341,6 +348,7 @@ pub fn LeakHeap.make_permanent(edit self, block: Block) fails NotLive {
     @roster,
   )
   @arena.set_status(edit @region[arena_at..], block.header_at, :permanent)
+  @headroom.after_making_permanent(found)
   spec entry = Entry { ..@roster.at(block.header_at) else never, is_permanent: true }
   @roster = proof_only(@roster.with_entry(block.header_at, entry))
   proof roster_follows(old self, @arena, @region[arena_at..], block.header_at, entry)
@@ -528,25 +536,50 @@ inline fn report<E>(block: Block, age: Size, visit: fn(Block, Size) fails E) fai
 pub fn LeakHeap.forecast(self) -> Forecast? {
   claim never allocates
 
-  var bytes_per_session = 0.0, stranded_bytes = 0
+  var loss = Loss { bytes_per_session: 0.0, since: @session }
   @each_warning(found => {
-    bytes_per_session += found.bytes_per_session()
-    stranded_bytes = max(stranded_bytes, @stranded_for(found.average_span()))
+    loss.bytes_per_session += found.bytes_per_session()
+    loss.since = min(loss.since, found.first.session)
   })
 
-  if bytes_per_session == 0.0 { return none }
+  if loss.bytes_per_session == 0.0 { return none }
+  batch = @headroom.batch(loss)
+  room = Room {
+    bytes: batch.room(@headroom.quiet, loss),
+    stranded: @arena.stranded_bytes(@region[@arena_at()..], batch.average_span()),
+  }
+
+  var stranded_bytes = 0
+  @each_warning(found => {
+    stranded_bytes = max(stranded_bytes, @stranded_for(found.average_span(), room))
+  })
+
+  batch_bytes = room.beyond(stranded_bytes)
   Forecast {
-    sessions_left: @headroom.sessions_left(@session, bytes_per_session, stranded_bytes),
-    bytes_per_session,
-    free_bytes: @headroom.free_bytes,
-    working_bytes: @headroom.working_bytes,
+    sessions_left: @headroom.sessions_left(
+      @session,
+      loss.bytes_per_session,
+      stranded_bytes + batch_bytes,
+    ),
+    bytes_per_session: loss.bytes_per_session,
+    free_bytes: @headroom.quiet.free_bytes,
+    working_bytes: @headroom.working_bytes + batch_bytes,
+    batch_bytes,
     stranded_bytes,
   }
 }
 
+// The free bytes that a batch needs, and those in gaps that are too small for its blocks.
+data Room { bytes: Size, stranded: Size }
+
+// What it needs apart from the gaps that it can use and a leak can't, which mustn't count twice.
+fn Room.beyond(self, stranded_for_leak: Size) -> Size {
+  max(@bytes - max(stranded_for_leak - @stranded, 0), 0)
+}
+
 // The bytes that will be left in gaps too small for this span, once the suspects with blocks at
 // least that large have used up the others. Until then, those with smaller blocks draw on them.
-fn LeakHeap.stranded_for(self, span: Size) -> Size {
+fn LeakHeap.stranded_for(self, span: Size, room: Room) -> Size {
   var larger = 0.0, smaller = 0.0
   @each_warning(found => {
     loss = found.bytes_per_session()
@@ -555,7 +588,7 @@ fn LeakHeap.stranded_for(self, span: Size) -> Size {
 
   if larger == 0.0 { return 0 }
   too_small = @arena.stranded_bytes(@region[@arena_at()..], span)
-  drawn = F64(@headroom.usable_bytes(too_small)) * smaller / larger
+  drawn = F64(@headroom.usable_bytes(too_small + room.beyond(too_small))) * smaller / larger
   too_small - drawn.ceil().to_int_clamped(0, too_small)
 }
 

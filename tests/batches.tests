@@ -90,3 +90,34 @@ test "a permanent block isn't mistaken for the batch coming back" {
   device.leak_for(10)
   expect 16_000 <= (try device.held_back()) < 16_016
 }
+
+test "the figures show the room that's left, which shrinks as the batch fills again" {
+  var device = Device.new(65_536, labels: 2)
+  device.leak_for(20)
+  device.hold(1, 15_992, sessions: 1)
+  device.leak_for(10)
+  expect device.heap.forecast()?.batch_bytes == 16_000
+  device.hold(1, 5992, sessions: 100)
+  device.leak_for(1)
+  forecast = try device.heap.forecast()
+  expect forecast.batch_bytes == 10_000 and forecast.working_bytes >= 10_000
+  expect forecast.sessions_left
+    == (forecast.free_bytes - forecast.working_bytes - forecast.stranded_bytes) / 16
+}
+
+test "gaps that are too small for both the leak and the batch are no use to either" {
+  var device = Device.new(65_536, labels: 2)
+  small = List.filled_by(200, _ => device.heap.allocate(1, 8))
+  for at in 0..200 by 2 { device.heap.free(small[at]) }
+  device.hold(1, 15_992, sessions: 1)
+  _ = device.serve(20, (edit each, _) => each.leak(0, 72))
+  forecast = try device.heap.forecast()
+  expect forecast.stranded_bytes == 1600 and forecast.batch_bytes == 16_000
+}
+
+test "a label's ups and downs from before a leak began aren't taken for a large batch" {
+  var device = Device.new(65_536, labels: 2), rng = random.new(u64(each(0..10)))
+  _ = device.serve(1000, (edit each, _) => each.hold(1, 8, sessions: rng.below(6)))
+  _ = device.serve(20, (edit each, _) => each.leak(0, 200))
+  expect (try device.heap.forecast()).batch_bytes <= 6 * 16
+}

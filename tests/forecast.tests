@@ -99,6 +99,13 @@ test "steady leaks among any gaps never outlast the forecast, or fail with much 
 
   typical = if rng.below(2) == 0 { (try leaks.max()) - 50 } else { rng.below(1200) }
   device.leave_gaps(3, List.filled_by(rng.below(70), _ => typical + rng.below(60)))
+
+  // The blocks that left the gaps count as a batch for two periods.
+  for _ in 0..2 {
+    for _ in 0..512 { device.heap.end_session() }
+    device.finish_session()
+  }
+
   _ = device.run_out((edit each) => {
     if each.sessions_left() is some(left) { forecasts.push(left) }
     for label, size in leaks { each.leak(u8(label), size) }
@@ -201,6 +208,8 @@ test "a forecast's text gives its counts, and doesn't round a tiny leak to nothi
   expect "{fast}"
     == "about 10 sessions left: losing 48.0 bytes a session, "
       + "with 900 free, less 400 for work and 16 stranded"
+  batched = Forecast { ..fast, batch_bytes: 320 }
+  expect "{batched}".ends_with("less 400 for work (320 of it for a batch) and 16 stranded")
   slow = Forecast { ..fast, bytes_per_session: 0.0016 }
   expect "{slow}".contains("losing 0.001600 bytes")
 }

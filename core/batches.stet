@@ -1,0 +1,80 @@
+// Remembers the most memory that has lately been held across quiet moments and then given back,
+// since it will probably be needed again.
+
+import ./header { alignment }
+
+// A batch is remembered until the end of the period after the one in which it was fullest.
+const period_sessions = 512
+
+// The whole heap at a quiet moment.
+pub data Sample {
+  session: Size = 0,
+  free_bytes: Size = 0,
+  blocks: Size = 0,
+  permanent_bytes: Size = 0,
+}
+
+// What the suspects lose in each session, and the session in which the first began to rise.
+pub data Loss { bytes_per_session: F64, since: Size }
+
+fn Loss.over(self, sessions: Int) -> Size {
+  (@bytes_per_session * F64(sessions)).round().to_int_clamped(0, header.size_limit)
+}
+
+// Memory that was given back between two quiet moments.
+pub data Batch { full: Sample = Sample {}, drained: Sample = Sample {} }
+
+fn Batch.given_back(self) -> Size { @drained.free_bytes - @full.free_bytes }
+
+// How many of the bytes that are free now it would take to be full again.
+pub fn Batch.room(self, now: Sample, loss: Loss) -> Size {
+  if @given_back() == 0 { return 0 }
+
+  // The leak went on while it drained, and so hid some of its size.
+  size = @given_back() + loss.over(@drained.session - max(@full.session, loss.since))
+
+  // Whatever else has been taken since, apart from the leak's and what's permanent, is taken to be
+  // the batch filling again.
+  lost =
+    loss.over(now.session - @full.session) + max(now.permanent_bytes - @drained.permanent_bytes, 0)
+  (now.free_bytes + lost - @full.free_bytes).clamp(0, size)
+}
+
+// What its average block takes up, rounded down to a size that a block could have.
+pub fn Batch.average_span(self) -> Size {
+  max((@given_back() / max(@full.blocks - @drained.blocks, 1)).round_down(alignment), alignment)
+}
+
+// A period's fullest quiet moment, and the largest batch that was full within it.
+type Period { start: Size, fullest: Sample, batch: Batch = Batch {} }
+
+pub type Batches { earlier: Period, current: Period }
+
+pub fn Batches.new(empty: Sample) -> Batches {
+  unused = Period { start: 0, fullest: empty }
+  Batches { earlier: unused, current: unused }
+}
+
+pub fn Batches.observe(edit self, now: Sample, previous: Sample) {
+  if now.session - @current.start >= period_sessions {
+    @earlier = replace(edit @current, Period { start: now.session, fullest: now })
+  }
+
+  if now.free_bytes <= @current.fullest.free_bytes { @current.fullest = now }
+  if now.free_bytes > previous.free_bytes {
+    @earlier.after_drain(now)
+    @current.after_drain(now)
+  }
+}
+
+fn Period.after_drain(edit self, now: Sample) {
+  if now.free_bytes - @fullest.free_bytes >= @batch.given_back() {
+    @batch = Batch { full: @fullest, drained: now }
+  }
+}
+
+// The recent batch that needs the most room.
+pub fn Batches.largest(self, now: Sample, loss: Loss) -> Batch {
+  is_earlier = @earlier.batch.room(now, loss) > @current.batch.room(now, loss)
+  if is_earlier { @earlier.batch } else { @current.batch }
+}
