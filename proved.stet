@@ -228,6 +228,22 @@ pub fn write_in_block(edit heap: LeakHeap, block: Block, written: [u8]) {
   proof if (old heap).is_live(block) { slowleak.overwriting(old heap, heap, block) }
 }
 
+// No allocation brings back a warning that was withheld.
+pub fn allocating_never_accuses(
+  edit heap: LeakHeap,
+  label: Label,
+  size: Size,
+  other: Label,
+) -> Bool {
+  require label < heap.labels, other < heap.labels
+
+  claim not result
+
+  if heap.warning(other) is not none { return false }
+  _ = heap.allocate(label, size) catch _ {}
+  heap.warning(other) is not none
+}
+
 // The rest are about a real heap, whatever calls are made on it, and the warnings that it gives.
 
 // A label of a new heap is never warned of while its population, at the quiet moments, stays among

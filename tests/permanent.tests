@@ -1,5 +1,6 @@
 // What declaring a suspect's blocks permanent does to its warning.
 
+import random
 import slowleak { Block }
 import ./device { Device }
 
@@ -32,4 +33,33 @@ test "making one block permanent doesn't silence the others" {
   lost = device.lose(20)
   device.heap.make_permanent(lost[each(19, 0)])
   expect device.suspects() == [0] and device.heap.forecast() is not none
+}
+
+// The new blocks come before, among or after the declarations, and some are declared or freed too.
+// An inspection may be under way, and be finished at any point.
+test "a warning stands just if the blocks that weren't declared still show the leak" (seed: u64) {
+  var device = Device.new(16_384), rng = random.new(seed)
+  var lost = device.lose(10 + rng.below(30))
+  if rng.below(2) == 0 {
+    device.heap.end_session()
+    expect device.heap.quiet_moment()
+  }
+
+  rng.shuffle(edit lost)
+  while lost.pop() is some(block) {
+    for _ in 0..rng.below(3) {
+      added = device.heap.allocate(0, 40)
+      if rng.below(3) == 0 { device.heap.make_permanent(added) }
+      if rng.below(3) == 0 { device.heap.free(added) }
+    }
+
+    device.heap.make_permanent(block)
+    _ = device.heap.inspect(rng.below(4))
+
+    // It began to rise with one block.
+    expect device.is_clear() == (lost.size <= 1)
+  }
+
+  _ = device.heap.inspect(device.heap.steps_left())
+  expect device.is_clear()
 }
