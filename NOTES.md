@@ -7,9 +7,6 @@
   wins over holding a warning steady. So a label only becomes a suspect at a quiet moment when its
   population is higher than at any other since it began to rise, which finds noisy leaks about a
   fifth later than going by the overdue blocks alone.
-- **Should `make_permanent` take a block out of a warning at once?** It only does at the next census.
-  Until then, a few new blocks bring the withheld warning back, with its old counts. The alternative
-  is to withhold it until that census, which would also hide a real leak for that long.
 - **Should every second free be refused?** It frees another block if one of the same label and session
   has taken the address, as the very next allocation may. Telling them apart needs a larger header,
   or fewer bits for sessions.
@@ -36,7 +33,9 @@
 - `quiet_moment` does nothing while an inspection is under way, or until another session has ended.
 - `end_session` also takes one step of any inspection that's under way.
 - A warning's counts are those of the last quiet moment, so they include blocks that were freed or
-  made permanent since. It's withheld while the label has no more blocks than when it began to rise.
+  made permanent since. It's withheld until the next census once the label has been down to the
+  blocks that it began to rise with, or has made as many overdue blocks permanent as it gained.
+- A suspect is cleared if it keeps under half of what it gained, and that's fewer than 8 blocks.
 - A label is a suspect, and so learns nothing from its overdue blocks, from the census that accuses
   it to the one that clears it, even while its warning is withheld. At other times, freeing old
   blocks teaches it a long lifetime if they're over 1% of its frees, and a later leak isn't overdue

@@ -60,6 +60,35 @@ pub spec fn LeakHeap.population(self, label: Label) -> Int {
   totals.total(@roster, label, :watched, :blocks)
 }
 
+// The smallest that the label's population has been since the quiet moment of its last census.
+pub spec fn LeakHeap.fewest(self, label: Label) -> Int {
+  require label < @labels
+
+  ledger.fields_of(@rows(), label).fewest()
+}
+
+// How many of that census's overdue blocks have been made permanent.
+pub spec fn LeakHeap.declared(self, label: Label) -> Int {
+  require label < @labels
+
+  ledger.fields_of(@rows(), label).changes.latest.declared
+}
+
+// What's left of that census, to bear out a warning.
+internal spec fn LeakHeap.remainder(self, label: Label) -> Remainder {
+  require label < @labels
+
+  Remainder { blocks: @fewest(label), overdue: @latest(label).overdue - @declared(label) }
+}
+
+// Whether each label's fewest blocks have followed its population since the earlier heap, and it
+// has declared at most this many.
+spec fn LeakHeap.follows_turnover(self, earlier: LeakHeap, declared: Int) -> Bool {
+  every label in 0..@labels {
+    books.follows_turnover(earlier.rows(), @rows(), u8(label), declared)
+  }
+}
+
 // The label's true counts at the last quiet moment, whether or not they've been inspected yet.
 internal spec fn LeakHeap.quiet_counts(self, label: Label) -> inspection.Counts {
   @inspection.quiet.counts(label)

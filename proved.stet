@@ -244,6 +244,21 @@ pub fn allocating_never_accuses(
   heap.warning(other) is not none
 }
 
+// Nothing is withheld from a census that's finished before the heap is used again.
+pub fn inspecting_withholds_nothing(edit heap: LeakHeap, label: Label) -> Bool {
+  require label < heap.labels
+
+  claim if result {
+    heap.fewest(label) == heap.population(label) and heap.declared(label) == 0
+  }
+
+  proof slowleak.turnover_facts(heap, label)
+  if not heap.quiet_moment() { return false }
+  _ = heap.inspect(heap.steps_left())
+  proof slowleak.turnover_facts(heap, label)
+  true
+}
+
 // The rest are about a real heap, whatever calls are made on it, and the warnings that it gives.
 
 // A label of a new heap is never warned of while its population, at the quiet moments, stays among
@@ -290,7 +305,7 @@ pub proof fn only_growth_accuses(earlier: LeakHeap, heap: LeakHeap, label: Label
 }
 
 // A label of a new heap whose blocks and overdue blocks grow at every quiet moment is warned of
-// from its `rises`th rise on, as long as it still has as many blocks.
+// from its `rises`th rise on, as long as it keeps as many blocks and makes none of them permanent.
 pub proof fn leaking_heap(life: [LeakHeap], label: Label, at: Int) {
   require is_life(life), 0 <= at < life.size, life[0].is_new(), label < life[0].labels
   require every i in 1..life.size {
@@ -298,7 +313,8 @@ pub proof fn leaking_heap(life: [LeakHeap], label: Label, at: Int) {
   }
 
   claim label < life[at].labels
-  claim if life[at].population(label) >= life[at].latest(label).blocks
+  claim if life[at].fewest(label) >= life[at].latest(label).blocks
+      and life[at].declared(label) == 0
       and life[at].warning(label) returns found {
     (found is not none) == (censuses_by(life, label, at) > life[0].rises())
   }

@@ -12,7 +12,7 @@ import ./core/census
 import ./core/chart
 import ./core/header { BlockSize, Header, header_size }
 import ./core/headroom { Headroom }
-import ./core/history { Growth, History }
+import ./core/history { Growth, History, Remainder }
 import ./core/inspection { Inspection, Snapshot, counts_in }
 import ./core/ledger
 import ./core/lifetimes
@@ -238,6 +238,7 @@ pub fn LeakHeap.allocate(edit self, label: Label, size: Size) -> Block fails Out
   require label < @labels
 
   claim never allocates
+  claim @follows_turnover(old self, declared: 0)
   claim @counts_moved(
     old self,
     label,
@@ -284,6 +285,7 @@ pub fn LeakHeap.allocate(edit self, label: Label, size: Size) -> Block fails Out
 // while the label is a suspect.
 pub fn LeakHeap.free(edit self, block: Block) fails NotLive {
   claim never allocates
+  claim @follows_turnover(old self, declared: 0)
   claim fails == ((old self).header_of(block) is none)
   claim if (old self).header_of(block) is some(gone) {
     @counts_moved(old self, gone.label(), blocks: -1, bytes: -gone.size())
@@ -327,7 +329,7 @@ pub fn LeakHeap.free(edit self, block: Block) fails NotLive {
 // may still be freed, which teaches the heap nothing about lifetimes.
 pub fn LeakHeap.make_permanent(edit self, block: Block) fails NotLive {
   claim never allocates
-  claim @counts_kept(old self)
+  claim @counts_kept(old self) and @follows_turnover(old self, declared: 1)
   claim if (old self).entry(block) is some(entry) {
     succeeds and @entry(block) == Entry { ..entry, is_permanent: true } and every at: Int {
       at == block.header_at or @roster.at(at) == (old @roster).at(at)
@@ -414,6 +416,7 @@ pub fn LeakHeap.inspect(edit self, steps: Size) -> Bool {
   claim @counts_kept(old self)
   claim @steps_left() == max((old self).steps_left() - steps, 0) and result == (@steps_left() == 0)
   claim Inspection.count_if_overdue.calls.size <= 64 * steps
+  claim @inspection.hands_over(old @inspection, (old self).rows(), @rows())
 
   // Every block, gap and free list is just as it was.
   claim @region[@arena_at()..] == (old @region)[@arena_at()..] and identical(@arena, old @arena)
@@ -437,6 +440,7 @@ pub fn LeakHeap.census(self, label: Label) -> Census {
 }
 
 // Returns a warning if the label is a suspect.
+// It's withheld until the next census once the label has given up what it gained.
 pub fn LeakHeap.warning(self, label: Label) -> Warning? {
   require label < @labels
 
@@ -450,25 +454,39 @@ pub fn LeakHeap.warning(self, label: Label) -> Warning? {
       and found.latest.overdue > found.first.overdue
   }
 
-  // It warns of every suspect, unless the label no longer has what it gained.
-  claim (result is not none)
-    == (@growth(label) is some(growth) and @population(label) > growth.first.blocks)
+  // It only warns of a suspect that hasn't given up what it gained, and of every one that hasn't.
   claim if result is some(found) {
-    @growth(label) is some(growth)
+    @is_suspect(label) and @remainder(label).is_above(found.first)
+  }
+
+  claim if @growth(label) is some(growth) and @remainder(label).is_above(growth.first) {
+    result is not none
+  }
+
+  claim if @history(label).growth_in(@remainder(label), @latest(label), @rises()) is some(growth) {
+    result is some(found)
       and found.first == growth.first
       and found.recent == growth.recent
       and found.rises == growth.rises
       and found.level_for == growth.level_for
+  } else {
+    result is none
   }
 
   prove ledger.is_usage_of(ledger.fields_of(@rows(), label).usage, @roster, label)
   proof totals.watched_are_the_rest(@roster, label, 0)
   row = ledger.row(@region[..@arena_at()], label)
-  latest = ledger.latest(row)
-  growth = try ledger.history(row).growth(latest, @inspection.rises)
+  if not ledger.is_suspect(row) { return none }
 
   // What it gained may have been freed or made permanent since the quiet moment.
-  if ledger.watched_blocks(row) <= growth.first.blocks { return none }
+  latest = ledger.latest(row)
+  since = ledger.changes(row).latest
+  left = Remainder {
+    blocks: ledger.watched_blocks(row) - since.regained,
+    overdue: Int(latest.overdue) - since.declared,
+  }
+
+  growth = try ledger.history(row).growth_in(left, latest, @inspection.rises)
   Warning {
     label,
     first: growth.first,

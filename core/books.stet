@@ -2,6 +2,7 @@
 // Each function is given the roster as it was before the change.
 
 import ./arena { Offset }
+import ./census { Census }
 import ./header { Age, Header, size_limit }
 import ./inspection { Inspection, adjusting, changing, exact_facts }
 import ./ledger { counts_agree, counts_follow, counts_moved, fields_of, is_usage_of }
@@ -10,6 +11,19 @@ import ./roster { Entry, Roster }
 // Whether all that the ledger says is true of these blocks.
 pub spec fn are_right(rows: [u8], inspection: Inspection, blocks: Roster) -> Bool {
   counts_agree(rows, inspection.labels, blocks) and inspection.is_exact(rows, blocks)
+}
+
+// Whether the label's fewest blocks since its census have followed its population, and no more than
+// this many of that census's have been declared permanent.
+pub spec fn follows_turnover(before: [u8], after: [u8], label: u8, declared: Int) -> Bool {
+  (Int(label) + 1) * ledger.row_size <= before.size
+    and before.size == after.size
+    and fields_of(after, label).fewest()
+      == min(fields_of(before, label).fewest(), fields_of(after, label).population())
+    and 0
+      <= fields_of(after, label).changes.latest.declared
+        - fields_of(before, label).changes.latest.declared
+      <= declared
 }
 
 pub inline fn count_new(
@@ -30,11 +44,13 @@ pub inline fn count_new(
   claim are_right(rows, inspection, blocks.with_entry(at, entry))
   claim counts_moved(old rows, rows, block.label(), blocks: 1, bytes: block.size())
   claim ledger.keeps_verdicts(old rows, rows)
+    and follows_turnover(old rows, rows, block.label(), declared: 0)
 
   edit row = ledger.row(edit rows, block.label())
   prove is_usage_of(fields_of(old rows, block.label()).usage, blocks, block.label())
   if inspection.is_under_way() { inspection.before_change(edit row) }
   ledger.count_live(edit row, 1, block.size())
+  ledger.set_changes(edit row, ledger.changes(row).moved(1, inspection.awaits(block.label())))
   proof counts_follow(old rows, rows, inspection.labels, blocks, block.label(), at, entry)
   proof changing(inspection, old rows, rows, blocks, block.label(), at, entry)
 }
@@ -55,6 +71,7 @@ pub inline fn count_freed(
   claim are_right(rows, inspection, blocks.with_entry(at, none))
   claim counts_moved(old rows, rows, block.label(), blocks: -1, bytes: -block.size())
   claim ledger.keeps_verdicts(old rows, rows)
+    and follows_turnover(old rows, rows, block.label(), declared: 0)
   claim if block.status() is :permanent
       or (was.history.is_confirmed and block.age(session) > was.habits.usual_lifetime) {
     fields_of(rows, block.label()).habits == was.habits
@@ -70,10 +87,13 @@ pub inline fn count_freed(
   ledger.count_live(edit row, -1, -block.size())
   if block.status() is :permanent {
     ledger.count_permanent(edit row, -1, -block.size())
-  } else if not ledger.is_suspect(row)
-      or not block.is_overdue(session, ledger.usual_lifetime(row)) {
+  } else {
+    ledger.set_changes(edit row, ledger.changes(row).moved(-1, inspection.awaits(block.label())))
+
     // A suspect's overdue block may be a leaked one, whose lifetime would excuse all the others.
-    ledger.record_lifetime(edit row, block.age(session))
+    is_held_against =
+      ledger.is_suspect(row) and block.is_overdue(session, ledger.usual_lifetime(row))
+    if not is_held_against { ledger.record_lifetime(edit row, block.age(session)) }
   }
 
   proof counts_follow(old rows, rows, inspection.labels, blocks, block.label(), at, none)
@@ -96,6 +116,7 @@ pub fn count_permanent(
   proved require blocks.at(at) is some(entry) and entry.has_header(block, session)
 
   claim are_right(rows, inspection, blocks.with_entry(at, marked))
+  claim follows_turnover(old rows, rows, block.label(), declared: 1)
   claim counts_moved(old rows, rows, block.label(), blocks: 0, bytes: 0)
   claim ledger.keeps_verdicts(old rows, rows)
 
@@ -107,8 +128,18 @@ pub fn count_permanent(
   }
 
   ledger.count_permanent(edit row, 1, block.size())
+  is_awaited = inspection.awaits(block.label())
+  var changes = ledger.changes(row).moved(-1, is_awaited)
+  if was_overdue(block, session, ledger.latest(row)) { changes.latest.declared += 1 }
+  if is_awaited and was_overdue(block, session, ledger.tally(row)) { changes.awaited.declared += 1 }
+  ledger.set_changes(edit row, changes)
   proof counts_follow(old rows, rows, inspection.labels, blocks, block.label(), at, marked)
   proof changing(inspection, old rows, rows, blocks, block.label(), at, marked)
+}
+
+// Whether the block is among this census's overdue ones.
+fn was_overdue(block: Header, session: Size, counts: Census) -> Bool {
+  block.is_overdue(session, counts.usual_lifetime + session - counts.session)
 }
 
 pub fn allow_lifetime(

@@ -30,6 +30,17 @@ pub data History {
 // The growth that makes a label a suspect. A Warning's fields say what these are.
 pub data Growth { first: Census, recent: Census, rises: Int, level_for: Int }
 
+// What's left of a census's counts, once some of its blocks have been given up.
+pub data Remainder { blocks: Int, overdue: Int }
+
+fn Remainder.all_of(counts: Census) -> Remainder {
+  Remainder { blocks: counts.blocks, overdue: counts.overdue }
+}
+
+pub fn Remainder.is_above(self, first: Census) -> Bool {
+  @blocks > first.blocks and @overdue > first.overdue
+}
+
 pub fn History.observe(edit self, counts: Census, rises: Rises) {
   claim @is_up_to(counts, rises)
 
@@ -43,7 +54,7 @@ pub fn History.observe(edit self, counts: Census, rises: Rises) {
 
   // Floors are slow, and may only show growth that's over. So they accuse a label once it has grown
   // further, by more than a level population could.
-  is_rising = @rising_floor(counts, rises) is not none
+  is_rising = @floors.any(each => each.has_evidence(counts, rises))
   @trough = if is_rising { min(@trough, counts.blocks) } else { counts.blocks }
   has_grown = counts.blocks >= Int(@trough) + rises
   @is_confirmed = @trend.is_confirmed or (is_rising and (@is_confirmed or has_grown))
@@ -86,8 +97,13 @@ pub fn History.is_suspect(self, latest: Census, rises: Rises) -> Bool {
 
 // Returns none if the label isn't a suspect.
 pub fn History.growth(self, latest: Census, rises: Rises) -> Growth? {
+  @growth_in(Remainder.all_of(latest), latest, rises)
+}
+
+// The growth that's still shown by what's left of the latest census.
+pub fn History.growth_in(self, left: Remainder, latest: Census, rises: Rises) -> Growth? {
   if not @is_confirmed { return none }
-  if @trend.is_suspect(latest, rises) {
+  if @trend.is_suspect(latest, rises) and left.is_above(@trend.first) {
     return Growth {
       first: @trend.first,
       recent: @trend.recent,
@@ -96,7 +112,8 @@ pub fn History.growth(self, latest: Census, rises: Rises) -> Growth? {
     }
   }
 
-  scale = try @rising_floor(latest, rises)
+  scale =
+    try @floors.find_where(each => each.has_evidence(latest, rises) and left.is_above(each.first))
   found = @floors[scale]
   stretch = stretches[scale]
 
@@ -109,11 +126,6 @@ pub fn History.growth(self, latest: Census, rises: Rises) -> Growth? {
     rises: found.highs - 1,
     level_for: Int(found.level_for) * stretch + Int(@position) % stretch,
   }
-}
-
-// The floor with the shortest stretches, of those that show a leak.
-fn History.rising_floor(self, latest: Census, rises: Rises) -> Size? {
-  @floors.find_where(each => each.has_evidence(latest, rises))
 }
 
 const packed_at = trend_size

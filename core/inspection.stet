@@ -13,6 +13,7 @@ import ./ledger { Row, fields, fields_of }
 import ./roster { Entry, Roster }
 import ./totals { Query, total }
 import ./trend { Rises }
+import ./turnover { Changes, Turnover }
 
 pub type Inspection {
   pub readonly pages: Offset,
@@ -31,6 +32,13 @@ pub fn Inspection.new(pages: Offset, labels: Offset, rises: Rises) -> Inspection
 }
 
 pub fn Inspection.is_under_way(self) -> Bool { @steps_left > 0 }
+
+// Whether the label's census is still to be finished.
+pub inline fn Inspection.awaits(self, label: u8) -> Bool {
+  claim result == not @has_published(label)
+
+  @steps_left >= @labels - label
+}
 
 // Begins a census, unless one is under way or this session has had one.
 pub fn Inspection.start(edit self, session: Size, now: ProofOnly<Snapshot>) -> Bool {
@@ -63,7 +71,7 @@ pub fn Inspection.advance(
 
   claim identical(self, Inspection { ..old self, steps_left: max(old @steps_left - steps, 0) })
   claim @is_exact(rows, blocks) and @is_timely(session) and keeps_usage(rows, old rows)
-  claim @follows(old self, old rows, rows)
+  claim @follows(old self, old rows, rows) and @hands_over(old self, old rows, rows)
   claim Inspection.count_if_overdue.calls.size <= 64 * steps
 
   for taken in 0..min(steps, @steps_left) {
@@ -71,7 +79,7 @@ pub fn Inspection.advance(
 
     // Each step keeps every label's census on course, and counts at most one page.
     invariant @is_exact(rows, blocks) and keeps_usage(rows, old rows)
-    invariant @follows(old self, old rows, rows)
+    invariant @follows(old self, old rows, rows) and @hands_over(old self, old rows, rows)
     invariant Inspection.count_if_overdue.calls.size <= 64 * taken
 
     if @steps_left > @labels {
@@ -99,6 +107,7 @@ fn Inspection.count_page(
   claim @is_exact(rows, blocks)
     and keeps_usage(rows, old rows)
     and ledger.keeps_verdicts(old rows, rows)
+    and @hands_over(old self, old rows, rows)
   claim Inspection.count_if_overdue.calls.size <= 64
 
   page = @position()
@@ -111,7 +120,7 @@ fn Inspection.count_page(
 
     // Each tally has the blocks before that offset, and nothing else has changed.
     invariant @is_exact_from(rows, blocks, counted_to) and keeps_usage(rows, old rows)
-    invariant ledger.keeps_verdicts(old rows, rows)
+    invariant ledger.keeps_verdicts(old rows, rows) and @hands_over(old self, old rows, rows)
     invariant Inspection.count_if_overdue.calls.size <= (counted_to - page * page_size + 7) / 8
 
     block = Header.load(memory, at)
@@ -138,6 +147,7 @@ fn Inspection.publish_label(edit self, edit rows: [u8], blocks: ProofOnly<Roster
   claim @is_exact(rows, blocks)
     and keeps_usage(rows, old rows)
     and @follows(old self, old rows, rows)
+    and @hands_over(old self, old rows, rows)
 
   edit row = ledger.row(edit rows, u8(@labels - @steps_left))
   ledger.publish(edit row, @tally(row), @rises)

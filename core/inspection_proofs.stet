@@ -76,6 +76,19 @@ pub spec fn Inspection.row_follows(
   }
 }
 
+// Whether each census that was finished took over the changes since its quiet moment, and no other
+// changes were counted.
+pub spec fn Inspection.hands_over(self, earlier: Inspection, before: [u8], after: [u8]) -> Bool {
+  before.size == after.size and every label in 0..min(after.size / ledger.row_size, 256) {
+    fields_of(after, label).changes
+      == if @has_judged(earlier, label) {
+        Turnover { latest: fields_of(before, label).changes.awaited }
+      } else {
+        fields_of(before, label).changes
+      }
+  }
+}
+
 // Whether each label's census is that of the quiet moment, or will be once it's finished.
 pub spec fn Inspection.is_exact(self, rows: [u8], blocks: Roster) -> Bool {
   @steps_left <= @pages + @labels and @is_exact_from(rows, blocks, @steps_taken() * page_size)
@@ -116,7 +129,7 @@ pub spec fn Inspection.is_on_course(
     and row.habits.allowed_lifetime < max_age / 2
     and row.history.is_up_to(row.latest, @rises)
     and if @has_published(label) {
-      counts_in(row.latest) == @quiet.counts(label)
+      counts_in(row.latest) == @quiet.counts(label) and row.changes.awaited == Changes {}
     } else {
       (counted.usual_lifetime < max_age / 2 or counted.usual_lifetime == max_age)
         and counted.usual_lifetime >= 0
@@ -175,6 +188,7 @@ pub proof fn changing(
     0 <= at < header.size_limit
   require ledger.keeps_other_rows(before, after, label)
   require blocks.at(at) is none or blocks.at(at)?.label == label
+  require not inspection.has_published(label) or now.changes.awaited == was.changes.awaited
   require if entry is some(block) { block.is_permanent or block.born >= inspection.quiet_session }
   require now.latest == was.latest,
     now.history == was.history,
@@ -224,6 +238,7 @@ pub proof fn adjusting(
   require ledger.keeps_other_rows(before, after, label)
   require now.latest == was.latest,
     now.history == was.history,
+    now.changes == was.changes,
     now.habits.allowed_lifetime < max_age / 2
   require if inspection.steps_left == 0 {
     now.tally == was.tally
@@ -247,7 +262,7 @@ pub proof fn exact_facts(inspection: Inspection, rows: [u8], blocks: Roster, lab
 
   claim row.history.is_up_to(row.latest, inspection.rises)
   claim if inspection.has_published(label) {
-    counts_in(row.latest) == inspection.quiet.counts(label)
+    counts_in(row.latest) == inspection.quiet.counts(label) and row.changes.awaited == Changes {}
   } else {
     0 <= inspection.so_far(row).usual_lifetime < max_age / 2
       or inspection.so_far(row).usual_lifetime == max_age
@@ -325,7 +340,7 @@ proof fn publishing(inspection: Inspection, before: [u8], after: [u8], blocks: R
   require now.tally == was.tally,
     now.habits == was.habits,
     counts_in(now.latest) == inspection.so_far(was)
-  require now.history.is_up_to(now.latest, inspection.rises)
+  require now.history.is_up_to(now.latest, inspection.rises), now.changes.awaited == Changes {}
 
   claim next.is_exact(after, blocks)
 

@@ -8,6 +8,7 @@ import ./lifetimes
 import ./roster { Entry, Roster }
 import ./totals { total }
 import ./trend { Rises }
+import ./turnover { Turnover, turnover_at, turnover_size }
 import ./words { only_changes, word }
 
 // The offsets of a row's fields. The counts are u32s, which a region is too small to overflow.
@@ -19,7 +20,8 @@ const allowed_lifetime_at = 16
 const histogram_at = 20
 const tally_at = histogram_at + lifetimes.histogram_size
 const latest_at = tally_at + census_size
-const history_at = latest_at + census_size
+const changes_at = latest_at + census_size
+const history_at = changes_at + turnover_size
 
 pub const row_size = history_at + history_size
 
@@ -142,6 +144,21 @@ pub fn latest(row: [u8]) -> Census {
   census.load(row, latest_at)
 }
 
+pub inline fn changes(row: [u8]) -> Turnover {
+  claim if row.size == row_size { result == fields(row).changes }
+
+  turnover.load(row, changes_at)
+}
+
+pub inline fn set_changes(edit row: [u8], updated: Turnover) {
+  proved require row.size == row_size
+
+  claim identical(fields(row), Row { ..fields(old row), changes: updated })
+
+  updated.store(edit row, changes_at)
+  proof other_fields_stay(old row, row, changes_at, history_at)
+}
+
 pub fn history(row: [u8]) -> History {
   claim if row.size == row_size { result == fields(row).history }
 
@@ -162,13 +179,15 @@ pub fn publish(edit row: [u8], counts: Census, rises: Rises) {
   claim identical(fields(row), Row {
     ..fields(old row),
     latest: counts,
+    changes: Turnover { latest: fields(old row).changes.awaited },
     history: fields(row).history,
   })
 
   claim fields(old row).history.after(counts, rises) == fields(row).history
 
   census.store(edit row, latest_at, counts)
-  proof other_fields_stay(old row, row, latest_at, history_at)
+  proof other_fields_stay(old row, row, latest_at, changes_at)
+  set_changes(edit row, Turnover { latest: changes(row).awaited })
   spec published = row
   var updated = history(row)
   updated.observe(counts, rises)
@@ -183,7 +202,19 @@ inline fn add(edit row: [u8], at: Int, amount: Int) {
 }
 
 // A row's fields, as proofs see them.
-pub spec data Row { usage: Usage, habits: Habits, tally: Census, latest: Census, history: History }
+pub spec data Row {
+  usage: Usage,
+  habits: Habits,
+  tally: Census,
+  latest: Census,
+  changes: Turnover,
+  history: History,
+}
+
+pub spec fn Row.population(self) -> Int { @usage.blocks - @usage.permanent_blocks }
+
+// The smallest that the population has been since the quiet moment of the last census.
+pub spec fn Row.fewest(self) -> Int { @population() - @changes.latest.regained }
 
 // What the histogram and the allowed lifetime come to.
 pub spec data Habits { allowed_lifetime: Int, usual_lifetime: Int, lifetimes_seen: Int }
@@ -208,6 +239,7 @@ pub spec fn fields(row: [u8]) -> Row {
     habits: habits(row),
     tally: census_at(row, tally_at),
     latest: census_at(row, latest_at),
+    changes: turnover_at(row, changes_at),
     history: past.stored_in(row[history_at..]),
   }
 }
@@ -256,7 +288,8 @@ proof fn other_fields_stay(before: [u8], after: [u8], start: Int, end: Int) {
   claim start < allowed_lifetime_at or now.usage == was.usage
   claim (start < tally_at and end > allowed_lifetime_at) or now.habits == was.habits
   claim (start < latest_at and end > tally_at) or now.tally == was.tally
-  claim (start < history_at and end > latest_at) or now.latest == was.latest
+  claim (start < changes_at and end > latest_at) or now.latest == was.latest
+  claim (start < history_at and end > changes_at) or now.changes == was.changes
   claim end > history_at or identical(now.history, was.history)
 
   if start >= tally_at or end <= allowed_lifetime_at {
@@ -318,7 +351,7 @@ pub proof fn unused_row(rows: [u8], label: Int) {
   claim unused.habits.allowed_lifetime == 0
     and unused.tally == Census {}
     and unused.latest == Census {}
-  claim unused.history == History {}
+  claim unused.history == History {} and unused.changes == Turnover {}
 
   words.all_zero(rows[label * row_size..(label + 1) * row_size][history_at..])
 }

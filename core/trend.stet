@@ -124,7 +124,13 @@ pub fn Trend.most_blocks(self) -> u32 { max(@mark.blocks, @peak.blocks) }
 // Whether the run is long enough, and the latest census is still well above its start.
 fn Trend.has_evidence(self, latest: Census, rises: Rises) -> Bool {
   gain = Int(latest.overdue) - @first.overdue
-  @highs > rises and latest.blocks > @first.blocks and gain > 2 * Int(max(@wobble, @dip))
+
+  // A few blocks after a cleanup aren't the growth that the run saw.
+  is_remnant = gain < rises and 2 * gain < Int(@mark.overdue) - @first.overdue
+  @highs > rises
+    and latest.blocks > @first.blocks
+    and gain > 2 * Int(max(@wobble, @dip))
+    and not is_remnant
 }
 
 // How many censuses in a row may fail to be highs before the run ends.

@@ -123,3 +123,17 @@ internal proof fn contents_are_inside(heap: LeakHeap, block: Block) {
     heap.contents(block) is none
   }
 }
+
+// A row's population is the true one, and it has no changes for a census that isn't awaited.
+internal proof fn turnover_facts(heap: LeakHeap, label: Label) {
+  spec row = ledger.fields_of(heap.rows(), label)
+
+  require label < heap.labels
+
+  claim row.population() == heap.population(label)
+  claim heap.steps_left() > 0 or row.changes.awaited.regained + row.changes.awaited.declared == 0
+
+  prove ledger.is_usage_of(row.usage, heap.roster, label)
+  totals.watched_are_the_rest(heap.roster, label, 0)
+  inspection.exact_facts(heap.inspection, heap.rows(), heap.roster, label)
+}

@@ -3,7 +3,7 @@
 
 import random
 import slowleak { Block, Census, LeakHeap, NotLive, Usage, Warning }
-import ../core/history { Growth, History }
+import ../core/history { Growth, History, Remainder }
 
 const labels = 3
 
@@ -21,6 +21,34 @@ data Model {
   rises: Int,
   latest: List<Census> = List.filled(labels, Census {}),
   histories: List<History> = List.filled(labels, History {}),
+
+  // What has become of each label since each quiet moment, by label and session.
+  since: Map<(u8, Int), Since> = Map(),
+}
+
+// The fewest blocks that a label has had since a quiet moment, and which of that moment's overdue
+// blocks haven't been made permanent. A block that was freed stays in, with no handle.
+data Since { fewest: Int, overdue: List<Block?> }
+
+fn Model.population(self, label: u8) -> Int {
+  @live.count(each => each.label == label and not each.is_permanent)
+}
+
+fn Model.note_departure(edit self, gone: Live, is_declared: Bool) {
+  population = @population(gone.label)
+  for (label, _), edit since in @since {
+    if label != gone.label { continue }
+    since.fewest = min(since.fewest, population)
+    at = since.overdue.find(gone.block) else continue
+    if is_declared { since.overdue.remove(at) } else { since.overdue[at] = none }
+  }
+}
+
+fn Model.is_warned_of(self, label: u8) -> Bool {
+  if @growth(label) is none { return false }
+  since = @since.get((label, @latest[label].session)) else panic("a census had a quiet moment")
+  left = Remainder { blocks: since.fewest, overdue: since.overdue.size }
+  @histories[label].growth_in(left, @latest[label], @rises) is not none
 }
 
 fn Model.judge(edit self, label: u8, counts: Census) {
@@ -36,6 +64,7 @@ fn Model.free(edit self, at: Int) -> Live {
   lifetime = @session - gone.born
   is_held_against = @growth(gone.label) is not none and lifetime > @usual_lifetime(gone.label)
   if not gone.is_permanent and not is_held_against { @freed.push((gone.label, lifetime)) }
+  @note_departure(gone, is_declared: false)
   gone
 }
 
@@ -73,7 +102,7 @@ fn Model.census(self, label: u8) -> Census {
   overdue = @overdue(label)
   Census {
     session: @session,
-    blocks: u32(@live.count(each => each.label == label and not each.is_permanent)),
+    blocks: u32(@population(label)),
     overdue: u32(overdue.size),
     overdue_footprint: u32(overdue.sum(each => 8 + each.size.round_up(8))),
     usual_lifetime: u32(@usual_lifetime(label)),
@@ -138,9 +167,10 @@ test "a heap agrees with a plain list, whatever happens between an inspection's 
         stale.push(gone.block)
       }
       12 => {
-        edit kept = model.live[picked else continue]
-        heap.make_permanent(kept.block)
-        kept.is_permanent = true
+        at = picked else continue
+        heap.make_permanent(model.live[at].block)
+        model.live[at].is_permanent = true
+        model.note_departure(model.live[at], is_declared: true)
       }
       13 => {
         wild = Block.from_bits(u64(rng.below(9000)))
@@ -159,7 +189,11 @@ test "a heap agrees with a plain list, whatever happens between an inspection's 
       }
       17 => if heap.quiet_moment() {
         awaited = List.filled_by(labels, n => model.census(u8(n)))
-        for n, counts in awaited { taken.push((u8(n), counts)) }
+        for n, counts in awaited {
+          taken.push((u8(n), counts))
+          overdue = model.overdue(u8(n)).map(each => some(each.block))
+          model.since[(u8(n), counts.session)] = Since { fewest: counts.blocks, overdue }
+        }
       }
       18 => {
         expected = model.overdue(label).map(each => (each.block, model.session - each.born))
@@ -176,6 +210,7 @@ test "a heap agrees with a plain list, whatever happens between an inspection's 
       for n, counts in awaited { expect heap.census(u8(n)) == counts }
     }
 
+    expect (heap.warning(label) is not none) == model.is_warned_of(label)
     var warnings = List<Warning>()
     heap.each_warning(found => warnings.push(found))
     expect warnings == [u8(0), 1, 2].filter_map(each => heap.warning(each))

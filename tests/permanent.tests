@@ -63,3 +63,25 @@ test "a warning stands just if the blocks that weren't declared still show the l
   _ = device.heap.inspect(device.heap.steps_left())
   expect device.is_clear()
 }
+
+// The first twenty start the highs again, so that the second twenty are more than they've gained.
+test "declaring a few of a long leak's blocks permanent never silences it" {
+  var device = Device.new(65_536)
+  var lost = device.lose(800)
+  for block in lost.split_off(780) { device.heap.make_permanent(block) }
+  lost.append(device.lose(each(1..60)))
+  for block in lost[..20] { device.heap.make_permanent(block) }
+  expect device.suspects() == [0]
+}
+
+test "peers that are replaced between quiet moments don't silence a leak" {
+  var device = Device.new(16_384), pool = List<Block>()
+  for _ in 0..100 { pool.push(device.heap.allocate(0, 8)) }
+  _ = device.lose(20)
+  for edit block in pool {
+    device.heap.free(block)
+    block = device.heap.allocate(0, 8)
+  }
+
+  expect device.suspects() == [0]
+}
