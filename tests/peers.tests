@@ -89,3 +89,16 @@ test "a pool that grows old among changing peers isn't a suspect, on 38 of 40 de
 
   expect spared >= 38
 }
+
+// It loses 1.6 bytes a session and then 20.8, which by the end is 8 on average.
+test "the forecast follows a leak that gets worse among many peers" {
+  var device = Device.new(131_072), rng = random.new(u64(each(0..5)))
+  _ = device.serve(4500, (edit each, session) => {
+    Peers { most: 40, lifetime: 100 }.work(edit each, edit rng)
+    if session % 10 == 0 {
+      each.leak(0, if session <= 3000 { 8 } else { 200 })
+    }
+  })
+
+  expect 12.0 < (try device.heap.forecast()).bytes_per_session < 25.0
+}
