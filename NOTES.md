@@ -1,33 +1,31 @@
 # Notes
 
 ## Open questions about the spec
-- **How level is "level"?** Taken as: the label's blocks, counted at quiet moments, don't keep
-  setting new highs. A label that did grow and then levels off stays a suspect for a while, since a
-  pause in a slow leak looks the same at first. Where the two pull apart, clearing a level label
-  wins over holding a warning steady. So a label only becomes a suspect at a quiet moment when its
-  population is higher than at any other since it began to rise, which finds noisy leaks about a
-  fifth later than going by the overdue blocks alone.
-- **Should every second free be refused?** It frees another block if one of the same label and session
-  has taken the address, as the very next allocation may. Telling them apart needs a larger header,
-  or fewer bits for sessions.
-- **Is a label that has never freed a block leaking, or filling a cache?** Nothing can tell. It's
-  taken as leaking, since missing a total leak is the worse mistake. `allow_lifetime` says otherwise.
-- **Is a population counted in blocks or bytes?** Blocks. One buffer that's replaced by ever larger
-  ones isn't flagged, though `usage` shows its bytes.
+- **How should "never" bend for a level pool that grows old among many changing peers?** For a while
+  its counts can be those of a leak, by chance. The floors ask for about the most evidence that still
+  finds one block in ten sessions among a thousand peers by session 3,000 (on 98 of 100 devices).
+  They wrongly flagged up to 6 more of 100 such pools than the highs did alone, some for thousands
+  of sessions. The highs alone briefly flag most pools that age quickly among a thousand peers.
+  Asking for more evidence would spare them, and find such a leak later.
 
 ## Rules that must always hold
 1. My bytes are mine: no two live blocks overlap, and the heap never writes inside one.
 2. The live count and bytes of each label are exact, whatever I call, even with a bad handle.
 3. A block that I declared permanent is never a suspect.
-4. A label whose population stays level is never a suspect.
+4. A label whose population stays level is never a suspect. Level means that it doesn't keep growing,
+   so a cycle is level, and so is a fixed pool whose blocks grow old. A label that really grew may
+   stay a suspect for a while after it stops.
 5. A label that keeps leaking is flagged, even after spikes and cleanups, and the warning gives the
    true counts behind it.
 6. Inspection never frees or moves anything, and each of its steps is small.
 7. Tracking adds only a few bytes to a block, and the heap takes no more memory once it's made.
 
 ## Other rules
+- A population is counted in blocks. One buffer that's replaced by ever larger ones isn't flagged.
+- A label that has never freed a block is taken as leaking, unless `allow_lifetime` says otherwise.
 - A freed block's handle is refused, unless a block of the same label and session has taken its
-  address. Then it refers to that block. Nothing ties a handle to one heap.
+  address. Then it refers to that block, and a second free frees it.
+  Nothing ties a handle to one heap.
 - A block may have 0 bytes, but still needs a gap of 16. There's no call to resize one.
 - A permanent block may still be freed, and its lifetime isn't learned.
 - `quiet_moment` does nothing while an inspection is under way, or until another session has ended.
@@ -35,7 +33,7 @@
 - A warning's counts are those of the last quiet moment, so they include blocks that were freed or
   made permanent since. It's withheld until the next census once the label has been down to the
   blocks that it began to rise with, or has made as many overdue blocks permanent as it gained.
-- A suspect is cleared if it keeps under half of what it gained, and that's fewer than 8 blocks.
+- A suspect is cleared if it keeps under half of the overdue blocks that it gained, and fewer than 8.
 - A label is a suspect, and so learns nothing from its overdue blocks, from the census that accuses
   it to the one that clears it, even while its warning is withheld. At other times, freeing old
   blocks teaches it a long lifetime if they're over 1% of its frees, and a later leak isn't overdue
@@ -44,13 +42,15 @@
 - Ages stop at 2^23 sessions. A label whose usual lifetime reaches 2^22 has no overdue blocks.
 - A label that isn't yet a suspect gets 8 quiet moments for its next rise, and twice as many after
   each series of rises that ends (four times, after 8 rises that were given back), so a noisy label's
-  waits grow about as long as its life so far.
-  A spike is remembered for up to two waits. A fall of eight times the label's earlier ones is a
-  one-off, and its waits start short again. One of under four times is never taken for that.
-- A floor remembers its furthest fall for good, apart from the first three times that its own run
-  ends. It only accuses a label that has since gained 8 more blocks. Its warning counts a rise for
-  each stretch, and is only given while the highs give none.
-- A forecast uses the faster of a leak's speed since it began and over its last 32 to 64 rises. There
+  waits grow about as long as its life so far. Its highs remember a spike for up to two waits. A fall
+  of eight times the label's earlier ones is a one-off, and its waits start short again. One of under
+  four times is never taken for that.
+- A floor remembers its furthest fall for good, but forgets it the first three times that growth which
+  it had found ends. It only accuses a label that goes on to gain 8 more blocks, and stops if the later
+  half of its rises brought no more blocks in all. Its warning counts one rise for a stretch, and is
+  only given while the highs give none.
+- A forecast uses the faster of a leak's speed since it began and over its last 32 to 64 rises, so
+  among frequent spikes it can lag behind a leak that gets worse, and is gloomy during one. There
   is none if the suspects' overdue bytes aren't growing. It judges gaps by each suspect's average
   overdue block, and goes by the suspect that will run out of them first.
 - A batch is any rise in the whole heap's free bytes between quiet moments, so a cleanup counts as one.

@@ -86,7 +86,7 @@ pub data Warning {
   latest: Census,
 
   // How many quiet moments since the first have set a new high, and how many since the last of
-  // those haven't.
+  // those haven't. If it was found by its floors, only one in each stretch can count as a rise.
   rises: Int,
   level_for: Int,
 }
