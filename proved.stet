@@ -182,6 +182,7 @@ pub fn floor_ignores_spikes(edit floor: Floor, stretch: [Census], bottom: Size, 
 
   spec before = floor
   for position, counts in stretch {
+    // The lowest counts never go below the bottom, and stay there once it has been seen.
     invariant position == 0
       or (floor.low.blocks >= stretch[bottom].blocks
         and floor.low.overdue >= stretch[bottom].overdue)

@@ -474,7 +474,6 @@ pub fn LeakHeap.warning(self, label: Label) -> Warning? {
   }
 
   prove ledger.is_usage_of(ledger.fields_of(@rows(), label).usage, @roster, label)
-  proof totals.watched_are_the_rest(@roster, label, 0)
   row = ledger.row(@region[..@arena_at()], label)
   if not ledger.is_suspect(row) { return none }
 

@@ -134,6 +134,5 @@ internal proof fn turnover_facts(heap: LeakHeap, label: Label) {
   claim heap.steps_left() > 0 or row.changes.awaited.regained + row.changes.awaited.declared == 0
 
   prove ledger.is_usage_of(row.usage, heap.roster, label)
-  totals.watched_are_the_rest(heap.roster, label, 0)
   inspection.exact_facts(heap.inspection, heap.rows(), heap.roster, label)
 }
