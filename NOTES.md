@@ -1,32 +1,34 @@
 # Notes
 
 ## Open questions about the spec
-- **How should "never" bend for a level pool that grows old among many changing peers?** For a while
-  its counts can be those of a leak, by chance. The floors ask for about the most evidence that still
-  finds one block in ten sessions among a thousand peers by session 3,000 (on 98 of 100 devices).
-  They wrongly flagged up to 6 more of 100 such pools than the highs did alone, some for thousands
-  of sessions. The highs alone briefly flag most pools that age quickly among a thousand peers.
-  Asking for more evidence would spare them, and find such a leak later.
+None.
 
 ## Rules that must always hold
 1. My bytes are mine: no two live blocks overlap, and the heap never writes inside one.
+   Resizing keeps the bytes that still fit, touches no other block, and changes nothing when it's
+   refused.
 2. The live count and bytes of each label are exact, whatever I call, even with a bad handle.
-3. A block that I declared permanent is never a suspect.
+3. A block that I declared permanent is never a suspect, and never counts toward swelling.
 4. A label whose population stays level is never a suspect. Level means that it doesn't keep growing,
    so a cycle is level, and so is a fixed pool whose blocks grow old. A label that really grew may
-   stay a suspect for a while after it stops.
+   stay a suspect for a while after it stops. The one limit, which README.md gives, is a pool that
+   grows old among many changing peers.
 5. A label that keeps leaking is flagged, even after spikes and cleanups, and the warning gives the
    true counts behind it.
 6. Inspection never frees or moves anything, and each of its steps is small.
 7. Tracking adds only a few bytes to a block, and the heap takes no more memory once it's made.
+8. A label only starts swelling when its largest block has grown.
 
 ## Other rules
-- A population is counted in blocks. One buffer that's replaced by ever larger ones isn't flagged.
+- A population is counted in blocks. One buffer that's replaced by ever larger ones gets a notice, and
+  no warning.
 - A label that has never freed a block is taken as leaking, unless `allow_lifetime` says otherwise.
 - A freed block's handle is refused, unless a block of the same label and session has taken its
-  address. Then it refers to that block, and a second free frees it.
+  address, by being allocated or by moving. Then it refers to that block, and a second free frees it.
   Nothing ties a handle to one heap.
-- A block may have 0 bytes, but still needs a gap of 16. There's no call to resize one.
+- A block may have 0 bytes, but allocating one still needs a gap of 16.
+- A block that has to move slides into the gap before it, if that makes enough room. If it moves clear
+  of its old place, both places count toward that session's working bytes.
 - A permanent block may still be freed, and its lifetime isn't learned.
 - `quiet_moment` does nothing while an inspection is under way, or until another session has ended.
 - `end_session` also takes one step of any inspection that's under way.
@@ -56,3 +58,9 @@
 - A batch is any rise in the whole heap's free bytes between quiet moments, so a cleanup counts as one.
   What's taken after it drains counts as the batch filling again, unless it's permanent or a
   suspect's. Stranded gaps that its average block fits count toward its room.
+- A largest block that stays at the size that began its series hasn't shrunk, so the series stays open.
+- A series goes on while its notice is withheld. Declaring a block that's already permanent withholds
+  nothing.
+- A notice's speed "lately" is over its last 4 to 8 rises, or fewer before its 8th. The room that's
+  kept for its largest block goes by that block's own speed, and not the label's. Gaps that are too
+  small for that block count as stranded, apart from one that it has just left.
