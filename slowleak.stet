@@ -265,7 +265,8 @@ pub fn LeakHeap.allocate(edit self, label: Label, size: Size) -> Block fails Out
 
   block = Header.new(:watched, BlockSize.of(size) else fail @out_of_memory(size), label, @session)
   arena_at = @arena_at()
-  at = @arena.allocate(edit @region[arena_at..], block) else fail @out_of_memory(size)
+  at = @arena.find_room(@region[arena_at..], block.span()) else fail @out_of_memory(size)
+  @arena.place(edit @region[arena_at..], at, block)
   books.count_new(edit @region[..arena_at], @inspection, at, block, @session, @roster)
   @headroom.after_allocation(@arena.free_bytes)
   handle = Block { header_at: u32(at), stamp: block.stamp() }

@@ -69,6 +69,9 @@ pub spec fn Arena.chart(self) -> Chart { Chart { lists: @lists(), blocks: @block
 // The bytes that the live block at this offset takes up, or 0 if there's none.
 pub spec fn Arena.span_at(self, at: Int) -> Int { @blocks.at(at) }
 
+// The size of the gap that begins at this offset, or 0 if none does.
+pub spec fn Arena.gap_at(self, at: Int) -> Int { @gaps.at(at) }
+
 spec fn Arena.lists(self) -> FreeLists {
   FreeLists { layout: @layout, gaps: @gaps, stocked: @stocked }
 }
@@ -126,24 +129,27 @@ pub fn Arena.new(edit memory: [u8]) -> Arena? {
   arena
 }
 
-// Places a block with this header, and returns the header's offset. Returns none, and changes
-// nothing, if no listed gap is large enough.
-pub inline fn Arena.allocate(edit self, edit memory: [u8], block: Header) -> Offset? {
+// Returns the offset of a gap that fits this span, or none if no listed gap is large enough.
+pub inline fn Arena.find_room(self, memory: [u8], span: Size) -> Offset? {
+  proved require @is_sound(memory), span >= header_size
+
+  claim if result is some(at) { @gap_at(at) >= span and at < @pages * page_size }
+
+  if span > @free_bytes { none } else { @find_gap(memory, span) }
+}
+
+// Places a block with this header at the start of a gap.
+pub inline fn Arena.place(edit self, edit memory: [u8], at: Offset, block: Header) {
   proved require @is_sound(memory), block.status() is not :gap, not block.follows_gap()
+  proved require @gap_at(at) >= block.span()
 
   claim @is_sound(memory) and @keeps_blocks(old self, old memory, memory)
-  claim if result is some(at) {
-    (old self).span_at(at) == 0
-      and identical(@blocks, (old @blocks).with_size(at, block.span()))
-      and @free_bytes == old @free_bytes - block.span()
-      and block.is_at(memory, at)
-  } else {
-    identical(self, old self) and memory == old memory
-  }
+  claim (old self).span_at(at) == 0
+    and identical(@blocks, (old @blocks).with_size(at, block.span()))
+    and @free_bytes == old @free_bytes - block.span()
+    and block.is_at(memory, at)
 
   span = block.span()
-  if span > @free_bytes { return none }
-  at = try @find_gap(memory, span)
   proof gap_facts(@lists(), memory, at)
   proof chart.gap_is_empty(@chart(), memory, at)
   proof chart.edge_facts(@chart(), memory, at + @gaps.at(at))
@@ -167,7 +173,6 @@ pub inline fn Arena.allocate(edit self, edit memory: [u8], block: Header) -> Off
   proof spans.total_moves(@blocks, at, span)
   @blocks = proof_only(@blocks.with_size(at, span))
   proof chart.placing((old self).chart(), old memory, @chart(), memory, at, span)
-  at
 }
 
 // Frees the live block at this offset, and joins it to the gaps on either side.
@@ -194,6 +199,141 @@ pub inline fn Arena.free(edit self, edit memory: [u8], at: Offset) {
   proof spans.total_moves(@blocks, at, 0)
   @blocks = proof_only(@blocks.with_size(at, 0))
   proof chart.freeing((old self).chart(), old memory, @chart(), memory, at, start, end)
+}
+
+// Returns where the live block at this offset could be with a new span, or none if there's no room.
+// It stays put if it can, or else slides into the gap before it, so that it leaves no hole.
+pub fn Arena.find_room_to_resize(self, memory: [u8], at: Offset, span: Size) -> Offset? {
+  proved require @is_sound(memory), @span_at(at) != 0, span >= header_size
+
+  claim (result == at) == (at + span <= @reach(at))
+  claim if result is some(to) {
+    @can_resize(memory, at, to, span) and to < @pages * page_size
+  }
+
+  next = at + Header.load(memory, at).span()
+  end = if Header.load(memory, next).status() is :gap {
+    next + gap_size(memory, next)
+  } else {
+    next
+  }
+
+  if at + span <= end { return at }
+  start = start_if_freed(memory, at)
+  if start + span <= end { start } else { @find_room(memory, span) }
+}
+
+// Where this block ends, along with any gap just after it.
+pub spec fn Arena.reach(self, at: Int) -> Int { at + @span_at(at) + @gap_at(at + @span_at(at)) }
+
+pub spec fn Arena.can_resize(self, memory: [u8], at: Int, to: Int, span: Int) -> Bool {
+  if to == at or to == at - gap_before(memory, at) {
+    to + span <= @reach(at)
+  } else {
+    span <= @gap_at(to)
+  }
+}
+
+spec fn gap_before(memory: [u8], at: Int) -> Int {
+  if header.follows_gap_at(memory, at) { size_at(memory, at - 4) } else { 0 }
+}
+
+fn start_if_freed(memory: [u8], at: Offset) -> Offset {
+  claim result == at - gap_before(memory, at)
+
+  if Header.load(memory, at).follows_gap() { at - gap_size(memory, at - 4) } else { at }
+}
+
+// Gives the live block at this offset a new header, at the place that find_room_to_resize chose,
+// and keeps the bytes that still fit.
+pub fn Arena.resize(edit self, edit memory: [u8], at: Offset, to: Offset, block: Header) {
+  proved require @is_sound(memory), block.status() is not :gap, not block.follows_gap()
+  proved require @span_at(at) != 0, @can_resize(memory, at, to, block.span())
+
+  claim @has_resized(old self, old memory, memory, at, to, block)
+
+  if to == at or to == start_if_freed(memory, at) {
+    @stretch(edit memory, at, to, block)
+  } else {
+    @relocate(edit memory, at, to, block)
+  }
+}
+
+pub spec fn Arena.has_resized(
+  self,
+  earlier: Arena,
+  before: [u8],
+  after: [u8],
+  at: Int,
+  to: Int,
+  block: Header,
+) -> Bool {
+  @is_sound(after)
+    and (to == at or earlier.span_at(to) == 0)
+    and identical(@blocks, earlier.blocks.with_size(at, 0).with_size(to, block.span()))
+    and size_at(after, to) == block.size()
+    and status_at(after, to) == Int(block.status())
+    and word(after, to + 4) == block.stamp()
+    and words.is_copy(before, at + 8, after, to + 8, min(earlier.span_at(at), block.span()) - 8)
+    and every other: Int {
+      if other != at and earlier.span_at(other) != 0 {
+        is_kept(before, after, other, earlier.span_at(other))
+      }
+    }
+}
+
+// Resizes a block within its own space and the gaps beside it. It can't just be freed and placed
+// again, since a gap's tags and links would overwrite its bytes.
+fn Arena.stretch(edit self, edit memory: [u8], at: Offset, to: Offset, block: Header) {
+  proved require @is_sound(memory), block.status() is not :gap, not block.follows_gap()
+  proved require @span_at(at) != 0, @gap_at(to) == at - to, to + block.span() <= @reach(at)
+
+  claim @has_resized(old self, old memory, memory, at, to, block)
+
+  was = Header.load(memory, at)
+  span = block.span()
+  @set_start(edit memory, at, false)
+  @set_start(edit memory, to, true)
+  end = @absorb_gap_at(edit memory, at + was.span())
+  if to < at {
+    @unlink(edit memory, to, at - to)
+    @copy_contents(edit memory, at, to, min(was.span(), span))
+  }
+
+  @write_header(edit memory, to, block)
+  @note_gap_before(edit memory, to, to == at and was.follows_gap())
+  if end > to + span {
+    @add_gap(edit memory, to + span, end - to - span)
+  } else {
+    @note_gap_before(edit memory, end, false)
+  }
+
+  @free_bytes += was.span() - span
+  @blocks = proof_only(@blocks.with_size(at, 0).with_size(to, span))
+}
+
+// Moves a block to a gap elsewhere.
+fn Arena.relocate(edit self, edit memory: [u8], at: Offset, to: Offset, block: Header) {
+  proved require @is_sound(memory), block.status() is not :gap, not block.follows_gap()
+  proved require @span_at(at) != 0, @gap_at(to) >= block.span()
+
+  claim @has_resized(old self, old memory, memory, at, to, block)
+
+  kept = min(Header.load(memory, at).span(), block.span())
+  @place(edit memory, to, block)
+  @copy_contents(edit memory, at, to, kept)
+  @free(edit memory, at)
+}
+
+// Copies this much of a block's span, apart from its header.
+inline fn Arena.copy_contents(self, edit memory: [u8], at: Offset, to: Offset, span: Size) {
+  proved require @has_lists(memory), to >= @layout.start, @gaps.miss(to, to + span)
+
+  claim @has_lists(memory) and @keeps_starts(old memory, memory)
+  claim words.is_copy(old memory, at + 8, memory, to + 8, span - 8)
+    and only_changes(old memory, memory, to + 8, to + span)
+
+  words.move(edit memory, at + header_size, to + header_size, span - header_size)
 }
 
 // Unlinks the gap that ends here, and returns where it began.

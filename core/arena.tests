@@ -18,6 +18,12 @@ fn gaps(live: [Placed], start: Int, end: Int) -> List<Int> {
 
 fn plain_header(size: BlockSize) -> Header { Header.new(:watched, size, 0, 0) }
 
+fn Arena.allocate(edit self, edit memory: [u8], block: Header) -> Offset? {
+  at = try @find_room(memory, block.span())
+  @place(edit memory, at, block)
+  at
+}
+
 test "blocks never overlap, keep their bytes, and are refused only if no gap fits" (seed: u64) {
   var rng = random.new(seed)
   var memory = List.filled(600 + rng.below(6000), u8(0))
@@ -26,8 +32,8 @@ test "blocks never overlap, keep their bytes, and are refused only if no gap fit
   start = end - arena.capacity
   var live = List<Placed>()
 
-  for _ in 0..300 {
-    if live.is_empty() or rng.below(5) < 3 {
+  for _ in 0..420 {
+    if live.is_empty() or rng.below(7) < 3 {
       size = rng.below([9, 60, 200, 900][rng.below(4)])
       fits = gaps(live, start, end).any(gap => gap >= max(8 + size, 16))
       placed = arena.allocate(edit memory, plain_header(size))
@@ -38,6 +44,25 @@ test "blocks never overlap, keep their bytes, and are refused only if no gap fit
       expect live.all(other => other.end() <= at or block.end() <= other.at)
       memory[at + 8..at + 8 + size].fill(block.fill)
       live.insert(live.count(other => other.at < at), block)
+    } else if rng.below(2) == 0 {
+      var block = live.remove(rng.below(live.size))
+      size = max(block.size + rng.below([17, 200, 900][rng.below(3)]) * (rng.below(3) - 1), 0)
+      reach = live.first_where(other => other.at > block.at)?.at else end
+      found = arena.find_room_to_resize(memory, block.at, plain_header(size).span())
+      expect (found is not none) == gaps(live, start, end).any(gap => gap >= 8 + size)
+      expect (found == block.at) == (block.at + 8 + size <= reach)
+      if found is some(to) {
+        pattern = List.filled_by(min(size, block.size), at => u8(at % 251))
+        memory[block.at + 8..][..pattern.size].copy_from(pattern)
+        arena.resize(edit memory, block.at, to, plain_header(size))
+        expect memory[to + 8..].starts_with(pattern)
+        block = Placed { ..block, at: to, size }
+        expect to % 8 == 0 and start <= to and block.end() <= end
+        expect live.all(other => other.end() <= to or block.end() <= other.at)
+        memory[to + 8..to + 8 + size].fill(block.fill)
+      }
+
+      live.insert(live.count(other => other.at < block.at), block)
     } else {
       block = live.remove(rng.below(live.size))
       expect memory[block.at + 8..block.at + 8 + block.size].all(byte => byte == block.fill)

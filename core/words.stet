@@ -32,6 +32,19 @@ pub inline fn store(edit memory: [u8], at: Int, value: u32) {
   memory.store_le32(at, value)
 }
 
+// Whether this many bytes at `to` are those that were at `from`.
+pub spec fn is_copy(before: [u8], from: Int, after: [u8], to: Int, size: Int) -> Bool {
+  every at in to..to + size - 3 { word(after, at) == word(before, at - to + from) }
+}
+
+// Copies bytes between two places, which may overlap.
+pub inline fn move(edit memory: [u8], from: Size, to: Size, size: Size) {
+  claim is_copy(old memory, from, memory, to, size)
+  claim only_changes(old memory, memory, to, to + size)
+
+  memory.copy_items(from, to, size)
+}
+
 // The Size that's kept in the eight bytes at this offset.
 pub spec fn size_at(memory: [u8], at: Int) -> Size {
   min(word(memory, at) + word(memory, at + 4) * (1 << 32), 1 << 56)
