@@ -5,7 +5,7 @@ pub module
 
 part meaning, proofs/heap, proofs/lives
 
-import ./core/arena { Arena, header_facts }
+import ./core/arena { Arena, Offset, header_facts, page_size }
 import ./core/batches { Loss }
 import ./core/books
 import ./core/census
@@ -212,7 +212,8 @@ pub fn LeakHeap.new(size: RegionSize, labels: LabelCount, rises: Rises = 8) -> L
 
   ledger_size = labels * ledger.row_size
   if size < ledger_size { fail RegionTooSmall { size, labels } }
-  var region = List.filled(size, u8(0))
+  marks_size = inspection.marks_size((size - ledger_size).ceil_div(page_size))
+  var region = List.filled(size - marks_size, u8(0))
   empty = Arena.new(edit region[ledger_size..]) else fail RegionTooSmall { size, labels }
   proof ledger.beginning(region[..ledger_size], labels)
   prove every label in 0..labels {
@@ -266,6 +267,8 @@ pub fn LeakHeap.allocate(edit self, label: Label, size: Size) -> Block fails Out
   block = Header.new(:watched, BlockSize.of(size) else fail @out_of_memory(size), label, @session)
   arena_at = @arena_at()
   at = @arena.find_room(@region[arena_at..], block.span()) else fail @out_of_memory(size)
+  @count_page_of(at)
+  spec counted = self
   @arena.place(edit @region[arena_at..], at, block)
   books.count_new(edit @region[..arena_at], @inspection, at, block, @session, @roster)
   @headroom.after_allocation(@arena.free_bytes)
@@ -274,7 +277,7 @@ pub fn LeakHeap.allocate(edit self, label: Label, size: Size) -> Block fails Out
   proof chart.block_facts(@arena.chart(), @region[arena_at..], at)
   proof roster.being_born(entry, block, @region[arena_at..], at, @arena.pages)
   @roster = proof_only(@roster.with_entry(at, entry))
-  proof roster_follows(old self, @arena, @region[arena_at..], at, entry)
+  proof roster_follows(counted, @arena, @region[arena_at..], at, entry)
   proof contents_are_kept(old self, self, handle)
 
   // Without this step, showing that no history has moved takes a long search.
@@ -660,6 +663,30 @@ pub fn LeakHeap.capacity(self) -> Size { @arena.capacity }
 pub fn LeakHeap.free_bytes(self) -> Size { @arena.free_bytes }
 
 fn LeakHeap.arena_at(self) -> Size { @labels * ledger.row_size }
+
+// Has any inspection count this offset's page now, while its blocks are those of the quiet moment.
+inline fn LeakHeap.count_page_of(edit self, at: Offset) {
+  proved require at < @arena.pages * page_size
+
+  claim identical(@arena, old @arena) and identical(@memory(), (old self).memory())
+  claim identical(@roster, old @roster) and @session == old @session and @labels == old @labels
+  claim @inspection.has_advanced(old @inspection, 0)
+    and ledger.only_tallies_differ((old self).rows(), @rows())
+  claim every page: Int {
+    @inspection.is_counted(page) == (page == at / page_size or (old @inspection).is_counted(page))
+  }
+
+  if not @inspection.is_under_way() { return }
+  arena_at = @arena_at()
+  @inspection.count_page(
+    at / page_size,
+    edit @region[..arena_at],
+    @arena,
+    @region[arena_at..],
+    @session,
+    @roster,
+  )
+}
 
 inline fn LeakHeap.header_of(self, block: Block) -> Header? {
   claim (result is not none) == @is_live(block)

@@ -126,6 +126,20 @@ test "an inspection takes a step for each 512 bytes and each label, and changes 
   expect heap.region[heap.arena_at()..] == before
 }
 
+test "a page that's counted ahead of its turn is counted once in each inspection" {
+  var heap = LeakHeap.new(8192, labels: 1)
+  for _ in 0..100 { _ = heap.allocate(0, 20) }
+  for blocks in 100..103 {
+    heap.end_session()
+    expect heap.quiet_moment()
+    steps = heap.steps_left()
+    heap.free(heap.allocate(0, 20))
+    _ = heap.allocate(0, 20)
+    expect heap.steps_left() == steps and heap.inspect(steps)
+    expect heap.census(0).overdue == blocks
+  }
+}
+
 test "a quiet moment counts only after a session, and once the last inspection is over" {
   var heap = LeakHeap.new(8192, labels: 1)
   expect not heap.quiet_moment()

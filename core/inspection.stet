@@ -3,6 +3,9 @@
 //
 // The program may go on using the heap between steps, and the census is still exactly that of the
 // quiet moment. For that, the heap calls before_change and before_leaving while one is under way.
+//
+// A header has no room to say that it was written since the quiet moment. So before the heap
+// writes one, it has count_page count that whole page, ahead of its turn.
 
 part inspection_proofs
 
@@ -25,11 +28,17 @@ pub type Inspection {
   pub readonly quiet: ProofOnly<Snapshot> =
     proof_only(Snapshot { session: 0, blocks: roster.nobody(), rows: [] }),
   pub readonly steps_left: Size = 0,
+
+  // A bit for each page that has been counted, and whose step is still to come.
+  marks: List<u8>,
 }
 
 pub fn Inspection.new(pages: Offset, labels: Offset, rises: Rises) -> Inspection {
-  Inspection { pages, labels, rises }
+  Inspection { pages, labels, rises, marks: List.filled(marks_size(pages), u8(0)) }
 }
+
+// The bytes that an inspection of this many pages keeps for itself.
+pub fn marks_size(pages: Size) -> Size { pages.ceil_div(8) }
 
 pub fn Inspection.is_under_way(self) -> Bool { @steps_left > 0 }
 
@@ -69,13 +78,13 @@ pub fn Inspection.advance(
   proved require @is_exact(rows, blocks),
     @is_timely(session) or (steps > 0 and @is_timely(session - 1))
 
-  claim identical(self, Inspection { ..old self, steps_left: max(old @steps_left - steps, 0) })
+  claim @has_advanced(old self, min(steps, old @steps_left))
   claim @is_exact(rows, blocks) and @is_timely(session) and keeps_usage(rows, old rows)
   claim @follows(old self, old rows, rows) and @hands_over(old self, old rows, rows)
   claim Inspection.count_if_overdue.calls.size <= 64 * steps
 
   for taken in 0..min(steps, @steps_left) {
-    invariant identical(self, Inspection { ..old self, steps_left: old @steps_left - taken })
+    invariant @has_advanced(old self, taken)
 
     // Each step keeps every label's census on course, and counts at most one page.
     invariant @is_exact(rows, blocks) and keeps_usage(rows, old rows)
@@ -83,67 +92,87 @@ pub fn Inspection.advance(
     invariant Inspection.count_if_overdue.calls.size <= 64 * taken
 
     if @steps_left > @labels {
-      @count_page(edit rows, arena, memory, session, blocks)
+      @count_page(@position(), edit rows, arena, memory, session, blocks)
+      @pass_page(proof_only(rows), blocks)
     } else {
       @publish_label(edit rows, blocks)
     }
   }
 }
 
-fn Inspection.count_page(
+// Counts the blocks whose headers are in this page, unless that has been done.
+pub fn Inspection.count_page(
   edit self,
+  page: Offset,
   edit rows: [u8],
   arena: Arena,
   memory: [u8],
   session: Size,
   blocks: ProofOnly<Roster>,
 ) {
-  proved require arena.holds(blocks, memory, session), arena.pages == @pages
+  proved require arena.holds(blocks, memory, session), page < arena.pages == @pages
   proved require @is_exact(rows, blocks),
-    @steps_left > @labels,
-    0 <= session - @quiet_session <= max_age / 2
+    @steps_left == 0 or 0 <= session - @quiet_session <= max_age / 2
 
-  claim identical(self, Inspection { ..old self, steps_left: old @steps_left - 1 })
-  claim @is_exact(rows, blocks)
-    and keeps_usage(rows, old rows)
-    and ledger.keeps_verdicts(old rows, rows)
-    and @hands_over(old self, old rows, rows)
+  claim @has_advanced(old self, 0)
+  claim every other: Int {
+    @is_counted(other) == (other == page or (old self).is_counted(other))
+  }
+
+  claim @is_exact(rows, blocks) and ledger.only_tallies_differ(old rows, rows)
   claim Inspection.count_if_overdue.calls.size <= 64
 
-  page = @position()
+  if @has_counted(page) { return }
   spec var counted_to = page * page_size
+  spec var left = @uncounted(blocks)
   for at in arena.blocks_in(memory, page) {
     invariant every each: Int {
       _rest.has(each)
         == (blocks.at(each) is not none and counted_to <= each < (page + 1) * page_size)
     }
 
-    // Each tally has the blocks before that offset, and nothing else has changed.
-    invariant @is_exact_from(rows, blocks, counted_to) and keeps_usage(rows, old rows)
-    invariant ledger.keeps_verdicts(old rows, rows) and @hands_over(old self, old rows, rows)
+    // Each tally has the page's blocks before that offset, and nothing else has changed.
+    invariant page * page_size <= counted_to <= (page + 1) * page_size
+    invariant every each: Int {
+      left.at(each)
+        == if page * page_size <= each < counted_to { none } else { @uncounted(blocks).at(each) }
+    }
+
+    invariant @lacks_only(rows, left) and ledger.only_tallies_differ(old rows, rows)
     invariant Inspection.count_if_overdue.calls.size <= (counted_to - page * page_size + 7) / 8
 
     block = Header.load(memory, at)
     spec entry = blocks.at(at) else never
     spec before = rows
     proof header_facts(arena, blocks, memory, session, at, block)
-    proof skipping(self, self, rows, blocks, counted_to, at)
     edit row = ledger.row(edit rows, block.label())
-    proof course_facts(self, before, blocks, at, entry.label)
+    proof course_facts(self, before, left, entry.label)
     @count_if_overdue(edit row, block, session, proof_only(entry))
-    proof counting(self, before, rows, blocks, at, entry)
+    proof counting(self, before, rows, left, at, entry)
     spec counted_to = at + 1
+    spec left = left.with_entry(at, none)
   }
 
+  set_mark(edit @marks, page, true)
+  proof carrying_on(old self, self, rows, left, @uncounted(blocks))
+}
+
+// Ends the step of a page that has been counted, and clears its mark for the next inspection.
+fn Inspection.pass_page(edit self, rows: ProofOnly<[u8]>, blocks: ProofOnly<Roster>) {
+  proved require @is_exact(rows, blocks), @steps_left > @labels, @is_counted(@steps_taken())
+
+  claim @has_advanced(old self, 1) and @is_exact(rows, blocks)
+
+  set_mark(edit @marks, @position(), false)
   @steps_left -= 1
-  proof skipping(old self, self, rows, blocks, counted_to, (page + 1) * page_size)
+  proof carrying_on(old self, self, rows, (old self).uncounted(blocks), @uncounted(blocks))
 }
 
 fn Inspection.publish_label(edit self, edit rows: [u8], blocks: ProofOnly<Roster>) {
   proved require @is_exact(rows, blocks), 0 < @steps_left <= @labels
   proved require every at: Int { at < @pages * page_size or blocks.at(at) is none }
 
-  claim identical(self, Inspection { ..old self, steps_left: old @steps_left - 1 })
+  claim @has_advanced(old self, 1)
   claim @is_exact(rows, blocks)
     and keeps_usage(rows, old rows)
     and @follows(old self, old rows, rows)
@@ -165,7 +194,7 @@ pub fn Inspection.before_change(self, edit row: [u8]) {
   ledger.set_tally(edit row, @tally(row))
 }
 
-// Counts a block that's about to be freed or made permanent, if the steps haven't reached it yet.
+// Counts a block that's about to be freed or made permanent, if its page hasn't been counted.
 pub fn Inspection.before_leaving(
   self,
   edit row: [u8],
@@ -182,11 +211,27 @@ pub fn Inspection.before_leaving(
   claim fields(row).tally.session == @quiet_session
   claim if @can_look_back(fields(old row), session) {
     counts_in(fields(row).tally)
-      == if at >= @steps_taken() * page_size { counted.plus(entry) } else { counted }
+      == if @is_counted(at / page_size) { counted } else { counted.plus(entry) }
   }
 
   @before_change(edit row)
-  if at / page_size >= @position() { @count_if_overdue(edit row, block, session, entry) }
+  if not @has_counted(at / page_size) { @count_if_overdue(edit row, block, session, entry) }
+}
+
+inline fn Inspection.has_counted(self, page: Size) -> Bool {
+  claim result == @is_counted(page)
+
+  page < @position() or @marks[page / 8] & mark_bit(page) != 0
+}
+
+fn mark_bit(page: Size) -> u8 { u8(1) << (page % 8) }
+
+inline fn set_mark(edit marks: [u8], page: Size, is_set: Bool) {
+  claim every other: Int {
+    is_marked(marks, other) == if other == page { is_set } else { is_marked(old marks, other) }
+  }
+
+  if is_set { marks[page / 8] |= mark_bit(page) } else { marks[page / 8] &= ~mark_bit(page) }
 }
 
 // How many steps have been taken.

@@ -91,7 +91,9 @@ pub spec fn Inspection.hands_over(self, earlier: Inspection, before: [u8], after
 
 // Whether each label's census is that of the quiet moment, or will be once it's finished.
 pub spec fn Inspection.is_exact(self, rows: [u8], blocks: Roster) -> Bool {
-  @steps_left <= @pages + @labels and @is_exact_from(rows, blocks, @steps_taken() * page_size)
+  @steps_left <= @pages + @labels and @lacks_only(rows, @uncounted(blocks)) and every page: Int {
+    if is_marked(@marks, page) { @steps_taken() <= page < @pages }
+  }
 }
 
 // Whether no more sessions have ended since the quiet moment than steps have been taken.
@@ -103,24 +105,65 @@ pub spec fn Inspection.is_timely(self, session: Int) -> Bool {
 
 spec fn Inspection.steps_taken(self) -> Int { @pages + @labels - @steps_left }
 
-// The blocks from this offset on have yet to be counted.
-spec fn Inspection.is_exact_from(self, rows: [u8], blocks: Roster, start: Int) -> Bool {
+// Whether it's the same inspection, this many steps later.
+pub spec fn Inspection.has_advanced(self, earlier: Inspection, steps: Int) -> Bool {
+  @steps_left == earlier.steps_left - steps
+    and identical(self, Inspection { ..earlier, steps_left: @steps_left, marks: @marks })
+}
+
+spec fn is_marked(marks: [u8], page: Int) -> Bool {
+  opaque
+
+  0 <= page and page / 8 < marks.size and (marks[page / 8] >> (page % 8)) & 1 == 1
+}
+
+// What `has_counted` returns.
+pub spec fn Inspection.is_counted(self, page: Int) -> Bool {
+  page < @steps_taken() or is_marked(@marks, page)
+}
+
+// The blocks whose pages have yet to be counted.
+spec fn Inspection.uncounted(self, blocks: Roster) -> Roster {
+  opaque
+
+  claim every at: Int {
+    result.at(at) == if @is_counted(at / page_size) { none } else { blocks.at(at) }
+  }
+
+  @uncounted_before(blocks, header.size_limit)
+}
+
+spec fn Inspection.uncounted_before(self, blocks: Roster, end: Int) -> Roster {
+  opaque
+
+  require end <= header.size_limit
+  decreases end
+
+  claim every at: Int {
+    result.at(at) == if at >= end or @is_counted(at / page_size) { none } else { blocks.at(at) }
+  }
+
+  if end <= 0 { return roster.nobody() }
+  rest = @uncounted_before(blocks, end - 1)
+  if @is_counted((end - 1) / page_size) {
+    rest
+  } else {
+    rest.with_entry(end - 1, blocks.at(end - 1))
+  }
+}
+
+// Whether counting just these blocks would make each census that of the quiet moment.
+spec fn Inspection.lacks_only(self, rows: [u8], left: Roster) -> Bool {
   opaque
 
   claim if result { @labels <= 256 and rows.size == @labels * ledger.row_size }
 
   @labels <= 256
     and rows.size == @labels * ledger.row_size
-    and every label in 0..@labels { @is_on_course(fields_of(rows, label), label, blocks, start) }
+    and every label in 0..@labels { @is_on_course(fields_of(rows, label), label, left) }
 }
 
-pub spec fn Inspection.is_on_course(
-  self,
-  row: Row,
-  label: Int,
-  blocks: Roster,
-  start: Int,
-) -> Bool {
+pub spec fn Inspection.is_on_course(self, row: Row, label: Int, left: Roster) -> Bool {
   opaque
 
   counted = @so_far(row)
@@ -135,9 +178,8 @@ pub spec fn Inspection.is_on_course(
         and counted.usual_lifetime >= 0
         and @quiet.counts(label) == Counts {
           ..counted,
-          overdue: counted.overdue + Query { label, kind, unit: :blocks }.total_from(blocks, start),
-          overdue_footprint: counted.overdue_footprint
-            + Query { label, kind, unit: :footprint }.total_from(blocks, start),
+          overdue: counted.overdue + total(left, label, kind, :blocks),
+          overdue_footprint: counted.overdue_footprint + total(left, label, kind, :footprint),
         }
     }
 }
@@ -200,7 +242,7 @@ pub proof fn changing(
     now.tally.session == inspection.quiet_session
       and (inspection.has_published(label)
         or counts_in(now.tally)
-          == if blocks.at(at) is some(gone) and at >= inspection.steps_taken() * page_size {
+          == if blocks.at(at) is some(gone) and not inspection.is_counted(at / page_size) {
             inspection.so_far(was).plus(gone)
           } else {
             inspection.so_far(was)
@@ -209,18 +251,40 @@ pub proof fn changing(
 
   claim inspection.is_exact(after, blocks.with_entry(at, entry))
 
-  start = inspection.steps_taken() * page_size
+  left = inspection.uncounted(blocks)
+  next = left.with_entry(at, if inspection.is_counted(at / page_size) { none } else { entry })
   prove every each in 0..inspection.labels {
-    inspection.is_on_course(fields_of(after, each), each, blocks.with_entry(at, entry), start)
+    inspection.is_on_course(fields_of(after, each), each, next)
   } by {
-    course_facts(inspection, before, blocks, start, each)
-    unfold inspection.is_on_course(
-      fields_of(after, each),
-      each,
-      blocks.with_entry(at, entry),
-      start,
-    )
+    course_facts(inspection, before, left, each)
+    unfold inspection.is_on_course(fields_of(after, each), each, next)
   }
+
+  carrying_on(
+    inspection,
+    inspection,
+    after,
+    next,
+    inspection.uncounted(blocks.with_entry(at, entry)),
+  )
+}
+
+// Any change to the blocks of pages that have been counted.
+pub proof fn rearranging(inspection: Inspection, rows: [u8], blocks: Roster, next: Roster) {
+  require inspection.is_exact(rows, blocks)
+  require every at: Int {
+    inspection.is_counted(at / page_size) or next.at(at) == blocks.at(at)
+  }
+
+  claim inspection.is_exact(rows, next)
+
+  carrying_on(
+    inspection,
+    inspection,
+    rows,
+    inspection.uncounted(blocks),
+    inspection.uncounted(next),
+  )
 }
 
 // A change to one label's row alone.
@@ -239,20 +303,17 @@ pub proof fn adjusting(
   require now.latest == was.latest,
     now.history == was.history,
     now.changes == was.changes,
-    now.habits.allowed_lifetime < max_age / 2
-  require if inspection.steps_left == 0 {
-    now.tally == was.tally
-  } else {
-    counts_in(now.tally) == inspection.so_far(was)
-  }
+    now.habits.allowed_lifetime < max_age / 2 or now.habits == was.habits
+  require now.tally.session <= inspection.quiet_session or now.tally == was.tally
+  require inspection.steps_left == 0 or inspection.so_far(now) == inspection.so_far(was)
 
   claim inspection.is_exact(after, blocks)
 }
 
-proof fn course_facts(inspection: Inspection, rows: [u8], blocks: Roster, start: Int, label: Int) {
-  require inspection.is_exact_from(rows, blocks, start), 0 <= label < inspection.labels
+proof fn course_facts(inspection: Inspection, rows: [u8], left: Roster, label: Int) {
+  require inspection.lacks_only(rows, left), 0 <= label < inspection.labels
 
-  claim inspection.is_on_course(fields_of(rows, label), label, blocks, start)
+  claim inspection.is_on_course(fields_of(rows, label), label, left)
 }
 
 pub proof fn exact_facts(inspection: Inspection, rows: [u8], blocks: Roster, label: Int) {
@@ -269,32 +330,30 @@ pub proof fn exact_facts(inspection: Inspection, rows: [u8], blocks: Roster, lab
   }
 }
 
-// Passing over offsets that have no block.
-proof fn skipping(
+// A change that publishes nothing, and leaves the same blocks to be counted.
+proof fn carrying_on(
   inspection: Inspection,
   next: Inspection,
   rows: [u8],
-  blocks: Roster,
-  start: Int,
-  end: Int,
+  left: Roster,
+  same: Roster,
 ) {
-  require inspection.is_exact_from(rows, blocks, start), 0 <= start <= end
-  require every at in start..end { blocks.at(at) is none }
-  require identical(next, Inspection { ..inspection, steps_left: next.steps_left })
-  require inspection.steps_left >= inspection.labels, next.steps_left >= inspection.labels
+  require inspection.lacks_only(rows, left), every at: Int { same.at(at) == left.at(at) }
+  require next.has_advanced(inspection, 0)
+    or (next.has_advanced(inspection, 1) and next.steps_left >= next.labels)
 
-  claim next.is_exact_from(rows, blocks, end)
+  claim next.lacks_only(rows, same)
 
   prove every label in 0..next.labels {
-    next.is_on_course(fields_of(rows, label), label, blocks, end)
+    next.is_on_course(fields_of(rows, label), label, same)
   } by {
     kind =
       totals.Kind.overdue(next.quiet_session, next.so_far(fields_of(rows, label)).usual_lifetime)
-    course_facts(inspection, rows, blocks, start, label)
-    totals.none_between(Query { label, kind, unit: :blocks }, blocks, start, end)
-    totals.none_between(Query { label, kind, unit: :footprint }, blocks, start, end)
-    unfold inspection.is_on_course(fields_of(rows, label), label, blocks, start)
-    unfold next.is_on_course(fields_of(rows, label), label, blocks, end)
+    course_facts(inspection, rows, left, label)
+    totals.same_blocks(Query { label, kind, unit: :blocks }, left, same, 0)
+    totals.same_blocks(Query { label, kind, unit: :footprint }, left, same, 0)
+    unfold inspection.is_on_course(fields_of(rows, label), label, left)
+    unfold next.is_on_course(fields_of(rows, label), label, same)
   }
 }
 
@@ -303,27 +362,25 @@ proof fn counting(
   inspection: Inspection,
   before: [u8],
   after: [u8],
-  blocks: Roster,
+  left: Roster,
   at: Int,
   entry: Entry,
 ) {
   spec was = fields_of(before, entry.label)
   spec now = fields_of(after, entry.label)
 
-  require inspection.is_exact_from(before, blocks, at),
-    blocks.at(at) == entry,
-    entry.label < inspection.labels
+  require inspection.lacks_only(before, left), left.at(at) == entry, entry.label < inspection.labels
   require inspection.steps_left >= inspection.labels,
     ledger.keeps_other_rows(before, after, entry.label)
   require identical(now, Row { ..was, tally: now.tally }),
     counts_in(now.tally) == inspection.so_far(was).plus(entry)
 
-  claim inspection.is_exact_from(after, blocks, at + 1)
+  claim inspection.lacks_only(after, left.with_entry(at, none))
 
   prove every label in 0..inspection.labels {
-    inspection.is_on_course(fields_of(after, label), label, blocks, at + 1)
+    inspection.is_on_course(fields_of(after, label), label, left.with_entry(at, none))
   } by {
-    course_facts(inspection, before, blocks, at, label)
+    course_facts(inspection, before, left, label)
   }
 }
 
@@ -344,15 +401,15 @@ proof fn publishing(inspection: Inspection, before: [u8], after: [u8], blocks: R
 
   claim next.is_exact(after, blocks)
 
-  start = inspection.steps_taken() * page_size
-  prove every each in 0..next.labels {
-    next.is_on_course(fields_of(after, each), each, blocks, start + page_size)
-  } by {
+  left = inspection.uncounted(blocks)
+  prove every each in 0..next.labels { next.is_on_course(fields_of(after, each), each, left) } by {
     kind =
       totals.Kind.overdue(next.quiet_session, next.so_far(fields_of(before, each)).usual_lifetime)
-    totals.none_from(Query { label: each, kind, unit: :blocks }, blocks, start)
-    totals.none_from(Query { label: each, kind, unit: :footprint }, blocks, start)
+    totals.none_from(Query { label: each, kind, unit: :blocks }, left, 0)
+    totals.none_from(Query { label: each, kind, unit: :footprint }, left, 0)
   }
+
+  carrying_on(next, next, after, left, next.uncounted(blocks))
 }
 
 // At a quiet moment, every tally is from an earlier one, and so counts as empty.
@@ -361,16 +418,19 @@ proof fn starting(inspection: Inspection, next: Inspection, rows: [u8], blocks: 
   require next.pages == inspection.pages,
     next.labels == inspection.labels,
     next.rises == inspection.rises
+  require inspection.steps_left == 0, identical(next.marks, inspection.marks)
   require next.steps_left == next.pages + next.labels, next.quiet_session > inspection.quiet_session
   require identical(next.quiet, Snapshot { session: next.quiet_session, blocks, rows })
 
   claim next.is_exact(rows, blocks)
 
   prove every label in 0..next.labels {
-    next.is_on_course(fields_of(rows, label), label, blocks, 0)
+    next.is_on_course(fields_of(rows, label), label, blocks)
   } by {
     prove ledger.is_usage_of(fields_of(rows, label).usage, blocks, label)
   }
+
+  carrying_on(next, next, rows, blocks, next.uncounted(blocks))
 }
 
 pub proof fn beginning(inspection: Inspection, rows: [u8]) {
@@ -378,6 +438,7 @@ pub proof fn beginning(inspection: Inspection, rows: [u8]) {
     rows.size == inspection.labels * ledger.row_size,
     every byte in rows { byte == 0 }
   require inspection.steps_left == 0, inspection.quiet.rows.size == 0
+  require every byte in inspection.marks { byte == 0 }
 
   claim inspection.is_exact(rows, roster.nobody())
 }

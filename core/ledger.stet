@@ -258,6 +258,17 @@ pub spec fn keeps_verdicts(before: [u8], after: [u8]) -> Bool {
   }
 }
 
+// Whether nothing has changed but the censuses that are being taken.
+pub spec fn only_tallies_differ(before: [u8], after: [u8]) -> Bool {
+  before.size == after.size and every label in 0..min(after.size / row_size, 256) {
+    fields_of(after, label).has_only_tallied(fields_of(before, label))
+  }
+}
+
+pub spec fn Row.has_only_tallied(self, was: Row) -> Bool {
+  identical(self, Row { ..was, tally: @tally })
+}
+
 // Whether the other labels' rows are the same in both.
 pub spec fn keeps_other_rows(before: [u8], after: [u8], label: Int) -> Bool {
   before.size == after.size and every other in 0..min(after.size / row_size, 256) {

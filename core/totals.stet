@@ -57,13 +57,13 @@ pub proof fn one_changes(query: Query, blocks: Roster, start: Int, at: Int, entr
   if start < size_limit { one_changes(query, blocks, start + 1, at, entry) }
 }
 
-pub proof fn none_between(query: Query, blocks: Roster, start: Int, end: Int) {
-  require 0 <= start <= end, every at in start..end { blocks.at(at) is none }
-  decreases end - start
+pub proof fn same_blocks(query: Query, blocks: Roster, same: Roster, start: Int) {
+  require every at: Int { same.at(at) == blocks.at(at) }
+  decreases size_limit - start
 
-  claim query.total_from(blocks, start) == query.total_from(blocks, end)
+  claim query.total_from(same, start) == query.total_from(blocks, start)
 
-  if start < end and start < size_limit { none_between(query, blocks, start + 1, end) }
+  if start < size_limit { same_blocks(query, blocks, same, start + 1) }
 }
 
 pub proof fn none_from(query: Query, blocks: Roster, start: Int) {
