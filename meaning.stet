@@ -40,6 +40,11 @@ internal spec fn LeakHeap.entry(self, block: Block) -> Entry? {
   if @is_live(block) { @roster.at(block.header_at) } else { none }
 }
 
+// Whether the block is live, and its own space and any gap just after it would hold this size.
+pub spec fn LeakHeap.fits_in_place(self, block: Block, size: Int) -> Bool {
+  @is_live(block) and block.header_at + header.span_of(size) <= @arena.reach(block.header_at)
+}
+
 // What `bytes` returns.
 pub spec fn LeakHeap.contents(self, block: Block) -> [u8]? {
   opaque

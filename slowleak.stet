@@ -35,8 +35,8 @@ pub type Usage = ledger.Usage
 pub type Census = census.Census
 pub type Rises = trend.Rises
 
-// Refers to a block of the heap that it came from. Once the block is freed, its handle is refused,
-// unless a block of the same label and session has taken the same address.
+// Refers to a block of the heap that it came from. Once the block is freed or has moved, its handle
+// is refused, unless a block of the same label and session has taken the same address.
 pub type Block { header_at: u32, stamp: u32 }
 
 Block is Equal
@@ -190,12 +190,14 @@ pub unique type LeakHeap {
   claim every pub method except [bytes] { @follows(old self) }
 
   // Only these calls add, remove or change an entry.
-  claim every pub method except [allocate, free, make_permanent, bytes] {
+  claim every pub method except [allocate, resize, free, make_permanent, bytes] {
     identical(@roster, old @roster)
   }
 
   // The heap never writes inside a block.
-  claim every pub method except [allocate, free, bytes] { @keeps_contents(old self, except: none) }
+  claim every pub method except [allocate, resize, free, bytes] {
+    @keeps_contents(old self, except: none)
+  }
 
 // Makes a heap in a region of this many bytes, which is the only memory that it ever asks for. A
 // label is a suspect once it has risen at `rises` quiet moments: fewer warn sooner, and wrongly
@@ -283,6 +285,62 @@ pub fn LeakHeap.allocate(edit self, label: Label, size: Size) -> Block fails Out
   // Without this step, showing that no history has moved takes a long search.
   prove ledger.keeps_verdicts((old self).rows(), @rows())
   handle
+}
+
+// Gives a block a new size, and returns the handle to use from now on. That's the same one if the
+// block fits in its own space and any gap just after. It keeps its label, its age, its permanence
+// and the bytes that still fit. New bytes aren't cleared.
+pub fn LeakHeap.resize(edit self, block: Block, size: Size) -> Block fails NotLive | OutOfMemory {
+  claim never allocates
+  claim if (old self).is_live(block) { succeeds or fails OutOfMemory } else { fails NotLive }
+  claim if fails { identical(self, old self) }
+  claim (succeeds and result == block) == (old self).fits_in_place(block, size)
+  claim if succeeds {
+    (old self).entry(block) is some(entry)
+      and @counts_moved(old self, entry.label, blocks: 0, bytes: size - entry.size)
+      and identical(
+        @roster,
+        (old @roster)
+          .with_entry(block.header_at, none)
+          .with_entry(result.header_at, Entry { ..entry, size }),
+      )
+  }
+
+  claim if succeeds {
+    (old self).contents(block) is some(before)
+      and @contents(result) is some(after)
+      and after.size == size
+      and every at in 0..min(before.size, size) { after[at] == before[at] }
+  }
+
+  claim if succeeds {
+    (result == block or (not (old self).is_live(result) and not @is_live(block)))
+      and every other: Block {
+        other == block or other == result or identical(@contents(other), (old self).contents(other))
+      }
+  }
+
+  // No lifetime is learned, and a warning has as much to bear it out as before.
+  claim every label in 0..@labels {
+    @habits(u8(label)) == (old self).habits(u8(label))
+      and @fewest(u8(label)) == (old self).fewest(u8(label))
+      and @declared(u8(label)) == (old self).declared(u8(label))
+  }
+
+  found = @header_of(block) else fail NotLive { block }
+  resized = found.resized(BlockSize.of(size) else fail @out_of_memory(size), @session)
+  arena_at = @arena_at()
+  at = Int(block.header_at)
+  to = @arena.find_room_to_resize(@region[arena_at..], at, resized.span())
+    else fail @out_of_memory(size)
+  @count_page_of(at)
+  @count_page_of(to)
+  books.count_resized(edit @region[..arena_at], @inspection, at, to, found, resized.size(), @roster)
+  @arena.resize(edit @region[arena_at..], at, to, resized)
+  @headroom.after_resize(found, resized, distance: to - at, @arena.free_bytes)
+  spec entry = Entry { ..@roster.at(at) else never, size }
+  @roster = proof_only(@roster.with_entry(at, none).with_entry(to, entry))
+  Block { header_at: u32(to), stamp: block.stamp }
 }
 
 // Freeing a block teaches its label that lifetime, unless the block is permanent, or is overdue

@@ -96,6 +96,28 @@ test "ages stay right when the session numbers in stamps come round" {
   expect heap.free(oldest) succeeds
 }
 
+test "a block that moves to a page that has had its turn still stops aging" {
+  var heap = LeakHeap.new(4096, labels: 1)
+  spacer = heap.allocate(0, 2000)
+  block = heap.allocate(0, 8)
+  _ = heap.allocate(0, 8)
+  heap.free(spacer)
+  heap.session = header.max_age
+  moved = heap.resize(block, 100)
+  heap.session = header.stamp_period + 5
+  expect moved != block and heap.age(moved) == header.max_age
+}
+
+test "a resize that's refused changes nothing, even during an inspection" {
+  var heap = LeakHeap.new(4096, labels: 1)
+  block = heap.allocate(0, 8)
+  heap.end_session()
+  expect heap.quiet_moment()
+  before = copy heap.region
+  expect heap.resize(block, each(heap.capacity() - 7, 1 << 29, 1 << 56)) fails OutOfMemory { .. }
+  expect heap.region == before and heap.resize(block, heap.capacity() - 8) == block
+}
+
 test "a permanent block is counted once, and its lifetime isn't learned" {
   var heap = LeakHeap.new(4096, labels: 1)
   before = heap.allocate(0, 8)

@@ -532,9 +532,7 @@ pub fn Arena.mark_ancient(self, edit memory: [u8], page: Offset, session: Size) 
 
     block = Header.load(memory, at)
     proof roster.is_due(block, memory, at, session)
-    if block.status() is :watched and block.age(session) == header.max_age {
-      @set_status(edit memory, at, :ancient)
-    }
+    if block.is_due(session) { @set_status(edit memory, at, :ancient) }
   }
 }
 

@@ -1,11 +1,11 @@
 // Keeps the ledger up to date as blocks come and go, without upsetting a census that's under way.
 // Each function is given the roster as it was before the change.
 
-import ./arena { Offset }
+import ./arena { Offset, page_size }
 import ./census { Census }
-import ./header { Age, Header, size_limit }
+import ./header { Age, BlockSize, Header, size_limit }
 import ./inspection { Inspection, adjusting, changing, exact_facts }
-import ./ledger { counts_agree, counts_follow, counts_moved, fields_of, is_usage_of }
+import ./ledger { Row, counts_agree, counts_follow, counts_moved, fields_of, is_usage_of }
 import ./roster { Entry, Roster }
 
 // Whether all that the ledger says is true of these blocks.
@@ -98,6 +98,37 @@ pub inline fn count_freed(
 
   proof counts_follow(old rows, rows, inspection.labels, blocks, block.label(), at, none)
   proof changing(inspection, old rows, rows, blocks, block.label(), at, none)
+}
+
+// Any census has already counted the pages that the block moves between.
+pub fn count_resized(
+  edit rows: [u8],
+  inspection: Inspection,
+  at: Offset,
+  to: Offset,
+  block: Header,
+  size: BlockSize,
+  blocks: ProofOnly<Roster>,
+) {
+  spec resized = blocks.at(at).map(entry => Entry { ..entry, size })
+  spec was = fields_of(old rows, block.label())
+
+  proved require are_right(rows, inspection, blocks), to < size_limit
+  proved require inspection.is_counted(at / page_size), inspection.is_counted(to / page_size)
+  proved require to == at or blocks.at(to) is none
+  proved require blocks.at(at) is some(entry)
+    and entry.label == block.label()
+    and entry.size == block.size()
+    and entry.is_permanent == (block.status() is :permanent)
+
+  claim are_right(rows, inspection, blocks.with_entry(at, none).with_entry(to, resized))
+  claim counts_moved(old rows, rows, block.label(), blocks: 0, bytes: size - block.size())
+  claim identical(Row { ..fields_of(rows, block.label()), usage: was.usage }, was)
+  claim fields_of(rows, block.label()).population() == was.population()
+
+  edit row = ledger.row(edit rows, block.label())
+  ledger.count_live(edit row, 0, size - block.size())
+  if block.status() is :permanent { ledger.count_permanent(edit row, 0, size - block.size()) }
 }
 
 pub fn count_permanent(

@@ -89,6 +89,21 @@ pub fn Header.with_status(self, status: Status) -> Header {
   Header { bits: (@bits & ~u64(status_mask)) | u64(Int(status)) }
 }
 
+// The header for this block at a new size. A block that moves could keep missing its page's turn to
+// be marked as ancient, so that's done here too.
+pub fn Header.resized(self, size: BlockSize, session: Size) -> Header {
+  claim result.size() == size and result.stamp() == @stamp() and not result.follows_gap()
+  claim result.status() == if @is_due(session) { Status.ancient } else { @status() }
+
+  status = if @is_due(session) { Status.ancient } else { @status() }
+  Header { bits: (u64(@stamp()) << 32) | (u64(size) << size_shift) | u64(Int(status)) }
+}
+
+// Whether it's time to mark the block as ancient.
+pub fn Header.is_due(self, session: Size) -> Bool {
+  @status() is :watched and @age(session) == max_age
+}
+
 pub fn Header.follows_gap(self) -> Bool { @bits & follows_gap_bit != 0 }
 
 pub fn Header.size(self) -> BlockSize { Int(u32.wrap(@bits) >> size_shift) }

@@ -37,6 +37,14 @@ pub fn Headroom.after_free(edit self, block: Header) {
   if block.status() is :permanent { @permanent_bytes -= block.span() }
 }
 
+// `distance` is how far the block moved, and the free bytes are those that are left afterward.
+pub fn Headroom.after_resize(edit self, was: Header, now: Header, distance: Int, free_bytes: Size) {
+  // A block that moved clear of its old place needed both for a moment.
+  needed_both = distance >= was.span() or -distance >= now.span()
+  @lowest = min(@lowest, if needed_both { free_bytes - was.span() } else { free_bytes })
+  if was.status() is :permanent { @permanent_bytes += now.span() - was.span() }
+}
+
 pub fn Headroom.after_making_permanent(edit self, block: Header) {
   @permanent_bytes += block.span()
 }

@@ -1,7 +1,7 @@
 // A simulated device for the tests, which is inspected after every session.
 
 import random
-import slowleak { Block, LeakHeap, OutOfMemory }
+import slowleak { Block, LeakHeap, NotLive, OutOfMemory }
 
 pub type Device {
   pub heap: LeakHeap,
@@ -50,10 +50,14 @@ pub fn Device.suspects(self) -> List<Int> {
 }
 
 // Does this work in each session, counting from 1, up to the last or until memory runs out.
-pub fn Device.serve(edit self, last: Int, work: fn(edit Device, Int) fails OutOfMemory) -> Service {
+pub fn Device.serve(
+  edit self,
+  last: Int,
+  work: fn(edit Device, Int) fails OutOfMemory | NotLive,
+) -> Service {
   var warned = List<Bool>()
   for session in 1..=last {
-    work(edit self, session) catch _ { break }
+    work(edit self, session) catch OutOfMemory(_) { break }
     @finish_session()
     warned.push(@heap.warning(0) is not none)
   }

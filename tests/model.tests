@@ -2,7 +2,7 @@
 // The model takes each census all at once, at the quiet moment.
 
 import random
-import slowleak { Block, Census, LeakHeap, NotLive, Usage, Warning }
+import slowleak { Block, Census, LeakHeap, NotLive, OutOfMemory, Usage, Warning }
 import ../core/history { Growth, History, Remainder }
 
 const labels = 3
@@ -66,6 +66,14 @@ fn Model.free(edit self, at: Int) -> Live {
   if not gone.is_permanent and not is_held_against { @freed.push((gone.label, lifetime)) }
   @note_departure(gone, is_declared: false)
   gone
+}
+
+fn Model.resize(edit self, at: Int, block: Block, size: Int) {
+  for _, edit since in @since {
+    if since.overdue.find(@live[at].block) is some(place) { since.overdue[place] = block }
+  }
+
+  @live[at] = Live { ..@live[at], block, size }
 }
 
 fn Model.usage(self, label: u8) -> Usage {
@@ -140,14 +148,14 @@ test "a heap agrees with a plain list, whatever happens between an inspection's 
   var twin = LeakHeap.new(region_size, labels)
   start = twin.allocate(0, 0).address()
 
-  for _ in 0..400 {
+  for _ in 0..460 {
     label = u8(rng.below(labels))
 
     // Mostly a recent block, so that the others become overdue.
     reach = if rng.below(10) == 0 { model.live.size } else { min(model.live.size, 2) }
     picked = if reach == 0 { none } else { some(model.live.size - 1 - rng.below(reach)) }
 
-    match rng.below(21) {
+    match rng.below(24) {
       0..=6 => {
         size = rng.below(200)
         fill = u8(rng.below(256))
@@ -177,6 +185,7 @@ test "a heap agrees with a plain list, whatever happens between an inspection's 
         block = if rng.below(2) == 0 { wild } else { rng.choice(stale) else wild }
         if model.live.any(each => each.block == block) { continue }
         expect heap.free(block) fails NotLive { .. }
+        expect heap.resize(block, rng.below(10_000)) fails NotLive { .. }
         expect heap.make_permanent(block) fails NotLive { .. }
       }
       14 => {
@@ -199,6 +208,23 @@ test "a heap agrees with a plain list, whatever happens between an inspection's 
         expected = model.overdue(label).map(each => (each.block, model.session - each.born))
         expect list_overdue(heap, label, 1 + rng.below(5))
           == expected.sorted_by(each => each.0.address())
+      }
+      19..=21 => {
+        if model.live.is_empty() { continue }
+        at = rng.below(model.live.size)
+        size = rng.below([9, 200, 600][rng.below(3)])
+        was = model.live.remove(at)
+        fits = model.largest_gap(start, heap.capacity()) >= 8 + size
+        model.live.insert(at, was)
+        block = heap.resize(was.block, size) catch OutOfMemory(_) {
+          expect not fits
+          continue
+        }
+
+        expect (try heap.bytes(block)).starts_with(List.filled(min(size, was.size), was.fill))
+        if edit heap.bytes(block) is some(bytes) { bytes.fill(was.fill) }
+        model.resize(at, block, size)
+        stale.push(was.block)
       }
       else => _ = heap.inspect(rng.below(6))
     }
