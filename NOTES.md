@@ -1,7 +1,9 @@
 # Notes
 
 ## Open questions about the spec
-None.
+- **Does "without a notice, forecasts are as before" cover a fault?** It's taken not to. A slow batch
+  that was still draining as a period ended got too little room, against README.md, and the forecast
+  was up to 244 sessions too hopeful. It now gets its room (`still_draining` in core/batches.stet).
 
 ## Rules that must always hold
 1. My bytes are mine: no two live blocks overlap, and the heap never writes inside one.

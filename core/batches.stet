@@ -75,6 +75,20 @@ fn Period.after_drain(edit self, now: Sample) {
 
 // The recent batch that needs the most room.
 pub fn Batches.largest(self, now: Sample, loss: Loss) -> Batch {
-  is_earlier = @earlier.batch.room(now, loss) > @current.batch.room(now, loss)
-  if is_earlier { @earlier.batch } else { @current.batch }
+  var largest = @current.batch
+  for each in [@earlier.batch, @earlier.still_draining(now)] {
+    if each.room(now, loss) > largest.room(now, loss) { largest = each }
+  }
+
+  largest
+}
+
+// What has been given back since the period was fullest. Until that has drained, the period's
+// largest batch may be only the tail of the round before.
+fn Period.still_draining(self, now: Sample) -> Batch {
+  if now.free_bytes > @fullest.free_bytes {
+    Batch { full: @fullest, drained: now }
+  } else {
+    Batch {}
+  }
 }

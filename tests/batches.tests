@@ -62,6 +62,20 @@ test "beside any batch, the forecast is never too hopeful, and at most a cycle e
   expect errors.size > 0 and errors.all(error => -cycle - 50 <= error <= 5)
 }
 
+test "a slow batch that's draining as a period ends is still left its room" {
+  var device = Device.new(65_536, labels: 2)
+  device.heap.allow_lifetime(1, 512)
+  errors = device.forecast_errors(1000, (edit each, session) => {
+    if session % 324 == 1 {
+      for block in 0..967 { each.hold(1, 16, sessions: 46 + block * 246 / 967) }
+    }
+
+    each.leak(0, 16)
+  })
+
+  expect errors.min() == -1 and errors.max() == 0
+}
+
 fn Device.leak_for(edit self, sessions: Int) {
   _ = @serve(sessions, (edit each, _) => each.leak(0, 8))
 }
