@@ -127,6 +127,26 @@ pub spec fn LeakHeap.is_suspect(self, label: Label) -> Bool {
   @history(label).is_suspect(@latest(label), @rises())
 }
 
+// How large the label's blocks were at the last quiet moment that was inspected.
+pub spec fn LeakHeap.bulk(self, label: Label) -> Bulk {
+  require label < @labels
+
+  ledger.fields_of(@rows(), label).series.latest
+}
+
+pub spec fn LeakHeap.is_swelling(self, label: Label) -> Bool {
+  require label < @labels
+
+  ledger.fields_of(@rows(), label).series.peaks > @rises()
+}
+
+// Whether one of the label's blocks has been made permanent since that quiet moment.
+pub spec fn LeakHeap.withholds_notice(self, label: Label) -> Bool {
+  require label < @labels
+
+  @bulk(label).session <= ledger.fields_of(@rows(), label).withheld_through
+}
+
 // The label's usual lifetime, and how many frees that's learned from.
 spec fn LeakHeap.habits(self, label: Label) -> ledger.Habits {
   require label < @labels

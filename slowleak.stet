@@ -17,6 +17,7 @@ import ./core/inspection { Inspection, Snapshot, counts_in }
 import ./core/ledger
 import ./core/lifetimes
 import ./core/roster { Entry, Roster }
+import ./core/swelling
 import ./core/totals
 import ./core/trend
 import ./core/words { word }
@@ -33,6 +34,7 @@ pub type Lifetime = Int where 0 <= it < header.max_age / 2
 
 pub type Usage = ledger.Usage
 pub type Census = census.Census
+pub type Bulk = swelling.Bulk
 pub type Rises = trend.Rises
 
 // Refers to a block of the heap that it came from. Once the block is freed or has moved, its handle
@@ -118,6 +120,29 @@ Warning is Shown {
   }
 }
 
+// A label whose largest block keeps growing, and the sizes that say so.
+pub data Notice {
+  label: Label,
+
+  // Its blocks when the series began, at the peak that its recent speed is measured from, and at
+  // the last quiet moment that was inspected.
+  first: Bulk,
+  recent: Bulk,
+  latest: Bulk,
+
+  // How many quiet moments since the first have set a new peak.
+  rises: Int,
+}
+
+Notice is Shown {
+  fn text(self) -> Text {
+    "label {@label} swelled at {@rises} quiet moments between sessions {@first.session} and "
+      + "{@latest.session}: largest block {@first.largest} -> {@latest.largest} bytes, "
+      + "live blocks {@first.blocks} -> {@latest.blocks} "
+      + "({@first.footprint} -> {@latest.footprint} bytes)"
+  }
+}
+
 // When memory will run out if the suspects go on as they have. It allows for the gaps that they've
 // stranded so far and not for those to come, so it may shorten as the end gets near.
 pub data Forecast {
@@ -200,8 +225,8 @@ pub unique type LeakHeap {
   }
 
 // Makes a heap in a region of this many bytes, which is the only memory that it ever asks for. A
-// label is a suspect once it has risen at `rises` quiet moments: fewer warn sooner, and wrongly
-// more often.
+// label is a suspect, or is swelling, once it has risen at `rises` quiet moments: fewer warn
+// sooner, and wrongly more often.
 pub fn LeakHeap.new(size: RegionSize, labels: LabelCount, rises: Rises = 8) -> LeakHeap
     fails RegionTooSmall {
   claim if succeeds {
@@ -388,7 +413,8 @@ pub fn LeakHeap.free(edit self, block: Block) fails NotLive {
 }
 
 // Declares that a block is meant to stay. It's still in its label's usage, but is never overdue. It
-// may still be freed, which teaches the heap nothing about lifetimes.
+// may still be freed, which teaches the heap nothing about lifetimes. Its label's notice is
+// withheld until a later quiet moment has been inspected.
 pub fn LeakHeap.make_permanent(edit self, block: Block) fails NotLive {
   claim never allocates
   claim @counts_kept(old self) and @follows_turnover(old self, declared: 1)
@@ -477,7 +503,7 @@ pub fn LeakHeap.inspect(edit self, steps: Size) -> Bool {
   claim never allocates
   claim @counts_kept(old self)
   claim @steps_left() == max((old self).steps_left() - steps, 0) and result == (@steps_left() == 0)
-  claim Inspection.count_if_overdue.calls.size <= 64 * steps
+  claim Inspection.count_block.calls.size <= 64 * steps
   claim @inspection.hands_over(old @inspection, (old self).rows(), @rows())
 
   // Every block, gap and free list is just as it was.
@@ -562,6 +588,37 @@ pub fn LeakHeap.warning(self, label: Label) -> Warning? {
 pub fn LeakHeap.each_warning<E>(self, visit: fn(Warning) fails E) fails E {
   for label in 0..@labels {
     if @warning(u8(label)) is some(found) { visit(found) }
+  }
+}
+
+// Returns a notice if the label is swelling. Once one of its blocks is made permanent, that's
+// withheld until a later quiet moment has been inspected.
+pub fn LeakHeap.notice(self, label: Label) -> Notice? {
+  require label < @labels
+
+  claim never allocates
+  claim (result is not none) == (@is_swelling(label) and not @withholds_notice(label))
+  claim if result is some(found) {
+    found.label == label and found.latest == @bulk(label) and found.rises >= @rises()
+  }
+
+  row = ledger.row(@region[..@arena_at()], label)
+  series = ledger.series(row)
+  if not series.is_swelling(@inspection.rises) { return none }
+  if series.latest.session <= ledger.withheld_through(row) { return none }
+  Notice {
+    label,
+    first: series.first,
+    recent: series.recent,
+    latest: series.latest,
+    rises: series.peaks - 1,
+  }
+}
+
+// Calls visit with each notice, in order of label.
+pub fn LeakHeap.each_notice<E>(self, visit: fn(Notice) fails E) fails E {
+  for label in 0..@labels {
+    if @notice(u8(label)) is some(found) { visit(found) }
   }
 }
 

@@ -148,6 +148,7 @@ pub fn count_permanent(
 
   claim are_right(rows, inspection, blocks.with_entry(at, marked))
   claim follows_turnover(old rows, rows, block.label(), declared: 1)
+  claim fields_of(rows, block.label()).withheld_through == inspection.quiet_session
   claim counts_moved(old rows, rows, block.label(), blocks: 0, bytes: 0)
   claim ledger.keeps_verdicts(old rows, rows)
 
@@ -164,6 +165,7 @@ pub fn count_permanent(
   if was_overdue(block, session, ledger.latest(row)) { changes.latest.declared += 1 }
   if is_awaited and was_overdue(block, session, ledger.tally(row)) { changes.awaited.declared += 1 }
   ledger.set_changes(edit row, changes)
+  ledger.withhold_through(edit row, inspection.quiet_session)
   proof counts_follow(old rows, rows, inspection.labels, blocks, block.label(), at, marked)
   proof changing(inspection, old rows, rows, blocks, block.label(), at, marked)
 }

@@ -81,7 +81,7 @@ pub fn Inspection.advance(
   claim @has_advanced(old self, min(steps, old @steps_left))
   claim @is_exact(rows, blocks) and @is_timely(session) and keeps_usage(rows, old rows)
   claim @follows(old self, old rows, rows) and @hands_over(old self, old rows, rows)
-  claim Inspection.count_if_overdue.calls.size <= 64 * steps
+  claim Inspection.count_block.calls.size <= 64 * steps
 
   for taken in 0..min(steps, @steps_left) {
     invariant @has_advanced(old self, taken)
@@ -89,7 +89,7 @@ pub fn Inspection.advance(
     // Each step keeps every label's census on course, and counts at most one page.
     invariant @is_exact(rows, blocks) and keeps_usage(rows, old rows)
     invariant @follows(old self, old rows, rows) and @hands_over(old self, old rows, rows)
-    invariant Inspection.count_if_overdue.calls.size <= 64 * taken
+    invariant Inspection.count_block.calls.size <= 64 * taken
 
     if @steps_left > @labels {
       @count_page(@position(), edit rows, arena, memory, session, blocks)
@@ -120,7 +120,7 @@ pub fn Inspection.count_page(
   }
 
   claim @is_exact(rows, blocks) and ledger.only_tallies_differ(old rows, rows)
-  claim Inspection.count_if_overdue.calls.size <= 64
+  claim Inspection.count_block.calls.size <= 64
 
   if @has_counted(page) { return }
   spec var counted_to = page * page_size
@@ -139,7 +139,7 @@ pub fn Inspection.count_page(
     }
 
     invariant @lacks_only(rows, left) and ledger.only_tallies_differ(old rows, rows)
-    invariant Inspection.count_if_overdue.calls.size <= (counted_to - page * page_size + 7) / 8
+    invariant Inspection.count_block.calls.size <= (counted_to - page * page_size + 7) / 8
 
     block = Header.load(memory, at)
     spec entry = blocks.at(at) else never
@@ -147,7 +147,7 @@ pub fn Inspection.count_page(
     proof header_facts(arena, blocks, memory, session, at, block)
     edit row = ledger.row(edit rows, block.label())
     proof course_facts(self, before, left, entry.label)
-    @count_if_overdue(edit row, block, session, proof_only(entry))
+    @count_block(edit row, block, session, proof_only(entry))
     proof counting(self, before, rows, left, at, entry)
     spec counted_to = at + 1
     spec left = left.with_entry(at, none)
@@ -179,7 +179,9 @@ fn Inspection.publish_label(edit self, edit rows: [u8], blocks: ProofOnly<Roster
     and @hands_over(old self, old rows, rows)
 
   edit row = ledger.row(edit rows, u8(@labels - @steps_left))
-  ledger.publish(edit row, @tally(row), @rises)
+  counts = @tally(row)
+  ledger.publish(edit row, counts, @rises)
+  ledger.publish_sizes(edit row, counts, @rises)
   proof publishing(self, old rows, rows, blocks)
   @steps_left -= 1
 }
@@ -207,15 +209,21 @@ pub fn Inspection.before_leaving(
 
   proved require row.size == ledger.row_size, entry.has_header(block, session)
 
-  claim identical(fields(row), Row { ..fields(old row), tally: fields(row).tally })
+  claim fields(row).has_only_tallied(fields(old row))
   claim fields(row).tally.session == @quiet_session
+  claim if @is_counted(at / page_size) {
+    fields(row).sizes == fields(old row).sizes
+  } else {
+    fields(row).sizes.include(fields(old row).sizes, entry.size, entry.is_permanent)
+  }
+
   claim if @can_look_back(fields(old row), session) {
     counts_in(fields(row).tally)
       == if @is_counted(at / page_size) { counted } else { counted.plus(entry) }
   }
 
   @before_change(edit row)
-  if not @has_counted(at / page_size) { @count_if_overdue(edit row, block, session, entry) }
+  if not @has_counted(at / page_size) { @count_block(edit row, block, session, entry) }
 }
 
 inline fn Inspection.has_counted(self, page: Size) -> Bool {
@@ -254,7 +262,7 @@ inline fn Inspection.tally(self, row: [u8]) -> Census {
   }
 }
 
-inline fn Inspection.count_if_overdue(
+inline fn Inspection.count_block(
   self,
   edit row: [u8],
   block: Header,
@@ -263,8 +271,9 @@ inline fn Inspection.count_if_overdue(
 ) {
   proved require row.size == ledger.row_size, entry.has_header(block, session)
 
-  claim identical(fields(row), Row { ..fields(old row), tally: fields(row).tally })
+  claim fields(row).has_only_tallied(fields(old row))
   claim fields(row).tally.session == @quiet_session
+  claim fields(row).sizes.include(fields(old row).sizes, entry.size, entry.is_permanent)
   claim if @can_look_back(fields(old row), session) {
     counts_in(fields(row).tally) == @so_far(fields(old row)).plus(entry)
   }
@@ -276,6 +285,7 @@ inline fn Inspection.count_if_overdue(
   }
 
   ledger.set_tally(edit row, counts)
+  ledger.measure(edit row, block)
 }
 
 pub spec fn keeps_usage(rows: [u8], before: [u8]) -> Bool {

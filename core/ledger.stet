@@ -2,10 +2,11 @@
 // of bytes for each label. A row of zeros is that of a label that has never been used.
 
 import ./census { Census, census_at, census_size }
-import ./header { Age, max_age }
+import ./header { Age, Header, max_age, span_of }
 import ./history as past { History, history_size }
 import ./lifetimes
 import ./roster { Entry, Roster }
+import ./swelling { Bulk, Series, series_size }
 import ./totals { total }
 import ./trend { Rises }
 import ./turnover { Turnover, turnover_at, turnover_size }
@@ -21,13 +22,26 @@ const histogram_at = 20
 const tally_at = histogram_at + lifetimes.histogram_size
 const latest_at = tally_at + census_size
 const changes_at = latest_at + census_size
-const history_at = changes_at + turnover_size
+const sizes_at = changes_at + turnover_size
+const withheld_at = sizes_at + 8
+const series_at = withheld_at + 8
+const history_at = series_at + series_size
 
 pub const row_size = history_at + history_size
 
 // The live blocks of one label, and how many of those are permanent. Bytes are those that were
 // asked for, without headers or padding.
 pub data Usage { blocks: Int, bytes: Int, permanent_blocks: Int, permanent_bytes: Int }
+
+// The largest size among the blocks that a census has counted so far, and the bytes that they all
+// take up. Permanent blocks are left out.
+pub data Sizes { largest: u32 = 0, footprint: u32 = 0 }
+
+// Whether these are the earlier sizes, with one more block.
+pub spec fn Sizes.include(self, earlier: Sizes, size: Int, is_permanent: Bool) -> Bool {
+  if is_permanent { return self == earlier }
+  @largest == max(Int(earlier.largest), size) and @footprint == earlier.footprint + span_of(size)
+}
 
 pub fn row(ledger: [u8], label: u8) -> edit [u8] {
   ledger[Int(label) * row_size..(Int(label) + 1) * row_size]
@@ -137,6 +151,37 @@ pub inline fn set_tally(edit row: [u8], counts: Census) {
   proof other_fields_stay(old row, row, tally_at, latest_at)
 }
 
+// Adds a block to the sizes of the census that's being taken.
+pub inline fn measure(edit row: [u8], block: Header) {
+  proved require row.size == row_size
+
+  claim identical(fields(row), Row { ..fields(old row), sizes: fields(row).sizes })
+  claim fields(row).sizes.include(fields(old row).sizes, block.size(), block.status() is :permanent)
+
+  if block.status() is :permanent { return }
+  so_far = sizes(row)
+  set_sizes(edit row, Sizes {
+    largest: max(so_far.largest, u32(block.size())),
+    footprint: so_far.footprint + u32(block.span()),
+  })
+}
+
+inline fn sizes(row: [u8]) -> Sizes {
+  claim if row.size == row_size { result == fields(row).sizes }
+
+  Sizes { largest: words.load(row, sizes_at), footprint: words.load(row, sizes_at + 4) }
+}
+
+inline fn set_sizes(edit row: [u8], updated: Sizes) {
+  proved require row.size == row_size
+
+  claim identical(fields(row), Row { ..fields(old row), sizes: updated })
+
+  words.store(edit row, sizes_at, updated.largest)
+  words.store(edit row, sizes_at + 4, updated.footprint)
+  proof other_fields_stay(old row, row, sizes_at, withheld_at)
+}
+
 // The last census that was finished.
 pub fn latest(row: [u8]) -> Census {
   claim if row.size == row_size { result == fields(row).latest }
@@ -156,7 +201,29 @@ pub inline fn set_changes(edit row: [u8], updated: Turnover) {
   claim identical(fields(row), Row { ..fields(old row), changes: updated })
 
   updated.store(edit row, changes_at)
-  proof other_fields_stay(old row, row, changes_at, history_at)
+  proof other_fields_stay(old row, row, changes_at, sizes_at)
+}
+
+pub fn series(row: [u8]) -> Series {
+  claim if row.size == row_size { result == fields(row).series }
+
+  swelling.load(row, series_at)
+}
+
+// The label gets no notice from a quiet moment in this session, or an earlier one.
+pub fn withheld_through(row: [u8]) -> Size {
+  claim if row.size == row_size { result == fields(row).withheld_through }
+
+  words.load_size(row, withheld_at)
+}
+
+pub fn withhold_through(edit row: [u8], session: Size) {
+  proved require row.size == row_size
+
+  claim identical(fields(row), Row { ..fields(old row), withheld_through: session })
+
+  words.store_size(edit row, withheld_at, session)
+  proof other_fields_stay(old row, row, withheld_at, series_at)
 }
 
 pub fn history(row: [u8]) -> History {
@@ -195,6 +262,26 @@ pub fn publish(edit row: [u8], counts: Census, rises: Rises) {
   proof other_fields_stay(published, row, history_at, row_size)
 }
 
+// Judges the sizes of a census that's finished, and clears them for the next.
+pub fn publish_sizes(edit row: [u8], counts: Census, rises: Rises) {
+  spec was = fields(old row)
+
+  proved require row.size == row_size
+
+  claim identical(fields(row), Row { ..was, sizes: Sizes {}, series: fields(row).series })
+  claim fields(row).series.has_observed(was.series, was.sizes.bulk(counts), rises)
+
+  var updated = series(row)
+  updated.observe(sizes(row).bulk(counts), rises)
+  updated.store(edit row, series_at)
+  proof other_fields_stay(old row, row, series_at, history_at)
+  set_sizes(edit row, Sizes {})
+}
+
+pub fn Sizes.bulk(self, counts: Census) -> Bulk {
+  Bulk { session: counts.session, largest: @largest, blocks: counts.blocks, footprint: @footprint }
+}
+
 inline fn add(edit row: [u8], at: Int, amount: Int) {
   claim word(row, at) == word(old row, at) + amount and only_changes(old row, row, at, at + 4)
 
@@ -208,6 +295,9 @@ pub spec data Row {
   tally: Census,
   latest: Census,
   changes: Turnover,
+  sizes: Sizes,
+  withheld_through: Int,
+  series: Series,
   history: History,
 }
 
@@ -240,6 +330,9 @@ pub spec fn fields(row: [u8]) -> Row {
     tally: census_at(row, tally_at),
     latest: census_at(row, latest_at),
     changes: turnover_at(row, changes_at),
+    sizes: Sizes { largest: u32(word(row, sizes_at)), footprint: u32(word(row, sizes_at + 4)) },
+    withheld_through: words.size_at(row, withheld_at),
+    series: swelling.series_at(row, series_at),
     history: past.stored_in(row[history_at..]),
   }
 }
@@ -250,11 +343,12 @@ pub spec fn fields_of(rows: [u8], label: Int) -> Row {
   fields(rows[label * row_size..(label + 1) * row_size])
 }
 
-// Whether each label has the same latest census and history in both.
+// Whether each label has the same latest census, history and series in both.
 pub spec fn keeps_verdicts(before: [u8], after: [u8]) -> Bool {
   before.size == after.size and every label in 0..min(after.size / row_size, 256) {
     fields_of(after, label).latest == fields_of(before, label).latest
       and fields_of(after, label).history == fields_of(before, label).history
+      and fields_of(after, label).series == fields_of(before, label).series
   }
 }
 
@@ -266,7 +360,7 @@ pub spec fn only_tallies_differ(before: [u8], after: [u8]) -> Bool {
 }
 
 pub spec fn Row.has_only_tallied(self, was: Row) -> Bool {
-  identical(self, Row { ..was, tally: @tally })
+  identical(self, Row { ..was, tally: @tally, sizes: @sizes })
 }
 
 // Whether the other labels' rows are the same in both.
@@ -300,7 +394,10 @@ proof fn other_fields_stay(before: [u8], after: [u8], start: Int, end: Int) {
   claim (start < tally_at and end > allowed_lifetime_at) or now.habits == was.habits
   claim (start < latest_at and end > tally_at) or now.tally == was.tally
   claim (start < changes_at and end > latest_at) or now.latest == was.latest
-  claim (start < history_at and end > changes_at) or now.changes == was.changes
+  claim (start < sizes_at and end > changes_at) or now.changes == was.changes
+  claim (start < withheld_at and end > sizes_at) or now.sizes == was.sizes
+  claim (start < series_at and end > withheld_at) or now.withheld_through == was.withheld_through
+  claim (start < history_at and end > series_at) or now.series == was.series
   claim end > history_at or identical(now.history, was.history)
 
   if start >= tally_at or end <= allowed_lifetime_at {
@@ -363,6 +460,7 @@ pub proof fn unused_row(rows: [u8], label: Int) {
     and unused.tally == Census {}
     and unused.latest == Census {}
   claim unused.history == History {} and unused.changes == Turnover {}
+  claim unused.sizes == Sizes {} and unused.series == Series {}
 
   words.all_zero(rows[label * row_size..(label + 1) * row_size][history_at..])
 }

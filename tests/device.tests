@@ -8,6 +8,9 @@ pub type Device {
 
   // The blocks to free in each session to come.
   due: Map<Int, List<Block>> = Map(),
+
+  // Label 0's one block that changes its size.
+  pub buffer: Block? = none,
 }
 
 pub fn Device.new(size: Int, labels: Int = 1) -> Device {
@@ -28,6 +31,19 @@ pub fn Device.work_noisily(edit self, edit rng: random.Rng, size: Int = 8) {
   for _ in 0..rng.below(8) {
     @hold(0, size, sessions: if rng.below(200) == 0 { rng.below(100) } else { rng.below(6) })
   }
+}
+
+pub fn Device.resize_buffer(edit self, size: Int) {
+  @buffer = if @buffer is some(block) { @heap.resize(block, size) } else { @heap.allocate(0, size) }
+}
+
+// Gives the buffer the least power of two that holds this many bytes.
+pub fn Device.double_buffer_to(edit self, used: Int) { @resize_buffer(1 << (used - 1).bit_width()) }
+
+// Allocates a new buffer, and then frees the old one.
+pub fn Device.replace_buffer(edit self, size: Int) {
+  block = @heap.allocate(0, size)
+  if replace(edit @buffer, block) is some(earlier) { @heap.free(earlier) }
 }
 
 // Frees a block without teaching its label a lifetime.
@@ -55,18 +71,24 @@ pub fn Device.serve(
   last: Int,
   work: fn(edit Device, Int) fails OutOfMemory | NotLive,
 ) -> Service {
-  var warned = List<Bool>()
+  var warned = List<Bool>(), noticed = List<Int>()
   for session in 1..=last {
     work(edit self, session) catch OutOfMemory(_) { break }
     @finish_session()
     warned.push(@heap.warning(0) is not none)
+    if @heap.notice(0) is not none { noticed.push(session) }
   }
 
-  Service { warned }
+  Service { warned, noticed }
 }
 
-// Whether label 0 was warned of at the end of each session that was finished.
-pub data Service { warned: List<Bool> }
+// Whether label 0 was warned of at the end of each session that was finished, and the sessions
+// after which it had a notice.
+pub data Service { warned: List<Bool>, noticed: List<Int> = [] }
+
+pub fn Service.is_noticed_just(self, from: Int, to: Int) -> Bool {
+  @noticed == List.filled_by(to + 1 - from, at => from + at)
+}
 
 pub fn Service.from(self, session: Int) -> Service { Service { warned: @warned[session - 1..] } }
 

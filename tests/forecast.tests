@@ -168,7 +168,9 @@ test "a burst at start-up fades from the forecast" {
     device.finish_session()
   }
 
-  expect device.sessions_left() == device.heap.free_bytes() / 16
+  // The leak can't use the last 8 bytes of the gap that the burst left.
+  expect device.sessions_left() == (device.heap.free_bytes() - 8) / 16
+  expect device.heap.forecast()?.working_bytes == 0
 }
 
 test "the forecast counts down between quiet moments" {

@@ -141,7 +141,7 @@ fn list_overdue(heap: LeakHeap, label: u8, steps: Size) -> List<(Block, Int)> {
 
 test "a heap agrees with a plain list, whatever happens between an inspection's steps" (seed: u64) {
   var rng = random.new(seed)
-  region_size = 2000 + rng.below(6000)
+  region_size = 2360 + rng.below(6000)
   var model = Model { rises: 1 + rng.below(2) }
   var heap = LeakHeap.new(region_size, labels, model.rises)
   var stale = List<Block>(), awaited = List<Census>(), taken = List<(u8, Census)>()
