@@ -2,7 +2,7 @@
 // The model takes each census all at once, at the quiet moment.
 
 import random
-import slowleak { Block, Census, LeakHeap, NotLive, OutOfMemory, Usage, Warning }
+import slowleak { Block, Bulk, Census, LeakHeap, NotLive, Notice, OutOfMemory, Usage, Warning }
 import ../core/history { Growth, History, Remainder }
 
 const labels = 3
@@ -24,6 +24,11 @@ data Model {
 
   // What has become of each label since each quiet moment, by label and session.
   since: Map<(u8, Int), Since> = Map(),
+
+  // Each label's sizes at every quiet moment, and how many there had been when it last made a block
+  // permanent.
+  bulks: List<List<Bulk>> = [[], [], []],
+  declared_after: List<Int> = [0, 0, 0],
 }
 
 // The fewest blocks that a label has had since a quiet moment, and which of that moment's overdue
@@ -118,6 +123,43 @@ fn Model.census(self, label: u8) -> Census {
   }
 }
 
+fn Model.bulk(self, label: u8) -> Bulk {
+  sizes = @live.filter(each => each.label == label and not each.is_permanent).map(each => each.size)
+  Bulk {
+    session: @session,
+    largest: u32(sizes.max() else 0),
+    blocks: u32(sizes.size),
+    footprint: u32(sizes.sum(size => 8 + size.round_up(8))),
+  }
+}
+
+// The positions of the open series' peaks among these sizes.
+fn open_series(sizes: [Int], rises: Int) -> List<Int> {
+  var last_peak = 0, peaks = List<Int>()
+  for at, size in sizes {
+    if size - last_peak > last_peak / 32 {
+      last_peak = size
+      peaks.push(at)
+    } else if peaks.last() is some(last) {
+      var wait = 8
+      for rise in 2..peaks.size { wait = max(wait, 4 * (peaks[rise] - peaks[rise - 1])) }
+      has_shrunk = size < sizes[at - 1] and size <= sizes[peaks[0]]
+      if has_shrunk or (peaks.size > rises and at - last == wait) { peaks.clear() }
+    }
+  }
+
+  peaks
+}
+
+fn Model.notice(self, label: u8) -> Notice? {
+  inspected = @bulks[label].filter(each => each.session <= @latest[label].session)
+  peaks = open_series(inspected.map(each => Int(each.largest)), @rises).map(at => inspected[at])
+  rises = peaks.size - 1
+  if rises < @rises or inspected.size <= @declared_after[label] { return none }
+  recent = peaks[if rises >= 8 { rises.round_down(4) - 4 } else { min(rises / 2, 2) }]
+  Notice { label, first: peaks[0], recent, latest: try inspected.last(), rises }
+}
+
 // The largest stretch between the live blocks, if the first could begin at `start`.
 fn Model.largest_gap(self, start: Int, capacity: Int) -> Int {
   var largest = 0, from = start
@@ -177,6 +219,8 @@ test "a heap agrees with a plain list, whatever happens between an inspection's 
       12 => {
         at = picked else continue
         heap.make_permanent(model.live[at].block)
+        owner = model.live[at].label
+        if not model.live[at].is_permanent { model.declared_after[owner] = model.bulks[owner].size }
         model.live[at].is_permanent = true
         model.note_departure(model.live[at], is_declared: true)
       }
@@ -200,6 +244,7 @@ test "a heap agrees with a plain list, whatever happens between an inspection's 
         awaited = List.filled_by(labels, n => model.census(u8(n)))
         for n, counts in awaited {
           taken.push((u8(n), counts))
+          model.bulks[n].push(model.bulk(u8(n)))
           overdue = model.overdue(u8(n)).map(each => some(each.block))
           model.since[(u8(n), counts.session)] = Since { fewest: counts.blocks, overdue }
         }
@@ -247,10 +292,40 @@ test "a heap agrees with a plain list, whatever happens between an inspection's 
       expect found.first.session <= found.recent.session < found.latest.session
     }
 
+    var notices = List<Notice>()
+    heap.each_notice(found => notices.push(found))
+    expect notices == [u8(0), 1, 2].filter_map(each => model.notice(each))
     expect heap.forecast() is none or not warnings.is_empty()
   }
 
   for each in model.live {
     expect (try heap.bytes(each.block)) == List.filled(each.size, each.fill)
+  }
+}
+
+// The test above has too few quiet moments for a series to grow long, or to run out of rises.
+test "notices agree with the model over many quiet moments" (seed: u64) {
+  var rng = random.new(seed), model = Model { rises: 1 + rng.below(9) }
+  var heap = LeakHeap.new(16_384, labels, model.rises), odds = 1
+  for _ in 0..2 {
+    model.live.push(Live { block: heap.allocate(0, 0), label: 0, size: 0, born: 0, fill: 0 })
+  }
+
+  for _ in 0..120 {
+    heap.end_session()
+    model.session += 1
+    expect heap.quiet_moment()
+    model.bulks[0].push(model.bulk(0))
+    _ = heap.inspect(rng.below(6))
+    if rng.below(15) == 0 { odds = [1, 3, 100][rng.below(3)] }
+    if rng.below(odds) == 0 {
+      at = rng.below(2)
+      size = if rng.below(20) == 0 { 0 } else { model.live[at].size + rng.below(30) }
+      model.resize(at, heap.resize(model.live[at].block, size), size)
+    }
+
+    _ = heap.inspect(heap.steps_left())
+    model.judge(0, heap.census(0))
+    expect heap.notice(0) == model.notice(0)
   }
 }
