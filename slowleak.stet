@@ -16,6 +16,7 @@ import ./core/history { Growth, History, Remainder }
 import ./core/inspection { Inspection, Snapshot, counts_in }
 import ./core/ledger
 import ./core/lifetimes
+import ./core/reserves { Reserve }
 import ./core/roster { Entry, Roster }
 import ./core/swelling
 import ./core/totals
@@ -134,6 +135,35 @@ pub data Notice {
   rises: Int,
 }
 
+// How fast the label's bytes or its largest block are growing, lately or since the series began,
+// whichever is fastest.
+pub fn Notice.bytes_per_session(self) -> F64 {
+  max(@speed_of(each => each.footprint), @largest_per_session())
+}
+
+fn Notice.largest_per_session(self) -> F64 { @speed_of(each => each.largest) }
+
+fn Notice.speed_of(self, bytes: fn(Bulk) -> u32) -> F64 {
+  var fastest = 0.0
+  for earlier in [@first, @recent] {
+    gained = Int(bytes(@latest)) - bytes(earlier)
+    fastest = max(fastest, F64(gained) / F64(@latest.session - earlier.session))
+  }
+
+  fastest
+}
+
+// When its largest block would have begun to grow, at that speed. The series may be far older.
+fn Notice.growing_since(self) -> Size {
+  sessions = F64(@latest.largest - @first.largest) / @largest_per_session()
+  @latest.session - sessions.round().to_int_clamped(0, @latest.session)
+}
+
+// What its largest block takes up.
+fn Notice.largest_span(self) -> Size {
+  Int(@latest.largest).round_up(header.alignment) + header_size
+}
+
 Notice is Shown {
   fn text(self) -> Text {
     "label {@label} swelled at {@rises} quiet moments between sessions {@first.session} and "
@@ -143,13 +173,14 @@ Notice is Shown {
   }
 }
 
-// When memory will run out if the suspects go on as they have. It allows for the gaps that they've
-// stranded so far and not for those to come, so it may shorten as the end gets near.
+// When memory will run out if the suspects and the swelling labels go on as they have. It allows
+// for the gaps that they've stranded so far and not for those to come, so it may shorten as the end
+// gets near.
 pub data Forecast {
   // How many more sessions will fit, counting the current one.
   sessions_left: Int,
 
-  // What all the suspects together lose.
+  // What all the labels that have a warning or a notice lose together.
   bytes_per_session: F64,
 
   // What was free at the last quiet moment, and how much of that the device needs for its own work.
@@ -160,17 +191,27 @@ pub data Forecast {
   // lately been held across quiet moments, and then given back.
   batch_bytes: Int = 0,
 
-  // The free bytes in gaps that are too small for a suspect's average overdue block, less what
-  // suspects with smaller blocks will use of them. It's for the suspect that will run out first.
+  // The part that's room for swelling blocks to move or double. It's twice the size that each
+  // notice's largest block will have reached when the sessions run out.
+  swelling_bytes: Int = 0,
+
+  // The free bytes in gaps that are too small for a suspect's average overdue block, or for a
+  // swelling block, less what smaller ones will use of them. It's for the one that runs out first.
   stranded_bytes: Int,
 }
 
 Forecast is Shown {
   fn text(self) -> Text {
     loss = @bytes_per_session.to_fixed(if @bytes_per_session < 1.0 { 6 } else { 1 })
-    batch = if @batch_bytes == 0 { "" } else { " ({@batch_bytes} of it for a batch)" }
+    parts = match (@batch_bytes, @swelling_bytes) {
+      (0, 0) => ""
+      (_, 0) => " ({@batch_bytes} of it for a batch)"
+      (0, _) => " ({@swelling_bytes} of it for swelling)"
+      else => " ({@batch_bytes} of it for a batch, {@swelling_bytes} for swelling)"
+    }
+
     "about {@sessions_left} sessions left: losing {loss} bytes a session, "
-      + "with {@free_bytes} free, less {@working_bytes} for work{batch} and {@stranded_bytes} stranded"
+      + "with {@free_bytes} free, less {@working_bytes} for work{parts} and {@stranded_bytes} stranded"
   }
 }
 
@@ -668,15 +709,32 @@ inline fn report<E>(block: Block, age: Size, visit: fn(Block, Size) fails E) fai
   visit(block, age)
 }
 
-// Estimates the sessions left, or returns none if no suspect is taking up more memory.
+// Estimates the sessions left, or returns none if no label that has a warning or a notice is taking
+// up more memory.
 pub fn LeakHeap.forecast(self) -> Forecast? {
   claim never allocates
 
   var loss = Loss { bytes_per_session: 0.0, since: @session }
-  @each_warning(found => {
-    loss.bytes_per_session += found.bytes_per_session()
-    loss.since = min(loss.since, found.first.session)
-  })
+  var reserve = Reserve {}
+  for label in 0..@labels {
+    var fastest = 0.0
+    if @warning(u8(label)) is some(found) {
+      fastest = found.bytes_per_session()
+      loss.since = min(loss.since, found.first.session)
+    }
+
+    if @notice(u8(label)) is some(found) {
+      fastest = max(fastest, found.bytes_per_session())
+      loss.since = min(loss.since, found.growing_since())
+      reserve.add(
+        found.latest.largest,
+        found.largest_per_session(),
+        @headroom.quiet.session - found.latest.session,
+      )
+    }
+
+    loss.bytes_per_session += fastest
+  }
 
   if loss.bytes_per_session == 0.0 { return none }
   batch = @headroom.batch(loss)
@@ -687,20 +745,30 @@ pub fn LeakHeap.forecast(self) -> Forecast? {
 
   var stranded_bytes = 0
   @each_warning(found => {
-    stranded_bytes = max(stranded_bytes, @stranded_for(found.average_span(), room))
+    stranded_bytes = max(stranded_bytes, @stranded_for(found.average_span(), room, reserve))
+  })
+
+  // The gap that a swelling block left as it last moved is already among the working bytes.
+  @each_notice(found => {
+    vacated = min(found.largest_span(), @headroom.working_bytes)
+    stranded_bytes =
+      max(stranded_bytes, @stranded_for(found.largest_span(), room, reserve) - vacated)
   })
 
   batch_bytes = room.beyond(stranded_bytes)
+  swelling_bytes =
+    reserve.at_end(@headroom.usable_bytes(stranded_bytes + batch_bytes), loss.bytes_per_session)
   Forecast {
     sessions_left: @headroom.sessions_left(
       @session,
       loss.bytes_per_session,
-      stranded_bytes + batch_bytes,
+      stranded_bytes + batch_bytes + swelling_bytes,
     ),
     bytes_per_session: loss.bytes_per_session,
     free_bytes: @headroom.quiet.free_bytes,
-    working_bytes: @headroom.working_bytes + batch_bytes,
+    working_bytes: @headroom.working_bytes + batch_bytes + swelling_bytes,
     batch_bytes,
+    swelling_bytes,
     stranded_bytes,
   }
 }
@@ -715,17 +783,33 @@ fn Room.beyond(self, stranded_for_leak: Size) -> Size {
 
 // The bytes that will be left in gaps too small for this span, once the suspects with blocks at
 // least that large have used up the others. Until then, those with smaller blocks draw on them.
-fn LeakHeap.stranded_for(self, span: Size, room: Room) -> Size {
-  var larger = 0.0, smaller = 0.0
-  @each_warning(found => {
-    loss = found.bytes_per_session()
-    if found.average_span() >= span { larger += loss } else { smaller += loss }
+fn LeakHeap.stranded_for(self, span: Size, room: Room, reserve: Reserve) -> Size {
+  var larger = reserve.bytes_per_session, smaller = 0.0
+  @each_loss((block_span, loss) => {
+    if block_span >= span { larger += loss } else { smaller += loss }
   })
 
   if larger == 0.0 { return 0 }
   too_small = @arena.stranded_bytes(@region[@arena_at()..], span)
-  drawn = F64(@headroom.usable_bytes(too_small + room.beyond(too_small))) * smaller / larger
+  usable = @headroom.usable_bytes(too_small + room.beyond(too_small) + reserve.bytes)
+  drawn = F64(usable) * smaller / larger
   too_small - drawn.ceil().to_int_clamped(0, too_small)
+}
+
+// Calls visit with the span and speed of each swelling block, and of each suspect's average overdue
+// one. A warning's speed may include its label's swelling block, which mustn't count twice.
+fn LeakHeap.each_loss(self, visit: fn(Size, F64)) {
+  for label in 0..@labels {
+    var swelled = 0.0
+    if @notice(u8(label)) is some(found) {
+      swelled = found.largest_per_session()
+      visit(found.largest_span(), swelled)
+    }
+
+    if @warning(u8(label)) is some(found) {
+      visit(found.average_span(), max(found.bytes_per_session() - swelled, 0.0))
+    }
+  }
 }
 
 // How many sessions have ended since the block was allocated, up to 2^23. Returns none if the

@@ -212,6 +212,8 @@ test "a forecast's text gives its counts, and doesn't round a tiny leak to nothi
       + "with 900 free, less 400 for work and 16 stranded"
   batched = Forecast { ..fast, batch_bytes: 320 }
   expect "{batched}".ends_with("less 400 for work (320 of it for a batch) and 16 stranded")
+  expect "{Forecast { ..fast, swelling_bytes: 64 }}".contains("work (64 of it for swelling) and")
+  expect "{Forecast { ..batched, swelling_bytes: 64 }}".contains("a batch, 64 for swelling) and")
   slow = Forecast { ..fast, bytes_per_session: 0.0016 }
   expect "{slow}".contains("losing 0.001600 bytes")
 }

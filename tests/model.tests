@@ -295,7 +295,11 @@ test "a heap agrees with a plain list, whatever happens between an inspection's 
     var notices = List<Notice>()
     heap.each_notice(found => notices.push(found))
     expect notices == [u8(0), 1, 2].filter_map(each => model.notice(each))
-    expect heap.forecast() is none or not warnings.is_empty()
+    expect if notices.is_empty() {
+      heap.forecast() is none or not warnings.is_empty()
+    } else {
+      heap.forecast() is not none
+    }
   }
 
   for each in model.live {

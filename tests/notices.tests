@@ -78,6 +78,7 @@ test "growth late in life is noticed, until the block is made permanent" {
   service =
     device.serve(5100, (edit each, session) => each.resize_buffer(64 + 16 * max(session - 5000, 0)))
   expect service.is_noticed_just(from: 5008, to: 5100)
+  expect device.heap.forecast()?.bytes_per_session == 16.0
 
   device.heap.make_permanent(try device.buffer)
   for size in 1680..20_000 by 16 {
