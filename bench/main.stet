@@ -27,6 +27,49 @@ fn churn(live: Size) {
   report("a free and an allocation, among {live} blocks", start, 10 * picks.size)
 }
 
+// Resizes blocks at random, to sizes of up to 256 bytes.
+fn resize_at_random(live: Size) {
+  var heap = LeakHeap.new(live * 512, labels: 16), rng = random.new(1)
+  var blocks = List.filled_by(live, slot => heap.allocate(u8(slot % 16), rng.below(256)))
+  picks = List.filled_by(1 << 20, _ => (u32(rng.below(live)), u8(rng.below(256))))
+
+  start = Clock.monotonic()
+  for _ in 0..10 {
+    for (slot, size) in picks { blocks[slot] = heap.resize(blocks[slot], size) }
+  }
+
+  report("a resize, among {live} blocks", start, 10 * picks.size)
+}
+
+// Grows a block through half of the largest region. Then it slides down over its own bytes, to fill
+// all of the region, during an inspection.
+fn swell_to_full_region() {
+  var heap = LeakHeap.new((1 << 29) - 1, labels: 256)
+  spacer = heap.allocate(0, 1 << 20)
+  var block = heap.allocate(255, 0)
+  for session in 1..=16 {
+    _ = heap.inspect(heap.steps_left())
+    block = heap.resize(block, session << 24)
+    if edit heap.bytes(block) is some(bytes) { bytes[(session - 1) << 24..].fill(u8(session)) }
+    heap.end_session()
+    _ = heap.quiet_moment()
+  }
+
+  heap.free(spacer)
+  start = Clock.monotonic()
+  block = heap.resize(block, heap.capacity() - 8)
+  report("moving a KiB, of 256 MiB", start, 1 << 18)
+  for at, byte in (heap.bytes(block) else panic("a resized block is live"))[..1 << 28] {
+    if byte != (at >> 24) + 1 { panic("a byte was lost") }
+  }
+
+  _ = heap.inspect(heap.steps_left())
+  notice = heap.notice(255) else panic("the swelling was missed")
+  forecast = heap.forecast() else panic("a notice has a forecast")
+  if notice.latest.largest != 1 << 28 or forecast.sessions_left != 0 { panic("a size is wrong") }
+  Console.print("{notice}\n{forecast}")
+}
+
 // Fills the largest region with the smallest blocks, which makes every step as slow as it can be.
 fn inspect_full_region() {
   var heap = LeakHeap.new((1 << 29) - 1, labels: 256)
@@ -69,6 +112,9 @@ fn outlast_the_stamps() {
 fn main() {
   churn(256)
   churn(100_000)
+  resize_at_random(256)
+  resize_at_random(100_000)
+  swell_to_full_region()
   inspect_full_region()
   outlast_the_stamps()
 }
