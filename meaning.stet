@@ -60,6 +60,17 @@ pub spec fn LeakHeap.keeps_contents(self, before: LeakHeap, except: Block?) -> B
   }
 }
 
+// Whether `moved` begins with all of the earlier block's bytes that fit in it, and each other
+// handle is as live as it was, and has the same bytes.
+pub spec fn LeakHeap.carries_contents(self, before: LeakHeap, block: Block, moved: Block) -> Bool {
+  before.contents(block) is some(was)
+    and @contents(moved) is some(now)
+    and (every at in 0..min(was.size, now.size) { now[at] == was[at] })
+    and every other: Block {
+      other == block or other == moved or identical(@contents(other), before.contents(other))
+    }
+}
+
 // The label's live blocks that aren't permanent.
 pub spec fn LeakHeap.population(self, label: Label) -> Int {
   totals.total(@roster, label, :watched, :blocks)

@@ -245,6 +245,32 @@ pub fn allocating_never_accuses(
   heap.warning(other) is not none
 }
 
+// Resizing neither withholds a warning, nor restores or changes one.
+pub fn resizing_keeps_warnings(
+  edit heap: LeakHeap,
+  block: Block,
+  size: Size,
+  label: Label,
+) -> Bool {
+  require label < heap.labels
+
+  claim result
+
+  before = heap.warning(label)
+  _ = heap.resize(block, size) catch _ {}
+  heap.warning(label) == before
+}
+
+// Shrinking never fails, and keeps the handle.
+pub fn shrink(edit heap: LeakHeap, block: Block, size: Size) -> Block {
+  claim if (old heap).contents(block) is some(bytes) and size <= bytes.size {
+    succeeds and result == block
+  }
+
+  proof slowleak.own_size_fits(heap, block, size)
+  heap.resize(block, size)
+}
+
 // Nothing is withheld from a census that's finished before the heap is used again.
 pub fn inspecting_withholds_nothing(edit heap: LeakHeap, label: Label) -> Bool {
   require label < heap.labels

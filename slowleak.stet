@@ -373,17 +373,9 @@ pub fn LeakHeap.resize(edit self, block: Block, size: Size) -> Block fails NotLi
   }
 
   claim if succeeds {
-    (old self).contents(block) is some(before)
-      and @contents(result) is some(after)
-      and after.size == size
-      and every at in 0..min(before.size, size) { after[at] == before[at] }
-  }
-
-  claim if succeeds {
-    (result == block or (not (old self).is_live(result) and not @is_live(block)))
-      and every other: Block {
-        other == block or other == result or identical(@contents(other), (old self).contents(other))
-      }
+    @contents(result)?.size == size
+      and @carries_contents(old self, block, result)
+      and (result == block or (not (old self).is_live(result) and not @is_live(block)))
   }
 
   // No lifetime is learned, and a warning has as much to bear it out as before.
@@ -399,14 +391,33 @@ pub fn LeakHeap.resize(edit self, block: Block, size: Size) -> Block fails NotLi
   at = Int(block.header_at)
   to = @arena.find_room_to_resize(@region[arena_at..], at, resized.span())
     else fail @out_of_memory(size)
+  prove to == at or @roster.at(to) is none
   @count_page_of(at)
   @count_page_of(to)
+  prove ledger.only_tallies_differ((old self).rows(), @rows())
   books.count_resized(edit @region[..arena_at], @inspection, at, to, found, resized.size(), @roster)
   @arena.resize(edit @region[arena_at..], at, to, resized)
   @headroom.after_resize(found, resized, distance: to - at, @arena.free_bytes)
   spec entry = Entry { ..@roster.at(at) else never, size }
   @roster = proof_only(@roster.with_entry(at, none).with_entry(to, entry))
-  Block { header_at: u32(to), stamp: block.stamp }
+  moved = Block { header_at: u32(to), stamp: block.stamp }
+  proof {
+    roster.being_resized(
+      (old @roster).at(at) else never,
+      found,
+      size,
+      @region[arena_at..],
+      to,
+      @session,
+      @arena.pages,
+    )
+    roster_follows_move(old self, @arena, @region[arena_at..], at, to, entry)
+    contents_are_moved(old self, self, block, moved)
+    prove ledger.keeps_verdicts((old self).rows(), @rows())
+    prove books.keeps_evidence((old self).rows(), @rows())
+  }
+
+  moved
 }
 
 // Freeing a block teaches its label that lifetime, unless the block is permanent, or is overdue

@@ -133,7 +133,9 @@ pub fn Arena.new(edit memory: [u8]) -> Arena? {
 pub inline fn Arena.find_room(self, memory: [u8], span: Size) -> Offset? {
   proved require @is_sound(memory), span >= header_size
 
-  claim if result is some(at) { @gap_at(at) >= span and at < @pages * page_size }
+  claim if result is some(at) {
+    @gap_at(at) >= span and @span_at(at) == 0 and at < @pages * page_size
+  }
 
   if span > @free_bytes { none } else { @find_gap(memory, span) }
 }
@@ -206,12 +208,16 @@ pub inline fn Arena.free(edit self, edit memory: [u8], at: Offset) {
 pub fn Arena.find_room_to_resize(self, memory: [u8], at: Offset, span: Size) -> Offset? {
   proved require @is_sound(memory), @span_at(at) != 0, span >= header_size
 
+  claim if result is some(to) { to == at or @span_at(to) == 0 }
   claim (result == at) == (at + span <= @reach(at))
   claim if result is some(to) {
     @can_resize(memory, at, to, span) and to < @pages * page_size
   }
 
+  proof block_facts(@chart(), memory, at)
   next = at + Header.load(memory, at).span()
+  proof chart.edge_facts(@chart(), memory, next)
+  proof if @gaps.at(next) != 0 { gap_facts(@lists(), memory, next) }
   end = if Header.load(memory, next).status() is :gap {
     next + gap_size(memory, next)
   } else {
@@ -270,7 +276,10 @@ pub spec fn Arena.has_resized(
 ) -> Bool {
   @is_sound(after)
     and (to == at or earlier.span_at(to) == 0)
-    and identical(@blocks, earlier.blocks.with_size(at, 0).with_size(to, block.span()))
+    and (every other: Int {
+      @span_at(other)
+        == if other == to { block.span() } else if other == at { 0 } else { earlier.span_at(other) }
+    })
     and size_at(after, to) == block.size()
     and status_at(after, to) == Int(block.status())
     and word(after, to + 4) == block.stamp()
@@ -290,26 +299,98 @@ fn Arena.stretch(edit self, edit memory: [u8], at: Offset, to: Offset, block: He
 
   claim @has_resized(old self, old memory, memory, at, to, block)
 
+  proof block_facts(@chart(), memory, at)
   was = Header.load(memory, at)
   span = block.span()
-  @set_start(edit memory, at, false)
-  @set_start(edit memory, to, true)
-  end = @absorb_gap_at(edit memory, at + was.span())
-  if to < at {
-    @unlink(edit memory, to, at - to)
-    @copy_contents(edit memory, at, to, min(was.span(), span))
+  end = @lift(edit memory, at, to, min(was.span(), span))
+  @settle(edit memory, to, end, block, follows_gap: to == at and was.follows_gap())
+  @free_bytes += was.span() - span
+  proof spans.total_moves(@blocks, at, 0)
+  proof spans.total_moves(@blocks.with_size(at, 0), to, span)
+  @blocks = proof_only(@blocks.with_size(at, 0).with_size(to, span))
+  proof chart.stretching((old self).chart(), old memory, @chart(), memory, at, to, span)
+}
+
+// Takes in the gap after a block, and the one before if it's to slide there. Returns where that
+// space ends. The kept part of the block's span is then at its start, with no header.
+inline fn Arena.lift(edit self, edit memory: [u8], at: Offset, to: Offset, kept: Size) -> Offset {
+  spec stop = at + (old self).span_at(at)
+
+  proved require @is_sound(memory), 8 <= kept <= @span_at(at), @gap_at(to) == at - to
+
+  claim @has_lists(memory) and result == (old self).reach(at)
+  claim @layout.has_room(to, result - to) and @gaps.miss(to, result)
+  claim @gaps.at(result) != 0 or @gaps.miss(result, result + 4)
+  claim every gap: Int {
+    @gaps.at(gap) == if gap == to or gap == stop { 0 } else { (old @gaps).at(gap) }
   }
 
-  @write_header(edit memory, to, block)
-  @note_gap_before(edit memory, to, to == at and was.follows_gap())
-  if end > to + span {
-    @add_gap(edit memory, to + span, end - to - span)
+  claim every other in 0..64 * @heads_at {
+    is_start(memory, other) == (other != at and is_start(old memory, other))
+  }
+
+  claim words.is_copy(old memory, at + 8, memory, to + 8, kept - 8)
+  claim (old self).lists().spare_all_but(old memory, memory, to, result)
+  claim every other: Int {
+    if (old self).lists().never_write(other) { @lists().never_write(other) }
+  }
+
+  proof chart.surroundings(@chart(), memory, at, to)
+  span = Header.load(memory, at).span()
+  @set_start(edit memory, at, false)
+  end = @absorb_gap_at(edit memory, at + span)
+  prove (old self).lists().spare_all_but(old memory, memory, to, end)
+  prove every inside in at..stop - 3 { word(memory, inside) == word(old memory, inside) }
+  if to < at {
+    @unlink(edit memory, to, at - to)
+    prove every inside in at..stop - 3 { word(memory, inside) == word(old memory, inside) }
+    prove @gaps.miss(to, end)
+    @copy_contents(edit memory, at, to, kept)
+  }
+
+  end
+}
+
+// Gives the start of that space a block's header, and makes a gap of what the block leaves.
+inline fn Arena.settle(
+  edit self,
+  edit memory: [u8],
+  at: Offset,
+  end: Offset,
+  block: Header,
+  follows_gap: Bool,
+) {
+  spec stop = at + block.span()
+
+  proved require @has_lists(memory), @layout.has_room(at, end - at), stop <= end
+  proved require @gaps.miss(at, end), @gaps.at(end) != 0 or @gaps.miss(end, end + 4)
+
+  claim @has_lists(memory) and every gap: Int {
+    @gaps.at(gap) == if gap == stop and stop < end { end - stop } else { (old @gaps).at(gap) }
+  }
+
+  claim every other in 0..64 * @heads_at {
+    is_start(memory, other) == (other == at or is_start(old memory, other))
+  }
+
+  claim size_at(memory, at) == block.size()
+    and status_at(memory, at) == Int(block.status())
+    and word(memory, at + 4) == block.stamp()
+  claim header.follows_gap_at(memory, at) == follows_gap
+    and (stop < end or not header.follows_gap_at(memory, end))
+  claim every inside in at + 8..stop - 3 { word(memory, inside) == word(old memory, inside) }
+  claim (old self).lists().spare_all_but(old memory, memory, at, end)
+
+  span = block.span()
+  @set_start(edit memory, at, true)
+  @write_header(edit memory, at, block)
+  @note_gap_before(edit memory, at, follows_gap)
+  prove every inside in at..stop - 3 { @lists().never_write(inside) }
+  if end > at + span {
+    @add_gap(edit memory, at + span, end - at - span)
   } else {
     @note_gap_before(edit memory, end, false)
   }
-
-  @free_bytes += was.span() - span
-  @blocks = proof_only(@blocks.with_size(at, 0).with_size(to, span))
 }
 
 // Moves a block to a gap elsewhere.
@@ -320,9 +401,25 @@ fn Arena.relocate(edit self, edit memory: [u8], at: Offset, to: Offset, block: H
   claim @has_resized(old self, old memory, memory, at, to, block)
 
   kept = min(Header.load(memory, at).span(), block.span())
+  proof block_facts(@chart(), memory, at)
   @place(edit memory, to, block)
+  spec placed = memory
+  proof block_facts(@chart(), memory, to)
   @copy_contents(edit memory, at, to, kept)
+  spec copied = memory
+  proof chart.rewriting(@chart(), placed, memory, to)
+  prove is_kept(old memory, placed, at, @span_at(at))
+  prove words.is_copy(old memory, at + 8, memory, to + 8, kept - 8)
   @free(edit memory, at)
+  prove is_kept(copied, memory, to, block.span())
+  prove every other: Int {
+    if other != at and (old self).span_at(other) != 0 {
+      is_kept(old memory, memory, other, @span_at(other))
+    }
+  } by {
+    chart.kept_twice(old memory, placed, copied, other, @span_at(other))
+    chart.kept_twice(old memory, copied, memory, other, @span_at(other))
+  }
 }
 
 // Copies this much of a block's span, apart from its header.
@@ -334,6 +431,8 @@ inline fn Arena.copy_contents(self, edit memory: [u8], at: Offset, to: Offset, s
     and only_changes(old memory, memory, to + 8, to + span)
 
   words.move(edit memory, at + header_size, to + header_size, span - header_size)
+  proof writing_elsewhere(@lists(), old memory, memory, to, to + span)
+  proof same_starts(old memory, memory, @heads_at)
 }
 
 // Unlinks the gap that ends here, and returns where it began.

@@ -4,7 +4,7 @@
 import ./arena { Offset, page_size }
 import ./census { Census }
 import ./header { Age, BlockSize, Header, size_limit }
-import ./inspection { Inspection, adjusting, changing, exact_facts }
+import ./inspection { Inspection, adjusting, changing, exact_facts, rearranging }
 import ./ledger { Row, counts_agree, counts_follow, counts_moved, fields_of, is_usage_of }
 import ./roster { Entry, Roster }
 
@@ -24,6 +24,15 @@ pub spec fn follows_turnover(before: [u8], after: [u8], label: u8, declared: Int
       <= fields_of(after, label).changes.latest.declared
         - fields_of(before, label).changes.latest.declared
       <= declared
+}
+
+// Whether each label has the same habits in both, and as much left of its census.
+pub spec fn keeps_evidence(before: [u8], after: [u8]) -> Bool {
+  before.size == after.size and every label in 0..min(after.size / ledger.row_size, 256) {
+    fields_of(after, label).habits == fields_of(before, label).habits
+      and fields_of(after, label).changes == fields_of(before, label).changes
+      and fields_of(after, label).population() == fields_of(before, label).population()
+  }
 }
 
 pub inline fn count_new(
@@ -123,12 +132,23 @@ pub fn count_resized(
 
   claim are_right(rows, inspection, blocks.with_entry(at, none).with_entry(to, resized))
   claim counts_moved(old rows, rows, block.label(), blocks: 0, bytes: size - block.size())
-  claim identical(Row { ..fields_of(rows, block.label()), usage: was.usage }, was)
-  claim fields_of(rows, block.label()).population() == was.population()
+  claim ledger.keeps_verdicts(old rows, rows) and keeps_evidence(old rows, rows)
 
   edit row = ledger.row(edit rows, block.label())
+  prove is_usage_of(was.usage, blocks, block.label())
   ledger.count_live(edit row, 0, size - block.size())
   if block.status() is :permanent { ledger.count_permanent(edit row, 0, size - block.size()) }
+  proof ledger.counts_follow_move(
+    old rows,
+    rows,
+    inspection.labels,
+    blocks,
+    at,
+    to,
+    resized else never,
+  )
+  proof adjusting(inspection, old rows, rows, blocks, block.label())
+  proof rearranging(inspection, rows, blocks, blocks.with_entry(at, none).with_entry(to, resized))
 }
 
 pub fn count_permanent(

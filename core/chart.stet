@@ -1,5 +1,5 @@
-// What it means for the arena's memory to be sound, and why placing and freeing a block keep it so.
-// This is only here for proofs.
+// What it means for the arena's memory to be sound, and why placing, resizing and freeing a block
+// keep it so. This is only here for proofs.
 
 import ./gaps { FreeLists, gap_facts, writing_elsewhere }
 import ./header { follows_gap_at, size_at, span_of, status_at }
@@ -78,6 +78,12 @@ pub spec fn has_same_bytes(before: [u8], after: [u8], at: Int, span: Int) -> Boo
 // Whether it has the same status too. Only its note of a gap before it may differ.
 pub spec fn is_kept(before: [u8], after: [u8], at: Int, span: Int) -> Bool {
   has_same_bytes(before, after, at, span) and status_at(after, at) == status_at(before, at)
+}
+
+pub proof fn kept_twice(before: [u8], between: [u8], after: [u8], at: Int, span: Int) {
+  require is_kept(before, between, at, span), is_kept(between, after, at, span)
+
+  claim is_kept(before, after, at, span)
 }
 
 pub proof fn start_in_page(memory: [u8], page: Int, at: Int) {
@@ -299,6 +305,137 @@ pub proof fn freeing(
     if next.lists.gaps.at(gap) != 0 { next.gap_is_followed(gap) }
   } by {
     if gap != start { gap_is_empty(chart, before, gap) }
+  }
+
+  prove chart.lists.never_write(layout.end)
+  prove every other in 0..64 * layout.heads_at {
+    is_start(after, other) == (next.blocks.at(other) != 0)
+  }
+}
+
+// From `start`, which is this block or the gap before it, to the end of any gap after it, there's
+// no other block or gap.
+pub proof fn surroundings(chart: Chart, memory: [u8], at: Int, start: Int) {
+  spec free = chart.lists.gaps
+  spec stop = at + chart.blocks.at(at)
+  spec end = stop + free.at(stop)
+
+  require chart.is_of(memory), chart.blocks.at(at) != 0, free.at(start) == at - start
+
+  claim chart.lists.layout.has_room(start, end - start) and chart.is_edge(end)
+  claim at % 8 == 0 and stop == at + span_of(size_at(memory, at))
+  claim free.at(stop) != 0 or (free.miss(stop, stop + 4) and status_at(memory, stop) != 0)
+  claim free.at(end) != 0 or free.miss(end, end + 4)
+  claim every inside in at..stop - 3 { chart.lists.never_write(inside) }
+  claim every gap: Int {
+    if free.at(gap) != 0 and gap != start and gap != stop {
+      gap + free.at(gap) <= start or gap >= end
+    }
+  }
+
+  claim every block: Int {
+    if chart.blocks.at(block) != 0 and block != at {
+      block + chart.blocks.at(block) <= start or block >= end
+    }
+  }
+
+  block_facts(chart, memory, at)
+  edge_facts(chart, memory, stop)
+  block_is_left_alone(chart, memory, at, stop)
+  if start < at {
+    gap_facts(chart.lists, memory, start)
+    gap_is_empty(chart, memory, start)
+  }
+
+  if end > stop {
+    gap_facts(chart.lists, memory, stop)
+    gap_is_empty(chart, memory, stop)
+  }
+
+  edge_facts(chart, memory, end)
+}
+
+// Giving a block a new span within those surroundings, and making a gap of the rest.
+pub proof fn stretching(
+  chart: Chart,
+  before: [u8],
+  next: Chart,
+  after: [u8],
+  at: Int,
+  to: Int,
+  span: Int,
+) {
+  spec layout = chart.lists.layout
+  spec stop = at + chart.blocks.at(at)
+  spec end = stop + chart.lists.gaps.at(stop)
+
+  require chart.is_of(before), chart.blocks.at(at) != 0, chart.lists.gaps.at(to) == at - to
+  require 8 <= span <= end - to, after.size == before.size
+  require next.lists.are_in(after), next.lists.layout == layout
+  require identical(next.blocks, chart.blocks.with_size(at, 0).with_size(to, span))
+  require every gap: Int {
+    next.lists.gaps.at(gap)
+      == if gap == to + span and gap < end {
+        end - gap
+      } else if gap == to or gap == stop {
+        0
+      } else {
+        chart.lists.gaps.at(gap)
+      }
+  }
+
+  require every other in 0..64 * layout.heads_at {
+    is_start(after, other) == (other == to or (other != at and is_start(before, other)))
+  }
+
+  require status_at(after, to) != 0, span_of(size_at(after, to)) == span
+  require follows_gap_at(after, to) == (to == at and follows_gap_at(before, at))
+  require not follows_gap_at(after, end) or to + span < end
+  require chart.lists.spare_all_but(before, after, to, end)
+
+  claim next.is_of(after) and (to == at or chart.blocks.at(to) == 0)
+  claim every block: Int {
+    if block != at and chart.blocks.at(block) != 0 {
+      is_kept(before, after, block, chart.blocks.at(block))
+    }
+  }
+
+  surroundings(chart, before, at, to)
+  block_facts(chart, before, at)
+  prove every block: Int {
+    next.blocks.at(block)
+      == if block == to { span } else if block == at { 0 } else { chart.blocks.at(block) }
+  }
+
+  prove next.blocks.fit(layout)
+  prove every edge: Int {
+    if chart.is_edge(edge) and (edge <= to or edge >= end) { next.is_edge(edge) }
+  }
+
+  prove every block: Int {
+    if block != at and chart.blocks.at(block) != 0 {
+      is_kept(before, after, block, chart.blocks.at(block)) and next.has_block(after, block)
+    }
+  } by {
+    block_facts(chart, before, block)
+    block_is_left_alone(chart, before, block, end)
+    prove block + chart.blocks.at(block) <= to or block >= end
+    prove is_kept(before, after, block, chart.blocks.at(block))
+    prove next.lists.gaps.miss(block, block + chart.blocks.at(block))
+    if follows_gap_at(after, block) {
+      gap = if block == end { to + span } else { block - size_at(before, block - 4) }
+      prove next.lists.gaps.at(gap) == block - gap
+      gap_facts(next.lists, after, gap)
+    }
+  }
+
+  prove next.lists.gaps.miss(to, to + span)
+  if follows_gap_at(after, to) { gap_facts(next.lists, after, at - size_at(before, at - 4)) }
+  prove next.has_block(after, to)
+  prove every gap: Int {
+    if next.lists.gaps.at(gap) != 0 { next.gap_is_followed(gap) }
+  } by {
+    if chart.lists.gaps.at(gap) != 0 { gap_is_empty(chart, before, gap) }
   }
 
   prove chart.lists.never_write(layout.end)

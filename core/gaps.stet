@@ -4,6 +4,7 @@
 // Each gap only has to agree with its neighbors in its list. That's enough to show that a link
 // always leads to a gap, though not that every gap can be reached.
 
+import ./header { size_at, status_at }
 import ./spans { Layout, Spans, classes_are_in_order, size_class }
 import ./words { is_outside, word }
 
@@ -69,6 +70,19 @@ pub spec fn is_stocked(stocked: [u64; 3], class: Int) -> Bool {
 // Whether the word at this offset is in neither the table of classes nor a gap.
 pub spec fn FreeLists.never_write(self, at: Int) -> Bool {
   at + 4 <= @layout.heads_at or (at >= @layout.start and @gaps.miss(at, at + 4))
+}
+
+// Whether all the blocks outside start..end are the same in both, apart from the note of a gap in
+// a header at `end`.
+pub spec fn FreeLists.spare_all_but(self, before: [u8], after: [u8], start: Int, end: Int) -> Bool {
+  (not @never_write(end)
+      or (size_at(after, end) == size_at(before, end)
+        and status_at(after, end) == status_at(before, end)))
+    and every other: Int {
+      if other >= @layout.start and @never_write(other) and is_outside(other, start, end + 4) {
+        word(after, other) == word(before, other)
+      }
+    }
 }
 
 pub proof fn gap_facts(lists: FreeLists, memory: [u8], at: Int) {

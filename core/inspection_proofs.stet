@@ -372,8 +372,7 @@ proof fn counting(
   require inspection.lacks_only(before, left), left.at(at) == entry, entry.label < inspection.labels
   require inspection.steps_left >= inspection.labels,
     ledger.keeps_other_rows(before, after, entry.label)
-  require identical(now, Row { ..was, tally: now.tally }),
-    counts_in(now.tally) == inspection.so_far(was).plus(entry)
+  require now.has_only_tallied(was), counts_in(now.tally) == inspection.so_far(was).plus(entry)
 
   claim inspection.lacks_only(after, left.with_entry(at, none))
 

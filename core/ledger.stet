@@ -449,6 +449,26 @@ pub proof fn counts_follow(
   claim counts_agree(after, labels, blocks.with_entry(at, entry))
 }
 
+// The same, for a block that changes and may move.
+pub proof fn counts_follow_move(
+  before: [u8],
+  after: [u8],
+  labels: Int,
+  blocks: Roster,
+  at: Int,
+  to: Int,
+  entry: Entry,
+) {
+  spec next = blocks.with_entry(at, none).with_entry(to, entry)
+
+  require counts_agree(before, labels, blocks), entry.label < labels, 0 <= to < header.size_limit
+  require keeps_other_rows(before, after, entry.label)
+  require blocks.at(at)?.label == entry.label, to == at or blocks.at(to) is none
+  require is_usage_of(fields_of(after, entry.label).usage, next, entry.label)
+
+  claim counts_agree(after, labels, next)
+}
+
 // A row of zeros is that of a label that has never been used.
 pub proof fn unused_row(rows: [u8], label: Int) {
   spec unused = fields_of(rows, label)

@@ -136,6 +136,24 @@ pub proof fn being_born(entry: Entry, block: Header, memory: [u8], at: Int, page
   claim entry.is_at(memory, at, entry.born, pages)
 }
 
+// A resized block's header is true in any page, since it's marked as ancient if that's due.
+pub proof fn being_resized(
+  entry: Entry,
+  was: Header,
+  size: Size,
+  memory: [u8],
+  at: Int,
+  session: Size,
+  pages: Int,
+) {
+  require entry.has_header(was, session), was.status() is not :gap, 0 <= at < 512 * pages
+  require size_at(memory, at) == size,
+    word(memory, at + 4) == entry.born % stamp_period * 256 + entry.label
+  require status_at(memory, at) == if was.is_due(session) { 2 } else { Int(was.status()) }
+
+  claim Entry { ..entry, size }.is_at(memory, at, session, pages)
+}
+
 // What the end of a session does to the status of a block whose page has its turn.
 pub spec fn aged_status(memory: [u8], at: Int, session: Int) -> Int {
   age = (session - word(memory, at + 4) / 256).floor_mod(stamp_period)

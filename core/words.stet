@@ -86,3 +86,13 @@ pub proof fn bytes_of_words(before: [u8], after: [u8], start: Int, end: Int) {
 
   claim every at in start..end { after[at] == before[at] }
 }
+
+pub proof fn bytes_of_copy(before: [u8], from: Int, after: [u8], to: Int, size: Int) {
+  require 0 <= from <= before.size - size, 0 <= to <= after.size - size, size % 4 == 0
+  require is_copy(before, from, after, to, size)
+
+  claim every at in 0..size { after[to + at] == before[from + at] } by {
+    start = min(at, size - 4)
+    prove word(after, to + start) == word(before, from + start)
+  }
+}

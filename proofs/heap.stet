@@ -31,6 +31,33 @@ proof fn contents_are_kept(before: LeakHeap, after: LeakHeap, except: Block?) {
   }
 }
 
+// A resized block has the bytes that still fit, and every other block has all of its own.
+proof fn contents_are_moved(before: LeakHeap, after: LeakHeap, block: Block, moved: Block) {
+  spec at = Int(block.header_at)
+  spec to = Int(moved.header_at)
+  spec kept = min(before.arena.span_at(at), after.arena.span_at(to)) - 8
+
+  require before.memory().size == after.memory().size, before.is_live(block), after.is_live(moved)
+  require keeps_others(before, after.arena, after.memory(), at, to)
+  require words.is_copy(before.memory(), at + 8, after.memory(), to + 8, kept)
+
+  claim after.carries_contents(before, block, moved)
+  claim after.contents(moved)?.size == header.size_at(after.memory(), to)
+
+  chart.block_facts(before.arena.chart(), before.memory(), at)
+  chart.block_facts(after.arena.chart(), after.memory(), to)
+  contents_are_inside(before, block)
+  contents_are_inside(after, moved)
+  words.bytes_of_copy(before.memory(), at + 8, after.memory(), to + 8, kept)
+  prove every other: Block {
+    other == block or other == moved or identical(after.contents(other), before.contents(other))
+  } by {
+    if other.header_at != at and before.arena.span_at(other.header_at) != 0 {
+      chart.same_contents(before.arena.chart(), before.memory(), after.memory(), other.header_at)
+    }
+  }
+}
+
 proof fn contents_are_untouched(before: LeakHeap, after: LeakHeap) {
   require identical(before.memory(), after.memory()), identical(before.arena, after.arena)
 
@@ -67,6 +94,35 @@ proof fn roster_follows(before: LeakHeap, arena: Arena, memory: [u8], changed: I
   } else {
     arena.span_at(changed) == 0
   }
+
+  claim next.is_of(arena.chart().blocks, memory, before.session, before.arena.pages)
+}
+
+// Whether only the blocks at these two offsets differ.
+spec fn keeps_others(before: LeakHeap, arena: Arena, memory: [u8], at: Int, to: Int) -> Bool {
+  (to == at or (arena.span_at(at) == 0 and before.arena.span_at(to) == 0)) and every other: Int {
+    other == at
+      or other == to
+      or (arena.span_at(other) == before.arena.span_at(other)
+        and (arena.span_at(other) == 0
+          or chart.is_kept(before.memory(), memory, other, arena.span_at(other))))
+  }
+}
+
+// It agrees after one block has changed, and may have moved.
+proof fn roster_follows_move(
+  before: LeakHeap,
+  arena: Arena,
+  memory: [u8],
+  at: Int,
+  to: Int,
+  entry: Entry,
+) {
+  spec next = before.roster.with_entry(at, none).with_entry(to, entry)
+
+  require 0 <= at < header.size_limit, 0 <= to < header.size_limit
+  require keeps_others(before, arena, memory, at, to)
+  require arena.span_at(to) != 0, entry.is_at(memory, to, before.session, before.arena.pages)
 
   claim next.is_of(arena.chart().blocks, memory, before.session, before.arena.pages)
 }
@@ -121,6 +177,17 @@ internal proof fn contents_are_inside(heap: LeakHeap, block: Block) {
       and identical(heap.contents(block), some(heap.memory()[block.address()..end]))
   } else {
     heap.contents(block) is none
+  }
+}
+
+internal proof fn own_size_fits(heap: LeakHeap, block: Block, size: Size) {
+  claim if heap.contents(block) is some(bytes) and size <= bytes.size {
+    heap.fits_in_place(block, size)
+  }
+
+  contents_are_inside(heap, block)
+  if heap.is_live(block) {
+    chart.block_facts(heap.arena.chart(), heap.memory(), block.header_at)
   }
 }
 
