@@ -110,6 +110,11 @@ internal spec fn LeakHeap.quiet_counts(self, label: Label) -> inspection.Counts 
   @inspection.quiet.counts(label)
 }
 
+// The true size of its largest block then, leaving out permanent ones.
+pub spec fn LeakHeap.quiet_largest(self, label: Label) -> Int {
+  totals.largest_from(@inspection.quiet.blocks, label, 0)
+}
+
 // What `census` returns.
 pub spec fn LeakHeap.latest(self, label: Label) -> Census {
   require label < @labels

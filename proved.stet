@@ -348,3 +348,15 @@ pub proof fn leaking_heap(life: [LeakHeap], label: Label, at: Int) {
 
   slowleak.leaking_life(life, label, at)
 }
+
+// No call starts a label swelling, unless its largest block that isn't permanent has grown from one
+// quiet moment to the next.
+pub proof fn only_growth_swells(earlier: LeakHeap, heap: LeakHeap, label: Label) {
+  require heap.follows(earlier), label < earlier.labels, not earlier.is_swelling(label)
+
+  claim if heap.notice(label) is not none or heap.is_swelling(label) {
+    heap.quiet_largest(label) > earlier.bulk(label).largest
+  }
+
+  slowleak.swelling_call(earlier, heap, label)
+}

@@ -252,7 +252,7 @@ pub unique type LeakHeap {
     identical(@inspection.quiet, old @inspection.quiet)
   }
 
-  // A label's history moves on by one census as that's finished, and at no other time.
+  // A label's history and series move on by one census as that's finished, and at no other time.
   claim every pub method except [bytes] { @follows(old self) }
 
   // Only these calls add, remove or change an entry.
@@ -478,6 +478,10 @@ pub fn LeakHeap.make_permanent(edit self, block: Block) fails NotLive {
     fails and identical(self, old self)
   }
 
+  claim if (old self).entry(block) is some(entry) and not entry.is_permanent {
+    entry.label < @labels and @withholds_notice(entry.label)
+  }
+
   found = @header_of(block) else fail NotLive { block }
   if found.status() is :permanent { return }
   arena_at = @arena_at()
@@ -489,6 +493,7 @@ pub fn LeakHeap.make_permanent(edit self, block: Block) fails NotLive {
     @session,
     @roster,
   )
+  proof inspection.series_facts(@inspection, (old self).rows(), @roster, found.label())
   @arena.set_status(edit @region[arena_at..], block.header_at, :permanent)
   @headroom.after_making_permanent(found)
   spec entry = Entry { ..@roster.at(block.header_at) else never, is_permanent: true }
@@ -651,9 +656,18 @@ pub fn LeakHeap.notice(self, label: Label) -> Notice? {
   claim never allocates
   claim (result is not none) == (@is_swelling(label) and not @withholds_notice(label))
   claim if result is some(found) {
-    found.label == label and found.latest == @bulk(label) and found.rises >= @rises()
+    found.label == label
+      and found.latest == @bulk(label)
+      and found.rises >= @rises()
+      and found.latest.largest > found.first.largest
   }
 
+  // The sizes are those of the quiet moment, whatever was called between the inspection's steps.
+  claim if result is some(found) and @inspection.has_published(label) {
+    @inspection.quiet.has_bulk(label, found.latest)
+  }
+
+  proof inspection.series_facts(@inspection, @rows(), @roster, label)
   row = ledger.row(@region[..@arena_at()], label)
   series = ledger.series(row)
   if not series.is_swelling(@inspection.rises) { return none }

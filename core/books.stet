@@ -49,6 +49,7 @@ pub inline fn count_new(
     inspection.is_timely(session),
     at < size_limit,
     blocks.at(at) is none
+  proved require at < inspection.pages * page_size, inspection.is_counted(at / page_size)
 
   claim are_right(rows, inspection, blocks.with_entry(at, entry))
   claim counts_moved(old rows, rows, block.label(), blocks: 1, bytes: block.size())
@@ -76,6 +77,7 @@ pub inline fn count_freed(
 
   proved require are_right(rows, inspection, blocks), inspection.is_timely(session)
   proved require blocks.at(at) is some(entry) and entry.has_header(block, session)
+  proved require at < inspection.pages * page_size
 
   claim are_right(rows, inspection, blocks.with_entry(at, none))
   claim counts_moved(old rows, rows, block.label(), blocks: -1, bytes: -block.size())
@@ -165,6 +167,7 @@ pub fn count_permanent(
     inspection.is_timely(session),
     block.status() is not :permanent
   proved require blocks.at(at) is some(entry) and entry.has_header(block, session)
+  proved require at < inspection.pages * page_size
 
   claim are_right(rows, inspection, blocks.with_entry(at, marked))
   claim follows_turnover(old rows, rows, block.label(), declared: 1)

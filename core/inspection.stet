@@ -14,6 +14,7 @@ import ./census { Census }
 import ./header { Header, max_age }
 import ./ledger { Row, fields, fields_of }
 import ./roster { Entry, Roster }
+import ./swelling { Bulk }
 import ./totals { Query, total }
 import ./trend { Rises }
 import ./turnover { Changes, Turnover }

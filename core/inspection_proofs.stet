@@ -42,6 +42,14 @@ pub spec fn Snapshot.counts(self, label: Int) -> Counts {
   }
 }
 
+// Whether these are the label's true sizes at that moment. They leave out permanent blocks too.
+pub spec fn Snapshot.has_bulk(self, label: Int, bulk: Bulk) -> Bool {
+  bulk.session == @counts(label).session
+    and bulk.blocks == @counts(label).blocks
+    and bulk.largest == totals.largest_from(@blocks, label, 0)
+    and bulk.footprint == total(@blocks, label, :watched, :footprint)
+}
+
 // Whether the latest quiet moment's census of this label is finished.
 pub spec fn Inspection.has_published(self, label: Int) -> Bool { @steps_left < @labels - label }
 
@@ -50,7 +58,8 @@ pub spec fn Inspection.has_judged(self, earlier: Inspection, label: Int) -> Bool
   @has_published(label) and not earlier.has_published(label)
 }
 
-// Whether each label's history has observed its census just as that was finished, and only then.
+// Whether each label's history and series observed its census just as that was finished, and only
+// then.
 pub spec fn Inspection.follows(self, earlier: Inspection, before: [u8], after: [u8]) -> Bool {
   @rises == earlier.rises
     and @labels == earlier.labels
@@ -71,8 +80,9 @@ pub spec fn Inspection.row_follows(
 ) -> Bool {
   if @has_judged(earlier, label) {
     was.history.after(now.latest, @rises) == now.history
+      and now.series.has_observed(was.series, now.series.latest, @rises)
   } else {
-    now.latest == was.latest and now.history == was.history
+    now.latest == was.latest and now.history == was.history and now.series == was.series
   }
 }
 
@@ -163,6 +173,21 @@ spec fn Inspection.lacks_only(self, rows: [u8], left: Roster) -> Bool {
     and every label in 0..@labels { @is_on_course(fields_of(rows, label), label, left) }
 }
 
+spec fn Inspection.is_measuring(self, row: Row, label: Int, left: Roster) -> Bool {
+  opaque
+
+  row.series.is_valid()
+    and row.series.latest.session <= @quiet_session
+    and if @has_published(label) {
+      @quiet.has_bulk(label, row.series.latest) and row.sizes == ledger.Sizes {}
+    } else {
+      totals.largest_from(@quiet.blocks, label, 0)
+          == max(Int(row.sizes.largest), totals.largest_from(left, label, 0))
+        and total(@quiet.blocks, label, :watched, :footprint)
+          == row.sizes.footprint + total(left, label, :watched, :footprint)
+    }
+}
+
 pub spec fn Inspection.is_on_course(self, row: Row, label: Int, left: Roster) -> Bool {
   opaque
 
@@ -171,6 +196,7 @@ pub spec fn Inspection.is_on_course(self, row: Row, label: Int, left: Roster) ->
   row.tally.session <= @quiet_session
     and row.habits.allowed_lifetime < max_age / 2
     and row.history.is_up_to(row.latest, @rises)
+    and @is_measuring(row, label, left)
     and if @has_published(label) {
       counts_in(row.latest) == @quiet.counts(label) and row.changes.awaited == Changes {}
     } else {
@@ -227,11 +253,18 @@ pub proof fn changing(
 
   require inspection.is_exact(before, blocks),
     0 <= label < inspection.labels,
-    0 <= at < header.size_limit
+    0 <= at < min(header.size_limit, inspection.pages * page_size)
   require ledger.keeps_other_rows(before, after, label)
   require blocks.at(at) is none or blocks.at(at)?.label == label
   require not inspection.has_published(label) or now.changes.awaited == was.changes.awaited
-  require if entry is some(block) { block.is_permanent or block.born >= inspection.quiet_session }
+  require if entry is some(block) { block.is_permanent or inspection.is_counted(at / page_size) }
+  require now.series == was.series
+  require if blocks.at(at) is some(gone) and not inspection.is_counted(at / page_size) {
+    now.sizes.include(was.sizes, gone.size, gone.is_permanent)
+  } else {
+    now.sizes == was.sizes
+  }
+
   require now.latest == was.latest,
     now.history == was.history,
     now.habits.allowed_lifetime < max_age / 2
@@ -257,6 +290,7 @@ pub proof fn changing(
     inspection.is_on_course(fields_of(after, each), each, next)
   } by {
     course_facts(inspection, before, left, each)
+    prove inspection.is_measuring(fields_of(after, each), each, next)
     unfold inspection.is_on_course(fields_of(after, each), each, next)
   }
 
@@ -303,6 +337,8 @@ pub proof fn adjusting(
   require now.latest == was.latest,
     now.history == was.history,
     now.changes == was.changes,
+    now.sizes == was.sizes,
+    now.series == was.series,
     now.habits.allowed_lifetime < max_age / 2 or now.habits == was.habits
   require now.tally.session <= inspection.quiet_session or now.tally == was.tally
   require inspection.steps_left == 0 or inspection.so_far(now) == inspection.so_far(was)
@@ -314,6 +350,7 @@ proof fn course_facts(inspection: Inspection, rows: [u8], left: Roster, label: I
   require inspection.lacks_only(rows, left), 0 <= label < inspection.labels
 
   claim inspection.is_on_course(fields_of(rows, label), label, left)
+  claim inspection.is_measuring(fields_of(rows, label), label, left)
 }
 
 pub proof fn exact_facts(inspection: Inspection, rows: [u8], blocks: Roster, label: Int) {
@@ -328,6 +365,17 @@ pub proof fn exact_facts(inspection: Inspection, rows: [u8], blocks: Roster, lab
     0 <= inspection.so_far(row).usual_lifetime < max_age / 2
       or inspection.so_far(row).usual_lifetime == max_age
   }
+}
+
+pub proof fn series_facts(inspection: Inspection, rows: [u8], blocks: Roster, label: Int) {
+  spec series = fields_of(rows, label).series
+
+  require inspection.is_exact(rows, blocks), 0 <= label < inspection.labels
+
+  claim series.is_valid() and series.latest.session <= inspection.quiet_session
+  claim if inspection.has_published(label) { inspection.quiet.has_bulk(label, series.latest) }
+
+  course_facts(inspection, rows, inspection.uncounted(blocks), label)
 }
 
 // A change that publishes nothing, and leaves the same blocks to be counted.
@@ -352,6 +400,9 @@ proof fn carrying_on(
     course_facts(inspection, rows, left, label)
     totals.same_blocks(Query { label, kind, unit: :blocks }, left, same, 0)
     totals.same_blocks(Query { label, kind, unit: :footprint }, left, same, 0)
+    totals.same_blocks(Query { label, kind: :watched, unit: :footprint }, left, same, 0)
+    totals.same_largest(left, same, label, 0)
+    prove next.is_measuring(fields_of(rows, label), label, same)
     unfold inspection.is_on_course(fields_of(rows, label), label, left)
     unfold next.is_on_course(fields_of(rows, label), label, same)
   }
@@ -372,6 +423,7 @@ proof fn counting(
   require inspection.lacks_only(before, left), left.at(at) == entry, entry.label < inspection.labels
   require inspection.steps_left >= inspection.labels,
     ledger.keeps_other_rows(before, after, entry.label)
+  require now.sizes.include(was.sizes, entry.size, entry.is_permanent)
   require now.has_only_tallied(was), counts_in(now.tally) == inspection.so_far(was).plus(entry)
 
   claim inspection.lacks_only(after, left.with_entry(at, none))
@@ -380,6 +432,7 @@ proof fn counting(
     inspection.is_on_course(fields_of(after, label), label, left.with_entry(at, none))
   } by {
     course_facts(inspection, before, left, label)
+    prove inspection.is_measuring(fields_of(after, label), label, left.with_entry(at, none))
   }
 }
 
@@ -397,6 +450,8 @@ proof fn publishing(inspection: Inspection, before: [u8], after: [u8], blocks: R
     now.habits == was.habits,
     counts_in(now.latest) == inspection.so_far(was)
   require now.history.is_up_to(now.latest, inspection.rises), now.changes.awaited == Changes {}
+  require now.series.has_observed(was.series, was.sizes.bulk(now.latest), inspection.rises),
+    now.sizes == ledger.Sizes {}
 
   claim next.is_exact(after, blocks)
 
@@ -406,6 +461,10 @@ proof fn publishing(inspection: Inspection, before: [u8], after: [u8], blocks: R
       totals.Kind.overdue(next.quiet_session, next.so_far(fields_of(before, each)).usual_lifetime)
     totals.none_from(Query { label: each, kind, unit: :blocks }, left, 0)
     totals.none_from(Query { label: each, kind, unit: :footprint }, left, 0)
+    totals.none_from(Query { label: each, kind: :watched, unit: :footprint }, left, 0)
+    totals.no_largest(left, each, 0)
+    course_facts(inspection, before, left, each)
+    prove next.is_measuring(fields_of(after, each), each, left)
   }
 
   carrying_on(next, next, after, left, next.uncounted(blocks))
@@ -427,6 +486,8 @@ proof fn starting(inspection: Inspection, next: Inspection, rows: [u8], blocks: 
     next.is_on_course(fields_of(rows, label), label, blocks)
   } by {
     prove ledger.is_usage_of(fields_of(rows, label).usage, blocks, label)
+    course_facts(inspection, rows, inspection.uncounted(blocks), label)
+    prove next.is_measuring(fields_of(rows, label), label, blocks)
   }
 
   carrying_on(next, next, rows, blocks, next.uncounted(blocks))
@@ -438,6 +499,16 @@ pub proof fn beginning(inspection: Inspection, rows: [u8]) {
     every byte in rows { byte == 0 }
   require inspection.steps_left == 0, inspection.quiet.rows.size == 0
   require every byte in inspection.marks { byte == 0 }
+  require identical(inspection.quiet.blocks, roster.nobody())
 
   claim inspection.is_exact(rows, roster.nobody())
+
+  prove every label in 0..inspection.labels {
+    inspection.is_on_course(fields_of(rows, label), label, roster.nobody())
+  } by {
+    ledger.unused_row(rows, label)
+    totals.no_largest(roster.nobody(), label, 0)
+  }
+
+  carrying_on(inspection, inspection, rows, roster.nobody(), inspection.uncounted(roster.nobody()))
 }

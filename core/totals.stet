@@ -94,3 +94,54 @@ pub proof fn watched_are_the_rest(blocks: Roster, label: Int, start: Int) {
 
   if start < size_limit { watched_are_the_rest(blocks, label, start + 1) }
 }
+
+// The size of the label's largest block at or after `start`, leaving out permanent ones.
+pub spec fn largest_from(blocks: Roster, label: Int, start: Int) -> Int {
+  opaque
+
+  decreases size_limit - start
+  claim result >= 0
+
+  if start >= size_limit { return 0 }
+  max(watched_size(blocks.at(start), label), largest_from(blocks, label, start + 1))
+}
+
+spec fn watched_size(block: Entry?, label: Int) -> Int {
+  Query { label, kind: :watched, unit: :bytes }.weight(block)
+}
+
+pub proof fn largest_changes(blocks: Roster, label: Int, start: Int, at: Int, entry: Entry?) {
+  about largest_from(blocks.with_entry(at, entry), label, start)
+
+  require 0 <= at < size_limit, start >= 0
+  decreases size_limit - start
+
+  claim if at < start {
+    largest_from(blocks.with_entry(at, entry), label, start) == largest_from(blocks, label, start)
+  } else {
+    max(
+      largest_from(blocks.with_entry(at, entry), label, start),
+      watched_size(blocks.at(at), label),
+    ) == max(largest_from(blocks, label, start), watched_size(entry, label))
+  }
+
+  if start < size_limit { largest_changes(blocks, label, start + 1, at, entry) }
+}
+
+pub proof fn same_largest(blocks: Roster, same: Roster, label: Int, start: Int) {
+  require every at: Int { same.at(at) == blocks.at(at) }
+  decreases size_limit - start
+
+  claim largest_from(same, label, start) == largest_from(blocks, label, start)
+
+  if start < size_limit { same_largest(blocks, same, label, start + 1) }
+}
+
+pub proof fn no_largest(blocks: Roster, label: Int, start: Int) {
+  require every at: Int { blocks.at(at) is none }
+  decreases size_limit - start
+
+  claim largest_from(blocks, label, start) == 0
+
+  if start < size_limit { no_largest(blocks, label, start + 1) }
+}
