@@ -669,8 +669,8 @@ pub fn LeakHeap.notice(self, label: Label) -> Notice? {
 
   proof inspection.series_facts(@inspection, @rows(), @roster, label)
   row = ledger.row(@region[..@arena_at()], label)
+  if not ledger.is_swelling(row, @inspection.rises) { return none }
   series = ledger.series(row)
-  if not series.is_swelling(@inspection.rises) { return none }
   if series.latest.session <= ledger.withheld_through(row) { return none }
   Notice {
     label,

@@ -210,6 +210,12 @@ pub fn series(row: [u8]) -> Series {
   swelling.load(row, series_at)
 }
 
+pub inline fn is_swelling(row: [u8], rises: Rises) -> Bool {
+  claim if row.size == row_size { result == fields(row).series.is_swelling(rises) }
+
+  swelling.load_verdict(row, series_at, rises)
+}
+
 // The label gets no notice from a quiet moment in this session, or an earlier one.
 pub fn withheld_through(row: [u8]) -> Size {
   claim if row.size == row_size { result == fields(row).withheld_through }

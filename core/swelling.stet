@@ -164,6 +164,13 @@ pub fn load(bytes: [u8], at: Size) -> Series {
   }
 }
 
+// Reads just enough of a series to tell whether it's swelling.
+pub inline fn load_verdict(bytes: [u8], at: Size, rises: Rises) -> Bool {
+  claim result == series_at(bytes, at).is_swelling(rises)
+
+  words.load(bytes, at + 4) > rises
+}
+
 pub fn Series.store(self, edit bytes: [u8], at: Size) {
   claim series_at(bytes, at) == self and only_changes(old bytes, bytes, at, at + series_size)
 
