@@ -114,7 +114,8 @@ test "a resize that's refused changes nothing, even during an inspection" {
   heap.end_session()
   expect heap.quiet_moment()
   before = copy heap.region
-  expect heap.resize(block, each(heap.capacity() - 7, 1 << 29, 1 << 56)) fails OutOfMemory { .. }
+  size = each(heap.capacity() - 7, (1 << 29) - 1, 1 << 29, 1 << 56)
+  expect heap.resize(block, size) fails OutOfMemory { .. }
   expect heap.region == before and heap.resize(block, heap.capacity() - 8) == block
 }
 
