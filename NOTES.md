@@ -57,9 +57,10 @@
   among frequent spikes it can lag behind a leak that gets worse, and is gloomy during one. There
   is none if the suspects' overdue bytes aren't growing. It judges gaps by each suspect's average
   overdue block, and goes by the suspect that will run out of them first.
-- A batch is any rise in the whole heap's free bytes between quiet moments, so a cleanup counts as one.
-  What's taken after it drains counts as the batch filling again, unless it's permanent or a
-  suspect's. Stranded gaps that its average block fits count toward its room.
+- A batch is any rise in the whole heap's free bytes between quiet moments, so a cleanup counts as one,
+  and so does shrinking a block. What's taken after it drains counts as the batch filling again,
+  unless it's permanent, a suspect's or a swelling label's. Stranded gaps that its average block fits
+  count toward its room.
 - A largest block that stays at the size that began its series hasn't shrunk, so the series stays open.
 - A series goes on while its notice is withheld. Declaring a block that's already permanent withholds
   nothing.
