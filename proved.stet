@@ -357,6 +357,4 @@ pub proof fn only_growth_swells(earlier: LeakHeap, heap: LeakHeap, label: Label)
   claim if heap.notice(label) is not none or heap.is_swelling(label) {
     heap.quiet_largest(label) > earlier.bulk(label).largest
   }
-
-  slowleak.swelling_call(earlier, heap, label)
 }

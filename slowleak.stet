@@ -391,7 +391,6 @@ pub fn LeakHeap.resize(edit self, block: Block, size: Size) -> Block fails NotLi
   at = Int(block.header_at)
   to = @arena.find_room_to_resize(@region[arena_at..], at, resized.span())
     else fail @out_of_memory(size)
-  prove to == at or @roster.at(to) is none
   @count_page_of(at)
   @count_page_of(to)
   prove ledger.only_tallies_differ((old self).rows(), @rows())

@@ -340,11 +340,8 @@ inline fn Arena.lift(edit self, edit memory: [u8], at: Offset, to: Offset, kept:
   @set_start(edit memory, at, false)
   end = @absorb_gap_at(edit memory, at + span)
   prove (old self).lists().spare_all_but(old memory, memory, to, end)
-  prove every inside in at..stop - 3 { word(memory, inside) == word(old memory, inside) }
   if to < at {
     @unlink(edit memory, to, at - to)
-    prove every inside in at..stop - 3 { word(memory, inside) == word(old memory, inside) }
-    prove @gaps.miss(to, end)
     @copy_contents(edit memory, at, to, kept)
   }
 
@@ -412,6 +409,8 @@ fn Arena.relocate(edit self, edit memory: [u8], at: Offset, to: Offset, block: H
   prove words.is_copy(old memory, at + 8, memory, to + 8, kept - 8)
   @free(edit memory, at)
   prove is_kept(copied, memory, to, block.span())
+
+  // Placing, copying and freeing each leave the other blocks alone.
   prove every other: Int {
     if other != at and (old self).span_at(other) != 0 {
       is_kept(old memory, memory, other, @span_at(other))
@@ -432,7 +431,6 @@ inline fn Arena.copy_contents(self, edit memory: [u8], at: Offset, to: Offset, s
 
   words.move(edit memory, at + header_size, to + header_size, span - header_size)
   proof writing_elsewhere(@lists(), old memory, memory, to, to + span)
-  proof same_starts(old memory, memory, @heads_at)
 }
 
 // Unlinks the gap that ends here, and returns where it began.

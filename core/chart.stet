@@ -340,19 +340,12 @@ pub proof fn surroundings(chart: Chart, memory: [u8], at: Int, start: Int) {
   }
 
   block_facts(chart, memory, at)
-  edge_facts(chart, memory, stop)
-  block_is_left_alone(chart, memory, at, stop)
-  if start < at {
-    gap_facts(chart.lists, memory, start)
-    gap_is_empty(chart, memory, start)
-  }
+  if start < at { gap_is_empty(chart, memory, start) }
 
   if end > stop {
     gap_facts(chart.lists, memory, stop)
     gap_is_empty(chart, memory, stop)
   }
-
-  edge_facts(chart, memory, end)
 }
 
 // Giving a block a new span within those surroundings, and making a gap of the rest.
@@ -408,9 +401,6 @@ pub proof fn stretching(
   }
 
   prove next.blocks.fit(layout)
-  prove every edge: Int {
-    if chart.is_edge(edge) and (edge <= to or edge >= end) { next.is_edge(edge) }
-  }
 
   prove every block: Int {
     if block != at and chart.blocks.at(block) != 0 {
@@ -419,17 +409,14 @@ pub proof fn stretching(
   } by {
     block_facts(chart, before, block)
     block_is_left_alone(chart, before, block, end)
-    prove block + chart.blocks.at(block) <= to or block >= end
     prove is_kept(before, after, block, chart.blocks.at(block))
     prove next.lists.gaps.miss(block, block + chart.blocks.at(block))
     if follows_gap_at(after, block) {
       gap = if block == end { to + span } else { block - size_at(before, block - 4) }
-      prove next.lists.gaps.at(gap) == block - gap
       gap_facts(next.lists, after, gap)
     }
   }
 
-  prove next.lists.gaps.miss(to, to + span)
   if follows_gap_at(after, to) { gap_facts(next.lists, after, at - size_at(before, at - 4)) }
   prove next.has_block(after, to)
   prove every gap: Int {

@@ -132,13 +132,14 @@ pub fn Inspection.count_page(
         == (blocks.at(each) is not none and counted_to <= each < (page + 1) * page_size)
     }
 
-    // Each tally has the page's blocks before that offset, and nothing else has changed.
+    // The page's blocks before that offset are no longer left to count.
     invariant page * page_size <= counted_to <= (page + 1) * page_size
     invariant every each: Int {
       left.at(each)
         == if page * page_size <= each < counted_to { none } else { @uncounted(blocks).at(each) }
     }
 
+    // Each tally has those blocks, and nothing else has changed.
     invariant @lacks_only(rows, left) and ledger.only_tallies_differ(old rows, rows)
     invariant Inspection.count_block.calls.size <= (counted_to - page * page_size + 7) / 8
 

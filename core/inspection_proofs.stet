@@ -311,14 +311,6 @@ pub proof fn rearranging(inspection: Inspection, rows: [u8], blocks: Roster, nex
   }
 
   claim inspection.is_exact(rows, next)
-
-  carrying_on(
-    inspection,
-    inspection,
-    rows,
-    inspection.uncounted(blocks),
-    inspection.uncounted(next),
-  )
 }
 
 // A change to one label's row alone.
@@ -374,8 +366,6 @@ pub proof fn series_facts(inspection: Inspection, rows: [u8], blocks: Roster, la
 
   claim series.is_valid() and series.latest.session <= inspection.quiet_session
   claim if inspection.has_published(label) { inspection.quiet.has_bulk(label, series.latest) }
-
-  course_facts(inspection, rows, inspection.uncounted(blocks), label)
 }
 
 // A change that publishes nothing, and leaves the same blocks to be counted.
@@ -392,6 +382,7 @@ proof fn carrying_on(
 
   claim next.lacks_only(rows, same)
 
+  // Rosters with the same entries have the same totals, and the same largest block.
   prove every label in 0..next.labels {
     next.is_on_course(fields_of(rows, label), label, same)
   } by {
@@ -461,10 +452,8 @@ proof fn publishing(inspection: Inspection, before: [u8], after: [u8], blocks: R
       totals.Kind.overdue(next.quiet_session, next.so_far(fields_of(before, each)).usual_lifetime)
     totals.none_from(Query { label: each, kind, unit: :blocks }, left, 0)
     totals.none_from(Query { label: each, kind, unit: :footprint }, left, 0)
-    totals.none_from(Query { label: each, kind: :watched, unit: :footprint }, left, 0)
     totals.no_largest(left, each, 0)
     course_facts(inspection, before, left, each)
-    prove next.is_measuring(fields_of(after, each), each, left)
   }
 
   carrying_on(next, next, after, left, next.uncounted(blocks))
@@ -486,8 +475,6 @@ proof fn starting(inspection: Inspection, next: Inspection, rows: [u8], blocks: 
     next.is_on_course(fields_of(rows, label), label, blocks)
   } by {
     prove ledger.is_usage_of(fields_of(rows, label).usage, blocks, label)
-    course_facts(inspection, rows, inspection.uncounted(blocks), label)
-    prove next.is_measuring(fields_of(rows, label), label, blocks)
   }
 
   carrying_on(next, next, rows, blocks, next.uncounted(blocks))

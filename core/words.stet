@@ -91,8 +91,5 @@ pub proof fn bytes_of_copy(before: [u8], from: Int, after: [u8], to: Int, size: 
   require 0 <= from <= before.size - size, 0 <= to <= after.size - size, size % 4 == 0
   require is_copy(before, from, after, to, size)
 
-  claim every at in 0..size { after[to + at] == before[from + at] } by {
-    start = min(at, size - 4)
-    prove word(after, to + start) == word(before, from + start)
-  }
+  claim every at in 0..size { after[to + at] == before[from + at] }
 }

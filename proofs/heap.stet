@@ -46,8 +46,6 @@ proof fn contents_are_moved(before: LeakHeap, after: LeakHeap, block: Block, mov
 
   chart.block_facts(before.arena.chart(), before.memory(), at)
   chart.block_facts(after.arena.chart(), after.memory(), to)
-  contents_are_inside(before, block)
-  contents_are_inside(after, moved)
   words.bytes_of_copy(before.memory(), at + 8, after.memory(), to + 8, kept)
   prove every other: Block {
     other == block or other == moved or identical(after.contents(other), before.contents(other))
@@ -186,9 +184,6 @@ internal proof fn own_size_fits(heap: LeakHeap, block: Block, size: Size) {
   }
 
   contents_are_inside(heap, block)
-  if heap.is_live(block) {
-    chart.block_facts(heap.arena.chart(), heap.memory(), block.header_at)
-  }
 }
 
 // A row's population is the true one, and it has no changes for a census that isn't awaited.

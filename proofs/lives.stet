@@ -171,13 +171,3 @@ internal proof fn leaking_life(life: [LeakHeap], label: Label, at: Int) {
     }
   }
 }
-
-internal proof fn swelling_call(earlier: LeakHeap, heap: LeakHeap, label: Label) {
-  require heap.follows(earlier), label < earlier.labels, not earlier.is_swelling(label)
-
-  claim label < heap.labels
-  claim if heap.is_swelling(label) { heap.quiet_largest(label) > earlier.bulk(label).largest }
-
-  inspection.series_facts(earlier.inspection, earlier.rows(), earlier.roster, label)
-  inspection.series_facts(heap.inspection, heap.rows(), heap.roster, label)
-}
