@@ -1,14 +1,14 @@
 # Notes
 
 ## Open questions about the spec
-- **Does "without a notice, forecasts are as before" cover a fault?** It's taken not to. A slow batch
-  that was still draining as a period ended got too little room, against README.md, and the forecast
-  was up to 244 sessions too hopeful. It now gets its room (`still_draining` in core/batches.stet).
+- **Does a permanent block stay permanent when it's handed over?** It's taken to. "Just as if it had
+  been allocated" would let it become a suspect, against rule 3. So it has no age under its new label,
+  and is counted among that label's permanent blocks.
 
 ## Rules that must always hold
 1. My bytes are mine: no two live blocks overlap, and the heap never writes inside one.
    Resizing keeps the bytes that still fit, touches no other block, and changes nothing when it's
-   refused.
+   refused. Handing over never moves a block, or changes any block's bytes.
 2. The live count and bytes of each label are exact, whatever I call, even with a bad handle.
 3. A block that I declared permanent is never a suspect, and never counts toward swelling.
 4. A label whose population stays level is never a suspect. Level means that it doesn't keep growing,
@@ -20,23 +20,27 @@
 6. Inspection never frees or moves anything, and each of its steps is small.
 7. Tracking adds only a few bytes to a block, and the heap takes no more memory once it's made.
 8. A label only starts swelling when its largest block has grown.
+9. Handing over never fails for lack of memory, and changes nothing when it's refused.
 
 ## Other rules
 - A population is counted in blocks. One buffer that's replaced by ever larger ones gets a notice, and
   no warning.
 - A label that has never freed a block is taken as leaking, unless `allow_lifetime` says otherwise.
 - A freed block's handle is refused, unless a block of the same label and session has taken its
-  address, by being allocated or by moving. Then it refers to that block, and a second free frees it.
-  Nothing ties a handle to one heap.
+  address, by being allocated, moving or being handed over. Then it refers to that block, and a second
+  free frees it. Nothing ties a handle to one heap.
 - A block may have 0 bytes, but allocating one still needs a gap of 16.
 - A block that has to move slides into the gap before it, if that makes enough room. If it moves clear
   of its old place, both places count toward that session's working bytes.
-- A permanent block may still be freed, and its lifetime isn't learned.
+- A permanent block may still be freed or handed over, and its lifetime isn't learned. Handing one
+  over withholds neither label's notice.
+- Handing over to a label that the heap doesn't have panics, even if the handle isn't live.
 - `quiet_moment` does nothing while an inspection is under way, or until another session has ended.
 - `end_session` also takes one step of any inspection that's under way.
-- A warning's counts are those of the last quiet moment, so they include blocks that were freed or
-  made permanent since. It's withheld until the next census once the label has been down to the
-  blocks that it began to rise with, or has made as many overdue blocks permanent as it gained.
+- A warning's counts are those of the last quiet moment, so they include blocks that were freed,
+  handed over or made permanent since. It's withheld until the next census once the label has been
+  down to the blocks that it began to rise with, or has made as many overdue blocks permanent as it
+  gained.
 - A suspect is cleared if it keeps under half of the overdue blocks that it gained, and fewer than 8.
 - A label is a suspect, and so learns nothing from its overdue blocks, from the census that accuses
   it to the one that clears it, even while its warning is withheld. At other times, freeing old
@@ -60,7 +64,7 @@
 - A batch is any rise in the whole heap's free bytes between quiet moments, so a cleanup counts as one,
   and so does shrinking a block. What's taken after it drains counts as the batch filling again,
   unless it's permanent, a suspect's or a swelling label's. Stranded gaps that its average block fits
-  count toward its room.
+  count toward its room. One that's still draining as a period ends gets its room too.
 - A largest block that stays at the size that began its series hasn't shrunk, so the series stays open.
 - A series goes on while its notice is withheld. Declaring a block that's already permanent withholds
   nothing.
