@@ -38,8 +38,8 @@ pub type Census = census.Census
 pub type Bulk = swelling.Bulk
 pub type Rises = trend.Rises
 
-// Refers to a block of the heap that it came from. Once the block is freed or has moved, its handle
-// is refused, unless a block of the same label and session has taken the same address.
+// Refers to a block of the heap that it came from. Once the block is freed, moved or handed over,
+// its handle is refused, unless a block of the same label and session has taken the same address.
 pub type Block { header_at: u32, stamp: u32 }
 
 Block is Equal
@@ -256,12 +256,12 @@ pub unique type LeakHeap {
   claim every pub method except [bytes] { @follows(old self) }
 
   // Only these calls add, remove or change an entry.
-  claim every pub method except [allocate, resize, free, make_permanent, bytes] {
+  claim every pub method except [allocate, resize, free, hand_over, make_permanent, bytes] {
     identical(@roster, old @roster)
   }
 
   // The heap never writes inside a block.
-  claim every pub method except [allocate, resize, free, bytes] {
+  claim every pub method except [allocate, resize, free, hand_over, bytes] {
     @keeps_contents(old self, except: none)
   }
 
@@ -461,6 +461,27 @@ pub fn LeakHeap.free(edit self, block: Block) fails NotLive {
   @roster = proof_only(@roster.with_entry(block.header_at, none))
   proof roster_follows(old self, @arena, @region[arena_at..], block.header_at, none)
   proof contents_are_kept(old self, self, block)
+}
+
+// Hands a block over to another label, and returns the handle to use from now on. It counts as
+// freed for its old label, and as just allocated for its new one. It keeps its address, size, bytes
+// and permanence. Handing a block to the label that it already has changes nothing.
+pub fn LeakHeap.hand_over(edit self, block: Block, label: Label) -> Block fails NotLive {
+  require label < @labels
+
+  found = @header_of(block) else fail NotLive { block }
+  if found.label() == label { return block }
+  handed = found.handed_over(label, @session)
+  arena_at = @arena_at()
+  at = Int(block.header_at)
+  @count_page_of(at)
+  books.count_freed(edit @region[..arena_at], @inspection, at, found, @session, @roster)
+  spec others = @roster.with_entry(at, none)
+  books.count_new(edit @region[..arena_at], @inspection, at, handed, @session, proof_only(others))
+  @arena.restamp(edit @region[arena_at..], at, handed)
+  spec entry = Entry { ..@roster.at(at) else never, label, born: @session }
+  @roster = proof_only(others.with_entry(at, entry))
+  Block { ..block, stamp: handed.stamp() }
 }
 
 // Declares that a block is meant to stay. It's still in its label's usage, but is never overdue. It
@@ -836,8 +857,8 @@ fn LeakHeap.each_loss(self, visit: fn(Size, F64)) {
   }
 }
 
-// How many sessions have ended since the block was allocated, up to 2^23. Returns none if the
-// block is permanent, or isn't live.
+// How many sessions have ended since the block was allocated or handed over, up to 2^23. Returns
+// none if the block is permanent, or isn't live.
 pub fn LeakHeap.age(self, block: Block) -> Size? {
   claim if @entry(block) is some(entry) and not entry.is_permanent {
     result == entry.age(@session)

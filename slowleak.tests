@@ -119,6 +119,30 @@ test "a resize that's refused changes nothing, even during an inspection" {
   expect heap.region == before and heap.resize(block, heap.capacity() - 8) == block
 }
 
+test "handing over changes nothing if it's refused or needless, even during an inspection" {
+  var heap = LeakHeap.new(4096, labels: 2)
+  freed = heap.allocate(0, 8)
+  block = heap.allocate(0, 8)
+  heap.free(freed)
+  heap.end_session()
+  expect heap.quiet_moment()
+  before = copy heap.region
+  bad = each(freed, Block.from_bits(0), Block.from_bits(u64.max_value()))
+  expect heap.hand_over(bad, each(0, 1)) fails NotLive { .. }
+  expect heap.hand_over(block, 0) == block and heap.region == before
+}
+
+test "a block that has stopped aging starts again when it's handed over" {
+  var heap = LeakHeap.new(4096, labels: 2)
+  block = heap.allocate(0, 8)
+  heap.session = header.max_age
+  heap.end_sessions(heap.arena.pages)
+  heap.session = header.stamp_period - 2
+  handed = heap.hand_over(block, 1)
+  heap.end_sessions(5)
+  expect heap.age(handed) == 5 and heap.usual_lifetime(0) == header.max_age
+}
+
 test "a permanent block is counted once, and its lifetime isn't learned" {
   var heap = LeakHeap.new(4096, labels: 1)
   before = heap.allocate(0, 8)

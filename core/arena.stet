@@ -648,6 +648,15 @@ pub inline fn Arena.set_status(self, edit memory: [u8], at: Offset, status: Stat
   proof chart.rewriting(@chart(), old memory, memory, at)
 }
 
+// Gives the live block at this offset a header that differs only in its stamp and status.
+pub inline fn Arena.restamp(self, edit memory: [u8], at: Offset, block: Header) {
+  proved require @is_sound(memory), @span_at(at) != 0, block.status() is not :gap
+  proved require block.size() == size_at(memory, at),
+    block.follows_gap() == header.follows_gap_at(memory, at)
+
+  block.store(edit memory, at)
+}
+
 fn start_bit(at: Size) -> u8 { u8(1) << (at / alignment % 8) }
 
 inline fn Arena.set_start(self, edit memory: [u8], at: Offset, is_set: Bool) {

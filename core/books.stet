@@ -43,7 +43,12 @@ pub inline fn count_new(
   session: Size,
   blocks: ProofOnly<Roster>,
 ) {
-  spec entry = Entry { label: block.label(), size: block.size(), born: session }
+  spec entry = Entry {
+    label: block.label(),
+    size: block.size(),
+    born: session,
+    is_permanent: block.status() is :permanent,
+  }
 
   proved require are_right(rows, inspection, blocks),
     inspection.is_timely(session),
@@ -60,7 +65,12 @@ pub inline fn count_new(
   prove is_usage_of(fields_of(old rows, block.label()).usage, blocks, block.label())
   if inspection.is_under_way() { inspection.before_change(edit row) }
   ledger.count_live(edit row, 1, block.size())
-  ledger.set_changes(edit row, ledger.changes(row).moved(1, inspection.awaits(block.label())))
+  if block.status() is :permanent {
+    ledger.count_permanent(edit row, 1, block.size())
+  } else {
+    ledger.set_changes(edit row, ledger.changes(row).moved(1, inspection.awaits(block.label())))
+  }
+
   proof counts_follow(old rows, rows, inspection.labels, blocks, block.label(), at, entry)
   proof changing(inspection, old rows, rows, blocks, block.label(), at, entry)
 }

@@ -99,6 +99,12 @@ pub fn Header.resized(self, size: BlockSize, session: Size) -> Header {
   Header { bits: (u64(@stamp()) << 32) | (u64(size) << size_shift) | u64(Int(status)) }
 }
 
+// The header for this block as a new one of another label. A permanent block stays permanent.
+pub fn Header.handed_over(self, label: u8, session: Size) -> Header {
+  status = if @status() is :permanent { Status.permanent } else { Status.watched }
+  Header { bits: Header.new(status, @size(), label, session).bits | (@bits & follows_gap_bit) }
+}
+
 // Whether it's time to mark the block as ancient.
 pub fn Header.is_due(self, session: Size) -> Bool {
   @status() is :watched and @age(session) == max_age
