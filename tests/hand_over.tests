@@ -1,4 +1,6 @@
+import sim
 import slowleak { Block, LeakHeap, NotLive, Usage }
+import tasks
 import ./device { Device }
 
 fn Device.has_no_lifetimes(self, label: u8) -> Bool {
@@ -124,4 +126,24 @@ test "handing over between an inspection's steps leaves the counts of its quiet 
   expect device.heap.inspect(device.heap.steps_left())
   expect device.heap.census(0).blocks == 20 and device.heap.census(0).overdue == 20
   expect device.heap.census(1).blocks == 0 and device.suspects().is_empty()
+}
+
+test "a label that the heap doesn't have panics, even if the handle isn't live" {
+  sim.allow_panics(1)
+  is_live = each(true, false)
+  expect tasks.isolated(() => {
+    var heap = LeakHeap.new(65_536, labels: 2)
+    block = heap.allocate(0, 8)
+    if not is_live { heap.free(block) }
+    _ = heap.hand_over(block, 2)
+  }) fails tasks.StopReport { .. }
+}
+
+test "a handle is live again if its block comes back to its label in its first session" {
+  var heap = LeakHeap.new(65_536, labels: 2)
+  block = heap.allocate(0, 8)
+  expect heap.hand_over(heap.hand_over(block, 1), 0) == block
+  heap.end_session()
+  expect heap.hand_over(heap.hand_over(block, 1), 0) != block
+  expect heap.free(block) fails NotLive { .. }
 }

@@ -81,6 +81,12 @@ fn Model.resize(edit self, at: Int, block: Block, size: Int) {
   @live[at] = Live { ..@live[at], block, size }
 }
 
+// The block is freed, and one just like it is allocated under the other label.
+fn Model.hand_over(edit self, at: Int, block: Block, label: u8) {
+  gone = @free(at)
+  @live.push(Live { ..gone, block, label, born: @session })
+}
+
 fn Model.usage(self, label: u8) -> Usage {
   own = @live.filter(each => each.label == label)
   permanent = own.filter(each => each.is_permanent)
@@ -190,14 +196,14 @@ test "a heap agrees with a plain list, whatever happens between an inspection's 
   var twin = LeakHeap.new(region_size, labels)
   start = twin.allocate(0, 0).address()
 
-  for _ in 0..460 {
+  for _ in 0..500 {
     label = u8(rng.below(labels))
 
     // Mostly a recent block, so that the others become overdue.
     reach = if rng.below(10) == 0 { model.live.size } else { min(model.live.size, 2) }
     picked = if reach == 0 { none } else { some(model.live.size - 1 - rng.below(reach)) }
 
-    match rng.below(24) {
+    match rng.below(26) {
       0..=6 => {
         size = rng.below(200)
         fill = u8(rng.below(256))
@@ -231,6 +237,7 @@ test "a heap agrees with a plain list, whatever happens between an inspection's 
         expect heap.free(block) fails NotLive { .. }
         expect heap.resize(block, rng.below(10_000)) fails NotLive { .. }
         expect heap.make_permanent(block) fails NotLive { .. }
+        expect heap.hand_over(block, label) fails NotLive { .. }
       }
       14 => {
         model.allowed[label] = rng.below(6)
@@ -269,6 +276,17 @@ test "a heap agrees with a plain list, whatever happens between an inspection's 
         expect (try heap.bytes(block)).starts_with(List.filled(min(size, was.size), was.fill))
         if edit heap.bytes(block) is some(bytes) { bytes.fill(was.fill) }
         model.resize(at, block, size)
+        stale.push(was.block)
+      }
+      22..=23 => {
+        if model.live.is_empty() { continue }
+        at = if rng.below(3) == 0 { rng.below(model.live.size) } else { picked else continue }
+        was = model.live[at]
+        free_bytes = heap.free_bytes()
+        block = heap.hand_over(was.block, label)
+        expect block.address() == was.block.address() and heap.free_bytes() == free_bytes
+        expect (block == was.block) == (label == was.label)
+        if label != was.label { model.hand_over(at, block, label) }
         stale.push(was.block)
       }
       else => _ = heap.inspect(rng.below(6))
