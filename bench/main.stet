@@ -85,6 +85,25 @@ fn inspect_full_region() {
   if heap.census(255).overdue != blocks { panic("the census missed a block") }
 }
 
+// Hands over every block of the largest region when it's full, during an inspection.
+fn hand_over_full_region() {
+  var heap = LeakHeap.new((1 << 29) - 1, labels: 256)
+  var blocks = List.filled_by(1 << 24, _ => heap.allocate(0, 0))
+  blocks.push(heap.allocate(0, heap.free_bytes() - 8))
+  usage = heap.usage(0)
+  heap.end_session()
+  _ = heap.quiet_moment()
+
+  start = Clock.monotonic()
+  for block in blocks { _ = heap.hand_over(block, 255) }
+  report("handing over a block, of {blocks.size} that fill 512 MiB", start, blocks.size)
+  _ = heap.inspect(heap.steps_left())
+  if heap.usage(255) != usage or heap.free_bytes() != 0 { panic("a count is wrong") }
+  if heap.census(0).overdue != blocks.size or heap.census(255).blocks != 0 {
+    panic("the census isn't that of its quiet moment")
+  }
+}
+
 // Runs for longer than a stamp can count, with a leak that's only one block in 20,000 sessions.
 fn outlast_the_stamps() {
   sessions = 20_000_000
@@ -116,5 +135,6 @@ fn main() {
   resize_at_random(100_000)
   swell_to_full_region()
   inspect_full_region()
+  hand_over_full_region()
   outlast_the_stamps()
 }
