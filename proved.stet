@@ -245,6 +245,22 @@ pub fn allocating_never_accuses(
   heap.warning(other) is not none
 }
 
+// Nor does handing a block over, for its old label, its new one or any other.
+pub fn handing_over_never_accuses(
+  edit heap: LeakHeap,
+  block: Block,
+  label: Label,
+  other: Label,
+) -> Bool {
+  require label < heap.labels, other < heap.labels
+
+  claim not result
+
+  if heap.warning(other) is not none { return false }
+  _ = heap.hand_over(block, label) catch _ {}
+  heap.warning(other) is not none
+}
+
 // Resizing neither withholds a warning, nor restores or changes one.
 pub fn resizing_keeps_warnings(
   edit heap: LeakHeap,

@@ -469,6 +469,38 @@ pub fn LeakHeap.free(edit self, block: Block) fails NotLive {
 pub fn LeakHeap.hand_over(edit self, block: Block, label: Label) -> Block fails NotLive {
   require label < @labels
 
+  claim never allocates
+  claim succeeds == (old self).is_live(block)
+  claim if (old self).entry(block) is some(entry) and entry.label != label {
+    succeeds
+      and not (old self).is_live(result)
+      and not @is_live(block)
+      and @entry(result) == Entry { ..entry, label, born: @session }
+      and every at: Int {
+        at == block.header_at or @roster.at(at) == (old @roster).at(at)
+      }
+  } else {
+    identical(self, old self) and (fails or result == block)
+  }
+
+  // Nothing moves, no block's bytes change, and no memory is needed, even for a moment.
+  claim identical(@arena, old @arena) and identical(@headroom, old @headroom)
+  claim if succeeds {
+    result.address() == block.address()
+      and @contents(result)?.size == (old self).contents(block)?.size
+      and @carries_contents(old self, block, result)
+  }
+
+  // Only the old label can learn a lifetime, and not from a block that freeing wouldn't teach it.
+  claim @follows_turnover(old self, declared: 0)
+  claim if (old self).entry(block) is some(entry) {
+    every each in 0..@labels {
+      if each != entry.label or entry.is_permanent or (old self).holds_against(entry) {
+        @habits(u8(each)) == (old self).habits(u8(each))
+      }
+    }
+  }
+
   found = @header_of(block) else fail NotLive { block }
   if found.label() == label { return block }
   handed = found.handed_over(label, @session)
@@ -481,7 +513,16 @@ pub fn LeakHeap.hand_over(edit self, block: Block, label: Label) -> Block fails 
   @arena.restamp(edit @region[arena_at..], at, handed)
   spec entry = Entry { ..@roster.at(at) else never, label, born: @session }
   @roster = proof_only(others.with_entry(at, entry))
-  Block { ..block, stamp: handed.stamp() }
+  handle = Block { ..block, stamp: handed.stamp() }
+  proof {
+    roster.being_born(entry, handed, @region[arena_at..], at, @arena.pages)
+    roster_follows_move(old self, @arena, @region[arena_at..], at, at, entry)
+    contents_are_moved(old self, self, block, handle)
+    contents_are_inside(old self, block)
+    prove ledger.keeps_verdicts((old self).rows(), @rows())
+  }
+
+  handle
 }
 
 // Declares that a block is meant to stay. It's still in its label's usage, but is never overdue. It

@@ -654,7 +654,15 @@ pub inline fn Arena.restamp(self, edit memory: [u8], at: Offset, block: Header) 
   proved require block.size() == size_at(memory, at),
     block.follows_gap() == header.follows_gap_at(memory, at)
 
+  claim @is_sound(memory) and block.is_at(memory, at)
+  claim only_changes(old memory, memory, at, at + header_size)
+  claim every other: Int {
+    if other != at and @span_at(other) != 0 { is_kept(old memory, memory, other, @span_at(other)) }
+  }
+
   block.store(edit memory, at)
+  proof block_facts(@chart(), old memory, at)
+  proof chart.rewriting(@chart(), old memory, memory, at)
 }
 
 fn start_bit(at: Size) -> u8 { u8(1) << (at / alignment % 8) }

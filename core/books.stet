@@ -60,6 +60,7 @@ pub inline fn count_new(
   claim counts_moved(old rows, rows, block.label(), blocks: 1, bytes: block.size())
   claim ledger.keeps_verdicts(old rows, rows)
     and follows_turnover(old rows, rows, block.label(), declared: 0)
+  claim fields_of(rows, block.label()).habits == fields_of(old rows, block.label()).habits
 
   edit row = ledger.row(edit rows, block.label())
   prove is_usage_of(fields_of(old rows, block.label()).usage, blocks, block.label())

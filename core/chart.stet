@@ -431,7 +431,7 @@ pub proof fn stretching(
   }
 }
 
-// Writing inside one block: in its bytes, or its status.
+// Writing inside one block: in its bytes, its stamp or its status.
 pub proof fn rewriting(chart: Chart, before: [u8], after: [u8], at: Int) {
   spec end = at + chart.blocks.at(at)
 

@@ -101,6 +101,10 @@ pub fn Header.resized(self, size: BlockSize, session: Size) -> Header {
 
 // The header for this block as a new one of another label. A permanent block stays permanent.
 pub fn Header.handed_over(self, label: u8, session: Size) -> Header {
+  claim result.size() == @size() and result.follows_gap() == @follows_gap()
+  claim result.label() == label and result.birth() == session % stamp_period
+  claim result.status() == if @status() is :permanent { Status.permanent } else { Status.watched }
+
   status = if @status() is :permanent { Status.permanent } else { Status.watched }
   Header { bits: Header.new(status, @size(), label, session).bits | (@bits & follows_gap_bit) }
 }

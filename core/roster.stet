@@ -1,7 +1,7 @@
 // A plain record of the live blocks, which only proofs keep. The heap's claims say what each call
 // does to it, and that the headers, the counts and the censuses all agree with it.
 
-import ./header { Header, max_age, size_at, size_limit, stamp_period, status_at }
+import ./header { Header, Status, max_age, size_at, size_limit, stamp_period, status_at }
 import ./spans { Spans }
 import ./words { word }
 
@@ -127,8 +127,7 @@ pub spec fn has_same_header(before: [u8], after: [u8], at: Int) -> Bool {
 pub proof fn being_born(entry: Entry, block: Header, memory: [u8], at: Int, pages: Int) {
   require block.is_at(memory, at),
     0 <= at < 512 * pages,
-    block.status() is :watched,
-    not entry.is_permanent
+    block.status() == if entry.is_permanent { Status.permanent } else { Status.watched }
   require block.size() == entry.size,
     block.label() == entry.label,
     block.birth() == entry.born % stamp_period
