@@ -661,7 +661,6 @@ pub inline fn Arena.restamp(self, edit memory: [u8], at: Offset, block: Header) 
   }
 
   block.store(edit memory, at)
-  proof block_facts(@chart(), old memory, at)
   proof chart.rewriting(@chart(), old memory, memory, at)
 }
 
