@@ -99,3 +99,33 @@ test "a leak among spikes is warned of again after each of its first cleanups" (
     for block in lost.split_off(0) { device.discard(block) }
   }
 }
+
+// A backlog of 200 to `most` blocks for five sessions in every 400, and a loss every `gap`.
+fn rare_leak(seed: Int, most: Int, gap: Int, sessions: Int) -> Service {
+  var device = Device.new(65_536, labels: 2), rng = random.new(u64(seed))
+  device.serve(sessions, (edit each, session) => {
+    for _ in 0..if session % 400 == 0 { 200 + rng.below(most - 199) } else { 0 } {
+      each.hold(0, 8, sessions: 5)
+    }
+
+    if session % gap == 0 { each.leak(0, 400) }
+  })
+}
+
+test "short spikes don't hide a loss every 2,500 or 4,000 sessions" {
+  set_time_limit(120s)
+  service = rare_leak(each(0..20), most: 500, gap: each(2500, 4000), sessions: 200_000)
+  expect service.warned.size == 200_000 and service.from(100_000).is_always_warned()
+}
+
+test "nor do short spikes that are all as high" {
+  set_time_limit(120s)
+  service = rare_leak(0, most: 200, gap: each(2500, 4000), sessions: 200_000)
+  expect service.warned.size == 200_000 and service.from(100_000).is_always_warned()
+}
+
+test "short spikes aren't a leak" {
+  set_time_limit(120s)
+  service = rare_leak(each(0..20), most: each(200, 500), gap: 1_000_000, sessions: 100_000)
+  expect service.warned.size == 100_000 and service.from(5000).is_never_warned()
+}
