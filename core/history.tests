@@ -1,3 +1,5 @@
+import random
+
 // The numbers of the censuses, from 1, after which the label is a suspect. All its blocks are
 // overdue.
 fn suspect_at(censuses: Int, blocks: fn(Int) -> Int) -> List<Int> {
@@ -49,6 +51,41 @@ test "a cleanup during a spike, at the end of every stretch, doesn't hide the re
     history.observe(counts, 8)
     if n >= 4400 { expect history.is_suspect(counts, 8) }
   }
+}
+
+// The losses are evenly spaced, or up to that far apart at random. The spikes are of one height or
+// many, and their blocks may be overdue.
+test "among short spikes, losses up to 4,000 censuses apart are found, and stay found" (seed: u64) {
+  set_time_limit(120s)
+  var history = History {}, rng = random.new(seed)
+  gap = if rng.below(3) == 0 { 4000 } else { 500 + rng.below(3501) }
+  jitter = [1, gap / 4, gap][rng.below(3)]
+  length = 1 + rng.below([10, 1000][rng.below(2)])
+  cycle = length + 1 + rng.below(1000)
+  heights = [1, 300][rng.below(2)]
+  are_overdue = rng.below(2) == 0
+
+  var lost = 0, next_loss = 1 + rng.below(5000), height = 200, session = 0
+  while lost < 24 or session < 40_000 {
+    session += 1
+    if session == next_loss {
+      lost += 1
+      next_loss += gap - rng.below(jitter)
+    }
+
+    if session % cycle == 0 { height = 200 + rng.below(heights) }
+    blocks = u32(lost + if session % cycle < length { height } else { 0 })
+    counts = Census { session, blocks, overdue: if are_overdue { blocks } else { u32(lost) } }
+    history.observe(counts, 8)
+
+    // Losses that share a stretch are one rise, so it takes time as well as blocks.
+    if lost >= 18 and session >= 25_000 { expect history.is_suspect(counts, 8) }
+  }
+}
+
+test "a rare leak under spikes is cleared once its floor has been level for five stretches" {
+  rare = suspect_at(60_000, n => min(n, 40_000) / 4000 + spike_at(n))
+  expect rare == from_to(37 * 1024 + 1, 46 * 1024 - 1)
 }
 
 test "a history is read back as it was stored" (history: History) {
