@@ -15,8 +15,8 @@
    so a cycle is level, and so is a fixed pool whose blocks grow old. A label that really grew may
    stay a suspect for a while after it stops. The one limit, which README.md gives, is a pool that
    grows old among many changing peers.
-5. A label that keeps leaking is flagged, even after spikes and cleanups, and the warning gives the
-   true counts behind it.
+5. A label that keeps leaking is flagged, even among short spikes and after cleanups, and the warning
+   gives the true counts behind it. README.md gives the limits.
 6. Inspection never frees or moves anything, and each of its steps is small.
 7. Tracking adds only a few bytes to a block, and the heap takes no more memory once it's made.
 8. A label only starts swelling when its largest block has grown.

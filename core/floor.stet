@@ -13,8 +13,14 @@ import ./census { Census, census_at, census_size }
 import ./trend { Population, Rises }
 import ./words { only_changes, word }
 
-// A run ends after this many stretches without a high.
-const patience = 3
+pub const longest_stretch = 1024
+
+// A run ends after this many stretches without a high. A rarer leak is left to longer stretches, so
+// the longest wait longer. Losses 4,000 censuses apart can be four of them apart, and a spike can
+// raise a floor one stretch early.
+fn patience(stretch: Size) -> Int {
+  if stretch < longest_stretch { 3 } else { 5 }
+}
 
 // A leak that's cleaned up and goes on looks just like a cycle. It's taken as a leak this many
 // times, by forgetting the wobble when its run ends.
@@ -56,7 +62,7 @@ pub fn Floor.observe(edit self, counts: Census, position: Size, stretch: Size, r
   }
 
   if position == 0 or counts.overdue < @low.overdue { @low.overdue = counts.overdue }
-  if position == stretch - 1 { @end_stretch(rises) }
+  if position == stretch - 1 { @end_stretch(stretch, rises) }
 }
 
 // Whether the floors are rising, and the latest census hasn't given that back.
@@ -67,7 +73,7 @@ pub fn Floor.has_evidence(self, latest: Census, rises: Rises) -> Bool {
     and latest.overdue >= Int(@first.overdue) + rises
 }
 
-fn Floor.end_stretch(edit self, rises: Rises) {
+fn Floor.end_stretch(edit self, stretch: Size, rises: Rises) {
   @stalled_for = if @highs == 0 or @low.blocks > @mark.blocks { 0 } else { @stalled_for + 1 }
   @most_young = if @highs == 0 { @young() } else { max(@most_young, @young()) }
   @mark.blocks = max(@mark.blocks, @low.blocks)
@@ -76,7 +82,7 @@ fn Floor.end_stretch(edit self, rises: Rises) {
     @highs += 1
     @level_for = 0
     @mark.overdue = @low.overdue
-  } else if @highs > 0 and @level_for + 1 < patience and @low.overdue > @first.overdue {
+  } else if @highs > 0 and @level_for + 1 < patience(stretch) and not @is_given_back() {
     @level_for += 1
   } else {
     @end_run()
@@ -85,6 +91,11 @@ fn Floor.end_stretch(edit self, rises: Rises) {
   // Blocks that grow old keep a run going, so its later half must also have had more blocks.
   is_growing = @highs > rises and 2 * Int(@stalled_for) < @highs
   @is_rising = is_growing and (@is_rising or @stands_out(rises))
+}
+
+// Whether the floor has fallen to where its run began. One that has yet to rise is only pausing.
+fn Floor.is_given_back(self) -> Bool {
+  @low.overdue < @mark.overdue and @low.overdue <= @first.overdue
 }
 
 fn Floor.stands_out(self, rises: Rises) -> Bool {

@@ -5,13 +5,12 @@
 // length, so that one of them suits the label whatever spikes it has.
 
 import ./census { Census }
-import ./floor { Floor, floor_at, floor_size }
+import ./floor { Floor, floor_at, floor_size, longest_stretch }
 import ./trend { Rises, Trend, trend_size }
 import ./words { word }
 
 // The censuses in each floor's stretches. Each divides the longest.
 const stretches = [16, 64, 256, longest_stretch]
-const longest_stretch = 1024
 
 pub data History {
   trend: Trend = Trend {},
