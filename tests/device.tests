@@ -1,7 +1,7 @@
 // A simulated device for the tests, which is inspected after every session.
 
 import random
-import slowleak { Block, LeakHeap, NotLive, OutOfMemory }
+import slowleak { Block, Forecast, LeakHeap, NotLive, OutOfMemory }
 
 pub type Device {
   pub heap: LeakHeap,
@@ -98,4 +98,29 @@ pub fn Service.is_never_warned(self) -> Bool { not @warned.has(true) }
 
 pub fn Service.is_mostly_warned(self) -> Bool {
   10 * @warned.count(each => each) >= 9 * @warned.size
+}
+
+// Does this work in each session, counting from 1, until memory runs out.
+pub fn Device.foresee(edit self, work: fn(edit Device, Int) fails OutOfMemory | NotLive) -> Outlook {
+  var forecasts = List<Forecast?>()
+  _ = @serve(1_000_000, (edit each, session) => {
+    forecasts.push(each.heap.forecast())
+    work(edit each, session)
+  })
+
+  Outlook { forecasts }
+}
+
+// The forecast after each session that was finished, by its number.
+pub data Outlook { forecasts: List<Forecast?> }
+
+// The session in which memory ran out.
+pub fn Outlook.end(self) -> Int { @forecasts.size }
+
+// How many sessions too late each forecast put the end, from the one after this session on.
+pub fn Outlook.errors(self, from: Int) -> List<Int> {
+  List.filled_by(@end() - from, at => {
+    forecast = @forecasts[from + at] else panic("a leak has a forecast")
+    from + at + forecast.sessions_left + 1 - @end()
+  })
 }
