@@ -1,4 +1,4 @@
-// A simulated device for the tests, which is inspected after every session.
+// A simulated device for the tests.
 
 import random
 import slowleak { Block, Forecast, LeakHeap, NotLive, OutOfMemory }
@@ -11,6 +11,10 @@ pub type Device {
 
   // Label 0's one block that changes its size.
   pub buffer: Block? = none,
+
+  // How often it asks for a quiet moment, and the most steps that it inspects after a session.
+  pub quiet_every: Int = 1,
+  pub steps: Size = 1 << 30,
 }
 
 pub fn Device.new(size: Int, labels: Int = 1) -> Device {
@@ -55,8 +59,8 @@ pub fn Device.discard(edit self, block: Block) {
 pub fn Device.finish_session(edit self) {
   for block in @due.swap_remove(@heap.session) else [] { @heap.free(block) }
   @heap.end_session()
-  _ = @heap.quiet_moment()
-  _ = @heap.inspect(@heap.steps_left())
+  if @heap.session % @quiet_every == 0 { _ = @heap.quiet_moment() }
+  _ = @heap.inspect(@steps)
 }
 
 pub fn Device.suspects(self) -> List<Int> {

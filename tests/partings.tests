@@ -1,15 +1,17 @@
 // Forecasts of a leak that goes on after its label has parted with old blocks.
 
+import random
 import slowleak { Block }
 import ./device { Device, Outlook }
 
-type Way = make_permanent | hand_over | free
+type Way = make_permanent | hand_over | free | shrink
 
 fn Device.part_with(edit self, block: Block, way: Way) {
   match way {
     :make_permanent => @heap.make_permanent(block)
     :hand_over => _ = @heap.hand_over(block, 1)
     :free => @heap.free(block)
+    :shrink => _ = @heap.resize(block, 0)
   }
 }
 
@@ -46,4 +48,64 @@ test "cleaning up lost blocks doesn't make the leak look slower" {
   speeds = outlook.forecasts[1000..].filter_map(forecast => forecast?.bytes_per_session)
   expect 2290 < outlook.end() <= 2303 and speeds.size == warnings > 1250
   expect speeds.all(speed => 40.0 <= speed <= 56.0)
+}
+
+// Takes the oldest of the blocks, the newest or any.
+fn draw_some(edit blocks: List<Block>, edit rng: random.Rng) -> List<Block> {
+  order = rng.below(3)
+  count = min([1, 1 + rng.below(blocks.size + 1), blocks.size][rng.below(3)], blocks.size)
+  List.filled_by(count, _ => blocks.remove([0, blocks.size - 1, rng.below(blocks.size)][order]))
+}
+
+// Up to three times, the suspect parts with some of its tables and lost blocks, in any way, at once
+// or bit by bit, and perhaps during an inspection. Spikes may leave its warning to the floors.
+test "however a suspect parts with old blocks, its leak is forecast at its speed" (seed: u64) {
+  set_time_limit(120s)
+  var device = Device.new(65_536, labels: 2), rng = random.new(seed)
+  if rng.below(2) == 0 { device.steps = 50 }
+  var blocks = List.filled_by(rng.below(4), _ => device.heap.allocate(0, rng.below(8000)))
+  var leaving = List<Block>()
+  gap = 1 + rng.below(6)
+  has_spikes = rng.below(2) == 0
+  at_a_time = [2, 10_000][rng.below(2)]
+  times = List.filled_by(3, _ => 10 + rng.below([100, 1200][rng.below(2)]))
+
+  for session in 1..=1500 {
+    if session % gap == 0 { blocks.push(device.heap.allocate(0, 16 * gap - 8)) }
+    for _ in 0..if has_spikes and session % 20 == 0 { rng.below(200) } else { 0 } {
+      device.hold(0, 0, sessions: 1)
+    }
+
+    if times.has(session) { leaving.append(draw_some(edit blocks, edit rng)) }
+    if device.heap.warning(0) is not none {
+      for _ in 0..min(at_a_time, leaving.size) {
+        device.part_with(leaving.remove(0), try rng.choice(Way.all))
+      }
+    }
+
+    device.finish_session()
+
+    // It loses 16. Even left alone, it looks a ninth slower just before its ninth rise.
+    if device.heap.warning(0) is some(warning) {
+      expect 13.0 <= warning.bytes_per_session() <= (try device.heap.forecast()).bytes_per_session
+    }
+  }
+}
+
+// A suspect learns no lifetimes, so all of these blocks are overdue when they go.
+test "overdue blocks that just come and go aren't taken as lost" {
+  var device = Device.new(65_536), rng = random.new(0)
+  kind = each(0..4)
+  _ = device.serve(2000, (edit each, session) => {
+    each.leak(0, 8)
+    if session < 1000 { return }
+    match kind {
+      0 => each.hold(0, 200, sessions: 20)
+      1 => each.hold(0, 8, sessions: rng.below(20))
+      2 => if session % 50 == 20 { each.hold(0, 4000, sessions: 5) }
+      else => for size in [4000, 8] { each.resize_buffer(size) }
+    }
+  })
+
+  expect 16.0 <= (try device.heap.forecast()).bytes_per_session < 19.0
 }
