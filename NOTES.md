@@ -21,6 +21,7 @@
 7. Tracking adds only a few bytes to a block, and the heap takes no more memory once it's made.
 8. A label only starts swelling when its largest block has grown.
 9. Handing over never fails for lack of memory, and changes nothing when it's refused.
+10. Parting with old blocks never makes a leak that goes on look slower than it is.
 
 ## Other rules
 - A population is counted in blocks. One buffer that's replaced by ever larger ones gets a notice, and
@@ -59,8 +60,14 @@
   only given while the highs give none.
 - A forecast uses the faster of a leak's speed since it began and over its last 32 to 64 rises, so
   among frequent spikes it can lag behind a leak that gets worse, and is gloomy during one. There
-  is none if the suspects' overdue bytes aren't growing. It judges gaps by each suspect's average
-  overdue block, and goes by the suspect that will run out of them first.
+  is none if the suspects' overdue bytes aren't growing, even with their old blocks added back. It
+  judges gaps by each suspect's average overdue block, and goes by the suspect that will run out of
+  them first.
+- The overdue blocks that a label parts with between two quiet moments are all old if one of them was
+  overdue before its rises began, or in the first quarter of the time since. They're also old if its
+  overdue blocks and bytes both fell (just its bytes, if one was resized), and one had been overdue for
+  a sixteenth of that time. A floor also asks for as many sessions as its stretch has quiet moments.
+  An old block that grows takes back bytes that were added, so that a buffer isn't lost at each shrink.
 - A batch is any rise in the whole heap's free bytes between quiet moments, so a cleanup counts as one,
   and so does shrinking a block. What's taken after it drains counts as the batch filling again,
   unless it's permanent, a suspect's or a swelling label's. Stranded gaps that its average block fits

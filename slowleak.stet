@@ -16,6 +16,7 @@ import ./core/history { Growth, History, Remainder }
 import ./core/inspection { Inspection, Snapshot, counts_in }
 import ./core/ledger
 import ./core/lifetimes
+import ./core/parting { Parting }
 import ./core/reserves { Reserve }
 import ./core/roster { Entry, Roster }
 import ./core/swelling
@@ -92,12 +93,17 @@ pub data Warning {
   // those haven't. If it was found by its floors, only one in each stretch can count as a rise.
   rises: Int,
   level_for: Int,
+
+  // The bytes of old blocks that the label has freed, handed over, made permanent or shrunk away
+  // since those two censuses. The leak is no slower for that, so its speed adds them back.
+  parted_since_first: Size = 0,
+  parted_since_recent: Size = 0,
 }
 
 // How fast the label's overdue blocks are taking up the heap: lately, or since it began to rise if
 // that's faster. A lull shouldn't make the forecast hopeful.
 pub fn Warning.bytes_per_session(self) -> F64 {
-  max(speed(@first, @latest), speed(@recent, @latest))
+  max(speed(@first, @latest, @parted_since_first), speed(@recent, @latest, @parted_since_recent))
 }
 
 // What its average overdue block takes up, rounded down to a size that a block could have.
@@ -105,10 +111,10 @@ fn Warning.average_span(self) -> Size {
   Int(@latest.overdue_footprint / @latest.overdue).round_down(header.alignment)
 }
 
-fn speed(earlier: Census, later: Census) -> F64 {
+fn speed(earlier: Census, later: Census, parted: Size) -> F64 {
   require earlier.session < later.session
 
-  gained = Int(later.overdue_footprint) - earlier.overdue_footprint
+  gained = later.overdue_footprint + parted - earlier.overdue_footprint
   F64(max(gained, 0)) / F64(later.session - earlier.session)
 }
 
@@ -394,7 +400,16 @@ pub fn LeakHeap.resize(edit self, block: Block, size: Size) -> Block fails NotLi
   @count_page_of(at)
   @count_page_of(to)
   prove ledger.only_tallies_differ((old self).rows(), @rows())
-  books.count_resized(edit @region[..arena_at], @inspection, at, to, found, resized.size(), @roster)
+  books.count_resized(
+    edit @region[..arena_at],
+    @inspection,
+    at,
+    to,
+    found,
+    resized.size(),
+    @session,
+    @roster,
+  )
   @arena.resize(edit @region[arena_at..], at, to, resized)
   @headroom.after_resize(found, resized, distance: to - at, @arena.free_bytes)
   spec entry = Entry { ..@roster.at(at) else never, size }
@@ -675,6 +690,8 @@ pub fn LeakHeap.warning(self, label: Label) -> Warning? {
       and found.recent == growth.recent
       and found.rises == growth.rises
       and found.level_for == growth.level_for
+      and found.parted_since_first == growth.parted_since_first
+      and found.parted_since_recent == growth.parted_since_recent
   } else {
     result is none
   }
@@ -699,6 +716,8 @@ pub fn LeakHeap.warning(self, label: Label) -> Warning? {
     latest,
     rises: growth.rises,
     level_for: growth.level_for,
+    parted_since_first: growth.parted_since_first,
+    parted_since_recent: growth.parted_since_recent,
   }
 }
 

@@ -110,7 +110,9 @@ pub inline fn count_freed(
   if block.status() is :permanent {
     ledger.count_permanent(edit row, -1, -block.size())
   } else {
-    ledger.set_changes(edit row, ledger.changes(row).moved(-1, inspection.awaits(block.label())))
+    is_awaited = inspection.awaits(block.label())
+    ledger.set_changes(edit row, ledger.changes(row).moved(-1, is_awaited))
+    ledger.count_parted(edit row, block, block.span(), session, is_awaited)
 
     // A suspect's overdue block may be a leaked one, whose lifetime would excuse all the others.
     is_held_against =
@@ -130,6 +132,7 @@ pub fn count_resized(
   to: Offset,
   block: Header,
   size: BlockSize,
+  session: Size,
   blocks: ProofOnly<Roster>,
 ) {
   spec resized = blocks.at(at).map(entry => Entry { ..entry, size })
@@ -151,6 +154,8 @@ pub fn count_resized(
   prove is_usage_of(was.usage, blocks, block.label())
   ledger.count_live(edit row, 0, size - block.size())
   if block.status() is :permanent { ledger.count_permanent(edit row, 0, size - block.size()) }
+  shrunk_by = block.span() - block.resized(size, session).span()
+  ledger.count_parted(edit row, block, shrunk_by, session, inspection.awaits(block.label()))
   proof ledger.counts_follow_move(
     old rows,
     rows,
@@ -199,6 +204,7 @@ pub fn count_permanent(
   if was_overdue(block, session, ledger.latest(row)) { changes.latest.declared += 1 }
   if is_awaited and was_overdue(block, session, ledger.tally(row)) { changes.awaited.declared += 1 }
   ledger.set_changes(edit row, changes)
+  ledger.count_parted(edit row, block, block.span(), session, is_awaited)
   ledger.withhold_through(edit row, inspection.quiet_session)
   proof counts_follow(old rows, rows, inspection.labels, blocks, block.label(), at, marked)
   proof changing(inspection, old rows, rows, blocks, block.label(), at, marked)

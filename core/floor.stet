@@ -10,6 +10,7 @@
 // before isn't taken for a leak, and is left to a Floor with longer stretches.
 
 import ./census { Census, census_at, census_size }
+import ./parting { Parting }
 import ./trend { Population, Rises }
 import ./words { only_changes, word }
 
@@ -33,6 +34,9 @@ pub data Floor {
   // The current run, if highs isn't 0. It begins with the smallest census of its first stretch.
   highs: u32 = 0,
   first: Census = Census {},
+
+  // The bytes of the old blocks that the label has parted with since that census.
+  parted: Size = 0,
 
   // The most blocks of any floor, and the overdue blocks that the next high has to beat.
   mark: Population = Population {},
@@ -58,11 +62,20 @@ pub fn Floor.observe(edit self, counts: Census, position: Size, stretch: Size, r
 
   if position == 0 or counts.blocks < @low.blocks {
     @low.blocks = counts.blocks
-    if @highs == 0 { @first = counts }
+    if @highs == 0 {
+      @first = counts
+      @parted = 0
+    }
   }
 
   if position == 0 or counts.overdue < @low.overdue { @low.overdue = counts.overdue }
   if position == stretch - 1 { @end_stretch(stretch, rises) }
+}
+
+pub fn Floor.allow_for(edit self, gone: Parting, stretch: Size) {
+  claim self == Floor { ..old self, parted: @parted }
+
+  @parted = parting.add_up(@parted, gone.old_bytes(@first, longest_spike: stretch))
 }
 
 // Whether the floors are rising, and the latest census hasn't given that back.
@@ -125,7 +138,7 @@ pub fn Floor.end_run(edit self) {
   @mark.overdue = @low.overdue
 }
 
-pub const floor_size = 36 + census_size
+pub const floor_size = 44 + census_size
 
 // What `load` returns.
 pub spec fn floor_at(bytes: [u8], at: Int) -> Floor {
@@ -139,7 +152,8 @@ pub spec fn floor_at(bytes: [u8], at: Int) -> Floor {
     pardons: u8(word(bytes, at + 28) / 256 % 256),
     is_rising: word(bytes, at + 28) >= 1 << 16,
     most_young: u32(word(bytes, at + 32)),
-    first: census_at(bytes, at + 36),
+    parted: words.size_at(bytes, at + 36),
+    first: census_at(bytes, at + 44),
   }
 }
 
@@ -157,7 +171,8 @@ pub fn load(bytes: [u8], at: Size) -> Floor {
     pardons: u8.wrap(packed / 256),
     is_rising: packed >= 1 << 16,
     most_young: words.load(bytes, at + 32),
-    first: census.load(bytes, at + 36),
+    parted: words.load_size(bytes, at + 36),
+    first: census.load(bytes, at + 44),
   }
 }
 
@@ -174,5 +189,6 @@ pub fn Floor.store(self, edit bytes: [u8], at: Size) {
   words.store(edit bytes, at + 24, @stalled_for)
   words.store(edit bytes, at + 28, u32(packed))
   words.store(edit bytes, at + 32, @most_young)
-  census.store(edit bytes, at + 36, @first)
+  words.store_size(edit bytes, at + 36, @parted)
+  census.store(edit bytes, at + 44, @first)
 }

@@ -6,6 +6,7 @@
 
 import ./census { Census }
 import ./floor { Floor, floor_at, floor_size, longest_stretch }
+import ./parting { Parting }
 import ./trend { Rises, Trend, trend_size }
 import ./words { word }
 
@@ -27,7 +28,14 @@ pub data History {
 }
 
 // The growth that makes a label a suspect. A Warning's fields say what these are.
-pub data Growth { first: Census, recent: Census, rises: Int, level_for: Int }
+pub data Growth {
+  first: Census,
+  recent: Census,
+  rises: Int,
+  level_for: Int,
+  parted_since_first: Size,
+  parted_since_recent: Size,
+}
 
 // What's left of a census's counts, once some of its blocks have been given up.
 pub data Remainder { blocks: Int, overdue: Int }
@@ -38,6 +46,12 @@ fn Remainder.all_of(counts: Census) -> Remainder {
 
 pub fn Remainder.is_above(self, first: Census) -> Bool {
   @blocks > first.blocks and @overdue > first.overdue
+}
+
+// Notes what the label parted with before the census that it's about to observe.
+pub fn History.allow_for(edit self, gone: Parting) {
+  @trend.allow_for(gone)
+  for scale, edit each in @floors { each.allow_for(gone, stretches[scale]) }
 }
 
 pub fn History.observe(edit self, counts: Census, rises: Rises) {
@@ -76,9 +90,11 @@ fn observe_floors(
   }
 }
 
-// What `observe` makes of it, for claims. To a proof, that's none if a count would overflow.
-pub fn History.after(self, counts: Census, rises: Rises) -> History? {
+// What `allow_for` and `observe` make of it, for claims. To a proof, that's none if a count would
+// overflow.
+pub fn History.after(self, gone: Parting, counts: Census, rises: Rises) -> History? {
   var next = copy self
+  next.allow_for(gone)
   next.observe(counts, rises)
   next
 }
@@ -108,6 +124,8 @@ pub fn History.growth_in(self, left: Remainder, latest: Census, rises: Rises) ->
       recent: @trend.recent,
       rises: @trend.highs - 1,
       level_for: @trend.level_for,
+      parted_since_first: @trend.parted.first,
+      parted_since_recent: @trend.parted.recent,
     }
   }
 
@@ -124,6 +142,14 @@ pub fn History.growth_in(self, left: Remainder, latest: Census, rises: Rises) ->
     recent: if has_recent { @trend.recent } else { found.first },
     rises: found.highs - 1,
     level_for: Int(found.level_for) * stretch + Int(@position) % stretch,
+    parted_since_first: found.parted,
+
+    // The trend's run may be so short that it took a spike's blocks as old.
+    parted_since_recent: if has_recent {
+      min(@trend.parted.recent, found.parted)
+    } else {
+      found.parted
+    },
   }
 }
 

@@ -79,7 +79,7 @@ pub spec fn Inspection.row_follows(
   label: Int,
 ) -> Bool {
   if @has_judged(earlier, label) {
-    was.history.after(now.latest, @rises) == now.history
+    was.history.after(was.parting(now.latest), now.latest, @rises) == now.history
       and now.series.has_observed(was.series, now.series.latest, @rises)
   } else {
     now.latest == was.latest and now.history == was.history and now.series == was.series
@@ -91,11 +91,13 @@ pub spec fn Inspection.row_follows(
 pub spec fn Inspection.hands_over(self, earlier: Inspection, before: [u8], after: [u8]) -> Bool {
   before.size == after.size and every label in 0..min(after.size / ledger.row_size, 256) {
     fields_of(after, label).changes
-      == if @has_judged(earlier, label) {
-        Turnover { latest: fields_of(before, label).changes.awaited }
-      } else {
-        fields_of(before, label).changes
-      }
+        == if @has_judged(earlier, label) {
+          Turnover { latest: fields_of(before, label).changes.awaited }
+        } else {
+          fields_of(before, label).changes
+        }
+      and (@has_judged(earlier, label)
+        or fields_of(after, label).parted == fields_of(before, label).parted)
   }
 }
 

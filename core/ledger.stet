@@ -5,6 +5,7 @@ import ./census { Census, census_at, census_size }
 import ./header { Age, Header, max_age, span_of }
 import ./history as past { History, history_size }
 import ./lifetimes
+import ./parting { Parted, Parting, parted_size }
 import ./roster { Entry, Roster }
 import ./swelling { Bulk, Series, series_size }
 import ./totals { total }
@@ -22,7 +23,9 @@ const histogram_at = 20
 const tally_at = histogram_at + lifetimes.histogram_size
 const latest_at = tally_at + census_size
 const changes_at = latest_at + census_size
-const sizes_at = changes_at + turnover_size
+const parted_at = changes_at + turnover_size
+const next_parted_at = parted_at + parted_size
+const sizes_at = next_parted_at + parted_size
 const withheld_at = sizes_at + 8
 const series_at = withheld_at + 8
 const history_at = series_at + series_size
@@ -201,7 +204,42 @@ pub inline fn set_changes(edit row: [u8], updated: Turnover) {
   claim identical(fields(row), Row { ..fields(old row), changes: updated })
 
   updated.store(edit row, changes_at)
-  proof other_fields_stay(old row, row, changes_at, sizes_at)
+  proof other_fields_stay(old row, row, changes_at, parted_at)
+}
+
+// Notes that the label is parting with this many of a block's bytes, if the block is overdue. While
+// a census is awaited, that's after its quiet moment, and so is kept for the next.
+pub inline fn count_parted(
+  edit row: [u8],
+  block: Header,
+  bytes: Int,
+  session: Size,
+  is_awaited: Bool,
+) {
+  proved require row.size == row_size
+
+  claim identical(fields(row), Row { ..fields(old row), parted: fields(row).parted })
+
+  if bytes == 0 or not block.is_overdue(session, latest(row).usual_lifetime) { return }
+  at = if is_awaited { next_parted_at } else { parted_at }
+  var parted = parting.load(row, at)
+  parted.add(block, bytes, session)
+  parted.store(edit row, at)
+  proof other_fields_stay(old row, row, parted_at, sizes_at)
+}
+
+// Returns what the label parted with up to the quiet moment, and goes on to what it has since.
+fn take_parted(edit row: [u8]) -> Parted {
+  proved require row.size == row_size
+
+  claim result == fields(old row).parted
+  claim identical(fields(row), Row { ..fields(old row), parted: fields(row).parted })
+
+  parted = parting.load(row, parted_at)
+  parting.load(row, next_parted_at).store(edit row, parted_at)
+  Parted {}.store(edit row, next_parted_at)
+  proof other_fields_stay(old row, row, parted_at, sizes_at)
+  parted
 }
 
 pub fn series(row: [u8]) -> Series {
@@ -253,16 +291,21 @@ pub fn publish(edit row: [u8], counts: Census, rises: Rises) {
     ..fields(old row),
     latest: counts,
     changes: Turnover { latest: fields(old row).changes.awaited },
+    parted: fields(row).parted,
     history: fields(row).history,
   })
 
-  claim fields(old row).history.after(counts, rises) == fields(row).history
+  claim fields(old row).history.after(fields(old row).parting(counts), counts, rises)
+    == fields(row).history
 
+  before = latest(row)
   census.store(edit row, latest_at, counts)
   proof other_fields_stay(old row, row, latest_at, changes_at)
   set_changes(edit row, Turnover { latest: changes(row).awaited })
+  gone = Parting { parted: take_parted(edit row), before, after: counts }
   spec published = row
   var updated = history(row)
+  updated.allow_for(gone)
   updated.observe(counts, rises)
   updated.store(edit row[history_at..])
   proof other_fields_stay(published, row, history_at, row_size)
@@ -301,6 +344,7 @@ pub spec data Row {
   tally: Census,
   latest: Census,
   changes: Turnover,
+  parted: Parted,
   sizes: Sizes,
   withheld_through: Int,
   series: Series,
@@ -311,6 +355,11 @@ pub spec fn Row.population(self) -> Int { @usage.blocks - @usage.permanent_block
 
 // The smallest that the population has been since the quiet moment of the last census.
 pub spec fn Row.fewest(self) -> Int { @population() - @changes.latest.regained }
+
+// What the label has parted with between its last census and this one.
+pub spec fn Row.parting(self, counts: Census) -> Parting {
+  Parting { parted: @parted, before: @latest, after: counts }
+}
 
 // What the histogram and the allowed lifetime come to.
 pub spec data Habits { allowed_lifetime: Int, usual_lifetime: Int, lifetimes_seen: Int }
@@ -336,6 +385,7 @@ pub spec fn fields(row: [u8]) -> Row {
     tally: census_at(row, tally_at),
     latest: census_at(row, latest_at),
     changes: turnover_at(row, changes_at),
+    parted: parting.parted_at(row, parted_at),
     sizes: Sizes { largest: u32(word(row, sizes_at)), footprint: u32(word(row, sizes_at + 4)) },
     withheld_through: words.size_at(row, withheld_at),
     series: swelling.series_at(row, series_at),
@@ -400,7 +450,8 @@ proof fn other_fields_stay(before: [u8], after: [u8], start: Int, end: Int) {
   claim (start < tally_at and end > allowed_lifetime_at) or now.habits == was.habits
   claim (start < latest_at and end > tally_at) or now.tally == was.tally
   claim (start < changes_at and end > latest_at) or now.latest == was.latest
-  claim (start < sizes_at and end > changes_at) or now.changes == was.changes
+  claim (start < parted_at and end > changes_at) or now.changes == was.changes
+  claim (start < sizes_at and end > parted_at) or now.parted == was.parted
   claim (start < withheld_at and end > sizes_at) or now.sizes == was.sizes
   claim (start < series_at and end > withheld_at) or now.withheld_through == was.withheld_through
   claim (start < history_at and end > series_at) or now.series == was.series

@@ -20,6 +20,7 @@
 // leveled off. So a label only *becomes* a suspect at a census that has the most blocks of its run.
 
 import ./census { Census, census_at, census_size }
+import ./parting { Parting }
 import ./words { only_changes, word }
 
 // Waits are counted in censuses.
@@ -53,6 +54,8 @@ fn Swing.widen(edit self, fall: Population) {
   @overdue = max(@overdue, u8(fall.overdue.bit_width()))
 }
 
+pub data PartedSince { first: Size = 0, recent: Size = 0, next_recent: Size = 0 }
+
 pub data Trend {
   // The current run, if highs isn't 0. Its length is the censuses from its first high to its last.
   highs: u32 = 0,
@@ -63,6 +66,9 @@ pub data Trend {
   // move up, so that the speed follows a leak that gets worse.
   recent: Census = Census {},
   next_recent: Census = Census {},
+
+  // The bytes of the old blocks that the label has parted with since each of those three.
+  parted: PartedSince = PartedSince {},
 
   // The counts to beat, how many censuses in a row haven't, and the largest counts among those.
   mark: Population = Population {},
@@ -101,6 +107,17 @@ pub fn Trend.observe(edit self, counts: Census, rises: Rises) {
   }
 
   @is_confirmed = (@is_confirmed or has_grown) and @has_evidence(counts, rises)
+}
+
+pub fn Trend.allow_for(edit self, gone: Parting) {
+  claim self == Trend { ..old self, parted: @parted }
+
+  bytes = gone.old_bytes(@first, longest_spike: 0)
+  @parted = PartedSince {
+    first: parting.add_up(@parted.first, bytes),
+    recent: parting.add_up(@parted.recent, bytes),
+    next_recent: parting.add_up(@parted.next_recent, bytes),
+  }
 }
 
 // Whether this could be the last census that it observed.
@@ -157,6 +174,7 @@ fn Trend.add_high(edit self, counts: Census) {
   if @highs == 0 {
     @first = counts
     @next_recent = counts
+    @parted = PartedSince {}
     @length = 0
   } else {
     @length += Int(@level_for) + 1
@@ -165,6 +183,7 @@ fn Trend.add_high(edit self, counts: Census) {
   @highs += 1
   if @highs.is_power_of_two() or @highs % speed_window == 0 {
     @recent = replace(edit @next_recent, counts)
+    @parted.recent = replace(edit @parted.next_recent, 0)
   }
 
   @wobble = max(@wobble, @dip)
@@ -212,7 +231,9 @@ fn Trend.wait_to_beat(edit self, mark: Population) {
   @dip = 0
 }
 
-pub const trend_size = 44 + 3 * census_size
+const parted_at = 44 + 3 * census_size
+
+pub const trend_size = parted_at + 24
 
 // What `load` returns.
 pub spec fn stored_in(bytes: [u8]) -> Trend {
@@ -237,6 +258,11 @@ pub spec fn stored_in(bytes: [u8]) -> Trend {
     first: census_at(bytes, 44),
     recent: census_at(bytes, 44 + census_size),
     next_recent: census_at(bytes, 44 + 2 * census_size),
+    parted: PartedSince {
+      first: words.size_at(bytes, parted_at),
+      recent: words.size_at(bytes, parted_at + 8),
+      next_recent: words.size_at(bytes, parted_at + 16),
+    },
   }
 }
 
@@ -258,6 +284,11 @@ pub fn load(bytes: [u8]) -> Trend {
     first: census.load(bytes, 44),
     recent: census.load(bytes, 44 + census_size),
     next_recent: census.load(bytes, 44 + 2 * census_size),
+    parted: PartedSince {
+      first: words.load_size(bytes, parted_at),
+      recent: words.load_size(bytes, parted_at + 8),
+      next_recent: words.load_size(bytes, parted_at + 16),
+    },
   }
 }
 
@@ -280,4 +311,7 @@ pub fn Trend.store(self, edit bytes: [u8]) {
   census.store(edit bytes, 44, @first)
   census.store(edit bytes, 44 + census_size, @recent)
   census.store(edit bytes, 44 + 2 * census_size, @next_recent)
+  words.store_size(edit bytes, parted_at, @parted.first)
+  words.store_size(edit bytes, parted_at + 8, @parted.recent)
+  words.store_size(edit bytes, parted_at + 16, @parted.next_recent)
 }

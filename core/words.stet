@@ -63,6 +63,25 @@ pub inline fn store_size(edit memory: [u8], at: Int, value: Size) {
   memory.store_le64(at, u64(value))
 }
 
+// The Int that's kept in the eight bytes at this offset.
+pub spec fn int_at(memory: [u8], at: Int) -> Int {
+  word(memory, at) + Int(i32.wrap(word(memory, at + 4))) * (1 << 32)
+}
+
+pub inline fn load_int(memory: [u8], at: Int) -> Int {
+  claim result == int_at(memory, at)
+
+  load(memory, at) + Int(i32.wrap(load(memory, at + 4))) * (1 << 32)
+}
+
+pub inline fn store_int(edit memory: [u8], at: Int, value: Int) {
+  claim int_at(memory, at) == value
+  claim only_changes(old memory, memory, at, at + 8)
+
+  store(edit memory, at, u32.wrap(value))
+  store(edit memory, at + 4, u32.wrap(value >> 32))
+}
+
 pub proof fn all_zero(memory: [u8]) {
   require every byte in memory { byte == 0 }
 

@@ -2,13 +2,21 @@
 
 part of slowleak
 
+// What the label parted with between the two heaps' censuses.
+spec fn LeakHeap.parting(self, earlier: LeakHeap, label: Label) -> Parting {
+  require label < earlier.labels, label < @labels
+
+  ledger.fields_of(earlier.rows(), label).parting(@latest(label))
+}
+
 // What one call does to a label's history.
 proof fn one_call(earlier: LeakHeap, heap: LeakHeap, label: Label) {
   require heap.follows(earlier), label < earlier.labels
 
   claim heap.labels == earlier.labels and heap.rises() == earlier.rises()
   claim if heap.has_judged(earlier, label) {
-    earlier.history(label).after(heap.latest(label), heap.rises()) == heap.history(label)
+    earlier.history(label).after(heap.parting(earlier, label), heap.latest(label), heap.rises())
+        == heap.history(label)
       and counts_in(heap.latest(label)) == heap.quiet_counts(label)
   } else {
     heap.history(label) == earlier.history(label) and heap.latest(label) == earlier.latest(label)
@@ -34,8 +42,15 @@ spec fn is_held_below(history: History, top: Int, rises: Int) -> Bool {
     and (history.trend.most_blocks() >= top or has_climbed(history, top - rises + 1))
 }
 
-proof fn level_census(before: History, counts: Census, after: History, top: Int, rises: Rises) {
-  require before.after(counts, rises) == after, top - rises < counts.blocks <= top
+proof fn level_census(
+  before: History,
+  gone: Parting,
+  counts: Census,
+  after: History,
+  top: Int,
+  rises: Rises,
+) {
+  require before.after(gone, counts, rises) == after, top - rises < counts.blocks <= top
   require is_held_below(before, top, rises)
 
   claim is_held_below(after, top, rises)
@@ -61,6 +76,7 @@ internal proof fn level_life(life: [LeakHeap], label: Label, top: Int, at: Int) 
     if life[at].has_judged(life[at - 1], label) {
       level_census(
         life[at - 1].history(label),
+        life[at].parting(life[at - 1], label),
         life[at].latest(label),
         life[at].history(label),
         top,
@@ -83,10 +99,11 @@ proof fn accusing_census(
   before: History,
   previous: Census,
   after: History,
+  gone: Parting,
   counts: Census,
   rises: Rises,
 ) {
-  require before.after(counts, rises) == after,
+  require before.after(gone, counts, rises) == after,
     after.is_confirmed,
     not before.is_confirmed,
     before.is_up_to(previous, rises)
@@ -106,6 +123,7 @@ internal proof fn accusing_call(earlier: LeakHeap, heap: LeakHeap, label: Label)
       earlier.history(label),
       earlier.latest(label),
       heap.history(label),
+      heap.parting(earlier, label),
       heap.latest(label),
       heap.rises(),
     )
@@ -132,11 +150,13 @@ proof fn rising_census(
   before: History,
   previous: Census,
   after: History,
+  gone: Parting,
   counts: Census,
   censuses: Int,
   rises: Rises,
 ) {
-  require before.after(counts, rises) == after, has_only_risen(before, previous, censuses, rises)
+  require before.after(gone, counts, rises) == after,
+    has_only_risen(before, previous, censuses, rises)
   require counts.blocks > previous.blocks, counts.overdue > previous.overdue
 
   claim has_only_risen(after, counts, censuses + 1, rises)
@@ -164,6 +184,7 @@ internal proof fn leaking_life(life: [LeakHeap], label: Label, at: Int) {
         life[at - 1].history(label),
         life[at - 1].latest(label),
         life[at].history(label),
+        life[at].parting(life[at - 1], label),
         life[at].latest(label),
         censuses_by(life, label, at - 1),
         life[0].rises(),

@@ -105,7 +105,10 @@ pub fn Service.is_mostly_warned(self) -> Bool {
 }
 
 // Does this work in each session, counting from 1, until memory runs out.
-pub fn Device.foresee(edit self, work: fn(edit Device, Int) fails OutOfMemory | NotLive) -> Outlook {
+pub fn Device.foresee(
+  edit self,
+  work: fn(edit Device, Int) fails OutOfMemory | NotLive,
+) -> Outlook {
   var forecasts = List<Forecast?>()
   _ = @serve(1_000_000, (edit each, session) => {
     forecasts.push(each.heap.forecast())

@@ -185,7 +185,7 @@ test "the forecast counts down between quiet moments" {
   expect device.sessions_left() == before - 5
 }
 
-test "a suspect whose blocks grow in number but not in bytes has no forecast" {
+test "a suspect whose blocks grow in number but not in bytes still has a forecast" {
   var device = Device.new(16_384)
   large = device.heap.allocate(0, 8000)
   for _ in 0..200 { device.hold(0, 8, sessions: 0) }
@@ -195,7 +195,7 @@ test "a suspect whose blocks grow in number but not in bytes has no forecast" {
     device.finish_session()
   }
 
-  expect device.suspects() == [0] and device.heap.forecast() is none
+  expect device.suspects() == [0] and device.heap.forecast()?.bytes_per_session == 16.0
 }
 
 test "a forecast's text gives its counts, and doesn't round a tiny leak to nothing" {

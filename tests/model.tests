@@ -4,6 +4,7 @@
 import random
 import slowleak { Block, Bulk, Census, LeakHeap, NotLive, Notice, OutOfMemory, Usage, Warning }
 import ../core/history { Growth, History, Remainder }
+import ../core/ledger
 
 const labels = 3
 
@@ -189,7 +190,7 @@ fn list_overdue(heap: LeakHeap, label: u8, steps: Size) -> List<(Block, Int)> {
 
 test "a heap agrees with a plain list, whatever happens between an inspection's steps" (seed: u64) {
   var rng = random.new(seed)
-  region_size = 2360 + rng.below(6000)
+  region_size = labels * ledger.row_size + 404 + rng.below(6000)
   var model = Model { rises: 1 + rng.below(2) }
   var heap = LeakHeap.new(region_size, labels, model.rises)
   var stale = List<Block>(), awaited = List<Census>(), taken = List<(u8, Census)>()

@@ -33,9 +33,9 @@ test "a table that's made permanent or handed over doesn't upset the forecast" {
 
 // It may be early, since the table counts as a batch.
 test "a table that's freed doesn't make the forecast hopeful" {
-  (size, goes_at) = each((20_000, 200), (32_000, 100))
+  (size, goes_at, end) = each((20_000, 200, 610), (32_000, 100, 620))
   outlook = leak_beside_table(size, goes_at, :free)
-  expect outlook.end() == 620 and outlook.errors(from: goes_at).all(error => error <= 40)
+  expect outlook.end() == end and outlook.errors(from: goes_at).all(error => error <= 40)
 }
 
 test "cleaning up lost blocks doesn't make the leak look slower" {
@@ -85,9 +85,11 @@ test "however a suspect parts with old blocks, its leak is forecast at its speed
 
     device.finish_session()
 
-    // It loses 16. Even left alone, it looks a ninth slower just before its ninth rise.
+    // It loses 16. Even left alone, it looks a ninth slower just before its ninth rise. The newest
+    // block isn't an old one, so parting with that may count.
     if device.heap.warning(0) is some(warning) {
-      expect 13.0 <= warning.bytes_per_session() <= (try device.heap.forecast()).bytes_per_session
+      least = 13.0 - F64(16 * gap) / F64(warning.latest.session - warning.first.session)
+      expect least <= warning.bytes_per_session() <= (try device.heap.forecast()).bytes_per_session
     }
   }
 }
@@ -105,6 +107,17 @@ test "overdue blocks that just come and go aren't taken as lost" {
       2 => if session % 50 == 20 { each.hold(0, 4000, sessions: 5) }
       else => for size in [4000, 8] { each.resize_buffer(size) }
     }
+  })
+
+  expect 16.0 <= (try device.heap.forecast()).bytes_per_session < 19.0
+}
+
+// Filling the log comes to 2 bytes a session, and its first round of blocks to 1 more.
+test "nor are those of a log that has been full since the leak began" {
+  var device = Device.new(65_536)
+  _ = device.serve(2000, (edit each, session) => {
+    each.hold(0, 192, sessions: 20)
+    if session % 5 == 0 { each.leak(0, 72) }
   })
 
   expect 16.0 <= (try device.heap.forecast()).bytes_per_session < 19.0
