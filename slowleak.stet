@@ -844,6 +844,7 @@ pub fn LeakHeap.forecast(self) -> Forecast? {
   if loss.bytes_per_session == 0.0 { return none }
   batch = @headroom.batch(loss)
   room = Room {
+    work: @headroom.work(loss),
     bytes: batch.room(@headroom.quiet, loss),
     stranded: @arena.stranded_bytes(@region[@arena_at()..], batch.average_span()),
   }
@@ -855,33 +856,37 @@ pub fn LeakHeap.forecast(self) -> Forecast? {
 
   // The gap that a swelling block left as it last moved is already among the working bytes.
   @each_notice(found => {
-    vacated = min(found.largest_span(), @headroom.working_bytes)
+    vacated = min(found.largest_span(), room.work)
     stranded_bytes =
       max(stranded_bytes, @stranded_for(found.largest_span(), room, reserve) - vacated)
   })
 
   batch_bytes = room.beyond(stranded_bytes)
-  swelling_bytes =
-    reserve.at_end(@headroom.usable_bytes(stranded_bytes + batch_bytes), loss.bytes_per_session)
+  swelling_bytes = reserve.at_end(
+    @headroom.usable_bytes(room.work + batch_bytes + stranded_bytes),
+    loss.bytes_per_session,
+  )
+  working_bytes = room.work + batch_bytes + swelling_bytes
   Forecast {
     sessions_left: @headroom.sessions_left(
       @session,
       loss.bytes_per_session,
-      stranded_bytes + batch_bytes + swelling_bytes,
+      working_bytes + stranded_bytes,
     ),
     bytes_per_session: loss.bytes_per_session,
     free_bytes: @headroom.quiet.free_bytes,
-    working_bytes: @headroom.working_bytes + batch_bytes + swelling_bytes,
+    working_bytes,
     batch_bytes,
     swelling_bytes,
     stranded_bytes,
   }
 }
 
-// The free bytes that a batch needs, and those in gaps that are too small for its blocks.
-data Room { bytes: Size, stranded: Size }
+// The free bytes that a session's own work needs, those that a batch needs, and those in gaps that
+// are too small for its blocks.
+data Room { work: Size, bytes: Size, stranded: Size }
 
-// What it needs apart from the gaps that it can use and a leak can't, which mustn't count twice.
+// What the batch needs apart from gaps that it can use and a leak can't, which mustn't count twice.
 fn Room.beyond(self, stranded_for_leak: Size) -> Size {
   max(@bytes - max(stranded_for_leak - @stranded, 0), 0)
 }
@@ -896,7 +901,7 @@ fn LeakHeap.stranded_for(self, span: Size, room: Room, reserve: Reserve) -> Size
 
   if larger == 0.0 { return 0 }
   too_small = @arena.stranded_bytes(@region[@arena_at()..], span)
-  usable = @headroom.usable_bytes(too_small + room.beyond(too_small) + reserve.bytes)
+  usable = @headroom.usable_bytes(room.work + too_small + room.beyond(too_small) + reserve.bytes)
   drawn = F64(usable) * smaller / larger
   too_small - drawn.ceil().to_int_clamped(0, too_small)
 }

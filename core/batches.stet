@@ -1,5 +1,5 @@
-// Remembers the most memory that has lately been held across quiet moments and then given back,
-// since it will probably be needed again.
+// Remembers the most memory that has lately been taken and then given back, since it will probably
+// be needed again. It's a *batch* if it was held across quiet moments, and otherwise *work*.
 
 import ./header { alignment }
 
@@ -45,8 +45,16 @@ pub fn Batch.average_span(self) -> Size {
   max((@given_back() / max(@full.blocks - @drained.blocks, 1)).round_down(alignment), alignment)
 }
 
-// A period's fullest quiet moment, and the largest batch that was full within it.
-type Period { start: Size, fullest: Sample, batch: Batch = Batch {} }
+// A period's fullest quiet moment, the largest batch that was full within it, and its most work.
+type Period {
+  start: Size,
+  fullest: Sample,
+  batch: Batch = Batch {},
+  work: Size = 0,
+
+  // This is kept apart, since a batch that drains makes even what was lost seem to be given back.
+  work_while_draining: Size = 0,
+}
 
 pub type Batches { earlier: Period, current: Period }
 
@@ -55,7 +63,7 @@ pub fn Batches.new(empty: Sample) -> Batches {
   Batches { earlier: unused, current: unused }
 }
 
-pub fn Batches.observe(edit self, now: Sample, previous: Sample) {
+pub fn Batches.observe(edit self, now: Sample, previous: Sample, work: Size) {
   if now.session - @current.start >= period_sessions {
     @earlier = replace(edit @current, Period { start: now.session, fullest: now })
   }
@@ -64,6 +72,9 @@ pub fn Batches.observe(edit self, now: Sample, previous: Sample) {
   if now.free_bytes > previous.free_bytes {
     @earlier.after_drain(now)
     @current.after_drain(now)
+    @current.work_while_draining = max(@current.work_while_draining, work)
+  } else {
+    @current.work = max(@current.work, work)
   }
 }
 
@@ -72,6 +83,12 @@ fn Period.after_drain(edit self, now: Sample) {
     @batch = Batch { full: @fullest, drained: now }
   }
 }
+
+pub fn Batches.most_work(self, loss: Loss) -> Size {
+  max(@earlier.most_work(loss), @current.most_work(loss))
+}
+
+fn Period.most_work(self, loss: Loss) -> Size { max(@work, @work_while_draining - loss.over(1)) }
 
 // The recent batch that needs the most room.
 pub fn Batches.largest(self, now: Sample, loss: Loss) -> Batch {

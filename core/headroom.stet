@@ -4,17 +4,10 @@
 import ./batches { Batch, Batches, Loss, Sample }
 import ./header { Header }
 
-// The working bytes shrink by this fraction at each quiet moment unless they're needed again, so
-// that a burst at start-up doesn't darken every later forecast.
-const fade = 256
-
 pub type Headroom {
   // The last quiet moment, and the fewest free bytes since.
   pub readonly quiet: Sample,
   lowest: Size,
-
-  // The most that sessions have lately taken and then given back.
-  pub readonly working_bytes: Size = 0,
   batches: Batches,
 
   // The live blocks, and the bytes that the permanent ones take up.
@@ -50,20 +43,20 @@ pub fn Headroom.after_making_permanent(edit self, block: Header) {
 }
 
 pub fn Headroom.at_quiet_moment(edit self, session: Size, free_bytes: Size) {
-  borrowed = min(@quiet.free_bytes, free_bytes) - @lowest
-  @working_bytes = max(borrowed, @working_bytes - @working_bytes.ceil_div(fade))
+  work = min(@quiet.free_bytes, free_bytes) - @lowest
   now = Sample { session, free_bytes, blocks: @blocks, permanent_bytes: @permanent_bytes }
-  @batches.observe(now, previous: @quiet)
+  @batches.observe(now, previous: @quiet, work)
   @quiet = now
   @lowest = free_bytes
 }
 
+// The most that a session has lately taken and then given back.
+pub fn Headroom.work(self, loss: Loss) -> Size { @batches.most_work(loss) }
+
 pub fn Headroom.batch(self, loss: Loss) -> Batch { @batches.largest(@quiet, loss) }
 
 // What's left for leaks to take, if these bytes are no use to them.
-pub fn Headroom.usable_bytes(self, unusable: Size) -> Size {
-  max(@quiet.free_bytes - @working_bytes - unusable, 0)
-}
+pub fn Headroom.usable_bytes(self, unusable: Size) -> Size { max(@quiet.free_bytes - unusable, 0) }
 
 // How many more sessions will fit, counting the current one, if each loses this many bytes and
 // the unusable ones are no use.

@@ -73,7 +73,7 @@ test "a slow batch that's draining as a period ends is still left its room" {
     each.leak(0, 16)
   })
 
-  expect errors.min() == -1 and errors.max() == 0
+  expect errors.min() == 0 and errors.max() == 0
 }
 
 fn Device.leak_for(edit self, sessions: Int) {
