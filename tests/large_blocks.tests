@@ -1,5 +1,6 @@
 // Forecasts beside a block that keeps coming back, and needs one large gap.
 
+import random
 import slowleak { OutOfMemory }
 import ./device { Device }
 
@@ -25,4 +26,33 @@ test "a batch of small blocks needs no large gap" {
   outlook = device.foresee((edit each, _) => each.leak_beside_batch(500, 40))
   expect 2390 < outlook.end() <= 2411
   expect 1400 <= (try outlook.forecasts[920]).sessions_left <= 1500
+}
+
+// The block is held for a while or freed in its own session, and may have small ones with it. The
+// leak comes before it, and leaves its gap whole, or after it.
+test "beside any large block, the forecast runs out just as its gaps do" (seed: u64) {
+  set_time_limit(120s)
+  var device = Device.new(32_768, labels: 2), rng = random.new(seed)
+  device.heap.allow_lifetime(1, 100)
+  size = 2000 + rng.below(18_000)
+  cycle = 2 + rng.below(99)
+  sessions = rng.below(cycle)
+  small = [0, rng.below(50)][rng.below(2)]
+  leaks_first = rng.below(2) == 0
+  _ = device.serve(20, (edit each, _) => each.leak(0, 8))
+  outlook = device.foresee((edit each, session) => {
+    if leaks_first { each.leak(0, 8) }
+    if session % cycle == 1 {
+      each.hold(1, size, sessions)
+      for _ in 0..small { each.hold(1, 8, sessions) }
+    }
+
+    if not leaks_first { each.leak(0, 8) }
+  })
+
+  // The last session may fail for scraps that it leaves itself, and the last gap may be split a
+  // cycle before the block is next wanted.
+  expect (try device.heap.forecast()).sessions_left <= 1
+  expect (try outlook.forecasts.find_where(each => each?.sessions_left == 0))
+    >= outlook.end() - cycle - 2
 }
