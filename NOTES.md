@@ -72,6 +72,9 @@
   and so does shrinking a block. What's taken after it drains counts as the batch filling again,
   unless it's permanent, a suspect's or a swelling label's. Stranded gaps that its average block fits
   count toward its room. One that's still draining as a period ends gets its room too.
+- A block that was given back counts as back while a later one is live that takes up just as much, or
+  that has its label and over a quarter of its size. A permanent one doesn't count. A block that shrank
+  needs a gap for the bytes that it gave up. Gaps are judged as they are when `forecast` is called.
 - A largest block that stays at the size that began its series hasn't shrunk, so the series stays open.
 - A series goes on while its notice is withheld. Declaring a block that's already permanent withholds
   nothing.

@@ -204,6 +204,10 @@ pub data Forecast {
   // The free bytes in gaps that are too small for a suspect's average overdue block, or for a
   // swelling block, less what smaller ones will use of them. It's for the one that runs out first.
   stranded_bytes: Int,
+
+  // What a block that was lately given back took up, if no gap could hold it again, or else 0. Then
+  // all the free bytes are stranded, and no sessions are left.
+  missing_gap_bytes: Int = 0,
 }
 
 Forecast is Shown {
@@ -216,8 +220,15 @@ Forecast is Shown {
       else => " ({@batch_bytes} of it for a batch, {@swelling_bytes} for swelling)"
     }
 
+    missing = if @missing_gap_bytes > 0 {
+      " (no gap can hold {@missing_gap_bytes} bytes again)"
+    } else {
+      ""
+    }
+
     "about {@sessions_left} sessions left: losing {loss} bytes a session, "
       + "with {@free_bytes} free, less {@working_bytes} for work{parts} and {@stranded_bytes} stranded"
+      + missing
   }
 }
 
@@ -345,7 +356,7 @@ pub fn LeakHeap.allocate(edit self, label: Label, size: Size) -> Block fails Out
   spec counted = self
   @arena.place(edit @region[arena_at..], at, block)
   books.count_new(edit @region[..arena_at], @inspection, at, block, @session, @roster)
-  @headroom.after_allocation(@arena.free_bytes)
+  @headroom.after_allocation(block, @arena.free_bytes)
   handle = Block { header_at: u32(at), stamp: block.stamp() }
   spec entry = Entry { label, size, born: @session }
   proof chart.block_facts(@arena.chart(), @region[arena_at..], at)
@@ -862,6 +873,8 @@ pub fn LeakHeap.forecast(self) -> Forecast? {
   })
 
   batch_bytes = room.beyond(stranded_bytes)
+  missing_gap_bytes = @missing_gap()
+  if missing_gap_bytes > 0 { stranded_bytes = @headroom.quiet.free_bytes }
   swelling_bytes = reserve.at_end(
     @headroom.usable_bytes(room.work + batch_bytes + stranded_bytes),
     loss.bytes_per_session,
@@ -879,7 +892,14 @@ pub fn LeakHeap.forecast(self) -> Forecast? {
     batch_bytes,
     swelling_bytes,
     stranded_bytes,
+    missing_gap_bytes,
   }
+}
+
+// The span of a block that was lately given back, if no gap could hold it now, or else 0.
+fn LeakHeap.missing_gap(self) -> Size {
+  span = @headroom.wanted_span()
+  if span > 0 and @arena.find_room(@region[@arena_at()..], span) is none { span } else { 0 }
 }
 
 // The free bytes that a session's own work needs, those that a batch needs, and those in gaps that

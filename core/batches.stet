@@ -1,7 +1,8 @@
 // Remembers the most memory that has lately been taken and then given back, since it will probably
 // be needed again. It's a *batch* if it was held across quiet moments, and otherwise *work*.
 
-import ./header { alignment }
+import ./header { Header, alignment }
+import ./vacancy { Vacancy }
 
 // A batch is remembered until the end of the period after the one in which it was fullest.
 const period_sessions = 512
@@ -45,11 +46,13 @@ pub fn Batch.average_span(self) -> Size {
   max((@given_back() / max(@full.blocks - @drained.blocks, 1)).round_down(alignment), alignment)
 }
 
-// A period's fullest quiet moment, the largest batch that was full within it, and its most work.
+// A period's fullest quiet moment, the largest batch that was full within it, the largest block
+// that was given back, and its most work.
 type Period {
   start: Size,
   fullest: Sample,
   batch: Batch = Batch {},
+  vacancy: Vacancy = Vacancy.new(),
   work: Size = 0,
 
   // This is kept apart, since a batch that drains makes even what was lost seem to be given back.
@@ -76,6 +79,21 @@ pub fn Batches.observe(edit self, now: Sample, previous: Sample, work: Size) {
   } else {
     @current.work = max(@current.work, work)
   }
+}
+
+pub inline fn Batches.after_arrival(edit self, block: Header) {
+  @earlier.vacancy.after_arrival(block)
+  @current.vacancy.after_arrival(block)
+}
+
+pub inline fn Batches.after_departure(edit self, block: Header, given_back: Size) {
+  @earlier.vacancy.after_departure(block, given_back: 0)
+  @current.vacancy.after_departure(block, given_back)
+}
+
+// The gap that's needed for each period's largest block to come again, or 0 if they have.
+pub fn Batches.wanted_span(self) -> Size {
+  max(@earlier.vacancy.wanted_span(), @current.vacancy.wanted_span())
 }
 
 fn Period.after_drain(edit self, now: Sample) {

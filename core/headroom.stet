@@ -20,13 +20,15 @@ pub fn Headroom.new(free_bytes: Size) -> Headroom {
   Headroom { quiet: empty, lowest: free_bytes, batches: Batches.new(empty) }
 }
 
-pub fn Headroom.after_allocation(edit self, free_bytes: Size) {
+pub fn Headroom.after_allocation(edit self, block: Header, free_bytes: Size) {
   @lowest = min(@lowest, free_bytes)
   @blocks += 1
+  @batches.after_arrival(block)
 }
 
 pub fn Headroom.after_free(edit self, block: Header) {
   @blocks -= 1
+  @batches.after_departure(block, given_back: block.span())
   if block.status() is :permanent { @permanent_bytes -= block.span() }
 }
 
@@ -35,11 +37,14 @@ pub fn Headroom.after_resize(edit self, was: Header, now: Header, distance: Int,
   // A block that moved clear of its old place needed both for a moment.
   needed_both = distance >= was.span() or -distance >= now.span()
   @lowest = min(@lowest, if needed_both { free_bytes - was.span() } else { free_bytes })
+  @batches.after_departure(was, given_back: max(was.span() - now.span(), 0))
+  @batches.after_arrival(now)
   if was.status() is :permanent { @permanent_bytes += now.span() - was.span() }
 }
 
 pub fn Headroom.after_making_permanent(edit self, block: Header) {
   @permanent_bytes += block.span()
+  @batches.after_departure(block, given_back: 0)
 }
 
 pub fn Headroom.at_quiet_moment(edit self, session: Size, free_bytes: Size) {
@@ -54,6 +59,8 @@ pub fn Headroom.at_quiet_moment(edit self, session: Size, free_bytes: Size) {
 pub fn Headroom.work(self, loss: Loss) -> Size { @batches.most_work(loss) }
 
 pub fn Headroom.batch(self, loss: Loss) -> Batch { @batches.largest(@quiet, loss) }
+
+pub fn Headroom.wanted_span(self) -> Size { @batches.wanted_span() }
 
 // What's left for leaks to take, if these bytes are no use to them.
 pub fn Headroom.usable_bytes(self, unusable: Size) -> Size { max(@quiet.free_bytes - unusable, 0) }

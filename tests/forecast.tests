@@ -214,6 +214,9 @@ test "a forecast's text gives its counts, and doesn't round a tiny leak to nothi
   expect "{batched}".ends_with("less 400 for work (320 of it for a batch) and 16 stranded")
   expect "{Forecast { ..fast, swelling_bytes: 64 }}".contains("work (64 of it for swelling) and")
   expect "{Forecast { ..batched, swelling_bytes: 64 }}".contains("a batch, 64 for swelling) and")
+  expect "{Forecast { ..fast, missing_gap_bytes: 808 }}".ends_with(
+    "stranded (no gap can hold 808 bytes again)"
+  )
   slow = Forecast { ..fast, bytes_per_session: 0.0016 }
   expect "{slow}".contains("losing 0.001600 bytes")
 }

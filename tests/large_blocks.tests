@@ -56,3 +56,41 @@ test "beside any large block, the forecast runs out just as its gaps do" (seed: 
   expect (try outlook.forecasts.find_where(each => each?.sessions_left == 0))
     >= outlook.end() - cycle - 2
 }
+
+// A block of 40,000 bytes has come and gone, so there's no room for two.
+fn after_large_block() -> Device {
+  var device = Device.new(65_536, labels: 3)
+  device.hold(1, 40_000, sessions: 1)
+  _ = device.serve(20, (edit each, _) => each.leak(0, 8))
+  device
+}
+
+test "a block that has come again needs no gap, even if it's smaller or has another label" {
+  var device = after_large_block()
+  (label, size) = each((u8(1), 40_000), (u8(1), 25_000), (u8(2), 40_000))
+  block = device.heap.allocate(label, size)
+  expect device.heap.forecast()?.missing_gap_bytes == 0
+  device.heap.make_permanent(block)
+  expect device.heap.forecast()?.missing_gap_bytes == 40_008
+}
+
+test "another block in its gap isn't taken for it" {
+  var device = after_large_block()
+  block = device.heap.allocate(2, 30_000)
+  expect device.heap.forecast()?.missing_gap_bytes == 40_008
+  device.heap.free(block)
+  expect device.heap.forecast()?.missing_gap_bytes == 0
+}
+
+test "a buffer that has shrunk needs a gap for what it gave back, until it has grown again" {
+  var device = Device.new(65_536, labels: 2)
+  _ = device.serve(20, (edit each, _) => each.leak(1, 8))
+  for size in [40_000, 0, 20_000, 40_000, 12_000] {
+    device.resize_buffer(size)
+    expect device.heap.forecast()?.missing_gap_bytes == 0
+  }
+
+  device.resize_buffer(0)
+  device.leak(1, 30_000)
+  expect device.heap.forecast()?.missing_gap_bytes == 40_000
+}
