@@ -135,3 +135,18 @@ test "a label's ups and downs from before a leak began aren't taken for a large 
   _ = device.serve(20, (edit each, _) => each.leak(0, 200))
   expect (try device.heap.forecast()).batch_bytes <= 6 * 16
 }
+
+test "a batch's room is kept once, with few quiet moments or an inspection in small steps" {
+  var device = Device.new(65_536, labels: 2)
+  (quiet_every, steps) = each((1, 1000), (30, 1000), (1, 8), (1, 1))
+  device.quiet_every = quiet_every
+  device.steps = steps
+  device.heap.allow_lifetime(1, 50)
+  outlook = device.foresee((edit each, session) => {
+    each.hold(1, 632, sessions: 49 - (session - 1) % 50)
+    each.leak(0, 8)
+  })
+
+  expect 1850 < outlook.end() <= 1900
+  expect outlook.errors(from: 1000).all(error => -150 <= error <= 50)
+}
