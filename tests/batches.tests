@@ -40,8 +40,7 @@ test "the forecast leaves room for a batch that's sent every 50 sessions" {
 
 // The batch fills, waits, drains and rests, each at once or over many sessions. The device can only
 // fail when it's full, so a forecast may be up to a cycle too early.
-test "beside any batch, the forecast is never too hopeful, and at most a cycle early" (seed: u64) {
-  var device = Device.new(65_536, labels: 2), rng = random.new(seed)
+fn expect_room_for_any_batch(edit device: Device, edit rng: random.Rng) {
   device.heap.allow_lifetime(1, 512)
   cycle = if rng.below(4) == 0 { 500 } else { 3 + rng.below(498) }
   filling = 1 + rng.below([1, cycle - 2][rng.below(2)])
@@ -60,6 +59,23 @@ test "beside any batch, the forecast is never too hopeful, and at most a cycle e
   })
 
   expect errors.size > 0 and errors.all(error => -cycle - 50 <= error <= 5)
+}
+
+test "beside any batch, the forecast is never too hopeful, and at most a cycle early" (seed: u64) {
+  var device = Device.new(65_536, labels: 2), rng = random.new(seed)
+  expect_room_for_any_batch(edit device, edit rng)
+}
+
+// It needs 9 quiet moments for its first forecast, by session 1,000.
+test "the same holds however the quiet moments fall among the batch's rounds" (seed: u64) {
+  var device = Device.new(65_536, labels: 2), rng = random.new(seed)
+  if rng.below(2) == 0 {
+    device.quiet_every = 2 + rng.below(109)
+  } else {
+    device.steps = 1 + rng.below(60)
+  }
+
+  expect_room_for_any_batch(edit device, edit rng)
 }
 
 test "a slow batch that's draining as a period ends is still left its room" {
