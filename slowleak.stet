@@ -194,7 +194,7 @@ pub data Forecast {
   working_bytes: Int,
 
   // The part of the working bytes that's room for a batch to fill again. That's memory which has
-  // lately been held across quiet moments, and then given back.
+  // lately been held across sessions, and then given back.
   batch_bytes: Int = 0,
 
   // The part that's room for swelling blocks to move or double. It's twice the size that each
@@ -612,6 +612,7 @@ pub fn LeakHeap.end_session(edit self) {
 
   arena_at = @arena_at()
   @session += 1
+  @headroom.at_session_end(@session, @arena.free_bytes)
 
   // One page at a time, this covers the largest region every 2^20 sessions. That's long before an
   // old stamp comes round, even in a program that never inspects its heap.

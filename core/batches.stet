@@ -1,5 +1,5 @@
 // Remembers the most memory that has lately been taken and then given back, since it will probably
-// be needed again. It's a *batch* if it was held across quiet moments, and otherwise *work*.
+// be needed again. It's a *batch* if it was held across sessions, and otherwise *work*.
 
 import ./header { Header, alignment }
 import ./vacancy { Vacancy }
@@ -7,7 +7,7 @@ import ./vacancy { Vacancy }
 // A batch is remembered until the end of the period after the one in which it was fullest.
 const period_sessions = 512
 
-// The whole heap at a quiet moment.
+// The whole heap after a session.
 pub data Sample {
   session: Size = 0,
   free_bytes: Size = 0,
@@ -18,21 +18,22 @@ pub data Sample {
 // What the suspects lose in each session, and the session in which the first began to rise.
 pub data Loss { bytes_per_session: F64, since: Size }
 
-fn Loss.over(self, sessions: Int) -> Size {
-  (@bytes_per_session * F64(sessions)).round().to_int_clamped(0, header.size_limit)
+fn Loss.over(self, sessions: Int) -> Int {
+  (@bytes_per_session * F64(sessions)).round().to_int_clamped(-header.size_limit, header.size_limit)
 }
 
-// Memory that was given back between two quiet moments.
+// Memory that was given back between two samples.
 pub data Batch { full: Sample = Sample {}, drained: Sample = Sample {} }
 
 fn Batch.given_back(self) -> Size { @drained.free_bytes - @full.free_bytes }
 
-// How many of the bytes that are free now it would take to be full again.
+// How many of the bytes that are free now it would take to be full again. It may have been full
+// since `now`, if that's a quiet moment of some time ago.
 pub fn Batch.room(self, now: Sample, loss: Loss) -> Size {
   if @given_back() == 0 { return 0 }
 
   // The leak went on while it drained, and so hid some of its size.
-  size = @given_back() + loss.over(@drained.session - max(@full.session, loss.since))
+  size = @given_back() + loss.over(max(@drained.session - max(@full.session, loss.since), 0))
 
   // Whatever else has been taken since, apart from the leak's and what's permanent, is taken to be
   // the batch filling again.
@@ -46,8 +47,8 @@ pub fn Batch.average_span(self) -> Size {
   max((@given_back() / max(@full.blocks - @drained.blocks, 1)).round_down(alignment), alignment)
 }
 
-// A period's fullest quiet moment, the largest batch that was full within it, the largest block
-// that was given back, and its most work.
+// A period's fullest sample, the largest batch that was full within it, the largest block that was
+// given back, and its most work.
 type Period {
   start: Size,
   fullest: Sample,
@@ -59,18 +60,23 @@ type Period {
   work_while_draining: Size = 0,
 }
 
-pub type Batches { earlier: Period, current: Period }
+pub type Batches { earlier: Period, current: Period, last: Sample }
 
 pub fn Batches.new(empty: Sample) -> Batches {
   unused = Period { start: 0, fullest: empty }
-  Batches { earlier: unused, current: unused }
+  Batches { earlier: unused, current: unused, last: empty }
 }
 
-pub fn Batches.observe(edit self, now: Sample, previous: Sample, work: Size) {
+pub fn Batches.end_period_if_due(edit self, now: Sample) {
   if now.session - @current.start >= period_sessions {
     @earlier = replace(edit @current, Period { start: now.session, fullest: now })
   }
+}
 
+// Takes in one session, which had no fewer than `lowest` bytes free.
+pub fn Batches.observe(edit self, now: Sample, lowest: Size) {
+  previous = replace(edit @last, now)
+  work = min(previous.free_bytes, now.free_bytes) - lowest
   if now.free_bytes <= @current.fullest.free_bytes { @current.fullest = now }
   if now.free_bytes > previous.free_bytes {
     @earlier.after_drain(now)

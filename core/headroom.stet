@@ -4,9 +4,13 @@
 import ./batches { Batch, Batches, Loss, Sample }
 import ./header { Header }
 
+// The heap as a session ended, and the fewest free bytes in that session.
+data Ending { sample: Sample, lowest: Size }
+
 pub type Headroom {
-  // The last quiet moment, and the fewest free bytes since.
+  // The last quiet moment, the end of any later session, and the fewest free bytes since both.
   pub readonly quiet: Sample,
+  ended: Ending? = none,
   lowest: Size,
   batches: Batches,
 
@@ -47,12 +51,23 @@ pub fn Headroom.after_making_permanent(edit self, block: Header) {
   @batches.after_departure(block, given_back: 0)
 }
 
-pub fn Headroom.at_quiet_moment(edit self, session: Size, free_bytes: Size) {
-  work = min(@quiet.free_bytes, free_bytes) - @lowest
-  now = Sample { session, free_bytes, blocks: @blocks, permanent_bytes: @permanent_bytes }
-  @batches.observe(now, previous: @quiet, work)
-  @quiet = now
+// Each session is sampled once: at the quiet moment after it if there is one, or else as it ended.
+pub fn Headroom.at_session_end(edit self, session: Size, free_bytes: Size) {
+  if @ended is some(earlier) { @batches.observe(earlier.sample, earlier.lowest) }
+  @ended = Ending { sample: @sample(session, free_bytes), lowest: @lowest }
   @lowest = free_bytes
+}
+
+pub fn Headroom.at_quiet_moment(edit self, session: Size, free_bytes: Size) {
+  ended = @ended.take() else panic("a session has ended since the last quiet moment")
+  @quiet = @sample(session, free_bytes)
+  @batches.end_period_if_due(@quiet)
+  @batches.observe(@quiet, min(ended.lowest, @lowest))
+  @lowest = free_bytes
+}
+
+fn Headroom.sample(self, session: Size, free_bytes: Size) -> Sample {
+  Sample { session, free_bytes, blocks: @blocks, permanent_bytes: @permanent_bytes }
 }
 
 // The most that a session has lately taken and then given back.
