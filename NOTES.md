@@ -1,20 +1,21 @@
 # Notes
 
 ## Open questions about the spec
-- **Does a permanent block stay permanent when it's handed over?** It's taken to. "Just as if it had
-  been allocated" would let it become a suspect, against rule 3. So it has no age under its new label,
-  and is counted among that label's permanent blocks.
+- **Which blocks are "old" in rule 10?** A steady cleanup looks just like a log or a queue that frees
+  its oldest blocks, and adding all of those back would take a small leak for a huge one. So blocks
+  that seem to come and go are taken not to be old. The exact rule is below.
 
 ## Rules that must always hold
 1. My bytes are mine: no two live blocks overlap, and the heap never writes inside one.
    Resizing keeps the bytes that still fit, touches no other block, and changes nothing when it's
    refused. Handing over never moves a block, or changes any block's bytes.
 2. The live count and bytes of each label are exact, whatever I call, even with a bad handle.
-3. A block that I declared permanent is never a suspect, and never counts toward swelling.
+3. A block that I declared permanent is never a suspect, and never counts toward swelling. It stays
+   permanent when it's handed over.
 4. A label whose population stays level is never a suspect. Level means that it doesn't keep growing,
    so a cycle is level, and so is a fixed pool whose blocks grow old. A label that really grew may
-   stay a suspect for a while after it stops. The one limit, which README.md gives, is a pool that
-   grows old among many changing peers.
+   stay a suspect for a while after it stops. The limits, which README.md gives, are a cycle's first
+   few rounds, a slow drift, and a pool that grows old among many changing peers.
 5. A label that keeps leaking is flagged, even among short spikes and after cleanups, and the warning
    gives the true counts behind it. README.md gives the limits.
 6. Inspection never frees or moves anything, and each of its steps is small.
@@ -79,6 +80,7 @@
 - A largest block that stays at the size that began its series hasn't shrunk, so the series stays open.
 - A series goes on while its notice is withheld. Declaring a block that's already permanent withholds
   nothing.
+- A notice's speed adds no old blocks back, but is never below that of its largest block.
 - A notice's speed "lately" is over its last 4 to 8 rises, or fewer before its 8th. The room that's
   kept for its largest block goes by that block's own speed, and not the label's. Gaps that are too
   small for that block count as stranded, apart from one that it has just left.
