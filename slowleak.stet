@@ -900,7 +900,8 @@ pub fn LeakHeap.forecast(self) -> Forecast? {
 // The span of a block that was lately given back, if no gap could hold it now, or else 0.
 fn LeakHeap.missing_gap(self) -> Size {
   span = @headroom.wanted_span()
-  if span >= header_size and @arena.find_room(@region[@arena_at()..], span) is none { span } else { 0 }
+  if span < header_size { return 0 }
+  if @arena.find_room(@region[@arena_at()..], span) is none { span } else { 0 }
 }
 
 // The free bytes that a session's own work needs, those that a batch needs, and those in gaps that

@@ -25,7 +25,7 @@ pub inline fn Vacancy.after_arrival(edit self, block: Header) {
 
 // The block is gone, or has a new size, or is permanent now. That gave back this many bytes.
 pub inline fn Vacancy.after_departure(edit self, block: Header, given_back: Size) {
-  if given_back > @span {
+  if given_back >= @span {
     self = Vacancy { span: given_back, label: block.label() }
   } else {
     // It may have come too early to be counted.

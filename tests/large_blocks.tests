@@ -82,6 +82,14 @@ test "another block in its gap isn't taken for it" {
   expect device.heap.forecast()?.missing_gap_bytes == 0
 }
 
+test "nor is one of its label that was there before it last went" {
+  var device = after_large_block()
+  device.leak(1, 12_000)
+  device.heap.free(device.heap.allocate(1, 40_000))
+  device.leak(2, 30_000)
+  expect device.heap.forecast()?.missing_gap_bytes == 40_008
+}
+
 test "a buffer that has shrunk needs a gap for what it gave back, until it has grown again" {
   var device = Device.new(65_536, labels: 2)
   _ = device.serve(20, (edit each, _) => each.leak(1, 8))
