@@ -69,6 +69,7 @@
   overdue blocks and bytes both fell (just its bytes, if one was resized), and one had been overdue for
   a sixteenth of that time. A floor also asks for as many sessions as its stretch has quiet moments.
   An old block that grows takes back bytes that were added, so that a buffer isn't lost at each shrink.
+  When the usual lifetime grows, all the bytes that stop being overdue are added back.
 - A batch is any rise in the whole heap's free bytes from one session to a later one, so a cleanup
   counts as one, and so does shrinking a block. They're read at the quiet moment after a session, or
   as it ends if there's none. What's taken after it drains counts as the batch filling again,

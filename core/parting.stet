@@ -29,6 +29,11 @@ pub data Parting { parted: Parted, before: Census, after: Census }
 // The bytes to add back, for a run that began with this census, and that takes blocks as a spike's
 // until they've been overdue for this many sessions. They all go by the oldest.
 pub fn Parting.old_bytes(self, first: Census, longest_spike: Size) -> Int {
+  // Freeing an old block may teach a longer lifetime, and then others stop being overdue too.
+  if @after.usual_lifetime > @before.usual_lifetime {
+    return max(Int(@before.overdue_footprint) - @after.overdue_footprint, @parted.bytes)
+  }
+
   run = @before.session - first.session
   overdue_for = @before.session - (@parted.born + first.usual_lifetime + 1)
 

@@ -50,6 +50,16 @@ test "cleaning up lost blocks doesn't make the leak look slower" {
   expect speeds.all(speed => 40.0 <= speed <= 56.0)
 }
 
+// It's freed during the inspection that accuses the label, and so teaches it a lifetime.
+test "nor does a table whose lifetime stops the newer losses from being overdue" {
+  var device = Device.new(65_536, labels: 2)
+  device.steps = 50
+  device.hold(0, 5000, sessions: 26)
+  _ = device.serve(45, (edit each, _) => each.leak(0, 8))
+  expect device.heap.usual_lifetime(0) == 31
+  expect 13.0 <= (try device.heap.forecast()).bytes_per_session <= 16.0
+}
+
 // Takes the oldest of the blocks, the newest or any.
 fn draw_some(edit blocks: List<Block>, edit rng: random.Rng) -> List<Block> {
   order = rng.below(3)
