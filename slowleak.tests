@@ -64,6 +64,9 @@ test "a region has to hold its labels' records" {
   expect heap.usage(255).bytes == 3
 }
 
+// A heap's capacity depends on this, and so does every forecast.
+test "a label's record takes 748 bytes" { expect ledger.row_size == 748 }
+
 fn LeakHeap.end_sessions(edit self, count: Int) {
   for _ in 0..count { @end_session() }
 }

@@ -166,3 +166,17 @@ test "a batch's room is kept once, with few quiet moments or an inspection in sm
   expect 1850 < outlook.end() <= 1900
   expect outlook.errors(from: 1000).all(error => -150 <= error <= 50)
 }
+
+test "a batch under the leaking label makes it look 41 times faster, unless it's allowed" {
+  var device = Device.new(65_536, labels: 2)
+  (lifetime, sessions_left, speed) = each((0, 0, 656.0), (50, 869, 16.0))
+  device.heap.allow_lifetime(0, lifetime)
+  outlook = device.foresee((edit each, session) => {
+    each.hold(0, 632, sessions: 49 - (session - 1) % 50)
+    each.leak(0, 8)
+  })
+
+  forecast = try outlook.forecasts[1025]
+  expect forecast.sessions_left == sessions_left and forecast.bytes_per_session == speed
+  expect outlook.end() == 1900
+}

@@ -86,6 +86,22 @@ test "handing over all of a suspect's blocks ends its warning, and accuses no ot
   }
 }
 
+test "retries that hand blocks back and forth hide a leak" {
+  var device = Device.new(65_536, labels: 2), outbox = List<Block>()
+  outlook = device.foresee((edit each, session) => {
+    expect each.suspects().is_empty()
+      and each.heap.notice(0) is none
+      and each.heap.notice(1) is none
+    outbox.push(each.heap.allocate(0, 40))
+    if session % 5 != 0 { return }
+    for label in [u8(1), 0] {
+      for edit block in outbox { block = each.heap.hand_over(block, label) }
+    }
+  })
+
+  expect outlook.end() == 1299 and outlook.forecasts.all(forecast => forecast is none)
+}
+
 test "a swelling block that's handed over begins a new series" {
   var device = Device.new(65_536, labels: 2)
   service = device.serve(29, (edit each, session) => {

@@ -102,3 +102,18 @@ test "a buffer that has shrunk needs a gap for what it gave back, until it has g
   device.leak(1, 30_000)
   expect device.heap.forecast()?.missing_gap_bytes == 40_000
 }
+
+test "the forecast says 0 until it forgets a one-off block whose gap is gone for good" {
+  var device = Device.new(65_536, labels: 2)
+  device.heap.free(device.heap.allocate(1, 40_000))
+  device.heap.make_permanent(device.heap.allocate(1, 25_000))
+  outlook = device.foresee((edit each, _) => each.leak(0, 8))
+  for forecast in outlook.forecasts[9..1024] {
+    expect forecast?.sessions_left == 0 and forecast?.missing_gap_bytes == 40_008
+  }
+
+  expect "{try outlook.forecasts[1024]}"
+    == "about 1307 sessions left: losing 16.0 bytes a session, "
+      + "with 20912 free, less 0 for work and 0 stranded"
+  expect outlook.end() == 2332
+}

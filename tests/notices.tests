@@ -57,6 +57,17 @@ test "a block that stops growing loses its notice" {
   expect service.is_noticed_just(from: 9, to: 217)
 }
 
+test "one late resize gives a notice that lasts four times the pause before it" {
+  var device = Device.new(65_536, labels: 2)
+  service = device.serve(1000, (edit each, session) => {
+    if session <= 8 { each.resize_buffer(64 << session) }
+    if session == 101 { each.resize_buffer(17_000) }
+  })
+
+  expect device.heap.session == 1000
+  expect service.is_noticed_just(from: 101, to: 472) and service.is_never_warned()
+}
+
 test "a label that only loses blocks of one size never swells" {
   var device = Device.new(65_536)
   expect device.serve(5000, (edit each, _) => each.leak(0, 40)).noticed.is_empty()

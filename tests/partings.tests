@@ -31,6 +31,20 @@ test "a table that's made permanent or handed over doesn't upset the forecast" {
   expect outlook.errors(from: goes_at).all(error => error.abs() <= 40)
 }
 
+test "a warning gives the bytes of a table that was made permanent, and adds them back" {
+  var device = Device.new(65_536, labels: 2)
+  block = device.heap.allocate(0, 20_000)
+  (last, parted) = each((199, 0), (200, 20_008), (210, 20_008))
+  _ = device.serve(last, (edit each, session) => {
+    if session == 200 { each.heap.make_permanent(block) }
+    if session % 10 == 0 { each.leak(0, 1000) }
+  })
+
+  warning = try device.heap.warning(0)
+  expect warning.parted_since_first == parted and warning.parted_since_recent == parted
+  if last >= 200 { expect warning.bytes_per_session() == 100.8 }
+}
+
 // It may be early, since the table counts as a batch.
 test "a table that's freed doesn't make the forecast hopeful" {
   (size, goes_at, end) = each((20_000, 200, 610), (32_000, 100, 620))
