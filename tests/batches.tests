@@ -1,41 +1,19 @@
 // Forecasts beside memory that's held across quiet moments, and then given back.
 
 import random
-import slowleak { OutOfMemory }
 import ./device { Device }
-
-// Runs until memory does, and returns by how many sessions each forecast from `first` on was too
-// hopeful. Label 0 leaks, and label 1 has the batch.
-fn Device.forecast_errors(
-  edit self,
-  first: Int,
-  work: fn(edit Device, Int) fails OutOfMemory,
-) -> List<Int> {
-  var ends = List<Int>()
-  service = @serve(1_000_000, (edit each, session) => {
-    if session > first {
-      ends.push(
-        each.heap.session + (each.heap.forecast() else panic("a leak has a forecast")).sessions_left
-      )
-    }
-
-    work(edit each, session)
-  })
-
-  ends.map(end => end - service.warned.size)
-}
 
 test "the forecast leaves room for a batch that's sent every 50 sessions" {
   var device = Device.new(65_536, labels: 2)
   device.heap.allow_lifetime(1, 50)
-  errors = device.forecast_errors(1000, (edit each, session) => {
+  outlook = device.foresee((edit each, session) => {
     each.hold(1, 632, sessions: 49 - (session - 1) % 50)
     each.leak(0, 8)
   })
 
   // It fails as the batch fills, and larger records can bring that a round or two sooner.
   expect 1890 < device.heap.session < 2000
-  expect errors.all(error => error.abs() <= 100)
+  expect outlook.errors(from: 1000).all(error => error.abs() <= 100)
 }
 
 // The batch fills, waits, drains and rests, each at once or over many sessions. The device can only
@@ -49,7 +27,7 @@ fn expect_room_for_any_batch(edit device: Device, edit rng: random.Rng) {
 
   // Blocks of one size leave no scraps, which a forecast can't foresee.
   blocks = 400 + rng.below(1000)
-  errors = device.forecast_errors(1000, (edit each, session) => {
+  outlook = device.foresee((edit each, session) => {
     at = (session - 1) % cycle
     for block in blocks * min(at, filling) / filling..blocks * min(at + 1, filling) / filling {
       each.hold(1, 16, sessions: full_at - at + block * draining / blocks)
@@ -58,6 +36,7 @@ fn expect_room_for_any_batch(edit device: Device, edit rng: random.Rng) {
     each.leak(0, 16)
   })
 
+  errors = outlook.errors(from: 1000)
   expect errors.size > 0 and errors.all(error => -cycle - 50 <= error <= 5)
 }
 
@@ -81,7 +60,7 @@ test "the same holds however the quiet moments fall among the batch's rounds" (s
 test "a slow batch that's draining as a period ends is still left its room" {
   var device = Device.new(65_536, labels: 2)
   device.heap.allow_lifetime(1, 512)
-  errors = device.forecast_errors(1000, (edit each, session) => {
+  outlook = device.foresee((edit each, session) => {
     if session % 324 == 1 {
       for block in 0..967 { each.hold(1, 16, sessions: 46 + block * 246 / 967) }
     }
@@ -89,6 +68,7 @@ test "a slow batch that's draining as a period ends is still left its room" {
     each.leak(0, 16)
   })
 
+  errors = outlook.errors(from: 1000)
   expect errors.min() == 0 and errors.max() == 0
 }
 

@@ -121,13 +121,21 @@ pub fn Device.foresee(
 // The forecast after each session that was finished, by its number.
 pub data Outlook { forecasts: List<Forecast?> }
 
+// The first session after which there was a forecast.
+pub fn Outlook.start(self) -> Int {
+  @forecasts.find_where(each => each is not none) else panic("there was a forecast")
+}
+
 // The session in which memory ran out.
 pub fn Outlook.end(self) -> Int { @forecasts.size }
+
+// How many sessions were finished before that one.
+pub fn Outlook.finished(self) -> Int { @end() - 1 }
 
 // How many sessions too late each forecast put the end, from the one after this session on.
 pub fn Outlook.errors(self, from: Int) -> List<Int> {
   List.filled_by(@end() - from, at => {
     forecast = @forecasts[from + at] else panic("a leak has a forecast")
-    from + at + forecast.sessions_left + 1 - @end()
+    from + at + forecast.sessions_left - @finished()
   })
 }

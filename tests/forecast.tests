@@ -1,18 +1,8 @@
 import random
-import slowleak { Block, Forecast, OutOfMemory }
+import slowleak { Block, Forecast }
 import ./device { Device }
 
 fn Device.sessions_left(self) -> Int? { @heap.forecast()?.sessions_left }
-
-// Runs sessions until one runs out of memory, and returns how many didn't.
-fn Device.run_out(edit self, work: fn(edit Device) fails OutOfMemory) -> Int {
-  var finished = 0
-  loop {
-    work(edit self) catch _ { return finished }
-    @finish_session()
-    finished += 1
-  }
-}
 
 fn leak_steadily(edit device: Device) {
   device.leak(0, 20)
@@ -31,7 +21,8 @@ test "steady leaks are added up, and room is left for a session's own work" {
   forecast = try device.heap.forecast()
   expect forecast.bytes_per_session == 32.0 + 16.0 and forecast.working_bytes == 3008
   expect forecast.free_bytes == device.heap.free_bytes()
-  expect device.run_out((edit each) => leak_steadily(edit each)) == forecast.sessions_left
+  expect device.foresee((edit each, _) => leak_steadily(edit each)).finished()
+    == forecast.sessions_left
   expect device.sessions_left() == 0
 }
 
@@ -57,7 +48,7 @@ test "free bytes in gaps that are too small for the leak don't count" {
 
   forecast = try device.heap.forecast()
   expect forecast.stranded_bytes == 100 * 64
-  expect device.run_out((edit each) => each.leak(0, 72)) == forecast.sessions_left
+  expect device.foresee((edit each, _) => each.leak(0, 72)).finished() == forecast.sessions_left
 }
 
 test "gaps that are only just too small for the leak don't count either" {
@@ -69,7 +60,7 @@ test "gaps that are only just too small for the leak don't count either" {
   }
 
   left = try device.sessions_left()
-  expect device.run_out((edit each) => each.leak(0, 1100)) == left
+  expect device.foresee((edit each, _) => each.leak(0, 1100)).finished() == left
 }
 
 fn leak_large_and_small(edit device: Device) {
@@ -86,12 +77,12 @@ test "a second leak of small blocks doesn't make small gaps count for the first"
   }
 
   left = try device.sessions_left()
-  expect device.run_out((edit each) => leak_large_and_small(edit each)) == left
+  expect device.foresee((edit each, _) => leak_large_and_small(edit each)).finished() == left
 }
 
 // It can't foresee the scraps that the leaks will leave, so it may say too much before the end.
 test "steady leaks among any gaps never outlast the forecast, or fail with much left" (seed: u64) {
-  var device = Device.new(131_072, labels: 4), rng = random.new(seed), forecasts = List<Int>()
+  var device = Device.new(131_072, labels: 4), rng = random.new(seed)
   var leaks: List<Int> = [400 + rng.below(700)]
   for _ in 0..rng.below(3) {
     leaks.insert(rng.below(2), 1 + rng.below([60, 1100][rng.below(2)]))
@@ -106,13 +97,12 @@ test "steady leaks among any gaps never outlast the forecast, or fail with much 
     device.finish_session()
   }
 
-  _ = device.run_out((edit each) => {
-    if each.sessions_left() is some(left) { forecasts.push(left) }
+  outlook = device.foresee((edit each, _) => {
     for label, size in leaks { each.leak(u8(label), size) }
   })
 
-  for at, left in forecasts { expect left >= forecasts.size - 1 - at }
-  expect (try forecasts.last()) <= 2
+  expect outlook.errors(from: outlook.start()).all(error => error >= 0)
+  expect (try outlook.forecasts[outlook.finished()]).sessions_left <= 2
 }
 
 fn leak_at_random(edit device: Device, edit rng: random.Rng) {
@@ -124,17 +114,12 @@ fn leak_at_random(edit device: Device, edit rng: random.Rng) {
 // forecasts of 600 sessions together.
 test "a leak that comes at random is mostly forecast to within a factor of two" (seed: u64) {
   var device = Device.new(16_384, labels: 2), rng = random.new(seed), good = 0
-  var forecasts = List<Int?>()
-  for _ in 0..700 {
-    forecasts.push(device.sessions_left())
-    leak_at_random(edit device, edit rng)
-    device.finish_session()
-  }
-
-  end = 700 + device.run_out((edit each) => leak_at_random(edit each, edit rng))
+  outlook = device.foresee((edit each, _) => leak_at_random(edit each, edit rng))
+  expect outlook.finished() >= 700
   for session in 100..700 {
-    actual = end - session
-    if forecasts[session] is some(left) and actual / 2 < left < actual * 2 { good += 1 }
+    actual = outlook.finished() - session
+    left = outlook.forecasts[session]?.sessions_left else continue
+    if actual / 2 < left < actual * 2 { good += 1 }
   }
 
   expect good >= 450

@@ -1,20 +1,7 @@
 // Forecasts beside a label that has a notice.
 
 import random
-import slowleak { NotLive, OutOfMemory }
 import ./device { Device }
-
-// Runs until memory does, and returns by how many sessions the most hopeful forecast was too much
-// so.
-fn Device.worst_error(edit self, work: fn(edit Device, Int) fails OutOfMemory | NotLive) -> Int {
-  var ends = List<Int>()
-  _ = @serve(1_000_000, (edit each, session) => {
-    if each.heap.forecast() is some(found) { ends.push(each.heap.session + found.sessions_left) }
-    work(edit each, session)
-  })
-
-  (ends.max() else panic("a swelling block has a forecast")) - @heap.session
-}
 
 test "the forecast keeps free twice the size that a swelling block will have reached" {
   var device = Device.new(65_536)
@@ -28,13 +15,13 @@ test "the forecast keeps free twice the size that a swelling block will have rea
 test "no forecast is too hopeful, whether the block is replaced, resized or doubled" {
   var device = Device.new(65_536)
   way = each(0..3)
-  error = device.worst_error((edit each, session) => match way {
+  outlook = device.foresee((edit each, session) => match way {
     0 => each.replace_buffer(16 * session)
     1 => each.resize_buffer(16 * session)
     else => each.double_buffer_to(16 * session)
   })
 
-  expect error <= 0
+  expect outlook.errors(from: outlook.start()).all(error => error <= 0)
 }
 
 test "a swelling block and another label's leak are added up" {
@@ -103,7 +90,8 @@ test "gaps that are too small for a swelling block don't count" {
 
   // The burst that left the gaps has to fade, or its room would hide them.
   for _ in 0..2000 { device.finish_session() }
-  expect device.worst_error((edit each, session) => each.replace_buffer(16 * session)) <= 0
+  outlook = device.foresee((edit each, session) => each.replace_buffer(16 * session))
+  expect outlook.errors(from: outlook.start()).all(error => error <= 0)
 }
 
 test "ups and downs from before a block began to grow aren't taken for a large batch" {
