@@ -1,4 +1,5 @@
 import random
+import ../tests/ranges { from_to }
 
 // The numbers of the censuses, from 1, after which the label is a suspect. All its blocks are
 // overdue.
@@ -13,8 +14,6 @@ fn suspect_at(censuses: Int, blocks: fn(Int) -> Int) -> List<Int> {
 
   found
 }
-
-fn from_to(first: Int, last: Int) -> List<Int> { List.filled_by(last - first + 1, n => first + n) }
 
 // The spikes shrink, so that they never set a high. They take 7 censuses in every 8.
 fn spike_at(n: Int) -> Int {

@@ -1,3 +1,5 @@
+import ../tests/ranges { from_to }
+
 // The numbers of the censuses, from 1, after which the label is a suspect if it takes three rises.
 fn suspect_at(censuses: Int, blocks: fn(Int) -> Int, overdue: fn(Int) -> Int) -> List<Int> {
   var trend = Trend {}, found = List<Int>()
@@ -13,8 +15,6 @@ fn suspect_at(censuses: Int, blocks: fn(Int) -> Int, overdue: fn(Int) -> Int) ->
 fn all_overdue(censuses: Int, blocks: readonly fn(Int) -> Int) -> List<Int> {
   suspect_at(censuses, blocks, blocks)
 }
-
-fn from_to(first: Int, last: Int) -> List<Int> { List.filled_by(last - first + 1, n => first + n) }
 
 test "a steady leak is a suspect from its third rise" {
   expect all_overdue(50, n => n) == from_to(4, 50)

@@ -72,10 +72,6 @@ test "a slow batch that's draining as a period ends is still left its room" {
   expect errors.min() == 0 and errors.max() == 0
 }
 
-fn Device.leak_for(edit self, sessions: Int) {
-  _ = @serve(sessions, (edit each, _) => each.leak(0, 8))
-}
-
 // How many bytes the forecast doesn't expect the leak to get.
 fn Device.held_back(self) -> Int? {
   @heap.free_bytes() - 16 * (try @heap.forecast()).sessions_left
@@ -83,32 +79,32 @@ fn Device.held_back(self) -> Int? {
 
 test "a batch is left room for 512 sessions, and for no more than 1,024" (seed: u64) {
   var device = Device.new(65_536, labels: 2), rng = random.new(seed)
-  device.leak_for(20 + rng.below(1100))
+  _ = device.leak_for(20 + rng.below(1100))
   device.hold(1, 15_992, sessions: 1)
-  device.leak_for(512)
+  _ = device.leak_for(512)
   expect 16_000 <= (try device.held_back()) < 16_016
-  device.leak_for(513)
+  _ = device.leak_for(513)
   expect (try device.held_back()) < 16
 }
 
 test "a permanent block isn't mistaken for the batch coming back" {
   var device = Device.new(65_536, labels: 2)
-  device.leak_for(20)
+  _ = device.leak_for(20)
   device.hold(1, 15_992, sessions: 1)
-  device.leak_for(10)
+  _ = device.leak_for(10)
   device.heap.make_permanent(device.heap.allocate(1, 10_000))
-  device.leak_for(10)
+  _ = device.leak_for(10)
   expect 16_000 <= (try device.held_back()) < 16_016
 }
 
 test "the figures show the room that's left, which shrinks as the batch fills again" {
   var device = Device.new(65_536, labels: 2)
-  device.leak_for(20)
+  _ = device.leak_for(20)
   device.hold(1, 15_992, sessions: 1)
-  device.leak_for(10)
+  _ = device.leak_for(10)
   expect device.heap.forecast()?.batch_bytes == 16_000
   device.hold(1, 5992, sessions: 100)
-  device.leak_for(1)
+  _ = device.leak_for(1)
   forecast = try device.heap.forecast()
   expect forecast.batch_bytes == 10_000 and forecast.working_bytes >= 10_000
   expect forecast.sessions_left
@@ -120,7 +116,7 @@ test "gaps that are too small for both the leak and the batch are no use to eith
   small = List.filled_by(200, _ => device.heap.allocate(1, 8))
   for at in 0..200 by 2 { device.heap.free(small[at]) }
   device.hold(1, 15_992, sessions: 1)
-  _ = device.serve(20, (edit each, _) => each.leak(0, 72))
+  _ = device.leak_for(20, size: 72)
   forecast = try device.heap.forecast()
   expect forecast.stranded_bytes == 1600 and forecast.batch_bytes == 16_000
 }
@@ -128,7 +124,7 @@ test "gaps that are too small for both the leak and the batch are no use to eith
 test "a label's ups and downs from before a leak began aren't taken for a large batch" {
   var device = Device.new(65_536, labels: 2), rng = random.new(u64(each(0..10)))
   _ = device.serve(1000, (edit each, _) => each.hold(1, 8, sessions: rng.below(6)))
-  _ = device.serve(20, (edit each, _) => each.leak(0, 200))
+  _ = device.leak_for(20, size: 200)
   expect (try device.heap.forecast()).batch_bytes <= 6 * 16
 }
 

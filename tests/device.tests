@@ -2,6 +2,7 @@
 
 import random
 import slowleak { Block, Forecast, LeakHeap, NotLive, OutOfMemory }
+import ./ranges { from_to }
 
 pub type Device {
   pub heap: LeakHeap,
@@ -22,6 +23,17 @@ pub fn Device.new(size: Int, labels: Int = 1) -> Device {
 }
 
 pub fn Device.leak(edit self, label: u8, size: Int) { _ = @heap.allocate(label, size) }
+
+// Loses a block in each of this many sessions, and returns them.
+pub fn Device.leak_for(edit self, sessions: Int, size: Int = 8, label: u8 = 0) -> List<Block> {
+  var lost = List<Block>()
+  for _ in 0..sessions {
+    lost.push(@heap.allocate(label, size))
+    @finish_session()
+  }
+
+  lost
+}
 
 // Allocates a block that will be freed this many sessions from now.
 pub fn Device.hold(edit self, label: u8, size: Int, sessions: Int) {
@@ -90,9 +102,7 @@ pub fn Device.serve(
 // after which it had a notice.
 pub data Service { warned: List<Bool>, noticed: List<Int> = [] }
 
-pub fn Service.is_noticed_just(self, from: Int, to: Int) -> Bool {
-  @noticed == List.filled_by(to + 1 - from, at => from + at)
-}
+pub fn Service.is_noticed_just(self, from: Int, to: Int) -> Bool { @noticed == from_to(from, to) }
 
 pub fn Service.from(self, session: Int) -> Service { Service { warned: @warned[session - 1..] } }
 

@@ -41,11 +41,7 @@ fn Device.leave_gaps(edit self, label: u8, sizes: [Int]) {
 test "free bytes in gaps that are too small for the leak don't count" {
   var device = Device.new(16_384, labels: 2)
   device.leave_gaps(1, List.filled(100, 56))
-  for _ in 0..20 {
-    device.leak(0, 72)
-    device.finish_session()
-  }
-
+  _ = device.leak_for(20, size: 72)
   forecast = try device.heap.forecast()
   expect forecast.stranded_bytes == 100 * 64
   expect device.foresee((edit each, _) => each.leak(0, 72)).finished() == forecast.sessions_left
@@ -54,11 +50,7 @@ test "free bytes in gaps that are too small for the leak don't count" {
 test "gaps that are only just too small for the leak don't count either" {
   var device = Device.new(131_072, labels: 2)
   device.leave_gaps(1, List.filled(90, 1024))
-  for _ in 0..20 {
-    device.leak(0, 1100)
-    device.finish_session()
-  }
-
+  _ = device.leak_for(20, size: 1100)
   left = try device.sessions_left()
   expect device.foresee((edit each, _) => each.leak(0, 1100)).finished() == left
 }
@@ -127,31 +119,22 @@ test "a leak that comes at random is mostly forecast to within a factor of two" 
 
 test "the forecast follows a leak that speeds up" {
   var device = Device.new(65_536)
-  for session in 0..1064 {
-    device.leak(0, if session < 1000 { 8 } else { 192 })
-    device.finish_session()
-  }
-
+  _ = device.leak_for(1000)
+  _ = device.leak_for(64, size: 192)
   expect device.heap.forecast()?.bytes_per_session == 200.0
 }
 
 test "a leak that slows down is still forecast at its average speed" {
   var device = Device.new(65_536)
-  for session in 0..=200 {
-    device.leak(0, if session <= 100 { 192 } else { 8 })
-    device.finish_session()
-  }
-
+  _ = device.leak_for(101, size: 192)
+  _ = device.leak_for(100)
   expect device.heap.forecast()?.bytes_per_session == (200.0 + 16.0) / 2.0
 }
 
 test "a burst at start-up fades from the forecast" {
   var device = Device.new(65_536)
   device.hold(0, 60_000, sessions: 0)
-  for _ in 0..3000 {
-    device.leak(0, 8)
-    device.finish_session()
-  }
+  _ = device.leak_for(3000)
 
   // The leak can't use the last 8 bytes of the gap that the burst left.
   expect device.sessions_left() == (device.heap.free_bytes() - 8) / 16
@@ -160,11 +143,7 @@ test "a burst at start-up fades from the forecast" {
 
 test "the forecast counts down between quiet moments" {
   var device = Device.new(4096)
-  for _ in 0..20 {
-    device.leak(0, 8)
-    device.finish_session()
-  }
-
+  _ = device.leak_for(20)
   before = try device.sessions_left()
   for _ in 0..5 { device.heap.end_session() }
   expect device.sessions_left() == before - 5

@@ -75,8 +75,8 @@ test "the warning names the label that lost the blocks that it was handed" {
 }
 
 test "handing over all of a suspect's blocks ends its warning, and accuses no other label" {
-  var device = Device.new(65_536, labels: 2), lost = List<Block>()
-  _ = device.serve(20, (edit each, _) => lost.push(each.heap.allocate(0, 40)))
+  var device = Device.new(65_536, labels: 2)
+  lost = device.leak_for(20, size: 40)
   expect device.suspects() == [0]
   for block in lost { _ = device.heap.hand_over(block, 1) }
   expect device.suspects().is_empty() and device.has_no_lifetimes(0)
@@ -133,8 +133,8 @@ test "permanent blocks that are handed over get no warning and no notice" {
 }
 
 test "handing over between an inspection's steps leaves the counts of its quiet moment" {
-  var device = Device.new(65_536, labels: 2), lost = List<Block>()
-  _ = device.serve(20, (edit each, _) => lost.push(each.heap.allocate(0, 40)))
+  var device = Device.new(65_536, labels: 2)
+  lost = device.leak_for(20, size: 40)
   device.heap.end_session()
   expect device.heap.quiet_moment()
   expect not device.heap.inspect(each(0, 3, 4, 5, device.heap.steps_left() - 1))

@@ -39,7 +39,7 @@ test "beside any large block, the forecast runs out just as its gaps do" (seed: 
   sessions = rng.below(cycle)
   small = [0, rng.below(50)][rng.below(2)]
   leaks_first = rng.below(2) == 0
-  _ = device.serve(20, (edit each, _) => each.leak(0, 8))
+  _ = device.leak_for(20)
   outlook = device.foresee((edit each, session) => {
     if leaks_first { each.leak(0, 8) }
     if session % cycle == 1 {
@@ -61,7 +61,7 @@ test "beside any large block, the forecast runs out just as its gaps do" (seed: 
 fn after_large_block() -> Device {
   var device = Device.new(65_536, labels: 3)
   device.hold(1, 40_000, sessions: 1)
-  _ = device.serve(20, (edit each, _) => each.leak(0, 8))
+  _ = device.leak_for(20)
   device
 }
 
@@ -92,7 +92,7 @@ test "nor is one of its label that was there before it last went" {
 
 test "a buffer that has shrunk needs a gap for what it gave back, until it has grown again" {
   var device = Device.new(65_536, labels: 2)
-  _ = device.serve(20, (edit each, _) => each.leak(1, 8))
+  _ = device.leak_for(20, label: 1)
   for size in [40_000, 0, 20_000, 40_000, 12_000] {
     device.resize_buffer(size)
     expect device.heap.forecast()?.missing_gap_bytes == 0

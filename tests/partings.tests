@@ -69,7 +69,7 @@ test "nor does a table whose lifetime stops the newer losses from being overdue"
   var device = Device.new(65_536, labels: 2)
   device.steps = 50
   device.hold(0, 5000, sessions: 26)
-  _ = device.serve(45, (edit each, _) => each.leak(0, 8))
+  _ = device.leak_for(45)
   expect device.heap.usual_lifetime(0) == 31
   expect 13.0 <= (try device.heap.forecast()).bytes_per_session <= 16.0
 }

@@ -4,18 +4,11 @@ import random
 import slowleak { Block }
 import ./device { Device }
 
-// Loses a block in each of this many sessions, and returns them.
-fn Device.lose(edit self, sessions: Int) -> List<Block> {
-  var lost = List<Block>()
-  _ = @serve(sessions, (edit each, _) => lost.push(each.heap.allocate(0, 40)))
-  lost
-}
-
 fn Device.is_clear(self) -> Bool { @suspects().is_empty() and @heap.forecast() is none }
 
 test "new blocks don't bring back a warning about blocks that were made permanent" {
   var device = Device.new(4096)
-  lost = device.lose(20)
+  lost = device.leak_for(20, size: 40)
   expect device.suspects() == [0]
   for block in lost { device.heap.make_permanent(block) }
   for _ in 0..2 { device.leak(0, 40) }
@@ -30,7 +23,7 @@ test "new blocks don't bring back a warning about blocks that were made permanen
 
 test "making one block permanent doesn't silence the others" {
   var device = Device.new(4096)
-  lost = device.lose(20)
+  lost = device.leak_for(20, size: 40)
   device.heap.make_permanent(lost[each(19, 0)])
   expect device.suspects() == [0] and device.heap.forecast() is not none
 }
@@ -39,7 +32,7 @@ test "making one block permanent doesn't silence the others" {
 // An inspection may be under way, and be finished at any point.
 test "a warning stands just if the blocks that weren't declared still show the leak" (seed: u64) {
   var device = Device.new(16_384), rng = random.new(seed)
-  var lost = device.lose(10 + rng.below(30))
+  var lost = device.leak_for(10 + rng.below(30), size: 40)
   if rng.below(2) == 0 {
     device.heap.end_session()
     expect device.heap.quiet_moment()
@@ -67,9 +60,9 @@ test "a warning stands just if the blocks that weren't declared still show the l
 // The first twenty start the highs again, so that the second twenty are more than they've gained.
 test "declaring a few of a long leak's blocks permanent never silences it" {
   var device = Device.new(65_536)
-  var lost = device.lose(800)
+  var lost = device.leak_for(800, size: 40)
   for block in lost.split_off(780) { device.heap.make_permanent(block) }
-  lost.append(device.lose(each(1..60)))
+  lost.append(device.leak_for(each(1..60), size: 40))
   for block in lost[..20] { device.heap.make_permanent(block) }
   expect device.suspects() == [0]
 }
@@ -77,7 +70,7 @@ test "declaring a few of a long leak's blocks permanent never silences it" {
 test "peers that are replaced between quiet moments don't silence a leak" {
   var device = Device.new(16_384), pool = List<Block>()
   for _ in 0..100 { pool.push(device.heap.allocate(0, 8)) }
-  _ = device.lose(20)
+  _ = device.leak_for(20, size: 40)
   for edit block in pool {
     device.heap.free(block)
     block = device.heap.allocate(0, 8)

@@ -39,8 +39,8 @@ test "a resized block keeps its age and permanence, and teaches no lifetime" {
 }
 
 test "resizing between an inspection's steps leaves the counts of its quiet moment" {
-  var device = Device.new(65_536), lost = List<Block>()
-  _ = device.serve(19, (edit each, _) => lost.push(each.heap.allocate(0, 40)))
+  var device = Device.new(65_536)
+  var lost = device.leak_for(19, size: 40)
   lost.push(device.heap.allocate(0, 40))
   device.heap.end_session()
   expect device.heap.quiet_moment() and not device.heap.inspect(each(1..8))

@@ -45,12 +45,8 @@ test "permanent blocks aren't suspects however many there are, and don't hide a 
 }
 
 test "declaring a suspect's blocks permanent clears it at once" {
-  var device = Device.new(4096), blocks = List<Block>()
-  for _ in 0..20 {
-    blocks.push(device.heap.allocate(0, 8))
-    device.finish_session()
-  }
-
+  var device = Device.new(4096)
+  blocks = device.leak_for(20)
   expect device.suspects() == [0]
   for block in blocks { device.heap.make_permanent(block) }
   expect device.suspects().is_empty()
@@ -163,11 +159,7 @@ test "a population that repeats is a suspect in few of its rounds, whatever its 
 
 test "an idle device's quiet moments don't clear a warning" {
   var device = Device.new(4096)
-  for _ in 0..20 {
-    device.leak(0, 8)
-    device.finish_session()
-  }
-
+  _ = device.leak_for(20)
   for _ in 0..100 {
     expect not device.heap.quiet_moment() and device.heap.inspect(100)
   }
