@@ -32,7 +32,7 @@ test "only a series that's swelling ends for want of rises" {
   expect after([10, 20, 30] + List.filled(8, 30), rises: 2).peaks == 0
 }
 
-test "it ends after four times the longest pause between two of its rises" {
+test "a swelling series ends after four times the longest pause between two of its rises" {
   growth = List.filled(1000, 10) + List.filled(5, 20) + [30, 40]
   expect after(growth + List.filled(19, 40), rises: 3).is_swelling(3)
   expect after(growth + List.filled(20, 40), rises: 3).peaks == 0

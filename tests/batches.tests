@@ -46,7 +46,7 @@ test "beside any batch, the forecast is never too hopeful, and at most a cycle e
 }
 
 // It needs 9 quiet moments for its first forecast, by session 1,000.
-test "the same holds however the quiet moments fall among the batch's rounds" (seed: u64) {
+test "any batch is left its room, however the quiet moments fall among its rounds" (seed: u64) {
   var device = Device.new(65_536, labels: 2), rng = random.new(seed)
   if rng.below(2) == 0 {
     device.quiet_every = 2 + rng.below(109)
@@ -143,7 +143,7 @@ test "a batch's room is kept once, with few quiet moments or an inspection in sm
   expect outlook.errors(from: 1000).all(error => -150 <= error <= 50)
 }
 
-test "a batch under the leaking label makes it look 41 times faster, unless it's allowed" {
+test "a batch under the leaking label makes it look 41 times faster, without allow_lifetime" {
   var device = Device.new(65_536, labels: 2)
   (lifetime, sessions_left, speed) = each((0, 0, 656.0), (50, 869, 16.0))
   device.heap.allow_lifetime(0, lifetime)

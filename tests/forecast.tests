@@ -47,7 +47,7 @@ test "free bytes in gaps that are too small for the leak don't count" {
   expect device.foresee((edit each, _) => each.leak(0, 72)).finished() == forecast.sessions_left
 }
 
-test "gaps that are only just too small for the leak don't count either" {
+test "gaps that are only just too small for the leak don't lengthen the forecast" {
   var device = Device.new(131_072, labels: 2)
   device.leave_gaps(1, List.filled(90, 1024))
   _ = device.leak_for(20, size: 1100)
@@ -131,7 +131,7 @@ test "a leak that slows down is still forecast at its average speed" {
   expect device.heap.forecast()?.bytes_per_session == (200.0 + 16.0) / 2.0
 }
 
-test "a burst at start-up fades from the forecast" {
+test "a burst of work at start-up is forgotten by a later forecast" {
   var device = Device.new(65_536)
   device.hold(0, 60_000, sessions: 0)
   _ = device.leak_for(3000)

@@ -74,7 +74,7 @@ test "a block that has come again needs no gap, even if it's smaller or has anot
   expect device.heap.forecast()?.missing_gap_bytes == 40_008
 }
 
-test "another block in its gap isn't taken for it" {
+test "a smaller block of another label isn't taken for a large block coming again" {
   var device = after_large_block()
   block = device.heap.allocate(2, 30_000)
   expect device.heap.forecast()?.missing_gap_bytes == 40_008
@@ -82,7 +82,7 @@ test "another block in its gap isn't taken for it" {
   expect device.heap.forecast()?.missing_gap_bytes == 0
 }
 
-test "nor is one of its label that was there before it last went" {
+test "a block that was there before a large one last went isn't taken for it coming again" {
   var device = after_large_block()
   device.leak(1, 12_000)
   device.heap.free(device.heap.allocate(1, 40_000))

@@ -20,7 +20,7 @@ test "a block that's replaced by ever larger ones has a notice to the end, and n
   expect service.is_noticed_just(from: 9, to: device.heap.session) and service.is_never_warned()
 }
 
-test "a block that grows in place lasts three times as long" {
+test "a block that grows in place is noticed, and lasts three times as long as a replaced one" {
   var device = Device.new(65_536)
   service = device.serve(5000, (edit each, session) => each.resize_buffer(16 * session))
   expect 3930 <= device.heap.session < 3950
@@ -33,7 +33,7 @@ test "a block that doubles keeps its notice through ever longer pauses" {
   expect device.heap.session == 2048 and service.is_noticed_just(from: 129, to: 2048)
 }
 
-test "so does one that fills at random" {
+test "a block that fills at random and doubles keeps its notice to the end" {
   var device = Device.new(65_536), rng = random.new(u64(each(0..20))), used = 16
   service = device.serve(5000, (edit each, _) => {
     each.double_buffer_to(used)

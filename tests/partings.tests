@@ -64,8 +64,8 @@ test "cleaning up lost blocks doesn't make the leak look slower" {
   expect speeds.all(speed => 40.0 <= speed <= 56.0)
 }
 
-// It's freed during the inspection that accuses the label, and so teaches it a lifetime.
-test "nor does a table whose lifetime stops the newer losses from being overdue" {
+// The table is freed during the inspection that accuses the label, and so teaches it a lifetime.
+test "a leak looks no slower when a table's lifetime stops its newer losses from being overdue" {
   var device = Device.new(65_536, labels: 2)
   device.steps = 50
   device.hold(0, 5000, sessions: 26)
@@ -137,7 +137,7 @@ test "overdue blocks that just come and go aren't taken as lost" {
 }
 
 // Filling the log comes to 2 bytes a session, and its first round of blocks to 1 more.
-test "nor are those of a log that has been full since the leak began" {
+test "the blocks of a log that has been full since the leak began aren't taken as lost" {
   var device = Device.new(65_536)
   _ = device.serve(2000, (edit each, session) => {
     each.hold(0, 192, sessions: 20)

@@ -118,7 +118,7 @@ test "short spikes don't hide a loss every 2,500 or 4,000 sessions" {
   expect service.warned.size == 200_000 and service.from(100_000).is_always_warned()
 }
 
-test "nor do short spikes that are all as high" {
+test "short spikes of one height don't hide a loss every 2,500 or 4,000 sessions" {
   set_time_limit(120s)
   service = rare_leak(0, most: 200, gap: each(2500, 4000), sessions: 200_000)
   expect service.warned.size == 200_000 and service.from(100_000).is_always_warned()

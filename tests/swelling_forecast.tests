@@ -88,7 +88,7 @@ test "gaps that are too small for a swelling block don't count" {
   small = List.filled_by(800, _ => device.heap.allocate(1, 40))
   for at in 0..800 by 2 { device.heap.free(small[at]) }
 
-  // The burst that left the gaps has to fade, or its room would hide them.
+  // The work that left the gaps is remembered for two periods, and its room would hide them.
   for _ in 0..2000 { device.finish_session() }
   outlook = device.foresee((edit each, session) => each.replace_buffer(16 * session))
   expect outlook.errors(from: outlook.start()).all(error => error <= 0)
