@@ -3,7 +3,7 @@
 
 pub module
 
-part meaning, proofs/heap, proofs/lives
+part forecast, meaning, proofs/heap, proofs/lives
 
 import ./core/arena { Arena, Offset, header_facts, page_size }
 import ./core/batches { Loss }
@@ -17,7 +17,6 @@ import ./core/inspection { Inspection, Snapshot, counts_in }
 import ./core/ledger
 import ./core/lifetimes
 import ./core/parting { Parting }
-import ./core/reserves { Reserve }
 import ./core/roster { Entry, Roster }
 import ./core/swelling
 import ./core/totals
@@ -106,11 +105,6 @@ pub fn Warning.bytes_per_session(self) -> F64 {
   max(speed(@first, @latest, @parted_since_first), speed(@recent, @latest, @parted_since_recent))
 }
 
-// What its average overdue block takes up, rounded down to a size that a block could have.
-fn Warning.average_span(self) -> Size {
-  Int(@latest.overdue_footprint / @latest.overdue).round_down(header.alignment)
-}
-
 fn speed(earlier: Census, later: Census, parted: Size) -> F64 {
   require earlier.session < later.session
 
@@ -159,76 +153,12 @@ fn Notice.speed_of(self, bytes: fn(Bulk) -> u32) -> F64 {
   fastest
 }
 
-// When its largest block would have begun to grow, at that speed. The series may be far older.
-fn Notice.growing_since(self) -> Size {
-  sessions = F64(@latest.largest - @first.largest) / @largest_per_session()
-  @latest.session - sessions.round().to_int_clamped(0, @latest.session)
-}
-
-// What its largest block takes up.
-fn Notice.largest_span(self) -> Size {
-  Int(@latest.largest).round_up(header.alignment) + header_size
-}
-
 Notice is Shown {
   fn text(self) -> Text {
     "label {@label} swelled at {@rises} quiet moments between sessions {@first.session} and "
       + "{@latest.session}: largest block {@first.largest} -> {@latest.largest} bytes, "
       + "live blocks {@first.blocks} -> {@latest.blocks} "
       + "({@first.footprint} -> {@latest.footprint} bytes)"
-  }
-}
-
-// When memory will run out if the suspects and the swelling labels go on as they have. It allows
-// for the gaps that they've stranded so far and not for those to come, so it may shorten as the end
-// gets near.
-pub data Forecast {
-  // How many more sessions will fit, counting the current one.
-  sessions_left: Int,
-
-  // What all the labels that have a warning or a notice lose together.
-  bytes_per_session: F64,
-
-  // What was free at the last quiet moment, and how much of that the device needs for its own work.
-  free_bytes: Int,
-  working_bytes: Int,
-
-  // The part of the working bytes that's room for a batch to fill again. That's memory which has
-  // lately been held across sessions, and then given back.
-  batch_bytes: Int = 0,
-
-  // The part that's room for swelling blocks to move or double. It's twice the size that each
-  // notice's largest block will have reached when the sessions run out.
-  swelling_bytes: Int = 0,
-
-  // The free bytes in gaps that are too small for a suspect's average overdue block, or for a
-  // swelling block, less what smaller ones will use of them. It's for the one that runs out first.
-  stranded_bytes: Int,
-
-  // What a block that was lately given back took up, if no gap could hold it again, or else 0. Then
-  // all the free bytes are stranded, and no sessions are left.
-  missing_gap_bytes: Int = 0,
-}
-
-Forecast is Shown {
-  fn text(self) -> Text {
-    loss = @bytes_per_session.to_fixed(if @bytes_per_session < 1.0 { 6 } else { 1 })
-    parts = match (@batch_bytes, @swelling_bytes) {
-      (0, 0) => ""
-      (_, 0) => " ({@batch_bytes} of it for a batch)"
-      (0, _) => " ({@swelling_bytes} of it for swelling)"
-      else => " ({@batch_bytes} of it for a batch, {@swelling_bytes} for swelling)"
-    }
-
-    missing = if @missing_gap_bytes > 0 {
-      " (no gap can hold {@missing_gap_bytes} bytes again)"
-    } else {
-      ""
-    }
-
-    "about {@sessions_left} sessions left: losing {loss} bytes a session, "
-      + "with {@free_bytes} free, less {@working_bytes} for work{parts} and {@stranded_bytes} stranded"
-      + missing
   }
 }
 
@@ -824,124 +754,6 @@ pub fn LeakHeap.each_overdue<E>(
 // A claim can name this function's calls, but not those of visit itself.
 inline fn report<E>(block: Block, age: Size, visit: fn(Block, Size) fails E) fails E {
   visit(block, age)
-}
-
-// Estimates the sessions left, or returns none if no label that has a warning or a notice is taking
-// up more memory.
-pub fn LeakHeap.forecast(self) -> Forecast? {
-  claim never allocates
-
-  var loss = Loss { bytes_per_session: 0.0, since: @session }
-  var reserve = Reserve {}
-  for label in 0..@labels {
-    var fastest = 0.0
-    if @warning(u8(label)) is some(found) {
-      fastest = found.bytes_per_session()
-      loss.since = min(loss.since, found.first.session)
-    }
-
-    if @notice(u8(label)) is some(found) {
-      fastest = max(fastest, found.bytes_per_session())
-      loss.since = min(loss.since, found.growing_since())
-      reserve.add(
-        found.latest.largest,
-        found.largest_per_session(),
-        @headroom.quiet.session - found.latest.session,
-      )
-    }
-
-    loss.bytes_per_session += fastest
-  }
-
-  if loss.bytes_per_session == 0.0 { return none }
-  batch = @headroom.batch(loss)
-  room = Room {
-    work: @headroom.work(loss),
-    bytes: batch.room(@headroom.quiet, loss),
-    stranded: @arena.stranded_bytes(@region[@arena_at()..], batch.average_span()),
-  }
-
-  var stranded_bytes = 0
-  @each_warning(found => {
-    stranded_bytes = max(stranded_bytes, @stranded_for(found.average_span(), room, reserve))
-  })
-
-  // The gap that a swelling block left as it last moved is already among the working bytes.
-  @each_notice(found => {
-    vacated = min(found.largest_span(), room.work)
-    stranded_bytes =
-      max(stranded_bytes, @stranded_for(found.largest_span(), room, reserve) - vacated)
-  })
-
-  batch_bytes = room.beyond(stranded_bytes)
-  missing_gap_bytes = @missing_gap()
-  if missing_gap_bytes > 0 { stranded_bytes = @headroom.quiet.free_bytes }
-  swelling_bytes = reserve.at_end(
-    @headroom.usable_bytes(room.work + batch_bytes + stranded_bytes),
-    loss.bytes_per_session,
-  )
-  working_bytes = room.work + batch_bytes + swelling_bytes
-  Forecast {
-    sessions_left: @headroom.sessions_left(
-      @session,
-      loss.bytes_per_session,
-      working_bytes + stranded_bytes,
-    ),
-    bytes_per_session: loss.bytes_per_session,
-    free_bytes: @headroom.quiet.free_bytes,
-    working_bytes,
-    batch_bytes,
-    swelling_bytes,
-    stranded_bytes,
-    missing_gap_bytes,
-  }
-}
-
-// The span of a block that was lately given back, if no gap could hold it now, or else 0.
-fn LeakHeap.missing_gap(self) -> Size {
-  span = @headroom.wanted_span()
-  if span < header_size { return 0 }
-  if @arena.find_room(@region[@arena_at()..], span) is none { span } else { 0 }
-}
-
-// The free bytes that a session's own work needs, those that a batch needs, and those in gaps that
-// are too small for its blocks.
-data Room { work: Size, bytes: Size, stranded: Size }
-
-// What the batch needs apart from gaps that it can use and a leak can't, which mustn't count twice.
-fn Room.beyond(self, stranded_for_leak: Size) -> Size {
-  max(@bytes - max(stranded_for_leak - @stranded, 0), 0)
-}
-
-// The bytes that will be left in gaps too small for this span, once the suspects with blocks at
-// least that large have used up the others. Until then, those with smaller blocks draw on them.
-fn LeakHeap.stranded_for(self, span: Size, room: Room, reserve: Reserve) -> Size {
-  var larger = reserve.bytes_per_session, smaller = 0.0
-  @each_loss((block_span, loss) => {
-    if block_span >= span { larger += loss } else { smaller += loss }
-  })
-
-  if larger == 0.0 { return 0 }
-  too_small = @arena.stranded_bytes(@region[@arena_at()..], span)
-  usable = @headroom.usable_bytes(room.work + too_small + room.beyond(too_small) + reserve.bytes)
-  drawn = F64(usable) * smaller / larger
-  too_small - drawn.ceil().to_int_clamped(0, too_small)
-}
-
-// Calls visit with the span and speed of each swelling block, and of each suspect's average overdue
-// one. A warning's speed may include its label's swelling block, which mustn't count twice.
-fn LeakHeap.each_loss(self, visit: fn(Size, F64)) {
-  for label in 0..@labels {
-    var swelled = 0.0
-    if @notice(u8(label)) is some(found) {
-      swelled = found.largest_per_session()
-      visit(found.largest_span(), swelled)
-    }
-
-    if @warning(u8(label)) is some(found) {
-      visit(found.average_span(), max(found.bytes_per_session() - swelled, 0.0))
-    }
-  }
 }
 
 // How many sessions have ended since the block was allocated or handed over, up to 2^23. Returns

@@ -76,15 +76,3 @@ pub fn Headroom.work(self, loss: Loss) -> Size { @batches.most_work(loss) }
 pub fn Headroom.batch(self, loss: Loss) -> Batch { @batches.largest(@quiet, loss) }
 
 pub fn Headroom.wanted_span(self) -> Size { @batches.wanted_span() }
-
-// What's left for leaks to take, if these bytes are no use to them.
-pub fn Headroom.usable_bytes(self, unusable: Size) -> Size { max(@quiet.free_bytes - unusable, 0) }
-
-// How many more sessions will fit, counting the current one, if each loses this many bytes and
-// the unusable ones are no use.
-pub fn Headroom.sessions_left(self, session: Size, bytes_per_session: F64, unusable: Size) -> Size {
-  require bytes_per_session > 0.0
-
-  sessions = F64(@usable_bytes(unusable)) / bytes_per_session
-  max(sessions.floor().to_int_clamped(0, 1 << 56) - (session - @quiet.session), 0)
-}
