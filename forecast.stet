@@ -66,7 +66,7 @@ pub fn LeakHeap.forecast(self) -> Forecast? {
   if loss.bytes_per_session == 0.0 { return none }
 
   // 2. The room to leave for a session's work and a batch.
-  room = Room { swelling, work: @headroom.work(loss), batch: @batch_room(loss) }
+  room = Room { swelling, work: @work_room(loss), batch: @batch_room(loss) }
 
   // 3. The free bytes that are stranded: those in small gaps, or all of them if a gap is missing.
   free_bytes = @headroom.quiet.free_bytes
@@ -91,6 +91,14 @@ pub fn LeakHeap.forecast(self) -> Forecast? {
 }
 
 // Step 1: the labels.
+
+// What all the labels that have a warning or a notice lose in each session, and the session in
+// which the first of them began to rise or swell.
+data Loss { bytes_per_session: F64, since: Size }
+
+fn Loss.over(self, sessions: Int) -> Int {
+  (@bytes_per_session * F64(sessions)).round().to_int_clamped(-header.size_limit, header.size_limit)
+}
 
 fn LeakHeap.add_up_labels(self) -> (Loss, SwellingRoom) {
   var loss = Loss { bytes_per_session: 0.0, since: @session }, swelling = SwellingRoom {}
@@ -177,16 +185,51 @@ fn whole_bytes(bytes: F64) -> Size { bytes.ceil().to_int_clamped(0, 2 * header.s
 // The free bytes that the device needs, apart from what it loses.
 data Room { work: Size, batch: BatchRoom, swelling: SwellingRoom }
 
+// The most that a session has lately taken and then given back.
+fn LeakHeap.work_room(self, loss: Loss) -> Size {
+  max(most_work(@headroom.earlier, loss), most_work(@headroom.current, loss))
+}
+
+fn most_work(period: Period, loss: Loss) -> Size {
+  max(period.work, period.work_while_draining - loss.over(1))
+}
+
 // The bytes that a batch needs to be full again, and the free bytes in gaps that are too small for
 // its average block.
 data BatchRoom { bytes: Size, in_small_gaps: Size }
 
+// It goes by the recent batch that needs the most.
 fn LeakHeap.batch_room(self, loss: Loss) -> BatchRoom {
-  batch = @headroom.batch(loss)
-  BatchRoom {
-    bytes: batch.room(@headroom.quiet, loss),
-    in_small_gaps: @bytes_in_gaps_under(batch.average_span()),
+  var batch = @headroom.current.batch
+  var bytes = @bytes_to_refill(batch, loss)
+  for other in [@headroom.earlier.batch, @headroom.earlier.still_draining(@headroom.quiet)] {
+    needed = @bytes_to_refill(other, loss)
+    if needed > bytes {
+      batch = other
+      bytes = needed
+    }
   }
+
+  blocks = max(batch.full.blocks - batch.drained.blocks, 1)
+  average_span = max((batch.given_back() / blocks).round_down(header.alignment), header.alignment)
+  BatchRoom { bytes, in_small_gaps: @bytes_in_gaps_under(average_span) }
+}
+
+// How many of the last quiet moment's free bytes the batch would take to be full again. It may have
+// been full since then, if that was some time ago.
+fn LeakHeap.bytes_to_refill(self, batch: Batch, loss: Loss) -> Size {
+  if batch.given_back() == 0 { return 0 }
+  Batch { full, drained } = batch
+  now = @headroom.quiet
+
+  // The leak went on while it drained, and so hid some of its size.
+  size = batch.given_back() + loss.over(max(drained.session - max(full.session, loss.since), 0))
+
+  // Whatever else has been taken since, apart from the leak's and what's permanent, is taken to be
+  // the batch filling again.
+  lost =
+    loss.over(now.session - full.session) + max(now.permanent_bytes - drained.permanent_bytes, 0)
+  (now.free_bytes + lost - full.free_bytes).clamp(0, size)
 }
 
 // Step 3: the gaps.
@@ -226,7 +269,7 @@ inline fn LeakHeap.bytes_in_gaps_under(self, span: Size) -> Size {
 
 // The span of a block that was lately given back, if no gap could hold it now, or else 0.
 fn LeakHeap.missing_gap(self) -> Size {
-  span = @headroom.wanted_span()
+  span = max(@headroom.earlier.vacancy.wanted_span(), @headroom.current.vacancy.wanted_span())
   if span < header_size { return 0 }
   if @arena.find_room(@region[@arena_at()..], span) is none { span } else { 0 }
 }

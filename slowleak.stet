@@ -6,12 +6,11 @@ pub module
 part forecast, meaning, proofs/heap, proofs/lives
 
 import ./core/arena { Arena, Offset, header_facts, page_size }
-import ./core/batches { Loss }
 import ./core/books
 import ./core/census
 import ./core/chart
 import ./core/header { BlockSize, Header, header_size }
-import ./core/headroom { Headroom }
+import ./core/headroom { Batch, Headroom, Period }
 import ./core/history { Growth, History, Remainder }
 import ./core/inspection { Inspection, Snapshot, counts_in }
 import ./core/ledger
