@@ -99,8 +99,8 @@ pub fn leaks_steadily(censuses: [Census], rises: Rises) -> Bool {
     } else {
       history.trend.mark.blocks == censuses[at - 1].blocks
         and history.trend.mark.overdue == censuses[at - 1].overdue
-        and history.trend.mark.blocks >= history.trend.first.blocks + at - 1
-        and history.trend.mark.overdue >= history.trend.first.overdue + at - 1
+        and history.trend.mark.blocks >= history.trend.first.counts.blocks + at - 1
+        and history.trend.mark.overdue >= history.trend.first.counts.overdue + at - 1
     }
 
     history.observe(counts, rises)
@@ -117,8 +117,8 @@ pub fn leaks_after_any_past(edit history: History, censuses: [Census], rises: Ri
   require censuses[0].blocks > history.trend.most_blocks(),
     censuses[0].overdue > history.trend.mark.overdue
   require history.trend.highs == 0
-    or (history.trend.first.blocks <= history.trend.mark.blocks
-      and history.trend.first.overdue <= history.trend.mark.overdue)
+    or (history.trend.first.counts.blocks <= history.trend.mark.blocks
+      and history.trend.first.counts.overdue <= history.trend.mark.overdue)
   require every i in 1..censuses.size {
     censuses[i].blocks > censuses[i - 1].blocks and censuses[i].overdue > censuses[i - 1].overdue
   }
@@ -136,8 +136,8 @@ pub fn leaks_after_any_past(edit history: History, censuses: [Census], rises: Ri
         and history.trend.peak.blocks == 0
         and history.trend.mark.blocks == censuses[at - 1].blocks
         and history.trend.mark.overdue == censuses[at - 1].overdue
-        and history.trend.mark.blocks >= history.trend.first.blocks + at - 1
-        and history.trend.mark.overdue >= history.trend.first.overdue + at - 1
+        and history.trend.mark.blocks >= history.trend.first.counts.blocks + at - 1
+        and history.trend.mark.overdue >= history.trend.first.counts.overdue + at - 1
         and (at < censuses.size or (history.trend.is_confirmed and history.is_confirmed))
     }
 

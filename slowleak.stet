@@ -621,18 +621,18 @@ pub fn LeakHeap.warning(self, label: Label) -> Warning? {
     @is_suspect(label) and @remainder(label).is_above(found.first)
   }
 
-  claim if @growth(label) is some(growth) and @remainder(label).is_above(growth.first) {
+  claim if @growth(label) is some(growth) and @remainder(label).is_above(growth.first.counts) {
     result is not none
   }
 
   claim if @history(label).growth_in(@remainder(label), @latest(label), @rises()) is some(growth) {
     result is some(found)
-      and found.first == growth.first
-      and found.recent == growth.recent
+      and found.first == growth.first.counts
+      and found.recent == growth.recent.counts
       and found.rises == growth.rises
       and found.level_for == growth.level_for
-      and found.parted_since_first == growth.parted_since_first
-      and found.parted_since_recent == growth.parted_since_recent
+      and found.parted_since_first == growth.first.added_back
+      and found.parted_since_recent == growth.recent.added_back
   } else {
     result is none
   }
@@ -652,13 +652,13 @@ pub fn LeakHeap.warning(self, label: Label) -> Warning? {
   growth = try ledger.history(row).growth_in(left, latest, @inspection.rises)
   Warning {
     label,
-    first: growth.first,
-    recent: growth.recent,
+    first: growth.first.counts,
+    recent: growth.recent.counts,
     latest,
     rises: growth.rises,
     level_for: growth.level_for,
-    parted_since_first: growth.parted_since_first,
-    parted_since_recent: growth.parted_since_recent,
+    parted_since_first: growth.first.added_back,
+    parted_since_recent: growth.recent.added_back,
   }
 }
 

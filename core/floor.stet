@@ -9,7 +9,8 @@
 // their *wobble*, and a run has to gain a quarter more than that. So a climb that has been seen
 // before isn't taken for a leak, and is left to a Floor with longer stretches.
 
-import ./census { Census, census_at, census_size }
+import ./baseline { Baseline, baseline_at, baseline_size }
+import ./census { Census }
 import ./parting { Parting }
 import ./trend { Population, Rises }
 import ./words { only_changes, word }
@@ -33,10 +34,7 @@ pub data Floor {
 
   // The current run, if highs isn't 0. It begins with the smallest census of its first stretch.
   highs: u32 = 0,
-  first: Census = Census {},
-
-  // The bytes of the old blocks that the label has parted with since that census.
-  parted: Size = 0,
+  first: Baseline = Baseline {},
 
   // The most blocks of any floor, and the overdue blocks that the next high has to beat.
   mark: Population = Population {},
@@ -58,32 +56,30 @@ pub data Floor {
 // `position` is how many censuses came before this one in its stretch.
 pub fn Floor.observe(edit self, counts: Census, position: Size, stretch: Size, rises: Rises) {
   claim @highs <= old @highs + 1
-  claim @first == old @first or @first == counts
+  claim @first == old @first or @first == Baseline { counts }
 
   if position == 0 or counts.blocks < @low.blocks {
     @low.blocks = counts.blocks
-    if @highs == 0 {
-      @first = counts
-      @parted = 0
-    }
+    if @highs == 0 { @first = Baseline { counts } }
   }
 
   if position == 0 or counts.overdue < @low.overdue { @low.overdue = counts.overdue }
   if position == stretch - 1 { @end_stretch(stretch, rises) }
 }
 
-pub fn Floor.allow_for(edit self, gone: Parting, stretch: Size) {
-  claim self == Floor { ..old self, parted: @parted }
+pub fn Floor.add_back(edit self, gone: Parting, stretch: Size) {
+  claim self
+    == Floor { ..old self, first: Baseline { ..old @first, added_back: @first.added_back } }
 
-  @parted = parting.add_up(@parted, gone.old_bytes(@first, longest_spike: stretch))
+  @first.add_back(gone.old_bytes(@first.counts, longest_spike: stretch))
 }
 
 // Whether the floors are rising, and the latest census hasn't given that back.
 pub fn Floor.has_evidence(self, latest: Census, rises: Rises) -> Bool {
   @is_rising
     and @highs > rises
-    and latest.blocks >= Int(@first.blocks) + rises
-    and latest.overdue >= Int(@first.overdue) + rises
+    and latest.blocks >= Int(@first.counts.blocks) + rises
+    and latest.overdue >= Int(@first.counts.overdue) + rises
 }
 
 fn Floor.end_stretch(edit self, stretch: Size, rises: Rises) {
@@ -108,12 +104,12 @@ fn Floor.end_stretch(edit self, stretch: Size, rises: Rises) {
 
 // Whether the floor has fallen to where its run began. One that has yet to rise is only pausing.
 fn Floor.is_given_back(self) -> Bool {
-  @low.overdue < @mark.overdue and @low.overdue <= @first.overdue
+  @low.overdue < @mark.overdue and @low.overdue <= @first.counts.overdue
 }
 
 fn Floor.stands_out(self, rises: Rises) -> Bool {
-  overdue = Int(@low.overdue) - @first.overdue
-  gain = min(Int(@low.blocks) - @first.blocks, overdue)
+  overdue = Int(@low.overdue) - @first.counts.overdue
+  gain = min(Int(@low.blocks) - @first.counts.blocks, overdue)
 
   // Among many peers, the population can drift up by chance while a pool grows old. But then the
   // overdue blocks have come out of the young ones, and a leak's haven't.
@@ -138,7 +134,7 @@ pub fn Floor.end_run(edit self) {
   @mark.overdue = @low.overdue
 }
 
-pub const floor_size = 44 + census_size
+pub const floor_size = 36 + baseline_size
 
 // What `load` returns.
 pub spec fn floor_at(bytes: [u8], at: Int) -> Floor {
@@ -152,8 +148,7 @@ pub spec fn floor_at(bytes: [u8], at: Int) -> Floor {
     pardons: u8(word(bytes, at + 28) / 256 % 256),
     is_rising: word(bytes, at + 28) >= 1 << 16,
     most_young: u32(word(bytes, at + 32)),
-    parted: words.size_at(bytes, at + 36),
-    first: census_at(bytes, at + 44),
+    first: baseline_at(bytes, at + 36),
   }
 }
 
@@ -171,8 +166,7 @@ pub fn load(bytes: [u8], at: Size) -> Floor {
     pardons: u8.wrap(packed / 256),
     is_rising: packed >= 1 << 16,
     most_young: words.load(bytes, at + 32),
-    parted: words.load_size(bytes, at + 36),
-    first: census.load(bytes, at + 44),
+    first: baseline.load(bytes, at + 36),
   }
 }
 
@@ -189,6 +183,5 @@ pub fn Floor.store(self, edit bytes: [u8], at: Size) {
   words.store(edit bytes, at + 24, @stalled_for)
   words.store(edit bytes, at + 28, u32(packed))
   words.store(edit bytes, at + 32, @most_young)
-  words.store_size(edit bytes, at + 36, @parted)
-  census.store(edit bytes, at + 44, @first)
+  @first.store(edit bytes, at + 36)
 }

@@ -4,6 +4,7 @@
 // spike that comes again blinds it. Its Floors go by the lowest, each over stretches of its own
 // length, so that one of them suits the label whatever spikes it has.
 
+import ./baseline { Baseline }
 import ./census { Census }
 import ./floor { Floor, floor_at, floor_size, longest_stretch }
 import ./parting { Parting }
@@ -28,14 +29,7 @@ pub data History {
 }
 
 // The growth that makes a label a suspect. A Warning's fields say what these are.
-pub data Growth {
-  first: Census,
-  recent: Census,
-  rises: Int,
-  level_for: Int,
-  parted_since_first: Size,
-  parted_since_recent: Size,
-}
+pub data Growth { first: Baseline, recent: Baseline, rises: Int, level_for: Int }
 
 // What's left of a census's counts, once some of its blocks have been given up.
 pub data Remainder { blocks: Int, overdue: Int }
@@ -48,10 +42,10 @@ pub fn Remainder.is_above(self, first: Census) -> Bool {
   @blocks > first.blocks and @overdue > first.overdue
 }
 
-// Notes what the label parted with before the census that it's about to observe.
-pub fn History.allow_for(edit self, gone: Parting) {
-  @trend.allow_for(gone)
-  for scale, edit each in @floors { each.allow_for(gone, stretches[scale]) }
+// Adds back the old blocks that the label parted with before the census that it's about to observe.
+pub fn History.add_back(edit self, gone: Parting) {
+  @trend.add_back(gone)
+  for scale, edit each in @floors { each.add_back(gone, stretches[scale]) }
 }
 
 pub fn History.observe(edit self, counts: Census, rises: Rises) {
@@ -61,7 +55,7 @@ pub fn History.observe(edit self, counts: Census, rises: Rises) {
   @trend.observe(counts, rises)
 
   // A floor needn't wait to see that growth has stopped, if the trend saw all of it and its end.
-  stopped_since = if @trend.has_gone_flat(was) { some(was.first.session) } else { none }
+  stopped_since = if @trend.has_gone_flat(was) { some(was.first.counts.session) } else { none }
   observe_floors(edit @floors, counts, @position, stopped_since, rises)
   @position = u16((Int(@position) + 1) % longest_stretch)
 
@@ -84,17 +78,17 @@ fn observe_floors(
 
   for scale, edit each in floors {
     each.observe(counts, position % stretches[scale], stretches[scale], rises)
-    if stopped_since is some(session) and each.is_rising and each.first.session >= session {
+    if stopped_since is some(session) and each.is_rising and each.first.counts.session >= session {
       each.end_run()
     }
   }
 }
 
-// What `allow_for` and `observe` make of it, for claims. To a proof, that's none if a count would
+// What `add_back` and `observe` make of it, for claims. To a proof, that's none if a count would
 // overflow.
 pub fn History.after(self, gone: Parting, counts: Census, rises: Rises) -> History? {
   var next = copy self
-  next.allow_for(gone)
+  next.add_back(gone)
   next.observe(counts, rises)
   next
 }
@@ -118,39 +112,36 @@ pub fn History.growth(self, latest: Census, rises: Rises) -> Growth? {
 // The growth that's still shown by what's left of the latest census.
 pub fn History.growth_in(self, left: Remainder, latest: Census, rises: Rises) -> Growth? {
   if not @is_confirmed { return none }
-  if @trend.is_suspect(latest, rises) and left.is_above(@trend.first) {
+  if @trend.is_suspect(latest, rises) and left.is_above(@trend.first.counts) {
     return Growth {
       first: @trend.first,
       recent: @trend.recent,
       rises: @trend.highs - 1,
       level_for: @trend.level_for,
-      parted_since_first: @trend.parted.first,
-      parted_since_recent: @trend.parted.recent,
     }
   }
 
-  scale =
-    try @floors.find_where(each => each.has_evidence(latest, rises) and left.is_above(each.first))
+  scale = try @floors.find_where(
+    each => each.has_evidence(latest, rises) and left.is_above(each.first.counts)
+  )
   found = @floors[scale]
   stretch = stretches[scale]
-
-  // The trend's recent high lets the speed follow a leak that gets worse, if it's old enough to
-  // measure from.
-  has_recent = found.first.session < @trend.recent.session <= latest.session - stretch
   Growth {
     first: found.first,
-    recent: if has_recent { @trend.recent } else { found.first },
+    recent: @recent_for_floor(found.first, no_later_than: latest.session - stretch),
     rises: found.highs - 1,
     level_for: Int(found.level_for) * stretch + Int(@position) % stretch,
-    parted_since_first: found.parted,
-
-    // The trend's run may be so short that it took a spike's blocks as old.
-    parted_since_recent: if has_recent {
-      min(@trend.parted.recent, found.parted)
-    } else {
-      found.parted
-    },
   }
+}
+
+// A floor only has its first baseline. The trend's recent one lets the speed follow a leak that
+// gets worse, if it's old enough to measure from.
+fn History.recent_for_floor(self, first: Baseline, no_later_than: Int) -> Baseline {
+  recent = @trend.recent
+  if not (first.counts.session < recent.counts.session <= no_later_than) { return first }
+
+  // The trend's run may be so short that it took a spike's blocks as old.
+  Baseline { ..recent, added_back: min(recent.added_back, first.added_back) }
 }
 
 const packed_at = trend_size

@@ -305,7 +305,7 @@ pub fn publish(edit row: [u8], counts: Census, rises: Rises) {
   gone = Parting { parted: take_parted(edit row), before, after: counts }
   spec published = row
   var updated = history(row)
-  updated.allow_for(gone)
+  updated.add_back(gone)
   updated.observe(counts, rises)
   updated.store(edit row[history_at..])
   proof other_fields_stay(published, row, history_at, row_size)

@@ -51,10 +51,6 @@ fn Parting.is_replaced(self) -> Bool {
     or (@after.overdue >= @before.overdue and not @parted.has_resized)
 }
 
-// Adds those bytes to a total. Old blocks that grow are taken to fill the room that others left, so
-// that a buffer which shrinks and grows again isn't a loss.
-pub fn add_up(total: Size, old_bytes: Int) -> Size { max(total + old_bytes, 0) }
-
 pub const parted_size = 20
 
 // What `load` returns.

@@ -19,7 +19,8 @@
 // Blocks that grow old can supply the last rise, or the missing gain, long after the population has
 // leveled off. So a label only *becomes* a suspect at a census that has the most blocks of its run.
 
-import ./census { Census, census_at, census_size }
+import ./baseline { Baseline, baseline_at, baseline_size }
+import ./census { Census }
 import ./parting { Parting }
 import ./words { only_changes, word }
 
@@ -54,21 +55,16 @@ fn Swing.widen(edit self, fall: Population) {
   @overdue = max(@overdue, u8(fall.overdue.bit_width()))
 }
 
-pub data PartedSince { first: Size = 0, recent: Size = 0, next_recent: Size = 0 }
-
 pub data Trend {
   // The current run, if highs isn't 0. Its length is the censuses from its first high to its last.
   highs: u32 = 0,
-  first: Census = Census {},
+  first: Baseline = Baseline {},
   length: Size = 0,
 
   // The high that the recent speed is measured from, and the one that will take over from it. They
   // move up, so that the speed follows a leak that gets worse.
-  recent: Census = Census {},
-  next_recent: Census = Census {},
-
-  // The bytes of the old blocks that the label has parted with since each of those three.
-  parted: PartedSince = PartedSince {},
+  recent: Baseline = Baseline {},
+  next_recent: Baseline = Baseline {},
 
   // The counts to beat, how many censuses in a row haven't, and the largest counts among those.
   mark: Population = Population {},
@@ -95,9 +91,9 @@ pub fn Trend.observe(edit self, counts: Census, rises: Rises) {
   claim @is_up_to(counts, rises)
 
   // The censuses that it keeps for a warning are ones that it was given.
-  claim @first == old @first or @first == counts
-  claim @next_recent == old @next_recent or @next_recent == counts
-  claim @recent == old @recent or @recent == old @next_recent or @recent == counts
+  claim @first == old @first or @first == Baseline { counts }
+  claim @next_recent == old @next_recent or @next_recent == Baseline { counts }
+  claim @recent == old @recent or @recent == old @next_recent or @recent == Baseline { counts }
 
   has_grown = counts.blocks > @most_blocks()
   if counts.blocks > @mark.blocks and counts.overdue > @mark.overdue {
@@ -109,15 +105,18 @@ pub fn Trend.observe(edit self, counts: Census, rises: Rises) {
   @is_confirmed = (@is_confirmed or has_grown) and @has_evidence(counts, rises)
 }
 
-pub fn Trend.allow_for(edit self, gone: Parting) {
-  claim self == Trend { ..old self, parted: @parted }
-
-  bytes = gone.old_bytes(@first, longest_spike: 0)
-  @parted = PartedSince {
-    first: parting.add_up(@parted.first, bytes),
-    recent: parting.add_up(@parted.recent, bytes),
-    next_recent: parting.add_up(@parted.next_recent, bytes),
+pub fn Trend.add_back(edit self, gone: Parting) {
+  claim self == Trend {
+    ..old self,
+    first: Baseline { ..old @first, added_back: @first.added_back },
+    recent: Baseline { ..old @recent, added_back: @recent.added_back },
+    next_recent: Baseline { ..old @next_recent, added_back: @next_recent.added_back },
   }
+
+  bytes = gone.old_bytes(@first.counts, longest_spike: 0)
+  @first.add_back(bytes)
+  @recent.add_back(bytes)
+  @next_recent.add_back(bytes)
 }
 
 // Whether this could be the last census that it observed.
@@ -140,12 +139,12 @@ pub fn Trend.most_blocks(self) -> u32 { max(@mark.blocks, @peak.blocks) }
 
 // Whether the run is long enough, and the latest census is still well above its start.
 fn Trend.has_evidence(self, latest: Census, rises: Rises) -> Bool {
-  gain = Int(latest.overdue) - @first.overdue
+  gain = Int(latest.overdue) - @first.counts.overdue
 
   // A few blocks after a cleanup aren't the growth that the run saw.
-  is_remnant = gain < rises and 2 * gain < Int(@mark.overdue) - @first.overdue
+  is_remnant = gain < rises and 2 * gain < Int(@mark.overdue) - @first.counts.overdue
   @highs > rises
-    and latest.blocks > @first.blocks
+    and latest.blocks > @first.counts.blocks
     and gain > 2 * Int(max(@wobble, @dip))
     and not is_remnant
 }
@@ -172,9 +171,8 @@ fn Trend.add_high(edit self, counts: Census) {
   }
 
   if @highs == 0 {
-    @first = counts
-    @next_recent = counts
-    @parted = PartedSince {}
+    @first = Baseline { counts }
+    @next_recent = @first
     @length = 0
   } else {
     @length += Int(@level_for) + 1
@@ -182,8 +180,7 @@ fn Trend.add_high(edit self, counts: Census) {
 
   @highs += 1
   if @highs.is_power_of_two() or @highs % speed_window == 0 {
-    @recent = replace(edit @next_recent, counts)
-    @parted.recent = replace(edit @parted.next_recent, 0)
+    @recent = replace(edit @next_recent, Baseline { counts })
   }
 
   @wobble = max(@wobble, @dip)
@@ -196,7 +193,7 @@ fn Trend.wait(edit self, counts: Census, rises: Rises) {
   @peak.overdue = max(@peak.overdue, counts.overdue)
 
   // A long run that has been given back was a swing, and its last high was the top of it.
-  is_given_back = @highs > rises and counts.blocks <= @first.blocks
+  is_given_back = @highs > rises and counts.blocks <= @first.counts.blocks
   if is_given_back { @peak.overdue = max(@peak.overdue, @mark.overdue) }
 
   @dip = max(@dip, @peak.overdue - counts.overdue)
@@ -231,9 +228,7 @@ fn Trend.wait_to_beat(edit self, mark: Population) {
   @dip = 0
 }
 
-const parted_at = 44 + 3 * census_size
-
-pub const trend_size = parted_at + 24
+pub const trend_size = 44 + 3 * baseline_size
 
 // What `load` returns.
 pub spec fn stored_in(bytes: [u8]) -> Trend {
@@ -255,14 +250,9 @@ pub spec fn stored_in(bytes: [u8]) -> Trend {
     dip: u32(word(bytes, 28)),
     wobble: u32(word(bytes, 32)),
     length: words.size_at(bytes, 36),
-    first: census_at(bytes, 44),
-    recent: census_at(bytes, 44 + census_size),
-    next_recent: census_at(bytes, 44 + 2 * census_size),
-    parted: PartedSince {
-      first: words.size_at(bytes, parted_at),
-      recent: words.size_at(bytes, parted_at + 8),
-      next_recent: words.size_at(bytes, parted_at + 16),
-    },
+    first: baseline_at(bytes, 44),
+    recent: baseline_at(bytes, 44 + baseline_size),
+    next_recent: baseline_at(bytes, 44 + 2 * baseline_size),
   }
 }
 
@@ -281,14 +271,9 @@ pub fn load(bytes: [u8]) -> Trend {
     dip: words.load(bytes, 28),
     wobble: words.load(bytes, 32),
     length: words.load_size(bytes, 36),
-    first: census.load(bytes, 44),
-    recent: census.load(bytes, 44 + census_size),
-    next_recent: census.load(bytes, 44 + 2 * census_size),
-    parted: PartedSince {
-      first: words.load_size(bytes, parted_at),
-      recent: words.load_size(bytes, parted_at + 8),
-      next_recent: words.load_size(bytes, parted_at + 16),
-    },
+    first: baseline.load(bytes, 44),
+    recent: baseline.load(bytes, 44 + baseline_size),
+    next_recent: baseline.load(bytes, 44 + 2 * baseline_size),
   }
 }
 
@@ -308,10 +293,7 @@ pub fn Trend.store(self, edit bytes: [u8]) {
   words.store(edit bytes, 28, @dip)
   words.store(edit bytes, 32, @wobble)
   words.store_size(edit bytes, 36, @length)
-  census.store(edit bytes, 44, @first)
-  census.store(edit bytes, 44 + census_size, @recent)
-  census.store(edit bytes, 44 + 2 * census_size, @next_recent)
-  words.store_size(edit bytes, parted_at, @parted.first)
-  words.store_size(edit bytes, parted_at + 8, @parted.recent)
-  words.store_size(edit bytes, parted_at + 16, @parted.next_recent)
+  @first.store(edit bytes, 44)
+  @recent.store(edit bytes, 44 + baseline_size)
+  @next_recent.store(edit bytes, 44 + 2 * baseline_size)
 }

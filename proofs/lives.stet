@@ -142,8 +142,8 @@ spec fn has_only_risen(history: History, latest: Census, censuses: Int, rises: I
     and history.trend.mark.blocks == latest.blocks
     and history.trend.mark.overdue == latest.overdue
     and (censuses == 0
-      or (latest.blocks >= history.trend.first.blocks + censuses - 1
-        and latest.overdue >= history.trend.first.overdue + censuses - 1))
+      or (latest.blocks >= history.trend.first.counts.blocks + censuses - 1
+        and latest.overdue >= history.trend.first.counts.overdue + censuses - 1))
 }
 
 proof fn rising_census(
