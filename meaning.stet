@@ -87,7 +87,7 @@ pub spec fn LeakHeap.fewest(self, label: Label) -> Int {
 pub spec fn LeakHeap.declared(self, label: Label) -> Int {
   require label < @labels
 
-  ledger.fields_of(@rows(), label).changes.latest.declared
+  ledger.fields_of(@rows(), label).turnover.latest.declared
 }
 
 // What's left of that census, to bear out a warning.

@@ -104,10 +104,10 @@ pub fn Warning.bytes_per_session(self) -> F64 {
   max(speed(@first, @latest, @parted_since_first), speed(@recent, @latest, @parted_since_recent))
 }
 
-fn speed(earlier: Census, later: Census, parted: Size) -> F64 {
+fn speed(earlier: Census, later: Census, added_back: Size) -> F64 {
   require earlier.session < later.session
 
-  gained = later.overdue_footprint + parted - earlier.overdue_footprint
+  gained = later.overdue_footprint + added_back - earlier.overdue_footprint
   F64(max(gained, 0)) / F64(later.session - earlier.session)
 }
 
@@ -366,7 +366,7 @@ pub fn LeakHeap.resize(edit self, block: Block, size: Size) -> Block fails NotLi
       @arena.pages,
     )
     roster_follows_move(old self, @arena, @region[arena_at..], at, to, entry)
-    contents_are_moved(old self, self, block, moved)
+    contents_are_carried(old self, self, block, moved)
     prove ledger.keeps_verdicts((old self).rows(), @rows())
     prove books.keeps_evidence((old self).rows(), @rows())
   }
@@ -472,7 +472,7 @@ pub fn LeakHeap.hand_over(edit self, block: Block, label: Label) -> Block fails 
   proof {
     roster.being_born(entry, handed, @region[arena_at..], at, @arena.pages)
     roster_follows_move(old self, @arena, @region[arena_at..], at, at, entry)
-    contents_are_moved(old self, self, block, handle)
+    contents_are_carried(old self, self, block, handle)
     contents_are_inside(old self, block)
     prove ledger.keeps_verdicts((old self).rows(), @rows())
   }
@@ -578,7 +578,7 @@ pub fn LeakHeap.inspect(edit self, steps: Size) -> Bool {
   claim @counts_kept(old self)
   claim @steps_left() == max((old self).steps_left() - steps, 0) and result == (@steps_left() == 0)
   claim Inspection.count_block.calls.size <= 64 * steps
-  claim @inspection.hands_over(old @inspection, (old self).rows(), @rows())
+  claim @inspection.carries_turnover(old @inspection, (old self).rows(), @rows())
 
   // Every block, gap and free list is just as it was.
   claim @region[@arena_at()..] == (old @region)[@arena_at()..] and identical(@arena, old @arena)
@@ -643,7 +643,7 @@ pub fn LeakHeap.warning(self, label: Label) -> Warning? {
 
   // What it gained may have been freed or made permanent since the quiet moment.
   latest = ledger.latest(row)
-  since = ledger.changes(row).latest
+  since = ledger.turnover(row).latest
   left = Remainder {
     blocks: ledger.watched_blocks(row) - since.regained,
     overdue: Int(latest.overdue) - since.declared,

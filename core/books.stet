@@ -21,8 +21,8 @@ pub spec fn follows_turnover(before: [u8], after: [u8], label: u8, declared: Int
     and fields_of(after, label).fewest()
       == min(fields_of(before, label).fewest(), fields_of(after, label).population())
     and 0
-      <= fields_of(after, label).changes.latest.declared
-        - fields_of(before, label).changes.latest.declared
+      <= fields_of(after, label).turnover.latest.declared
+        - fields_of(before, label).turnover.latest.declared
       <= declared
 }
 
@@ -30,7 +30,7 @@ pub spec fn follows_turnover(before: [u8], after: [u8], label: u8, declared: Int
 pub spec fn keeps_evidence(before: [u8], after: [u8]) -> Bool {
   before.size == after.size and every label in 0..min(after.size / ledger.row_size, 256) {
     fields_of(after, label).habits == fields_of(before, label).habits
-      and fields_of(after, label).changes == fields_of(before, label).changes
+      and fields_of(after, label).turnover == fields_of(before, label).turnover
       and fields_of(after, label).population() == fields_of(before, label).population()
   }
 }
@@ -69,7 +69,7 @@ pub inline fn count_new(
   if block.status() is :permanent {
     ledger.count_permanent(edit row, 1, block.size())
   } else {
-    ledger.set_changes(edit row, ledger.changes(row).moved(1, inspection.awaits(block.label())))
+    ledger.set_turnover(edit row, ledger.turnover(row).moved(1, inspection.awaits(block.label())))
   }
 
   proof counts_follow(old rows, rows, inspection.labels, blocks, block.label(), at, entry)
@@ -111,7 +111,7 @@ pub inline fn count_freed(
     ledger.count_permanent(edit row, -1, -block.size())
   } else {
     is_awaited = inspection.awaits(block.label())
-    ledger.set_changes(edit row, ledger.changes(row).moved(-1, is_awaited))
+    ledger.set_turnover(edit row, ledger.turnover(row).moved(-1, is_awaited))
     ledger.count_parted(edit row, block, block.span(), session, is_awaited)
 
     // A suspect's overdue block may be a leaked one, whose lifetime would excuse all the others.
@@ -200,10 +200,13 @@ pub fn count_permanent(
 
   ledger.count_permanent(edit row, 1, block.size())
   is_awaited = inspection.awaits(block.label())
-  var changes = ledger.changes(row).moved(-1, is_awaited)
-  if was_overdue(block, session, ledger.latest(row)) { changes.latest.declared += 1 }
-  if is_awaited and was_overdue(block, session, ledger.tally(row)) { changes.awaited.declared += 1 }
-  ledger.set_changes(edit row, changes)
+  var turnover = ledger.turnover(row).moved(-1, is_awaited)
+  if was_overdue(block, session, ledger.latest(row)) { turnover.latest.declared += 1 }
+  if is_awaited and was_overdue(block, session, ledger.tally(row)) {
+    turnover.awaited.declared += 1
+  }
+
+  ledger.set_turnover(edit row, turnover)
   ledger.count_parted(edit row, block, block.span(), session, is_awaited)
   ledger.withhold_through(edit row, inspection.quiet_session)
   proof counts_follow(old rows, rows, inspection.labels, blocks, block.label(), at, marked)

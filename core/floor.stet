@@ -17,9 +17,10 @@ import ./words { only_changes, word }
 
 pub const longest_stretch = 1024
 
-// A run ends after this many stretches without a high. A rarer leak is left to longer stretches, so
-// the longest wait longer. Losses 4,000 censuses apart can be four of them apart, and a spike can
-// raise a floor one stretch early.
+// How many stretches in a row without a high end a run. A shorter stretch can give up early, since
+// a longer one will find a rarer leak. The longest has to find losses that are 4,000 censuses
+// apart. Their highs can be four stretches apart, or five if a spike brings the first one a stretch
+// early.
 fn patience(stretch: Size) -> Int {
   if stretch < longest_stretch { 3 } else { 5 }
 }

@@ -81,7 +81,7 @@ pub fn Inspection.advance(
 
   claim @has_advanced(old self, min(steps, old @steps_left))
   claim @is_exact(rows, blocks) and @is_timely(session) and keeps_usage(rows, old rows)
-  claim @follows(old self, old rows, rows) and @hands_over(old self, old rows, rows)
+  claim @follows(old self, old rows, rows) and @carries_turnover(old self, old rows, rows)
   claim Inspection.count_block.calls.size <= 64 * steps
 
   for taken in 0..min(steps, @steps_left) {
@@ -89,7 +89,7 @@ pub fn Inspection.advance(
 
     // Each step keeps every label's census on course, and counts at most one page.
     invariant @is_exact(rows, blocks) and keeps_usage(rows, old rows)
-    invariant @follows(old self, old rows, rows) and @hands_over(old self, old rows, rows)
+    invariant @follows(old self, old rows, rows) and @carries_turnover(old self, old rows, rows)
     invariant Inspection.count_block.calls.size <= 64 * taken
 
     if @steps_left > @labels {
@@ -178,7 +178,7 @@ fn Inspection.publish_label(edit self, edit rows: [u8], blocks: ProofOnly<Roster
   claim @is_exact(rows, blocks)
     and keeps_usage(rows, old rows)
     and @follows(old self, old rows, rows)
-    and @hands_over(old self, old rows, rows)
+    and @carries_turnover(old self, old rows, rows)
 
   edit row = ledger.row(edit rows, u8(@labels - @steps_left))
   counts = @tally(row)

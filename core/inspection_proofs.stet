@@ -86,15 +86,20 @@ pub spec fn Inspection.row_follows(
   }
 }
 
-// Whether each census that was finished took over the changes since its quiet moment, and no other
-// changes were counted.
-pub spec fn Inspection.hands_over(self, earlier: Inspection, before: [u8], after: [u8]) -> Bool {
+// Whether each census that was finished now has the changes since its own quiet moment, and every
+// other label's turnover and parted bytes are as they were.
+pub spec fn Inspection.carries_turnover(
+  self,
+  earlier: Inspection,
+  before: [u8],
+  after: [u8],
+) -> Bool {
   before.size == after.size and every label in 0..min(after.size / ledger.row_size, 256) {
-    fields_of(after, label).changes
+    fields_of(after, label).turnover
         == if @has_judged(earlier, label) {
-          Turnover { latest: fields_of(before, label).changes.awaited }
+          Turnover { latest: fields_of(before, label).turnover.awaited }
         } else {
-          fields_of(before, label).changes
+          fields_of(before, label).turnover
         }
       and (@has_judged(earlier, label)
         or fields_of(after, label).parted == fields_of(before, label).parted)
@@ -200,7 +205,7 @@ pub spec fn Inspection.is_on_course(self, row: Row, label: Int, left: Roster) ->
     and row.history.is_up_to(row.latest, @rises)
     and @is_measuring(row, label, left)
     and if @has_published(label) {
-      counts_in(row.latest) == @quiet.counts(label) and row.changes.awaited == Changes {}
+      counts_in(row.latest) == @quiet.counts(label) and row.turnover.awaited == Changes {}
     } else {
       (counted.usual_lifetime < max_age / 2 or counted.usual_lifetime == max_age)
         and counted.usual_lifetime >= 0
@@ -258,7 +263,7 @@ pub proof fn changing(
     0 <= at < min(header.size_limit, inspection.pages * page_size)
   require ledger.keeps_other_rows(before, after, label)
   require blocks.at(at) is none or blocks.at(at)?.label == label
-  require not inspection.has_published(label) or now.changes.awaited == was.changes.awaited
+  require not inspection.has_published(label) or now.turnover.awaited == was.turnover.awaited
   require if entry is some(block) { block.is_permanent or inspection.is_counted(at / page_size) }
   require now.series == was.series
   require if blocks.at(at) is some(gone) and not inspection.is_counted(at / page_size) {
@@ -330,7 +335,7 @@ pub proof fn adjusting(
   require ledger.keeps_other_rows(before, after, label)
   require now.latest == was.latest,
     now.history == was.history,
-    now.changes == was.changes,
+    now.turnover == was.turnover,
     now.sizes == was.sizes,
     now.series == was.series,
     now.habits.allowed_lifetime < max_age / 2 or now.habits == was.habits
@@ -354,7 +359,7 @@ pub proof fn exact_facts(inspection: Inspection, rows: [u8], blocks: Roster, lab
 
   claim row.history.is_up_to(row.latest, inspection.rises)
   claim if inspection.has_published(label) {
-    counts_in(row.latest) == inspection.quiet.counts(label) and row.changes.awaited == Changes {}
+    counts_in(row.latest) == inspection.quiet.counts(label) and row.turnover.awaited == Changes {}
   } else {
     0 <= inspection.so_far(row).usual_lifetime < max_age / 2
       or inspection.so_far(row).usual_lifetime == max_age
@@ -442,7 +447,7 @@ proof fn publishing(inspection: Inspection, before: [u8], after: [u8], blocks: R
   require now.tally == was.tally,
     now.habits == was.habits,
     counts_in(now.latest) == inspection.so_far(was)
-  require now.history.is_up_to(now.latest, inspection.rises), now.changes.awaited == Changes {}
+  require now.history.is_up_to(now.latest, inspection.rises), now.turnover.awaited == Changes {}
   require now.series.has_observed(was.series, was.sizes.bulk(now.latest), inspection.rises),
     now.sizes == ledger.Sizes {}
 

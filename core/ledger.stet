@@ -10,7 +10,7 @@ import ./roster { Entry, Roster }
 import ./swelling { Bulk, Series, series_size }
 import ./totals { total }
 import ./trend { Rises }
-import ./turnover { Turnover, turnover_at, turnover_size }
+import ./turnover as turnovers { Turnover, turnover_size }
 import ./words { only_changes, word }
 
 // The offsets of a row's fields. The counts are u32s, which a region is too small to overflow.
@@ -22,8 +22,8 @@ const allowed_lifetime_at = 16
 const histogram_at = 20
 const tally_at = histogram_at + lifetimes.histogram_size
 const latest_at = tally_at + census_size
-const changes_at = latest_at + census_size
-const parted_at = changes_at + turnover_size
+const turnover_at = latest_at + census_size
+const parted_at = turnover_at + turnover_size
 const next_parted_at = parted_at + parted_size
 const sizes_at = next_parted_at + parted_size
 const withheld_at = sizes_at + 8
@@ -192,19 +192,19 @@ pub fn latest(row: [u8]) -> Census {
   census.load(row, latest_at)
 }
 
-pub inline fn changes(row: [u8]) -> Turnover {
-  claim if row.size == row_size { result == fields(row).changes }
+pub inline fn turnover(row: [u8]) -> Turnover {
+  claim if row.size == row_size { result == fields(row).turnover }
 
-  turnover.load(row, changes_at)
+  turnovers.load(row, turnover_at)
 }
 
-pub inline fn set_changes(edit row: [u8], updated: Turnover) {
+pub inline fn set_turnover(edit row: [u8], updated: Turnover) {
   proved require row.size == row_size
 
-  claim identical(fields(row), Row { ..fields(old row), changes: updated })
+  claim identical(fields(row), Row { ..fields(old row), turnover: updated })
 
-  updated.store(edit row, changes_at)
-  proof other_fields_stay(old row, row, changes_at, parted_at)
+  updated.store(edit row, turnover_at)
+  proof other_fields_stay(old row, row, turnover_at, parted_at)
 }
 
 // Notes that the label is parting with this many of a block's bytes, if the block is overdue. While
@@ -290,7 +290,7 @@ pub fn publish(edit row: [u8], counts: Census, rises: Rises) {
   claim identical(fields(row), Row {
     ..fields(old row),
     latest: counts,
-    changes: Turnover { latest: fields(old row).changes.awaited },
+    turnover: Turnover { latest: fields(old row).turnover.awaited },
     parted: fields(row).parted,
     history: fields(row).history,
   })
@@ -300,8 +300,8 @@ pub fn publish(edit row: [u8], counts: Census, rises: Rises) {
 
   before = latest(row)
   census.store(edit row, latest_at, counts)
-  proof other_fields_stay(old row, row, latest_at, changes_at)
-  set_changes(edit row, Turnover { latest: changes(row).awaited })
+  proof other_fields_stay(old row, row, latest_at, turnover_at)
+  set_turnover(edit row, Turnover { latest: turnover(row).awaited })
   gone = Parting { parted: take_parted(edit row), before, after: counts }
   spec published = row
   var updated = history(row)
@@ -343,7 +343,7 @@ pub spec data Row {
   habits: Habits,
   tally: Census,
   latest: Census,
-  changes: Turnover,
+  turnover: Turnover,
   parted: Parted,
   sizes: Sizes,
   withheld_through: Int,
@@ -354,7 +354,7 @@ pub spec data Row {
 pub spec fn Row.population(self) -> Int { @usage.blocks - @usage.permanent_blocks }
 
 // The smallest that the population has been since the quiet moment of the last census.
-pub spec fn Row.fewest(self) -> Int { @population() - @changes.latest.regained }
+pub spec fn Row.fewest(self) -> Int { @population() - @turnover.latest.regained }
 
 // What the label has parted with between its last census and this one.
 pub spec fn Row.parting(self, counts: Census) -> Parting {
@@ -384,11 +384,11 @@ pub spec fn fields(row: [u8]) -> Row {
     habits: habits(row),
     tally: census_at(row, tally_at),
     latest: census_at(row, latest_at),
-    changes: turnover_at(row, changes_at),
-    parted: parting.parted_at(row, parted_at),
+    turnover: turnovers.stored_at(row, turnover_at),
+    parted: parting.stored_at(row, parted_at),
     sizes: Sizes { largest: u32(word(row, sizes_at)), footprint: u32(word(row, sizes_at + 4)) },
     withheld_through: words.size_at(row, withheld_at),
-    series: swelling.series_at(row, series_at),
+    series: swelling.stored_at(row, series_at),
     history: past.stored_in(row[history_at..]),
   }
 }
@@ -449,8 +449,8 @@ proof fn other_fields_stay(before: [u8], after: [u8], start: Int, end: Int) {
   claim start < allowed_lifetime_at or now.usage == was.usage
   claim (start < tally_at and end > allowed_lifetime_at) or now.habits == was.habits
   claim (start < latest_at and end > tally_at) or now.tally == was.tally
-  claim (start < changes_at and end > latest_at) or now.latest == was.latest
-  claim (start < parted_at and end > changes_at) or now.changes == was.changes
+  claim (start < turnover_at and end > latest_at) or now.latest == was.latest
+  claim (start < parted_at and end > turnover_at) or now.turnover == was.turnover
   claim (start < sizes_at and end > parted_at) or now.parted == was.parted
   claim (start < withheld_at and end > sizes_at) or now.sizes == was.sizes
   claim (start < series_at and end > withheld_at) or now.withheld_through == was.withheld_through
@@ -536,7 +536,7 @@ pub proof fn unused_row(rows: [u8], label: Int) {
   claim unused.habits.allowed_lifetime == 0
     and unused.tally == Census {}
     and unused.latest == Census {}
-  claim unused.history == History {} and unused.changes == Turnover {}
+  claim unused.history == History {} and unused.turnover == Turnover {}
   claim unused.sizes == Sizes {} and unused.series == Series {}
 
   words.all_zero(rows[label * row_size..(label + 1) * row_size][history_at..])

@@ -54,7 +54,7 @@ fn Parting.is_replaced(self) -> Bool {
 pub const parted_size = 20
 
 // What `load` returns.
-pub spec fn parted_at(bytes: [u8], at: Int) -> Parted {
+pub spec fn stored_at(bytes: [u8], at: Int) -> Parted {
   Parted {
     bytes: words.int_at(bytes, at),
     born: words.size_at(bytes, at + 8),
@@ -63,7 +63,7 @@ pub spec fn parted_at(bytes: [u8], at: Int) -> Parted {
 }
 
 pub inline fn load(bytes: [u8], at: Size) -> Parted {
-  claim result == parted_at(bytes, at)
+  claim result == stored_at(bytes, at)
 
   Parted {
     bytes: words.load_int(bytes, at),
@@ -73,7 +73,7 @@ pub inline fn load(bytes: [u8], at: Size) -> Parted {
 }
 
 pub inline fn Parted.store(self, edit bytes: [u8], at: Size) {
-  claim parted_at(bytes, at) == self and only_changes(old bytes, bytes, at, at + parted_size)
+  claim stored_at(bytes, at) == self and only_changes(old bytes, bytes, at, at + parted_size)
 
   words.store_int(edit bytes, at, @bytes)
   words.store_size(edit bytes, at + 8, @born)

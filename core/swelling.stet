@@ -134,7 +134,7 @@ inline fn Bulk.store(self, edit bytes: [u8], at: Size) {
 pub const series_size = 24 + 4 * bulk_size
 
 // What `load` returns.
-pub spec fn series_at(bytes: [u8], at: Int) -> Series {
+pub spec fn stored_at(bytes: [u8], at: Int) -> Series {
   opaque
 
   Series {
@@ -150,7 +150,7 @@ pub spec fn series_at(bytes: [u8], at: Int) -> Series {
 }
 
 pub fn load(bytes: [u8], at: Size) -> Series {
-  claim result == series_at(bytes, at)
+  claim result == stored_at(bytes, at)
 
   Series {
     peak: words.load(bytes, at),
@@ -166,13 +166,13 @@ pub fn load(bytes: [u8], at: Size) -> Series {
 
 // Reads just enough of a series to tell whether it's swelling.
 pub inline fn load_verdict(bytes: [u8], at: Size, rises: Rises) -> Bool {
-  claim result == series_at(bytes, at).is_swelling(rises)
+  claim result == stored_at(bytes, at).is_swelling(rises)
 
   words.load(bytes, at + 4) > rises
 }
 
 pub fn Series.store(self, edit bytes: [u8], at: Size) {
-  claim series_at(bytes, at) == self and only_changes(old bytes, bytes, at, at + series_size)
+  claim stored_at(bytes, at) == self and only_changes(old bytes, bytes, at, at + series_size)
 
   words.store(edit bytes, at, @peak)
   words.store(edit bytes, at + 4, @peaks)

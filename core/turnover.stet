@@ -30,7 +30,7 @@ inline fn Changes.moved(self, blocks: Int) -> Changes {
 pub const turnover_size = 16
 
 // What `load` returns.
-pub spec fn turnover_at(bytes: [u8], at: Int) -> Turnover {
+pub spec fn stored_at(bytes: [u8], at: Int) -> Turnover {
   Turnover {
     latest: Changes { regained: u32(word(bytes, at)), declared: u32(word(bytes, at + 4)) },
     awaited: Changes { regained: u32(word(bytes, at + 8)), declared: u32(word(bytes, at + 12)) },
@@ -38,7 +38,7 @@ pub spec fn turnover_at(bytes: [u8], at: Int) -> Turnover {
 }
 
 pub inline fn load(bytes: [u8], at: Size) -> Turnover {
-  claim result == turnover_at(bytes, at)
+  claim result == stored_at(bytes, at)
 
   Turnover {
     latest: Changes { regained: words.load(bytes, at), declared: words.load(bytes, at + 4) },
@@ -47,7 +47,7 @@ pub inline fn load(bytes: [u8], at: Size) -> Turnover {
 }
 
 pub inline fn Turnover.store(self, edit bytes: [u8], at: Size) {
-  claim turnover_at(bytes, at) == self and only_changes(old bytes, bytes, at, at + turnover_size)
+  claim stored_at(bytes, at) == self and only_changes(old bytes, bytes, at, at + turnover_size)
 
   words.store(edit bytes, at, @latest.regained)
   words.store(edit bytes, at + 4, @latest.declared)

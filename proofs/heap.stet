@@ -31,8 +31,9 @@ proof fn contents_are_kept(before: LeakHeap, after: LeakHeap, except: Block?) {
   }
 }
 
-// A resized block has the bytes that still fit, and every other block has all of its own.
-proof fn contents_are_moved(before: LeakHeap, after: LeakHeap, block: Block, moved: Block) {
+// A block that was resized or handed over has the bytes that still fit, under its new handle, and
+// every other block has all of its own.
+proof fn contents_are_carried(before: LeakHeap, after: LeakHeap, block: Block, moved: Block) {
   spec at = Int(block.header_at)
   spec to = Int(moved.header_at)
   spec kept = min(before.arena.span_at(at), after.arena.span_at(to)) - 8
@@ -193,7 +194,7 @@ internal proof fn turnover_facts(heap: LeakHeap, label: Label) {
   require label < heap.labels
 
   claim row.population() == heap.population(label)
-  claim heap.steps_left() > 0 or row.changes.awaited.regained + row.changes.awaited.declared == 0
+  claim heap.steps_left() > 0 or row.turnover.awaited.regained + row.turnover.awaited.declared == 0
 
   prove ledger.is_usage_of(row.usage, heap.roster, label)
   inspection.exact_facts(heap.inspection, heap.rows(), heap.roster, label)
