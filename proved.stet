@@ -7,58 +7,6 @@ import ./core/floor { Floor }
 import ./core/history { History }
 import ./core/trend { Rises, Trend }
 
-// A label whose population only ever takes `rises` different values is never a suspect, however it
-// moves among them, and however much of it is overdue.
-pub fn level_from_the_start(censuses: [Census], lowest: u32, rises: Rises) -> Bool {
-  require every counts in censuses { lowest <= counts.blocks < Int(lowest) + rises }
-
-  claim not result
-
-  var history = History {}
-  for counts in censuses {
-    invariant not history.is_confirmed and (history.trough >= lowest or history == History {})
-    invariant history.trend.peak.blocks < Int(lowest) + rises
-    invariant if history.trend.highs > 0 {
-      Int(lowest) + history.trend.highs - 1 <= history.trend.mark.blocks < Int(lowest) + rises
-    }
-
-    history.observe(counts, rises)
-    if history.is_suspect(counts, rises) { return true }
-  }
-
-  false
-}
-
-// Whatever its past, even in the middle of a run, a label that isn't a suspect at one census
-// doesn't become one while its population stays among the `rises` values at and below that
-// census's.
-pub fn level_after_any_past(
-  edit history: History,
-  start: Census,
-  censuses: [Census],
-  rises: Rises,
-) -> Bool {
-  require every counts in censuses { Int(start.blocks) - rises < counts.blocks <= start.blocks }
-
-  claim not result
-
-  history.observe(start, rises)
-  if history.is_suspect(start, rises) { return false }
-  for counts in censuses {
-    invariant not history.is_confirmed and not history.trend.is_confirmed
-    invariant history.trough > Int(start.blocks) - rises
-    invariant if history.trend.highs > 0 {
-      history.trend.most_blocks() >= start.blocks
-        or history.trend.mark.blocks >= Int(start.blocks) - rises + history.trend.highs
-    }
-
-    history.observe(counts, rises)
-    if history.is_suspect(counts, rises) { return true }
-  }
-
-  false
-}
-
 // A run that gets no more blocks is over within its patience.
 pub fn levels_off(edit trend: Trend, censuses: [Census], rises: Rises) -> Bool {
   require censuses.size >= trend.patience(rises)
@@ -76,37 +24,6 @@ pub fn levels_off(edit trend: Trend, censuses: [Census], rises: Rises) -> Bool {
   }
 
   false
-}
-
-// A new label whose blocks and overdue blocks both grow at every census is a suspect after exactly
-// `rises` rises.
-pub fn leaks_steadily(censuses: [Census], rises: Rises) -> Bool {
-  require censuses.size > 0 and censuses[0].blocks > 0 and censuses[0].overdue > 0
-  require every i in 1..censuses.size {
-    censuses[i].blocks > censuses[i - 1].blocks and censuses[i].overdue > censuses[i - 1].overdue
-  }
-
-  claim result == (censuses.size > rises)
-
-  var history = History {}
-  for at, counts in censuses {
-    invariant history.trend.highs == at and history.trend.wobble == 0 and history.trend.dip == 0
-    invariant history.trend.peak.blocks == 0 and history.trend.is_confirmed == (at > rises)
-    invariant history.is_confirmed == (at > rises)
-    invariant every scale in 0..4 { history.floors[scale].highs <= at }
-    invariant if at == 0 {
-      history.trend.mark.blocks == 0 and history.trend.mark.overdue == 0
-    } else {
-      history.trend.mark.blocks == censuses[at - 1].blocks
-        and history.trend.mark.overdue == censuses[at - 1].overdue
-        and history.trend.mark.blocks >= history.trend.first.counts.blocks + at - 1
-        and history.trend.mark.overdue >= history.trend.first.counts.overdue + at - 1
-    }
-
-    history.observe(counts, rises)
-  }
-
-  history.is_suspect(censuses[censuses.size - 1], rises)
 }
 
 // Whatever its past, a label that beats its mark and then grows at every census becomes a suspect,
@@ -304,8 +221,8 @@ pub fn inspecting_withholds_nothing(edit heap: LeakHeap, label: Label) -> Bool {
 
 // The rest are about a real heap, whatever calls are made on it, and the warnings that it gives.
 
-// A label of a new heap is never warned of while its population, at the quiet moments, stays among
-// `rises` neighboring values.
+// A label of a new heap is never a suspect, and is never warned of, while its population at the
+// quiet moments stays among `rises` neighboring values, however much of it is overdue.
 pub proof fn level_heap(life: [LeakHeap], label: Label, top: Int, at: Int) {
   require is_life(life), 0 <= at < life.size, life[0].is_new(), label < life[0].labels
   require every i in 1..life.size {
@@ -314,13 +231,15 @@ pub proof fn level_heap(life: [LeakHeap], label: Label, top: Int, at: Int) {
     }
   }
 
-  claim label < life[at].labels and life[at].warning(label) is none
+  claim label < life[at].labels and not life[at].is_suspect(label)
+  claim life[at].warning(label) is none
 
   slowleak.level_life(life, label, top, at)
 }
 
-// Whatever its past, a label that isn't a suspect is never warned of while its population stays
-// among the `rises` values at and below that of its last census.
+// Whatever its past, even in the middle of a run, a label that isn't a suspect never becomes one,
+// and is never warned of, while its population stays among the `rises` values at and below that of
+// its last census.
 pub proof fn level_heap_after_any_past(life: [LeakHeap], label: Label, at: Int) {
   spec top = Int(life[0].latest(label).blocks)
 
@@ -331,7 +250,8 @@ pub proof fn level_heap_after_any_past(life: [LeakHeap], label: Label, at: Int) 
     }
   }
 
-  claim label < life[at].labels and life[at].warning(label) is none
+  claim label < life[at].labels and not life[at].is_suspect(label)
+  claim life[at].warning(label) is none
 
   slowleak.cleared(life[0], label)
   slowleak.level_life(life, label, top, at)
@@ -347,8 +267,9 @@ pub proof fn only_growth_accuses(earlier: LeakHeap, heap: LeakHeap, label: Label
   slowleak.accusing_call(earlier, heap, label)
 }
 
-// A label of a new heap whose blocks and overdue blocks grow at every quiet moment is warned of
-// from its `rises`th rise on, as long as it keeps as many blocks and makes none of them permanent.
+// A label of a new heap whose blocks and overdue blocks grow at every quiet moment is a suspect
+// from exactly its `rises`th rise on. It's warned of from then too, as long as it keeps as many
+// blocks and makes none of them permanent.
 pub proof fn leaking_heap(life: [LeakHeap], label: Label, at: Int) {
   require is_life(life), 0 <= at < life.size, life[0].is_new(), label < life[0].labels
   require every i in 1..life.size {
@@ -356,6 +277,7 @@ pub proof fn leaking_heap(life: [LeakHeap], label: Label, at: Int) {
   }
 
   claim label < life[at].labels
+  claim life[at].is_suspect(label) == (censuses_by(life, label, at) > life[0].rises())
   claim if life[at].fewest(label) >= life[at].latest(label).blocks
       and life[at].declared(label) == 0
       and life[at].warning(label) returns found {
