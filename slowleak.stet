@@ -291,7 +291,7 @@ pub fn LeakHeap.allocate(edit self, label: Label, size: Size) -> Block fails Out
   proof chart.block_facts(@arena.chart(), @region[arena_at..], at)
   proof roster.being_born(entry, block, @region[arena_at..], at, @arena.pages)
   @roster = proof_only(@roster.with_entry(at, entry))
-  proof roster_follows(counted, @arena, @region[arena_at..], at, entry)
+  proof roster_follows(counted, @arena, @region[arena_at..], @roster, at, at)
   proof contents_are_kept(old self, self, handle)
 
   // Without this step, showing that no history has moved takes a long search.
@@ -365,7 +365,7 @@ pub fn LeakHeap.resize(edit self, block: Block, size: Size) -> Block fails NotLi
       @session,
       @arena.pages,
     )
-    roster_follows_move(old self, @arena, @region[arena_at..], at, to, entry)
+    roster_follows(old self, @arena, @region[arena_at..], @roster, at, to)
     contents_are_carried(old self, self, block, moved)
     prove ledger.keeps_verdicts((old self).rows(), @rows())
     prove books.keeps_evidence((old self).rows(), @rows())
@@ -402,19 +402,13 @@ pub fn LeakHeap.free(edit self, block: Block) fails NotLive {
 
   found = @header_of(block) else fail NotLive { block }
   arena_at = @arena_at()
-  books.count_freed(
-    edit @region[..arena_at],
-    @inspection,
-    block.header_at,
-    found,
-    @session,
-    @roster,
-  )
+  at = Int(block.header_at)
+  books.count_freed(edit @region[..arena_at], @inspection, at, found, @session, @roster)
   proof inspection.exact_facts(@inspection, (old self).rows(), @roster, found.label())
-  @arena.free(edit @region[arena_at..], block.header_at)
+  @arena.free(edit @region[arena_at..], at)
   @headroom.after_free(found)
-  @roster = proof_only(@roster.with_entry(block.header_at, none))
-  proof roster_follows(old self, @arena, @region[arena_at..], block.header_at, none)
+  @roster = proof_only(@roster.with_entry(at, none))
+  proof roster_follows(old self, @arena, @region[arena_at..], @roster, at, at)
   proof contents_are_kept(old self, self, block)
 }
 
@@ -471,7 +465,7 @@ pub fn LeakHeap.hand_over(edit self, block: Block, label: Label) -> Block fails 
   handle = Block { ..block, stamp: handed.stamp() }
   proof {
     roster.being_born(entry, handed, @region[arena_at..], at, @arena.pages)
-    roster_follows_move(old self, @arena, @region[arena_at..], at, at, entry)
+    roster_follows(old self, @arena, @region[arena_at..], @roster, at, at)
     contents_are_carried(old self, self, block, handle)
     contents_are_inside(old self, block)
     prove ledger.keeps_verdicts((old self).rows(), @rows())
@@ -501,20 +495,14 @@ pub fn LeakHeap.make_permanent(edit self, block: Block) fails NotLive {
   found = @header_of(block) else fail NotLive { block }
   if found.status() is :permanent { return }
   arena_at = @arena_at()
-  books.count_permanent(
-    edit @region[..arena_at],
-    @inspection,
-    block.header_at,
-    found,
-    @session,
-    @roster,
-  )
+  at = Int(block.header_at)
+  books.count_permanent(edit @region[..arena_at], @inspection, at, found, @session, @roster)
   proof inspection.series_facts(@inspection, (old self).rows(), @roster, found.label())
-  @arena.set_status(edit @region[arena_at..], block.header_at, :permanent)
+  @arena.set_status(edit @region[arena_at..], at, :permanent)
   @headroom.after_making_permanent(found)
-  spec entry = Entry { ..@roster.at(block.header_at) else never, is_permanent: true }
-  @roster = proof_only(@roster.with_entry(block.header_at, entry))
-  proof roster_follows(old self, @arena, @region[arena_at..], block.header_at, entry)
+  spec entry = Entry { ..@roster.at(at) else never, is_permanent: true }
+  @roster = proof_only(@roster.with_entry(at, entry))
+  proof roster_follows(old self, @arena, @region[arena_at..], @roster, at, at)
   proof contents_are_kept(old self, self, none)
 }
 

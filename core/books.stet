@@ -50,13 +50,15 @@ pub inline fn count_new(
     is_permanent: block.status() is :permanent,
   }
 
+  spec next = blocks.with_entry(at, entry)
+
   proved require are_right(rows, inspection, blocks),
     inspection.is_timely(session),
     at < size_limit,
     blocks.at(at) is none
   proved require at < inspection.pages * page_size, inspection.is_counted(at / page_size)
 
-  claim are_right(rows, inspection, blocks.with_entry(at, entry))
+  claim are_right(rows, inspection, next)
   claim counts_moved(old rows, rows, block.label(), blocks: 1, bytes: block.size())
   claim ledger.keeps_verdicts(old rows, rows)
     and follows_turnover(old rows, rows, block.label(), declared: 0)
@@ -72,7 +74,7 @@ pub inline fn count_new(
     ledger.set_turnover(edit row, ledger.turnover(row).moved(1, inspection.awaits(block.label())))
   }
 
-  proof counts_follow(old rows, rows, inspection.labels, blocks, block.label(), at, entry)
+  proof counts_follow(old rows, rows, inspection.labels, blocks, next, block.label())
   proof changing(inspection, old rows, rows, blocks, block.label(), at, entry)
 }
 
@@ -84,13 +86,14 @@ pub inline fn count_freed(
   session: Size,
   blocks: ProofOnly<Roster>,
 ) {
+  spec next = blocks.with_entry(at, none)
   spec was = fields_of(old rows, block.label())
 
   proved require are_right(rows, inspection, blocks), inspection.is_timely(session)
   proved require blocks.at(at) is some(entry) and entry.has_header(block, session)
   proved require at < inspection.pages * page_size
 
-  claim are_right(rows, inspection, blocks.with_entry(at, none))
+  claim are_right(rows, inspection, next)
   claim counts_moved(old rows, rows, block.label(), blocks: -1, bytes: -block.size())
   claim ledger.keeps_verdicts(old rows, rows)
     and follows_turnover(old rows, rows, block.label(), declared: 0)
@@ -120,7 +123,7 @@ pub inline fn count_freed(
     if not is_held_against { ledger.record_lifetime(edit row, block.age(session)) }
   }
 
-  proof counts_follow(old rows, rows, inspection.labels, blocks, block.label(), at, none)
+  proof counts_follow(old rows, rows, inspection.labels, blocks, next, block.label())
   proof changing(inspection, old rows, rows, blocks, block.label(), at, none)
 }
 
@@ -136,6 +139,7 @@ pub fn count_resized(
   blocks: ProofOnly<Roster>,
 ) {
   spec resized = blocks.at(at).map(entry => Entry { ..entry, size })
+  spec next = blocks.with_entry(at, none).with_entry(to, resized)
   spec was = fields_of(old rows, block.label())
 
   proved require are_right(rows, inspection, blocks), to < size_limit
@@ -146,7 +150,7 @@ pub fn count_resized(
     and entry.size == block.size()
     and entry.is_permanent == (block.status() is :permanent)
 
-  claim are_right(rows, inspection, blocks.with_entry(at, none).with_entry(to, resized))
+  claim are_right(rows, inspection, next)
   claim counts_moved(old rows, rows, block.label(), blocks: 0, bytes: size - block.size())
   claim ledger.keeps_verdicts(old rows, rows) and keeps_evidence(old rows, rows)
 
@@ -156,17 +160,9 @@ pub fn count_resized(
   if block.status() is :permanent { ledger.count_permanent(edit row, 0, size - block.size()) }
   shrunk_by = block.span() - block.resized(size, session).span()
   ledger.count_parted(edit row, block, shrunk_by, session, inspection.awaits(block.label()))
-  proof ledger.counts_follow_move(
-    old rows,
-    rows,
-    inspection.labels,
-    blocks,
-    at,
-    to,
-    resized else never,
-  )
+  proof counts_follow(old rows, rows, inspection.labels, blocks, next, block.label())
   proof adjusting(inspection, old rows, rows, blocks, block.label())
-  proof rearranging(inspection, rows, blocks, blocks.with_entry(at, none).with_entry(to, resized))
+  proof rearranging(inspection, rows, blocks, next)
 }
 
 pub fn count_permanent(
@@ -178,6 +174,7 @@ pub fn count_permanent(
   blocks: ProofOnly<Roster>,
 ) {
   spec marked = blocks.at(at).map(entry => Entry { ..entry, is_permanent: true })
+  spec next = blocks.with_entry(at, marked)
 
   proved require are_right(rows, inspection, blocks),
     inspection.is_timely(session),
@@ -185,7 +182,7 @@ pub fn count_permanent(
   proved require blocks.at(at) is some(entry) and entry.has_header(block, session)
   proved require at < inspection.pages * page_size
 
-  claim are_right(rows, inspection, blocks.with_entry(at, marked))
+  claim are_right(rows, inspection, next)
   claim follows_turnover(old rows, rows, block.label(), declared: 1)
   claim fields_of(rows, block.label()).withheld_through == inspection.quiet_session
   claim counts_moved(old rows, rows, block.label(), blocks: 0, bytes: 0)
@@ -209,7 +206,7 @@ pub fn count_permanent(
   ledger.set_turnover(edit row, turnover)
   ledger.count_parted(edit row, block, block.span(), session, is_awaited)
   ledger.withhold_through(edit row, inspection.quiet_session)
-  proof counts_follow(old rows, rows, inspection.labels, blocks, block.label(), at, marked)
+  proof counts_follow(old rows, rows, inspection.labels, blocks, next, block.label())
   proof changing(inspection, old rows, rows, blocks, block.label(), at, marked)
 }
 

@@ -8,7 +8,7 @@ import ./lifetimes
 import ./parting { Parted, Parting, parted_size }
 import ./roster { Entry, Roster }
 import ./swelling { Bulk, Series, series_size }
-import ./totals { total }
+import ./totals { Query, total }
 import ./trend { Rises }
 import ./turnover as turnovers { Turnover, turnover_size }
 import ./words { only_changes, word }
@@ -488,40 +488,22 @@ pub spec fn counts_moved(before: [u8], after: [u8], label: u8, blocks: Int, byte
     and fields_of(after, label).usage.bytes == fields_of(before, label).usage.bytes + bytes
 }
 
+// The counts still agree with the roster after any change to one label's blocks.
 pub proof fn counts_follow(
   before: [u8],
   after: [u8],
   labels: Int,
   blocks: Roster,
+  next: Roster,
   label: Int,
-  at: Int,
-  entry: Entry?,
 ) {
-  require counts_agree(before, labels, blocks), 0 <= label < labels, 0 <= at < header.size_limit
+  require counts_agree(before, labels, blocks), 0 <= label < labels
   require keeps_other_rows(before, after, label)
-  require entry is none or entry?.label == label,
-    blocks.at(at) is none or blocks.at(at)?.label == label
-  require is_usage_of(fields_of(after, label).usage, blocks.with_entry(at, entry), label)
+  require every query: Query {
+    query.label == label or query.total_from(next, 0) == query.total_from(blocks, 0)
+  }
 
-  claim counts_agree(after, labels, blocks.with_entry(at, entry))
-}
-
-// The same, for a block that changes and may move.
-pub proof fn counts_follow_move(
-  before: [u8],
-  after: [u8],
-  labels: Int,
-  blocks: Roster,
-  at: Int,
-  to: Int,
-  entry: Entry,
-) {
-  spec next = blocks.with_entry(at, none).with_entry(to, entry)
-
-  require counts_agree(before, labels, blocks), entry.label < labels, 0 <= to < header.size_limit
-  require keeps_other_rows(before, after, entry.label)
-  require blocks.at(at)?.label == entry.label, to == at or blocks.at(to) is none
-  require is_usage_of(fields_of(after, entry.label).usage, next, entry.label)
+  require is_usage_of(fields_of(after, label).usage, next, label)
 
   claim counts_agree(after, labels, next)
 }

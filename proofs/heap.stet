@@ -76,27 +76,6 @@ internal proof fn overwriting(before: LeakHeap, after: LeakHeap, block: Block) {
   contents_are_kept(before, after, block)
 }
 
-// The roster still agrees with the headers after one block has come, gone or changed.
-proof fn roster_follows(before: LeakHeap, arena: Arena, memory: [u8], changed: Int, entry: Entry?) {
-  spec next = before.roster.with_entry(changed, entry)
-
-  require 0 <= changed < header.size_limit
-  require every at: Int {
-    at == changed
-      or (arena.span_at(at) == before.arena.span_at(at)
-        and (arena.span_at(at) == 0
-          or chart.is_kept(before.memory(), memory, at, arena.span_at(at))))
-  }
-
-  require if entry is some(block) {
-    arena.span_at(changed) != 0 and block.is_at(memory, changed, before.session, before.arena.pages)
-  } else {
-    arena.span_at(changed) == 0
-  }
-
-  claim next.is_of(arena.chart().blocks, memory, before.session, before.arena.pages)
-}
-
 // Whether only the blocks at these two offsets differ.
 spec fn keeps_others(before: LeakHeap, arena: Arena, memory: [u8], at: Int, to: Int) -> Bool {
   (to == at or (arena.span_at(at) == 0 and before.arena.span_at(to) == 0)) and every other: Int {
@@ -108,20 +87,26 @@ spec fn keeps_others(before: LeakHeap, arena: Arena, memory: [u8], at: Int, to: 
   }
 }
 
-// It agrees after one block has changed, and may have moved.
-proof fn roster_follows_move(
+// The roster still agrees with the headers after one block has come, gone or changed. It was at
+// `at` and is now at `to`, which only differ if it has moved.
+proof fn roster_follows(
   before: LeakHeap,
   arena: Arena,
   memory: [u8],
+  next: Roster,
   at: Int,
   to: Int,
-  entry: Entry,
 ) {
-  spec next = before.roster.with_entry(at, none).with_entry(to, entry)
-
-  require 0 <= at < header.size_limit, 0 <= to < header.size_limit
   require keeps_others(before, arena, memory, at, to)
-  require arena.span_at(to) != 0, entry.is_at(memory, to, before.session, before.arena.pages)
+  require every other: Int {
+    other == to or next.at(other) == if other == at { none } else { before.roster.at(other) }
+  }
+
+  require if next.at(to) is some(entry) {
+    arena.span_at(to) != 0 and entry.is_at(memory, to, before.session, before.arena.pages)
+  } else {
+    arena.span_at(to) == 0
+  }
 
   claim next.is_of(arena.chart().blocks, memory, before.session, before.arena.pages)
 }
