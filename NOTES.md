@@ -2,7 +2,8 @@
 
 ## Rules that must always hold
 1. My bytes are mine: no two live blocks overlap, and the heap never writes inside one. Resizing
-   keeps the bytes that still fit, and touches no other block. A call that's refused changes nothing.
+   keeps the bytes that still fit, and touches no other block. A resize or a handover that's refused
+   changes nothing.
 2. The live count and bytes of each label are exact, whatever I call, even with a bad handle.
 3. A block that I declared permanent is never a suspect, and never counts toward swelling. It stays
    permanent when it's handed over.
@@ -45,25 +46,38 @@
   down to the blocks that it began to rise with, or has made as many overdue blocks permanent as it
   gained. A suspect is cleared if it keeps under half of the overdue blocks that it gained, and fewer
   than 8.
+- **Highs.** A label is a suspect after 8 rises, if it has gained more than twice what its overdue
+  count has lately fallen by, and only at a quiet moment when its population sets a new high. That ends
+  when it frees what it gained, or has gone without a rise for 8 times its average pause.
 - **Waits.** A label that isn't yet a suspect gets 8 quiet moments for its next rise, and twice as
   many after each series of rises that ends (four times, after 8 rises that were given back), so a
   noisy label's waits grow about as long as its life so far. Its highs remember a spike for up to two
   waits. A fall of eight times the label's earlier ones is a one-off, and its waits start short again.
   One of under four times is never taken for that.
-- **Floors.** A floor remembers its furthest fall for good, but forgets it the first three times that
-  growth which it had found ends. It only accuses a label that goes on to gain 8 more blocks, and stops
-  if the later half of its rises brought no more blocks in all. Its warning counts one rise for a
-  stretch, and is only given while the highs give none.
-- **Swelling.** A series stays open while its notice is withheld, and while its largest block stays at
-  the size that began it. Declaring a block that's already permanent withholds no notice, and nor does
-  handing one over.
+- **Floors.** A floor accuses a label once its overdue blocks have risen 8 times, if both counts have
+  gained a quarter more than its furthest fall, not just because young blocks grew old, and the label
+  goes on to gain 8 more blocks. That ends when the label frees what it gained, when the later half of
+  the rises brought no more blocks in all, or after three stretches without a rise (five of the
+  longest). A floor remembers its furthest fall for good, but forgets it the first three times that
+  growth which it had found ends. Its warning counts one rise for a stretch, and is only given while
+  the highs give none.
+- **Swelling** goes by a label's largest block at each quiet moment, resized or new, or 0 if it has
+  none. The last peak starts at 0, and is never forgotten. A peak begins a series if none is open, and
+  each later one is a rise, however long the pause. The series ends when the block shrinks to the size
+  that began it or less, but not while it stays there, or because its notice is withheld. Once
+  swelling, it also ends if it goes without a rise for four times the longest pause between two of its
+  rises, and at least 8 quiet moments. Declaring or handing over a block that's already permanent
+  withholds no notice.
 
 ### The forecast
 - **Speed.** A forecast uses the faster of a leak's speed since it began and over its last 32 to 64
   rises, so among frequent spikes it can lag behind a leak that gets worse, and is gloomy during one.
   There is none if the suspects' overdue bytes aren't growing, even with their old blocks added back.
-  A notice's recent speed is over its last 4 to 8 rises, or fewer before its 8th, and adds no old
-  blocks back.
+  A notice's speed is the fastest growth of its bytes or its largest block, since its series began or
+  over its last 4 to 8 rises (fewer before its 8th), and adds no old blocks back. A label that has both
+  counts once, at the faster speed.
+- **Lately** means in this period of 512 sessions or the one before. A period only ends at a quiet
+  moment, but every session counts, however seldom those come.
 - **Old blocks.** The overdue blocks that a label parts with between two quiet moments are all old if
   one of them was overdue before its rises began, or in the first quarter of the time since. They're
   also old if its overdue blocks and bytes both fell (just its bytes, if one was resized), and one had
